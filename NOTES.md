@@ -1,0 +1,19 @@
+# Notes
+
+## Open questions about the spec
+The spec is a short brief, so these were decided here.
+- **What do the inputs look like?** The image is a raw file of one stretch of memory, with 64-bit little-endian words. Its roots and allocations are in a text file, the map.
+- **Is a block "reachable" if a start pointer leads to it from a block that's only reached through an interior pointer?** No. It's reachable only if some chain from a root has start pointers all the way. Otherwise it's "interior only".
+- **Do interior pointers hold lost blocks together?** Yes. Among lost blocks, any pointer counts.
+- **Which leak gets a block that several lead to?** Just one, since bytes are counted once: the one at the highest address.
+- **Which bytes rank a call site?** Those of its leaks and of all that hangs beneath them, since that's what mending it would free.
+- **Whose mistake is a cycle that several call sites allocated?** The site that allocated most of the cycle's bytes. In a tie, the first by name.
+
+## Rules that must always hold
+1. Every allocated block lands in exactly one class, and its bytes are counted once.
+2. A block reached from a root through start addresses is never called lost.
+3. A block is called lost exactly when no chain of pointers, of either kind, leads to it from a root.
+4. A lost cycle that no other lost block points at is reported as one leak.
+5. Every lost block is in one leak, whose first block leads to it. A block that merely hangs beneath another is never called a leak.
+6. Every aligned word of a root or a block is tested as a pointer, and nothing else is.
+7. Inputs that are damaged, or don't fit each other, are refused, and never give a report.
