@@ -1,0 +1,3 @@
+# Lost Block Finder
+
+A leak checker for a simulated memory image. So far it reads and checks its inputs.

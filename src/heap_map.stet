@@ -1,0 +1,169 @@
+// Reads the map: a text file that says where the image is in memory, and lists its roots and
+// blocks.
+//
+//   image ADDRESS SIZE        first, and just once
+//   root ADDRESS SIZE         memory that the program can always reach
+//   register VALUE            a root that isn't in memory
+//   block ADDRESS SIZE SITE   an allocation, whose call site is the rest of the line
+//
+// Addresses are checked here, and the rest of the program works in offsets from the image's start.
+
+pub const word_size = 8
+
+// A pointer packs a block's number and a flag into 32 bits, and one number stands for the roots.
+pub const max_blocks = (1 << 31) - 1
+
+// A run of bytes in the image.
+pub data Span { offset: Size, size: Size }
+
+// `site` is a position in the map's `sites`.
+pub data Block { offset: Size, size: Size, site: u32 }
+
+// Returns the offset just after the block. An empty block, as from malloc(0), still has an address
+// of its own.
+pub fn Block.end(self) -> Int { @offset + max(@size, 1) }
+
+// Only `parse` makes one, so its roots and blocks are inside the image, and its blocks are in order
+// of address and don't overlap.
+pub type HeapMap {
+  pub readonly base: u64,
+  pub readonly image_size: Size,
+  pub readonly roots: List<Span> = [],
+  pub readonly registers: List<u64> = [],
+  pub readonly blocks: List<Block> = [],
+  pub readonly sites: List<Text> = [],
+}
+
+pub fn HeapMap.address(self, block: Block) -> u64 { @base + u64(block.offset) }
+
+pub table Problem | message: Str {
+  unknown_line    | "expected image, root, register or block"
+  image_not_first | "expected the image line first"
+  second_image    | "there's already an image line"
+  bad_number      | "expected a number of up to 64 bits, in decimal or after 0x"
+  extra_text      | "there's more text after the last number"
+  unaligned_image | "the image's address isn't a multiple of 8"
+  image_too_large | "the image is too large for its address"
+  outside_image   | "this isn't all inside the image"
+  null_block      | "a block can't be at address 0"
+  no_site         | "the block has no call site"
+  site_not_utf8   | "the call site isn't UTF-8"
+  too_many_blocks | "there are more than 2,147,483,647 blocks"
+}
+
+pub type BadMap = no_image | bad_line(number: Int, Problem) | overlap(u64, u64)
+
+pub BadMap is Shown {
+  fn text(self) -> Text {
+    match self {
+      :no_image => "there's no image line"
+      :bad_line(number, problem) => "line {number}: {problem.message}"
+      :overlap(first, second) => "the blocks at 0x{first.hex(1)} and 0x{second.hex(1)} overlap"
+    }
+  }
+}
+
+const blank = ascii_set(" \t")
+
+// The part of a line that hasn't been read yet.
+type Fields { rest: [u8] }
+
+fn Fields.word(edit self) -> [u8] {
+  line = @rest
+  end = line.find_in(blank) else line.size
+  @rest = line[line.skip(end, blank)..]
+  line[..end]
+}
+
+fn Fields.number(edit self) -> u64 {
+  word = @word()
+  number = if word.strip_prefix("0x") is some(hex) {
+    hex.parse_digits_u64(16)
+  } else {
+    word.to_u64()
+  }
+
+  number else fail Problem.bad_number
+}
+
+fn Fields.finish(self) {
+  if not @rest.is_empty() { fail Problem.extra_text }
+}
+
+// Takes a map a line at a time, so that its text needn't be kept.
+pub type Parser { map: HeapMap? = none, site_numbers: Map<List<u8>, u32> = Map(), lines: Int = 0 }
+
+pub fn Parser.new() -> Parser { Parser {} }
+
+pub fn Parser.add_line(edit self, line: [u8]) {
+  @lines += 1
+  var fields = Fields { rest: line.trim() }
+  if fields.rest.is_empty() or fields.rest.starts_with("#") { return }
+  @add_entry(edit fields) catch problem { fail BadMap.bad_line(@lines, problem) }
+}
+
+fn Parser.add_entry(edit self, edit fields: Fields) {
+  keyword = fields.word()
+  edit map = @map else {
+    if keyword != "image" { fail Problem.image_not_first }
+    @map = read_image(edit fields)
+    return
+  }
+
+  match keyword {
+    "block" => map.add_block(edit fields, edit @site_numbers)
+    "root" => map.roots.push(map.read_span(edit fields))
+    "register" => map.registers.push(fields.number())
+    "image" => fail Problem.second_image
+    else => fail Problem.unknown_line
+  }
+
+  fields.finish()
+}
+
+fn read_image(edit fields: Fields) -> HeapMap {
+  base = fields.number()
+  image_size = Size.of(fields.number()) else fail Problem.image_too_large
+  fields.finish()
+  if base % word_size != 0 { fail Problem.unaligned_image }
+  if i128(base) + image_size > 1 << 64 { fail Problem.image_too_large }
+  HeapMap { base, image_size }
+}
+
+fn HeapMap.read_span(self, edit fields: Fields) -> Span {
+  address = fields.number()
+  size = fields.number()
+  offset = i128(address) - @base
+  if offset < 0 or offset + size > @image_size { fail Problem.outside_image }
+  Span { offset: Size(offset), size: Size(size) }
+}
+
+fn HeapMap.add_block(edit self, edit fields: Fields, edit site_numbers: Map<List<u8>, u32>) {
+  span = @read_span(edit fields)
+  if span.offset == @image_size { fail Problem.outside_image }
+  if span.offset == 0 and @base == 0 { fail Problem.null_block }
+  if @blocks.size == max_blocks { fail Problem.too_many_blocks }
+
+  name = replace(edit fields.rest, [])
+  if name.is_empty() { fail Problem.no_site }
+  site = site_numbers.get_or_insert(name, u32(@sites.size))
+  if site == @sites.size { @sites.push(name.utf8() else fail Problem.site_not_utf8) }
+  @blocks.push(Block { offset: span.offset, size: span.size, site })
+}
+
+pub fn Parser.finish(take self) -> HeapMap {
+  var map = take @map else fail BadMap.no_image
+  map.blocks.sort_by_int(block => block.offset)
+  for i in 1..map.blocks.size {
+    (before, after) = (map.blocks[i - 1], map.blocks[i])
+    if before.end() > after.offset { fail BadMap.overlap(map.address(before), map.address(after)) }
+  }
+
+  map
+}
+
+pub fn parse(text: [u8]) -> HeapMap {
+  var parser = Parser()
+  for line in text.split('\n') { parser.add_line(line) }
+  parser.finish()
+}

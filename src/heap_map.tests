@@ -1,0 +1,56 @@
+test "a map with every kind of line" {
+  map = parse(
+    "# a comment\n\nimage 0x1000 256\r\nroot 4096 0x10\nregister 0xFFFFFFFFFFFFFFFF\n"
+      + "block 0x1040 8 List#push  (list.c:7) \n  block\t0x1020   32\tmain\nblock 0x10ff 0 main"
+  )
+  expect map.base == 0x1000 and map.image_size == 256
+  expect map.roots == [Span { offset: 0, size: 16 }]
+  expect map.registers == [u64.max_value()]
+  expect map.sites == ["List#push  (list.c:7)", "main"]
+  expect map.blocks == [
+    Block { offset: 0x20, size: 32, site: 1 },
+    Block { offset: 0x40, size: 8, site: 0 },
+    Block { offset: 0xff, size: 0, site: 1 },
+  ]
+}
+
+fn problem_in(line: [u8]) -> Problem? {
+  _ = parse(concat(["image 0x1000 256\n", line])) catch :bad_line(_, problem) { return problem }
+  none
+}
+
+test problem_in {
+  "blocks 0x1000 8 a"                 => :unknown_line
+  "image 0x1000 256"                  => :second_image
+  "root 0x1000"                       => :bad_number
+  "root 0x 8"                         => :bad_number
+  "root 0x1000 -8"                    => :bad_number
+  "register 0x10000000000000000"      => :bad_number
+  "register 18446744073709551616"     => :bad_number
+  "root 0x1000 8 globals"             => :extra_text
+  "root 0x1000 256"                   => none
+  "root 0x1000 257"                   => :outside_image
+  "root 0xfff 8"                      => :outside_image
+  "block 0x1008 0xffffffffffffffff a" => :outside_image
+  "block 0x1100 0 a"                  => :outside_image
+  "block 0x1000 8"                    => :no_site
+}
+
+expect problem_in(concat(["block 0x1000 8 ", [0xff]])) == :site_not_utf8
+
+test "the image line is checked" {
+  expect parse("# nothing\n") fails :no_image
+  expect parse("\nroot 0 8") fails :bad_line(2, :image_not_first)
+  expect parse("image 4 8") fails :bad_line(1, :unaligned_image)
+  expect parse("image 0 8 9") fails :bad_line(1, :extra_text)
+  expect parse("image 0xfffffffffffffff8 9") fails :bad_line(1, :image_too_large)
+  expect parse("image 0xfffffffffffffff8 8\nblock 0xffffffffffffffff 1 a") succeeds
+  expect parse("image 0 8\nblock 0 8 a") fails :bad_line(2, :null_block)
+}
+
+test "blocks may touch, but not overlap" {
+  expect parse("image 8 64\nblock 24 8 a\nblock 8 16 b") succeeds
+  expect parse("image 8 64\nblock 24 8 a\nblock 8 17 b") fails :overlap(8, 24)
+  expect parse("image 8 64\nblock 8 0 a\nblock 8 0 a") fails :overlap(8, 8)
+  expect parse("image 8 64\nblock 8 16 a\nblock 12 0 a") fails :overlap(8, 12)
+}
