@@ -1,0 +1,16 @@
+// A block's position in the map, whose blocks are in order of address.
+pub type BlockId = u32 where it < 1 << 31
+
+// A word that points into a block. It takes just 32 bits, since a heap may be full of them.
+pub type Pointer { bits: u32 }
+
+pub fn Pointer.new(target: BlockId, is_interior: Bool) -> Pointer {
+  claim result.target() == target and result.is_interior() == is_interior
+
+  Pointer { bits: target * 2 + u32(is_interior) }
+}
+
+pub fn Pointer.target(self) -> BlockId { @bits / 2 }
+
+// Whether it points past the block's first byte.
+pub fn Pointer.is_interior(self) -> Bool { @bits % 2 == 1 }
