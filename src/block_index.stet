@@ -75,3 +75,6 @@ pub inline fn BlockIndex.holder_of_word(self, offset: Int) -> BlockId? {
   if (cell.covered >> bit) & 0xff != 0xff or (cell.starts >> bit) & 0xfe != 0 { return none }
   cell.block_at(bit)
 }
+
+// Starts to load what's known of the byte that's `distance` bytes into the heap.
+pub inline fn BlockIndex.prefetch(self, distance: Int) { @cells.prefetch(distance / cell_size) }

@@ -1,0 +1,34 @@
+// Which blocks point at which. The blocks are the nodes from 0 up, and all the roots together are
+// one more node after them, which nothing points at.
+import ./pointer { BlockId, Pointer }
+
+// A pointer, and the node that holds it.
+pub data Link { from: BlockId, pointer: Pointer }
+
+// Node n's pointers are `pointers[bounds[n]..bounds[n + 1]]`.
+pub type Graph { pub readonly block_count: BlockId, bounds: List<Size>, pointers: List<Pointer> }
+
+pub fn Graph.roots(self) -> BlockId { @block_count }
+
+pub fn Graph.pointers_in(self, node: BlockId) -> [Pointer] {
+  @pointers[@bounds[node]..@bounds[node + 1]]
+}
+
+pub type Builder { bounds: List<Size> = [], pointers: List<Pointer> = [] }
+
+pub fn Builder.new() -> Builder { Builder {} }
+
+// Links have to come in the order of the nodes that hold them.
+pub fn Builder.add(edit self, link: Link) {
+  require link.from + 1 >= @bounds.size
+
+  while @bounds.size <= link.from { @bounds.push(@pointers.size) }
+  @pointers.push(link.pointer)
+}
+
+pub fn Builder.finish(take self, block_count: BlockId) -> Graph {
+  Builder { bounds, pointers } = take self
+  var all_bounds = bounds
+  all_bounds.grow_to(block_count + 2, pointers.size)
+  Graph { block_count, bounds: all_bounds, pointers }
+}

@@ -1,0 +1,69 @@
+// Makes heaps for the other tests.
+import random
+
+// The two inputs of the program, and what they were made from.
+pub data Sample {
+  base: u64,
+  image: List<u8>,
+  blocks: List<SampleBlock> = [],  // in order of address
+  roots: List<(u64, u64)> = [],    // each one's address and size
+  registers: List<u64> = [],
+}
+
+pub data SampleBlock { address: u64, size: u64, site: Text }
+
+// Lists the blocks backward, since a map needn't be in order.
+pub fn Sample.map_text(self) -> Text {
+  var text = "image {@base} {@image.size}\n"
+  for block in reverse @blocks {
+    text.add("block {block.address} {block.size} {block.site}\n")
+  }
+
+  for (address, size) in @roots { text.add("root {address} {size}\n") }
+  for value in @registers { text.add("register {value}\n") }
+  text
+}
+
+// Returns a heap with blocks of awkward sizes and alignments, which may be at either end of the
+// address space. Pointers and near misses are anywhere, even in free memory or across two words.
+pub fn random_sample(seed: u64) -> Sample {
+  var rng = random.new(seed)
+  size = 1 + rng.below(1500)
+  base = [0, 0x7f00_0000_1008, (u64.max_value() - u64(size - 1)) / 8 * 8][rng.below(3)]
+  var sample = Sample { base, image: List.filled(size, u8(0)) }, offset = 1 + rng.below(80)
+  loop {
+    block_size = [0, 1, 8, 16, 16, 24, 24, 32, 37, 150][rng.below(10)]
+    if offset + max(block_size, 1) > size { break }
+    site = ["a.c:1", "b.c:2", "c.c:3"][rng.below(3)]
+    sample.blocks.push(SampleBlock { address: base + u64(offset), size: u64(block_size), site })
+    offset += max(block_size, 1) + [0, 0, 0, 3, 8, 40][rng.below(6)]
+    if rng.below(4) > 0 { offset = offset.round_up(8) }
+  }
+
+  for _ in 0..rng.below(size / 8 + 1) {
+    at = rng.below(size / 8) * 8 + if rng.below(10) == 0 { 4 } else { 0 }
+    if at + 8 <= size {
+      sample.image.store_le64(at, random_address(sample, edit rng))
+    }
+  }
+
+  for _ in 0..rng.below(3) {
+    start = rng.below(size)
+    sample.roots.push((base + u64(start), u64(rng.below(min(size - start, 50) + 1))))
+  }
+
+  for _ in 0..rng.below(3) { sample.registers.push(random_address(sample, edit rng)) }
+  sample
+}
+
+fn random_address(sample: Sample, edit rng: random.Rng) -> u64 {
+  block = rng.choice(sample.blocks) else return sample.base
+  match rng.below(12) {
+    0 => block.address - 1
+    1 => block.address +% block.size
+    2 => block.address +% block.size -% 1
+    3 => block.address + block.size / 2
+    4 => block.address ^ (u64(1) << (32 + rng.below(32)))
+    else => block.address
+  }
+}
