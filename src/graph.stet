@@ -32,3 +32,31 @@ pub fn Builder.finish(take self, block_count: BlockId) -> Graph {
   all_bounds.grow_to(block_count + 2, pointers.size)
   Graph { block_count, bounds: all_bounds, pointers }
 }
+
+// Which pointers a search goes through.
+pub type Follow = start_pointers | any_pointer
+
+// Marks all that `start` leads to, without going through a node that's already marked, and lists
+// the newly marked nodes in `found`. It doesn't recurse, since a chain may be millions long.
+pub fn Graph.spread(
+  self,
+  start: BlockId,
+  follow: Follow,
+  edit seen: [Bool],
+  edit found: List<BlockId>,
+) {
+  found.clear()
+  found.push(start)
+  seen[start] = true
+  var done: Size = 0
+  while done < found.size {
+    for pointer in @pointers_in(found[done]) {
+      if follow == :start_pointers and pointer.is_interior() { continue }
+      if seen[pointer.target()] { continue }
+      seen[pointer.target()] = true
+      found.push(pointer.target())
+    }
+
+    done += 1
+  }
+}

@@ -2,7 +2,11 @@
 import cli
 import io
 import system
+import ./classes
+import ./graph { Graph }
 import ./heap_map { BadMap, HeapMap }
+import ./report
+import ./scanner
 
 // Finds the leaks in a memory image.
 data Options {
@@ -12,7 +16,10 @@ data Options {
 
 Options is cli.Cli { image as "IMAGE", map as "MAP" }
 
+const exit_no_leaks = 0
+const exit_leaks = 1
 const exit_bad_input = 2
+const exit_output_lost = 3
 
 type WrongImageSize { expected: Size, actual: Size }
 
@@ -22,12 +29,19 @@ fn read_map(path: Path) -> HeapMap {
   parser.finish()
 }
 
-fn examine(options: Options) -> HeapMap {
+fn read_inputs(options: Options) -> (HeapMap, Graph) {
   image = io.open(options.image.path())
+  if image.stat().kind != :file { fail image.error(:not_file) }
   map = read_map(options.map.path())
   actual = image.size()
   if actual != map.image_size { fail WrongImageSize { expected: map.image_size, actual } }
-  map
+
+  // An image that's rewritten during the scan would give a report on memory that never existed.
+  graph = image.fail_if_changed(() => scanner.scan(map, read: span => {
+    image.read_exact(span.offset, span.size) else fail image.error(:changed)
+  }))
+
+  (map, graph)
 }
 
 fn complain(exit_code: u8, message: Str) -> u8 {
@@ -36,7 +50,7 @@ fn complain(exit_code: u8, message: Str) -> u8 {
 
 fn main() -> u8 {
   options = cli.read<Options>("lostblocks") catch e { return cli.report(e) }
-  map = examine(options) catch e {
+  (map, graph) = read_inputs(options) catch e {
     return complain(exit_bad_input, match e {
       io.Error(error) => "{error}"
       BadMap(problem) => "in the map, {problem}"
@@ -44,6 +58,10 @@ fn main() -> u8 {
     })
   }
 
-  Console.print(map.blocks.size.with_noun("block", "blocks"))
-  0
+  totals = classes.add_up(map.blocks, classes.classify(graph))
+  io.write_stdout(report.summary(totals)) catch e {
+    return complain(exit_output_lost, "the output is incomplete: {e}")
+  }
+
+  if totals.lost.blocks > 0 { exit_leaks } else { exit_no_leaks }
 }

@@ -30,3 +30,31 @@ pub fn root_hits(sample: Sample) -> List<Hit> {
   sample.roots.flat_map(((address, size)) => hits_in(sample, address, size))
     + sample.registers.filter_map(value => hit(sample, value))
 }
+
+// Adds to a set of blocks until nothing that they point at is left out.
+fn closure(pointers: [List<Hit>], start: [Int], with_interior: Bool) -> Set<Int> {
+  var reached = Set.of(start)
+  loop {
+    size = reached.size
+    for from, hits in pointers {
+      for hit in hits {
+        if reached.has(from) and (with_interior or not hit.is_interior) { reached.add(hit.block) }
+      }
+    }
+
+    if reached.size == size { return reached }
+  }
+}
+
+fn pointers_of(sample: Sample) -> List<List<Hit>> {
+  sample.blocks.map(block => hits_in(sample, block.address, block.size))
+}
+
+pub fn class_names(sample: Sample) -> List<Text> {
+  (pointers, roots) = (pointers_of(sample), root_hits(sample))
+  sure = closure(pointers, roots.filter(hit => not hit.is_interior).map(hit => hit.block), false)
+  possible = closure(pointers, roots.map(hit => hit.block), true)
+  List.filled_by(sample.blocks.size, id => {
+    if sure.has(id) { "reachable" } else if possible.has(id) { "interior only" } else { "lost" }
+  })
+}

@@ -67,3 +67,29 @@ fn random_address(sample: Sample, edit rng: random.Rng) -> u64 {
     else => block.address
   }
 }
+
+// Draws a heap of 64-byte blocks, with a lower-case letter for each, and the letter as its call
+// site. Block a is at 0x1000, b at 0x1040, and so on. "ab" says that a points at b's start, "aB"
+// that it points inside b, and "*a" that a root points at a.
+pub fn drawn(block_count: Size, pointers: Str) -> Sample {
+  var sample = Sample { base: 0x1000, image: List.filled(block_count * 64, u8(0)) }
+  for id in 0..block_count {
+    site = "{Char(u8('a' + id))}"
+    sample.blocks.push(SampleBlock { address: u64(0x1000 + id * 64), size: 64, site })
+  }
+
+  var used = List.filled(block_count, 0)
+  for word in pointers.words() {
+    target = Int(word[1].lower_ascii() - 'a')
+    value = u64(0x1000 + target * 64 + if word[1] is 'A'..='Z' { 5 } else { 0 })
+    if word[0] == '*' {
+      sample.registers.push(value)
+    } else {
+      from = Int(word[0] - 'a')
+      sample.image.store_le64(from * 64 + used[from] * 8, value)
+      used[from] += 1
+    }
+  }
+
+  sample
+}

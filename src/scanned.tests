@@ -1,0 +1,10 @@
+import ./graph { Graph }
+import ./heap_map
+import ./samples { Sample }
+import ./scanner
+
+// Runs the program's own parser and scanner on a sample.
+pub fn graph_of(sample: Sample) -> Graph {
+  map = heap_map.parse(sample.map_text())
+  scanner.scan(map, read: span => copy sample.image[span.offset..span.offset + span.size])
+}
