@@ -33,6 +33,36 @@ pub fn Builder.finish(take self, block_count: BlockId) -> Graph {
   Graph { block_count, bounds: all_bounds, pointers }
 }
 
+// Returns the graph with each pointer turned round, keeping only those between blocks that are
+// wanted.
+pub fn Graph.reversed_among(self, is_wanted: [Bool]) -> Graph {
+  // A counting sort. Each bound starts at the end of its node's pointers, and moves to their start.
+  var bounds = List.filled(@bounds.size, Size(0)), total: Size = 0
+  @each_link_among(is_wanted, link => { bounds[link.pointer.target()] += 1 })
+  for edit bound in bounds {
+    total += bound
+    bound = total
+  }
+
+  var pointers = List.filled(total, Pointer(0, is_interior: false))
+  @each_link_among(is_wanted, link => {
+    edit bound = bounds[link.pointer.target()]
+    bound -= 1
+    pointers[bound] = Pointer(link.from, link.pointer.is_interior())
+  })
+
+  Graph { block_count: @block_count, bounds, pointers }
+}
+
+inline fn Graph.each_link_among(self, is_wanted: [Bool], visit: fn(Link)) {
+  for id in 0..@block_count {
+    if not is_wanted[id] { continue }
+    for pointer in @pointers_in(BlockId(id)) {
+      if is_wanted[pointer.target()] { visit(Link { from: BlockId(id), pointer }) }
+    }
+  }
+}
+
 // Which pointers a search goes through.
 pub type Follow = start_pointers | any_pointer
 

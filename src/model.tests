@@ -58,3 +58,22 @@ pub fn class_names(sample: Sample) -> List<Text> {
     if sure.has(id) { "reachable" } else if possible.has(id) { "interior only" } else { "lost" }
   })
 }
+
+pub data Place { head: Int, is_top: Bool }
+
+// Returns where each lost block is among the leaks.
+pub fn places(sample: Sample) -> List<Place?> {
+  (pointers, names) = (pointers_of(sample), class_names(sample))
+  leads_to = List.filled_by(names.size, id => closure(pointers, [id], true))
+  lost = List.filled_by(names.size, id => id).filter(id => names[id] == "lost")
+
+  // A block is in a top if it leads back to every lost block that leads to it.
+  tops =
+    lost.filter(id => lost.all(other => not leads_to[other].has(id) or leads_to[id].has(other)))
+  heads = tops.filter(id => not tops.any(other => other < id and leads_to[other].has(id)))
+  List.filled_by(names.size, id => {
+    if not lost.has(id) { return none }
+    head = heads.filter(head => leads_to[head].has(id)).max() else panic("a lost block has no leak")
+    Place { head, is_top: tops.has(id) }
+  })
+}
