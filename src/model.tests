@@ -1,5 +1,5 @@
 // A slow, plain leak checker, written from the spec. It calls none of the program's code.
-import ./samples { Sample }
+import ./samples { Sample, SampleBlock }
 
 pub data Hit { block: Int, is_interior: Bool }
 
@@ -77,3 +77,37 @@ pub fn places(sample: Sample) -> List<Place?> {
     Place { head, is_top: tops.has(id) }
   })
 }
+
+// `own` and `beneath` are bytes.
+pub data Charge { site: Text, leaks: Int, own: Int, beneath: Int }
+
+// Returns what's charged to each call site that has a leak, with the most bytes first.
+pub fn charges(sample: Sample) -> List<Charge> {
+  all_places = places(sample)
+  var by_site = Map<Text, Charge>()
+  for head, place in all_places {
+    if place?.head != head { continue }
+    top = blocks_at(sample, all_places, Place { head, is_top: true })
+    sites = top.map(block => block.site).sorted()
+    site = sites.min_by(site => -bytes_of(top.filter(block => block.site == site)))
+      else panic("a top has a block")
+
+    edit charge = by_site.get_or_insert(site, Charge { site, leaks: 0, own: 0, beneath: 0 })
+    charge.leaks += 1
+    charge.own += bytes_of(top)
+    charge.beneath += bytes_of(blocks_at(sample, all_places, Place { head, is_top: false }))
+  }
+
+  by_site.values().sorted_by(charge => (-charge.own - charge.beneath, charge.site[..]))
+}
+
+fn blocks_at(sample: Sample, all_places: [Place?], place: Place) -> List<SampleBlock> {
+  var blocks = List<SampleBlock>()
+  for id, block in sample.blocks {
+    if all_places[id] == place { blocks.push(block) }
+  }
+
+  blocks
+}
+
+fn bytes_of(blocks: [SampleBlock]) -> Int { blocks.sum(block => Int(block.size)) }
