@@ -1,3 +1,3 @@
 # Lost Block Finder
 
-A leak checker for a simulated memory image. So far it counts the blocks in each class.
+A leak checker for a simulated memory image.

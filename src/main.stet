@@ -5,6 +5,7 @@ import system
 import ./classes
 import ./graph { Graph }
 import ./heap_map { BadMap, HeapMap }
+import ./leaks
 import ./report
 import ./scanner
 
@@ -12,9 +13,10 @@ import ./scanner
 data Options {
   image: cli.File,  // the raw bytes of memory
   map: cli.File,    // the image's address, its roots and its allocations
+  leaks: Size = 3,  // list each call site's N largest leaks
 }
 
-Options is cli.Cli { image as "IMAGE", map as "MAP" }
+Options is cli.Cli { image as "IMAGE", map as "MAP", leaks as "--leaks N" }
 
 const exit_no_leaks = 0
 const exit_leaks = 1
@@ -58,10 +60,11 @@ fn main() -> u8 {
     })
   }
 
-  totals = classes.add_up(map.blocks, classes.classify(graph))
-  io.write_stdout(report.summary(totals)) catch e {
+  all_classes = classes.classify(graph)
+  grouping = leaks.group(graph, all_classes)
+  io.write_stdout(report.ranked_report(map, all_classes, grouping, options.leaks)) catch e {
     return complain(exit_output_lost, "the output is incomplete: {e}")
   }
 
-  if totals.lost.blocks > 0 { exit_leaks } else { exit_no_leaks }
+  if all_classes.has(:lost) { exit_leaks } else { exit_no_leaks }
 }
