@@ -6,6 +6,7 @@ import ./classes
 import ./graph { Graph }
 import ./heap_map { BadMap, HeapMap }
 import ./leaks
+import ./listing
 import ./report
 import ./scanner
 
@@ -14,6 +15,7 @@ data Options {
   image: cli.File,  // the raw bytes of memory
   map: cli.File,    // the image's address, its roots and its allocations
   leaks: Size = 3,  // list each call site's N largest leaks
+  blocks: Bool,     // list every block, in place of the report
 }
 
 Options is cli.Cli { image as "IMAGE", map as "MAP", leaks as "--leaks N" }
@@ -62,7 +64,11 @@ fn main() -> u8 {
 
   all_classes = classes.classify(graph)
   grouping = leaks.group(graph, all_classes)
-  io.write_stdout(report.ranked_report(map, all_classes, grouping, options.leaks)) catch e {
+  io.with_stdout(add => if options.blocks {
+    listing.write(map, all_classes, grouping, add)
+  } else {
+    add(report.ranked_report(map, all_classes, grouping, options.leaks))
+  }) catch e {
     return complain(exit_output_lost, "the output is incomplete: {e}")
   }
 

@@ -1,5 +1,6 @@
 // These tests run the real main on a simulated machine.
-import server/scenarios { CommandResult, run_command, write_file }
+import server/scenarios { CommandResult, run_command, start_command, write_file }
+import ./model
 import ./samples { Sample }
 
 fn with_tool(scene: fn()) { scenarios.run(main, autostart: false, scene) }
@@ -97,4 +98,35 @@ test "a call site can't send codes to the terminal" with scenarios {
   var sample = samples.drawn(3, "*A bc")
   for edit block in sample.blocks { block.site = "a\u{1b}[2J" }
   with_tool(() => { expect not check(sample).stdout.contains("\u{1b}") })
+}
+
+test "the list of blocks is the plain version's" (seed: u64) with scenarios {
+  sample = samples.random_sample(seed)
+  (names, places) = (model.class_names(sample), model.places(sample))
+  var expected = "address\tsize\tclass\tleak\trole\tsite\n"
+  for id, block in sample.blocks {
+    expected.add("0x{block.address.hex(1)}\t{block.size}\t{names[id].replace(" ", "_")}\t")
+    if places[id] is some(place) {
+      expected.add("0x{sample.blocks[place.head].address.hex(1)}\t")
+      expected.add(if place.is_top { "leaked" } else { "beneath" })
+    } else {
+      expected.add("-\t-")
+    }
+
+    expected.add("\t{block.site}\n")
+  }
+
+  with_tool(() => {
+    expect check(sample, "--blocks")
+      == CommandResult { exit_code: u8(names.has("lost")), stdout: expected }
+  })
+}
+
+test "a reader that goes away ends the tool with 141" with scenarios {
+  with_tool(() => {
+    _ = check(samples.drawn(1, ""))
+    process = start_command("image map --blocks")
+    process.close_output()
+    expect process.wait_for_exit(1m) == 141
+  })
 }
