@@ -22,6 +22,14 @@ printf '12345678' > image
 printf 'image 8 8\nregister 8\nblock 8 8 main.c:1\n' > map
 expect_exit 0 "$PROGRAM" image map
 
+python3 "$(dirname "$0")/../examples/leaky.py"
+expect_exit 1 "$PROGRAM" leaky.image leaky.map
+expect_text out "What's lost comes down to 175 leaks from 3 call sites."
+expect_text out '1. load_config (config.c:12): 289,470 bytes in 10,235 blocks, 5 leaks'
+expect_text out '2. open_session (session.c:30): 12,800 bytes in 60 blocks, 20 leaks'
+expect_text out '3. copy_path (http.c:61): 4,977 bytes in 150 blocks, 150 leaks'
+expect_text out 'from new_string (string.c:20)  264 bytes in 1 block'
+
 expect_exit 2 "$PROGRAM" image missing
 expect_text err 'no such file or folder'
 

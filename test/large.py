@@ -1,0 +1,96 @@
+#!/usr/bin/env python3
+"""Runs $PROGRAM on a large heap whose answer is known from how it was built.
+
+The blocks are scattered, so that every pointer misses the cache. An argument sets how many blocks
+each of the five structures has. The files are left in the working folder, for timing by hand.
+"""
+import os
+import random
+import subprocess
+import sys
+import time
+from array import array
+
+BASE = 0x7F00_0000_0000
+SLOT = 64  # Each block has 48 of its slot's bytes.
+SIZE = 48
+count = int(sys.argv[1]) if len(sys.argv) > 1 else 200_000
+rng = random.Random(1)
+
+slots = list(range(5 * count))
+rng.shuffle(slots)
+names = ["tree", "interior", "chain", "ring", "single"]
+parts = {name: slots[i * count : (i + 1) * count] for i, name in enumerate(names)}
+tree, interior, chain, ring, single = parts.values()
+words = array("Q", bytes(len(slots) * SLOT))
+
+
+def address(slot):
+    return BASE + slot * SLOT
+
+
+def store(slot, field, value):
+    words[slot * SLOT // 8 + field] = value
+
+
+for i in range(count):
+    if i > 0:
+        store(tree[(i - 1) // 2], (i - 1) % 2, address(tree[i]))
+        store(interior[i - 1], 0, address(interior[i]) + 8)
+        store(chain[i - 1], 0, address(chain[i]))
+    store(ring[i - 1], 0, address(ring[i]))
+    store(ring[i], 1, address(ring[i - 1]))
+    store(single[i], 0, address(tree[i]))
+    store(tree[i], 2, address(chain[i]) + SIZE)  # This is just past the block's end.
+    store(tree[i], 7, address(single[i]))  # This is in free memory.
+
+# The last block is three times as large as the rest together, and is mostly noise. Its last word
+# is all that keeps the tree alive.
+buffer = address(len(slots))
+noise = rng.randbytes(3 * SLOT * 5)
+buffer_size = len(noise) * count + 8
+with open("large.image", "wb") as image:
+    words.tofile(image)
+    image.writelines(noise for _ in range(count))
+    image.write(address(tree[0]).to_bytes(8, "little"))
+
+with open("large.map", "w") as lines:
+    lines.write(f"image {BASE:#x} {len(slots) * SLOT + buffer_size}\n")
+    lines.write(f"register {buffer:#x}\nregister {address(interior[0]) + 8:#x}\n")
+    lines.write(f"block {buffer:#x} {buffer_size} buffer\n")
+    for name, part in parts.items():
+        lines.writelines(f"block {address(slot):#x} {SIZE} {name}\n" for slot in part)
+
+start = time.monotonic()
+command = [os.environ["PROGRAM"], "large.image", "large.map", "--leaks", "1"]
+run = subprocess.run(command, capture_output=True, text=True)
+print(f"{len(slots) + 1:,} blocks in {time.monotonic() - start:.2f} s")
+
+
+def amount(blocks):
+    return f"{blocks * SIZE:,} bytes in {blocks:,} block{'s' * (blocks != 1)}"
+
+
+expected = f"""
+    blocks bytes
+    reachable {count + 1:,} {count * SIZE + buffer_size:,}
+    interior only {count:,} {count * SIZE:,}
+    lost {3 * count:,} {3 * count * SIZE:,}
+    total {5 * count + 1:,} {5 * count * SIZE + buffer_size:,}
+    What's lost comes down to {count + 2:,} leaks from 3 call sites.
+    1. chain: {amount(count)}, 1 leak
+    leaked, from chain {amount(1)}
+    beneath, from chain {amount(count - 1)}
+    leak at {address(chain[0]):#x}: a block of {SIZE} bytes, with {amount(count - 1)} beneath
+    2. ring: {amount(count)}, 1 leak
+    leaked, from ring {amount(count)}
+    leak at {address(min(ring)):#x}: a cycle of {amount(count)}
+    3. single: {amount(count)}, {count:,} leaks
+    leaked, from single {amount(count)}
+    leak at {address(min(single)):#x}: a block of {SIZE} bytes
+    and {count - 1:,} more leaks
+    Reachable only through interior pointers:
+    from interior {amount(count)}
+"""
+if run.returncode != 1 or run.stdout.split() != expected.split():
+    sys.exit(f"expected:{expected}but got exit code {run.returncode}:\n{run.stdout}{run.stderr}")
