@@ -35,7 +35,11 @@ fn read_map(path: Path) -> HeapMap {
 
 fn read_inputs(options: Options) -> (HeapMap, Graph) {
   image = io.open(options.image.path())
-  if image.stat().kind != :file { fail image.error(:not_file) }
+  kind = image.stat().kind
+  if kind != :file {
+    fail image.error(if kind == :folder { :is_folder } else { :not_file })
+  }
+
   map = read_map(options.map.path())
   actual = image.size()
   if actual != map.image_size { fail WrongImageSize { expected: map.image_size, actual } }

@@ -33,5 +33,11 @@ expect_text out 'from new_string (string.c:20)  264 bytes in 1 block'
 expect_exit 2 "$PROGRAM" image missing
 expect_text err 'no such file or folder'
 
+expect_exit 2 "$PROGRAM" . map
+expect_text err "it's a folder"
+
+expect_exit 2 "$PROGRAM" /dev/null map
+expect_text err "it's a pipe, a socket or a device"
+
 expect_exit 0 "$PROGRAM" --help
 expect_text out usage
