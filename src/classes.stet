@@ -9,18 +9,61 @@ pub table Class | title: Str {
   lost          | "lost"
 }
 
+// Whether only lost blocks point at lost blocks.
+pub spec fn keeps_what_it_points_at(graph: Graph, classes: [Class]) -> Bool {
+  every from in 0..classes.size {
+    every to in 0..classes.size {
+      if classes[from] != :lost and graph.points_at(:any_pointer, from, to) { classes[to] != :lost }
+    }
+  }
+}
+
 // Returns each block's class.
 pub fn classify(graph: Graph) -> List<Class> {
+  claim result.size == graph.block_count
+  claim every id, class in result {
+    (class == :reachable) == graph.leads_to(:start_pointers, graph.roots(), id)
+  }
+
+  claim every id, class in result {
+    (class == :lost) == not graph.leads_to(:any_pointer, graph.roots(), id)
+  }
+
+  // Nobody is told to free what's in use: no root, and no block that's kept, points at a lost
+  // block.
+  claim every id, class in result {
+    if graph.points_at(:any_pointer, graph.roots(), id) { class != :lost }
+  }
+
+  claim keeps_what_it_points_at(graph, result)
+
   by_starts = reached_from_roots(graph, :start_pointers)
   by_any = reached_from_roots(graph, :any_pointer)
+  prove every id in 0..graph.block_count {
+    if by_starts[id] { by_any[id] }
+  } by {
+    graph.start_chains_are_chains(graph.roots(), id)
+  }
+
   List.filled_by(graph.block_count, id => {
     if by_starts[id] { Class.reachable } else if by_any[id] { :interior_only } else { :lost }
   })
 }
 
 fn reached_from_roots(graph: Graph, follow: Follow) -> List<Bool> {
+  claim result.size == graph.block_count + 1
+    and result[graph.roots()]
+    and graph.is_closed(follow, result)
+  claim every id in 0..graph.block_count { result[id] == graph.leads_to(follow, graph.roots(), id) }
+
   var seen = List.filled(graph.block_count + 1, false), found = List<BlockId>()
   graph.spread(graph.roots(), follow, edit seen, edit found)
+  prove every id in 0..graph.block_count {
+    if graph.leads_to(follow, graph.roots(), id) { seen[id] }
+  } by {
+    graph.chains_stay_inside(follow, seen, graph.roots(), id)
+  }
+
   seen
 }
 
@@ -43,11 +86,43 @@ pub data Totals {
 
 pub fn Totals.all(self) -> Tally { @reachable.plus(@interior_only).plus(@lost) }
 
+// Whether it's the tally of one class, among the first `count` blocks.
+pub spec fn is_tally_of(
+  tally: Tally,
+  class: Class,
+  blocks: [Block],
+  classes: [Class],
+  count: Int,
+) -> Bool {
+  0 <= count <= blocks.size
+    and count <= classes.size
+    and tally.blocks == classes[..count].count(each => each == class)
+    and tally.bytes
+      == range_list(0, count).sum(id => if classes[id] == class { blocks[id].size } else { 0 })
+}
+
 pub fn add_up(blocks: [Block], classes: [Class]) -> Totals {
   require classes.size == blocks.size
 
+  // Every block is counted once, and so are its bytes.
+  claim result.reachable.blocks + result.interior_only.blocks + result.lost.blocks == blocks.size
+  claim result.reachable.bytes + result.interior_only.bytes + result.lost.bytes
+    == blocks.sum(block => block.size)
+
+  // They're counted under the block's own class.
+  claim is_tally_of(result.reachable, :reachable, blocks, classes, blocks.size)
+  claim is_tally_of(result.interior_only, :interior_only, blocks, classes, blocks.size)
+  claim is_tally_of(result.lost, :lost, blocks, classes, blocks.size)
+
   var totals = Totals {}
   for id, block in blocks {
+    invariant totals.reachable.blocks + totals.interior_only.blocks + totals.lost.blocks == id
+    invariant totals.reachable.bytes + totals.interior_only.bytes + totals.lost.bytes
+      == blocks[..id].sum(each => each.size)
+    invariant is_tally_of(totals.reachable, :reachable, blocks, classes, id)
+    invariant is_tally_of(totals.interior_only, :interior_only, blocks, classes, id)
+    invariant is_tally_of(totals.lost, :lost, blocks, classes, id)
+
     match classes[id] {
       :reachable => totals.reachable.add(block)
       :interior_only => totals.interior_only.add(block)

@@ -38,7 +38,7 @@ pub fn scan<E: Copy>(
   var builder = cores.fold(
     pieces,
     :in_order,
-    graph.Builder(),
+    graph.Builder(BlockId(map.blocks.size)),
     piece => scanner.links_in(piece, read(piece.span)),
     (edit builder, take links) => for link in links { builder.add(link) },
   )
@@ -47,7 +47,7 @@ pub fn scan<E: Copy>(
     builder.add(Link { from: scanner.roots, pointer })
   }
 
-  builder.finish(BlockId(map.blocks.size))
+  builder.finish()
 }
 
 // Leaves out a word that's only partly in the span. The image's address is aligned, so an aligned
