@@ -87,3 +87,38 @@ proof fn start_steps_are_steps(graph: Graph, from: Int, to: Int, steps: Int) {
     }
   }
 }
+
+pub proof fn Graph.chains_join(self, follow: Follow, from: Int, middle: Int, to: Int) {
+  require @leads_to(follow, from, middle), @leads_to(follow, middle, to)
+  claim @leads_to(follow, from, to)
+
+  prove every chain: Chain {
+    if @leads_within(follow, middle, to, chain.steps) { @leads_to(follow, from, to) }
+  } by {
+    steps_extend_a_chain(self, follow, from, middle, to, chain.steps)
+  }
+}
+
+proof fn steps_extend_a_chain(
+  graph: Graph,
+  follow: Follow,
+  from: Int,
+  middle: Int,
+  to: Int,
+  steps: Int,
+) {
+  require graph.leads_to(follow, from, middle)
+  claim if graph.leads_within(follow, middle, to, steps) { graph.leads_to(follow, from, to) }
+  decreases steps
+
+  if steps > 0 {
+    prove every last in 0..=graph.block_count {
+      if graph.leads_within(follow, middle, last, steps - 1) and graph.points_at(follow, last, to) {
+        graph.leads_to(follow, from, to)
+      }
+    } by {
+      steps_extend_a_chain(graph, follow, from, middle, last, steps - 1)
+      one_step_further(graph, follow, from, last, to)
+    }
+  }
+}
