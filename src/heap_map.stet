@@ -8,6 +8,8 @@
 //
 // Addresses are checked here, and the rest of the program works in offsets from the image's start.
 
+must only panic explicitly
+
 pub const word_size = 8
 
 // A pointer packs a block's number and a flag into 32 bits, and one number stands for the roots.
@@ -23,8 +25,8 @@ pub data Block { offset: Size, size: Size, site: u32 }
 // of its own.
 pub fn Block.end(self) -> Int { @offset + max(@size, 1) }
 
-// Only `parse` makes one, so its roots and blocks are inside the image, and its blocks are in order
-// of address and don't overlap.
+// Only a Parser makes one, so its roots and blocks are inside the image, and its blocks are in
+// order of address and don't overlap.
 pub type HeapMap {
   pub readonly base: u64,
   pub readonly image_size: Size,
@@ -34,7 +36,9 @@ pub type HeapMap {
   pub readonly sites: List<Text> = [],
 }
 
-pub fn HeapMap.address(self, block: Block) -> u64 { @base + u64(block.offset) }
+pub fn HeapMap.address(self, block: Block) -> u64 {
+  @base.checked_add(u64(block.offset)) else panic("a block is inside the image")
+}
 
 pub table Problem | message: Str {
   unknown_line    | "expected image, root, register or block"
@@ -146,12 +150,18 @@ fn HeapMap.add_block(edit self, edit fields: Fields, edit site_numbers: Map<List
 
   name = replace(edit fields.rest, [])
   if name.is_empty() { fail Problem.no_site }
-  site = site_numbers.get_or_insert(name, u32(@sites.size))
+  next_site = u32.of(@sites.size) else panic("there are no more sites than blocks")
+  site = site_numbers.get_or_insert(name, next_site)
   if site == @sites.size { @sites.push(name.utf8() else fail Problem.site_not_utf8) }
   @blocks.push(Block { offset: span.offset, size: span.size, site })
 }
 
 pub fn Parser.finish(take self) -> HeapMap {
+  // The blocks are in order, and no byte is in two of them.
+  claim if succeeds {
+    every i in 1..result.blocks.size { result.blocks[i - 1].end() <= result.blocks[i].offset }
+  }
+
   var map = take @map else fail BadMap.no_image
   map.blocks.sort_by_int(block => block.offset)
   for i in 1..map.blocks.size {
