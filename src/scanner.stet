@@ -4,7 +4,7 @@
 import cores
 import ./block_index { BlockIndex }
 import ./graph { Graph, Link }
-import ./heap_map { HeapMap, Span, word_size }
+import ./heap_map { Block, HeapMap, Span, word_size }
 import ./pointer { BlockId, Pointer }
 
 // A piece of this size stays in a core's cache from its read to the end of its scan.
@@ -31,8 +31,11 @@ pub fn scan<E: Copy>(
     roots: BlockId(map.blocks.size),
   }
 
-  heap = Span { offset: scanner.index.first, size: scanner.index.size }
-  var pieces = split(heap, piece_words, is_root: false)
+  var pieces = List<Piece>()
+  for run in occupied_runs(map.blocks, max_gap: piece_words * word_size) {
+    pieces.append(split(run, piece_words, is_root: false))
+  }
+
   for root in map.roots { pieces.append(split(root, piece_words, is_root: true)) }
 
   var builder = cores.fold(
@@ -48,6 +51,20 @@ pub fn scan<E: Copy>(
   }
 
   builder.finish()
+}
+
+// Returns spans that have all the blocks between them. A short gap is quicker to read than to skip.
+fn occupied_runs(blocks: [Block], max_gap: Int) -> List<Span> {
+  var runs = List<Span>()
+  for block in blocks {
+    if edit runs.last() is some(run) and block.offset - (run.offset + run.size) <= max_gap {
+      run.size = block.offset + block.size - run.offset
+    } else {
+      runs.push(Span { offset: block.offset, size: block.size })
+    }
+  }
+
+  runs
 }
 
 // Leaves out a word that's only partly in the span. The image's address is aligned, so an aligned

@@ -50,3 +50,11 @@ test "an empty image has no pointers" {
   found = scan_sample(Sample { base: 0, image: [], roots: [(0, 0)], registers: [0] }, 1)
   expect hits_at(found, found.roots()) == []
 }
+
+test "a long gap between blocks isn't read" {
+  map = heap_map.parse("image 0 4096\nblock 8 8 a\nblock 24 8 a\nblock 4000 16 a")
+  _ = scan(map, piece_words: 8, read: span => {
+    expect span == Span { offset: 8, size: 24 } or span == Span { offset: 4000, size: 16 }
+    List.filled(span.size, u8(0))
+  })
+}
