@@ -116,7 +116,6 @@ pub fn add_up(blocks: [Block], classes: [Class]) -> Totals {
 
   var totals = Totals {}
   for id, block in blocks {
-    invariant totals.reachable.blocks + totals.interior_only.blocks + totals.lost.blocks == id
     invariant totals.reachable.bytes + totals.interior_only.bytes + totals.lost.bytes
       == blocks[..id].sum(each => each.size)
     invariant is_tally_of(totals.reachable, :reachable, blocks, classes, id)

@@ -52,8 +52,6 @@ pub fn Graph.reversed_among(self, is_wanted: [Bool]) -> Graph {
 
   var pointers = List.filled(total, Pointer(0, is_interior: false))
   @each_link_among(is_wanted, link => {
-    invariant every pointer in pointers { pointer.target() < @block_count }
-
     edit bound = bounds[link.pointer.target()]
     bound -= 1
     pointers[bound] = Pointer(link.from, link.pointer.is_interior())
@@ -131,13 +129,11 @@ pub fn Graph.spread(
 
   claim if @is_closed(follow, old seen) { @is_closed(follow, seen) }
 
-  proof leads_to_itself(self, follow, start)
   found.clear()
   found.push(start)
   seen[start] = true
   var done: Size = 0
   while done < found.size {
-    invariant seen[start] and done <= found.size
     invariant every node in found {
       node < seen.size
         and node <= @block_count
@@ -145,27 +141,9 @@ pub fn Graph.spread(
         and @leads_to(follow, start, node)
     }
 
-    invariant every node in 0..seen.size {
-      seen[node] == ((old seen)[node] or any each in found { each == node })
-    }
-
-    invariant every i in 0..done {
-      every to in 0..seen.size {
-        if @points_at(follow, found[i], to) { seen[to] }
-      }
-    }
-
     from = found[done]
     pointers = @pointers_in(from)
     for at, pointer in pointers {
-      invariant seen[start] and done < found.size and found[done] == from
-      invariant every node in found {
-        node < seen.size
-          and node <= @block_count
-          and not (old seen)[node]
-          and @leads_to(follow, start, node)
-      }
-
       invariant every node in 0..seen.size {
         seen[node] == ((old seen)[node] or any each in found { each == node })
       }
@@ -182,7 +160,6 @@ pub fn Graph.spread(
         }
       }
 
-      prove pointer == @pointers[@bounds[from] + at]
       if follow == :start_pointers and pointer.is_interior() { continue }
       if seen[pointer.target()] { continue }
       proof one_step_further(self, follow, start, from, pointer.target())

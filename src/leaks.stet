@@ -91,9 +91,6 @@ fn find_candidates(graph: Graph, classes: [Class]) -> List<Bool> {
   var seen = fresh_marks(classes), found = List<BlockId>()
   var is_candidate = List.filled(classes.size, false)
   for id in 0..classes.size {
-    invariant seen.size == classes.size
-      and is_candidate.size == classes.size
-      and graph.is_closed(:any_pointer, seen)
     invariant every each in 0..classes.size {
       if each < id or classes[each] != :lost { seen[each] }
     }
@@ -133,15 +130,12 @@ fn find_heads(graph: Graph, classes: [Class]) -> List<BlockId?> {
   var seen = fresh_marks(classes), found = List<BlockId>()
   var heads = List<BlockId?>.filled(classes.size, none)
   for head in reverse 0..classes.size {
-    invariant seen.size == classes.size
-      and heads.size == classes.size
-      and graph.is_closed(:any_pointer, seen)
-    invariant every id in head..classes.size {
+    // Every candidate at a higher address is marked, and so is all that it leads to.
+    invariant graph.is_closed(:any_pointer, seen) and every id in head..classes.size {
       if is_candidate[id] { seen[id] }
     }
 
     invariant is_grouped_so_far(graph, classes, seen, heads)
-    invariant heads_hang_beneath_nothing(graph, heads)
 
     if seen[head] or not is_candidate[head] { continue }
     spec seen_before = seen
@@ -180,13 +174,7 @@ fn set_head(edit heads: [BlockId?], members: [BlockId], head: BlockId) {
     heads[id] == if any member in members { member == id } { some(head) } else { (old heads)[id] }
   }
 
-  for at, member in members {
-    invariant every id in 0..heads.size {
-      heads[id] == if any i in 0..at { members[i] == id } { some(head) } else { (old heads)[id] }
-    }
-
-    heads[member] = head
-  }
+  for member in members { heads[member] = head }
 }
 
 // Nothing outside a top leads into it, so it's just the blocks that lead to its head.

@@ -6,12 +6,6 @@ proof fn is_a_chain(graph: Graph, follow: Follow, from: Int, to: Int, chain: Cha
   claim graph.leads_to(follow, from, to)
 }
 
-proof fn leads_to_itself(graph: Graph, follow: Follow, node: Int) {
-  claim graph.leads_to(follow, node, node)
-
-  is_a_chain(graph, follow, node, node, Chain { steps: 0 })
-}
-
 proof fn one_step_further(graph: Graph, follow: Follow, from: Int, last: Int, to: Int) {
   require graph.leads_to(follow, from, last), graph.points_at(follow, last, to)
   claim graph.leads_to(follow, from, to)

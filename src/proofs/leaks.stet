@@ -59,9 +59,6 @@ proof fn unseen_candidate_is_a_head(
     if is_candidate[candidate] and graph.leads_to(:any_pointer, candidate, id) { candidate == head }
   } by {
     graph.chains_join(:any_pointer, candidate, id, head)
-    if seen[candidate] {
-      graph.chains_stay_inside(:any_pointer, seen, candidate, head)
-    }
   }
 }
 
