@@ -17,3 +17,15 @@ The spec is a short brief, so these were decided here.
 5. Every lost block is in one leak, whose first block leads to it. A block that merely hangs beneath another is never called a leak.
 6. Every aligned word of a root or a block is tested as a pointer, and nothing else is.
 7. Inputs that are damaged, or don't fit each other, are refused, and never give a report.
+
+## Other rules
+- A pointer just past a block's end doesn't point at it.
+- A word that's only partly inside a block or a root isn't tested.
+- A block of size 0 takes up its one address, and a pointer to that address reaches it.
+- A block at address 0 is refused, since every null would point at it.
+- Roots may overlap each other, or a block. A block's words that are inside a root count as roots, but that doesn't make the block itself reachable.
+- A leak is named by the lowest address in its cycle. A block that points only at itself is reported as a block, and not as a cycle.
+- Call sites with equal bytes are in order of name, and leaks with equal bytes in order of address.
+- A call site has to be UTF-8, and its control characters are printed as U+FFFD.
+- An image that changes during the scan is refused.
+- A map may have up to 2,147,483,647 blocks.

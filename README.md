@@ -1,3 +1,84 @@
 # Lost Block Finder
 
-A leak checker for a simulated memory image.
+`lostblocks` is a leak checker for a simulated memory image. It tests every aligned word as a possible pointer, and traces ten thousand lost blocks back to the few mistakes behind them.
+
+    stet build -o tmp/lostblocks
+    python3 examples/leaky.py    # simulates a leaky program, and saves its memory
+    tmp/lostblocks leaky.image leaky.map --leaks 1
+
+```text
+               blocks    bytes
+reachable       2,047   57,825
+interior only       1      264
+lost           10,445  307,247
+total          12,493  365,336
+
+What's lost comes down to 175 leaks from 3 call sites.
+
+1. load_config (config.c:12): 289,470 bytes in 10,235 blocks, 5 leaks
+   leaked, from load_config (config.c:12)  320 bytes in 5 blocks
+   beneath, from new_node (parser.c:41)    204,600 bytes in 5,115 blocks
+   beneath, from copy_name (lexer.c:88)    84,550 bytes in 5,115 blocks
+   leak at 0x555500000050: a block of 64 bytes, with 58,028 bytes in 2,046 blocks beneath
+   and 4 more leaks
+
+2. open_session (session.c:30): 12,800 bytes in 60 blocks, 20 leaks
+   leaked, from open_session (session.c:30)  1,920 bytes in 20 blocks
+   leaked, from start_timer (timer.c:17)     640 bytes in 20 blocks
+   beneath, from new_buffer (buffer.c:9)     10,240 bytes in 20 blocks
+   leak at 0x55550009bf30: a cycle of 128 bytes in 2 blocks, with 512 bytes in 1 block beneath
+   and 19 more leaks
+
+3. copy_path (http.c:61): 4,977 bytes in 150 blocks, 150 leaks
+   leaked, from copy_path (http.c:61)  4,977 bytes in 150 blocks
+   leak at 0x5555000a0190: a block of 59 bytes
+   and 149 more leaks
+
+Reachable only through interior pointers:
+   from new_string (string.c:20)  264 bytes in 1 block
+```
+
+`--leaks N` lists each call site's N largest leaks, and 3 by default. `--blocks` prints a tab-separated line for every block in place of the report, with its address, size, class, leak, role and call site.
+
+The exit code is 0 if nothing is lost, 1 if something is, 2 for bad input and 3 if the output couldn't be written.
+
+## The inputs
+The **image** is a file of raw memory, with 64-bit little-endian words. It can't be a pipe. The **map** is text:
+
+```text
+# Numbers are in decimal, or in hex after 0x.
+image 0x1000 256
+root 0x1000 32
+register 0x1048
+block 0x1040 24 new_node (parser.c:41)
+```
+
+| Line | What it says |
+|-|-|
+| `image ADDRESS SIZE` | Where the image's first byte is, which is a multiple of 8, and the file's size. It comes first. |
+| `root ADDRESS SIZE` | Memory that's always reachable, such as globals or a stack |
+| `register VALUE` | A root that isn't in memory |
+| `block ADDRESS SIZE SITE` | An allocation. Its call site is the rest of the line. |
+
+Roots and blocks have to be inside the image. Blocks may come in any order, but can't overlap.
+
+## The report
+- **reachable:** some chain of pointers from a root leads to the block, and each points at a block's start.
+- **interior only:** a chain leads to it, but every such chain has a pointer into the middle of a block.
+- **lost:** no chain leads to it.
+
+A **leak** is a lost block, or a cycle of them, that no other lost block points at. The other lost blocks hang **beneath** a leak that leads to them. Call sites are ranked by the bytes of their leaks and of all that's beneath. A number that happens to look like a pointer keeps a block alive, so a leak can be missed.
+
+## Speed
+The image is read in pieces on all cores. Vector code discards the words that are outside the heap's range, and a bitmap finds each other word's block without a search. On four cores, a 1.3 GB image with 5 million scattered blocks took 3.3 s and 650 MB. A 512 MB image of nothing but random pointers took 1.6 s if its blocks were reachable, and 6 s if all were lost. The bitmap takes up to 3/8 of the distance from the first block to the last.
+
+## What's proved, and what's tested
+These are proved for any pointers that the scan finds:
+- Every block gets exactly one class, as it's defined above. So a block reached from a root through start addresses is never called lost, and no root or kept block points at a lost one.
+- The three classes' totals count each block and its bytes once, under its own class.
+- Every lost block, and no other, is in one leak, and the block that names the leak leads to it. That block hangs beneath nothing: all that leads to it is on a cycle with it, and in the same leak.
+- A lost cycle that no other lost block points at is one leak.
+
+It's also proved that a map is only accepted if its blocks don't overlap.
+
+**Finding the pointers is only tested,** against a slow, plain checker on generated heaps. So are telling a leak's cycle from what's beneath it, which address names a leak, which leak gets a shared block, and the ranking of call sites. Reading the map and wording the report are tested by examples, and a script runs the built program on a million blocks. Most indexes and sums are checked at run time.
