@@ -43,6 +43,7 @@ test "the image line is checked" {
   expect parse("\nroot 0 8") fails :bad_line(2, :image_not_first)
   expect parse("image 4 8") fails :bad_line(1, :unaligned_image)
   expect parse("image 0 8 9") fails :bad_line(1, :extra_text)
+  expect parse("image 0 0xffffffffffffffff") fails :bad_line(1, :image_too_large)
   expect parse("image 0xfffffffffffffff8 9") fails :bad_line(1, :image_too_large)
   expect parse("image 0xfffffffffffffff8 8\nblock 0xffffffffffffffff 1 a") succeeds
   expect parse("image 0 8\nblock 0 8 a") fails :bad_line(2, :null_block)

@@ -19,6 +19,8 @@ test "inputs that are missing, damaged or don't fit each other are refused" with
       == refusal("in the map, line 2: this isn't all inside the image")
     write_file("map", "image 8 8\nblock 8 8 a\nblock 12 1 b\n")
     expect run_command("image map") == refusal("in the map, the blocks at 0x8 and 0xc overlap")
+    write_file("map", "")
+    expect run_command("image map") == refusal("in the map, there's no image line")
     write_file("map", "image 8 16\n")
     expect run_command("image map") == refusal("the image has 8 bytes, but the map says 16")
     expect run_command("image").exit_code == 2

@@ -39,5 +39,10 @@ expect_text err "it's a folder"
 expect_exit 2 "$PROGRAM" /dev/null map
 expect_text err "it's a pipe, a socket or a device"
 
+if [ -e /dev/full ]; then
+  expect_exit 3 sh -c '"$PROGRAM" image map > /dev/full'
+  expect_text err 'the output is incomplete'
+fi
+
 expect_exit 0 "$PROGRAM" --help
 expect_text out usage
