@@ -3,7 +3,8 @@
 // The heap has two bits for each of its bytes: whether a block starts there, and whether a block
 // covers it. Blocks are numbered in order of address, so a block's number is the count of the
 // start bits before its own.
-import ./heap_map { Block, word_size }
+import ./block_table { BlockTable }
+import ./heap_map { word_size }
 import ./pointer { BlockId, Pointer }
 
 const cell_size = 64
@@ -22,13 +23,13 @@ inline fn bits_through(bit: Int) -> u64 {
 }
 
 // The blocks have to be in order of address, and mustn't overlap.
-pub fn BlockIndex.new(blocks: [Block]) -> BlockIndex {
-  last_block = blocks.last() else return BlockIndex { first: 0, size: 0, cells: [] }
-  first = blocks[0].offset / cell_size * cell_size
-  size = last_block.end() - first
+pub fn BlockIndex.new(blocks: BlockTable) -> BlockIndex {
+  if blocks.count() == 0 { return BlockIndex { first: 0, size: 0, cells: [] } }
+  first = blocks.offset(0) / cell_size * cell_size
+  size = blocks.end(blocks.count() - 1) - first
   var cells = List.filled(size.ceil_div(cell_size), Cell {})
-  for id, block in blocks {
-    (start, last) = (Size(block.offset - first), Size(block.end() - 1 - first))
+  for id in 0..blocks.count() {
+    (start, last) = (Size(blocks.offset(id) - first), Size(blocks.end(id) - 1 - first))
     edit cell = cells[start / cell_size]
     if cell.covered == 0 { cell.starts_before = u32(id) }
     cell.starts |= u64(1) << (start % cell_size)

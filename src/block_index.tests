@@ -1,3 +1,5 @@
+import ./block_table { Block }
+
 fn plain_pointer_to(blocks: [Block], offset: Int) -> Pointer? {
   id = try blocks.find_where(block => {
     offset == block.offset or block.offset < offset < block.offset + block.size
@@ -18,7 +20,9 @@ fn check_every_offset(layout: [(u8, u8)]) {
     end += Int(gap) + max(size, 1)
   }
 
-  index = BlockIndex(blocks)
+  var table = block_table.Builder(end)
+  for block in blocks { table.add(block) }
+  index = BlockIndex(table.finish())
   for offset in -8..end + 72 {
     expect index.pointer_to(offset) == plain_pointer_to(blocks, offset)
     if offset % 8 == 0 {

@@ -1,6 +1,6 @@
 // Sorts the blocks by how the roots reach them.
 import ./graph { Follow, Graph }
-import ./heap_map { Block }
+import ./block_table { Block, BlockTable }
 import ./pointer { BlockId }
 
 pub table Class | title: Str {
@@ -90,38 +90,39 @@ pub fn Totals.all(self) -> Tally { @reachable.plus(@interior_only).plus(@lost) }
 pub spec fn is_tally_of(
   tally: Tally,
   class: Class,
-  blocks: [Block],
+  blocks: BlockTable,
   classes: [Class],
   count: Int,
 ) -> Bool {
-  0 <= count <= blocks.size
+  0 <= count <= blocks.count()
     and count <= classes.size
     and tally.blocks == classes[..count].count(each => each == class)
     and tally.bytes
-      == range_list(0, count).sum(id => if classes[id] == class { blocks[id].size } else { 0 })
+      == range_list(0, count).sum(id => if classes[id] == class { blocks.size(id) } else { 0 })
 }
 
-pub fn add_up(blocks: [Block], classes: [Class]) -> Totals {
-  require classes.size == blocks.size
+pub fn add_up(blocks: BlockTable, classes: [Class]) -> Totals {
+  require classes.size == blocks.count()
 
   // Every block is counted once, and so are its bytes.
-  claim result.reachable.blocks + result.interior_only.blocks + result.lost.blocks == blocks.size
+  claim result.reachable.blocks + result.interior_only.blocks + result.lost.blocks == blocks.count()
   claim result.reachable.bytes + result.interior_only.bytes + result.lost.bytes
-    == blocks.sum(block => block.size)
+    == range_list(0, blocks.count()).sum(id => blocks.size(id))
 
   // They're counted under the block's own class.
-  claim is_tally_of(result.reachable, :reachable, blocks, classes, blocks.size)
-  claim is_tally_of(result.interior_only, :interior_only, blocks, classes, blocks.size)
-  claim is_tally_of(result.lost, :lost, blocks, classes, blocks.size)
+  claim is_tally_of(result.reachable, :reachable, blocks, classes, blocks.count())
+  claim is_tally_of(result.interior_only, :interior_only, blocks, classes, blocks.count())
+  claim is_tally_of(result.lost, :lost, blocks, classes, blocks.count())
 
   var totals = Totals {}
-  for id, block in blocks {
+  for id in 0..blocks.count() {
     invariant totals.reachable.bytes + totals.interior_only.bytes + totals.lost.bytes
-      == blocks[..id].sum(each => each.size)
+      == range_list(0, id).sum(each => blocks.size(each))
     invariant is_tally_of(totals.reachable, :reachable, blocks, classes, id)
     invariant is_tally_of(totals.interior_only, :interior_only, blocks, classes, id)
     invariant is_tally_of(totals.lost, :lost, blocks, classes, id)
 
+    block = blocks.get(id)
     match classes[id] {
       :reachable => totals.reachable.add(block)
       :interior_only => totals.interior_only.add(block)

@@ -10,6 +10,8 @@
 
 must only panic explicitly
 
+import ./block_table { Block, BlockTable }
+
 pub const word_size = 8
 
 // A pointer packs a block's number and a flag into 32 bits, and one number stands for the roots.
@@ -18,26 +20,19 @@ pub const max_blocks = (1 << 31) - 1
 // A run of bytes in the image.
 pub data Span { offset: Size, size: Size }
 
-// `site` is a position in the map's `sites`.
-pub data Block { offset: Size, size: Size, site: u32 }
-
-// Returns the offset just after the block. An empty block, as from malloc(0), still has an address
-// of its own.
-pub fn Block.end(self) -> Int { @offset + max(@size, 1) }
-
 // Only a Parser makes one, so its roots and blocks are inside the image, and its blocks are in
 // order of address and don't overlap.
 pub type HeapMap {
   pub readonly base: u64,
   pub readonly image_size: Size,
-  pub readonly roots: List<Span> = [],
-  pub readonly registers: List<u64> = [],
-  pub readonly blocks: List<Block> = [],
-  pub readonly sites: List<Text> = [],
+  pub readonly roots: List<Span>,
+  pub readonly registers: List<u64>,
+  pub readonly blocks: BlockTable,
+  pub readonly sites: List<Text>,
 }
 
-pub fn HeapMap.address(self, block: Block) -> u64 {
-  @base.checked_add(u64(block.offset)) else panic("a block is inside the image")
+pub fn HeapMap.address(self, id: Int) -> u64 {
+  @base.checked_add(u64(@blocks.offset(id))) else panic("a block is inside the image")
 }
 
 pub table Problem | message: Str {
@@ -94,8 +89,19 @@ fn Fields.finish(self) {
   if not @rest.is_empty() { fail Problem.extra_text }
 }
 
+// What the lines so far have said, from the image line on.
+type Entries {
+  base: u64,
+  image_size: Size,
+  roots: List<Span> = [],
+  registers: List<u64> = [],
+  blocks: block_table.Builder,
+  sites: List<Text> = [],
+  site_numbers: Map<List<u8>, u32> = Map(),
+}
+
 // Takes a map a line at a time, so that its text needn't be kept.
-pub type Parser { map: HeapMap? = none, site_numbers: Map<List<u8>, u32> = Map(), lines: Int = 0 }
+pub type Parser { entries: Entries? = none, lines: Int = 0 }
 
 pub fn Parser.new() -> Parser { Parser {} }
 
@@ -108,16 +114,16 @@ pub fn Parser.add_line(edit self, line: [u8]) {
 
 fn Parser.add_entry(edit self, edit fields: Fields) {
   keyword = fields.word()
-  edit map = @map else {
+  edit entries = @entries else {
     if keyword != "image" { fail Problem.image_not_first }
-    @map = read_image(edit fields)
+    @entries = read_image(edit fields)
     return
   }
 
   match keyword {
-    "block" => map.add_block(edit fields, edit @site_numbers)
-    "root" => map.roots.push(map.read_span(edit fields))
-    "register" => map.registers.push(fields.number())
+    "block" => entries.add_block(edit fields)
+    "root" => entries.roots.push(entries.read_span(edit fields))
+    "register" => entries.registers.push(fields.number())
     "image" => fail Problem.second_image
     else => fail Problem.unknown_line
   }
@@ -125,16 +131,16 @@ fn Parser.add_entry(edit self, edit fields: Fields) {
   fields.finish()
 }
 
-fn read_image(edit fields: Fields) -> HeapMap {
+fn read_image(edit fields: Fields) -> Entries {
   base = fields.number()
   image_size = Size.of(fields.number()) else fail Problem.image_too_large
   fields.finish()
   if base % word_size != 0 { fail Problem.unaligned_image }
   if i128(base) + image_size > 1 << 64 { fail Problem.image_too_large }
-  HeapMap { base, image_size }
+  Entries { base, image_size, blocks: block_table.Builder(image_size) }
 }
 
-fn HeapMap.read_span(self, edit fields: Fields) -> Span {
+fn Entries.read_span(self, edit fields: Fields) -> Span {
   address = fields.number()
   size = fields.number()
   offset = i128(address) - @base
@@ -142,31 +148,31 @@ fn HeapMap.read_span(self, edit fields: Fields) -> Span {
   Span { offset: Size(offset), size: Size(size) }
 }
 
-fn HeapMap.add_block(edit self, edit fields: Fields, edit site_numbers: Map<List<u8>, u32>) {
+fn Entries.add_block(edit self, edit fields: Fields) {
   span = @read_span(edit fields)
   if span.offset == @image_size { fail Problem.outside_image }
   if span.offset == 0 and @base == 0 { fail Problem.null_block }
-  if @blocks.size == max_blocks { fail Problem.too_many_blocks }
+  if @blocks.count == max_blocks { fail Problem.too_many_blocks }
 
   name = replace(edit fields.rest, [])
   if name.is_empty() { fail Problem.no_site }
   next_site = u32.of(@sites.size) else panic("there are no more sites than blocks")
-  site = site_numbers.get_or_insert(name, next_site)
+  site = @site_numbers.get_or_insert(name, next_site)
   if site == @sites.size { @sites.push(name.utf8() else fail Problem.site_not_utf8) }
-  @blocks.push(Block { offset: span.offset, size: span.size, site })
+  @blocks.add(Block { offset: span.offset, size: span.size, site })
 }
 
 pub fn Parser.finish(take self) -> HeapMap {
   // The blocks are in order, and no byte is in two of them.
-  claim if succeeds {
-    every i in 1..result.blocks.size { result.blocks[i - 1].end() <= result.blocks[i].offset }
+  tested claim if succeeds {
+    every id in 1..result.blocks.count() { result.blocks.end(id - 1) <= result.blocks.offset(id) }
   }
 
-  var map = take @map else fail BadMap.no_image
-  map.blocks.sort_by_int(block => block.offset)
-  for i in 1..map.blocks.size {
-    (before, after) = (map.blocks[i - 1], map.blocks[i])
-    if before.end() > after.offset { fail BadMap.overlap(map.address(before), map.address(after)) }
+  entries = take @entries else fail BadMap.no_image
+  Entries { base, image_size, roots, registers, blocks, sites, .. } = take entries
+  map = HeapMap { base, image_size, roots, registers, blocks: blocks.finish(), sites }
+  if map.blocks.first_overlap() is some(id) {
+    fail BadMap.overlap(map.address(id - 1), map.address(id))
   }
 
   map

@@ -7,7 +7,7 @@ test "a map with every kind of line" {
   expect map.roots == [Span { offset: 0, size: 16 }]
   expect map.registers == [u64.max_value()]
   expect map.sites == ["List#push  (list.c:7)", "main"]
-  expect map.blocks == [
+  expect map.blocks.list() == [
     Block { offset: 0x20, size: 32, site: 1 },
     Block { offset: 0x40, size: 8, site: 0 },
     Block { offset: 0xff, size: 0, site: 1 },

@@ -8,11 +8,12 @@ import ./leaks { Grouping }
 pub fn write<E>(map: HeapMap, classes: [Class], grouping: Grouping, add: fn([u8]) fails E) {
   sites = map.sites.map(site => printf.replace_control_chars(site))
   add("address\tsize\tclass\tleak\trole\tsite\n")
-  for id, block in map.blocks {
-    (address, class) = (map.address(block).hex(1), classes[id].name)
+  for id in 0..map.blocks.count() {
+    block = map.blocks.get(id)
+    (address, class) = (map.address(id).hex(1), classes[id].name)
     leak = if grouping.heads[id] is some(head) {
       role = if grouping.is_top[id] { "leaked" } else { "beneath" }
-      "0x{map.address(map.blocks[head]).hex(1)}\t{role}"
+      "0x{map.address(head).hex(1)}\t{role}"
     } else {
       "-\t-"
     }

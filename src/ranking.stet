@@ -56,14 +56,14 @@ pub fn rank_culprits(map: HeapMap, grouping: Grouping) -> List<Culprit> {
 // Returns the site that allocated most of the bytes of a leak's top. Going by addresses would split
 // one mistake between sites, wherever the allocator happened to put a cycle's blocks.
 fn site_to_blame(map: HeapMap, grouping: Grouping, leak: [Member]) -> u32 {
-  head_site = map.blocks[leak[0].head].site
-  if leak.all(member => not grouping.is_top[member.id] or map.blocks[member.id].site == head_site) {
+  head_site = map.blocks.site(leak[0].head)
+  if leak.all(member => not grouping.is_top[member.id] or map.blocks.site(member.id) == head_site) {
     return head_site
   }
 
   var shares = Shares()
   for member in leak {
-    block = map.blocks[member.id]
+    block = map.blocks.get(member.id)
     if grouping.is_top[member.id] { shares.get_or_insert(block.site, Tally {}).add(block) }
   }
 
@@ -73,7 +73,7 @@ fn site_to_blame(map: HeapMap, grouping: Grouping, leak: [Member]) -> u32 {
 fn Account.charge(edit self, map: HeapMap, grouping: Grouping, members: [Member]) {
   var leak = Leak { head: members[0].head, top: Tally {}, beneath: Tally {} }
   for member in members {
-    block = map.blocks[member.id]
+    block = map.blocks.get(member.id)
     if grouping.is_top[member.id] {
       leak.top.add(block)
       @tops.get_or_insert(block.site, Tally {}).add(block)
@@ -97,8 +97,10 @@ fn Account.close(take self, map: HeapMap, site: u32) -> Culprit {
 // Ranks the call sites of the blocks that only interior pointers keep alive.
 pub fn rank_interior_only(map: HeapMap, classes: [Class]) -> List<Share> {
   var shares = Shares()
-  for id, block in map.blocks {
-    if classes[id] == :interior_only { shares.get_or_insert(block.site, Tally {}).add(block) }
+  for id, class in classes {
+    if class != :interior_only { continue }
+    block = map.blocks.get(id)
+    shares.get_or_insert(block.site, Tally {}).add(block)
   }
 
   ranked(map, shares)

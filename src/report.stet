@@ -74,7 +74,7 @@ fn culprit_text(map: HeapMap, culprit: Culprit, max_leaks: Size) -> Text {
 }
 
 fn leak_text(map: HeapMap, leak: Leak) -> Text {
-  address = map.address(map.blocks[leak.head])
+  address = map.address(leak.head)
   top = if leak.top.blocks == 1 {
     "a block of {leak.top.bytes.with_noun("byte", "bytes")}"
   } else {

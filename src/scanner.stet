@@ -3,8 +3,9 @@
 // The image is read in pieces, on all cores, and is never in memory as a whole.
 import cores
 import ./block_index { BlockIndex }
+import ./block_table { BlockTable }
 import ./graph { Graph, Link }
-import ./heap_map { Block, HeapMap, Span, word_size }
+import ./heap_map { HeapMap, Span, word_size }
 import ./pointer { BlockId, Pointer }
 
 // A piece of this size stays in a core's cache from its read to the end of its scan.
@@ -28,7 +29,7 @@ pub fn scan<E: Copy>(
   scanner = Scanner {
     base: map.base,
     index: BlockIndex(map.blocks),
-    roots: BlockId(map.blocks.size),
+    roots: BlockId(map.blocks.count()),
   }
 
   var pieces = List<Piece>()
@@ -41,7 +42,7 @@ pub fn scan<E: Copy>(
   var builder = cores.fold(
     pieces,
     :in_order,
-    graph.Builder(BlockId(map.blocks.size)),
+    graph.Builder(BlockId(map.blocks.count())),
     piece => scanner.links_in(piece, read(piece.span)),
     (edit builder, take links) => for link in links { builder.add(link) },
   )
@@ -54,9 +55,10 @@ pub fn scan<E: Copy>(
 }
 
 // Returns spans that have all the blocks between them. A short gap is quicker to read than to skip.
-fn occupied_runs(blocks: [Block], max_gap: Int) -> List<Span> {
+fn occupied_runs(blocks: BlockTable, max_gap: Int) -> List<Span> {
   var runs = List<Span>()
-  for block in blocks {
+  for id in 0..blocks.count() {
+    block = blocks.get(id)
     if edit runs.last() is some(run) and block.offset - (run.offset + run.size) <= max_gap {
       run.size = block.offset + block.size - run.offset
     } else {

@@ -1,0 +1,193 @@
+// Keeps the blocks in order of address, in eight bytes each.
+//
+// A block's word has its offset in the top bits, so words sort as blocks do. Its size is in the
+// bottom 12, and its call site is in between. A size or a site that doesn't fit is kept aside, and
+// its field is all ones.
+import parallel
+
+// `site` is a position in the map's `sites`.
+pub data Block { offset: Size, size: Size, site: u32 }
+
+// Returns the offset just after the block. An empty block, as from malloc(0), still has an address
+// of its own.
+pub fn Block.end(self) -> Int { @offset + max(@size, 1) }
+
+// Only one block in 4 KB of the image can be too large for this, so few are kept aside.
+const size_bits = 12
+
+// The blocks of one batch, or of one bucket, fit in a core's cache.
+const batch_size = 1 << 18
+const bucket_bits = 10
+const bucket_count = 1 << bucket_bits
+
+type Shift = Int where 8 <= it <= 44
+
+// How the blocks of one image are packed, and what didn't fit, by its block's offset.
+type Packing {
+  offset_shift: Shift,
+  size_mask: u64,
+  site_mask: u64,
+  large_sizes: Map<Size, Size> = Map(),
+  high_sites: Map<Size, u32> = Map(),
+}
+
+fn Packing.new(image_size: Size) -> Packing {
+  offset_shift = Shift(64 - max(u64(max(image_size - 1, 0)).bit_width(), 20))
+  fields = (u64(1) << offset_shift) - 1
+  Packing {
+    offset_shift,
+    size_mask: fields & ((1 << size_bits) - 1),
+    site_mask: fields >> size_bits,
+  }
+}
+
+inline fn Packing.pack(edit self, block: Block) -> u64 {
+  if u64(block.size) >= @size_mask { @large_sizes[block.offset] = block.size }
+  (u64(block.offset) << @offset_shift)
+    | @site_field(block.offset, block.site)
+    | min(u64(block.size), @size_mask)
+}
+
+inline fn Packing.site_field(edit self, offset: Size, site: u32) -> u64 {
+  if site >= @site_mask { @high_sites[offset] = site }
+  min(u64(site), @site_mask) << size_bits
+}
+
+inline fn Packing.offset(self, word: u64) -> Size { Size(word >> @offset_shift) }
+
+inline fn Packing.size(self, word: u64) -> Size {
+  size = word & @size_mask
+  if size == @size_mask { @large_sizes[@offset(word)] } else { Size(size & ((1 << size_bits) - 1)) }
+}
+
+inline fn Packing.site(self, word: u64) -> u32 {
+  site = (word >> size_bits) & @site_mask
+  if site == @site_mask { @high_sites[@offset(word)] } else { u32(site) }
+}
+
+// A block's id is its position here.
+pub type BlockTable { packing: Packing, words: List<u64> }
+
+pub inline fn BlockTable.count(self) -> Size { @words.size }
+pub inline fn BlockTable.offset(self, id: Int) -> Size { @packing.offset(@words[id]) }
+pub inline fn BlockTable.size(self, id: Int) -> Size { @packing.size(@words[id]) }
+pub inline fn BlockTable.site(self, id: Int) -> u32 { @packing.site(@words[id]) }
+pub inline fn BlockTable.end(self, id: Int) -> Int { @offset(id) + max(@size(id), 1) }
+pub inline fn BlockTable.prefetch(self, id: Int) { @words.prefetch(id) }
+
+pub inline fn BlockTable.get(self, id: Int) -> Block {
+  Block { offset: @offset(id), size: @size(id), site: @site(id) }
+}
+
+pub fn BlockTable.list(self) -> List<Block> { List.filled_by(@count(), id => @get(id)) }
+
+// Returns the first block that the one before it runs into.
+pub fn BlockTable.first_overlap(self) -> Size? {
+  firsts = parallel.filled_by(@count().ceil_div(batch_size), batch => {
+    for id in max(batch * batch_size, 1)..min((batch + 1) * batch_size, @count()) {
+      if @end(id - 1) > @offset(id) { return some(Size(id)) }
+    }
+
+    none
+  })
+
+  firsts.filter_map(first => first).first()
+}
+
+// Words that are grouped by their top bits. Bucket n is `words[bounds[n]..bounds[n + 1]]`.
+type Batch { words: List<u64>, bounds: List<u32> }
+
+inline fn bucket_of(word: u64) -> Int { Int(word >> (64 - bucket_bits)) }
+
+fn Batch.new(words: [u64]) -> Batch {
+  var next = [u32(0); bucket_count], bounds: List<u32> = [0]
+  for word in words { next[bucket_of(word)] += 1 }
+  for bucket in 0..bucket_count {
+    bounds.push(bounds[bucket] + next[bucket])
+    next[bucket] = bounds[bucket]
+  }
+
+  var grouped = List.filled(words.size, u64(0))
+  for word in words {
+    edit at = next[bucket_of(word)]
+    grouped[at] = word
+    at += 1
+  }
+
+  Batch { words: grouped, bounds }
+}
+
+fn Batch.bucket(self, bucket: Int) -> [u64] { @words[@bounds[bucket]..@bounds[bucket + 1]] }
+
+// Collects blocks in any order.
+pub type Builder {
+  pub readonly count: Size = 0,
+  packing: Packing,
+  batches: List<Batch> = [],
+  recent: List<u64> = [],
+}
+
+pub fn Builder.new(image_size: Size) -> Builder { Builder { packing: Packing(image_size) } }
+
+// The block has to start inside the image.
+pub inline fn Builder.add(edit self, block: Block) {
+  @recent.push(@packing.pack(block))
+  @count += 1
+  if @recent.size == batch_size { @end_batch() }
+}
+
+fn Builder.end_batch(edit self) {
+  @batches.push(Batch(@recent))
+  @recent.clear()
+}
+
+// Sorts the buckets on all cores.
+pub fn Builder.finish(take self) -> BlockTable {
+  var builder = self
+  builder.end_batch()
+  Builder { count, packing, batches, .. } = take builder
+  bounds = List.filled_by(bucket_count + 1, n => batches.sum(batch => Int(batch.bounds[n])))
+  var words = List.filled(count, u64(0))
+  parallel.parts(edit words, bounds, (bucket, edit part) => {
+    var at = 0
+    for batch in batches {
+      some_words = batch.bucket(bucket)
+      part[at..at + some_words.size].copy_from(some_words)
+      at += some_words.size
+    }
+
+    sort_by_offset(edit part, packing.offset_shift)
+  })
+
+  BlockTable { packing, words }
+}
+
+const digit_bits = 9
+const digit_count = 1 << digit_bits
+
+// A radix sort, which skips the bits that all the offsets share, such as those of their alignment.
+simd fn sort_by_offset(edit words: [u64], offset_shift: Shift) {
+  if words.size < digit_count / 4 { return words.sort() }
+  var differing: u64 = 0
+  for word in words { differing |= word ^ words[0] }
+  differing = differing >> offset_shift << offset_shift
+
+  var spare = List.filled(words.size, u64(0))
+  for shift in differing.trailing_zeros()..differing.bit_width() by 2 * digit_bits {
+    sort_by_digit(words, edit spare, shift)
+    sort_by_digit(spare, edit words, min(shift + digit_bits, 63))
+  }
+}
+
+inline fn sort_by_digit(words: [u64], edit sorted: [u64], shift: Int) {
+  require 0 <= shift < 64
+
+  var next = [u32(0); digit_count], total: u32 = 0
+  for word in words { next[Int((word >> shift) % digit_count)] += 1 }
+  for edit start in next { (start, total) = (total, total + start) }
+  for word in words {
+    edit at = next[Int((word >> shift) % digit_count)]
+    sorted[at] = word
+    at += 1
+  }
+}

@@ -1,0 +1,48 @@
+import random
+
+fn table_of(image_size: Size, blocks: [Block]) -> BlockTable {
+  var builder = Builder(image_size)
+  for block in blocks { builder.add(block) }
+  builder.finish()
+}
+
+// Returns blocks at different offsets, in random order. Many have a size or a site that just fits
+// its field, or just doesn't.
+fn random_blocks(edit rng: random.Rng, count: Size, range: Size, step: Size) -> List<Block> {
+  offsets = Set.of(List.filled_by(count, _ => Size(rng.below(range) / step * step)))
+  offsets.keys().map(offset => Block {
+    offset,
+    size: max((1 << rng.below(15)) - rng.below(3), 0),
+    site: u32(max((1 << rng.below(32)) - rng.below(3), 0)),
+  })
+}
+
+test "blocks come back whole and in order, whatever the image's size" (seed: u64) {
+  var rng = random.new(seed)
+  image_size = min((1 << (1 + rng.below(56))) + rng.below(3) - 1, 1 << 56)
+  range = max(image_size >> [0, 10, 20][rng.below(3)], 1)
+  blocks = random_blocks(edit rng, rng.below(500), range, step: [1, 16][rng.below(2)])
+  expect table_of(image_size, blocks).list() == blocks.sorted_by(block => block.offset)
+}
+
+test "the largest image's last byte" {
+  blocks = [
+    Block { offset: 0, size: 254, site: 0 },
+    Block { offset: (1 << 56) - 1, size: 1, site: 7 },
+  ]
+  expect table_of(1 << 56, blocks.reversed()).list() == blocks
+}
+
+test "an overlap is found where two batches meet" {
+  var builder = Builder(1 << 30)
+  for id in reverse 0..batch_size + 2 {
+    builder.add(Block { offset: id * 8, size: if id < batch_size - 1 { 8 } else { 9 }, site: 0 })
+  }
+
+  expect builder.finish().first_overlap() == batch_size
+}
+
+test "many blocks at one offset overlap" {
+  blocks = List.filled(300, Block { offset: 8, size: 0, site: 0 })
+  expect table_of(64, blocks).first_overlap() == 1
+}
