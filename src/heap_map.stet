@@ -10,7 +10,9 @@
 
 must only panic explicitly
 
+import ./block_lines
 import ./block_table { Block, BlockTable }
+import ./call_sites { CallSites, blank }
 
 pub const word_size = 8
 
@@ -62,8 +64,6 @@ pub BadMap is Shown {
   }
 }
 
-const blank = ascii_set(" \t")
-
 // The part of a line that hasn't been read yet.
 type Fields { rest: [u8] }
 
@@ -75,14 +75,7 @@ fn Fields.word(edit self) -> [u8] {
 }
 
 fn Fields.number(edit self) -> u64 {
-  word = @word()
-  number = if word.strip_prefix("0x") is some(hex) {
-    hex.parse_digits_u64(16)
-  } else {
-    word.to_u64()
-  }
-
-  number else fail Problem.bad_number
+  block_lines.parse_number(@word()) else fail Problem.bad_number
 }
 
 fn Fields.finish(self) {
@@ -96,11 +89,10 @@ type Entries {
   roots: List<Span> = [],
   registers: List<u64> = [],
   blocks: block_table.Builder,
-  sites: List<Text> = [],
-  site_numbers: Map<List<u8>, u32> = Map(),
+  sites: CallSites = CallSites(),
 }
 
-// Takes a map a line at a time, so that its text needn't be kept.
+// Takes a map some lines at a time, so that its text needn't be kept.
 pub type Parser { entries: Entries? = none, lines: Int = 0 }
 
 pub fn Parser.new() -> Parser { Parser {} }
@@ -110,6 +102,31 @@ pub fn Parser.add_line(edit self, line: [u8]) {
   var fields = Fields { rest: line.trim() }
   if fields.rest.is_empty() or fields.rest.starts_with("#") { return }
   @add_entry(edit fields) catch problem { fail BadMap.bad_line(@lines, problem) }
+}
+
+// Adds the whole lines of `text` that start before `stop`, and returns how many bytes they have.
+pub fn Parser.add_lines(edit self, text: [u8], stop: Size = Size.largest()) -> Size {
+  var at: Size = 0
+  loop {
+    if edit @entries is some(entries) {
+      progress = block_lines.read(
+        text[at..],
+        stop - at,
+        max_lines: max_blocks - entries.blocks.count,
+        base: entries.base,
+        image_size: entries.image_size,
+        blocks: edit entries.blocks,
+        sites: edit entries.sites,
+      )
+      at += progress.bytes
+      @lines += progress.lines
+    }
+
+    if at >= stop { return at }
+    size = text[at..].find('\n') else return at
+    @add_line(text[at..at + size])
+    at += size + 1
+  }
 }
 
 fn Parser.add_entry(edit self, edit fields: Fields) {
@@ -156,9 +173,7 @@ fn Entries.add_block(edit self, edit fields: Fields) {
 
   name = replace(edit fields.rest, [])
   if name.is_empty() { fail Problem.no_site }
-  next_site = u32.of(@sites.size) else panic("there are no more sites than blocks")
-  site = @site_numbers.get_or_insert(name, next_site)
-  if site == @sites.size { @sites.push(name.utf8() else fail Problem.site_not_utf8) }
+  site = @sites.number(name) else fail Problem.site_not_utf8
   @blocks.add(Block { offset: span.offset, size: span.size, site })
 }
 
@@ -170,7 +185,15 @@ pub fn Parser.finish(take self) -> HeapMap {
 
   entries = take @entries else fail BadMap.no_image
   Entries { base, image_size, roots, registers, blocks, sites, .. } = take entries
-  map = HeapMap { base, image_size, roots, registers, blocks: blocks.finish(), sites }
+  map = HeapMap {
+    base,
+    image_size,
+    roots,
+    registers,
+    blocks: blocks.finish(),
+    sites: sites.into_names(),
+  }
+
   if map.blocks.first_overlap() is some(id) {
     fail BadMap.overlap(map.address(id - 1), map.address(id))
   }
@@ -180,6 +203,6 @@ pub fn Parser.finish(take self) -> HeapMap {
 
 pub fn parse(text: [u8]) -> HeapMap {
   var parser = Parser()
-  for line in text.split('\n') { parser.add_line(line) }
+  parser.add_line(text[parser.add_lines(text)..])
   parser.finish()
 }

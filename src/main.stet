@@ -7,6 +7,7 @@ import ./graph { Graph }
 import ./heap_map { BadMap, HeapMap }
 import ./leaks
 import ./listing
+import ./map_file
 import ./report
 import ./scanner
 
@@ -27,12 +28,6 @@ const exit_output_lost = 3
 
 type WrongImageSize { expected: Size, actual: Size }
 
-fn read_map(path: Path) -> HeapMap {
-  var parser = heap_map.Parser()
-  io.reader(path).each_line(line => parser.add_line(line))
-  parser.finish()
-}
-
 fn read_inputs(options: Options) -> (HeapMap, Graph) {
   image = io.open(options.image.path())
   kind = image.stat().kind
@@ -40,7 +35,7 @@ fn read_inputs(options: Options) -> (HeapMap, Graph) {
     fail image.error(if kind == :folder { :is_folder } else { :not_file })
   }
 
-  map = read_map(options.map.path())
+  map = map_file.read(options.map.path())
   actual = image.size()
   if actual != map.image_size { fail WrongImageSize { expected: map.image_size, actual } }
 

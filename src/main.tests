@@ -28,6 +28,14 @@ test "inputs that are missing, damaged or don't fit each other are refused" with
   })
 }
 
+test "a map may have a byte-order mark, a very long line and no last line feed" with scenarios {
+  with_tool(() => {
+    write_file("image", "12345678")
+    write_file("map", "\u{feff}image 8 8\r\n#{"x".repeat(200_000)}\nblock 8 8 a\nregister 8")
+    expect run_command("image map").exit_code == 0
+  })
+}
+
 fn check(sample: Sample, options: Str = "") -> CommandResult {
   write_file("image", sample.image)
   write_file("map", sample.map_text())

@@ -93,3 +93,47 @@ pub fn drawn(block_count: Size, pointers: Str) -> Sample {
 
   sample
 }
+
+// Returns a map whose lines are written in all the ways that a map allows. Half of these maps then
+// have one byte changed, which usually damages them.
+pub fn random_map_text(seed: u64) -> List<u8> {
+  var rng = random.new(seed)
+  base = [u64(0), 0x7f00_0000_1008, 0xffff_ff00_0000_0000][rng.below(3)]
+  step = 1 << (4 + 6 * rng.below(6))
+  var slots = List.filled_by(rng.below(40), slot => slot + 1)
+  rng.shuffle(edit slots)
+  var text = "# a map\n\nimage {base} {(slots.size + 1) * step}\n"
+  for slot in slots {
+    address = random_spelling(base + u64(slot * step), edit rng)
+    size = random_spelling(u64(rng.below(step + 1)), edit rng)
+    site = ["a", "a\u{0}", "é b", "1 2", "\u{c}c"][rng.below(5)]
+      + "x".repeat([0, 0, 30, 61, 62, 63, 200][rng.below(7)])
+    text.add(match rng.below(16) {
+      0 => "root {address} {size}\n"
+      1 => "register {address}\n"
+      2 => " block\t{address}  {size}\t{site}\n"
+      3 => "block {address} {size} \t{site} \r\n"
+      4 => "#block {address} {size} {site}\n"
+      else => "block {address} {size} {site}\n"
+    })
+  }
+
+  var bytes = text.into_bytes()
+  if rng.below(2) == 0 { bytes.pop() }
+  odd_bytes = concat(["/09:@AFG`afgxX \t\r\n+-\u{0}\u{10}", [0xb0, 0xe1]])
+  if rng.below(2) == 0 {
+    bytes[rng.below(bytes.size)] = odd_bytes[rng.below(odd_bytes.size)]
+  }
+
+  bytes
+}
+
+fn random_spelling(number: u64, edit rng: random.Rng) -> Text {
+  match rng.below(6) {
+    0 => "0x{number.hex(rng.below(20))}"
+    1 => "0x{number.hex(1).upper_ascii()}"
+    2 => number.zero_pad(rng.below(12))
+    3 => "{number}"
+    else => if number < 1 << 32 { "{number}" } else { "0x{number.hex(1)}" }
+  }
+}

@@ -1,0 +1,48 @@
+import ./heap_map
+import ./plain_map
+import ./samples
+
+fn check(text: [u8]) {
+  expect plain_map.outcome(() => heap_map.parse(text)) == plain_map.outcome_of(text)
+}
+
+test "a map reads as it does a line at a time" (seed: u64) { check(samples.random_map_text(seed)) }
+
+// A line is only read quickly if this much comes after it.
+const padding = "#".repeat(reach)
+
+test "so does a line with any one byte changed" {
+  line = "block 0x7fA0 4096 f\n"
+  for at in 0..line.size {
+    for byte in 0..256 {
+      var changed = copy line.bytes
+      changed[at] = u8(byte)
+      check(concat(["image 0x1000 0x100000\n", changed, padding]))
+    }
+  }
+}
+
+test "so does a block at the edge of the image, or with no call site" {
+  line = each(
+    "0x0 1 f",
+    "0x1 15 f",
+    "0x1 16 f",
+    "0xf 0 f",
+    "0x10 0 f",
+    "0x8 1 ",
+    "0x8 1  \r",
+    "0x 1 f",
+    "0x8  f",
+  )
+  check("image {each(0, 8)} 16\nblock {line}\n{padding}")
+}
+
+test "it takes the usual lines, up to the stop and the limit" {
+  text = "block 0x10 8 f\nblock 24 0x8 g\nblock 0x20 8 f\n{padding}"
+  var blocks = block_table.Builder(64), sites = CallSites()
+  expect read(text, text.size, 9, 0, 64, edit blocks, edit sites)
+    == Progress { bytes: 45, lines: 3 }
+  expect read(text, 15, 9, 0, 64, edit blocks, edit sites) == Progress { bytes: 15, lines: 1 }
+  expect read(text, text.size, 2, 0, 64, edit blocks, edit sites)
+    == Progress { bytes: 30, lines: 2 }
+}
