@@ -136,9 +136,28 @@ pub inline fn Builder.add(edit self, block: Block) {
   if @recent.size == batch_size { @end_batch() }
 }
 
-fn Builder.end_batch(edit self) {
-  @batches.push(Batch(@recent))
-  @recent.clear()
+// Does the first step of the sort for the recent blocks, which are still in this core's cache.
+pub fn Builder.end_batch(edit self) {
+  if not @recent.is_empty() { @batches.push(Batch(@recent.take())) }
+}
+
+// Adds another builder's blocks, which are of the same image. Its site n is `sites[n]` here.
+pub fn Builder.append(edit self, take other: Builder, sites: [u32]) {
+  var more = other
+  more.end_batch()
+  Builder { count, packing, batches, .. } = take more
+  @count += count
+  for offset, size in packing.large_sizes { @packing.large_sizes[offset] = size }
+  site_bits = packing.site_mask << size_bits
+  for batch in take batches {
+    var renumbered = batch
+    for edit word in renumbered.words {
+      word =
+        (word & ~site_bits) | @packing.site_field(packing.offset(word), sites[packing.site(word)])
+    }
+
+    @batches.push(renumbered)
+  }
 }
 
 // Sorts the buckets on all cores.

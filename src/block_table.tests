@@ -46,3 +46,17 @@ test "many blocks at one offset overlap" {
   blocks = List.filled(300, Block { offset: 8, size: 0, site: 0 })
   expect table_of(64, blocks).first_overlap() == 1
 }
+
+test "appended blocks keep their sizes, and get their new sites" (seed: u64) {
+  var rng = random.new(seed)
+  image_size = 1 << (30 + rng.below(27))
+  blocks = random_blocks(edit rng, rng.below(40), image_size, step: 1)
+  var all = Builder(image_size)
+  for some_blocks in blocks.chunks(15) {
+    var part = Builder(image_size)
+    for n, block in some_blocks { part.add(Block { ..block, site: u32(n) }) }
+    all.append(part, some_blocks.map(block => block.site))
+  }
+
+  expect all.finish().list() == blocks.sorted_by(block => block.offset)
+}

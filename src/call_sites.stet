@@ -36,6 +36,11 @@ pub fn CallSites.number(edit self, name: [u8]) -> u32? {
   site
 }
 
+// Returns the number here of each of the other's sites.
+pub fn CallSites.numbers_of(edit self, other: CallSites) -> List<u32> {
+  other.names.map(name => @number(name) else panic("a Text is UTF-8"))
+}
+
 const ones_then_zeros: [u8; 2 * ending_size] =
   arrays.filled_by(i => if i < ending_size { 255 } else { 0 })
 

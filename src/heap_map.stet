@@ -82,14 +82,19 @@ fn Fields.finish(self) {
   if not @rest.is_empty() { fail Problem.extra_text }
 }
 
+pub type Image { base: u64, size: Size }
+
 // What the lines so far have said, from the image line on.
 type Entries {
-  base: u64,
-  image_size: Size,
+  image: Image,
   roots: List<Span> = [],
   registers: List<u64> = [],
   blocks: block_table.Builder,
   sites: CallSites = CallSites(),
+}
+
+fn Entries.new(image: Image) -> Entries {
+  Entries { image, blocks: block_table.Builder(image.size) }
 }
 
 // Takes a map some lines at a time, so that its text needn't be kept.
@@ -113,8 +118,8 @@ pub fn Parser.add_lines(edit self, text: [u8], stop: Size = Size.largest()) -> S
         text[at..],
         stop - at,
         max_lines: max_blocks - entries.blocks.count,
-        base: entries.base,
-        image_size: entries.image_size,
+        base: entries.image.base,
+        image_size: entries.image.size,
         blocks: edit entries.blocks,
         sites: edit entries.sites,
       )
@@ -133,7 +138,7 @@ fn Parser.add_entry(edit self, edit fields: Fields) {
   keyword = fields.word()
   edit entries = @entries else {
     if keyword != "image" { fail Problem.image_not_first }
-    @entries = read_image(edit fields)
+    @entries = Entries(read_image(edit fields))
     return
   }
 
@@ -148,33 +153,56 @@ fn Parser.add_entry(edit self, edit fields: Fields) {
   fields.finish()
 }
 
-fn read_image(edit fields: Fields) -> Entries {
+fn read_image(edit fields: Fields) -> Image {
   base = fields.number()
   image_size = Size.of(fields.number()) else fail Problem.image_too_large
   fields.finish()
   if base % word_size != 0 { fail Problem.unaligned_image }
   if i128(base) + image_size > 1 << 64 { fail Problem.image_too_large }
-  Entries { base, image_size, blocks: block_table.Builder(image_size) }
+  Image { base, size: image_size }
 }
 
 fn Entries.read_span(self, edit fields: Fields) -> Span {
   address = fields.number()
   size = fields.number()
-  offset = i128(address) - @base
-  if offset < 0 or offset + size > @image_size { fail Problem.outside_image }
+  offset = i128(address) - @image.base
+  if offset < 0 or offset + size > @image.size { fail Problem.outside_image }
   Span { offset: Size(offset), size: Size(size) }
 }
 
 fn Entries.add_block(edit self, edit fields: Fields) {
   span = @read_span(edit fields)
-  if span.offset == @image_size { fail Problem.outside_image }
-  if span.offset == 0 and @base == 0 { fail Problem.null_block }
+  if span.offset == @image.size { fail Problem.outside_image }
+  if span.offset == 0 and @image.base == 0 { fail Problem.null_block }
   if @blocks.count == max_blocks { fail Problem.too_many_blocks }
 
   name = replace(edit fields.rest, [])
   if name.is_empty() { fail Problem.no_site }
   site = @sites.number(name) else fail Problem.site_not_utf8
   @blocks.add(Block { offset: span.offset, size: span.size, site })
+}
+
+// Returns none until the image line has been read.
+pub fn Parser.image(self) -> Image? { @entries?.image }
+
+// Returns a parser for any part of a map that comes after its image line.
+pub fn Parser.for_part(image: Image) -> Parser { Parser { entries: Entries(image) } }
+
+// Does what it can on a part's own core, before the part is appended.
+pub fn Parser.end_part(edit self) {
+  if edit @entries is some(entries) { entries.blocks.end_batch() }
+}
+
+// Adds the part that comes next. Returns false if there would be too many blocks.
+pub fn Parser.append(edit self, take part: Parser) -> Bool {
+  edit entries = @entries else panic("a part comes after the image line")
+  more = take part.entries else panic("a part knows the image")
+  Entries { roots, registers, blocks, sites, .. } = take more
+  if blocks.count > max_blocks - entries.blocks.count { return false }
+  entries.roots.append(roots)
+  entries.registers.append(registers)
+  entries.blocks.append(blocks, entries.sites.numbers_of(sites))
+  true
 }
 
 pub fn Parser.finish(take self) -> HeapMap {
@@ -184,10 +212,10 @@ pub fn Parser.finish(take self) -> HeapMap {
   }
 
   entries = take @entries else fail BadMap.no_image
-  Entries { base, image_size, roots, registers, blocks, sites, .. } = take entries
+  Entries { image, roots, registers, blocks, sites, .. } = take entries
   map = HeapMap {
-    base,
-    image_size,
+    base: image.base,
+    image_size: image.size,
     roots,
     registers,
     blocks: blocks.finish(),

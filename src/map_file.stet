@@ -1,13 +1,98 @@
 // Reads a map from a file or a pipe.
+//
+// A large file is read in parts, on all cores. A part doesn't know its line numbers, so if anything
+// is wrong, the file is read again in order, to say what and where.
+import cores
 import io
-import ./heap_map { HeapMap }
+import ./heap_map { HeapMap, Image, Parser }
 
 const byte_order_mark: [u8; 3] = [0xef, 0xbb, 0xbf]
 
-pub fn read(path: Path) -> HeapMap { read_in_order(io.reader(path)) }
+// Each part looks up the call sites anew, so it's much larger than the buffer that it's read into.
+const default_part_size = 8 << 20
+const default_buffer_size = 128 << 10
+
+type NeedsReadingInOrder {}
+
+pub fn read(path: Path) -> HeapMap {
+  reader = io.reader(path)
+  if reader.position() == 0 and reader.size() is some(size) and size > default_part_size {
+    if try_parts(path, size) is some(parser) { return parser.finish() }
+  }
+
+  read_in_order(reader)
+}
+
+fn try_parts(path: Path, size: Size) -> Parser? {
+  {
+    file = io.open(path)
+    some(read_in_parts(size, read_at: (at, edit buffer) => file.read_at(at, edit buffer)))
+  } catch _ {
+    none
+  }
+}
+
+// A file that's read at any offset. Each part has the lines that start within `part_size` bytes.
+fn read_in_parts<E: Copy>(
+  size: Size,
+  part_size: Size = default_part_size,
+  buffer_size: Size = default_buffer_size,
+  read_at: concurrent fn(Int, edit [u8]) -> Int fails E,
+) -> Parser {
+  var start = List.filled(min(buffer_size, size), u8(0)), first = Parser()
+  if read_at(0, edit start) < start.size { fail NeedsReadingInOrder {} }
+  mark_size = if start.starts_with(byte_order_mark) { byte_order_mark.size } else { 0 }
+  rest = mark_size + first.add_lines(start[mark_size..])
+  image = first.image() else fail NeedsReadingInOrder {}
+
+  cores.fold(
+    List.filled_by((size - rest).ceil_div(part_size), n => rest + n * part_size),
+    :in_order,
+    first,
+    from => read_part(image, from, min(from + part_size, size), size, buffer_size, read_at),
+    (edit parser, take part) => if not parser.append(part) { fail NeedsReadingInOrder {} },
+  )
+}
+
+// Parses the lines that start at `from` or later, and before `stop`.
+fn read_part<E>(
+  image: Image,
+  from: Int,
+  stop: Int,
+  file_size: Size,
+  buffer_size: Size,
+  read_at: fn(Int, edit [u8]) -> Int fails E,
+) -> Parser {
+  // The line that has the byte before `from` belongs to an earlier part.
+  var parser = Parser.for_part(image), at = from - 1, is_in_earlier_line = true
+  var buffer = List.filled(buffer_size, u8(0))
+  while at < stop {
+    size = min(buffer.size, file_size - at)
+    if read_at(at, edit buffer[..size]) < size { fail NeedsReadingInOrder {} }
+    text = buffer[..size]
+    if is_in_earlier_line {
+      is_in_earlier_line = not text.has('\n')
+      at += min(text.find_or_end('\n') + 1, size)
+      continue
+    }
+
+    used = parser.add_lines(text, stop - at)
+    if used > 0 {
+      at += used
+    } else if at + size < file_size {
+      buffer.grow_by(buffer.size, 0)
+    } else {
+      parser.add_line(text)
+      break
+    }
+  }
+
+  parser.end_part()
+  parser
+}
 
 fn read_in_order(take from: io.Reader) -> HeapMap {
-  var reader = from, parser = heap_map.Parser()
+  var reader = from, parser = Parser()
   _ = reader.fill(byte_order_mark.size)
   if reader.buffered().starts_with(byte_order_mark) { reader.skip(byte_order_mark.size) }
 

@@ -94,3 +94,19 @@ expected = f"""
 """
 if run.returncode != 1 or run.stdout.split() != expected.split():
     sys.exit(f"expected:{expected}but got exit code {run.returncode}:\n{run.stdout}{run.stderr}")
+
+# A map reads the same from a pipe, and a mistake far into a large one is reported with its line.
+with open("large.map") as lines:
+    text = lines.read()
+piped = subprocess.run(
+    [command[0], "large.image", "/dev/stdin", *command[3:]], input=text, capture_output=True, text=True
+)
+if (piped.returncode, piped.stdout) != (1, run.stdout):
+    sys.exit(f"from a pipe, got exit code {piped.returncode}:\n{piped.stdout}{piped.stderr}")
+
+with open("damaged.map", "w") as lines:
+    lines.write(text + "block 1 1 outside\n")
+damaged = subprocess.run([command[0], "large.image", "damaged.map"], capture_output=True, text=True)
+problem = f"line {len(slots) + 5}: this isn't all inside the image"
+if (damaged.returncode, damaged.stdout) != (2, "") or problem not in damaged.stderr:
+    sys.exit(f"expected {problem}, but got exit code {damaged.returncode}: {damaged.stderr}")
