@@ -1,8 +1,8 @@
 // Lists every block, for other programs to read.
 import printf
-import ./classes { Class }
+import ./plain/classes { Class }
 import ./heap_map { HeapMap }
-import ./leaks { Grouping }
+import ./plain/leaks { Grouping }
 
 // Writes a heading and then a line for each block, in order of address, with tabs between fields.
 pub fn write<E>(map: HeapMap, classes: [Class], grouping: Grouping, add: fn([u8]) fails E) {

@@ -2,10 +2,10 @@
 import cli
 import io
 import system
-import ./classes
-import ./graph { Graph }
+import ./plain/classes
+import ./plain/graph { Graph }
 import ./heap_map { BadMap, HeapMap }
-import ./leaks
+import ./plain/leaks
 import ./listing
 import ./map_file
 import ./report

@@ -1,7 +1,7 @@
 // Charges each leak to a call site, and ranks the sites by bytes.
-import ./classes { Class, Tally }
+import ./plain/classes { Class, Tally }
 import ./heap_map { HeapMap }
-import ./leaks { Grouping }
+import ./plain/leaks { Grouping }
 import ./pointer { BlockId }
 
 pub data Leak { head: BlockId, top: Tally, beneath: Tally }

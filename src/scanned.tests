@@ -1,4 +1,4 @@
-import ./graph { Graph }
+import ./plain/graph { Graph }
 import ./heap_map
 import ./samples { Sample }
 import ./scanner

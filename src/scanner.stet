@@ -4,7 +4,7 @@
 import cores
 import ./block_index { BlockIndex }
 import ./block_table { BlockTable }
-import ./graph { Graph, Link }
+import ./plain/graph { Graph, Link }
 import ./heap_map { HeapMap, Span, word_size }
 import ./pointer { BlockId, Pointer }
 

@@ -1,7 +1,7 @@
-import ./model
-import ./samples
-import ./scanned { graph_of }
-import ./heap_map
+import /src/model
+import /src/samples
+import /src/scanned { graph_of }
+import /src/heap_map
 
 // Returns the first letter of each block's class.
 fn classes_of(block_count: Size, pointers: Str) -> Text {

@@ -1,7 +1,7 @@
 // Sorts the blocks by how the roots reach them.
 import ./graph { Follow, Graph }
-import ./block_table { Block, BlockTable }
-import ./pointer { BlockId }
+import /src/block_table { Block, BlockTable }
+import /src/pointer { BlockId }
 
 pub table Class | title: Str {
   reachable     | "reachable"

@@ -7,7 +7,7 @@ part proofs/leaks
 
 import ./classes { Class, keeps_what_it_points_at }
 import ./graph { Graph }
-import ./pointer { BlockId }
+import /src/pointer { BlockId }
 
 // For each block, the head of its leak if it's lost, and whether it's in that leak's top.
 pub data Grouping { heads: List<BlockId?>, is_top: List<Bool> }

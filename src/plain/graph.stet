@@ -2,7 +2,7 @@
 // one more node after them, which nothing points at.
 part proofs/graph
 
-import ./pointer { BlockId, Pointer }
+import /src/pointer { BlockId, Pointer }
 
 // A pointer, and the node that holds it.
 pub data Link { from: BlockId, pointer: Pointer }

@@ -1,6 +1,6 @@
-import ./model { Place }
-import ./samples { Sample }
-import ./scanned { graph_of }
+import /src/model { Place }
+import /src/samples { Sample }
+import /src/scanned { graph_of }
 
 fn places_in(sample: Sample) -> List<Place?> {
   scanned = graph_of(sample)
