@@ -1,81 +1,113 @@
-// Finds the block at an offset with one memory access and no search.
+// Finds the block at an offset, usually with one memory access and no search.
 //
-// The heap has two bits for each of its bytes: whether a block starts there, and whether a block
-// covers it. Blocks are numbered in order of address, so a block's number is the count of the
-// start bits before its own.
+// The heap is divided into granules, as large as its blocks' alignment, and each has a bit that
+// says whether a block starts there. Blocks are numbered in order of address, so a block's number
+// is the count of the bits before its own.
 import ./block_table { BlockTable }
-import ./heap_map { word_size }
 import ./pointer { BlockId, Pointer }
 
-const cell_size = 64
+const cell_granules = 32
 
-// Describes 64 bytes of the heap, with the first in the lowest bit.
-type Cell { starts: u64 = 0, covered: u64 = 0, starts_before: u32 = 0 }
+// A granule has from 8 to 64 bytes.
+type GranuleBits = Int where 3 <= it <= 6
 
-// The heap is the `size` bytes from the offset `first`. No block is outside it.
-pub type BlockIndex { pub readonly first: Size, pub readonly size: Size, cells: List<Cell> }
+// Describes 32 granules, with the first in the lowest bit. If a block starts in the middle of one,
+// the cell is irregular: it has no `starts`, and that flag is added to `starts_before`.
+type Cell { starts: u32 = 0, starts_before: u32 = 0 }
 
-// Returns a mask of bit 0 up to and including `bit`.
-inline fn bits_through(bit: Int) -> u64 {
-  require 0 <= bit < cell_size
+const irregular: u32 = 1 << 31
 
-  u64.max_value() >> (cell_size - 1 - bit)
+// How many cells one core fills at a time.
+const chunk_cells = 1 << 13
+
+// The heap is the `size` bytes from the offset `first`. No block is outside it. A distance is an
+// offset from `first`.
+pub type BlockIndex {
+  pub readonly first: Size = 0,
+  pub readonly size: Size = 0,
+  granule_bits: GranuleBits = 3,
+  cells: List<Cell> = [],
 }
 
-// The blocks have to be in order of address, and mustn't overlap.
+// The blocks mustn't overlap.
 pub fn BlockIndex.new(blocks: BlockTable) -> BlockIndex {
-  if blocks.count() == 0 { return BlockIndex { first: 0, size: 0, cells: [] } }
-  first = blocks.offset(0) / cell_size * cell_size
+  if blocks.count() == 0 { return BlockIndex {} }
+  first = blocks.offset(0)
   size = blocks.end(blocks.count() - 1) - first
+  granule_bits = GranuleBits(blocks.alignment_bits.clamp(3, 6))
+  cell_size = cell_granules << granule_bits
   var cells = List.filled(size.ceil_div(cell_size), Cell {})
-  for id in 0..blocks.count() {
-    (start, last) = (Size(blocks.offset(id) - first), Size(blocks.end(id) - 1 - first))
-    edit cell = cells[start / cell_size]
-    if cell.covered == 0 { cell.starts_before = u32(id) }
-    cell.starts |= u64(1) << (start % cell_size)
+  cells.parallel_chunks(chunk_cells, (start, edit chunk) => {
+    fill(edit chunk, blocks, first + start * cell_size, granule_bits)
+  })
 
-    from_start = u64.max_value() <<% (start % cell_size)
-    if last / cell_size == start / cell_size {
-      cell.covered |= from_start & bits_through(last % cell_size)
-    } else {
-      cell.covered |= from_start
-      inside = Cell { covered: u64.max_value(), starts_before: u32(id + 1) }
-      cells[start / cell_size + 1..last / cell_size].fill(inside)
-      cells[last / cell_size] = Cell { ..inside, covered: bits_through(last % cell_size) }
-    }
+  BlockIndex { first, size, granule_bits, cells }
+}
+
+// Fills in the cells from the offset `start`. If no block is there, they're left as zeros, which
+// find nothing and take no memory.
+simd fn fill(edit cells: [Cell], blocks: BlockTable, start: Size, granule_bits: GranuleBits) {
+  first_id = blocks.count_before(start)
+  end_id = blocks.count_before(start + cells.size * (cell_granules << granule_bits))
+  if first_id == end_id and blocks.end(first_id - 1) <= start { return }
+
+  // At first, each cell counts its own blocks.
+  for id in first_id..end_id {
+    distance = Size(blocks.offset(id) - start)
+    granule = distance >> granule_bits
+    edit cell = cells[granule / cell_granules]
+    cell.starts |= u32(1) << (granule % cell_granules)
+    cell.starts_before += 1
+    if distance.trailing_zeros() < granule_bits { cell.starts_before |= irregular }
   }
 
-  BlockIndex { first, size, cells }
+  var total = u32(first_id)
+  for edit cell in cells {
+    (flag, count) = (cell.starts_before & irregular, cell.starts_before & ~irregular)
+    cell = Cell { starts: if flag == 0 { cell.starts } else { 0 }, starts_before: total | flag }
+    total += count
+  }
 }
 
-// Returns the last block to start at or before a covered byte.
-inline fn Cell.block_at(self, bit: Int) -> BlockId {
-  require 0 <= bit < cell_size
+// Starts to load what's known of the byte at a distance.
+pub inline fn BlockIndex.prefetch(self, distance: Size) {
+  @cells.prefetch((distance >> @granule_bits) / cell_granules)
+}
 
-  BlockId(@starts_before + (@starts & bits_through(bit)).count_ones() - 1)
+// Returns a count of blocks, and whether the last of them is known to start at that distance. If it
+// isn't, `pointer_after` finishes the job. This has no branch to mispredict.
+pub inline fn BlockIndex.look_up(self, distance: Size) -> (u32, Bool) {
+  granule = distance >> @granule_bits
+  cell = @cells[granule / cell_granules]
+  starts_through = cell.starts <<% (cell_granules - 1 - granule % cell_granules)
+  is_aligned = distance.trailing_zeros() >= @granule_bits
+  (cell.starts_before + u32(starts_through.count_ones()), is_aligned & (starts_through >= 1 << 31))
+}
+
+// Returns a pointer to the block that has the byte at a distance, given the count from `look_up`.
+pub inline fn BlockIndex.pointer_after(
+  self,
+  blocks: BlockTable,
+  distance: Size,
+  count: u32,
+) -> Pointer? {
+  offset = @first + distance
+  started = if count < irregular {
+    Int(count)
+  } else {
+    before_cell = count - irregular
+    blocks.count_before(offset + 1, before_cell, before_cell + (cell_granules << @granule_bits))
+  }
+
+  if started == 0 or offset >= blocks.end(started - 1) { return none }
+  Pointer(BlockId(started - 1), is_interior: offset != blocks.offset(started - 1))
 }
 
 // Returns a pointer to the block that has the byte at `offset`.
-pub inline fn BlockIndex.pointer_to(self, offset: Int) -> Pointer? {
+pub fn BlockIndex.pointer_to(self, blocks: BlockTable, offset: Int) -> Pointer? {
   if not @first <= offset < @first + @size { return none }
-  at = Size(offset - @first)
-  (cell, bit) = (@cells[at / cell_size], at % cell_size)
-  if (cell.covered >> bit) & 1 == 0 { return none }
-  Pointer(cell.block_at(bit), is_interior: (cell.starts >> bit) & 1 == 0)
+  distance = Size(offset - @first)
+  (count, is_start) = @look_up(distance)
+  if is_start { return Pointer(BlockId(count - 1), is_interior: false) }
+  @pointer_after(blocks, distance, count)
 }
-
-// Returns the block that has all eight bytes of the aligned word at `offset`.
-pub inline fn BlockIndex.holder_of_word(self, offset: Int) -> BlockId? {
-  require offset % word_size == 0
-
-  if not @first <= offset < @first + @size { return none }
-  at = Size(offset - @first)
-  (cell, bit) = (@cells[at / cell_size], at % cell_size)
-
-  // Every byte is covered, and no other block starts after the first of them.
-  if (cell.covered >> bit) & 0xff != 0xff or (cell.starts >> bit) & 0xfe != 0 { return none }
-  cell.block_at(bit)
-}
-
-// Starts to load what's known of the byte that's `distance` bytes into the heap.
-pub inline fn BlockIndex.prefetch(self, distance: Int) { @cells.prefetch(distance / cell_size) }

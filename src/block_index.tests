@@ -8,32 +8,29 @@ fn plain_pointer_to(blocks: [Block], offset: Int) -> Pointer? {
   Pointer(BlockId(id), is_interior: offset != blocks[id].offset)
 }
 
-fn plain_holder_of_word(blocks: [Block], offset: Int) -> BlockId? {
-  BlockId(try blocks.find_where(block => block.offset <= offset <= block.offset + block.size - 8))
-}
-
 // Lays out a block for each pair of a gap and a size, and tries every offset in and around them.
-fn check_every_offset(layout: [(u8, u8)]) {
+fn check_every_offset(layout: [(u8, u8)], alignment: Int = 1) {
   var blocks = List<Block>(), end = 0
   for (gap, size) in layout {
-    blocks.push(Block { offset: end + gap, size, site: 0 })
-    end += Int(gap) + max(size, 1)
+    offset = (end + gap).round_up(alignment)
+    blocks.push(Block { offset, size, site: 0 })
+    end = offset + max(size, 1)
   }
 
-  var table = block_table.Builder(end)
-  for block in blocks { table.add(block) }
-  index = BlockIndex(table.finish())
+  var builder = block_table.Builder(end)
+  for block in blocks { builder.add(block) }
+  table = builder.finish()
+  index = BlockIndex(table)
   for offset in -8..end + 72 {
-    expect index.pointer_to(offset) == plain_pointer_to(blocks, offset)
-    if offset % 8 == 0 {
-      expect index.holder_of_word(offset) == plain_holder_of_word(blocks, offset)
-    }
+    expect index.pointer_to(table, offset) == plain_pointer_to(blocks, offset)
   }
 }
 
 type Layout = List<(u8, u8)> where it.size <= 12
 
-test "the index agrees with a search of every block" (layout: Layout) { check_every_offset(layout) }
+test "the index agrees with a search of every block" (layout: Layout) {
+  for alignment in [1, 4, 8, 16, 128] { check_every_offset(layout, alignment) }
+}
 
 test "blocks that start and end at the edges of a cell" {
   for gap in [u8(0), 1, 63, 64, 65] {
@@ -43,4 +40,21 @@ test "blocks that start and end at the edges of a cell" {
   }
 }
 
-test "a block at every byte" { check_every_offset(List.filled(130, (u8(0), u8(1)))) }
+test "a block at every byte" { check_every_offset(List.filled(600, (u8(0), u8(1)))) }
+
+test "a block that's longer than a chunk of cells, and a gap that is" {
+  chunk = chunk_cells * cell_granules * 8
+  blocks = [
+    Block { offset: 0, size: 2 * chunk + 1, site: 0 },
+    Block { offset: 5 * chunk - 8, size: 9, site: 0 },
+  ]
+  var builder = block_table.Builder(6 * chunk)
+  for block in blocks { builder.add(block) }
+  table = builder.finish()
+  index = BlockIndex(table)
+  for edge in 0..=6 {
+    for offset in edge * chunk - 9..edge * chunk + 9 {
+      expect index.pointer_to(table, offset) == plain_pointer_to(blocks, offset)
+    }
+  }
+}

@@ -65,8 +65,8 @@ inline fn Packing.site(self, word: u64) -> u32 {
   if site == @site_mask { @high_sites[@offset(word)] } else { u32(site) }
 }
 
-// A block's id is its position here.
-pub type BlockTable { packing: Packing, words: List<u64> }
+// A block's id is its position here. All the offsets have the same `alignment_bits` lowest bits.
+pub type BlockTable { pub readonly alignment_bits: Int, packing: Packing, words: List<u64> }
 
 pub inline fn BlockTable.count(self) -> Size { @words.size }
 pub inline fn BlockTable.offset(self, id: Int) -> Size { @packing.offset(@words[id]) }
@@ -80,6 +80,16 @@ pub inline fn BlockTable.get(self, id: Int) -> Block {
 }
 
 pub fn BlockTable.list(self) -> List<Block> { List.filled_by(@count(), id => @get(id)) }
+
+// Returns how many blocks start before `offset`, which is known to be from `low` to `high`.
+pub fn BlockTable.count_before(
+  self,
+  offset: Int,
+  low: Size = 0,
+  high: Size = Size.largest(),
+) -> Size {
+  low + @words[low..min(high, @count())].partition_point(word => @packing.offset(word) < offset)
+}
 
 // Returns the first block that the one before it runs into.
 pub fn BlockTable.first_overlap(self) -> Size? {
@@ -167,7 +177,7 @@ pub fn Builder.finish(take self) -> BlockTable {
   Builder { count, packing, batches, .. } = take builder
   bounds = List.filled_by(bucket_count + 1, n => batches.sum(batch => Int(batch.bounds[n])))
   var words = List.filled(count, u64(0))
-  parallel.parts(edit words, bounds, (bucket, edit part) => {
+  differences = parallel.map_parts(edit words, bounds, (bucket, edit part) => {
     var at = 0
     for batch in batches {
       some_words = batch.bucket(bucket)
@@ -178,24 +188,41 @@ pub fn Builder.finish(take self) -> BlockTable {
     sort_by_offset(edit part, packing.offset_shift)
   })
 
-  BlockTable { packing, words }
+  var differing: u64 = 0
+  for bucket, bits in differences {
+    if bounds[bucket] < bounds[bucket + 1] {
+      differing |= bits | (words[bounds[bucket]] ^ words[0])
+    }
+  }
+
+  BlockTable {
+    alignment_bits: (differing >> packing.offset_shift).trailing_zeros(),
+    packing,
+    words,
+  }
 }
 
 const digit_bits = 9
 const digit_count = 1 << digit_bits
 
 // A radix sort, which skips the bits that all the offsets share, such as those of their alignment.
-simd fn sort_by_offset(edit words: [u64], offset_shift: Shift) {
-  if words.size < digit_count / 4 { return words.sort() }
+// Returns the other bits.
+simd fn sort_by_offset(edit words: [u64], offset_shift: Shift) -> u64 {
   var differing: u64 = 0
   for word in words { differing |= word ^ words[0] }
   differing = differing >> offset_shift << offset_shift
+  if words.size < digit_count / 4 {
+    words.sort()
+    return differing
+  }
 
   var spare = List.filled(words.size, u64(0))
   for shift in differing.trailing_zeros()..differing.bit_width() by 2 * digit_bits {
     sort_by_digit(words, edit spare, shift)
     sort_by_digit(spare, edit words, min(shift + digit_bits, 63))
   }
+
+  differing
 }
 
 inline fn sort_by_digit(words: [u64], edit sorted: [u64], shift: Int) {

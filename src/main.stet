@@ -40,11 +40,11 @@ fn read_inputs(options: Options) -> (HeapMap, Graph) {
   if actual != map.image_size { fail WrongImageSize { expected: map.image_size, actual } }
 
   // An image that's rewritten during the scan would give a report on memory that never existed.
-  graph = image.fail_if_changed(() => scanner.scan(map, read: span => {
-    image.read_exact(span.offset, span.size) else fail image.error(:changed)
+  graph = image.fail_if_changed(() => scanner.scan(map, read: (offset, edit buffer) => {
+    if image.read_at(offset, edit buffer) < buffer.size { fail image.error(:changed) }
   }))
 
-  (map, graph)
+  (map, graph.plain())
 }
 
 fn complain(exit_code: u8, message: Str) -> u8 {

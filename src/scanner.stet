@@ -1,147 +1,214 @@
 // Tests every aligned word of the blocks and the roots as a possible pointer.
 //
-// The image is read in pieces, on all cores, and is never in memory as a whole.
+// The image is read in pieces, on all cores, and is never in memory as a whole. Its address is
+// aligned, so an aligned offset is an aligned address.
 import cores
 import ./block_index { BlockIndex }
 import ./block_table { BlockTable }
-import ./plain/graph { Graph, Link }
-import ./heap_map { HeapMap, Span, word_size }
+import ./graph { Graph, Segment, segment_size }
+import ./heap_map { HeapMap, word_size }
 import ./pointer { BlockId, Pointer }
+import ./sieve { Position, Sieve }
 
-// A piece of this size stays in a core's cache from its read to the end of its scan.
-const default_piece_words = 32 * 1024
+// A job is usually a whole segment of the graph, but one with more pieces than this is shared out.
+const max_job_pieces = 64
 
-// How many words are tested side by side.
-const group_words = 64
+// Some words, by their numbers from the image's start.
+type Run { start: Size, end: Size }
 
-// How many plausible words ahead the index is fetched.
-const lookahead = 16
+// Leaves out a word that's only partly in those bytes.
+inline fn whole_words(offset: Size, size: Size) -> Run {
+  start = (offset + word_size - 1) / word_size
+  Run { start, end: max(start, (offset + size) / word_size) }
+}
 
-// Some whole, aligned words of a root or of the heap.
-type Piece { span: Span, is_root: Bool }
+inline fn words_of(blocks: BlockTable, id: Int) -> Run {
+  whole_words(blocks.offset(id), blocks.size(id))
+}
 
-// `read` returns the bytes of a span of the image.
+fn Run.split(self, max_words: Size) -> List<Run> {
+  List.filled_by((@end - @start).ceil_div(max_words), n => {
+    Run { start: @start + n * max_words, end: min(@start + (n + 1) * max_words, @end) }
+  })
+}
+
+type Job = whole_segment(Size, Run) | part_of_segment(Size, Run, is_last: Bool) | root(Run)
+
+// Some pointers, and where those of each block that starts among them begin.
+type Findings { starts: List<Size> = [], pointers: List<Pointer> = [] }
+
+fn Findings.into_segment(take self) -> Segment {
+  Findings { starts, pointers } = take self
+  Segment(starts, pointers)
+}
+
+type Outcome = segment(Segment) | part(Findings, is_last: Bool) | root(List<Pointer>)
+
+// `read` fills a buffer with the image's bytes from an offset.
 pub fn scan<E: Copy>(
   map: HeapMap,
-  piece_words: Size = default_piece_words,
-  read: concurrent fn(Span) -> List<u8> fails E,
+  piece_words: Position = sieve.max_words,
+  read: concurrent fn(Size, edit [u8]) fails E,
 ) -> Graph {
-  scanner = Scanner {
-    base: map.base,
-    index: BlockIndex(map.blocks),
-    roots: BlockId(map.blocks.count()),
-  }
-
-  var pieces = List<Piece>()
-  for run in occupied_runs(map.blocks, max_gap: piece_words * word_size) {
-    pieces.append(split(run, piece_words, is_root: false))
-  }
-
-  for root in map.roots { pieces.append(split(root, piece_words, is_root: true)) }
-
-  var builder = cores.fold(
-    pieces,
-    :in_order,
-    graph.Builder(BlockId(map.blocks.count())),
-    piece => scanner.links_in(piece, read(piece.span)),
-    (edit builder, take links) => for link in links { builder.add(link) },
-  )
-  for value in map.registers {
-    pointer = scanner.pointer_to(value) else continue
-    builder.add(Link { from: scanner.roots, pointer })
-  }
-
-  builder.finish()
-}
-
-// Returns spans that have all the blocks between them. A short gap is quicker to read than to skip.
-fn occupied_runs(blocks: BlockTable, max_gap: Int) -> List<Span> {
-  var runs = List<Span>()
-  for id in 0..blocks.count() {
-    block = blocks.get(id)
-    if edit runs.last() is some(run) and block.offset - (run.offset + run.size) <= max_gap {
-      run.size = block.offset + block.size - run.offset
-    } else {
-      runs.push(Span { offset: block.offset, size: block.size })
-    }
-  }
-
-  runs
-}
-
-// Leaves out a word that's only partly in the span. The image's address is aligned, so an aligned
-// offset is an aligned address.
-fn split(span: Span, piece_words: Size, is_root: Bool) -> List<Piece> {
   require piece_words > 0
 
-  end = (span.offset + span.size) / word_size * word_size
-  var pieces = List<Piece>(), offset = span.offset.round_up(word_size)
-  while offset < end {
-    size = min(piece_words * word_size, end - offset)
-    pieces.push(Piece { span: Span { offset, size }, is_root })
-    offset += size
+  scanner = Scanner { map, index: BlockIndex(map.blocks), piece_words }
+  var assembly = cores.fold(
+    plan_jobs(map, max_job_pieces * piece_words),
+    :in_order,
+    Assembly { block_count: BlockId(map.blocks.count()) },
+    job => scanner.run(job, read),
+    (edit assembly, take outcome) => assembly.add(outcome),
+  )
+  for value in map.registers {
+    // An address below the image wraps round to an offset beyond its end.
+    offset = Size.of(value -% map.base) else continue
+    if scanner.index.pointer_to(map.blocks, offset) is some(pointer) {
+      assembly.roots.push(pointer)
+    }
   }
 
-  pieces
+  Assembly { block_count, roots, segments, .. } = take assembly
+  Graph(block_count, roots, segments)
 }
 
-// `roots` is the node that stands for the roots.
-type Scanner { base: u64, index: BlockIndex, roots: BlockId }
+fn plan_jobs(map: HeapMap, max_words: Size) -> List<Job> {
+  var jobs = List<Job>()
+  for first in 0..map.blocks.count() by segment_size {
+    // One more word takes in a last block that has no whole word.
+    last = min(first + segment_size, map.blocks.count()) - 1
+    words = Run {
+      start: words_of(map.blocks, first).start,
+      end: words_of(map.blocks, last).end + 1,
+    }
 
-inline fn Scanner.pointer_to(self, address: u64) -> Pointer? {
-  // An address below the image wraps round to an offset beyond its end.
-  @index.pointer_to(try Size.of(address -% @base))
+    parts = words.split(max_words)
+    for part in parts {
+      jobs.push(
+        if parts.size == 1 {
+          :whole_segment(first, part)
+        } else {
+          :part_of_segment(first, part, part.end == words.end)
+        }
+      )
+    }
+  }
+
+  for root in map.roots {
+    for part in whole_words(root.offset, root.size).split(max_words) { jobs.push(:root(part)) }
+  }
+
+  jobs
 }
 
-fn Scanner.links_in(self, piece: Piece, bytes: [u8]) -> List<Link> {
-  require bytes.size == piece.span.size
-
-  heap_address = @base + u64(@index.first)
-  positions = plausible_words(bytes, heap_address, u64(@index.size))
-  var links = List<Link>()
-  links.reserve(positions.size)
-  for i, position in positions {
-    if positions.get(i + lookahead) is some(ahead) {
-      @index.prefetch(Int(bytes.load_le64(ahead) - heap_address))
-    }
-
-    // A word in the heap that no block holds is free memory, whose stale pointers don't count.
-    from = if piece.is_root {
-      @roots
-    } else {
-      @index.holder_of_word(piece.span.offset + position) else continue
-    }
-
-    pointer = @pointer_to(bytes.load_le64(position)) else continue
-    links.push(Link { from, pointer })
-  }
-
-  links
+// Puts the jobs' outcomes together. `parts` has those so far of a segment that was shared out.
+type Assembly {
+  block_count: BlockId,
+  roots: List<Pointer> = [],
+  segments: List<Segment> = [],
+  parts: Findings = Findings {},
 }
 
-// Returns the byte position of each word whose value is one of the `size` addresses from `low`.
-// That rules out most text, numbers and nulls, with no branch for each word.
-simd fn plausible_words(bytes: [u8], low: u64, size: u64) -> List<Size> {
-  var positions = List<Size>(), at: Size = 0
-  while at + group_words * word_size <= bytes.size {
-    group = bytes[at..at + group_words * word_size]
-    var found: u64 = 0
-    for k in 0..group_words {
-      found |= if group.load_le64(k * word_size) -% low < size { u64(1) << k } else { 0 }
+fn Assembly.add(edit self, take outcome: Outcome) {
+  match take outcome {
+    :segment(segment) => @segments.push(segment)
+    :root(pointers) => @roots.append(pointers)
+    :part(findings, is_last) => {
+      for start in findings.starts { @parts.starts.push(@parts.pointers.size + start) }
+      @parts.pointers.extend(findings.pointers)
+      if is_last {
+        @segments.push(replace(edit @parts, Findings {}).into_segment())
+      }
     }
+  }
+}
 
-    while found != 0 {
-      positions.push(at + found.trailing_zeros() * word_size)
-      found &= found - 1
-    }
+type Scanner { map: read HeapMap, index: BlockIndex, piece_words: Position }
 
-    at += group_words * word_size
+fn Scanner.run<E>(self, job: Job, read: fn(Size, edit [u8]) fails E) -> Outcome {
+  match job {
+    :whole_segment(first, words) => :segment(@scan_blocks(first, words, read).into_segment())
+    :part_of_segment(first, words, is_last) => :part(@scan_blocks(first, words, read), is_last)
+    :root(words) => :root(@scan_root(words, read))
+  }
+}
+
+fn Scanner.scan_root<E>(self, words: Run, read: fn(Size, edit [u8]) fails E) -> List<Pointer> {
+  var sieve = Sieve(min(@piece_words, words.end - words.start)), pointers = List<Pointer>()
+  for piece in words.split(@piece_words) {
+    size = piece.end - piece.start
+    sieve.cover(0, size)
+    read(piece.start * word_size, edit sieve.buffer(size))
+    sieve.sift(size, @map.base, @map.blocks, @index, edit pointers)
   }
 
-  while at + word_size <= bytes.size {
-    if bytes.load_le64(at) -% low < size { positions.push(at) }
-    at += word_size
+  pointers
+}
+
+// Scans some words of the segment that starts with block `first`. A piece begins at a block, or
+// where the last piece ended inside one. So a short gap is read, and a long one is skipped.
+fn Scanner.scan_blocks<E>(
+  self,
+  first: Size,
+  words: Run,
+  read: fn(Size, edit [u8]) fails E,
+) -> Findings {
+  blocks = @map.blocks
+  last = min(first + segment_size, blocks.count())
+  var id = blocks.count_before(words.start * word_size - (word_size - 1), first, last)
+  end_id = blocks.count_before(words.end * word_size - (word_size - 1), first, last)
+  first_id = id
+
+  var sieve = Sieve(min(@piece_words, words.end - words.start))
+  var starts = List.filled(end_id - id, Size(0)), pointers = List<Pointer>()
+  var at = words.start, covered_end = if id > first { words_of(blocks, id - 1).end } else { 0 }
+  while at < words.end {
+    if covered_end <= at {
+      if id == end_id { break }
+      at = words_of(blocks, id).start
+    }
+
+    limit = min(at + @piece_words, words.end)
+    if covered_end > at { sieve.cover(0, min(covered_end, limit) - at) }
+    count = cover_blocks(
+      blocks,
+      id,
+      Run { start: at, end: limit },
+      edit sieve,
+      edit starts[id - first_id..],
+    )
+    if count > 0 { covered_end = words_of(blocks, id + count - 1).end }
+
+    (size, found_before) = (min(covered_end, limit) - at, pointers.size)
+    read(at * word_size, edit sieve.buffer(size))
+    sieve.sift(size, @map.base, blocks, @index, edit pointers)
+    count_pointers_before(sieve, found_before, edit starts[id - first_id..id - first_id + count])
+    (id, at) = (id + count, limit)
   }
 
-  positions
+  Findings { starts, pointers }
+}
+
+// Covers the blocks from `first` that start in the piece, and returns how many there are. It sets
+// `starts` to their positions in the piece, and stops if that's full.
+simd fn cover_blocks(
+  blocks: BlockTable,
+  first: Size,
+  piece: Run,
+  edit sieve: Sieve,
+  edit starts: [Size],
+) -> Size {
+  for n, edit start in starts {
+    words = words_of(blocks, first + n)
+    if words.start >= piece.end { return n }
+    start = words.start - piece.start
+    sieve.cover(start, min(words.end, piece.end) - piece.start)
+  }
+
+  starts.size
+}
+
+// Turns positions in the piece into positions among the pointers.
+simd fn count_pointers_before(sieve: Sieve, found_before: Size, edit starts: [Size]) {
+  for edit start in starts { start = found_before + sieve.count_before(start) }
 }

@@ -3,18 +3,20 @@ import ./samples { Sample, SampleBlock }
 
 fn scan_sample(sample: Sample, piece_words: Size) -> Graph {
   map = heap_map.parse(sample.map_text())
-  scan(map, piece_words, span => copy sample.image[span.offset..span.offset + span.size])
+  scan(map, piece_words, (at, edit buffer) => buffer.copy_from(sample.image[at..at + buffer.size]))
 }
 
-fn hits_at(graph: Graph, node: Int) -> List<Hit> {
-  graph.pointers_in(BlockId(node)).map(p => Hit { block: p.target(), is_interior: p.is_interior() })
+fn hits(pointers: [Pointer]) -> List<Hit> {
+  pointers.map(pointer => Hit { block: pointer.target(), is_interior: pointer.is_interior() })
 }
+
+fn hits_at(graph: Graph, id: Int) -> List<Hit> { hits(graph.pointers_in(BlockId(id))) }
 
 test "it finds the plain version's pointers, however the image is cut up" (seed: u64) {
   sample = samples.random_sample(seed)
-  for piece_words in [1, 3, 70, default_piece_words] {
+  for piece_words in [1, 3, 70, sieve.max_words] {
     found = scan_sample(sample, piece_words)
-    expect hits_at(found, found.roots()) == model.root_hits(sample)
+    expect hits(found.roots) == model.root_hits(sample)
     for id, block in sample.blocks {
       expect hits_at(found, id) == model.hits_in(sample, block.address, block.size)
     }
@@ -41,20 +43,42 @@ test "only whole, aligned words of a block or a root count" {
     sample.image.store_le64(at, u64(value))
   }
 
-  found = scan_sample(sample, default_piece_words)
-  expect hits_at(found, found.roots()) == [Hit { block: 0, is_interior: true }]
+  found = scan_sample(sample, sieve.max_words)
+  expect hits(found.roots) == [Hit { block: 0, is_interior: true }]
   expect hits_at(found, 0) == [Hit { block: 0, is_interior: false }]
 }
 
 test "an empty image has no pointers" {
   found = scan_sample(Sample { base: 0, image: [], roots: [(0, 0)], registers: [0] }, 1)
-  expect hits_at(found, found.roots()) == []
+  expect hits(found.roots) == []
 }
 
 test "a long gap between blocks isn't read" {
   map = heap_map.parse("image 0 4096\nblock 8 8 a\nblock 24 8 a\nblock 4000 16 a")
-  _ = scan(map, piece_words: 8, read: span => {
-    expect span == Span { offset: 8, size: 24 } or span == Span { offset: 4000, size: 16 }
-    List.filled(span.size, u8(0))
+  _ = scan(map, piece_words: 8, read: (offset, edit buffer) => {
+    expect (offset, buffer.size) == (8, 24) or (offset, buffer.size) == (4000, 16)
   })
+}
+
+test "several segments, of which the first has too many pointers for 16 bits" {
+  (count, large) = (2 * segment_size + 5, 66_000)
+  var sample = Sample { base: 0x1000, image: [] }
+  for id in 0..count {
+    address = sample.base + u64(sample.image.size)
+    sample.blocks.push(SampleBlock {
+      address,
+      size: if id == 1 { u64(large * 8) } else { 16 },
+      site: "a",
+    })
+
+    // Each block points at the one before, and then into itself.
+    sample.image.put_le64(if id > 0 { sample.blocks[id - 1].address } else { 0 })
+    for _ in 1..if id == 1 { large } else { 2 } { sample.image.put_le64(address + 1) }
+  }
+
+  found = scan_sample(sample, each(500, sieve.max_words))
+  for id in 1..count {
+    own = List.filled(if id == 1 { large - 1 } else { 1 }, Hit { block: id, is_interior: true })
+    expect hits_at(found, id) == [Hit { block: id - 1, is_interior: false }] + own
+  }
 }
