@@ -53,6 +53,40 @@ pub inline fn Graph.pointers_in(self, id: BlockId) -> [Pointer] {
   segment.pointers[start..end]
 }
 
+// Fetches the pointers of many blocks at once. It only has scratch space.
+pub type Fetcher { runs: List<(Size, Size)> = [], pointers: List<Pointer> = [] }
+
+pub fn Fetcher.new() -> Fetcher { Fetcher {} }
+
+// Passes all the blocks' pointers to `visit`, in as few calls as it can, and in no set order.
+pub inline fn Fetcher.fetch(edit self, graph: Graph, ids: [BlockId], visit: fn([Pointer])) {
+  for id in ids {
+    graph.segments[id / segment_size].narrow.prefetch(id % segment_size)
+  }
+
+  @runs.grow_to(ids.size, (0, 0))
+  @pointers.grow_to(ids.size * padding, Pointer(0, is_interior: false))
+  for n, id in ids {
+    segment = graph.segments[id / segment_size]
+    @runs[n] = segment.bounds(id % segment_size)
+    segment.pointers.prefetch(@runs[n].0)
+  }
+
+  var count: Size = 0
+  for n, id in ids {
+    (start, end) = @runs[n]
+    pointers = graph.segments[id / segment_size].pointers[..]
+    if end - start > padding {
+      visit(pointers[start..end])
+    } else {
+      @pointers[count..count + padding].copy_from(pointers[start..start + padding])
+      count += end - start
+    }
+  }
+
+  visit(@pointers[..count])
+}
+
 // Returns the same graph, as the plain versions take it.
 pub fn Graph.plain(self) -> plain_graph.Graph {
   var builder = plain_graph.Builder(@block_count)

@@ -1,9 +1,10 @@
 // lostblocks IMAGE MAP
 import cli
+import cores
 import io
 import system
-import ./plain/classes
-import ./plain/graph { Graph }
+import ./classes
+import ./graph { Graph }
 import ./heap_map { BadMap, HeapMap }
 import ./plain/leaks
 import ./listing
@@ -44,8 +45,11 @@ fn read_inputs(options: Options) -> (HeapMap, Graph) {
     if image.read_at(offset, edit buffer) < buffer.size { fail image.error(:changed) }
   }))
 
-  (map, graph.plain())
+  (map, graph)
 }
+
+// A small graph is searched sooner than a second core could be started.
+fn worker_count(graph: Graph) -> Size { (Int(graph.block_count) >> 16).clamp(1, cores.count()) }
 
 fn complain(exit_code: u8, message: Str) -> u8 {
   io.report(exit_code, "lostblocks: {system.unquoted_line(message)}")
@@ -61,8 +65,8 @@ fn main() -> u8 {
     })
   }
 
-  all_classes = classes.classify(graph)
-  grouping = leaks.group(graph, all_classes)
+  all_classes = classes.classify(graph, worker_count(graph)).list()
+  grouping = leaks.group(graph.plain(), all_classes)
   io.with_stdout(add => if options.blocks {
     listing.write(map, all_classes, grouping, add)
   } else {

@@ -3,7 +3,7 @@ import ./samples { Sample }
 import ./scanned { graph_of }
 
 fn culprits_in(sample: Sample) -> (HeapMap, List<Culprit>) {
-  (map, scanned) = (heap_map.parse(sample.map_text()), graph_of(sample))
+  (map, scanned) = (heap_map.parse(sample.map_text()), graph_of(sample).plain())
   culprits = rank_culprits(map, leaks.group(scanned, classes.classify(scanned)))
   (map, culprits)
 }
@@ -48,7 +48,7 @@ test "the ranking is the plain version's, and counts each lost byte once" (seed:
     expect culprit.beneath.map(share => -share.tally.bytes).is_sorted()
   }
 
-  all_classes = classes.classify(graph_of(sample))
+  all_classes = classes.classify(graph_of(sample).plain())
   totals = classes.add_up(map.blocks, all_classes)
   expect culprits.sum(culprit => culprit.total.blocks) == totals.lost.blocks
   expect culprits.sum(culprit => culprit.total.bytes) == totals.lost.bytes

@@ -1,12 +1,39 @@
-import ./plain/graph { Graph }
+// Makes graphs for the other tests.
+import random
+import ./graph { Graph, Segment, segment_size }
 import ./heap_map
+import ./pointer { BlockId, Pointer }
 import ./samples { Sample }
 import ./scanner
 
 // Runs the program's own parser and scanner on a sample.
 pub fn graph_of(sample: Sample) -> Graph {
   map = heap_map.parse(sample.map_text())
-  scanner
-    .scan(map, read: (at, edit buffer) => buffer.copy_from(sample.image[at..at + buffer.size]))
-    .plain()
+  scanner.scan(map, read: (at, edit buffer) => buffer.copy_from(sample.image[at..at + buffer.size]))
+}
+
+// Returns a graph that's too large for the model. Some are in many pieces, and some are one tangle.
+pub fn random_graph(seed: u64, block_count: Size? = none) -> Graph {
+  var rng = random.new(seed)
+  count = block_count else (1 + rng.below(600))
+  (most_pointers, far_in_eight) = (1 + rng.below(4), rng.below(9))
+  var segments = List<Segment>()
+  for first in 0..count by segment_size {
+    var starts = List<Size>(), pointers = List<Pointer>()
+    for id in first..min(first + segment_size, count) {
+      starts.push(pointers.size)
+      for _ in 0..if rng.below(100) == 0 { rng.below(40) } else { rng.below(most_pointers + 1) } {
+        target = if rng.below(8) < far_in_eight { rng.below(count) } else { id + rng.below(7) - 3 }
+        pointers.push(Pointer(BlockId(target.floor_mod(count)), is_interior: rng.below(8) == 0))
+      }
+    }
+
+    segments.push(Segment(starts, pointers))
+  }
+
+  roots = List.filled_by(rng.below(count / 50 + 2), _ => {
+    Pointer(BlockId(rng.below(count)), is_interior: rng.below(4) == 0)
+  })
+
+  Graph(BlockId(count), roots, segments)
 }

@@ -5,7 +5,9 @@ import /src/heap_map
 
 // Returns the first letter of each block's class.
 fn classes_of(block_count: Size, pointers: Str) -> Text {
-  classify(graph_of(samples.drawn(block_count, pointers))).map(class => class.title[..1]).join("")
+  classify(graph_of(samples.drawn(block_count, pointers)).plain())
+    .map(class => class.title[..1])
+    .join("")
 }
 
 test "start pointers all the way make a block reachable" {
@@ -24,7 +26,7 @@ test "a lost block's pointers save nothing" { expect classes_of(3, "aa ab *C bc"
 
 test "the classes and their totals are the plain version's" (seed: u64) {
   sample = samples.random_sample(seed)
-  classes = classify(graph_of(sample))
+  classes = classify(graph_of(sample).plain())
   expected = model.class_names(sample)
   expect classes.map(class => "{class.title}") == expected
 

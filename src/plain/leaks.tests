@@ -3,7 +3,7 @@ import /src/samples { Sample }
 import /src/scanned { graph_of }
 
 fn places_in(sample: Sample) -> List<Place?> {
-  scanned = graph_of(sample)
+  scanned = graph_of(sample).plain()
   grouping = group(scanned, classes.classify(scanned))
   List.filled_by(sample.blocks.size, id => {
     grouping.heads[id].map(head => Place { head, is_top: grouping.is_top[id] })
