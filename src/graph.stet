@@ -2,6 +2,8 @@
 //
 // The blocks are divided into segments, so that each core can build its own, and so that a
 // position among a segment's pointers usually fits in 16 bits.
+import parallel
+import ./bit_set { RankedSet }
 import ./plain/graph as plain_graph
 import ./pointer { BlockId, Pointer }
 
@@ -35,15 +37,13 @@ pub type Graph {
   pub readonly block_count: BlockId,
   pub readonly roots: List<Pointer>,
   segments: List<Segment>,
-}
+} where segments.size == Int(block_count).ceil_div(segment_size)
 
 pub fn Graph.new(
   block_count: BlockId,
   take roots: List<Pointer>,
   take segments: List<Segment>,
 ) -> Graph {
-  require segments.size == Int(block_count).ceil_div(segment_size)
-
   Graph { block_count, roots, segments }
 }
 
@@ -53,25 +53,32 @@ pub inline fn Graph.pointers_in(self, id: BlockId) -> [Pointer] {
   segment.pointers[start..end]
 }
 
+// How many blocks' pointers to fetch together, so that their cache misses overlap.
+pub const batch_size = 256
+
 // Fetches the pointers of many blocks at once. It only has scratch space.
 pub type Fetcher { runs: List<(Size, Size)> = [], pointers: List<Pointer> = [] }
 
 pub fn Fetcher.new() -> Fetcher { Fetcher {} }
 
-// Passes all the blocks' pointers to `visit`, in as few calls as it can, and in no set order.
-pub inline fn Fetcher.fetch(edit self, graph: Graph, ids: [BlockId], visit: fn([Pointer])) {
+// Sets `runs` to each block's bounds, and starts to load its pointers.
+inline fn Fetcher.locate(edit self, graph: Graph, ids: [BlockId]) {
   for id in ids {
     graph.segments[id / segment_size].narrow.prefetch(id % segment_size)
   }
 
   @runs.grow_to(ids.size, (0, 0))
-  @pointers.grow_to(ids.size * padding, Pointer(0, is_interior: false))
   for n, id in ids {
     segment = graph.segments[id / segment_size]
     @runs[n] = segment.bounds(id % segment_size)
     segment.pointers.prefetch(@runs[n].0)
   }
+}
 
+// Passes all the blocks' pointers to `visit`, in as few calls as it can, and in no set order.
+pub inline fn Fetcher.fetch(edit self, graph: Graph, ids: [BlockId], visit: fn([Pointer])) {
+  @locate(graph, ids)
+  @pointers.grow_to(ids.size * padding, Pointer(0, is_interior: false))
   var count: Size = 0
   for n, id in ids {
     (start, end) = @runs[n]
@@ -85,6 +92,70 @@ pub inline fn Fetcher.fetch(edit self, graph: Graph, ids: [BlockId], visit: fn([
   }
 
   visit(@pointers[..count])
+}
+
+// The pointers of a list of blocks. Those of its nth are `pointers[bounds[n]..bounds[n + 1]]`.
+pub data Links { bounds: List<Size>, pointers: List<Pointer> }
+
+pub inline fn Links.block_count(self) -> Size { @bounds.size - 1 }
+
+pub inline fn Links.pointers_in(self, n: Size) -> [Pointer] {
+  @pointers[@bounds[n]..@bounds[n + 1]]
+}
+
+pub simd fn Graph.links_of(self, ids: [BlockId]) -> Links {
+  var bounds = List.filled(ids.size + 1, Size(0)), fetcher = Fetcher(), pointers = List<Pointer>()
+  for first in 0..ids.size by batch_size {
+    batch = ids[first..].first_items(batch_size)
+    fetcher.locate(self, batch)
+    runs = fetcher.runs[..batch.size]
+    var count = bounds[first]
+    pointers.grow_to(
+      count + runs.sum(((start, end)) => end - start) + padding,
+      Pointer(0, is_interior: false),
+    )
+    for n, id in batch {
+      (start, end) = runs[n]
+      all = @segments[id / segment_size].pointers[..]
+      if end - start > padding {
+        pointers[count..count + (end - start)].copy_from(all[start..end])
+      } else {
+        pointers[count..count + padding].copy_from(all[start..start + padding])
+      }
+
+      count += end - start
+      bounds[first + n + 1] = count
+    }
+  }
+
+  pointers.truncate(bounds[ids.size])
+  Links { bounds, pointers }
+}
+
+// Returns the graph of just the wanted blocks, which `ids` lists. Each is numbered by its rank. It
+// has no roots, and treats all pointers as start pointers.
+pub fn Graph.among(self, ids: [BlockId], wanted: RankedSet) -> Graph {
+  segments = parallel.filled_by(ids.size.ceil_div(segment_size), n => {
+    @links_of(ids.chunk_up_to(n, segment_size)).into_segment_among(wanted)
+  })
+
+  Graph(BlockId(ids.size), [], segments)
+}
+
+simd fn Links.into_segment_among(take self, wanted: RankedSet) -> Segment {
+  var links = self
+  var kept_before = List.filled(links.pointers.size + 1, Size(0)), count: Size = 0
+  for n in 0..links.pointers.size {
+    target = links.pointers[n].target()
+    links.pointers[count] = Pointer(BlockId(wanted.rank(target)), is_interior: false)
+    count += Int(wanted.has(target))
+    kept_before[n + 1] = count
+  }
+
+  links.pointers.truncate(count)
+  links.bounds.pop()
+  for edit start in links.bounds { start = kept_before[start] }
+  Segment(take links.bounds, take links.pointers)
 }
 
 // Returns the same graph, as the plain versions take it.

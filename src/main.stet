@@ -6,7 +6,7 @@ import system
 import ./classes
 import ./graph { Graph }
 import ./heap_map { BadMap, HeapMap }
-import ./plain/leaks
+import ./leaks
 import ./listing
 import ./map_file
 import ./report
@@ -65,8 +65,9 @@ fn main() -> u8 {
     })
   }
 
-  all_classes = classes.classify(graph, worker_count(graph)).list()
-  grouping = leaks.group(graph.plain(), all_classes)
+  sorted = classes.classify(graph, worker_count(graph))
+  all_classes = sorted.list()
+  grouping = leaks.group(graph, sorted).by_block(map.blocks.count())
   io.with_stdout(add => if options.blocks {
     listing.write(map, all_classes, grouping, add)
   } else {

@@ -13,7 +13,7 @@ pub fn graph_of(sample: Sample) -> Graph {
 }
 
 // Returns a graph that's too large for the model. Some are in many pieces, and some are one tangle.
-pub fn random_graph(seed: u64, block_count: Size? = none) -> Graph {
+pub fn random_graph(seed: u64, block_count: Size? = none, has_roots: Bool = true) -> Graph {
   var rng = random.new(seed)
   count = block_count else (1 + rng.below(600))
   (most_pointers, far_in_eight) = (1 + rng.below(4), rng.below(9))
@@ -31,7 +31,7 @@ pub fn random_graph(seed: u64, block_count: Size? = none) -> Graph {
     segments.push(Segment(starts, pointers))
   }
 
-  roots = List.filled_by(rng.below(count / 50 + 2), _ => {
+  roots = List.filled_by(if has_roots { rng.below(count / 50 + 2) } else { 0 }, _ => {
     Pointer(BlockId(rng.below(count)), is_interior: rng.below(4) == 0)
   })
 

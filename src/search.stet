@@ -4,15 +4,12 @@
 // rounds they pool their marks and share out what's left. A block may be followed twice in a round,
 // which only costs time.
 import ./bit_set { BitSet }
-import ./graph { Fetcher, Graph }
+import ./graph { Fetcher, Graph, batch_size }
 import ./plain/graph as plain_graph { Follow }
 import ./pointer { BlockId, Pointer }
 
 // In a round, each worker follows about this fraction of the graph's blocks.
 const rounds_per_graph = 32
-
-// A worker fetches the pointers of this many blocks together, so that their cache misses overlap.
-const batch_size = 256
 
 // How many words of marks one core pools at a time.
 const chunk_words = 4096
