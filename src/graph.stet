@@ -53,6 +53,34 @@ pub inline fn Graph.pointers_in(self, id: BlockId) -> [Pointer] {
   segment.pointers[start..end]
 }
 
+pub fn Graph.segment_count(self) -> Size { @segments.size }
+
+// Returns the holder and the target of each of a segment's pointers whose target is wanted.
+pub inline fn Graph.links_where(
+  self,
+  number: Size,
+  is_wanted: fn(BlockId) -> Bool,
+) -> List<(BlockId, BlockId)> {
+  segment = @segments[number]
+  pointers = segment.pointers[..segment.pointers.size - padding]
+  first = number * segment_size
+
+  // Counting the blocks that end before each pointer saves a short loop for each block.
+  var ends = List.filled(pointers.size + 1, u16(0))
+  for n in 0..min(segment_size, @block_count - first) { ends[segment.bounds(n).1] += 1 }
+  var links = List.filled(pointers.size + 1, (BlockId(0), BlockId(0)))
+  var count: Size = 0
+  var holder = first
+  for n, pointer in pointers {
+    holder += ends[n]
+    links[count] = (BlockId(holder), pointer.target())
+    count += Int(is_wanted(pointer.target()))
+  }
+
+  links.truncate(count)
+  links
+}
+
 // How many blocks' pointers to fetch together, so that their cache misses overlap.
 pub const batch_size = 256
 

@@ -1,7 +1,9 @@
 // Groups the lost blocks into leaks.
+import parallel
 import ./classes { Classes }
 import ./graph { Graph }
 import ./leak_finder { Leaks }
+import ./piles
 import ./plain/leaks as plain_leaks
 import ./pointer { BlockId }
 
@@ -16,9 +18,16 @@ pub fn group(take graph: Graph, classes: Classes) -> Grouping {
   lost = classes.lost()
   ids = lost.members()
   among_lost = graph.among(ids, lost)
-  var leaks = leak_finder.find(among_lost.links_of(List.filled_by(ids.size, n => BlockId(n))))
-  for edit member in leaks.members { member = ids[member] }
-  Grouping { piles: [leaks] }
+  dealt = piles.deal(among_lost)
+  Grouping {
+    piles: parallel.filled_by(dealt.count, pile => {
+      (ranks, links) = dealt.extract(among_lost, pile)
+      pile_ids = ranks.map(rank => ids[rank])
+      var leaks = leak_finder.find(links)
+      for edit member in leaks.members { member = pile_ids[member] }
+      leaks
+    }),
+  }
 }
 
 // Returns each block's place among the leaks.
