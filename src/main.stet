@@ -9,7 +9,7 @@ import ./heap_map { BadMap, HeapMap }
 import ./leaks
 import ./listing
 import ./map_file
-import ./report
+import ./plain/report
 import ./scanner
 
 // Finds the leaks in a memory image.

@@ -1,9 +1,9 @@
 // Words the findings for a person to read.
 import printf
 import unicode
-import ./plain/classes { Class, Tally, Totals }
-import ./heap_map { HeapMap }
-import ./plain/leaks { Grouping }
+import ./classes { Class, Tally, Totals }
+import /src/heap_map { HeapMap }
+import ./leaks { Grouping }
 import ./ranking { Culprit, Leak, Share }
 
 // Lists at most `max_leaks` of each call site's leaks.

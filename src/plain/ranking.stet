@@ -1,8 +1,8 @@
 // Charges each leak to a call site, and ranks the sites by bytes.
-import ./plain/classes { Class, Tally }
-import ./heap_map { HeapMap }
-import ./plain/leaks { Grouping }
-import ./pointer { BlockId }
+import ./classes { Class, Tally }
+import /src/heap_map { HeapMap }
+import ./leaks { Grouping }
+import /src/pointer { BlockId }
 
 pub data Leak { head: BlockId, top: Tally, beneath: Tally }
 

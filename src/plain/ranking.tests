@@ -1,6 +1,6 @@
-import ./model { Charge }
-import ./samples { Sample }
-import ./scanned { graph_of }
+import /src/model { Charge }
+import /src/samples { Sample }
+import /src/scanned { graph_of }
 
 fn culprits_in(sample: Sample) -> (HeapMap, List<Culprit>) {
   (map, scanned) = (heap_map.parse(sample.map_text()), graph_of(sample).plain())
