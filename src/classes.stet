@@ -29,6 +29,8 @@ pub fn Classes.of(self, id: Size) -> Class {
   if @reachable.has(id) { :reachable } else if @kept.has(id) { :interior_only } else { :lost }
 }
 
+pub fn Classes.interior_only(self) -> RankedSet { RankedSet(@kept.without(@reachable)) }
+
 pub fn Classes.lost(self) -> RankedSet { RankedSet(@kept.complement(@block_count)) }
 
 pub fn Classes.list(self) -> List<Class> { List.filled_by(@block_count, id => @of(id)) }

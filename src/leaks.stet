@@ -30,6 +30,8 @@ pub fn group(take graph: Graph, classes: Classes) -> Grouping {
   }
 }
 
+pub fn Grouping.has_leaks(self) -> Bool { @piles.any(pile => not pile.extents.is_empty()) }
+
 // Returns each block's place among the leaks.
 pub fn Grouping.by_block(self, block_count: Size) -> plain_leaks.Grouping {
   var heads = List<BlockId?>.filled(block_count, none), is_top = List.filled(block_count, false)

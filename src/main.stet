@@ -9,7 +9,7 @@ import ./heap_map { BadMap, HeapMap }
 import ./leaks
 import ./listing
 import ./map_file
-import ./plain/report
+import ./report
 import ./scanner
 
 // Finds the leaks in a memory image.
@@ -65,16 +65,15 @@ fn main() -> u8 {
     })
   }
 
-  sorted = classes.classify(graph, worker_count(graph))
-  all_classes = sorted.list()
-  grouping = leaks.group(graph, sorted).by_block(map.blocks.count())
+  all_classes = classes.classify(graph, worker_count(graph))
+  grouping = leaks.group(graph, all_classes)
   io.with_stdout(add => if options.blocks {
-    listing.write(map, all_classes, grouping, add)
+    listing.write(map, all_classes.list(), grouping.by_block(map.blocks.count()), add)
   } else {
     add(report.ranked_report(map, all_classes, grouping, options.leaks))
   }) catch e {
     return complain(exit_output_lost, "the output is incomplete: {e}")
   }
 
-  if all_classes.has(:lost) { exit_leaks } else { exit_no_leaks }
+  if grouping.has_leaks() { exit_leaks } else { exit_no_leaks }
 }
