@@ -60,19 +60,27 @@ inline fn Packing.size(self, word: u64) -> Size {
   if size == @size_mask { @large_sizes[@offset(word)] } else { Size(size & ((1 << size_bits) - 1)) }
 }
 
+inline fn Packing.end(self, word: u64) -> Int { @offset(word) + max(@size(word), 1) }
+
 inline fn Packing.site(self, word: u64) -> u32 {
   site = (word >> size_bits) & @site_mask
   if site == @site_mask { @high_sites[@offset(word)] } else { u32(site) }
 }
 
-// A block's id is its position here. All the offsets have the same `alignment_bits` lowest bits.
-pub type BlockTable { pub readonly alignment_bits: Int, packing: Packing, words: List<u64> }
+// A block's id is its position here.
+pub type BlockTable {
+  pub readonly first_overlap: Size?,  // the first block that the one before it runs into
+  pub readonly total_size: Int,       // which only counts the blocks before any overlap
+  pub readonly alignment_bits: Int,   // how many of their lowest bits all the offsets share
+  packing: Packing,
+  words: List<u64>,
+}
 
 pub inline fn BlockTable.count(self) -> Size { @words.size }
 pub inline fn BlockTable.offset(self, id: Int) -> Size { @packing.offset(@words[id]) }
 pub inline fn BlockTable.size(self, id: Int) -> Size { @packing.size(@words[id]) }
 pub inline fn BlockTable.site(self, id: Int) -> u32 { @packing.site(@words[id]) }
-pub inline fn BlockTable.end(self, id: Int) -> Int { @offset(id) + max(@size(id), 1) }
+pub inline fn BlockTable.end(self, id: Int) -> Int { @packing.end(@words[id]) }
 pub inline fn BlockTable.prefetch(self, id: Int) { @words.prefetch(id) }
 
 pub inline fn BlockTable.get(self, id: Int) -> Block {
@@ -89,19 +97,6 @@ pub fn BlockTable.count_before(
   high: Size = Size.largest(),
 ) -> Size {
   low + @words[low..min(high, @count())].partition_point(word => @packing.offset(word) < offset)
-}
-
-// Returns the first block that the one before it runs into.
-pub fn BlockTable.first_overlap(self) -> Size? {
-  firsts = parallel.filled_by(@count().ceil_div(batch_size), batch => {
-    for id in max(batch * batch_size, 1)..min((batch + 1) * batch_size, @count()) {
-      if @end(id - 1) > @offset(id) { return some(Size(id)) }
-    }
-
-    none
-  })
-
-  firsts.filter_map(first => first).first()
 }
 
 // Words that are grouped by their top bits. Bucket n is `words[bounds[n]..bounds[n + 1]]`.
@@ -174,10 +169,10 @@ pub fn Builder.append(edit self, take other: Builder, sites: [u32]) {
 pub fn Builder.finish(take self) -> BlockTable {
   var builder = self
   builder.end_batch()
-  Builder { count, packing, batches, .. } = take builder
+  Builder { packing, batches, .. } = take builder
   bounds = List.filled_by(bucket_count + 1, n => batches.sum(batch => Int(batch.bounds[n])))
-  var words = List.filled(count, u64(0))
-  differences = parallel.map_parts(edit words, bounds, (bucket, edit part) => {
+  var words = List.filled(bounds[bucket_count], u64(0))
+  surveys = parallel.map_parts(edit words, bounds, (bucket, edit part) => {
     var at = 0
     for batch in batches {
       some_words = batch.bucket(bucket)
@@ -185,21 +180,48 @@ pub fn Builder.finish(take self) -> BlockTable {
       at += some_words.size
     }
 
-    sort_by_offset(edit part, packing.offset_shift)
+    differing = sort_by_offset(edit part, packing.offset_shift)
+    Survey(part, packing, differing)
   })
 
-  var differing: u64 = 0
-  for bucket, bits in differences {
-    if bounds[bucket] < bounds[bucket + 1] {
-      differing |= bits | (words[bounds[bucket]] ^ words[0])
+  var all = Survey {}
+  for bucket, survey in surveys {
+    start = bounds[bucket]
+    if start == bounds[bucket + 1] { continue }
+    if start > 0 and packing.end(words[start - 1]) > packing.offset(words[start]) {
+      all.first_overlap = start
+      break
     }
+
+    all.first_overlap = survey.first_overlap.map(n => Size(start + n))
+    all.total_size += survey.total_size
+    all.differing |= survey.differing | (words[start] ^ words[0])
+    if all.first_overlap is not none { break }
   }
 
+  alignment_bits = (all.differing >> packing.offset_shift).trailing_zeros()
   BlockTable {
-    alignment_bits: (differing >> packing.offset_shift).trailing_zeros(),
+    first_overlap: all.first_overlap,
+    total_size: all.total_size,
+    alignment_bits,
     packing,
     words,
   }
+}
+
+// What's learned of a bucket while it's still in the cache. `differing` has the bits of its offsets
+// that aren't all the same.
+type Survey { first_overlap: Size? = none, total_size: Int = 0, differing: u64 = 0 }
+
+simd fn Survey.new(words: [u64], packing: Packing, differing: u64) -> Survey {
+  var total_size = 0, end = 0
+  for n, word in words {
+    if end > packing.offset(word) { return Survey { first_overlap: n, total_size, differing } }
+    total_size += packing.size(word)
+    end = packing.end(word)
+  }
+
+  Survey { total_size, differing }
 }
 
 const digit_bits = 9

@@ -33,18 +33,18 @@ test "the largest image's last byte" {
   expect table_of(1 << 56, blocks.reversed()).list() == blocks
 }
 
-test "an overlap is found where two batches meet" {
+test "an overlap is found among more blocks than one batch has" {
   var builder = Builder(1 << 30)
   for id in reverse 0..batch_size + 2 {
     builder.add(Block { offset: id * 8, size: if id < batch_size - 1 { 8 } else { 9 }, site: 0 })
   }
 
-  expect builder.finish().first_overlap() == batch_size
+  expect builder.finish().first_overlap == batch_size
 }
 
 test "many blocks at one offset overlap" {
   blocks = List.filled(300, Block { offset: 8, size: 0, site: 0 })
-  expect table_of(64, blocks).first_overlap() == 1
+  expect table_of(64, blocks).first_overlap == 1
 }
 
 test "appended blocks keep their sizes, and get their new sites" (seed: u64) {
@@ -59,4 +59,25 @@ test "appended blocks keep their sizes, and get their new sites" (seed: u64) {
   }
 
   expect all.finish().list() == blocks.sorted_by(block => block.offset)
+}
+
+test "the first overlap, or else the total size and the alignment, are a plain loop's" (seed: u64) {
+  var rng = random.new(seed)
+  range = 1 << (14 + rng.below(20))
+  blocks = random_blocks(edit rng, rng.below(300), range, step: 1 << rng.below(8))
+  (table, sorted) = (table_of(range, blocks), blocks.sorted_by(block => block.offset))
+  overlaps = List.filled_by(sorted.size, id => id > 0 and sorted[id - 1].end() > sorted[id].offset)
+  expect table.first_overlap == overlaps.find(true)
+  if table.first_overlap is none {
+    expect table.total_size == blocks.sum(block => block.size)
+    expect table.alignment_bits
+      == (blocks.map(block => (block.offset - blocks[0].offset).trailing_zeros()).min() else 64)
+  }
+}
+
+test "an overlap is found where two buckets meet" {
+  edge = 1 << (30 - bucket_bits)
+  size = each(8, 9)
+  blocks = [Block { offset: edge - 8, size, site: 0 }, Block { offset: edge, size, site: 0 }]
+  expect table_of(1 << 30, blocks).first_overlap == if size == 9 { some(Size(1)) } else { none }
 }

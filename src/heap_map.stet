@@ -222,7 +222,7 @@ pub fn Parser.finish(take self) -> HeapMap {
     sites: sites.into_names(),
   }
 
-  if map.blocks.first_overlap() is some(id) {
+  if map.blocks.first_overlap is some(id) {
     fail BadMap.overlap(map.address(id - 1), map.address(id))
   }
 

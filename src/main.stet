@@ -70,7 +70,7 @@ fn main() -> u8 {
   io.with_stdout(add => if options.blocks {
     listing.write(map, all_classes.list(), grouping.by_block(map.blocks.count()), add)
   } else {
-    add(report.ranked_report(map, all_classes, grouping, options.leaks))
+    report.write(map, all_classes, grouping, options.leaks, add)
   }) catch e {
     return complain(exit_output_lost, "the output is incomplete: {e}")
   }

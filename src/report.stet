@@ -1,4 +1,7 @@
 // Words the findings for a person to read.
+//
+// A report may have millions of lines, so they're written straight into a few texts, on all cores.
+import parallel
 import printf
 import unicode
 import ./classes { Classes }
@@ -8,35 +11,65 @@ import ./plain/classes as plain_classes { Class, Tally, Totals }
 import ./plain/ranking as plain_ranking { Culprit, Leak, Share }
 import ./ranking
 
+// How many call sites' parts of the report are in memory at once, and how many are in one text.
+const culprits_at_once = 256
+const culprits_per_text = 8
+
+// A call site's name as it's shown, and how many columns that takes.
+type Label { text: Text, width: Size }
+
+fn Label.new(name: Str) -> Label {
+  text = printf.replace_control_chars(name)
+  Label { width: if text.is_ascii() { text.size } else { unicode.display_width(text) }, text }
+}
+
 // Lists at most `max_leaks` of each call site's leaks.
-pub fn ranked_report(
+pub fn write<E>(
   map: HeapMap,
   all_classes: Classes,
   grouping: Grouping,
   max_leaks: Size,
-) -> Text {
-  totals = plain_classes.add_up(map.blocks, all_classes.list())
-  var text = summary(totals)
+  add: fn([u8]) fails E,
+) {
   culprits = ranking.rank_culprits(map, grouping)
-  if culprits.is_empty() {
-    text.add("\nNo blocks are lost.\n")
-  } else {
-    leak_count = culprits.sum(culprit => culprit.leaks.size).with_noun("leak", "leaks")
-    site_count = culprits.size.with_noun("call site", "call sites")
-    text.add("\nWhat's lost comes down to {leak_count} from {site_count}.\n")
-  }
-
-  for i, culprit in culprits {
-    text.add("\n{i + 1}. {culprit_text(map, culprit, max_leaks)}")
-  }
-
   interior_only = ranking.rank_interior_only(map, all_classes)
-  if not interior_only.is_empty() {
-    text.add("\nReachable only through interior pointers:\n")
-    text.add(share_table(interior_only.map(share => share_row(map, share, "from"))))
+  add(summary(totals_of(map, culprits, interior_only)))
+  add(verdict(culprits))
+
+  labels = parallel.map(map.sites, name => Label(name))
+  for first in 0..culprits.size by culprits_at_once {
+    some_culprits = culprits[first..].first_items(culprits_at_once)
+    texts = parallel.filled_by(some_culprits.size.ceil_div(culprits_per_text), n => {
+      var page = Page { labels }
+      for k, culprit in some_culprits.chunk_up_to(n, culprits_per_text) {
+        page.add_culprit(map, first + n * culprits_per_text + k + 1, culprit, max_leaks)
+      }
+
+      take page.text
+    })
+
+    for text in texts { add(text) }
   }
 
-  text
+  if not interior_only.is_empty() {
+    var page = Page { labels, text: "\nReachable only through interior pointers:\n" }
+    page.add_rows("from ", interior_only, page.width_of("from ", interior_only))
+    add(page.text)
+  }
+}
+
+// The rankings have already added up the blocks that aren't reachable.
+fn totals_of(map: HeapMap, culprits: [Culprit], interior_shares: [Share]) -> Totals {
+  var lost = Tally {}
+  for culprit in culprits { lost = lost.plus(culprit.total) }
+  interior_only = ranking.total_of(interior_shares)
+  others = lost.plus(interior_only)
+  reachable = Tally {
+    blocks: map.blocks.count() - others.blocks,
+    bytes: map.blocks.total_size - others.bytes,
+  }
+
+  Totals { reachable, interior_only, lost }
 }
 
 fn summary(totals: Totals) -> Text {
@@ -54,47 +87,77 @@ fn summary_row(title: Str, tally: Tally) -> List<Text> {
   [title, tally.blocks.with_commas(), tally.bytes.with_commas()]
 }
 
-fn culprit_text(map: HeapMap, culprit: Culprit, max_leaks: Size) -> Text {
-  site = printf.replace_control_chars(map.sites[culprit.site])
-  leak_count = culprit.leaks.size.with_noun("leak", "leaks")
-  var text = "{site}: {amount(culprit.total)}, {leak_count}\n"
-  text.add(
-    share_table(
-      culprit.tops.map(share => share_row(map, share, "leaked, from"))
-        + culprit.beneath.map(share => share_row(map, share, "beneath, from"))
-    )
-  )
+fn verdict(culprits: [Culprit]) -> Text {
+  if culprits.is_empty() { return "\nNo blocks are lost.\n" }
+  leak_count = culprits.sum(culprit => culprit.leaks.size).with_noun("leak", "leaks")
+  site_count = culprits.size.with_noun("call site", "call sites")
+  "\nWhat's lost comes down to {leak_count} from {site_count}.\n"
+}
+
+type Page { labels: [Label], text: Text = "" }
+
+fn Page.add_culprit(edit self, map: HeapMap, rank: Int, culprit: Culprit, max_leaks: Size) {
+  @text.add("\n{rank}. {@labels[culprit.site].text}: ")
+  @add_amount(culprit.total)
+  @text.add(", {culprit.leaks.size.with_noun("leak", "leaks")}\n")
+
+  (leaked, beneath) = ("leaked, from ", "beneath, from ")
+  width = max(@width_of(leaked, culprit.tops), @width_of(beneath, culprit.beneath))
+  @add_rows(leaked, culprit.tops, width)
+  @add_rows(beneath, culprit.beneath, width)
 
   listed = culprit.leaks.first_items(max_leaks)
-  for leak in listed { text.add("   {leak_text(map, leak)}\n") }
+  for leak in listed { @add_leak(map, leak) }
   unlisted = culprit.leaks.size - listed.size
   if unlisted > 0 and max_leaks > 0 {
-    text.add("   and {unlisted.with_noun("more leak", "more leaks")}\n")
+    @text.add("   and {unlisted.with_noun("more leak", "more leaks")}\n")
   }
-
-  text
 }
 
-fn leak_text(map: HeapMap, leak: Leak) -> Text {
-  address = map.address(leak.head)
-  top = if leak.top.blocks == 1 {
-    "a block of {leak.top.bytes.with_noun("byte", "bytes")}"
+// Returns how wide the first column of a table has to be for these rows.
+fn Page.width_of(self, role: Str, shares: [Share]) -> Size {
+  var width: Size = 0
+  for share in shares { width = max(width, role.size + @labels[share.site].width) }
+  width
+}
+
+fn Page.add_rows(edit self, role: Str, shares: [Share], width: Size) {
+  spaces = " ".repeat(width + 2)
+  for share in shares {
+    label = @labels[share.site]
+    @text.add("   {role}{label.text}{spaces[role.size + label.width..]}")
+    @add_amount(share.tally)
+    @text.push('\n')
+  }
+}
+
+fn Page.add_leak(edit self, map: HeapMap, leak: Leak) {
+  @text.add("   leak at 0x{map.address(leak.head).hex(1)}: ")
+  if leak.top.blocks == 1 {
+    @text.add("a block of ")
+    @add_count(leak.top.bytes, " byte")
   } else {
-    "a cycle of {amount(leak.top)}"
+    @text.add("a cycle of ")
+    @add_amount(leak.top)
   }
 
-  beneath = if leak.beneath.blocks == 0 { "" } else { ", with {amount(leak.beneath)} beneath" }
-  "leak at 0x{address.hex(1)}: {top}{beneath}"
+  if leak.beneath.blocks > 0 {
+    @text.add(", with ")
+    @add_amount(leak.beneath)
+    @text.add(" beneath")
+  }
+
+  @text.push('\n')
 }
 
-fn amount(tally: Tally) -> Text {
-  "{tally.bytes.with_noun("byte", "bytes")} in {tally.blocks.with_noun("block", "blocks")}"
+fn Page.add_amount(edit self, tally: Tally) {
+  @add_count(tally.bytes, " byte")
+  @text.add(" in ")
+  @add_count(tally.blocks, " block")
 }
 
-fn share_row(map: HeapMap, share: Share, role: Str) -> List<Text> {
-  ["{role} {printf.replace_control_chars(map.sites[share.site])}", amount(share.tally)]
-}
-
-fn share_table(rows: [List<Text>]) -> Text {
-  unicode.format_table(rows, [:left, :left]).lines().map(line => "   {line}\n").join("")
+inline fn Page.add_count(edit self, count: Int, noun: Str) {
+  if count < 1000 { @text.add_int(count) } else { @text.add(count.with_commas()) }
+  @text.add(noun)
+  if count != 1 { @text.push('s') }
 }

@@ -1,0 +1,42 @@
+import ./graph { Graph }
+import ./plain/report as plain_report
+import ./scanned
+import ./samples
+
+fn check(map: HeapMap, drawn: Graph, max_leaks: Size) {
+  all_classes = classes.classify(drawn, worker_count: 1)
+  grouping = leaks.group(drawn, all_classes)
+  var written = List<u8>()
+  write(map, all_classes, grouping, max_leaks, bytes => written.extend(bytes))
+  expect written.utf8_lossy() == plain_report.ranked_report(
+    map,
+    all_classes.list(),
+    grouping.by_block(drawn.block_count),
+    max_leaks,
+  )
+}
+
+test "the report is the plain version's" (seed: u64) {
+  drawn = scanned.random_graph(seed)
+  check(scanned.random_map(seed, drawn.block_count), drawn, max_leaks: Size(seed % 4))
+}
+
+test "so is one with more call sites than are written at once" {
+  count = culprits_at_once + culprits_per_text + 1
+  var sample = samples.Sample { base: 8, image: List.filled(count, u8(0)) }
+  for n in 0..count {
+    sample.blocks.push(samples.SampleBlock { address: u64(8 + n), size: 1, site: "{n}" })
+  }
+
+  check(heap_map.parse(sample.map_text()), scanned.graph_of(sample), max_leaks: 3)
+}
+
+test "a label is as wide as a table takes it to be, whatever it starts with" {
+  for codes in [(0, 0x700), (0x2000, 0x2070), (0xfe00, 0xff10), (0x1f3f0, 0x1f400)] {
+    for code in codes.0..codes.1 {
+      label = Label("{Char.of(u32(code)) else panic("it isn't a surrogate")}x")
+      table = unicode.format_table([["from {label.text}", "a"], ["", "b"]], [:left, :left])
+      expect table == "from {label.text}  a\n{" ".repeat("from ".size + label.width)}  b\n"
+    }
+  }
+}
