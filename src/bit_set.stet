@@ -13,6 +13,8 @@ pub inline fn BitSet.has(self, number: Size) -> Bool {
   (@words[number / 64] >> (number % 64)) & 1 == 1
 }
 
+pub inline fn BitSet.prefetch(self, number: Size) { @words.prefetch(number / 64) }
+
 // Returns whether the number is new.
 pub inline fn BitSet.add(edit self, number: Size) -> Bool {
   edit word = @words[number / 64]

@@ -12,10 +12,8 @@ const cell_granules = 32
 type GranuleBits = Int where 3 <= it <= 6
 
 // Describes 32 granules, with the first in the lowest bit. If a block starts in the middle of one,
-// the cell is irregular: it has no `starts`, and that flag is added to `starts_before`.
+// the cell has no `starts`, and its blocks are searched for.
 type Cell { starts: u32 = 0, starts_before: u32 = 0 }
-
-const irregular: u32 = 1 << 31
 
 // How many cells one core fills at a time.
 const chunk_cells = 1 << 13
@@ -51,7 +49,8 @@ simd fn fill(edit cells: [Cell], blocks: BlockTable, start: Size, granule_bits: 
   end_id = blocks.count_before(start + cells.size * (cell_granules << granule_bits))
   if first_id == end_id and blocks.end(first_id - 1) <= start { return }
 
-  // At first, each cell counts its own blocks.
+  // At first, each cell counts its own blocks, and its top bit says if any is out of line.
+  irregular: u32 = 1 << 31
   for id in first_id..end_id {
     distance = Size(blocks.offset(id) - start)
     granule = distance >> granule_bits
@@ -64,39 +63,38 @@ simd fn fill(edit cells: [Cell], blocks: BlockTable, start: Size, granule_bits: 
   var total = u32(first_id)
   for edit cell in cells {
     (flag, count) = (cell.starts_before & irregular, cell.starts_before & ~irregular)
-    cell = Cell { starts: if flag == 0 { cell.starts } else { 0 }, starts_before: total | flag }
+    cell = Cell { starts: if flag == 0 { cell.starts } else { 0 }, starts_before: total }
     total += count
   }
 }
 
 // Starts to load what's known of the byte at a distance.
-pub inline fn BlockIndex.prefetch(self, distance: Size) {
-  @cells.prefetch((distance >> @granule_bits) / cell_granules)
+pub inline fn BlockIndex.prefetch(self, distance: u64) {
+  @cells.prefetch(Int((distance >> @granule_bits) / cell_granules))
 }
 
-// Returns a count of blocks, and whether the last of them is known to start at that distance. If it
-// isn't, `pointer_after` finishes the job. This has no branch to mispredict.
-pub inline fn BlockIndex.look_up(self, distance: Size) -> (u32, Bool) {
-  granule = distance >> @granule_bits
-  cell = @cells[granule / cell_granules]
-  starts_through = cell.starts <<% (cell_granules - 1 - granule % cell_granules)
-  is_aligned = distance.trailing_zeros() >= @granule_bits
-  (cell.starts_before + u32(starts_through.count_ones()), is_aligned & (starts_through >= 1 << 31))
+// Returns a block, and whether it's known to start at that distance. If it isn't, it's only a place
+// for `pointer_near` to begin. This has no branch to mispredict.
+pub inline fn BlockIndex.look_up(self, distance: u64) -> (BlockId, Bool) {
+  granule = Int(distance >> @granule_bits)
+  (cell, bit) = (@cells[granule / cell_granules], granule % cell_granules)
+  id = BlockId(Int(cell.starts_before) + (cell.starts & ((u32(1) << bit) - 1)).count_ones())
+  is_aligned = distance & ((u64(1) << @granule_bits) - 1) == 0
+  (id, is_aligned & ((cell.starts >> bit) & 1 == 1))
 }
 
-// Returns a pointer to the block that has the byte at a distance, given the count from `look_up`.
-pub inline fn BlockIndex.pointer_after(
+// Returns a pointer to the block that has the byte at a distance, given the guess from `look_up`.
+pub inline fn BlockIndex.pointer_near(
   self,
   blocks: BlockTable,
-  distance: Size,
-  count: u32,
+  distance: u64,
+  guess: BlockId,
 ) -> Pointer? {
-  offset = @first + distance
-  started = if count < irregular {
-    Int(count)
-  } else {
-    before_cell = count - irregular
-    blocks.count_before(offset + 1, before_cell, before_cell + (cell_granules << @granule_bits))
+  offset = @first + Size(distance)
+  var started: Size = guess
+  if started < blocks.count() { started += Int(blocks.offset(started) <= offset) }
+  if started < blocks.count() and blocks.offset(started) <= offset {
+    started = blocks.count_before(offset + 1, started, guess + (cell_granules << @granule_bits))
   }
 
   if started == 0 or offset >= blocks.end(started - 1) { return none }
@@ -106,8 +104,7 @@ pub inline fn BlockIndex.pointer_after(
 // Returns a pointer to the block that has the byte at `offset`.
 pub fn BlockIndex.pointer_to(self, blocks: BlockTable, offset: Int) -> Pointer? {
   if not @first <= offset < @first + @size { return none }
-  distance = Size(offset - @first)
-  (count, is_start) = @look_up(distance)
-  if is_start { return Pointer(BlockId(count - 1), is_interior: false) }
-  @pointer_after(blocks, distance, count)
+  distance = u64(offset - @first)
+  (id, is_start) = @look_up(distance)
+  if is_start { Pointer(id, is_interior: false) } else { @pointer_near(blocks, distance, id) }
 }

@@ -100,6 +100,7 @@ inline fn Fetcher.locate(edit self, graph: Graph, ids: [BlockId]) {
     segment = graph.segments[id / segment_size]
     @runs[n] = segment.bounds(id % segment_size)
     segment.pointers.prefetch(@runs[n].0)
+    segment.pointers.prefetch(@runs[n].0 + padding - 1)
   }
 }
 

@@ -27,6 +27,9 @@ const exit_leaks = 1
 const exit_bad_input = 2
 const exit_output_lost = 3
 
+// For a smaller image, huge pages would only cost memory.
+const large_image_size = 128 << 20
+
 type WrongImageSize { expected: Size, actual: Size }
 
 fn read_inputs(options: Options) -> (HeapMap, Graph) {
@@ -36,6 +39,7 @@ fn read_inputs(options: Options) -> (HeapMap, Graph) {
     fail image.error(if kind == :folder { :is_folder } else { :not_file })
   }
 
+  if image.size() >= large_image_size { cores.use_huge_pages() }
   map = map_file.read(options.map.path())
   actual = image.size()
   if actual != map.image_size { fail WrongImageSize { expected: map.image_size, actual } }

@@ -13,6 +13,9 @@ import ./sieve { Position, Sieve }
 // A job is usually a whole segment of the graph, but one with more pieces than this is shared out.
 const max_job_pieces = 64
 
+// How many blocks ahead they're fetched.
+const lookahead = 128
+
 // Some words, by their numbers from the image's start.
 type Run { start: Size, end: Size }
 
@@ -199,6 +202,7 @@ simd fn cover_blocks(
   edit starts: [Size],
 ) -> Size {
   for n, edit start in starts {
+    blocks.prefetch(first + n + lookahead)
     words = words_of(blocks, first + n)
     if words.start >= piece.end { return n }
     start = words.start - piece.start

@@ -11,6 +11,9 @@ import ./pointer { BlockId, Pointer }
 // In a round, each worker follows about this fraction of the graph's blocks.
 const rounds_per_graph = 32
 
+// How many pointers ahead their marks are fetched.
+const lookahead = 32
+
 // How many words of marks one core pools at a time.
 const chunk_words = 4096
 
@@ -102,7 +105,9 @@ simd fn Worker.work(edit self, graph: Graph, budget: Int) {
 inline fn Worker.visit(edit self, pointers: [Pointer]) {
   var top = @stack.size
   @stack.grow_by(pointers.size, 0)
-  for pointer in pointers {
+  for pointer in pointers.first_items(lookahead) { @marks.prefetch(pointer.target()) }
+  for n, pointer in pointers {
+    if pointers.get(n + lookahead) is some(ahead) { @marks.prefetch(ahead.target()) }
     offset = @interior_offset * Int(pointer.is_interior())
     is_new = @marks.add(pointer.target() + offset)
     @stack[top] = pointer.target()

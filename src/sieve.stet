@@ -2,7 +2,7 @@
 //
 // Each step is a pass of its own over the piece, with as few branches as possible, since nothing
 // about a heap's words can be predicted. Positions here count words from the piece's start.
-import masks
+import cpu/simd512
 import ./block_index { BlockIndex }
 import ./block_table { BlockTable }
 import ./heap_map { word_size }
@@ -18,11 +18,14 @@ const group_words = 64
 const group_size = group_words * word_size
 const max_groups = max_words / group_words + 1
 
+// How many words are tested side by side.
+const lanes = 8
+
 // How many of a group's positions are stored whether or not it has that many.
 const usual_positions = 8
 
 // How many plausible words ahead the index is fetched.
-const lookahead = 32
+const lookahead = 48
 
 pub type Sieve {
   bytes: List<u8>,
@@ -34,8 +37,10 @@ pub type Sieve {
   found: [u64; max_groups] = [0; max_groups],
   found_before: [u16; max_groups] = [0; max_groups],
 
-  // The plausible words, and which of those aren't known to point at a block's start.
+  // The plausible words, how far into the heap each points, and which of them aren't known to point
+  // at a block's start.
   positions: List<u16>,
+  distances: List<u64> = [],
   doubtful: List<u16>,
 }
 
@@ -43,7 +48,7 @@ pub type Sieve {
 pub fn Sieve.new(words: Position) -> Sieve {
   Sieve {
     bytes: List.filled(words.round_up(group_words) * word_size, u8(0)),
-    positions: List.filled(words + max(lookahead, usual_positions), u16(0)),
+    positions: List.filled(words + usual_positions, u16(0)),
     doubtful: List.filled(words, u16(0)),
   }
 }
@@ -91,12 +96,24 @@ pub inline fn Sieve.count_before(self, position: Position) -> Size {
 // Marks each covered word whose value is one of the `size` addresses from `low`. That rules out
 // most text, numbers and nulls.
 simd fn mark_plausible(bytes: [u8], low: u64, size: u64, edges: [u64], edit found: [u64]) {
+  simd512.enable()
   var covered: u64 = 0
   for n, edit marks in found {
     // An end's bit minus a start's is the bits between them. A run that goes on has to borrow.
     covered = edges[n] -% (covered >> 63)
     group = bytes[n * group_size..(n + 1) * group_size]
-    marks = covered & masks.bitmask_x64(k => group.load_le64(k * word_size) -% low < size)
+    var plausible: u64 = 0
+    for first in 0..group_words by lanes {
+      var row = [u64(0); lanes], bits: u64 = 0
+      for k in 0..lanes { row[k] = group.load_le64((first + k) * word_size) }
+      for k in 0..lanes {
+        bits |= if row[k] -% low < size { u64(1) << k } else { 0 }
+      }
+
+      plausible |= bits << first
+    }
+
+    marks = covered & plausible
   }
 }
 
@@ -133,33 +150,30 @@ simd fn Sieve.resolve(
   index: BlockIndex,
   edit pointers: [Pointer],
 ) -> Size {
-  (bytes, positions) = (@bytes[..], @positions[..pointers.size + lookahead])
+  require pointers.size <= max_words
+
+  @distances.grow_to(pointers.size + lookahead, 0)
+  edit distances = @distances[..pointers.size + lookahead]
   edit doubtful = @doubtful[..pointers.size]
-  var doubts: Size = 0
-  for n in 0..min(lookahead, pointers.size) {
-    index.prefetch(distance(bytes, positions[n], heap_address))
+  for n, position in @positions[..pointers.size] {
+    distances[n] = @bytes.load_le64(Int(position) * word_size) -% heap_address
   }
 
+  for distance in distances[..lookahead] { index.prefetch(distance) }
+  var doubts: Size = 0
   for n, edit pointer in pointers {
-    if n + lookahead < pointers.size {
-      index.prefetch(distance(bytes, positions[n + lookahead], heap_address))
-    }
-
-    (count, is_start) = index.look_up(distance(bytes, positions[n], heap_address))
-    pointer = Pointer(if is_start { BlockId(count - 1) } else { 0 }, is_interior: false)
+    index.prefetch(distances[n + lookahead])
+    (id, is_start) = index.look_up(distances[n])
+    pointer = Pointer(id, is_interior: false)
     doubtful[doubts] = u16(n)
     doubts += Int(not is_start)
   }
 
-  for n in doubtful[..doubts] {
-    blocks.prefetch(Int(index.look_up(distance(bytes, positions[n], heap_address)).0) - 1)
-  }
-
+  for n in doubtful[..doubts] { blocks.prefetch(pointers[n].target()) }
   var misses: Size = 0
   for k in 0..doubts {
     n = doubtful[k]
-    at = distance(bytes, positions[n], heap_address)
-    if index.pointer_after(blocks, at, index.look_up(at).0) is some(pointer) {
+    if index.pointer_near(blocks, distances[n], pointers[n].target()) is some(pointer) {
       pointers[n] = pointer
     } else {
       doubtful[misses] = n
@@ -168,11 +182,6 @@ simd fn Sieve.resolve(
   }
 
   misses
-}
-
-// Returns how far into the heap a plausible word points.
-inline fn distance(bytes: [u8], position: u16, heap_address: u64) -> Size {
-  Size(bytes.load_le64(Int(position) * word_size) - heap_address)
 }
 
 // Closes up the pointers over the misses, which leaves as many unused at the end.
