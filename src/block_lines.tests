@@ -39,10 +39,20 @@ test "so does a block at the edge of the image, or with no call site" {
 
 test "it takes the usual lines, up to the stop and the limit" {
   text = "block 0x10 8 f\nblock 24 0x8 g\nblock 0x20 8 f\n{padding}"
-  var blocks = block_table.Builder(64), sites = CallSites()
-  expect read(text, text.size, 9, 0, 64, edit blocks, edit sites)
+  var blocks = block_table.Builder(64), sites = CallSites(), reader = Reader()
+  expect reader.read(text, text.size, 9, 0, 64, edit blocks, edit sites)
     == Progress { bytes: 45, lines: 3 }
-  expect read(text, 15, 9, 0, 64, edit blocks, edit sites) == Progress { bytes: 15, lines: 1 }
-  expect read(text, text.size, 2, 0, 64, edit blocks, edit sites)
+  expect reader.read(text, 15, 9, 0, 64, edit blocks, edit sites)
+    == Progress { bytes: 15, lines: 1 }
+  expect reader.read(text, text.size, 2, 0, 64, edit blocks, edit sites)
     == Progress { bytes: 30, lines: 2 }
+}
+
+test "a run of empty lines may follow a block line" {
+  for blocks in [1, 2, 3, 126, 127] {
+    lines = List.filled_by(blocks, n => "block 0x{(n + 1).hex(1)} 1 f\n").join("")
+    for shift in 0..window_size {
+      check("image 0 256\n{lines}block 255 1 {"g".repeat(shift + 1)}{"\n".repeat(200)}")
+    }
+  }
 }

@@ -135,11 +135,39 @@ pub type Builder {
 pub fn Builder.new(image_size: Size) -> Builder { Builder { packing: Packing(image_size) } }
 
 // The block has to start inside the image.
-pub inline fn Builder.add(edit self, block: Block) {
+pub fn Builder.add(edit self, block: Block) {
   @recent.push(@packing.pack(block))
   @count += 1
-  if @recent.size == batch_size { @end_batch() }
+  if @recent.size >= batch_size { @end_batch() }
 }
+
+// Adds a block for each offset, side by side.
+pub simd fn Builder.add_all(edit self, offsets: [u64], sizes: [u64], sites: [u32]) {
+  require sizes.size == offsets.size, sites.size == offsets.size
+
+  (shift, size_mask, site_mask) = (@packing.offset_shift, @packing.size_mask, @packing.site_mask)
+  start = @recent.size
+  @recent.grow_by(offsets.size, 0)
+  edit words = @recent[start..start + offsets.size]
+  var misfits = 0
+  for n, edit word in words {
+    word = (offsets[n] <<% shift) | (u64(sites[n]) << size_bits) | sizes[n]
+    misfits |= Int((sizes[n] >= size_mask) | (sites[n] >= site_mask))
+  }
+
+  if misfits != 0 {
+    for n, edit word in words {
+      if sizes[n] < size_mask and sites[n] < site_mask { continue }
+      word = @packing.pack(Block { offset: Size(offsets[n]), size: Size(sizes[n]), site: sites[n] })
+    }
+  }
+
+  @count += offsets.size
+  if @recent.size >= batch_size { @end_batch() }
+}
+
+// Makes room for about that many more blocks.
+pub fn Builder.reserve(edit self, count: Size) { @recent.reserve(min(count, batch_size)) }
 
 // Does the first step of the sort for the recent blocks, which are still in this core's cache.
 pub fn Builder.end_batch(edit self) {
@@ -153,15 +181,25 @@ pub fn Builder.append(edit self, take other: Builder, sites: [u32]) {
   Builder { count, packing, batches, .. } = take more
   @count += count
   for offset, size in packing.large_sizes { @packing.large_sizes[offset] = size }
-  site_bits = packing.site_mask << size_bits
   for batch in take batches {
     var renumbered = batch
-    for edit word in renumbered.words {
-      word =
-        (word & ~site_bits) | @packing.site_field(packing.offset(word), sites[packing.site(word)])
-    }
-
+    @packing.renumber(edit renumbered.words, packing, sites)
     @batches.push(renumbered)
+  }
+}
+
+// The words were packed by `other`, whose site n is `sites[n]` here.
+simd fn Packing.renumber(edit self, edit words: [u64], other: Packing, sites: [u32]) {
+  site_mask = @site_mask
+  others = ~(site_mask << size_bits)
+  if other.high_sites.is_empty() and sites.all(site => site < site_mask) {
+    for edit word in words {
+      word = (word & others) | (u64(sites[Int((word >> size_bits) & site_mask)]) << size_bits)
+    }
+  } else {
+    for edit word in words {
+      word = (word & others) | @site_field(other.offset(word), sites[other.site(word)])
+    }
   }
 }
 

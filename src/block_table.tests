@@ -81,3 +81,16 @@ test "an overlap is found where two buckets meet" {
   blocks = [Block { offset: edge - 8, size, site: 0 }, Block { offset: edge, size, site: 0 }]
   expect table_of(1 << 30, blocks).first_overlap == if size == 9 { some(Size(1)) } else { none }
 }
+
+test "blocks that are added side by side come back whole" (seed: u64) {
+  var rng = random.new(seed)
+  image_size = 1 << (30 + rng.below(27))
+  blocks = random_blocks(edit rng, rng.below(40), image_size, step: 1)
+  var builder = Builder(image_size)
+  for few in blocks.chunks(3) {
+    (offsets, sizes) = (few.map(block => u64(block.offset)), few.map(block => u64(block.size)))
+    builder.add_all(offsets, sizes, few.map(block => block.site))
+  }
+
+  expect builder.finish().list() == blocks.sorted_by(block => block.offset)
+}

@@ -19,6 +19,9 @@ pub const word_size = 8
 // A pointer packs a block's number and a flag into 32 bits, and one number stands for the roots.
 pub const max_blocks = (1 << 31) - 1
 
+// Few block lines are shorter.
+const usual_line_size = 48
+
 // A run of bytes in the image.
 pub data Span { offset: Size, size: Size }
 
@@ -111,10 +114,10 @@ pub fn Parser.add_line(edit self, line: [u8]) {
 
 // Adds the whole lines of `text` that start before `stop`, and returns how many bytes they have.
 pub fn Parser.add_lines(edit self, text: [u8], stop: Size = Size.largest()) -> Size {
-  var at: Size = 0
+  var at: Size = 0, reader = block_lines.Reader()
   loop {
     if edit @entries is some(entries) {
-      progress = block_lines.read(
+      progress = reader.read(
         text[at..],
         stop - at,
         max_lines: max_blocks - entries.blocks.count,
@@ -186,7 +189,11 @@ fn Entries.add_block(edit self, edit fields: Fields) {
 pub fn Parser.image(self) -> Image? { @entries?.image }
 
 // Returns a parser for any part of a map that comes after its image line.
-pub fn Parser.for_part(image: Image) -> Parser { Parser { entries: Entries(image) } }
+pub fn Parser.for_part(image: Image, part_size: Size) -> Parser {
+  var entries = Entries(image)
+  entries.blocks.reserve(part_size / usual_line_size)
+  Parser { entries }
+}
 
 // Does what it can on a part's own core, before the part is appended.
 pub fn Parser.end_part(edit self) {

@@ -64,7 +64,7 @@ fn read_part<E>(
   read_at: fn(Int, edit [u8]) -> Int fails E,
 ) -> Parser {
   // The line that has the byte before `from` belongs to an earlier part.
-  var parser = Parser.for_part(image), at = from - 1, is_in_earlier_line = true
+  var parser = Parser.for_part(image, stop - from), at = from - 1, is_in_earlier_line = true
   var buffer = List.filled(buffer_size, u8(0))
   while at < stop {
     size = min(buffer.size, file_size - at)
