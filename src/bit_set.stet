@@ -13,16 +13,6 @@ pub inline fn BitSet.has(self, number: Size) -> Bool {
   (@words[number / 64] >> (number % 64)) & 1 == 1
 }
 
-pub inline fn BitSet.prefetch(self, number: Size) { @words.prefetch(number / 64) }
-
-// Returns whether the number is new.
-pub inline fn BitSet.add(edit self, number: Size) -> Bool {
-  edit word = @words[number / 64]
-  is_new = (word >> (number % 64)) & 1 == 0
-  word |= u64(1) << (number % 64)
-  is_new
-}
-
 // Returns the numbers that aren't in the other set, which has the same limit.
 pub fn BitSet.without(self, other: BitSet) -> BitSet {
   BitSet { words: List.filled_by(@words.size, n => @words[n] & ~other.words[n]) }

@@ -18,11 +18,12 @@ const padding = 4
 pub type Segment { narrow: List<u16> = [], wide: List<Size> = [], pointers: List<Pointer> }
 
 // `starts` says where each block's pointers start.
-pub simd fn Segment.new(take starts: List<Size>, take pointers: List<Pointer>) -> Segment {
-  var padded = pointers
-  count = padded.size
+pub simd fn Segment.new(starts: [Size], pointers: [Pointer]) -> Segment {
+  var padded = List<Pointer>()
+  count = pointers.size
+  padded.reserve_exact(count + padding)
+  padded.extend(pointers)
   padded.grow_by(padding, Pointer(0, is_interior: false))
-  padded.shrink_to_fit()
   total = u16.of(count) else return Segment { wide: starts + [count], pointers: padded }
   var narrow = List.filled(starts.size + 1, total)
   for n, start in starts { narrow[n] = u16(start) }
@@ -84,43 +85,50 @@ pub inline fn Graph.links_where(
 // How many blocks' pointers to fetch together, so that their cache misses overlap.
 pub const batch_size = 256
 
-// Fetches the pointers of many blocks at once. It only has scratch space.
-pub type Fetcher { runs: List<(Size, Size)> = [], pointers: List<Pointer> = [] }
+// A block's pointers are the first `count` of `padded`.
+type Located { padded: [Pointer], count: Size }
 
-pub fn Fetcher.new() -> Fetcher { Fetcher {} }
+// Finds the pointers of up to a batch of blocks, and starts to load them.
+inline fn Graph.locate(self, ids: [BlockId], edit located: List<Located>) {
+  from self
 
-// Sets `runs` to each block's bounds, and starts to load its pointers.
-inline fn Fetcher.locate(edit self, graph: Graph, ids: [BlockId]) {
   for id in ids {
-    graph.segments[id / segment_size].narrow.prefetch(id % segment_size)
+    @segments[id / segment_size].narrow.prefetch(id % segment_size)
   }
 
-  @runs.grow_to(ids.size, (0, 0))
-  for n, id in ids {
-    segment = graph.segments[id / segment_size]
-    @runs[n] = segment.bounds(id % segment_size)
-    segment.pointers.prefetch(@runs[n].0)
-    segment.pointers.prefetch(@runs[n].0 + padding - 1)
+  located.clear()
+  for id in ids {
+    segment = @segments[id / segment_size]
+    (start, end) = segment.bounds(id % segment_size)
+    segment.pointers.prefetch(start)
+    segment.pointers.prefetch(start + padding - 1)
+    located.push(Located { padded: segment.pointers[start..], count: end - start })
   }
 }
 
-// Passes all the blocks' pointers to `visit`, in as few calls as it can, and in no set order.
-pub inline fn Fetcher.fetch(edit self, graph: Graph, ids: [BlockId], visit: fn([Pointer])) {
-  @locate(graph, ids)
-  @pointers.grow_to(ids.size * padding, Pointer(0, is_interior: false))
+// Fetches the pointers of many blocks at once.
+pub type Fetcher { graph: read Graph, located: List<Located> = [], pointers: List<Pointer> }
+
+pub fn Fetcher.new(graph: Graph) -> Fetcher {
+  Fetcher { graph, pointers: List.filled(batch_size * padding, Pointer(0, is_interior: false)) }
+}
+
+// Passes the pointers of up to a batch of blocks to `visit`, in as few calls as it can, and in no
+// set order.
+pub inline fn Fetcher.fetch(edit self, ids: [BlockId], visit: fn([Pointer])) {
+  @graph.locate(ids, edit @located)
+  edit pointers = @pointers[..]
   var count: Size = 0
-  for n, id in ids {
-    (start, end) = @runs[n]
-    pointers = graph.segments[id / segment_size].pointers[..]
-    if end - start > padding {
-      visit(pointers[start..end])
+  for block in @located {
+    if block.count > padding {
+      visit(block.padded[..block.count])
     } else {
-      @pointers[count..count + padding].copy_from(pointers[start..start + padding])
-      count += end - start
+      pointers[count..count + padding].copy_from(block.padded[..padding])
+      count += block.count
     }
   }
 
-  visit(@pointers[..count])
+  visit(pointers[..count])
 }
 
 // The pointers of a list of blocks. Those of its nth are `pointers[bounds[n]..bounds[n + 1]]`.
@@ -133,26 +141,24 @@ pub inline fn Links.pointers_in(self, n: Size) -> [Pointer] {
 }
 
 pub simd fn Graph.links_of(self, ids: [BlockId]) -> Links {
-  var bounds = List.filled(ids.size + 1, Size(0)), fetcher = Fetcher(), pointers = List<Pointer>()
+  var bounds = List.filled(ids.size + 1, Size(0))
+  var located = List<Located>()
+  var pointers = List<Pointer>()
   for first in 0..ids.size by batch_size {
-    batch = ids[first..].first_items(batch_size)
-    fetcher.locate(self, batch)
-    runs = fetcher.runs[..batch.size]
+    @locate(ids[first..].first_items(batch_size), edit located)
     var count = bounds[first]
     pointers.grow_to(
-      count + runs.sum(((start, end)) => end - start) + padding,
+      count + located.sum(block => block.count) + padding,
       Pointer(0, is_interior: false),
     )
-    for n, id in batch {
-      (start, end) = runs[n]
-      all = @segments[id / segment_size].pointers[..]
-      if end - start > padding {
-        pointers[count..count + (end - start)].copy_from(all[start..end])
+    for n, block in located {
+      if block.count > padding {
+        pointers[count..count + block.count].copy_from(block.padded[..block.count])
       } else {
-        pointers[count..count + padding].copy_from(all[start..start + padding])
+        pointers[count..count + padding].copy_from(block.padded[..padding])
       }
 
-      count += end - start
+      count += block.count
       bounds[first + n + 1] = count
     }
   }
@@ -163,7 +169,7 @@ pub simd fn Graph.links_of(self, ids: [BlockId]) -> Links {
 
 // Returns the graph of just the wanted blocks, which `ids` lists. Each is numbered by its rank. It
 // has no roots, and treats all pointers as start pointers.
-pub fn Graph.among(self, ids: [BlockId], wanted: RankedSet) -> Graph {
+pub fn Graph.into_graph_among(take self, ids: [BlockId], wanted: RankedSet) -> Graph {
   segments = parallel.filled_by(ids.size.ceil_div(segment_size), n => {
     @links_of(ids.chunk_up_to(n, segment_size)).into_segment_among(wanted)
   })
@@ -184,7 +190,7 @@ simd fn Links.into_segment_among(take self, wanted: RankedSet) -> Segment {
   links.pointers.truncate(count)
   links.bounds.pop()
   for edit start in links.bounds { start = kept_before[start] }
-  Segment(take links.bounds, take links.pointers)
+  Segment(links.bounds, links.pointers)
 }
 
 // Returns the same graph, as the plain versions take it.

@@ -7,6 +7,9 @@ import ./piles
 import ./plain/leaks as plain_leaks
 import ./pointer { BlockId }
 
+// How many blocks ahead their ids are fetched.
+const lookahead = 32
+
 // Every lost block is in one leak of one pile.
 pub data Grouping { piles: List<Leaks> }
 
@@ -17,17 +20,24 @@ pub fn group(take graph: Graph, classes: Classes) -> Grouping {
 
   lost = classes.lost()
   ids = lost.members()
-  among_lost = graph.among(ids, lost)
+  among_lost = graph.into_graph_among(ids, lost)
   dealt = piles.deal(among_lost)
   Grouping {
     piles: parallel.filled_by(dealt.count, pile => {
       (ranks, links) = dealt.extract(among_lost, pile)
-      pile_ids = ranks.map(rank => ids[rank])
+      pile_ids = gather(ids, ranks)
       var leaks = leak_finder.find(links)
       for edit member in leaks.members { member = pile_ids[member] }
       leaks
     }),
   }
+}
+
+fn gather(ids: [BlockId], ranks: [BlockId]) -> List<BlockId> {
+  List.filled_by(ranks.size, n => {
+    if ranks.get(n + lookahead) is some(ahead) { ids.prefetch(ahead) }
+    ids[ranks[n]]
+  })
 }
 
 pub fn Grouping.has_leaks(self) -> Bool { @piles.any(pile => not pile.extents.is_empty()) }

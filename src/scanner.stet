@@ -13,6 +13,9 @@ import ./sieve { Position, Sieve }
 // A job is usually a whole segment of the graph, but one with more pieces than this is shared out.
 const max_job_pieces = 64
 
+// How many jobs a core takes, and sets up its scratch space for.
+const jobs_at_once = 6
+
 // How many blocks ahead they're fetched.
 const lookahead = 128
 
@@ -35,15 +38,19 @@ fn Run.split(self, max_words: Size) -> List<Run> {
   })
 }
 
+// A segment is given by its first block.
 type Job = whole_segment(Size, Run) | part_of_segment(Size, Run, is_last: Bool) | root(Run)
+
+fn Job.words(self) -> Run {
+  match self {
+    :whole_segment(_, words) | :part_of_segment(_, words, _) | :root(words) => words
+  }
+}
 
 // Some pointers, and where those of each block that starts among them begin.
 type Findings { starts: List<Size> = [], pointers: List<Pointer> = [] }
 
-fn Findings.into_segment(take self) -> Segment {
-  Findings { starts, pointers } = take self
-  Segment(starts, pointers)
-}
+fn Findings.segment(self) -> Segment { Segment(@starts, @pointers) }
 
 type Outcome = segment(Segment) | part(Findings, is_last: Bool) | root(List<Pointer>)
 
@@ -57,11 +64,11 @@ pub fn scan<E: Copy>(
 
   scanner = Scanner { map, index: BlockIndex(map.blocks), piece_words }
   var assembly = cores.fold(
-    plan_jobs(map, max_job_pieces * piece_words),
+    plan_jobs(map, max_job_pieces * piece_words).chunks(jobs_at_once).list(),
     :in_order,
     Assembly { block_count: BlockId(map.blocks.count()) },
-    job => scanner.run(job, read),
-    (edit assembly, take outcome) => assembly.add(outcome),
+    jobs => scanner.run(jobs, read),
+    (edit assembly, take outcomes) => for outcome in take outcomes { assembly.add(outcome) },
   )
   for value in map.registers {
     // An address below the image wraps round to an offset beyond its end.
@@ -119,25 +126,41 @@ fn Assembly.add(edit self, take outcome: Outcome) {
     :part(findings, is_last) => {
       for start in findings.starts { @parts.starts.push(@parts.pointers.size + start) }
       @parts.pointers.extend(findings.pointers)
-      if is_last {
-        @segments.push(replace(edit @parts, Findings {}).into_segment())
-      }
+      if is_last { @segments.push(replace(edit @parts, Findings {}).segment()) }
     }
   }
 }
 
 type Scanner { map: read HeapMap, index: BlockIndex, piece_words: Position }
 
-fn Scanner.run<E>(self, job: Job, read: fn(Size, edit [u8]) fails E) -> Outcome {
-  match job {
-    :whole_segment(first, words) => :segment(@scan_blocks(first, words, read).into_segment())
-    :part_of_segment(first, words, is_last) => :part(@scan_blocks(first, words, read), is_last)
-    :root(words) => :root(@scan_root(words, read))
+fn Scanner.run<E>(self, jobs: [Job], read: fn(Size, edit [u8]) fails E) -> List<Outcome> {
+  most_words = jobs.map(job => job.words().end - job.words().start).max() else 0
+  var sieve = Sieve(min(@piece_words, most_words)), found = Findings {}, outcomes = List<Outcome>()
+  for job in jobs {
+    found.pointers.clear()
+    outcomes.push(match job {
+      :whole_segment(first, words) => {
+        @scan_blocks(first, words, read, edit sieve, edit found)
+        :segment(found.segment())
+      }
+      :part_of_segment(first, words, is_last) => {
+        @scan_blocks(first, words, read, edit sieve, edit found)
+        :part(replace(edit found, Findings {}), is_last)
+      }
+      :root(words) => :root(@scan_root(words, read, edit sieve))
+    })
   }
+
+  outcomes
 }
 
-fn Scanner.scan_root<E>(self, words: Run, read: fn(Size, edit [u8]) fails E) -> List<Pointer> {
-  var sieve = Sieve(min(@piece_words, words.end - words.start)), pointers = List<Pointer>()
+fn Scanner.scan_root<E>(
+  self,
+  words: Run,
+  read: fn(Size, edit [u8]) fails E,
+  edit sieve: Sieve,
+) -> List<Pointer> {
+  var pointers = List<Pointer>()
   for piece in words.split(@piece_words) {
     size = piece.end - piece.start
     sieve.cover(0, size)
@@ -155,15 +178,17 @@ fn Scanner.scan_blocks<E>(
   first: Size,
   words: Run,
   read: fn(Size, edit [u8]) fails E,
-) -> Findings {
+  edit sieve: Sieve,
+  edit found: Findings,
+) {
   blocks = @map.blocks
   last = min(first + segment_size, blocks.count())
   var id = blocks.count_before(words.start * word_size - (word_size - 1), first, last)
   end_id = blocks.count_before(words.end * word_size - (word_size - 1), first, last)
   first_id = id
 
-  var sieve = Sieve(min(@piece_words, words.end - words.start))
-  var starts = List.filled(end_id - id, Size(0)), pointers = List<Pointer>()
+  found.starts.grow_to(end_id - id, 0)
+  found.starts.truncate(end_id - id)
   var at = words.start, covered_end = if id > first { words_of(blocks, id - 1).end } else { 0 }
   while at < words.end {
     if covered_end <= at {
@@ -178,18 +203,20 @@ fn Scanner.scan_blocks<E>(
       id,
       Run { start: at, end: limit },
       edit sieve,
-      edit starts[id - first_id..],
+      edit found.starts[id - first_id..],
     )
     if count > 0 { covered_end = words_of(blocks, id + count - 1).end }
 
-    (size, found_before) = (min(covered_end, limit) - at, pointers.size)
+    (size, found_before) = (min(covered_end, limit) - at, found.pointers.size)
     read(at * word_size, edit sieve.buffer(size))
-    sieve.sift(size, @map.base, blocks, @index, edit pointers)
-    count_pointers_before(sieve, found_before, edit starts[id - first_id..id - first_id + count])
+    sieve.sift(size, @map.base, blocks, @index, edit found.pointers)
+    count_pointers_before(
+      sieve,
+      found_before,
+      edit found.starts[id - first_id..id - first_id + count],
+    )
     (id, at) = (id + count, limit)
   }
-
-  Findings { starts, pointers }
 }
 
 // Covers the blocks from `first` that start in the piece, and returns how many there are. It sets

@@ -11,8 +11,8 @@ import ./pointer { BlockId, Pointer }
 // In a round, each worker follows about this fraction of the graph's blocks.
 const rounds_per_graph = 32
 
-// How many pointers ahead their marks are fetched.
-const lookahead = 32
+// How many pointers' marks are fetched together.
+const pointers_at_once = 256
 
 // How many words of marks one core pools at a time.
 const chunk_words = 4096
@@ -81,38 +81,46 @@ fn take_pending(edit workers: [Worker], marked_before_round: BitSet) -> List<Blo
 
 // An interior pointer marks the number `interior_offset` above its block. If that isn't 0, it's a
 // second set of marks after the first, whose blocks aren't followed.
-type Worker { marks: BitSet, interior_offset: Size, stack: List<BlockId> = [] }
+type Worker { marks: BitSet, interior_offset: u32, stack: List<BlockId> = [] }
 
 fn Worker.new(words: Size, follow: Follow) -> Worker {
-  interior_offset = if follow == :start_pointers { words * 64 } else { 0 }
+  interior_offset = if follow == :start_pointers { u32(words * 64) } else { 0 }
   Worker { marks: BitSet(words * 64 + interior_offset), interior_offset }
 }
 
 // Follows the blocks on top of the stack, until it's empty or it has followed `budget` of them.
 simd fn Worker.work(edit self, graph: Graph, budget: Int) {
-  var followed = 0, fetcher = Fetcher(), batch = List<BlockId>()
+  var followed = 0, fetcher = Fetcher(graph), batch = List<BlockId>()
   while followed < budget and not @stack.is_empty() {
     batch.clear()
     batch.extend(@stack.last_items(batch_size))
     @stack.truncate(@stack.size - batch.size)
-    fetcher.fetch(graph, batch, pointers => @visit(pointers))
+    fetcher.fetch(batch, pointers => @visit(pointers))
     followed += batch.size
   }
 }
 
+fn Worker.visit(edit self, pointers: [Pointer]) {
+  for some_pointers in pointers.chunks(pointers_at_once) { @visit_some(some_pointers) }
+}
+
 // Marks what the pointers point at, and stacks what's new. Every target is stored and only some
 // are kept, since a branch would be mispredicted.
-inline fn Worker.visit(edit self, pointers: [Pointer]) {
-  var top = @stack.size
+simd fn Worker.visit_some(edit self, pointers: [Pointer]) {
+  (start, interior_offset) = (@stack.size, @interior_offset)
   @stack.grow_by(pointers.size, 0)
-  for pointer in pointers.first_items(lookahead) { @marks.prefetch(pointer.target()) }
-  for n, pointer in pointers {
-    if pointers.get(n + lookahead) is some(ahead) { @marks.prefetch(ahead.target()) }
-    offset = @interior_offset * Int(pointer.is_interior())
-    is_new = @marks.add(pointer.target() + offset)
-    @stack[top] = pointer.target()
-    top += Int(is_new & (offset == 0))
+  edit places = @stack[start..]
+  edit words = @marks.words[..]
+  var count: Size = 0
+  for pointer in pointers { words.prefetch(pointer.target() / 64) }
+  for pointer in pointers {
+    offset = if pointer.is_interior() { interior_offset } else { 0 }
+    number = Int(pointer.target()) + offset
+    word = words[number / 64]
+    words[number / 64] = word | (u64(1) << (number % 64))
+    places[count] = pointer.target()
+    count += Int((((word >> (number % 64)) & 1) | offset) == 0)
   }
 
-  @stack.truncate(top)
+  @stack.truncate(start + count)
 }
