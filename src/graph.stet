@@ -56,19 +56,29 @@ pub inline fn Graph.pointers_in(self, id: BlockId) -> [Pointer] {
 
 pub fn Graph.segment_count(self) -> Size { @segments.size }
 
-// Returns the holder and the target of each of a segment's pointers whose target is wanted.
-pub inline fn Graph.links_where(
+// Passes `visit` the holder and the target of each of a segment's pointers whose target is wanted.
+pub inline fn Graph.each_link(
   self,
   number: Size,
   is_wanted: fn(BlockId) -> Bool,
-) -> List<(BlockId, BlockId)> {
-  segment = @segments[number]
-  pointers = segment.pointers[..segment.pointers.size - padding]
-  first = number * segment_size
+  visit: fn(BlockId, BlockId),
+) {
+  (segment, first) = (@segments[number], number * segment_size)
+  if segment.narrow.is_empty() {
+    for id in first..min(first + segment_size, @block_count) {
+      for pointer in @pointers_in(BlockId(id)) {
+        if is_wanted(pointer.target()) { visit(BlockId(id), pointer.target()) }
+      }
+    }
 
-  // Counting the blocks that end before each pointer saves a short loop for each block.
+    return
+  }
+
+  // Where blocks have few pointers, a loop for each would be mispredicted. So this counts the
+  // blocks that end before each pointer, stores every link and keeps only some.
+  pointers = segment.pointers[..segment.pointers.size - padding]
   var ends = List.filled(pointers.size + 1, u16(0))
-  for n in 0..min(segment_size, @block_count - first) { ends[segment.bounds(n).1] += 1 }
+  for end in segment.narrow[1..] { ends[end] += 1 }
   var links = List.filled(pointers.size + 1, (BlockId(0), BlockId(0)))
   var count: Size = 0
   var holder = first
@@ -78,8 +88,7 @@ pub inline fn Graph.links_where(
     count += Int(is_wanted(pointer.target()))
   }
 
-  links.truncate(count)
-  links
+  for (from, to) in links[..count] { visit(from, to) }
 }
 
 // How many blocks' pointers to fetch together, so that their cache misses overlap.
@@ -168,29 +177,56 @@ pub simd fn Graph.links_of(self, ids: [BlockId]) -> Links {
 }
 
 // Returns the graph of just the wanted blocks, which `ids` lists. Each is numbered by its rank. It
-// has no roots, and treats all pointers as start pointers.
+// has no roots, treats all pointers as start pointers, and may leave out a pointer that repeats.
 pub fn Graph.into_graph_among(take self, ids: [BlockId], wanted: RankedSet) -> Graph {
   segments = parallel.filled_by(ids.size.ceil_div(segment_size), n => {
-    @links_of(ids.chunk_up_to(n, segment_size)).into_segment_among(wanted)
+    @segment_among(ids.chunk_up_to(n, segment_size), wanted)
   })
 
   Graph(BlockId(ids.size), [], segments)
 }
 
-simd fn Links.into_segment_among(take self, wanted: RankedSet) -> Segment {
-  var links = self
-  var kept_before = List.filled(links.pointers.size + 1, Size(0)), count: Size = 0
-  for n in 0..links.pointers.size {
-    target = links.pointers[n].target()
-    links.pointers[count] = Pointer(BlockId(wanted.rank(target)), is_interior: false)
-    count += Int(wanted.has(target))
-    kept_before[n + 1] = count
+// A block with more pointers than this has most of their repeats left out.
+const long_list = 1024
+
+simd fn add_without_repeats(pointers: [Pointer], wanted: RankedSet, edit kept: List<Pointer>) {
+  var recent = [u32.max_value(); long_list]
+  for pointer in pointers {
+    target = pointer.target()
+    if replace(edit recent[target % long_list], target) != target and wanted.has(target) {
+      kept.push(Pointer(BlockId(wanted.rank(target)), is_interior: false))
+    }
+  }
+}
+
+simd fn Graph.segment_among(self, ids: [BlockId], wanted: RankedSet) -> Segment {
+  var starts = List.filled(ids.size, Size(0)), located = List<Located>()
+  var pointers = List<Pointer>(), count: Size = 0
+  for first in 0..ids.size by batch_size {
+    @locate(ids[first..].first_items(batch_size), edit located)
+    room = located.sum(block => min(block.count, long_list)) + 1
+    pointers.grow_to(count + room, Pointer(0, is_interior: false))
+    for n, block in located {
+      starts[first + n] = count
+      if block.count > long_list {
+        pointers.truncate(count)
+        add_without_repeats(block.padded[..block.count], wanted, edit pointers)
+        count = pointers.size
+        pointers.grow_by(room, Pointer(0, is_interior: false))
+        continue
+      }
+
+      // Every block takes at least as many steps as the padding, so that the loop is predictable.
+      for k in 0..max(block.count, padding) {
+        is_own = k < block.count
+        target = block.padded[if is_own { k } else { 0 }].target()
+        pointers[count] = Pointer(BlockId(wanted.rank(target)), is_interior: false)
+        count += Int(is_own & wanted.has(target))
+      }
+    }
   }
 
-  links.pointers.truncate(count)
-  links.bounds.pop()
-  for edit start in links.bounds { start = kept_before[start] }
-  Segment(links.bounds, links.pointers)
+  Segment(starts, pointers[..count])
 }
 
 // Returns the same graph, as the plain versions take it.

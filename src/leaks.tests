@@ -1,4 +1,5 @@
 import ./model { Place }
+import ./pointer { Pointer }
 import ./samples { Sample }
 import ./scanned
 
@@ -46,4 +47,18 @@ test "those of a larger graph are the plain version's" (seed: u64) {
 test "so are those of several segments of lost blocks" {
   drawn = scanned.random_graph(each(u64(1), 2, 3), block_count: 20_000, has_roots: false)
   check(drawn)
+}
+
+test "so are those of blocks with very many pointers" {
+  // Block 1 points at each even block twice, and 3 at each odd one from 5 on. The roots keep 4.
+  count = 2400
+  evens = List.filled_by(count, n => Pointer(BlockId(2 * n % count), is_interior: false))
+  odds = List.filled_by(count / 2 - 2, n => Pointer(BlockId(2 * n + 5), is_interior: true))
+  starts = List.filled_by(
+    count,
+    id => Size(if id < 2 { 0 } else if id < 4 { count } else { count + odds.size }),
+  )
+  check(
+    Graph(BlockId(count), [Pointer(4, is_interior: false)], [graph.Segment(starts, evens + odds)])
+  )
 }

@@ -143,9 +143,11 @@ inline fn Islets.of(self, id: BlockId) -> u32 { @firsts[id / segment_size] + @nu
 // Returns how many islets the segment has.
 fn number_islets(graph: Graph, segment: Size, edit numbers: [u16]) -> u32 {
   var forest = Forest(numbers.size)
-  for (from, to) in graph.links_where(segment, to => to / segment_size == segment) {
-    forest.join(from % segment_size, to % segment_size)
-  }
+  graph.each_link(
+    segment,
+    to => to / segment_size == segment,
+    (from, to) => { forest.join(from % segment_size, to % segment_size) },
+  )
 
   var count: u16 = 0
   for n, parent in forest.parents {
@@ -170,11 +172,21 @@ fn join_islets(graph: Graph, islets: Islets) -> Forest {
 
 // Returns the two islets of each pointer that leaves the segment.
 fn bridges_from(graph: Graph, islets: Islets, segment: Size) -> List<(u32, u32)> {
-  links = graph.links_where(segment, to => to / segment_size != segment)
-  List.filled_by(links.size, n => {
-    if links.get(n + 2 * lookahead) is some(ahead) { islets.numbers.prefetch(ahead.1) }
-    (islets.of(links[n].0), islets.of(links[n].1))
-  })
+  var bridges = List<(u32, u32)>()
+  graph.each_link(
+    segment,
+    to => to / segment_size != segment,
+    (from, to) => {
+      islets.numbers.prefetch(to)
+      bridges.push((from, to))
+    },
+  )
+
+  for edit bridge in bridges {
+    bridge = (islets.of(BlockId(bridge.0)), islets.of(BlockId(bridge.1)))
+  }
+
+  bridges
 }
 
 fn Forest.join_all(edit self, bridges: [(u32, u32)]) {

@@ -81,9 +81,11 @@ type Charge { site: u32, head: BlockId, batch: u8, top: Section, beneath: Sectio
 type Charges { charges: List<Charge>, shares: List<Share> }
 
 pub fn rank_culprits(map: HeapMap, grouping: Grouping) -> List<Culprit> {
-  batches = parallel.filled_by(batch_count, n => charge(map, batch_of(grouping.piles, n), u8(n)))
+  var batches =
+    parallel.filled_by(batch_count, n => charge(map, batch_of(grouping.piles, n), u8(n)))
   var charges = List<Charge>()
-  for batch in batches { charges.extend(batch.charges) }
+  charges.reserve_exact(batches.sum(batch => batch.charges.size))
+  for edit batch in batches { charges.append(batch.charges.take()) }
   parallel.sort_by_int(edit charges, charge => charge.site)
 
   by_site = charges.chunks_by(charge => charge.site)
