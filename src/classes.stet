@@ -1,8 +1,9 @@
 // Sorts the blocks by how the roots reach them.
 import ./bit_set { BitSet, RankedSet }
 import ./graph { Graph }
-import ./plain/classes as plain_classes { Class }
+import ./plain/classes as plain_classes
 import ./pointer { BlockId, Pointer }
+import ./results { Class }
 import ./search
 
 // Both sets have the reachable blocks, and `kept` has the interior-only ones too.

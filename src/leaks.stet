@@ -6,14 +6,15 @@ import ./leak_finder { Leaks }
 import ./piles
 import ./plain/leaks as plain_leaks
 import ./pointer { BlockId }
+import ./results { Grouping }
 
 // How many blocks ahead their ids are fetched.
 const lookahead = 32
 
 // Every lost block is in one leak of one pile.
-pub data Grouping { piles: List<Leaks> }
+pub data AllLeaks { piles: List<Leaks> }
 
-pub fn group(take graph: Graph, classes: Classes) -> Grouping {
+pub fn group(take graph: Graph, classes: Classes) -> AllLeaks {
   require classes.block_count == graph.block_count
   tested claim result.by_block(classes.block_count)
     == plain_leaks.group(graph.plain(), classes.list())
@@ -22,7 +23,7 @@ pub fn group(take graph: Graph, classes: Classes) -> Grouping {
   ids = lost.members()
   among_lost = graph.into_graph_among(ids, lost)
   dealt = piles.deal(among_lost)
-  Grouping {
+  AllLeaks {
     piles: parallel.filled_by(dealt.count, pile => {
       (ranks, links) = dealt.extract(among_lost, pile)
       pile_ids = gather(ids, ranks)
@@ -40,10 +41,10 @@ fn gather(ids: [BlockId], ranks: [BlockId]) -> List<BlockId> {
   })
 }
 
-pub fn Grouping.has_leaks(self) -> Bool { @piles.any(pile => not pile.extents.is_empty()) }
+pub fn AllLeaks.has_leaks(self) -> Bool { @piles.any(pile => not pile.extents.is_empty()) }
 
 // Returns each block's place among the leaks.
-pub fn Grouping.by_block(self, block_count: Size) -> plain_leaks.Grouping {
+pub fn AllLeaks.by_block(self, block_count: Size) -> Grouping {
   var heads = List<BlockId?>.filled(block_count, none), is_top = List.filled(block_count, false)
   for pile in @piles {
     for extent in pile.extents {
@@ -54,5 +55,5 @@ pub fn Grouping.by_block(self, block_count: Size) -> plain_leaks.Grouping {
     }
   }
 
-  plain_leaks.Grouping { heads, is_top }
+  Grouping { heads, is_top }
 }

@@ -1,8 +1,7 @@
 // Lists every block, for other programs to read.
 import printf
-import ./plain/classes { Class }
 import ./heap_map { HeapMap }
-import ./plain/leaks { Grouping }
+import ./results { Class, Grouping }
 
 // Writes a heading and then a line for each block, in order of address, with tabs between fields.
 pub fn write<E>(map: HeapMap, classes: [Class], grouping: Grouping, add: fn([u8]) fails E) {

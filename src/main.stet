@@ -70,14 +70,14 @@ fn main() -> u8 {
   }
 
   all_classes = classes.classify(graph, worker_count(graph))
-  grouping = leaks.group(graph, all_classes)
+  all_leaks = leaks.group(graph, all_classes)
   io.with_stdout(add => if options.blocks {
-    listing.write(map, all_classes.list(), grouping.by_block(map.blocks.count()), add)
+    listing.write(map, all_classes.list(), all_leaks.by_block(map.blocks.count()), add)
   } else {
-    report.write(map, all_classes, grouping, options.leaks, add)
+    report.write(map, all_classes, all_leaks, options.leaks, add)
   }) catch e {
     return complain(exit_output_lost, "the output is incomplete: {e}")
   }
 
-  if grouping.has_leaks() { exit_leaks } else { exit_no_leaks }
+  if all_leaks.has_leaks() { exit_leaks } else { exit_no_leaks }
 }

@@ -14,3 +14,6 @@ pub fn Pointer.target(self) -> BlockId { @bits / 2 }
 
 // Whether it points past the block's first byte.
 pub fn Pointer.is_interior(self) -> Bool { @bits % 2 == 1 }
+
+// Which pointers a search goes through.
+pub type Follow = start_pointers | any_pointer

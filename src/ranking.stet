@@ -3,10 +3,9 @@ import parallel
 import ./classes { Classes }
 import ./heap_map { HeapMap }
 import ./leak_finder { Leaks }
-import ./leaks { Grouping }
-import ./plain/classes as plain_classes { Tally }
-import ./plain/ranking as plain_ranking { Culprit, Leak, Share }
+import ./leaks { AllLeaks }
 import ./pointer { BlockId }
+import ./results { Culprit, Leak, Share, Tally }
 
 // Work is divided into this many batches, each of which needs a table of all the call sites.
 const batch_count = 32
@@ -80,9 +79,9 @@ type Charge { site: u32, head: BlockId, batch: u8, top: Section, beneath: Sectio
 
 type Charges { charges: List<Charge>, shares: List<Share> }
 
-pub fn rank_culprits(map: HeapMap, grouping: Grouping) -> List<Culprit> {
+pub fn rank_culprits(map: HeapMap, all_leaks: AllLeaks) -> List<Culprit> {
   var batches =
-    parallel.filled_by(batch_count, n => charge(map, batch_of(grouping.piles, n), u8(n)))
+    parallel.filled_by(batch_count, n => charge(map, batch_of(all_leaks.piles, n), u8(n)))
   var charges = List<Charge>()
   charges.reserve_exact(batches.sum(batch => batch.charges.size))
   for edit batch in batches { charges.append(batch.charges.take()) }

@@ -1,4 +1,5 @@
 import ./graph
+import ./plain/ranking as plain_ranking
 import ./scanned
 
 fn check(map: HeapMap, drawn: graph.Graph) {

@@ -6,10 +6,9 @@ import printf
 import unicode
 import ./classes { Classes }
 import ./heap_map { HeapMap }
-import ./leaks { Grouping }
-import ./plain/classes as plain_classes { Class, Tally, Totals }
-import ./plain/ranking as plain_ranking { Culprit, Leak, Share }
+import ./leaks { AllLeaks }
 import ./ranking
+import ./results { Class, Culprit, Leak, Share, Tally, Totals }
 
 // How many call sites' parts of the report are in memory at once, and how many are in one text.
 const culprits_at_once = 256
@@ -27,11 +26,11 @@ fn Label.new(name: Str) -> Label {
 pub fn write<E>(
   map: HeapMap,
   all_classes: Classes,
-  grouping: Grouping,
+  all_leaks: AllLeaks,
   max_leaks: Size,
   add: fn([u8]) fails E,
 ) {
-  culprits = ranking.rank_culprits(map, grouping)
+  culprits = ranking.rank_culprits(map, all_leaks)
   interior_only = ranking.rank_interior_only(map, all_classes)
   add(summary(totals_of(map, culprits, interior_only)))
   add(verdict(culprits))

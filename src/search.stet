@@ -5,8 +5,7 @@
 // which only costs time.
 import ./bit_set { BitSet }
 import ./graph { Fetcher, Graph, batch_size }
-import ./plain/graph as plain_graph { Follow }
-import ./pointer { BlockId, Pointer }
+import ./pointer { BlockId, Follow, Pointer }
 
 // In a round, each worker follows about this fraction of the graph's blocks.
 const rounds_per_graph = 32

@@ -1,13 +1,8 @@
 // Sorts the blocks by how the roots reach them.
-import ./graph { Follow, Graph }
-import /src/block_table { Block, BlockTable }
-import /src/pointer { BlockId }
-
-pub table Class | title: Str {
-  reachable     | "reachable"
-  interior_only | "interior only"
-  lost          | "lost"
-}
+import ./graph { Graph }
+import /src/block_table { BlockTable }
+import /src/pointer { BlockId, Follow }
+import /src/results { Class, Tally, Totals }
 
 // Whether only lost blocks point at lost blocks.
 pub spec fn keeps_what_it_points_at(graph: Graph, classes: [Class]) -> Bool {
@@ -66,25 +61,6 @@ fn reached_from_roots(graph: Graph, follow: Follow) -> List<Bool> {
 
   seen
 }
-
-pub data Tally { blocks: Int = 0, bytes: Int = 0 }
-
-pub fn Tally.add(edit self, block: Block) {
-  @blocks += 1
-  @bytes += block.size
-}
-
-pub fn Tally.plus(self, other: Tally) -> Tally {
-  Tally { blocks: @blocks + other.blocks, bytes: @bytes + other.bytes }
-}
-
-pub data Totals {
-  reachable: Tally = Tally {},
-  interior_only: Tally = Tally {},
-  lost: Tally = Tally {},
-}
-
-pub fn Totals.all(self) -> Tally { @reachable.plus(@interior_only).plus(@lost) }
 
 // Whether it's the tally of one class, among the first `count` blocks.
 pub spec fn is_tally_of(

@@ -2,7 +2,7 @@
 // one more node after them, which nothing points at.
 part proofs/graph
 
-import /src/pointer { BlockId, Pointer }
+import /src/pointer { BlockId, Follow, Pointer }
 
 // A pointer, and the node that holds it.
 pub data Link { from: BlockId, pointer: Pointer }
@@ -68,9 +68,6 @@ inline fn Graph.each_link_among(self, is_wanted: [Bool], visit: fn(Link)) {
     }
   }
 }
-
-// Which pointers a search goes through.
-pub type Follow = start_pointers | any_pointer
 
 // Whether one node holds a pointer of that kind to another.
 pub spec fn Graph.points_at(self, follow: Follow, from: Int, to: Int) -> Bool {

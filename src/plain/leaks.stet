@@ -5,12 +5,10 @@
 // beneath.
 part proofs/leaks
 
-import ./classes { Class, keeps_what_it_points_at }
+import ./classes { keeps_what_it_points_at }
 import ./graph { Graph }
 import /src/pointer { BlockId }
-
-// For each block, the head of its leak if it's lost, and whether it's in that leak's top.
-pub data Grouping { heads: List<BlockId?>, is_top: List<Bool> }
+import /src/results { Class, Grouping }
 
 // Whether both blocks are on one cycle, or are the same block.
 spec fn on_one_cycle(graph: Graph, a: Int, b: Int) -> Bool {

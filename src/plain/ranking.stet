@@ -1,25 +1,7 @@
 // Charges each leak to a call site, and ranks the sites by bytes.
-import ./classes { Class, Tally }
 import /src/heap_map { HeapMap }
-import ./leaks { Grouping }
 import /src/pointer { BlockId }
-
-pub data Leak { head: BlockId, top: Tally, beneath: Tally }
-
-pub fn Leak.total(self) -> Tally { @top.plus(@beneath) }
-
-// Some blocks that one call site allocated.
-pub data Share { site: u32, tally: Tally }
-
-// A call site that has leaks. `tops` and `beneath` say who allocated their blocks. Each list has
-// the most bytes first.
-pub data Culprit {
-  site: u32,
-  total: Tally,
-  leaks: List<Leak>,
-  tops: List<Share>,
-  beneath: List<Share>,
-}
+import /src/results { Class, Culprit, Grouping, Leak, Share, Tally }
 
 // Tallies of blocks, by the call site that allocated them.
 type Shares = Map<u32, Tally>

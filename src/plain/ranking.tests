@@ -1,6 +1,8 @@
 import /src/model { Charge }
 import /src/samples { Sample }
 import /src/scanned { graph_of }
+import ./leaks
+import ./classes
 
 fn culprits_in(sample: Sample) -> (HeapMap, List<Culprit>) {
   (map, scanned) = (heap_map.parse(sample.map_text()), graph_of(sample).plain())

@@ -1,10 +1,10 @@
 // Words the findings for a person to read.
 import printf
 import unicode
-import ./classes { Class, Tally, Totals }
+import ./classes
 import /src/heap_map { HeapMap }
-import ./leaks { Grouping }
-import ./ranking { Culprit, Leak, Share }
+import ./ranking
+import /src/results { Class, Culprit, Grouping, Leak, Share, Tally, Totals }
 
 // Lists at most `max_leaks` of each call site's leaks.
 pub fn ranked_report(
