@@ -114,6 +114,8 @@ pub fn Parser.add_line(edit self, line: [u8]) {
 
 // Adds the whole lines of `text` that start before `stop`, and returns how many bytes they have.
 pub fn Parser.add_lines(edit self, text: [u8], stop: Size = Size.largest()) -> Size {
+  claim if succeeds { result <= text.size }
+
   var at: Size = 0, reader = block_lines.Reader()
   loop {
     if edit @entries is some(entries) {
@@ -126,8 +128,9 @@ pub fn Parser.add_lines(edit self, text: [u8], stop: Size = Size.largest()) -> S
         blocks: edit entries.blocks,
         sites: edit entries.sites,
       )
+      if progress.bytes > text.size - at { panic("the lines that were read are in the text") }
       at += progress.bytes
-      @lines += progress.lines
+      @lines = @lines.checked_add(progress.lines) else panic("a map has fewer than 2^63 lines")
     }
 
     if at >= stop { return at }

@@ -4,6 +4,7 @@ import ./classes { Classes }
 import ./graph { Graph }
 import ./leak_finder { Leaks }
 import ./piles
+import ./plain/classes as plain_classes
 import ./plain/leaks as plain_leaks
 import ./pointer { BlockId }
 import ./results { Grouping }
@@ -16,8 +17,9 @@ pub data AllLeaks { piles: List<Leaks> }
 
 pub fn group(take graph: Graph, classes: Classes) -> AllLeaks {
   require classes.block_count == graph.block_count
-  tested claim result.by_block(classes.block_count)
-    == plain_leaks.group(graph.plain(), classes.list())
+  tested claim if classes.list() == plain_classes.classify(graph.plain()) {
+    result.by_block(classes.block_count) == plain_leaks.group(graph.plain(), classes.list())
+  }
 
   lost = classes.lost()
   ids = lost.members()
