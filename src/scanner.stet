@@ -208,7 +208,10 @@ fn Scanner.scan_blocks<E>(
     if count > 0 { covered_end = words_of(blocks, id + count - 1).end }
 
     (size, found_before) = (min(covered_end, limit) - at, found.pointers.size)
-    read(at * word_size, edit sieve.buffer(size))
+
+    // A block may be in a last word that the image has only part of. That word is never covered.
+    whole = min(size, @map.image_size / word_size - at)
+    if whole > 0 { read(at * word_size, edit sieve.buffer(whole)) }
     sieve.sift(size, @map.base, blocks, @index, edit found.pointers)
     count_pointers_before(
       sieve,

@@ -82,3 +82,15 @@ test "several segments, of which the first has too many pointers for 16 bits" {
     expect hits_at(found, id) == [Hit { block: id - 1, is_interior: false }] + own
   }
 }
+
+test "nothing is read beyond an image that ends inside a word" {
+  var sample = Sample { base: 0x1000, image: List.filled(each(11, 15), u8(0)) }
+  sample.image.store_le64(0, 0x100a)
+  sample.blocks = [
+    SampleBlock { address: 0x1000, size: 8, site: "a" },
+    SampleBlock { address: 0x100a, size: each(u64(0), 1), site: "a" },
+  ]
+  found = scan_sample(sample, each(1, 2, sieve.max_words))
+  expect hits_at(found, 0) == [Hit { block: 1, is_interior: false }]
+  expect hits_at(found, 1) == []
+}
