@@ -3,7 +3,6 @@
 // Lines are taken in groups. Separate passes find them, find their fields, convert their numbers
 // side by side, and add their blocks. It never refuses a line. It stops at one that's unusual or
 // wrong, and leaves that to the parser.
-import hint
 import masks
 import cpu/simd512
 import ./block_table
@@ -264,7 +263,6 @@ simd fn Group.find_sites(edit self, count: Size, text: [u8], edit known: CallSit
 }
 
 fn parse_numbers(text: [u8]) -> (u64, u64)? {
-  hint.no_inline()
   (address, size) = text.cut(' ')
   (try parse_number(address), try parse_number(try size))
 }

@@ -1,6 +1,4 @@
 // Numbers the call sites of a map, in the order that they first appear.
-import arrays
-import hint
 
 // What separates the fields of a line.
 pub const blank = ascii_set(" \t")
@@ -57,7 +55,6 @@ pub inline fn CallSites.cached(self, ending: Ending) -> u32? {
 // Returns the number of the call site in the end of a line, which `text` has all of. Returns none
 // if it has no valid call site.
 pub fn CallSites.learn(edit self, ending: Ending, text: [u8]) -> u32? {
-  hint.no_inline()
   name = text.trim_end().trim_start_chars(blank)
   if name.is_empty() { return none }
   site = try @number(name)
@@ -84,8 +81,8 @@ pub type Ending { words: Words, slot: u16 }
 
 pub fn Ending.empty() -> Ending { Ending { words: [0; word_count], slot: 0 } }
 
-const ones_then_zeros: [u8; 2 * ending_size] =
-  arrays.filled_by(i => if i < ending_size { 255 } else { 0 })
+const ones_then_zeros: List<u8> =
+  List.filled(ending_size, u8(255)) + List.filled(ending_size, u8(0))
 
 // Returns the ending that's the first `size` bytes of `text`.
 pub inline fn Ending.new(text: [u8], size: Size) -> Ending {

@@ -4,15 +4,14 @@ import ./graph { Graph }
 import ./plain/classes as plain_classes
 import ./pointer { BlockId, Pointer }
 import ./results { Class }
-import ./search
+import ./search { WorkerCount }
 
 // Both sets have the reachable blocks, and `kept` has the interior-only ones too.
 pub type Classes { pub readonly block_count: BlockId, reachable: BitSet, kept: BitSet }
   where reachable.words.size == Int(block_count).ceil_div(64)
     and kept.words.size == reachable.words.size
 
-pub fn classify(graph: Graph, worker_count: Size) -> Classes {
-  require worker_count > 0
+pub fn classify(graph: Graph, worker_count: WorkerCount) -> Classes {
   tested claim result.list() == plain_classes.classify(graph.plain())
 
   first =

@@ -11,6 +11,7 @@ import ./listing
 import ./map_file
 import ./report
 import ./scanner
+import ./search { WorkerCount }
 
 // Finds the leaks in a memory image.
 data Options {
@@ -53,7 +54,9 @@ fn read_inputs(options: Options) -> (HeapMap, Graph) {
 }
 
 // A small graph is searched sooner than a second core could be started.
-fn worker_count(graph: Graph) -> Size { (Int(graph.block_count) >> 16).clamp(1, cores.count()) }
+fn worker_count(graph: Graph) -> WorkerCount {
+  (Int(graph.block_count) >> 16).clamp(1, cores.count())
+}
 
 fn complain(exit_code: u8, message: Str) -> u8 {
   io.report(exit_code, "lostblocks: {system.unquoted_line(message)}")

@@ -16,6 +16,9 @@ const pointers_at_once = 256
 // How many words of marks one core pools at a time.
 const chunk_words = 4096
 
+// A program has at most this many cores.
+pub type WorkerCount = Int where 1 <= it <= 256
+
 // `skipped` has the blocks at which the search found an interior pointer that it didn't follow.
 pub data Reach { marks: BitSet, skipped: BitSet }
 
@@ -25,10 +28,8 @@ pub fn spread(
   starts: [Pointer],
   follow: Follow,
   take marks: BitSet,
-  worker_count: Size,
+  worker_count: WorkerCount,
 ) -> Reach {
-  require worker_count > 0
-
   size = marks.words.size
   var workers = List.filled_by(worker_count, _ => Worker(size, follow)), pooled = marks
   workers[0].marks.words[..size].copy_from(pooled.words)
