@@ -70,15 +70,28 @@ Roots and blocks have to be inside the image. Blocks may come in any order, but 
 A **leak** is a lost block, or a cycle of them, that no other lost block points at. The other lost blocks hang **beneath** a leak that leads to them. Call sites are ranked by the bytes of their leaks and of all that's beneath. A number that happens to look like a pointer keeps a block alive, so a leak can be missed.
 
 ## Speed
-The image is read in pieces on all cores. Vector code discards the words that are outside the heap's range, and a bitmap finds each other word's block without a search. On four cores, a 1.3 GB image with 5 million scattered blocks took 3.3 s and 650 MB. A 512 MB image of nothing but random pointers took 1.6 s if its blocks were reachable, and 6 s if all were lost. The bitmap takes up to 3/8 of the distance from the first block to the last.
+A server's heap of 10 million blocks, with a 2.3 GB image and a 610 MB map, takes 0.45 to 0.65 s and 265 MB on four shared cores, if the files are in the page cache. About a fifth of that time is the system copying them. To make that heap:
+
+    stet build bench/server_heap.stet -o tmp/server_heap && tmp/server_heap tmp
+
+Each step runs on all cores:
+1. The map is parsed in parts, with vector code for the usual lines. Each block is packed into eight bytes, and they're sorted by address. A map from a pipe is parsed on one core.
+2. The image is read in pieces. Vector code discards the words that are outside the heap's range, and a bitmap finds each other word's block, usually without a search. The bitmap takes up to 1/32 of the distance from the first block to the last.
+3. Each core searches from some of the roots with marks of its own, and they pool them now and then.
+4. The lost blocks are dealt into piles with no pointers between them, and each pile is searched for its leaks.
+5. The leaks are ranked, and the report is written.
+
+What can't be divided is slower. One scattered chain of 3 million blocks takes 1 s if it's reachable, and 1.9 s if it's lost. A 512 MB image of nothing but random pointers takes 0.6 s if its blocks are reachable, and about 2 s if all are lost. Three million separate leaks take 430 MB, and a million different call sites 500 MB.
 
 ## What's proved, and what's tested
-These are proved for any pointers that the scan finds:
+**The program's answers are tested, and not proved.** It runs fast code, which is compared on generated heaps with the plain versions in src/plain.
+
+These are proved of the plain versions, for any pointers that they're given:
 - Every block gets exactly one class, as it's defined above. So a block reached from a root through start addresses is never called lost, and no root or kept block points at a lost one.
 - The three classes' totals count each block and its bytes once, under its own class.
 - Every lost block, and no other, is in one leak, and the block that names the leak leads to it. That block hangs beneath nothing: all that leads to it is on a cycle with it, and in the same leak.
 - A lost cycle that no other lost block points at is one leak.
 
-It's also proved that a map is only accepted if its blocks don't overlap.
+Three claims about the fast code are only tested: that its classes are the plain version's, that its leaks are, and that a map is only accepted if its blocks don't overlap. Its ranking and its report, with the totals, are tested against the plain ones too.
 
-**Finding the pointers is only tested,** against a slow, plain checker on generated heaps. So are telling a leak's cycle from what's beneath it, which address names a leak, which leak gets a shared block, and the ranking of call sites. Reading the map and wording the report are tested by examples, and a script runs the built program on a million blocks. Most indexes and sums are checked at run time.
+**Finding the pointers is only tested,** against a slow checker that's written from the spec. So are telling a leak's cycle from what's beneath it, which address names a leak, which leak gets a shared block, and the ranking of call sites. Reading a map quickly, or in parts, is tested against reading it a line at a time, and that is tested by examples. A script runs the built program on a million blocks. Most indexes and sums are checked at run time.
