@@ -1,4 +1,5 @@
 // These tests run the real main on a simulated machine.
+import sim
 import server/scenarios { CommandResult, run_command, start_command, write_file }
 import ./model
 import ./samples { Sample }
@@ -40,6 +41,38 @@ fn check(sample: Sample, options: Str = "") -> CommandResult {
   write_file("image", sample.image)
   write_file("map", sample.map_text())
   run_command("image map {options}")
+}
+
+test "an image that changes during the scan is refused" with scenarios {
+  // Both blocks are reachable in either image, but a mix of the two would lose block b.
+  var earlier = samples.drawn(3, "ca cb"), later = samples.drawn(3, "ca ab")
+  earlier.blocks.pop()
+  earlier.roots = [(0x1080, 16)]
+  changed = refusal("\"image\": it has changed since it was read")
+  wrong_size = refusal("the image has 8 bytes, but the map says 192")
+  is_cut_short = each(false, true)
+  with_tool(() => {
+    sound = check(earlier)
+    expect sound.exit_code == 0
+
+    // The image is rewritten before each of the tool's file operations in turn.
+    var outcomes = List<CommandResult>(), operation = 1
+    loop {
+      write_file("image", earlier.image)
+      (outcome, rewrite) = sim.pause_at_file_operation(
+        operation,
+        1m,
+        () => run_command("image map"),
+        _ => write_file("image", if is_cut_short { later.image[..8] } else { later.image[..] }),
+      )
+      if rewrite is none { break }
+      outcomes.push(outcome)
+      operation += 1
+    }
+
+    outcomes.dedup()
+    expect outcomes == [if is_cut_short { wrong_size } else { sound }, changed]
+  })
 }
 
 test "a heap with nothing lost exits with 0" with scenarios {
