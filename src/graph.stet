@@ -4,8 +4,9 @@
 // position among a segment's pointers usually fits in 16 bits.
 import parallel
 import ./bit_set { RankedSet }
+import ./net { Net }
 import ./plain/graph as plain_graph
-import ./pointer { BlockId, Pointer }
+import ./pointer { BlockId, Follow, Pointer }
 
 pub const segment_size = 1 << 13
 
@@ -15,22 +16,71 @@ const padding = 4
 
 // The pointers of its nth block are `pointers[bounds[n]..bounds[n + 1]]`. The bounds are in
 // `narrow` if they all fit, and otherwise in `wide`.
-pub type Segment { narrow: List<u16> = [], wide: List<Size> = [], pointers: List<Pointer> }
+pub type Segment {
+  narrow: List<u16> = [],
+  wide: List<Size> = [],
+  pointers: List<Pointer>,
+  highest_target: BlockId,
+}
+  claim @narrow.is_empty() or @wide.is_empty()
+  claim every n in 1..@narrow.size { @narrow[n - 1] <= @narrow[n] <= @pointers.size - padding }
+  claim every n in 1..@wide.size { @wide[n - 1] <= @wide[n] <= @pointers.size - padding }
+  claim every pointer in @pointers { pointer.target() <= @highest_target }
 
 // `starts` says where each block's pointers start.
 pub simd fn Segment.new(starts: [Size], pointers: [Pointer]) -> Segment {
+  claim result.block_count() == starts.size
+  claim every n in 0..starts.size {
+    end = starts.get(n + 1) else pointers.size
+    starts[n] <= end <= pointers.size and result.held_by(n) == pointers[starts[n]..end]
+  }
+
+  if not are_in_order(starts, pointers.size) { panic("a block's pointers follow the last one's") }
+  var highest_target: BlockId = 0
+  for pointer in pointers { highest_target = max(highest_target, pointer.target()) }
+
   var padded = List<Pointer>()
   count = pointers.size
   padded.reserve_exact(count + padding)
   padded.extend(pointers)
   padded.grow_by(padding, Pointer(0, is_interior: false))
-  total = u16.of(count) else return Segment { wide: starts + [count], pointers: padded }
+  total = u16.of(count)
+    else return Segment { wide: starts + [count], pointers: padded, highest_target }
+
   var narrow = List.filled(starts.size + 1, total)
-  for n, start in starts { narrow[n] = u16(start) }
-  Segment { narrow, pointers: padded }
+  for n, start in starts { narrow[n] = u16.wrap(start) }
+  Segment { narrow, pointers: padded, highest_target }
+}
+
+// It doesn't stop early, so that it can be vectorized.
+inline fn are_in_order(starts: [Size], end: Size) -> Bool {
+  claim if result {
+    every n in 0..starts.size { starts[n] <= (starts.get(n + 1) else end) <= end }
+  }
+
+  var is_in_order = (starts.first() else 0) <= end
+  for n in 1..starts.size {
+    is_in_order &= (starts[n - 1] <= starts[n]) & (starts[n] <= end)
+  }
+
+  is_in_order
+}
+
+pub fn Segment.block_count(self) -> Int { max(@narrow.size, @wide.size) - 1 }
+
+pub spec fn Segment.held_by(self, n: Int) -> [Pointer] {
+  if not 0 <= n < @block_count() { return [] }
+  if @wide.is_empty() {
+    @pointers[@narrow[n]..@narrow[n + 1]]
+  } else {
+    @pointers[@wide[n]..@wide[n + 1]]
+  }
 }
 
 inline fn Segment.bounds(self, n: Size) -> (Size, Size) {
+  claim n < @block_count() and result.0 <= result.1 <= @pointers.size - padding
+  claim @pointers[result.0..result.1] == @held_by(n)
+
   if n + 1 < @narrow.size { (@narrow[n], @narrow[n + 1]) } else { (@wide[n], @wide[n + 1]) }
 }
 
@@ -39,16 +89,59 @@ pub type Graph {
   pub readonly roots: List<Pointer>,
   segments: List<Segment>,
 } where segments.size == Int(block_count).ceil_div(segment_size)
+  // Every block has a list of pointers, and every pointer's target is a block.
+  claim every n, segment in @segments {
+    segment.block_count() == min(segment_size, @block_count - n * segment_size)
+  }
+
+  claim every segment in @segments { segment.highest_target < @block_count }
+  claim every pointer in @roots { pointer.target() < @block_count }
 
 pub fn Graph.new(
   block_count: BlockId,
   take roots: List<Pointer>,
   take segments: List<Segment>,
 ) -> Graph {
+  require every n, segment in segments {
+    segment.block_count() == min(segment_size, block_count - n * segment_size)
+  }
+
+  require segments.all(segment => segment.highest_target < block_count)
+  require roots.all(pointer => pointer.target() < block_count)
+  claim result.block_count == block_count and result.roots == roots
+  claim every id in 0..block_count {
+    result.net().held[id] == segments[id / segment_size].held_by(id % segment_size)
+  }
+
   Graph { block_count, roots, segments }
 }
 
+// The blocks are the nodes from 0 up, and all the roots together are one more node after them.
+pub spec fn Graph.net(self) -> Net {
+  opaque
+
+  claim result.size() == @block_count + 1 and result.held[@block_count] == @roots
+  claim every node in 0..=@block_count {
+    every pointer in result.held[node] { pointer.target() < @block_count }
+  }
+
+  Net { held: range_list(0, @block_count).map(id => @held_by(id)) + [@roots] }
+}
+
+spec fn Graph.held_by(self, id: Int) -> [Pointer] {
+  claim every pointer in result { pointer.target() < @block_count }
+
+  if 0 <= id < @block_count { @segments[id / segment_size].held_by(id % segment_size) } else { [] }
+}
+
+// Whether a chain of such pointers leads from a root to the block.
+pub spec fn Graph.reaches(self, follow: Follow, id: Int) -> Bool {
+  @net().leads_to(follow, @block_count, id)
+}
+
 pub inline fn Graph.pointers_in(self, id: BlockId) -> [Pointer] {
+  claim id < @block_count and result == @net().held[id]
+
   segment = @segments[id / segment_size]
   (start, end) = segment.bounds(id % segment_size)
   segment.pointers[start..end]
