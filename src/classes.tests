@@ -1,4 +1,5 @@
 import ./model
+import ./plain/classes as plain_classes
 import ./samples
 import ./scanned
 

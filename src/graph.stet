@@ -190,47 +190,98 @@ pub const batch_size = 256
 // A block's pointers are the first `count` of `padded`.
 type Located { padded: [Pointer], count: Size }
 
+spec fn Located.has_just(self, pointers: [Pointer]) -> Bool {
+  @count == pointers.size and @count <= @padded.size and @padded[..@count] == pointers
+}
+
 // Finds the pointers of up to a batch of blocks, and starts to load them.
 inline fn Graph.locate(self, ids: [BlockId], edit located: List<Located>) {
   from self
+  claim located.size == ids.size
+  claim every n, id in ids { id < @block_count and located[n].has_just(@net().held[id]) }
 
   for id in ids {
     @segments[id / segment_size].narrow.prefetch(id % segment_size)
   }
 
   located.clear()
-  for id in ids {
+  for n, id in ids {
+    invariant located.size == n and every k in 0..n {
+      ids[k] < @block_count and located[k].has_just(@net().held[ids[k]])
+    }
+
     segment = @segments[id / segment_size]
     (start, end) = segment.bounds(id % segment_size)
     segment.pointers.prefetch(start)
     segment.pointers.prefetch(start + padding - 1)
+    prove id < @block_count and segment.pointers[start..end] == @net().held[id]
     located.push(Located { padded: segment.pointers[start..], count: end - start })
   }
 }
 
-// Fetches the pointers of many blocks at once.
-pub type Fetcher { graph: read Graph, located: List<Located> = [], pointers: List<Pointer> }
+// Fetches the pointers of many blocks at once. Short lists are copied into one, so that they take
+// few calls to go through.
+pub type Fetcher {
+  pub readonly long_lists: List<[Pointer]> = [],
+  located: List<Located> = [],
+  pointers: List<Pointer>,
+  count: Size = 0,
+} where count <= pointers.size
 
-pub fn Fetcher.new(graph: Graph) -> Fetcher {
-  Fetcher { graph, pointers: List.filled(batch_size * padding, Pointer(0, is_interior: false)) }
+pub fn Fetcher.new() -> Fetcher {
+  Fetcher { pointers: List.filled(batch_size * padding, Pointer(0, is_interior: false)) }
 }
 
-// Passes the pointers of up to a batch of blocks to `visit`, in as few calls as it can, and in no
-// set order.
-pub inline fn Fetcher.fetch(edit self, ids: [BlockId], visit: fn([Pointer])) {
-  @graph.locate(ids, edit @located)
+pub inline fn Fetcher.short_lists(self) -> [Pointer] { @pointers[..@count] }
+
+// Whether one of the blocks holds the pointer.
+pub spec fn Graph.is_held_by(self, ids: [BlockId], pointer: Pointer) -> Bool {
+  any id in ids { id < @block_count and @net().held[id].has(pointer) }
+}
+
+// Whether the pointers are one of the long lists, or are all among the short ones.
+pub spec fn is_fetched(pointers: [Pointer], long_lists: [[Pointer]], short: [Pointer]) -> Bool {
+  (any list in long_lists { list == pointers }) or every pointer in pointers { short.has(pointer) }
+}
+
+// Fetches the pointers of up to a batch of blocks, in place of the last batch's.
+pub inline fn Fetcher.fetch(edit self, graph: Graph, ids: [BlockId]) {
+  from graph
+  claim every id in ids {
+    id < graph.block_count and is_fetched(graph.net().held[id], @long_lists, @short_lists())
+  }
+
+  claim every pointer in @short_lists() { graph.is_held_by(ids, pointer) }
+  claim every list in @long_lists {
+    any id in ids { id < graph.block_count and list == graph.net().held[id] }
+  }
+
+  graph.locate(ids, edit @located)
+  @long_lists.clear()
   edit pointers = @pointers[..]
   var count: Size = 0
-  for block in @located {
+  for n, block in @located {
+    invariant count <= pointers.size
+    invariant every k in 0..n {
+      is_fetched(graph.net().held[ids[k]], @long_lists, pointers[..count])
+    }
+
+    invariant every pointer in pointers[..count] { graph.is_held_by(ids, pointer) }
+    invariant every list in @long_lists {
+      any id in ids { id < graph.block_count and list == graph.net().held[id] }
+    }
+
     if block.count > padding {
-      visit(block.padded[..block.count])
+      @long_lists.push(block.padded[..block.count])
     } else {
+      spec before = pointers[..count]
       pointers[count..count + padding].copy_from(block.padded[..padding])
       count += block.count
+      prove pointers[..count] == before + graph.net().held[ids[n]]
     }
   }
 
-  visit(pointers[..count])
+  @count = count
 }
 
 // The pointers of a list of blocks. Those of its nth are `pointers[bounds[n]..bounds[n + 1]]`.
