@@ -55,12 +55,30 @@ inline fn Packing.site_field(edit self, offset: Size, site: u32) -> u64 {
 
 inline fn Packing.offset(self, word: u64) -> Size { Size(word >> @offset_shift) }
 
+spec fn Packing.size_in(self, word: u64) -> Size {
+  opaque
+  size = word & @size_mask
+  if size != @size_mask { return Size(size & ((1 << size_bits) - 1)) }
+  @large_sizes.get(@offset(word)) else 0
+}
+
 inline fn Packing.size(self, word: u64) -> Size {
+  claim result == @size_in(word)
+
   size = word & @size_mask
   if size == @size_mask { @large_sizes[@offset(word)] } else { Size(size & ((1 << size_bits) - 1)) }
 }
 
 inline fn Packing.end(self, word: u64) -> Int { @offset(word) + max(@size(word), 1) }
+
+// Whether each word's block ends before the next one starts.
+spec fn Packing.are_apart(self, words: [u64]) -> Bool {
+  every n in 1..words.size {
+    @offset(words[n - 1]) + max(@size_in(words[n - 1]), 1) <= @offset(words[n])
+  }
+}
+
+spec fn Packing.total_size(self, words: [u64]) -> Int { words.sum(word => @size_in(word)) }
 
 inline fn Packing.site(self, word: u64) -> u32 {
   site = (word >> size_bits) & @site_mask
@@ -75,13 +93,69 @@ pub type BlockTable {
   packing: Packing,
   words: List<u64>,
 }
+  claim if @first_overlap is none {
+    @packing.are_apart(@words) and @total_size == @packing.total_size(@words)
+  }
+
+// A block's size, or 0 if there's no such block.
+pub spec fn BlockTable.size_of(self, id: Int) -> Int {
+  opaque
+
+  claim result >= 0
+
+  if 0 <= id < @words.size { @packing.size_in(@words[id]) } else { 0 }
+}
+
+// Whether the blocks are in order of address, and no byte is in two of them.
+pub spec fn BlockTable.are_apart(self) -> Bool {
+  every later in 0..@count() {
+    every id in 0..later { @offset(id) + max(@size_of(id), 1) <= @offset(later) }
+  }
+}
+
+pub proof fn BlockTable.is_as_surveyed(self) {
+  require @first_overlap is none
+  claim @are_apart()
+  claim @total_size == range_list(0, @count()).sum(id => @size_of(id))
+
+  prove every later in 0..@count() {
+    every id in 0..later { @offset(id) + max(@size_of(id), 1) <= @offset(later) }
+  } by {
+    @ends_before(id, later)
+  }
+
+  @sizes_add_up(@count())
+}
+
+proof fn BlockTable.ends_before(self, id: Int, later: Int) {
+  require @first_overlap is none, 0 <= id < later < @count()
+  claim @offset(id) + max(@size_of(id), 1) <= @offset(later)
+  decreases later
+
+  unfold @size_of(id)
+  if id < later - 1 { @ends_before(id, later - 1) }
+}
+
+proof fn BlockTable.sizes_add_up(self, count: Int) {
+  require 0 <= count <= @count()
+  claim @packing.total_size(@words[..count]) == range_list(0, count).sum(id => @size_of(id))
+  decreases count
+
+  unfold @size_of(count - 1)
+  if count > 0 { @sizes_add_up(count - 1) }
+}
 
 pub inline fn BlockTable.count(self) -> Size { @words.size }
 pub inline fn BlockTable.offset(self, id: Int) -> Size { @packing.offset(@words[id]) }
-pub inline fn BlockTable.size(self, id: Int) -> Size { @packing.size(@words[id]) }
 pub inline fn BlockTable.site(self, id: Int) -> u32 { @packing.site(@words[id]) }
 pub inline fn BlockTable.end(self, id: Int) -> Int { @packing.end(@words[id]) }
 pub inline fn BlockTable.prefetch(self, id: Int) { @words.prefetch(id) }
+
+pub inline fn BlockTable.size(self, id: Int) -> Size {
+  claim result == @size_of(id)
+
+  @packing.size(@words[id])
+}
 
 pub inline fn BlockTable.get(self, id: Int) -> Block {
   Block { offset: @offset(id), size: @size(id), site: @site(id) }
@@ -101,6 +175,7 @@ pub fn BlockTable.count_before(
 
 // Words that are grouped by their top bits. Bucket n is `words[bounds[n]..bounds[n + 1]]`.
 type Batch { words: List<u64>, bounds: List<u32> }
+  claim @bounds.size > 0 and @bounds[0] == 0
 
 inline fn bucket_of(word: u64) -> Int { Int(word >> (64 - bucket_bits)) }
 
@@ -222,21 +297,7 @@ pub fn Builder.finish(take self) -> BlockTable {
     Survey(part, packing, differing)
   })
 
-  var all = Survey {}
-  for bucket, survey in surveys {
-    start = bounds[bucket]
-    if start == bounds[bucket + 1] { continue }
-    if start > 0 and packing.end(words[start - 1]) > packing.offset(words[start]) {
-      all.first_overlap = start
-      break
-    }
-
-    all.first_overlap = survey.first_overlap.map(n => Size(start + n))
-    all.total_size += survey.total_size
-    all.differing |= survey.differing | (words[start] ^ words[0])
-    if all.first_overlap is not none { break }
-  }
-
+  all = Survey.joined(surveys, bounds, words, packing)
   alignment_bits = (all.differing >> packing.offset_shift).trailing_zeros()
   BlockTable {
     first_overlap: all.first_overlap,
@@ -251,15 +312,57 @@ pub fn Builder.finish(take self) -> BlockTable {
 // that aren't all the same.
 type Survey { first_overlap: Size? = none, total_size: Int = 0, differing: u64 = 0 }
 
+spec fn Survey.is_true_of(self, words: [u64], packing: Packing) -> Bool {
+  if @first_overlap is none {
+    packing.are_apart(words) and @total_size == packing.total_size(words)
+  }
+}
+
 simd fn Survey.new(words: [u64], packing: Packing, differing: u64) -> Survey {
+  claim result.is_true_of(words, packing)
+
   var total_size = 0, end = 0
   for n, word in words {
+    invariant packing.are_apart(words[..n]) and total_size == packing.total_size(words[..n])
+    invariant n == 0 or end == packing.offset(words[n - 1]) + max(packing.size_in(words[n - 1]), 1)
+
     if end > packing.offset(word) { return Survey { first_overlap: n, total_size, differing } }
     total_size += packing.size(word)
     end = packing.end(word)
   }
 
   Survey { total_size, differing }
+}
+
+// The nth survey is of `words[bounds[n]..bounds[n + 1]]`.
+fn Survey.joined(surveys: [Survey], bounds: [Int], words: [u64], packing: Packing) -> Survey {
+  proved require bounds.size == surveys.size + 1, bounds[0] == 0, bounds[surveys.size] == words.size
+  proved require every n, survey in surveys {
+    0 <= bounds[n] <= bounds[n + 1] <= words.size
+      and survey.is_true_of(words[bounds[n]..bounds[n + 1]], packing)
+  }
+
+  claim result.is_true_of(words, packing)
+
+  var all = Survey {}
+  for bucket, survey in surveys {
+    invariant all.first_overlap is none and 0 <= bounds[bucket] <= words.size
+    invariant all.is_true_of(words[..bounds[bucket]], packing)
+
+    (start, end) = (bounds[bucket], bounds[bucket + 1])
+    if start == end { continue }
+    if start > 0 and packing.end(words[start - 1]) > packing.offset(words[start]) {
+      return Survey { ..all, first_overlap: start }
+    }
+
+    all.first_overlap = survey.first_overlap.map(n => Size(start + n))
+    all.total_size += survey.total_size
+    all.differing |= survey.differing | (words[start] ^ words[0])
+    if all.first_overlap is not none { return all }
+    prove words[..end] == words[..start] + words[start..end]
+  }
+
+  all
 }
 
 const digit_bits = 9

@@ -35,9 +35,12 @@ pub type HeapMap {
   pub readonly blocks: BlockTable,
   pub readonly sites: List<Text>,
 }
+  claim @blocks.first_overlap is none
 
-pub fn HeapMap.address(self, id: Int) -> u64 {
-  @base.checked_add(u64(@blocks.offset(id))) else panic("a block is inside the image")
+pub fn HeapMap.address(self, id: Int) -> u64 { address_of(@base, @blocks, id) }
+
+fn address_of(base: u64, blocks: BlockTable, id: Int) -> u64 {
+  base.checked_add(u64(blocks.offset(id))) else panic("a block is inside the image")
 }
 
 pub table Problem | message: Str {
@@ -217,26 +220,24 @@ pub fn Parser.append(edit self, take part: Parser) -> Bool {
 
 pub fn Parser.finish(take self) -> HeapMap {
   // The blocks are in order, and no byte is in two of them.
-  tested claim if succeeds {
-    every id in 1..result.blocks.count() { result.blocks.end(id - 1) <= result.blocks.offset(id) }
-  }
+  claim if succeeds { result.blocks.are_apart() }
 
   entries = take @entries else fail BadMap.no_image
   Entries { image, roots, registers, blocks, sites, .. } = take entries
-  map = HeapMap {
+  sorted = blocks.finish()
+  if sorted.first_overlap is some(id) {
+    fail BadMap.overlap(address_of(image.base, sorted, id - 1), address_of(image.base, sorted, id))
+  }
+
+  proof sorted.is_as_surveyed()
+  HeapMap {
     base: image.base,
     image_size: image.size,
     roots,
     registers,
-    blocks: blocks.finish(),
+    blocks: sorted,
     sites: sites.into_names(),
   }
-
-  if map.blocks.first_overlap is some(id) {
-    fail BadMap.overlap(map.address(id - 1), map.address(id))
-  }
-
-  map
 }
 
 pub fn parse(text: [u8]) -> HeapMap {
