@@ -287,37 +287,111 @@ pub inline fn Fetcher.fetch(edit self, graph: Graph, ids: [BlockId]) {
 // The pointers of a list of blocks. Those of its nth are `pointers[bounds[n]..bounds[n + 1]]`.
 pub data Links { bounds: List<Size>, pointers: List<Pointer> }
 
-pub inline fn Links.block_count(self) -> Size { @bounds.size - 1 }
+pub inline fn Links.block_count(self) -> Int { @bounds.size - 1 }
+
+pub spec fn Links.is_valid(self) -> Bool {
+  @bounds.size > 0 and every n in 1..@bounds.size { @bounds[n - 1] <= @bounds[n] <= @pointers.size }
+}
+
+pub spec fn Links.held_by(self, n: Int) -> [Pointer] {
+  is_there = 0 <= n < @block_count() and @bounds[n] <= @bounds[n + 1] <= @pointers.size
+  if is_there { @pointers[@bounds[n]..@bounds[n + 1]] } else { [] }
+}
+
+pub spec fn Links.net(self) -> Net {
+  opaque
+
+  claim result.size() == max(@block_count(), 0)
+  claim every n in 0..@block_count() { result.held[n] == @held_by(n) }
+
+  Net { held: range_list(0, max(@block_count(), 0)).map(n => @held_by(n)) }
+}
 
 pub inline fn Links.pointers_in(self, n: Size) -> [Pointer] {
+  claim n < @block_count() and result == @net().held[n]
+
   @pointers[@bounds[n]..@bounds[n + 1]]
 }
 
 pub simd fn Graph.links_of(self, ids: [BlockId]) -> Links {
+  claim result.is_valid() and result.block_count() == ids.size
+  claim every n, id in ids { id < @block_count and result.held_by(n) == @net().held[id] }
+
   var bounds = List.filled(ids.size + 1, Size(0))
   var located = List<Located>()
   var pointers = List<Pointer>()
-  for first in 0..ids.size by batch_size {
+  var first: Size = 0
+  while first < ids.size {
+    invariant first <= ids.size and @are_copied(ids, first, bounds, pointers)
+
     @locate(ids[first..].first_items(batch_size), edit located)
     var count = bounds[first]
+    spec shorter = pointers
     pointers.grow_to(
       count + located.sum(block => block.count) + padding,
       Pointer(0, is_interior: false),
     )
+    proof @stay_copied(ids, first, bounds, shorter, bounds, pointers)
     for n, block in located {
+      invariant @are_copied(ids, first + n, bounds, pointers) and count == bounds[first + n]
+
+      spec bounds_before = bounds
+      spec before = pointers
       if block.count > padding {
         pointers[count..count + block.count].copy_from(block.padded[..block.count])
       } else {
         pointers[count..count + padding].copy_from(block.padded[..padding])
       }
 
+      prove pointers[count..count + block.count] == @net().held[ids[first + n]]
       count += block.count
       bounds[first + n + 1] = count
+      proof @stay_copied(ids, first + n, bounds_before, before, bounds, pointers)
     }
+
+    first += located.size
   }
 
+  proof @stay_copied(ids, ids.size, bounds, pointers, bounds, pointers[..bounds[ids.size]])
   pointers.truncate(bounds[ids.size])
   Links { bounds, pointers }
+}
+
+// Whether the bounds and pointers are those of the first `count` blocks.
+spec fn Graph.are_copied(
+  self,
+  ids: [BlockId],
+  count: Int,
+  bounds: [Size],
+  pointers: [Pointer],
+) -> Bool {
+  bounds.size == ids.size + 1
+    and 0 <= count <= ids.size
+    and bounds[count] <= pointers.size
+    and every n in 0..count {
+      ids[n] < @block_count
+        and bounds[n] <= bounds[n + 1] <= bounds[count]
+        and pointers[bounds[n]..bounds[n + 1]] == @net().held[ids[n]]
+    }
+}
+
+proof fn Graph.stay_copied(
+  self,
+  ids: [BlockId],
+  count: Int,
+  bounds_before: [Size],
+  before: [Pointer],
+  bounds: [Size],
+  pointers: [Pointer],
+) {
+  require @are_copied(ids, count, bounds_before, before), bounds.size == bounds_before.size
+  require every n in 0..=count { bounds[n] == bounds_before[n] }
+  require bounds[count] <= pointers.size, every k in 0..bounds[count] { pointers[k] == before[k] }
+  claim @are_copied(ids, count, bounds, pointers)
+
+  prove every n in 0..count {
+    pointers[bounds[n]..bounds[n + 1]] == before[bounds[n]..bounds[n + 1]]
+  }
 }
 
 // Returns the graph of just the wanted blocks, which `ids` lists. Each is numbered by its rank. It

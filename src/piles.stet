@@ -37,6 +37,8 @@ pub fn deal(graph: Graph, pile_size: Size = default_pile_size) -> Piles {
 
 // Returns a pile's blocks in order, and their pointers, which lead to positions in that list.
 pub simd fn Piles.extract(self, graph: Graph, pile: Size) -> (List<BlockId>, Links) {
+  claim result.1.is_valid()
+
   var ids = List<BlockId>()
   for hand in @hands {
     ids.extend(hand.ids[hand.bounds[pile]..hand.bounds[pile + 1]])

@@ -1,6 +1,16 @@
 // A block's position in the map, whose blocks are in order of address.
 pub type BlockId = u32 where it < 1 << 31
 
+pub spec fn is_listed(ids: [BlockId], id: Int) -> Bool {
+  any each in ids { each == id }
+}
+
+pub spec fn are_distinct(ids: [BlockId]) -> Bool {
+  every later in 0..ids.size {
+    every n in 0..later { ids[n] != ids[later] }
+  }
+}
+
 // A word that points into a block. It takes just 32 bits, since a heap may be full of them.
 pub type Pointer { bits: u32 }
 

@@ -7,7 +7,7 @@ part proofs/search
 
 import ./bit_set { BitSet, is_in }
 import ./graph { Fetcher, Graph, batch_size }
-import ./pointer { BlockId, Follow, Pointer }
+import ./pointer { BlockId, Follow, Pointer, is_listed }
 
 // In a round, each worker follows about this fraction of the graph's blocks.
 const rounds_per_graph = 32

@@ -1,10 +1,6 @@
 // Why the workers mark only what's reached, and between them leave no marked block unfollowed.
 part of search
 
-spec fn is_listed(ids: [BlockId], id: Int) -> Bool {
-  any each in ids { each == id }
-}
-
 // The number that a pointer marks.
 spec fn mark_of(pointer: Pointer, interior_offset: Int) -> Int {
   pointer.target() + if pointer.is_interior() { interior_offset } else { 0 }
