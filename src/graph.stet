@@ -2,11 +2,13 @@
 //
 // The blocks are divided into segments, so that each core can build its own, and so that a
 // position among a segment's pointers usually fits in 16 bits.
+part proofs/graph
+
 import parallel
 import ./bit_set { RankedSet }
-import ./net { Net }
+import ./net { Net, has_pointer }
 import ./plain/graph as plain_graph
-import ./pointer { BlockId, Follow, Pointer }
+import ./pointer { BlockId, Follow, Pointer, are_increasing }
 
 pub const segment_size = 1 << 13
 
@@ -357,91 +359,127 @@ pub simd fn Graph.links_of(self, ids: [BlockId]) -> Links {
   Links { bounds, pointers }
 }
 
-// Whether the bounds and pointers are those of the first `count` blocks.
-spec fn Graph.are_copied(
-  self,
-  ids: [BlockId],
-  count: Int,
-  bounds: [Size],
-  pointers: [Pointer],
-) -> Bool {
-  bounds.size == ids.size + 1
-    and 0 <= count <= ids.size
-    and bounds[count] <= pointers.size
-    and every n in 0..count {
-      ids[n] < @block_count
-        and bounds[n] <= bounds[n + 1] <= bounds[count]
-        and pointers[bounds[n]..bounds[n + 1]] == @net().held[ids[n]]
-    }
-}
-
-proof fn Graph.stay_copied(
-  self,
-  ids: [BlockId],
-  count: Int,
-  bounds_before: [Size],
-  before: [Pointer],
-  bounds: [Size],
-  pointers: [Pointer],
-) {
-  require @are_copied(ids, count, bounds_before, before), bounds.size == bounds_before.size
-  require every n in 0..=count { bounds[n] == bounds_before[n] }
-  require bounds[count] <= pointers.size, every k in 0..bounds[count] { pointers[k] == before[k] }
-  claim @are_copied(ids, count, bounds, pointers)
-
-  prove every n in 0..count {
-    pointers[bounds[n]..bounds[n + 1]] == before[bounds[n]..bounds[n + 1]]
-  }
-}
-
 // Returns the graph of just the wanted blocks, which `ids` lists. Each is numbered by its rank. It
 // has no roots, treats all pointers as start pointers, and may leave out a pointer that repeats.
 pub fn Graph.into_graph_among(take self, ids: [BlockId], wanted: RankedSet) -> Graph {
+  proved require wanted.is_listed_by(ids), every id in ids { id < @block_count }
+  claim result.block_count == ids.size and result.net().is_part_of(@net(), ids)
+
   segments = parallel.filled_by(ids.size.ceil_div(segment_size), n => {
     @segment_among(ids.chunk_up_to(n, segment_size), wanted)
   })
 
-  Graph(BlockId(ids.size), [], segments)
+  prove every n, id in ids {
+    are_ranks_of(segments[n / segment_size].held_by(n % segment_size), @net().held[id], wanted)
+  } by {
+    prove ids.chunk_up_to(n / segment_size, segment_size)[n % segment_size] == id
+  }
+
+  among = Graph(BlockId(ids.size), [], segments)
+  proof ranks_make_a_part(among.net(), @net(), ids, wanted)
+  among
 }
 
 // A block with more pointers than this has most of their repeats left out.
 const long_list = 1024
 
 simd fn add_without_repeats(pointers: [Pointer], wanted: RankedSet, edit kept: List<Pointer>) {
+  spec start = (old kept).size
+  claim kept.size >= start and kept[..start] == old kept
+  claim are_ranks_of(kept[start..], pointers, wanted)
+
   var recent = [u32.max_value(); long_list]
-  for pointer in pointers {
+  proof no_ranks_yet(wanted)
+  for n, pointer in pointers {
+    invariant kept.size >= start and kept[..start] == old kept
+    invariant are_ranks_of(kept[start..], pointers[..n], wanted)
+    invariant every k in 0..long_list {
+      recent[k] == u32.max_value() or has_pointer(pointers[..n], :any_pointer, recent[k])
+    }
+
+    spec before = kept[start..]
     target = pointer.target()
     if replace(edit recent[target % long_list], target) != target and wanted.has(target) {
       kept.push(Pointer(BlockId(wanted.rank(target)), is_interior: false))
     }
+
+    proof one_more_rank(before, kept[start..], pointers, n, wanted)
   }
 }
 
+// Stores the wanted ones of a block's pointers from `start` on, and returns their end. Every block
+// takes at least as many steps as the padding, so that the loop is predictable.
+inline fn add_wanted(block: Located, wanted: RankedSet, edit kept: [Pointer], start: Size) -> Size {
+  proved require start <= kept.size, block.count <= block.padded.size
+  spec own = block.padded[..block.count]
+  claim start <= result <= kept.size and kept[..start] == (old kept)[..start]
+  claim are_ranks_of(kept[start..result], own, wanted)
+
+  var count = start
+  proof no_ranks_yet(wanted)
+  for k in 0..max(block.count, padding) {
+    invariant start <= count <= kept.size and kept[..start] == (old kept)[..start]
+    invariant are_ranks_of(kept[start..count], own[..min(k, block.count)], wanted)
+
+    spec before = kept[start..count]
+    is_own = k < block.count
+    target = block.padded[if is_own { k } else { 0 }].target()
+    kept[count] = Pointer(BlockId(wanted.rank(target)), is_interior: false)
+    prove kept[start..count] == before
+    count += Int(is_own & wanted.has(target))
+    proof if is_own { one_more_rank(before, kept[start..count], own, k, wanted) }
+  }
+
+  count
+}
+
 simd fn Graph.segment_among(self, ids: [BlockId], wanted: RankedSet) -> Segment {
+  claim every n, id in ids {
+    id < @block_count and are_ranks_of(result.held_by(n), @net().held[id], wanted)
+  }
+
   var starts = List.filled(ids.size, Size(0)), located = List<Located>()
-  var pointers = List<Pointer>(), count: Size = 0
-  for first in 0..ids.size by batch_size {
+  var pointers = List<Pointer>(), count: Size = 0, first: Size = 0
+  while first < ids.size {
+    invariant first <= ids.size and count <= pointers.size
+    invariant @are_ranked(ids, first, wanted, starts, pointers[..count])
+
     @locate(ids[first..].first_items(batch_size), edit located)
     room = located.sum(block => min(block.count, long_list)) + 1
+    spec kept = pointers[..count]
     pointers.grow_to(count + room, Pointer(0, is_interior: false))
+    prove pointers[..count] == kept
     for n, block in located {
+      invariant count <= pointers.size
+        and @are_ranked(ids, first + n, wanted, starts, pointers[..count])
+
+      spec starts_before = starts
+      spec before = pointers[..count]
       starts[first + n] = count
       if block.count > long_list {
         pointers.truncate(count)
         add_without_repeats(block.padded[..block.count], wanted, edit pointers)
         count = pointers.size
+        spec all = pointers
         pointers.grow_by(room, Pointer(0, is_interior: false))
-        continue
+        prove pointers[..count] == all
+      } else {
+        count = add_wanted(block, wanted, edit pointers, count)
+        prove pointers[..count][before.size..] == pointers[before.size..count]
       }
 
-      // Every block takes at least as many steps as the padding, so that the loop is predictable.
-      for k in 0..max(block.count, padding) {
-        is_own = k < block.count
-        target = block.padded[if is_own { k } else { 0 }].target()
-        pointers[count] = Pointer(BlockId(wanted.rank(target)), is_interior: false)
-        count += Int(is_own & wanted.has(target))
-      }
+      proof @one_more_is_ranked(
+        ids,
+        first + n,
+        wanted,
+        starts_before,
+        before,
+        starts,
+        pointers[..count],
+      )
     }
+
+    first += located.size
   }
 
   Segment(starts, pointers[..count])

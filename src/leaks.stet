@@ -1,46 +1,156 @@
 // Groups the lost blocks into leaks.
+part proofs/leaks
+
 import parallel
+import ./bit_set { RankedSet }
 import ./classes { Classes }
 import ./graph { Graph }
-import ./leak_finder { Leaks }
-import ./piles
+import ./leak_finder { Extent, Leaks, are_leaks, divide_up, is_leak }
+import ./net { Net }
+import ./piles { Piles }
 import ./plain/classes as plain_classes
 import ./plain/leaks as plain_leaks
-import ./pointer { BlockId }
+import ./pointer { BlockId, are_distinct, are_increasing, is_listed }
 import ./results { Grouping }
 
 // How many blocks ahead their ids are fetched.
 const lookahead = 32
 
-// Every lost block is in one leak of one pile.
 pub data AllLeaks { piles: List<Leaks> }
+
+// Whether one of the piles has the block.
+pub spec fn is_member(piles: [Leaks], id: Int) -> Bool {
+  any pile in piles { is_listed(pile.members, id) }
+}
+
+// Whether no block is in two leaks, or twice in one.
+pub spec fn are_disjoint(piles: [Leaks]) -> Bool {
+  every n, pile in piles {
+    divide_up(pile.extents, pile.members.size)
+      and are_distinct(pile.members)
+      and every id in pile.members {
+        every k in 0..n { not is_listed(piles[k].members, id) }
+      }
+  }
+}
+
+// Whether every lost block, and no other, is in exactly one leak.
+pub spec fn AllLeaks.have_each_lost_block_once(self, classes: Classes) -> Bool {
+  are_disjoint(@piles)
+    and (every pile in @piles {
+      every id in pile.members { id < classes.block_count }
+    })
+    and every id in 0..classes.block_count {
+      is_member(@piles, id) == (classes.class_of(id) == :lost)
+    }
+}
+
+pub spec fn AllLeaks.are_leaks_of(self, net: Net) -> Bool {
+  every pile in @piles { are_leaks(net, pile.members, pile.extents) }
+}
 
 pub fn group(take graph: Graph, classes: Classes) -> AllLeaks {
   require classes.block_count == graph.block_count
+  proved require classes.are_right_for(graph)
+  claim result.have_each_lost_block_once(classes)
+  claim result.are_leaks_of(graph.net())
+
+  // This adds which leak gets a block that several lead to.
   tested claim if classes.list() == plain_classes.classify(graph.plain()) {
     result.by_block(classes.block_count) == plain_leaks.group(graph.plain(), classes.list())
   }
 
+  whole: ProofOnly<Net> = proof_only(graph.net())
   lost = classes.lost()
   ids = lost.members()
+  proof nothing_kept_points_at_the_lost(graph, classes, lost, ids)
   among_lost = graph.into_graph_among(ids, lost)
   dealt = piles.deal(among_lost)
-  AllLeaks {
-    piles: parallel.filled_by(dealt.count, pile => {
-      (ranks, links) = dealt.extract(among_lost, pile)
-      pile_ids = gather(ids, ranks)
-      var leaks = leak_finder.find(links)
-      for edit member in leaks.members { member = pile_ids[member] }
-      leaks
-    }),
-  }
+  found =
+    parallel.filled_by(dealt.count, pile => { leaks_in_pile(whole, among_lost, ids, dealt, pile) })
+
+  proof piles_make_up_the_lost(whole, classes, among_lost, ids, dealt, found)
+  AllLeaks { piles: found }
+}
+
+// `ids` has the whole graph's number for each block of `among_lost`.
+fn leaks_in_pile(
+  whole: ProofOnly<Net>,
+  among_lost: Graph,
+  ids: [BlockId],
+  dealt: Piles,
+  pile: Size,
+) -> Leaks {
+  require pile < dealt.count
+  proved require among_lost.net().is_part_of(whole, ids), whole.keeps_out_of(ids)
+  proved require dealt.block_count() == among_lost.block_count, among_lost.block_count == ids.size
+  claim is_pile(whole, among_lost, ids, dealt, pile, result)
+
+  (ranks, links) = dealt.extract(among_lost, pile)
+  pile_ids = gather(ids, ranks)
+  var leaks = leak_finder.find(links)
+  spec found = leaks
+  for edit member in leaks.members { member = pile_ids[member] }
+  proof pile_is_searched(whole, among_lost, ids, dealt, pile, ranks, links.net(), found, leaks)
+  leaks
 }
 
 fn gather(ids: [BlockId], ranks: [BlockId]) -> List<BlockId> {
+  claim is_gathered(ids, ranks, result)
+
   List.filled_by(ranks.size, n => {
     if ranks.get(n + lookahead) is some(ahead) { ids.prefetch(ahead) }
     ids[ranks[n]]
   })
+}
+
+// A lost cycle that no other lost block points at is one leak: the leak that has one of its blocks
+// has just the whole cycle as its top.
+pub proof fn a_cycle_is_one_leak(
+  graph: Graph,
+  classes: Classes,
+  all: AllLeaks,
+  pile: Leaks,
+  extent: Extent,
+  block: BlockId,
+) {
+  spec net = graph.net()
+
+  require all.have_each_lost_block_once(classes),
+    all.are_leaks_of(net),
+    classes.block_count == graph.block_count
+  require all.piles.has(pile),
+    pile.extents.has(extent),
+    pile.members[extent.start..extent.end].has(block)
+  require every id in 0..classes.block_count {
+    if classes.class_of(id) == :lost and net.leads_to(:any_pointer, id, block) {
+      net.leads_to(:any_pointer, block, id)
+    }
+  }
+
+  claim every id in 0..classes.block_count {
+    is_listed(pile.members[extent.start..extent.top_end], id)
+      == (net.leads_to(:any_pointer, id, block) and net.leads_to(:any_pointer, block, id))
+  }
+
+  (blocks, top) =
+    (pile.members[extent.start..extent.end], pile.members[extent.start..extent.top_end])
+  head = pile.members[extent.start]
+  unfold is_leak(net, blocks, top.size)
+  prove blocks[..top.size] == top and is_member(all.piles, head)
+  prove net.leads_to(:any_pointer, head, block) and net.leads_to(:any_pointer, block, head)
+  prove every id in top {
+    net.leads_to(:any_pointer, id, block) and net.leads_to(:any_pointer, block, id)
+  } by {
+    net.chains_join(:any_pointer, id, head, block)
+    net.chains_join(:any_pointer, block, head, id)
+  }
+
+  prove every id in 0..classes.block_count {
+    if net.leads_to(:any_pointer, id, block) { is_listed(top, id) }
+  } by {
+    net.chains_join(:any_pointer, id, block, head)
+  }
 }
 
 pub fn AllLeaks.has_leaks(self) -> Bool { @piles.any(pile => not pile.extents.is_empty()) }

@@ -2,7 +2,7 @@
 // is compiled.
 part proofs/net
 
-import ./pointer { Follow, Pointer }
+import ./pointer { BlockId, Follow, Pointer, are_increasing, is_listed }
 
 // Node n holds the pointers `held[n]`.
 pub spec data Net { held: List<List<Pointer>> }
@@ -35,4 +35,29 @@ pub spec data Chain { steps: Int }
 pub spec fn Net.leads_to(self, follow: Follow, from: Int, to: Int) -> Bool {
   opaque
   any chain: Chain { @leads_within(follow, from, to, chain.steps) }
+}
+
+// Whether its node n is the whole's node `ids[n]`, and it has just the pointers among those.
+pub spec fn Net.is_part_of(self, whole: Net, ids: [BlockId]) -> Bool {
+  opaque
+  ids.size <= @size()
+    and are_increasing(ids)
+    and (every id in ids { id < whole.size() })
+    and (every n in 0..@size() {
+      every pointer in @held[n] { n < ids.size and pointer.target() < ids.size }
+    })
+    and every from in 0..ids.size {
+      every to in 0..ids.size {
+        @points_at(:any_pointer, from, to) == whole.points_at(:any_pointer, ids[from], ids[to])
+      }
+    }
+}
+
+// Whether no other node points at any of these.
+pub spec fn Net.keeps_out_of(self, ids: [BlockId]) -> Bool {
+  every node in 0..@size() {
+    every pointer in @held[node] {
+      if is_listed(ids, pointer.target()) { is_listed(ids, node) }
+    }
+  }
 }

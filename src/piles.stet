@@ -3,10 +3,14 @@
 //
 // An island is all the blocks that pointers join, in either direction. Islands are found in two
 // steps: within each segment on all cores, which gives islets, and then between segments on one.
+//
+// Nothing is proved about the islands. Each pile's pointers are checked as it's extracted.
+part proofs/piles
+
 import cores
 import parallel
 import ./graph { Graph, Links, segment_size }
-import ./pointer { BlockId, Pointer }
+import ./pointer { BlockId, Pointer, are_increasing, is_listed }
 
 const default_pile_size = 8192
 const max_piles = 1024
@@ -15,12 +19,47 @@ const max_piles = 1024
 const lookahead = 16
 
 // One segment's blocks, in order of pile. Pile n has `ids[bounds[n]..bounds[n + 1]]`.
-type Hand { ids: List<BlockId>, bounds: List<u16> }
+type Hand { ids: List<BlockId>, bounds: List<u16>, piles: ProofOnly<List<u16>> }
 
 // `places` has each block's position in its pile.
 pub type Piles { pub readonly count: Size, hands: List<Hand>, places: List<BlockId> }
+  claim @hands.size == @places.size.ceil_div(segment_size)
+  claim every segment, hand in @hands {
+    hand.piles.size == min(segment_size, @places.size - segment * segment_size)
+      and hand.is_dealt(segment * segment_size, @count)
+  }
+
+pub spec fn Piles.block_count(self) -> Int { @places.size }
+
+pub spec fn Piles.pile_of(self, id: Int) -> Int {
+  opaque
+
+  claim if 0 <= id < @block_count() { 0 <= result < @count }
+
+  if 0 <= id < @block_count() { @hands[id / segment_size].piles[id % segment_size] } else { -1 }
+}
+
+// Whether the list has just a pile's blocks below `limit`, in order.
+pub spec fn Piles.is_listed_by(self, pile: Int, ids: [BlockId], limit: Int) -> Bool {
+  are_increasing(ids)
+    and (every id in ids { id < limit and @pile_of(id) == pile })
+    and every id in 0..limit {
+      if @pile_of(id) == pile { is_listed(ids, id) }
+    }
+}
+
+// Whether no pointer leads out of a pile.
+pub spec fn Piles.is_sealed(self, graph: Graph, pile: Int) -> Bool {
+  every id in 0..graph.block_count {
+    every pointer in graph.net().held[id] {
+      if @pile_of(id) == pile { @pile_of(pointer.target()) == pile }
+    }
+  }
+}
 
 pub fn deal(graph: Graph, pile_size: Size = default_pile_size) -> Piles {
+  claim result.block_count() == graph.block_count
+
   count = (graph.block_count / pile_size).clamp(1, max_piles)
   islets = Islets(graph)
   pile_of_islet = join_islets(graph, islets).into_piles(count)
@@ -37,37 +76,98 @@ pub fn deal(graph: Graph, pile_size: Size = default_pile_size) -> Piles {
 
 // Returns a pile's blocks in order, and their pointers, which lead to positions in that list.
 pub simd fn Piles.extract(self, graph: Graph, pile: Size) -> (List<BlockId>, Links) {
-  claim result.1.is_valid()
+  require pile < @count
+  proved require @block_count() == graph.block_count
+  claim @is_listed_by(pile, result.0, graph.block_count) and @is_sealed(graph, pile)
+  claim result.1.is_valid() and result.1.block_count() == result.0.size
+  claim result.1.net().is_part_of(graph.net(), result.0)
 
   var ids = List<BlockId>()
-  for hand in @hands {
-    ids.extend(hand.ids[hand.bounds[pile]..hand.bounds[pile + 1]])
+  for segment, hand in @hands {
+    invariant @is_listed_by(pile, ids, min(segment * segment_size, @block_count()))
+
+    own = hand.ids[hand.bounds[pile]..hand.bounds[pile + 1]]
+    proof @one_more_hand(pile, ids, segment)
+    ids.extend(own)
   }
 
   var links = graph.links_of(ids)
-  for n in 0..links.pointers.size {
-    if links.pointers.get(n + 2 * lookahead) is some(ahead) { @places.prefetch(ahead.target()) }
-    links.pointers[n] = Pointer(@places[links.pointers[n].target()], is_interior: false)
-  }
-
+  spec before = links
+  renumber(edit links.pointers, @places, ids)
+  proof renumbered_links_are_a_part(graph, ids, before, links)
   (ids, links)
+}
+
+// Makes each pointer lead to its target's position in `ids`.
+inline fn renumber(edit pointers: [Pointer], places: [BlockId], ids: [BlockId]) {
+  claim are_renumbered(old pointers, pointers, ids, pointers.size)
+
+  for n in 0..pointers.size {
+    invariant are_renumbered(old pointers, pointers, ids, n)
+    invariant every k in n..pointers.size { pointers[k] == (old pointers)[k] }
+
+    if pointers.get(n + 2 * lookahead) is some(ahead) { places.prefetch(ahead.target()) }
+    target = pointers[n].target()
+    place = places[target]
+    if ids.get(place) != target { panic("a pointer's target is in its holder's pile") }
+    pointers[n] = Pointer(place, is_interior: false)
+  }
 }
 
 // `piles` has the pile of each of the segment's blocks.
 fn Hand.new(segment: Size, piles: [u16], pile_count: Size) -> Hand {
-  var bounds = List.filled(pile_count + 1, u16(0))
-  for pile in piles { bounds[pile + 1] += 1 }
-  for pile in 0..pile_count { bounds[pile + 1] += bounds[pile] }
+  claim result.piles == piles and result.is_dealt(segment * segment_size, pile_count)
+
+  bounds = bounds_of(piles, pile_count)
   var ids = List.filled(piles.size, BlockId(0)), next = copy bounds
+  spec first = segment * segment_size
   for n, pile in piles {
+    invariant ids.size == piles.size and next.size == bounds.size
+    invariant every each in 0..pile_count {
+      next[each] == bounds[each] + size_of_pile(piles, n, each)
+        and lists_pile(ids, bounds[each], next[each], first, piles, n, each)
+    }
+
+    spec before = ids
     ids[next[pile]] = BlockId(segment * segment_size + n)
+    proof one_more_dealt(before, ids, bounds, next, first, piles, n)
     next[pile] += 1
   }
 
-  Hand { ids, bounds }
+  Hand { ids, bounds, piles: proof_only(piles) }
+}
+
+// Returns where each pile starts, and where the last one ends.
+inline fn bounds_of(piles: [u16], pile_count: Size) -> List<u16> {
+  claim result.size == pile_count + 1 and are_bounds_of(result, piles)
+
+  var bounds = List.filled(pile_count + 1, u16(0))
+  for n, pile in piles {
+    invariant every k in 0..n { piles[k] < pile_count }
+    invariant every each in 0..pile_count { bounds[each + 1] == size_of_pile(piles, n, each) }
+
+    bounds[pile + 1] += 1
+  }
+
+  for pile in 0..pile_count {
+    invariant every later in 0..=pile {
+      every each in 0..later { bounds[each] <= bounds[later] }
+    }
+
+    invariant every each in 0..pile_count {
+      bounds[each + 1]
+        == size_of_pile(piles, piles.size, each) + if each < pile { bounds[each] } else { 0 }
+    }
+
+    bounds[pile + 1] += bounds[pile]
+  }
+
+  bounds
 }
 
 fn places_in_piles(hands: [Hand], block_count: Size, pile_count: Size) -> List<BlockId> {
+  claim result.size == block_count
+
   var sizes = List.filled(pile_count, u32(0)), sizes_before = List<List<u32>>()
   for hand in hands {
     sizes_before.push(sizes)
@@ -127,6 +227,8 @@ fn Forest.into_piles(take self, pile_count: Size) -> List<u32> {
 type Islets { numbers: List<u16>, firsts: List<u32> }
 
 fn Islets.new(graph: Graph) -> Islets {
+  claim result.numbers.size == graph.block_count
+
   var numbers = List.filled(graph.block_count, u16(0))
   var firsts = List.filled(graph.segment_count() + 1, u32(0))
   edit counts = firsts[1..]

@@ -11,6 +11,12 @@ pub spec fn are_distinct(ids: [BlockId]) -> Bool {
   }
 }
 
+pub spec fn are_increasing(ids: [BlockId]) -> Bool {
+  every later in 0..ids.size {
+    every n in 0..later { ids[n] < ids[later] }
+  }
+}
+
 // A word that points into a block. It takes just 32 bits, since a heap may be full of them.
 pub type Pointer { bits: u32 }
 

@@ -92,3 +92,72 @@ pub proof fn Net.chains_join(self, follow: Follow, from: Int, middle: Int, to: I
 
   @along_chains(follow, middle, to, node => @leads_to(:any_pointer, from, node))
 }
+
+pub proof fn Net.chain_is_in_whole(self, whole: Net, ids: [BlockId], from: Int, to: Int) {
+  require @is_part_of(whole, ids), 0 <= from < ids.size, @leads_to(:any_pointer, from, to)
+  claim 0 <= to < ids.size and whole.leads_to(:any_pointer, ids[from], ids[to])
+
+  unfold @is_part_of(whole, ids)
+  whole.leads_to_itself(:any_pointer, ids[from])
+  prove every n in 0..ids.size {
+    every pointer in @held[n] {
+      if whole.leads_to(:any_pointer, ids[from], ids[n]) {
+        whole.leads_to(:any_pointer, ids[from], ids[pointer.target()])
+      }
+    }
+  } by {
+    prove @points_at(:any_pointer, n, pointer.target())
+    whole.one_step_further(:any_pointer, ids[from], ids[n], ids[pointer.target()])
+  }
+
+  @along_chains(
+    :any_pointer,
+    from,
+    to,
+    n => 0 <= n < ids.size and whole.leads_to(:any_pointer, ids[from], ids[n]),
+  )
+}
+
+// Whether the part's node `from` leads to the whole's node, if that's in the part at all.
+spec fn Net.leads_to_any_at(self, ids: [BlockId], from: Int, node: Int) -> Bool {
+  every n, id in ids {
+    if id == node { @leads_to(:any_pointer, from, n) }
+  }
+}
+
+// A chain that ends in a part which nothing else points into is all in that part.
+pub proof fn Net.chain_is_in_part(self, whole: Net, ids: [BlockId], node: Int, to: Int) {
+  require @is_part_of(whole, ids), whole.keeps_out_of(ids), 0 <= to < ids.size
+  require whole.leads_to(:any_pointer, node, ids[to])
+  claim any from, id in ids { id == node and @leads_to(:any_pointer, from, to) }
+
+  if not is_listed(ids, node) {
+    whole.along_chains(:any_pointer, node, ids[to], each => not is_listed(ids, each))
+  }
+
+  prove every from, id in ids {
+    if id == node { @leads_to(:any_pointer, from, to) }
+  } by {
+    @chain_between_members(whole, ids, from, to)
+  }
+}
+
+proof fn Net.chain_between_members(self, whole: Net, ids: [BlockId], from: Int, to: Int) {
+  require @is_part_of(whole, ids), whole.keeps_out_of(ids), 0 <= from < ids.size, 0 <= to < ids.size
+  require whole.leads_to(:any_pointer, ids[from], ids[to])
+  claim @leads_to(:any_pointer, from, to)
+
+  unfold @is_part_of(whole, ids)
+  @leads_to_itself(:any_pointer, from)
+  prove every last in 0..ids.size {
+    every n in 0..ids.size {
+      if @leads_to(:any_pointer, from, last) and whole.points_at(:any_pointer, ids[last], ids[n]) {
+        @leads_to(:any_pointer, from, n)
+      }
+    }
+  } by {
+    @one_step_further(:any_pointer, from, last, n)
+  }
+
+  whole.along_chains(:any_pointer, ids[from], ids[to], node => @leads_to_any_at(ids, from, node))
+}
