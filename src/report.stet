@@ -30,6 +30,8 @@ pub fn write<E>(
   max_leaks: Size,
   add: fn([u8]) fails E,
 ) {
+  proved require leaks.are_disjoint(all_leaks.piles)
+
   culprits = ranking.rank_culprits(map, all_leaks)
   interior_only = ranking.rank_interior_only(map, all_classes)
   add(summary(totals_of(map, culprits, interior_only)))

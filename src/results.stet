@@ -1,5 +1,5 @@
 // What's found out about a heap. The fast code and the plain versions in plain/ both give these.
-import ./block_table { Block }
+import ./block_table { Block, BlockTable }
 import ./pointer { BlockId }
 
 pub table Class | title: Str {
@@ -19,6 +19,21 @@ pub fn Tally.plus(self, other: Tally) -> Tally {
   Tally { blocks: @blocks + other.blocks, bytes: @bytes + other.bytes }
 }
 
+// Claims count blocks and bytes in the same way.
+pub spec type Unit = blocks | bytes
+
+pub spec fn Tally.amount(self, unit: Unit) -> Int {
+  if unit == :blocks { @blocks } else { @bytes }
+}
+
+pub spec fn amount_of_block(blocks: BlockTable, id: Int, unit: Unit) -> Int {
+  if unit == :blocks { 1 } else { blocks.size_of(id) }
+}
+
+pub spec fn amount_of_blocks(blocks: BlockTable, ids: [BlockId], unit: Unit) -> Int {
+  ids.sum(id => amount_of_block(blocks, id, unit))
+}
+
 pub data Totals {
   reachable: Tally = Tally {},
   interior_only: Tally = Tally {},
@@ -36,6 +51,10 @@ pub fn Leak.total(self) -> Tally { @top.plus(@beneath) }
 
 // Some blocks that one call site allocated.
 pub data Share { site: u32, tally: Tally }
+
+pub spec fn amount_of_shares(shares: [Share], unit: Unit) -> Int {
+  shares.sum(share => share.tally.amount(unit))
+}
 
 // A call site that has leaks. `tops` and `beneath` say who allocated their blocks. Each list has
 // the most bytes first.
