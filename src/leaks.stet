@@ -153,7 +153,14 @@ pub proof fn a_cycle_is_one_leak(
   }
 }
 
-pub fn AllLeaks.has_leaks(self) -> Bool { @piles.any(pile => not pile.extents.is_empty()) }
+// This decides the exit code.
+pub fn AllLeaks.has_leaks(self) -> Bool {
+  claim if are_disjoint(@piles) {
+    result == any pile in @piles { not pile.members.is_empty() }
+  }
+
+  @piles.any(pile => not pile.extents.is_empty())
+}
 
 // Returns each block's place among the leaks.
 pub fn AllLeaks.by_block(self, block_count: Size) -> Grouping {

@@ -4,11 +4,14 @@
 import parallel
 import printf
 import unicode
+import ./block_table { BlockTable }
 import ./classes { Classes }
 import ./heap_map { HeapMap }
 import ./leaks { AllLeaks }
-import ./ranking
-import ./results { Class, Culprit, Leak, Share, Tally, Totals }
+import ./ranking { amount_of_class, amount_of_culprits }
+import ./results {
+  Class, Culprit, Leak, Share, Tally, Totals, Unit, amount_of_block, amount_of_shares,
+}
 
 // How many call sites' parts of the report are in memory at once, and how many are in one text.
 const culprits_at_once = 256
@@ -22,6 +25,22 @@ fn Label.new(name: Str) -> Label {
   Label { width: if text.is_ascii() { text.size } else { unicode.display_width(text) }, text }
 }
 
+// Whether each block and its bytes are counted once, under the block's own class.
+pub spec fn are_totals_of(totals: Totals, blocks: BlockTable, classes: Classes) -> Bool {
+  every unit: Unit {
+    totals.reachable.amount(unit) == amount_of_class(blocks, classes, :reachable, unit)
+      and totals.interior_only.amount(unit)
+        == amount_of_class(blocks, classes, :interior_only, unit)
+      and totals.lost.amount(unit) == amount_of_class(blocks, classes, :lost, unit)
+  }
+}
+
+// Whether it counts every block and its bytes once.
+pub spec fn is_tally_of_all(tally: Tally, blocks: BlockTable) -> Bool {
+  tally.blocks == blocks.count()
+    and tally.bytes == range_list(0, blocks.count()).sum(id => blocks.size_of(id))
+}
+
 // Lists at most `max_leaks` of each call site's leaks.
 pub fn write<E>(
   map: HeapMap,
@@ -30,11 +49,18 @@ pub fn write<E>(
   max_leaks: Size,
   add: fn([u8]) fails E,
 ) {
-  proved require leaks.are_disjoint(all_leaks.piles)
+  require all_classes.block_count == map.blocks.count()
+  proved require all_leaks.have_each_lost_block_once(all_classes)
+  claim before summary(totals, all) {
+    are_totals_of(totals, map.blocks, all_classes) and is_tally_of_all(all, map.blocks)
+  }
 
   culprits = ranking.rank_culprits(map, all_leaks)
   interior_only = ranking.rank_interior_only(map, all_classes)
-  add(summary(totals_of(map, culprits, interior_only)))
+  proof ranking.culprits_make_up_the_lost(map.blocks, all_classes, all_leaks, culprits, :blocks)
+  proof ranking.culprits_make_up_the_lost(map.blocks, all_classes, all_leaks, culprits, :bytes)
+  totals = totals_of(map, proof_only(all_classes), culprits, interior_only)
+  add(summary(totals, totals.all()))
   add(verdict(culprits))
 
   labels = parallel.map(map.sites, name => Label(name))
@@ -60,9 +86,32 @@ pub fn write<E>(
 }
 
 // The rankings have already added up the blocks that aren't reachable.
-fn totals_of(map: HeapMap, culprits: [Culprit], interior_shares: [Share]) -> Totals {
+fn totals_of(
+  map: HeapMap,
+  classes: ProofOnly<Classes>,
+  culprits: [Culprit],
+  interior_shares: [Share],
+) -> Totals {
+  proved require classes.block_count == map.blocks.count(),
+    every unit: Unit {
+      amount_of_culprits(culprits, unit) == amount_of_class(map.blocks, classes, :lost, unit)
+        and amount_of_shares(interior_shares, unit)
+          == amount_of_class(map.blocks, classes, :interior_only, unit)
+    }
+
+  claim are_totals_of(result, map.blocks, classes)
+  claim result.reachable.blocks + result.interior_only.blocks + result.lost.blocks
+    == map.blocks.count()
+  claim result.reachable.bytes + result.interior_only.bytes + result.lost.bytes
+    == range_list(0, map.blocks.count()).sum(id => map.blocks.size_of(id))
+
   var lost = Tally {}
-  for culprit in culprits { lost = lost.plus(culprit.total) }
+  for n, culprit in culprits {
+    invariant every unit: Unit { lost.amount(unit) == amount_of_culprits(culprits[..n], unit) }
+
+    lost = lost.plus(culprit.total)
+  }
+
   interior_only = ranking.total_of(interior_shares)
   others = lost.plus(interior_only)
   reachable = Tally {
@@ -70,16 +119,26 @@ fn totals_of(map: HeapMap, culprits: [Culprit], interior_shares: [Share]) -> Tot
     bytes: map.blocks.total_size - others.bytes,
   }
 
+  proof map.blocks.is_as_surveyed()
+  proof classes_make_up_all(map.blocks, classes, :blocks)
+  proof classes_make_up_all(map.blocks, classes, :bytes)
   Totals { reachable, interior_only, lost }
 }
 
-fn summary(totals: Totals) -> Text {
+proof fn classes_make_up_all(blocks: BlockTable, classes: Classes, unit: Unit) {
+  claim amount_of_class(blocks, classes, :reachable, unit)
+      + amount_of_class(blocks, classes, :interior_only, unit)
+      + amount_of_class(blocks, classes, :lost, unit)
+    == range_list(0, classes.block_count).sum(id => amount_of_block(blocks, id, unit))
+}
+
+fn summary(totals: Totals, all: Tally) -> Text {
   rows: List<List<Text>> = [
     ["", "blocks", "bytes"],
     summary_row(Class.reachable.title, totals.reachable),
     summary_row(Class.interior_only.title, totals.interior_only),
     summary_row(Class.lost.title, totals.lost),
-    summary_row("total", totals.all()),
+    summary_row("total", all),
   ]
   unicode.format_table(rows, [:left, :right, :right])
 }
