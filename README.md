@@ -84,14 +84,26 @@ Each step runs on all cores:
 What can't be divided is slower. One scattered chain of 3 million blocks takes 1 s if it's reachable, and 1.9 s if it's lost. A 512 MB image of nothing but random pointers takes 0.6 s if its blocks are reachable, and about 2 s if all are lost. Three million separate leaks take 430 MB, and a million different call sites 500 MB.
 
 ## What's proved, and what's tested
-**The program's answers are tested, and not proved.** It runs fast code, which is compared on generated heaps with the plain versions in src/plain.
+The proofs are about the code that the program runs, on any number of cores. They say what's true of any answer that it gives. That it gives one, and doesn't stop at a failed check, is only tested.
 
-These are proved of the plain versions, for any pointers that they're given:
-- Every block gets exactly one class, as it's defined above. So a block reached from a root through start addresses is never called lost, and no root or kept block points at a lost one.
-- The three classes' totals count each block and its bytes once, under its own class.
-- Every lost block, and no other, is in one leak, and the block that names the leak leads to it. That block hangs beneath nothing: all that leads to it is on a cycle with it, and in the same leak.
-- A lost cycle that no other lost block points at is one leak.
+**Proved, for whatever pointers the scan found:**
+- Every block gets exactly one class, as it's defined above. So a block reached from a root through start addresses is never called lost, and no root or kept block points at a lost one (`classes.classify`).
+- Every lost block, and no other, is in exactly one leak, and the block that names the leak leads to it. That block hangs beneath nothing: all that leads to it is on a cycle with it, and it has that cycle's lowest address. Just that cycle counts as leaked, and the rest as beneath (`leaks.group`).
+- So a lost cycle that no other lost block points at is one leak (`leaks.a_cycle_is_one_leak`).
+- Each leak is charged to just one call site, with the right count of blocks and bytes for its cycle and for what's beneath. A site's total is that of its leaks, and that of its rows. The sites' totals count each lost byte once (`ranking.rank_culprits`).
+- The totals at the top of the report count each block and its bytes once, under its own class (`report.write`).
 
-Three claims about the fast code are only tested: that its classes are the plain version's, that its leaks are, and that a map is only accepted if its blocks don't overlap. Its ranking and its report, with the totals, are tested against the plain ones too.
+**Proved of the map:** the blocks of one that's accepted are in order, and don't overlap (`Parser.finish`).
 
-**Finding the pointers is only tested,** against a slow checker that's written from the spec. So are telling a leak's cycle from what's beneath it, which address names a leak, which leak gets a shared block, and the ranking of call sites. Reading a map quickly, or in parts, is tested against reading it a line at a time, and that is tested by examples. A script runs the built program on a million blocks. Most indexes and sums are checked at run time.
+**Checked on every run,** which the proofs rely on:
+- Every pointer's target is a block, and every block has a list of pointers. That's checked as a `Graph` is made.
+- No pointer leads from one pile of lost blocks to another. How the piles are chosen isn't proved.
+- Most indexes and sums.
+
+**Only tested:**
+- **Finding the pointers,** on which every class rests. It's compared with a slow checker that's written from the spec.
+- Which leak gets a block that several lead to, which call site a leak is charged to, which site's row a block is in, that a site is listed only once, and the order of sites and leaks. These are compared with the plain versions in src/plain, and those with the slow checker. The plain classes, leaks and totals have proofs of their own.
+- Turning the findings into the report's text, the `--blocks` list and the exit code.
+- That the blocks are those that the map's text lists, and that damaged inputs, or an image that changes, are refused. Reading a map quickly, or in parts, is tested against reading it a line at a time, and that is tested by examples.
+
+A script runs the built program on a million blocks.
