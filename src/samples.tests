@@ -56,6 +56,35 @@ pub fn random_sample(seed: u64) -> Sample {
   sample
 }
 
+// Returns a heap as an allocator would lay it out, with all its blocks aligned alike, or all but a
+// few. Its words go from hardly any pointers and near misses to nothing else.
+pub fn aligned_sample(seed: u64) -> Sample {
+  var rng = random.new(seed)
+  (alignment, odd_in_64) = (8 << rng.below(5), [0, 0, 1, 8][rng.below(4)])
+  var sample = Sample { base: 0x7f00_0000_1008, image: [] }, end = 64 * rng.below(3)
+  for _ in 0..1 + rng.below(40) {
+    size = [0, 8, 16, 24, 64, 100, 504, 512, 520, 1100][rng.below(10)]
+    gap = [0, 0, 0, 8, 512, 2100][rng.below(6)]
+    offset = (end + gap).round_up(alignment)
+      + if rng.below(64) < odd_in_64 { 1 + rng.below(7) } else { 0 }
+    address = sample.base + u64(offset)
+    sample.blocks.push(SampleBlock { address, size: u64(size), site: "a" })
+    end = offset + max(size, 1)
+  }
+
+  sample.image = List.filled(end + 8 * rng.below(3), u8(0))
+  full_in_16 = [1, 8, 15, 16][rng.below(4)]
+  for word in 0..sample.image.size / 8 {
+    if rng.below(16) < full_in_16 {
+      sample.image.store_le64(word * 8, random_address(sample, edit rng))
+    }
+  }
+
+  start = rng.below(end)
+  sample.roots.push((sample.base + u64(start), u64(min(end - start, rng.below(1200)))))
+  sample
+}
+
 fn random_address(sample: Sample, edit rng: random.Rng) -> u64 {
   block = rng.choice(sample.blocks) else return sample.base
   match rng.below(12) {

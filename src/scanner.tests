@@ -23,6 +23,19 @@ test "it finds the plain version's pointers, however the image is cut up" (seed:
   }
 }
 
+test "so it does in an allocator's heap, however full of pointers that is" (seed: u64) {
+  sample = samples.aligned_sample(seed)
+  roots = model.root_hits(sample)
+  held = sample.blocks.map(block => model.hits_in(sample, block.address, block.size))
+
+  // These pieces end just before, at and just after the end of a group of words.
+  for piece_words in [2, 63, 64, 65, 128, sieve.max_words] {
+    found = scan_sample(sample, piece_words)
+    expect hits(found.roots) == roots
+    expect List.filled_by(held.size, id => hits_at(found, id)) == held
+  }
+}
+
 test "only whole, aligned words of a block or a root count" {
   var sample = Sample {
     base: 0x1000,
