@@ -3,6 +3,9 @@
 // The heap is divided into granules, as large as its blocks' alignment, and each has a bit that
 // says whether a block starts there. Blocks are numbered in order of address, so a block's number
 // is the count of the bits before its own.
+part proofs/block_index
+
+import ./bit_set { ones_below }
 import ./block_table { BlockTable }
 import ./pointer { BlockId, Pointer }
 
@@ -10,6 +13,9 @@ const cell_granules = 32
 
 // A granule has from 8 to 64 bytes.
 type GranuleBits = Int where 3 <= it <= 6
+
+// A granule's position in its cell.
+type Granule = Int where 0 <= it < cell_granules
 
 // Describes 32 granules, with the first in the lowest bit. If a block starts in the middle of one,
 // the cell has no `starts`, and its blocks are searched for.
@@ -27,8 +33,37 @@ pub type BlockIndex {
   cells: List<Cell> = [],
 }
 
-// The blocks mustn't overlap.
+// Whether the byte at an offset is in the block. An empty block has its one address.
+pub spec fn has_byte(blocks: BlockTable, id: Int, offset: Int) -> Bool {
+  0 <= id < blocks.count()
+    and blocks.offset(id) <= offset < blocks.offset(id) + max(blocks.size_of(id), 1)
+}
+
+// Whether it's what a word with that offset is: a pointer to the block that has the byte, or none.
+pub spec fn is_pointer_to(blocks: BlockTable, offset: Int, found: Pointer?) -> Bool {
+  match found {
+    some(pointer) => has_byte(blocks, pointer.target(), offset)
+      and pointer.is_interior() == (offset != blocks.offset(pointer.target()))
+    none => every id in 0..blocks.count() { not has_byte(blocks, id, offset) }
+  }
+}
+
+pub spec fn BlockIndex.is_of(self, blocks: BlockTable) -> Bool {
+  opaque
+  blocks.are_apart()
+    and (every id in 0..blocks.count() {
+      @first <= blocks.offset(id)
+        and blocks.offset(id) + max(blocks.size_of(id), 1) <= @first + @size
+    })
+    and every n, cell in @cells {
+      cell.describes(blocks, cell_start(@first, n, @granule_bits), @granule_bits)
+    }
+}
+
 pub fn BlockIndex.new(blocks: BlockTable) -> BlockIndex {
+  proved require blocks.are_apart()
+  claim result.is_of(blocks)
+
   if blocks.count() == 0 { return BlockIndex {} }
   first = blocks.offset(0)
   size = blocks.end(blocks.count() - 1) - first
@@ -36,7 +71,23 @@ pub fn BlockIndex.new(blocks: BlockTable) -> BlockIndex {
   cell_size = cell_granules << granule_bits
   var cells = List.filled(size.ceil_div(cell_size), Cell {})
   cells.parallel_chunks(chunk_cells, (start, edit chunk) => {
+    invariant every n, cell in cells {
+      if n < start {
+        cell.describes(blocks, cell_start(first, n, granule_bits), granule_bits)
+      } else {
+        cell == Cell {}
+      }
+    }
+
+    prove first + start * cell_size == cell_start(first, start, granule_bits) by {
+      cases granule_bits
+    }
+
     fill(edit chunk, blocks, first + start * cell_size, granule_bits)
+    prove every n in start..start + chunk.size {
+      cell_start(first, n, granule_bits)
+        == cell_start(first + start * cell_size, n - start, granule_bits)
+    }
   })
 
   BlockIndex { first, size, granule_bits, cells }
@@ -45,27 +96,121 @@ pub fn BlockIndex.new(blocks: BlockTable) -> BlockIndex {
 // Fills in the cells from the offset `start`. If no block is there, they're left as zeros, which
 // find nothing and take no memory.
 simd fn fill(edit cells: [Cell], blocks: BlockTable, start: Size, granule_bits: GranuleBits) {
-  first_id = blocks.count_before(start)
-  end_id = blocks.count_before(start + cells.size * (cell_granules << granule_bits))
-  if first_id == end_id and blocks.end(first_id - 1) <= start { return }
+  proved require blocks.are_apart()
+  claim if every cell in old cells { cell == Cell {} } {
+    every n, cell in cells {
+      cell.describes(blocks, cell_start(start, n, granule_bits), granule_bits)
+    }
+  }
+
+  spec was_blank = every cell in old cells { cell == Cell {} }
+  end = start + cells.size * (cell_granules << granule_bits)
+  prove end == cell_start(start, cells.size, granule_bits) by { cases granule_bits }
+  (first_id, end_id) = (blocks.count_before(start), blocks.count_before(end))
+  proof count_is_of_the_started(blocks, start, first_id)
+  proof count_is_of_the_started(blocks, end, end_id)
+  if first_id == end_id and blocks.end(first_id - 1) <= start {
+    prove every n in 0..cells.size {
+      Cell {}.describes(blocks, cell_start(start, n, granule_bits), granule_bits)
+    } by {
+      blank_cell_describes_a_gap(
+        blocks,
+        start,
+        end,
+        cell_start(start, n, granule_bits),
+        granule_bits,
+      )
+    }
+
+    return
+  }
 
   // At first, each cell counts its own blocks, and its top bit says if any is out of line.
-  irregular: u32 = 1 << 31
-  for id in first_id..end_id {
-    distance = Size(blocks.offset(id) - start)
-    granule = distance >> granule_bits
-    edit cell = cells[granule / cell_granules]
-    cell.starts |= u32(1) << (granule % cell_granules)
-    cell.starts_before += 1
-    if distance.trailing_zeros() < granule_bits { cell.starts_before |= irregular }
+  prove every n in 0..cells.size {
+    Cell {}.has_counted(blocks, cell_start(start, n, granule_bits), granule_bits, first_id)
+  } by {
+    nothing_is_counted_yet(blocks, start, cell_start(start, n, granule_bits), granule_bits)
   }
 
+  proof later_offsets_have_more(blocks, start, end)
+  for id in first_id..end_id {
+    invariant if was_blank {
+      every n, cell in cells {
+        cell.has_counted(blocks, cell_start(start, n, granule_bits), granule_bits, id)
+      }
+    }
+
+    spec before = cells
+    distance = Size(blocks.offset(id) - start)
+    (number, bit, is_aligned) = place_of(u64(distance), granule_bits)
+    cells[number] = cells[number].with_block(bit, is_aligned)
+    prove every n, cell in cells {
+      if was_blank {
+        cell.has_counted(blocks, cell_start(start, n, granule_bits), granule_bits, id + 1)
+      }
+    } by {
+      if n == number {
+        block_is_counted(
+          before[n],
+          cell,
+          blocks,
+          cell_start(start, n, granule_bits),
+          granule_bits,
+          id,
+          bit,
+          is_aligned,
+        )
+      } else {
+        other_block_is_ignored(cell, blocks, cell_start(start, n, granule_bits), granule_bits, id)
+      }
+    }
+  }
+
+  spec counted = cells
   var total = u32(first_id)
-  for edit cell in cells {
-    (flag, count) = (cell.starts_before & irregular, cell.starts_before & ~irregular)
-    cell = Cell { starts: if flag == 0 { cell.starts } else { 0 }, starts_before: total }
+  for n, edit cell in cells {
+    invariant every k in n..counted.size { cells[k] == counted[k] }
+    invariant if was_blank {
+      total == started(blocks, cell_start(start, n, granule_bits)) and every k in 0..n {
+        cells[k].describes(blocks, cell_start(start, k, granule_bits), granule_bits)
+      }
+    }
+
+    proof if was_blank {
+      counted_cell_describes(cell, blocks, cell_start(start, n, granule_bits), granule_bits, end)
+    }
+
+    count = cell.starts_before % irregular
+    cell = Cell {
+      starts: if cell.starts_before < irregular { cell.starts } else { 0 },
+      starts_before: total,
+    }
+
     total += count
   }
+}
+
+const irregular: u32 = 1 << 31
+
+inline fn Cell.with_block(self, bit: Granule, is_aligned: Bool) -> Cell {
+  claim result.starts == @starts | (u32(1) << bit)
+  claim if @starts_before % irregular + 1 < irregular {
+    result.starts_before % irregular == @starts_before % irregular + 1
+      and (result.starts_before < irregular) == (@starts_before < irregular and is_aligned)
+  }
+
+  Cell {
+    starts: @starts | (u32(1) << bit),
+    starts_before: (@starts_before + 1) | if is_aligned { 0 } else { irregular },
+  }
+}
+
+// Returns the cell and the granule of the byte at a distance, and whether it's the granule's first.
+inline fn place_of(distance: u64, granule_bits: GranuleBits) -> (Int, Granule, Bool) {
+  claim is_place_of(distance, granule_bits, result.0, result.1, result.2) by { cases granule_bits }
+
+  granule = Int(distance >> granule_bits)
+  (granule / cell_granules, granule % cell_granules, distance & ((u64(1) << granule_bits) - 1) == 0)
 }
 
 // Starts to load what's known of the byte at a distance.
@@ -76,10 +221,12 @@ pub inline fn BlockIndex.prefetch(self, distance: u64) {
 // Returns a block, and whether it's known to start at that distance. If it isn't, it's only a place
 // for `pointer_near` to begin. This has no branch to mispredict.
 pub inline fn BlockIndex.look_up(self, distance: u64) -> (BlockId, Bool) {
-  granule = Int(distance >> @granule_bits)
-  (cell, bit) = (@cells[granule / cell_granules], granule % cell_granules)
+  claim @has_looked_up(distance, result.0, result.1)
+
+  (number, bit, is_aligned) = place_of(distance, @granule_bits)
+  cell = @cells[number]
   id = BlockId(Int(cell.starts_before) + (cell.starts & ((u32(1) << bit) - 1)).count_ones())
-  is_aligned = distance & ((u64(1) << @granule_bits) - 1) == 0
+  proof half_word_bits(cell.starts, bit)
   (id, is_aligned & ((cell.starts >> bit) & 1 == 1))
 }
 
@@ -90,21 +237,31 @@ pub inline fn BlockIndex.pointer_near(
   distance: u64,
   guess: BlockId,
 ) -> Pointer? {
-  offset = @first + Size(distance)
-  var started: Size = guess
-  if started < blocks.count() { started += Int(blocks.offset(started) <= offset) }
-  if started < blocks.count() and blocks.offset(started) <= offset {
-    started = blocks.count_before(offset + 1, started, guess + (cell_granules << @granule_bits))
+  claim if @is_good_guess(blocks, @first + distance, guess) {
+    is_pointer_to(blocks, @first + distance, result)
   }
 
-  if started == 0 or offset >= blocks.end(started - 1) { return none }
-  Pointer(BlockId(started - 1), is_interior: offset != blocks.offset(started - 1))
+  prove cell_granules << @granule_bits == cell_start(0, 1, @granule_bits) by { cases @granule_bits }
+  offset = @first + Size(distance)
+  var count: Size = guess
+  if count < blocks.count() { count += Int(blocks.offset(count) <= offset) }
+  if count < blocks.count() and blocks.offset(count) <= offset {
+    count = blocks.count_before(offset + 1, count, guess + (cell_granules << @granule_bits))
+  }
+
+  if count == 0 or offset >= blocks.end(count - 1) { return none }
+  Pointer(BlockId(count - 1), is_interior: offset != blocks.offset(count - 1))
 }
 
 // Returns a pointer to the block that has the byte at `offset`.
 pub fn BlockIndex.pointer_to(self, blocks: BlockTable, offset: Int) -> Pointer? {
+  proved require @is_of(blocks)
+  claim is_pointer_to(blocks, offset, result)
+
+  proof unfold @is_of(blocks)
   if not @first <= offset < @first + @size { return none }
   distance = u64(offset - @first)
   (id, is_start) = @look_up(distance)
+  proof @look_up_is_right(blocks, distance, id, is_start)
   if is_start { Pointer(id, is_interior: false) } else { @pointer_near(blocks, distance, id) }
 }

@@ -148,13 +148,18 @@ proof fn BlockTable.sizes_add_up(self, count: Int) {
 pub inline fn BlockTable.count(self) -> Size { @words.size }
 pub inline fn BlockTable.offset(self, id: Int) -> Size { @packing.offset(@words[id]) }
 pub inline fn BlockTable.site(self, id: Int) -> u32 { @packing.site(@words[id]) }
-pub inline fn BlockTable.end(self, id: Int) -> Int { @packing.end(@words[id]) }
 pub inline fn BlockTable.prefetch(self, id: Int) { @words.prefetch(id) }
 
 pub inline fn BlockTable.size(self, id: Int) -> Size {
   claim result == @size_of(id)
 
   @packing.size(@words[id])
+}
+
+pub inline fn BlockTable.end(self, id: Int) -> Int {
+  claim 0 <= id < @count() and result == @offset(id) + max(@size_of(id), 1)
+
+  @packing.end(@words[id])
 }
 
 pub inline fn BlockTable.get(self, id: Int) -> Block {
@@ -170,6 +175,10 @@ pub fn BlockTable.count_before(
   low: Size = 0,
   high: Size = Size.largest(),
 ) -> Size {
+  claim low <= result <= min(high, @count())
+  claim result == low or @offset(result - 1) < offset
+  claim result == min(high, @count()) or @offset(result) >= offset
+
   low + @words[low..min(high, @count())].partition_point(word => @packing.offset(word) < offset)
 }
 
