@@ -133,6 +133,7 @@ fn Assembly.add(edit self, take outcome: Outcome) {
 }
 
 type Scanner { map: read HeapMap, index: BlockIndex, piece_words: Position }
+  claim @index.is_of(@map.blocks)
 
 fn Scanner.run<E>(self, jobs: [Job], read: fn(Size, edit [u8]) fails E) -> List<Outcome> {
   most_words = jobs.map(job => job.words().end - job.words().start).max() else 0

@@ -1,7 +1,7 @@
 // Why counting a word's bits gives a number's rank.
 part of bit_set
 
-spec fn has_rank(words: [u64], number: Int, rank: Int) -> Bool {
+pub spec fn has_rank(words: [u64], number: Int, rank: Int) -> Bool {
   is_in(words, number) and count_below(words, number) == rank
 }
 
@@ -19,7 +19,7 @@ pub proof fn one_more_bit(word: u64, position: Int) {
   }
 }
 
-proof fn count_within_word(words: [u64], n: Int, position: Int) {
+pub proof fn count_within_word(words: [u64], n: Int, position: Int) {
   require 0 <= n < words.size, 0 <= position <= 64
   claim count_below(words, n * 64 + position)
     == count_below(words, n * 64) + ones_below(words[n], position)
@@ -33,7 +33,7 @@ proof fn count_within_word(words: [u64], n: Int, position: Int) {
   }
 }
 
-proof fn count_of_whole_word(words: [u64], n: Int) {
+pub proof fn count_of_whole_word(words: [u64], n: Int) {
   require 0 <= n < words.size
   claim count_below(words, n * 64 + 64) == count_below(words, n * 64) + words[n].count_ones()
 

@@ -318,3 +318,10 @@ pub proof fn BlockIndex.look_up_is_right(
   later_offsets_have_more(blocks, start, cell_start(start, 1, @granule_bits))
   later_offsets_have_more(blocks, start, granule_start(start, bit, @granule_bits))
 }
+
+pub proof fn BlockIndex.has_all_blocks(self, blocks: BlockTable, offset: Int) {
+  require @is_of(blocks), not @first <= offset < @first + @size
+  claim is_pointer_to(blocks, offset, none)
+
+  unfold @is_of(blocks)
+}
