@@ -5,7 +5,7 @@ import parallel
 import ./bit_set { RankedSet }
 import ./classes { Classes }
 import ./graph { Graph }
-import ./leak_finder { Extent, Leaks, are_leaks, divide_up, is_leak }
+import ./leak_finder { Extent, Leaks, are_leaks, divide_up, end_of, is_leak }
 import ./net { Net }
 import ./piles { Piles }
 import ./plain/classes as plain_classes
@@ -162,17 +162,78 @@ pub fn AllLeaks.has_leaks(self) -> Bool {
   @piles.any(pile => not pile.extents.is_empty())
 }
 
+// Whether each of a leak's blocks has that leak's head, and is in the top just if the leak says so.
+pub spec fn has_leak(
+  heads: [BlockId?],
+  is_top: [Bool],
+  members: [BlockId],
+  extent: Extent,
+) -> Bool {
+  every at in extent.start..extent.end {
+    at < members.size
+      and heads.get(members[at]) == some(some(members[extent.start]))
+      and is_top.get(members[at]) == some(at < extent.top_end)
+  }
+}
+
 // Returns each block's place among the leaks.
 pub fn AllLeaks.by_block(self, block_count: Size) -> Grouping {
+  proved require are_disjoint(@piles)
+  claim every pile in @piles {
+    every extent in pile.extents { has_leak(result.heads, result.is_top, pile.members, extent) }
+  }
+
+  claim result.heads.size == block_count
+    and every id, head in result.heads { is_member(@piles, id) or head is none }
+
   var heads = List<BlockId?>.filled(block_count, none), is_top = List.filled(block_count, false)
-  for pile in @piles {
-    for extent in pile.extents {
-      for at in extent.start..extent.end {
-        heads[pile.members[at]] = pile.members[extent.start]
-        is_top[pile.members[at]] = at < extent.top_end
-      }
+  for n, pile in @piles {
+    invariant every k in 0..n {
+      every extent in @piles[k].extents { has_leak(heads, is_top, @piles[k].members, extent) }
     }
+
+    invariant heads.size == block_count
+      and every id, head in heads { is_member(@piles, id) or head is none }
+
+    prove every k in 0..n {
+      every id in @piles[k].members { not is_listed(pile.members, id) }
+    }
+
+    place_pile(pile, edit heads, edit is_top)
   }
 
   Grouping { heads, is_top }
+}
+
+fn place_pile(pile: Leaks, edit heads: [BlockId?], edit is_top: [Bool]) {
+  spec members = pile.members
+  proved require divide_up(pile.extents, members.size),
+    are_distinct(members),
+    heads.size == is_top.size
+  claim every extent in pile.extents { has_leak(heads, is_top, members, extent) }
+  claim every id in 0..heads.size {
+    is_listed(members, id) or (heads[id] == (old heads)[id] and is_top[id] == (old is_top)[id])
+  }
+
+  for n, extent in pile.extents {
+    invariant every k in 0..n {
+      pile.extents[k].end <= end_of(pile.extents, n)
+        and has_leak(heads, is_top, members, pile.extents[k])
+    }
+
+    invariant every id in 0..heads.size {
+      is_listed(members, id) or (heads[id] == (old heads)[id] and is_top[id] == (old is_top)[id])
+    }
+
+    for at in extent.start..extent.end {
+      invariant every k in 0..n { has_leak(heads, is_top, members, pile.extents[k]) }
+      invariant has_leak(heads, is_top, members, Extent { ..extent, end: at })
+      invariant every id in 0..heads.size {
+        is_listed(members, id) or (heads[id] == (old heads)[id] and is_top[id] == (old is_top)[id])
+      }
+
+      heads[pile.members[at]] = pile.members[extent.start]
+      is_top[pile.members[at]] = at < extent.top_end
+    }
+  }
 }

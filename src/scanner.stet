@@ -24,6 +24,11 @@ type Run { start: Size, end: Size }
 
 // Leaves out a word that's only partly in those bytes.
 inline fn whole_words(offset: Size, size: Size) -> Run {
+  claim every word: Size {
+    (result.start <= word < result.end)
+      == (offset <= word * word_size and (word + 1) * word_size <= offset + size)
+  }
+
   start = (offset + word_size - 1) / word_size
   Run { start, end: max(start, (offset + size) / word_size) }
 }
