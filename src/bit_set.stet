@@ -18,7 +18,6 @@ pub fn BitSet.new(limit: Size) -> BitSet {
   claim result.words.size == limit.ceil_div(64)
   claim every number: Int { not result.holds(number) }
 
-  proof zero_has_no_bits()
   BitSet { words: List.filled(limit.ceil_div(64), u64(0)) }
 }
 
@@ -63,7 +62,6 @@ pub fn BitSet.complement(self, limit: Size) -> BitSet {
   }
 
   var words = @words.map(word => bits_without(u64.max_value(), word))
-  prove every k in 0..64 { has_bit(u64.max_value(), k) } by bits
   if limit % 64 != 0 {
     words[limit / 64] = bits_below(words[limit / 64], limit % 64)
   }
@@ -91,8 +89,6 @@ pub simd fn RankedSet.new(take set: BitSet) -> RankedSet {
 
   var ranks = List.filled(set.words.size + 1, u32(0))
   for n, word in set.words {
-    invariant every k in 0..=n { ranks[k] == count_below(set.words, k * 64) }
-
     proof count_of_whole_word(set.words, n)
     ranks[n + 1] = ranks[n] + u32(word.count_ones())
   }
@@ -138,12 +134,9 @@ pub fn RankedSet.members(self) -> List<BlockId> {
     List.filled_by(size.ceil_div(chunk_words) + 1, n => Int(@ranks[min(n * chunk_words, size)]))
   var ids = List.filled(@ranks[size], BlockId(0))
   parallel.parts(edit ids, bounds, (n, edit part) => {
-    invariant every rank in 0..bounds[n] { has_rank(@set.words, ids[rank], rank) }
-
     list_words(@set.words, n * chunk_words, min((n + 1) * chunk_words, size), edit part)
   })
 
-  prove every rank, id in ids { has_rank(@set.words, id, rank) }
   prove every id in 0..size * 64 {
     if @holds(id) { @rank_of(id) < ids.size and ids[@rank_of(id)] == id }
   } by {
@@ -171,11 +164,8 @@ inline fn list_words(words: [u64], start: Size, end: Size, edit ids: [BlockId]) 
     proof count_of_whole_word(words, n)
     proof no_bits_below_lowest(rest)
     while rest != 0 {
-      invariant is_rest_of(words[n], rest)
       invariant before + count
         == count_below(words, n * 64) + ones_below(words[n], rest.trailing_zeros())
-      invariant 0 <= count <= ids.size
-        and every k in 0..count { has_rank(words, ids[k], before + k) }
 
       proof lowest_bit_of_rest(words[n], rest)
       proof count_within_word(words, n, rest.trailing_zeros())

@@ -105,25 +105,10 @@ simd fn fill(edit cells: [Cell], blocks: BlockTable, start: Size, granule_bits: 
 
   spec was_blank = every cell in old cells { cell == Cell {} }
   end = start + cells.size * (cell_granules << granule_bits)
-  prove end == cell_start(start, cells.size, granule_bits) by { cases granule_bits }
   (first_id, end_id) = (blocks.count_before(start), blocks.count_before(end))
   proof count_is_of_the_started(blocks, start, first_id)
   proof count_is_of_the_started(blocks, end, end_id)
-  if first_id == end_id and blocks.end(first_id - 1) <= start {
-    prove every n in 0..cells.size {
-      Cell {}.describes(blocks, cell_start(start, n, granule_bits), granule_bits)
-    } by {
-      blank_cell_describes_a_gap(
-        blocks,
-        start,
-        end,
-        cell_start(start, n, granule_bits),
-        granule_bits,
-      )
-    }
-
-    return
-  }
+  if first_id == end_id and blocks.end(first_id - 1) <= start { return }
 
   // At first, each cell counts its own blocks, and its top bit says if any is out of line.
   prove every n in 0..cells.size {
@@ -132,7 +117,6 @@ simd fn fill(edit cells: [Cell], blocks: BlockTable, start: Size, granule_bits: 
     nothing_is_counted_yet(blocks, start, cell_start(start, n, granule_bits), granule_bits)
   }
 
-  proof later_offsets_have_more(blocks, start, end)
   for id in first_id..end_id {
     invariant if was_blank {
       every n, cell in cells {
@@ -166,10 +150,8 @@ simd fn fill(edit cells: [Cell], blocks: BlockTable, start: Size, granule_bits: 
     }
   }
 
-  spec counted = cells
   var total = u32(first_id)
   for n, edit cell in cells {
-    invariant every k in n..counted.size { cells[k] == counted[k] }
     invariant if was_blank {
       total == started(blocks, cell_start(start, n, granule_bits)) and every k in 0..n {
         cells[k].describes(blocks, cell_start(start, k, granule_bits), granule_bits)
@@ -207,7 +189,7 @@ inline fn Cell.with_block(self, bit: Granule, is_aligned: Bool) -> Cell {
 
 // Returns the cell and the granule of the byte at a distance, and whether it's the granule's first.
 inline fn place_of(distance: u64, granule_bits: GranuleBits) -> (Int, Granule, Bool) {
-  claim is_place_of(distance, granule_bits, result.0, result.1, result.2) by { cases granule_bits }
+  claim is_place_of(distance, granule_bits, result.0, result.1, result.2)
 
   granule = Int(distance >> granule_bits)
   (granule / cell_granules, granule % cell_granules, distance & ((u64(1) << granule_bits) - 1) == 0)
@@ -241,7 +223,6 @@ pub inline fn BlockIndex.pointer_near(
     is_pointer_to(blocks, @first + distance, result)
   }
 
-  prove cell_granules << @granule_bits == cell_start(0, 1, @granule_bits) by { cases @granule_bits }
   offset = @first + Size(distance)
   var count: Size = guess
   if count < blocks.count() { count += Int(blocks.offset(count) <= offset) }
@@ -258,7 +239,6 @@ pub fn BlockIndex.pointer_to(self, blocks: BlockTable, offset: Int) -> Pointer? 
   proved require @is_of(blocks)
   claim is_pointer_to(blocks, offset, result)
 
-  proof unfold @is_of(blocks)
   if not @first <= offset < @first + @size { return none }
   distance = u64(offset - @first)
   (id, is_start) = @look_up(distance)

@@ -123,8 +123,6 @@ pub proof fn BlockTable.is_as_surveyed(self) {
   } by {
     @ends_before(id, later)
   }
-
-  @sizes_add_up(@count())
 }
 
 proof fn BlockTable.ends_before(self, id: Int, later: Int) {
@@ -132,17 +130,7 @@ proof fn BlockTable.ends_before(self, id: Int, later: Int) {
   claim @offset(id) + max(@size_of(id), 1) <= @offset(later)
   decreases later
 
-  unfold @size_of(id)
   if id < later - 1 { @ends_before(id, later - 1) }
-}
-
-proof fn BlockTable.sizes_add_up(self, count: Int) {
-  require 0 <= count <= @count()
-  claim @packing.total_size(@words[..count]) == range_list(0, count).sum(id => @size_of(id))
-  decreases count
-
-  unfold @size_of(count - 1)
-  if count > 0 { @sizes_add_up(count - 1) }
 }
 
 pub inline fn BlockTable.count(self) -> Size { @words.size }
@@ -332,7 +320,6 @@ simd fn Survey.new(words: [u64], packing: Packing, differing: u64) -> Survey {
 
   var total_size = 0, end = 0
   for n, word in words {
-    invariant packing.are_apart(words[..n]) and total_size == packing.total_size(words[..n])
     invariant n == 0 or end == packing.offset(words[n - 1]) + max(packing.size_in(words[n - 1]), 1)
 
     if end > packing.offset(word) { return Survey { first_overlap: n, total_size, differing } }
@@ -368,7 +355,6 @@ fn Survey.joined(surveys: [Survey], bounds: [Int], words: [u64], packing: Packin
     all.total_size += survey.total_size
     all.differing |= survey.differing | (words[start] ^ words[0])
     if all.first_overlap is not none { return all }
-    prove words[..end] == words[..start] + words[start..end]
   }
 
   all

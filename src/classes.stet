@@ -42,7 +42,6 @@ pub fn classify(graph: Graph, worker_count: WorkerCount) -> Classes {
     }
   }
 
-  proof graph.net().leads_to_itself(:start_pointers, graph.block_count)
   proof search.pointers_are_reached(graph, :start_pointers, graph.block_count)
   first =
     search.spread(graph, graph.roots, :start_pointers, BitSet(graph.block_count), worker_count)
@@ -51,12 +50,8 @@ pub fn classify(graph: Graph, worker_count: WorkerCount) -> Classes {
   stops = stops_of(first)
   proof start_chains_are_chains(graph, first.marks)
   second = search.spread(graph, stops, :any_pointer, first.marks, worker_count)
-  prove every id in 0..graph.block_count {
-    if first.skipped.holds(id) { second.marks.holds(id) }
-  }
 
   proof has_all_that_is_reached(graph, :start_pointers, first.marks)
-  prove is_closed(graph, :any_pointer, second.marks)
   proof has_all_that_is_reached(graph, :any_pointer, second.marks)
   Classes { block_count: graph.block_count, reachable: first.marks, kept: second.marks }
 }

@@ -216,7 +216,6 @@ inline fn Graph.locate(self, ids: [BlockId], edit located: List<Located>) {
     (start, end) = segment.bounds(id % segment_size)
     segment.pointers.prefetch(start)
     segment.pointers.prefetch(start + padding - 1)
-    prove id < @block_count and segment.pointers[start..end] == @net().held[id]
     located.push(Located { padded: segment.pointers[start..], count: end - start })
   }
 }
@@ -263,16 +262,6 @@ pub inline fn Fetcher.fetch(edit self, graph: Graph, ids: [BlockId]) {
   edit pointers = @pointers[..]
   var count: Size = 0
   for n, block in @located {
-    invariant count <= pointers.size
-    invariant every k in 0..n {
-      is_fetched(graph.net().held[ids[k]], @long_lists, pointers[..count])
-    }
-
-    invariant every pointer in pointers[..count] { graph.is_held_by(ids, pointer) }
-    invariant every list in @long_lists {
-      any id in ids { id < graph.block_count and list == graph.net().held[id] }
-    }
-
     if block.count > padding {
       @long_lists.push(block.padded[..block.count])
     } else {
@@ -328,33 +317,26 @@ pub simd fn Graph.links_of(self, ids: [BlockId]) -> Links {
 
     @locate(ids[first..].first_items(batch_size), edit located)
     var count = bounds[first]
-    spec shorter = pointers
     pointers.grow_to(
       count + located.sum(block => block.count) + padding,
       Pointer(0, is_interior: false),
     )
-    proof @stay_copied(ids, first, bounds, shorter, bounds, pointers)
     for n, block in located {
       invariant @are_copied(ids, first + n, bounds, pointers) and count == bounds[first + n]
 
-      spec bounds_before = bounds
-      spec before = pointers
       if block.count > padding {
         pointers[count..count + block.count].copy_from(block.padded[..block.count])
       } else {
         pointers[count..count + padding].copy_from(block.padded[..padding])
       }
 
-      prove pointers[count..count + block.count] == @net().held[ids[first + n]]
       count += block.count
       bounds[first + n + 1] = count
-      proof @stay_copied(ids, first + n, bounds_before, before, bounds, pointers)
     }
 
     first += located.size
   }
 
-  proof @stay_copied(ids, ids.size, bounds, pointers, bounds, pointers[..bounds[ids.size]])
   pointers.truncate(bounds[ids.size])
   Links { bounds, pointers }
 }
@@ -368,12 +350,6 @@ pub fn Graph.into_graph_among(take self, ids: [BlockId], wanted: RankedSet) -> G
   segments = parallel.filled_by(ids.size.ceil_div(segment_size), n => {
     @segment_among(ids.chunk_up_to(n, segment_size), wanted)
   })
-
-  prove every n, id in ids {
-    are_ranks_of(segments[n / segment_size].held_by(n % segment_size), @net().held[id], wanted)
-  } by {
-    prove ids.chunk_up_to(n / segment_size, segment_size)[n % segment_size] == id
-  }
 
   among = Graph(BlockId(ids.size), [], segments)
   proof ranks_make_a_part(among.net(), @net(), ids, wanted)
@@ -389,21 +365,15 @@ simd fn add_without_repeats(pointers: [Pointer], wanted: RankedSet, edit kept: L
   claim are_ranks_of(kept[start..], pointers, wanted)
 
   var recent = [u32.max_value(); long_list]
-  proof no_ranks_yet(wanted)
   for n, pointer in pointers {
-    invariant kept.size >= start and kept[..start] == old kept
-    invariant are_ranks_of(kept[start..], pointers[..n], wanted)
     invariant every k in 0..long_list {
       recent[k] == u32.max_value() or has_pointer(pointers[..n], :any_pointer, recent[k])
     }
 
-    spec before = kept[start..]
     target = pointer.target()
     if replace(edit recent[target % long_list], target) != target and wanted.has(target) {
       kept.push(Pointer(BlockId(wanted.rank(target)), is_interior: false))
     }
-
-    proof one_more_rank(before, kept[start..], pointers, n, wanted)
   }
 }
 
@@ -416,18 +386,13 @@ inline fn add_wanted(block: Located, wanted: RankedSet, edit kept: [Pointer], st
   claim are_ranks_of(kept[start..result], own, wanted)
 
   var count = start
-  proof no_ranks_yet(wanted)
   for k in 0..max(block.count, padding) {
-    invariant start <= count <= kept.size and kept[..start] == (old kept)[..start]
     invariant are_ranks_of(kept[start..count], own[..min(k, block.count)], wanted)
 
-    spec before = kept[start..count]
     is_own = k < block.count
     target = block.padded[if is_own { k } else { 0 }].target()
     kept[count] = Pointer(BlockId(wanted.rank(target)), is_interior: false)
-    prove kept[start..count] == before
     count += Int(is_own & wanted.has(target))
-    proof if is_own { one_more_rank(before, kept[start..count], own, k, wanted) }
   }
 
   count

@@ -61,18 +61,15 @@ pub fn find(links: Links) -> Leaks {
   var members = List.filled(links.block_count() + 1, BlockId(0)), count: Size = 0
   var is_taken = List.filled(links.block_count(), false), extents = List<Extent>()
   for n, candidate in reverse candidates.extents {
-    invariant count <= members.size and lists_the_taken(members[..count], is_taken)
     invariant is_closed(links.net(), is_taken) and are_leaks(links.net(), members[..count], extents)
     invariant every k in n..candidates.extents.size { is_marked(is_taken, candidates.head(k)) }
 
     top = candidates.members[candidate.start..candidate.end]
     if is_taken[top[0]] { continue }
     proof untaken_candidate_is_a_top(links.net(), candidates, is_taken, n)
-    spec before = members[..count]
     start = count
     count = take_leak(links, top, edit members, start, edit is_taken)
     extent = Extent { start: u32(start), top_end: u32(start + top.size), end: u32(count) }
-    proof one_more_leak(links.net(), before, members[..count], extents, extent, top)
     extents.push(extent)
   }
 
@@ -105,63 +102,24 @@ inline fn take_leak(
 
   var count = start
   for n, id in top {
-    invariant count == start + n and count <= members.size
     invariant members[..count] == (old members)[..start] + top[..n]
-    invariant lists_the_taken(members[..count], is_taken)
-    invariant every k in n..top.size { not is_marked(is_taken, top[k]) }
-    invariant is_closed_but_for(net, is_taken, members[start..count])
-    invariant every each, was_taken in old is_taken {
-      if was_taken { is_taken[each] }
-    }
 
-    spec members_before = members
-    spec taken_before = is_taken
     count = add_member(id, edit members, count, edit is_taken)
-    proof still_closed_but_for(
-      net,
-      taken_before,
-      is_taken,
-      members_before,
-      members,
-      start,
-      count - 1,
-      count,
-    )
   }
 
   var done = start
   while done < count {
-    invariant start <= done <= count and start + top.size <= count <= members.size
-    invariant members[..start + top.size] == (old members)[..start] + top
-    invariant lists_the_taken(members[..count], is_taken)
-    invariant is_closed_but_for(net, is_taken, members[done..count])
     invariant every at in start..count { net.leads_to(:any_pointer, top[0], members[at]) }
-    invariant every each, was_taken in old is_taken {
-      if was_taken { is_taken[each] }
-    }
 
     from = members[done]
     pointers = links.pointers_in(from)
     for k, pointer in pointers {
       invariant done < count and start + top.size <= count <= members.size and members[done] == from
-      invariant members[..start + top.size] == (old members)[..start] + top
-      invariant lists_the_taken(members[..count], is_taken)
-      invariant is_closed_but_for(net, is_taken, members[done..count])
-      invariant every at in start..count { net.leads_to(:any_pointer, top[0], members[at]) }
-      invariant every each, was_taken in old is_taken {
-        if was_taken { is_taken[each] }
-      }
 
       invariant every j in 0..k { is_marked(is_taken, pointers[j].target()) }
 
       proof net.one_step_further(:any_pointer, top[0], from, pointer.target())
-      spec members_before = members
-      spec taken_before = is_taken
-      spec count_before = count
       count = add_member(pointer.target(), edit members, count, edit is_taken)
-      proof still_closed_but_for(
-        net, taken_before, is_taken, members_before, members, done, count_before, count,
-      )
     }
 
     proof one_less_to_follow(net, is_taken, members, done, count)
@@ -211,7 +169,6 @@ fn find_candidates(links: Links) -> Leaks {
   var open = List<BlockId>(), frames = List<Frame>()
   var candidates = Leaks { members: [], extents: [] }
   for first in 0..links.block_count() {
-    invariant open.is_empty() and frames.is_empty() and are_depths(links, depths, open)
     invariant candidates.are_candidates(links.net(), first)
     invariant every id, depth in depths {
       if depth == unvisited { id >= first } else { candidates.lead_to(links.net(), id) }
@@ -219,7 +176,6 @@ fn find_candidates(links: Links) -> Leaks {
 
     if depths[first] != unvisited { continue }
     spec depths_before = depths
-    spec before = candidates
     search_from(links, BlockId(first), edit depths, edit open, edit frames)
     proof open_blocks_are_a_candidate(links, depths_before, depths, open)
 
@@ -227,7 +183,6 @@ fn find_candidates(links: Links) -> Leaks {
     candidates.members.extend(open)
     end = u32(candidates.members.size)
     candidates.extents.push(Extent { start, top_end: end, end })
-    proof one_more_candidate(links.net(), before, candidates, open)
     close(links, edit open, 0, edit depths)
   }
 
@@ -255,7 +210,6 @@ inline fn search_from(
 
   open.push(first)
   depths[first] = 1
-  proof search_begins(links, old depths, depths, first)
 
   // `lowest` is the least depth that the block is known to lead to.
   var id = first, lowest: u32 = 1, next = links.bounds[first]
@@ -287,7 +241,6 @@ inline fn search_from(
       continue
     }
 
-    proof block_is_explored(links, depths, open, frames, current)
     frame = frames.pop() else break
     if lowest == depths[id] {
       close(links, edit open, lowest - 1, edit depths)
@@ -315,6 +268,5 @@ inline fn close(links: Links, edit open: List<BlockId>, start: Size, edit depths
     depths[open[at]] = finished
   }
 
-  proof finishing_keeps_depths(links, old depths, open, depths, start)
   open.truncate(start)
 }

@@ -137,19 +137,10 @@ pub proof fn a_cycle_is_one_leak(
     (pile.members[extent.start..extent.end], pile.members[extent.start..extent.top_end])
   head = pile.members[extent.start]
   unfold is_leak(net, blocks, top.size)
-  prove blocks[..top.size] == top and is_member(all.piles, head)
-  prove net.leads_to(:any_pointer, head, block) and net.leads_to(:any_pointer, block, head)
   prove every id in top {
     net.leads_to(:any_pointer, id, block) and net.leads_to(:any_pointer, block, id)
   } by {
     net.chains_join(:any_pointer, id, head, block)
-    net.chains_join(:any_pointer, block, head, id)
-  }
-
-  prove every id in 0..classes.block_count {
-    if net.leads_to(:any_pointer, id, block) { is_listed(top, id) }
-  } by {
-    net.chains_join(:any_pointer, id, block, head)
   }
 }
 
@@ -187,20 +178,7 @@ pub fn AllLeaks.by_block(self, block_count: Size) -> Grouping {
     and every id, head in result.heads { is_member(@piles, id) or head is none }
 
   var heads = List<BlockId?>.filled(block_count, none), is_top = List.filled(block_count, false)
-  for n, pile in @piles {
-    invariant every k in 0..n {
-      every extent in @piles[k].extents { has_leak(heads, is_top, @piles[k].members, extent) }
-    }
-
-    invariant heads.size == block_count
-      and every id, head in heads { is_member(@piles, id) or head is none }
-
-    prove every k in 0..n {
-      every id in @piles[k].members { not is_listed(pile.members, id) }
-    }
-
-    place_pile(pile, edit heads, edit is_top)
-  }
+  for pile in @piles { place_pile(pile, edit heads, edit is_top) }
 
   Grouping { heads, is_top }
 }
@@ -221,16 +199,8 @@ fn place_pile(pile: Leaks, edit heads: [BlockId?], edit is_top: [Bool]) {
         and has_leak(heads, is_top, members, pile.extents[k])
     }
 
-    invariant every id in 0..heads.size {
-      is_listed(members, id) or (heads[id] == (old heads)[id] and is_top[id] == (old is_top)[id])
-    }
-
     for at in extent.start..extent.end {
-      invariant every k in 0..n { has_leak(heads, is_top, members, pile.extents[k]) }
       invariant has_leak(heads, is_top, members, Extent { ..extent, end: at })
-      invariant every id in 0..heads.size {
-        is_listed(members, id) or (heads[id] == (old heads)[id] and is_top[id] == (old is_top)[id])
-      }
 
       heads[pile.members[at]] = pile.members[extent.start]
       is_top[pile.members[at]] = at < extent.top_end

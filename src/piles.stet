@@ -87,7 +87,6 @@ pub simd fn Piles.extract(self, graph: Graph, pile: Size) -> (List<BlockId>, Lin
     invariant @is_listed_by(pile, ids, min(segment * segment_size, @block_count()))
 
     own = hand.ids[hand.bounds[pile]..hand.bounds[pile + 1]]
-    proof @one_more_hand(pile, ids, segment)
     ids.extend(own)
   }
 
@@ -103,9 +102,6 @@ inline fn renumber(edit pointers: [Pointer], places: [BlockId], ids: [BlockId]) 
   claim are_renumbered(old pointers, pointers, ids, pointers.size)
 
   for n in 0..pointers.size {
-    invariant are_renumbered(old pointers, pointers, ids, n)
-    invariant every k in n..pointers.size { pointers[k] == (old pointers)[k] }
-
     if pointers.get(n + 2 * lookahead) is some(ahead) { places.prefetch(ahead.target()) }
     target = pointers[n].target()
     place = places[target]
@@ -122,12 +118,6 @@ fn Hand.new(segment: Size, piles: [u16], pile_count: Size) -> Hand {
   var ids = List.filled(piles.size, BlockId(0)), next = copy bounds
   spec first = segment * segment_size
   for n, pile in piles {
-    invariant ids.size == piles.size and next.size == bounds.size
-    invariant every each in 0..pile_count {
-      next[each] == bounds[each] + size_of_pile(piles, n, each)
-        and lists_pile(ids, bounds[each], next[each], first, piles, n, each)
-    }
-
     spec before = ids
     ids[next[pile]] = BlockId(segment * segment_size + n)
     proof one_more_dealt(before, ids, bounds, next, first, piles, n)
@@ -149,18 +139,7 @@ inline fn bounds_of(piles: [u16], pile_count: Size) -> List<u16> {
     bounds[pile + 1] += 1
   }
 
-  for pile in 0..pile_count {
-    invariant every later in 0..=pile {
-      every each in 0..later { bounds[each] <= bounds[later] }
-    }
-
-    invariant every each in 0..pile_count {
-      bounds[each + 1]
-        == size_of_pile(piles, piles.size, each) + if each < pile { bounds[each] } else { 0 }
-    }
-
-    bounds[pile + 1] += bounds[pile]
-  }
+  for pile in 0..pile_count { bounds[pile + 1] += bounds[pile] }
 
   bounds
 }

@@ -34,12 +34,9 @@ inline fn Ledger.add(edit self, site: u32, tally: Tally) {
   position = @positions[site]
   if @start <= position < @shares.size and @shares[position].site == site {
     @shares[position].tally = @shares[position].tally.plus(tally)
-    prove @shares[@start..]
-      == (old @shares)[@start..].with_item_at(position - @start, @shares[position])
   } else {
     @positions[site] = u32(@shares.size)
     @shares.push(Share { site, tally })
-    prove @shares[@start..] == (old @shares)[@start..] + [Share { site, tally }]
   }
 }
 
@@ -49,13 +46,7 @@ fn Ledger.add_all(edit self, shares: [Share]) {
     @open_amount(unit) == (old self).open_amount(unit) + amount_of_shares(shares, unit)
   }
 
-  for n, share in shares {
-    invariant @start == old @start and every unit: Unit {
-      @open_amount(unit) == (old self).open_amount(unit) + amount_of_shares(shares[..n], unit)
-    }
-
-    @add(share.site, share.tally)
-  }
+  for share in shares { @add(share.site, share.tally) }
 }
 
 // Some of a ledger's shares.
@@ -221,16 +212,13 @@ pub fn rank_culprits(map: HeapMap, all_leaks: AllLeaks) -> List<Culprit> {
   proof order_of_charges_is_ignored(charges, unsorted, batches)
 
   by_site = charges.chunks_by(charge => charge.site)
-  prove by_site.flat_map(own => own) == charges
   prove every own in by_site { are_backed(own, batches) }
   ranked = parallel.filled_by(batch_count, n => culprits_of(map, batch_of(by_site, n), batches))
   var culprits = join_culprits(ranked, by_site)
-  spec joined = culprits
   culprits.sort_by(culprit => (-culprit.total.bytes, map.sites[culprit.site][..]))
   prove every measure: Measure {
     weight_of_culprits(culprits, measure) == weight_of_charges(unsorted, measure)
   } by {
-    permutation_sum(culprits, joined, culprit => weight_of_leaks(culprit.leaks, measure))
     runs_weigh_as_charges(by_site, measure)
   }
 
@@ -245,19 +233,7 @@ fn charge_batch(map: HeapMap, all_piles: [Leaks], batch: Int) -> Charges {
   piles = batch_of(all_piles, batch)
   if piles.is_empty() { return Charges { charges: [], shares: [] } }
   var ledger = Ledger(map), charges = List<Charge>()
-  for n, pile in piles {
-    invariant ledger.start == ledger.shares.size
-    invariant every charge in charges {
-      charge.batch == batch and charge.is_backed_by(ledger.shares)
-    }
-
-    invariant every measure: Measure {
-      weight_of_charges(charges, measure) == weight_of_piles(map.blocks, piles[..n], measure)
-    }
-
-    prove divide_up(pile.extents, pile.members.size)
-    charge_pile(map, pile, u8(batch), edit ledger, edit charges)
-  }
+  for pile in piles { charge_pile(map, pile, u8(batch), edit ledger, edit charges) }
 
   Charges { charges, shares: take ledger.shares }
 }
@@ -282,21 +258,8 @@ inline fn charge_pile(
         + weight_of_extents(map.blocks, pile.members, pile.extents, measure)
   }
 
-  for n, extent in pile.extents {
-    invariant ledger.start == ledger.shares.size
-    invariant every charge in charges {
-      charge.batch == batch and charge.is_backed_by(ledger.shares)
-    }
-
-    invariant every measure: Measure {
-      weight_of_charges(charges, measure)
-        == weight_of_charges(old charges, measure)
-          + weight_of_extents(map.blocks, pile.members, pile.extents[..n], measure)
-    }
-
-    spec before = ledger.shares
+  for extent in pile.extents {
     added = ledger.charge(map, pile.members, extent, batch)
-    proof charges_stay_backed(charges, before, ledger.shares)
     charges.push(added)
   }
 }
@@ -314,10 +277,7 @@ inline fn Ledger.charge(
   claim result.entry == true_entry(map.blocks, members, extent)
 
   top = @add_section(map, members, extent.start, extent.top_end)
-  spec with_top = @shares
   beneath = @add_section(map, members, extent.top_end, extent.end)
-  prove @shares[top.start..top.end] == with_top[top.start..top.end]
-  proof unfold true_entry(map.blocks, members, extent)
   Charge {
     site: site_to_blame(map, top.of(@shares)),
     head: members[extent.start],
@@ -344,11 +304,6 @@ inline fn Ledger.add_section(
   }
 
   for at in start..end {
-    invariant @has_closed_sections_of(old self)
-    invariant every unit: Unit {
-      @open_amount(unit) == amount_of_blocks(map.blocks, ids[start..at], unit)
-    }
-
     if ids.get(at + lookahead) is some(ahead) { map.blocks.prefetch(ahead) }
     @add(map.blocks.site(ids[at]), Tally { blocks: 1, bytes: map.blocks.size(ids[at]) })
   }
@@ -372,19 +327,11 @@ fn take_charges(
   var charges = List<Charge>()
   charges.reserve_exact(batches.sum(batch => batch.charges.size))
   for n in 0..batch_count {
-    invariant every k, batch in old batches {
-      batches[k].shares == batch.shares and (k < n or batches[k].charges == batch.charges)
-    }
-
-    invariant are_backed(charges, old batches)
     invariant every measure: Measure {
       weight_of_charges(charges, measure)
         == weight_of_piles(blocks, piles[..n * piles.size / batch_count], measure)
     }
 
-    prove (old batches)[n].are_for(blocks, batch_of(piles, n), n)
-    prove piles[..(n + 1) * piles.size / batch_count]
-      == piles[..n * piles.size / batch_count] + batch_of(piles, n)
     charges.append(batches[n].charges.take())
   }
 
@@ -400,9 +347,6 @@ fn join_culprits(take batches: List<List<Culprit>>, by_site: [[Charge]]) -> List
   for n, batch in take batches {
     invariant are_culprits_of(culprits, by_site[..n * by_site.size / batch_count])
 
-    prove are_culprits_of(batch, batch_of(by_site, n))
-    prove by_site[..(n + 1) * by_site.size / batch_count]
-      == by_site[..n * by_site.size / batch_count] + batch_of(by_site, n)
     culprits.append(batch)
   }
 
@@ -423,11 +367,7 @@ fn culprits_of(map: HeapMap, by_site: [[Charge]], batches: [Charges]) -> List<Cu
   if by_site.is_empty() { return [] }
   var ledger = Ledger(map), culprits = List<Culprit>()
   culprits.reserve_exact(by_site.size)
-  for n, own in by_site {
-    invariant ledger.shares.is_empty() and are_culprits_of(culprits, by_site[..n])
-
-    culprits.push(culprit_of(map, own, batches, edit ledger))
-  }
+  for own in by_site { culprits.push(culprit_of(map, own, batches, edit ledger)) }
 
   culprits
 }
@@ -460,7 +400,6 @@ fn culprit_of(map: HeapMap, charges: [Charge], batches: [Charges], edit ledger: 
 
   beneath = ledger.take_ranked(map)
   proof weight_is_top_and_beneath(charges, :blocks)
-  proof weight_is_top_and_beneath(charges, :bytes)
   Culprit {
     site: charges[0].site,
     total: total_of(tops).plus(total_of(beneath)),
@@ -490,7 +429,6 @@ fn ranked_leaks(charges: [Charge], batches: [Charges]) -> List<Leak> {
   prove every measure: Measure {
     weight_of_leaks(leaks, measure) == weight_of_charges(charges, measure)
   } by {
-    permutation_sum(leaks, unsorted, leak => entry_of(leak).weight(measure))
     leaks_weigh_as_charges(unsorted, charges, measure)
   }
 
@@ -513,13 +451,7 @@ pub fn rank_interior_only(map: HeapMap, classes: Classes) -> List<Share> {
         == amount_of_blocks(map.blocks, ids[..n * ids.size / batch_count], unit)
     }
 
-    prove ids[..(n + 1) * ids.size / batch_count]
-      == ids[..n * ids.size / batch_count] + batch_of(ids, n)
     ledger.add_all(shares)
-  }
-
-  prove every id in 0..classes.block_count {
-    is_listed(ids, id) == (classes.class_of(id) == :interior_only)
   }
 
   proof list_makes_up_class(map.blocks, classes, :interior_only, ids, :blocks)
@@ -552,15 +484,5 @@ pub proof fn culprits_make_up_the_lost(
     == weight_of_piles(blocks, all_leaks.piles, :amount(unit))
   claim amount_of_culprits(culprits, unit) == amount_of_class(blocks, classes, :lost, unit)
 
-  sum_same(
-    culprits,
-    culprit => culprit.total.amount(unit),
-    culprit => weight_of_leaks(culprit.leaks, :amount(unit)),
-  )
   piles_weigh_as_members(blocks, all_leaks.piles, classes.block_count, unit)
-  sum_same(
-    range_list(0, classes.block_count),
-    id => if is_member(all_leaks.piles, id) { amount_of_block(blocks, id, unit) } else { 0 },
-    id => if classes.class_of(id) == :lost { amount_of_block(blocks, id, unit) } else { 0 },
-  )
 }

@@ -121,7 +121,6 @@ fn totals_of(
 
   proof map.blocks.is_as_surveyed()
   proof classes_make_up_all(map.blocks, classes, :blocks)
-  proof classes_make_up_all(map.blocks, classes, :bytes)
   Totals { reachable, interior_only, lost }
 }
 

@@ -67,7 +67,6 @@ pub fn scan<E: Copy>(
 ) -> Graph {
   require piece_words > 0
 
-  proof map.blocks.is_as_surveyed()
   scanner = Scanner { map, index: BlockIndex(map.blocks), piece_words }
   var assembly = cores.fold(
     plan_jobs(map, max_job_pieces * piece_words).chunks(jobs_at_once).list(),

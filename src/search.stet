@@ -79,8 +79,6 @@ pub fn spread(
   workers[0].catch_up(graph, follow, pooled)
   workers[0].visit(graph, proof_only(follow), starts)
   loop {
-    invariant workers.size == worker_count and are_sound(graph, follow, workers)
-    invariant are_reached(graph, follow, pooled) and workers[0].has_noted(starts)
     invariant every id in 0..graph.block_count {
       if given.holds(id) {
         pooled.holds(id)
@@ -89,14 +87,7 @@ pub fn spread(
       }
     }
 
-    invariant every worker in workers { worker.answers_for_its_finds(graph, pooled) }
-
     pending = end_round(graph, proof_only(follow), edit workers, edit pooled)
-    prove every id in 0..graph.block_count {
-      if pooled.holds(id) and not given.holds(id) {
-        is_listed(pending, id) or is_followed(graph, workers, id)
-      }
-    }
 
     if pending.is_empty() {
       var skipped = BitSet(graph.block_count)
@@ -137,11 +128,6 @@ fn run_round(
   count = workers.size
   budget = max(graph.block_count / rounds_per_graph, pending.size.ceil_div(count))
   workers.parallel_each((n, edit worker) => {
-    invariant every k in n..count { workers[k] == (old workers)[k] }
-    invariant every k in 0..n {
-      workers[k].has_done_its_share(graph, follow, (old workers)[k], pooled, pending, k, count)
-    }
-
     worker.do_share(graph, follow, pooled, pending, n, count, budget)
   })
 
@@ -167,7 +153,6 @@ inline fn Worker.do_share(
   @catch_up(graph, follow, pooled)
   push_share(edit @stack, pending, n, count)
   @work(graph, proof_only(follow), budget)
-  proof unfold @has_done_its_share(graph, follow, old self, pooled, pending, n, count)
 }
 
 // Pushes every `count`th of the blocks, from the nth.
@@ -183,11 +168,6 @@ inline fn push_share(edit stack: List<BlockId>, pending: [BlockId], n: Int, coun
   spec var turns = 0
   while next < pending.size {
     invariant turns >= 0 and next == turns * count + n
-    invariant every k, id in pending {
-      if k / count < turns and k % count == n { is_listed(stack, id) }
-    }
-
-    invariant every id in stack { (old stack).has(id) or pending.has(id) }
 
     stack.push(pending[next])
     next += count
@@ -226,15 +206,8 @@ fn end_round(
 
   pending = pending_of(graph, workers, pooled)
   pool(workers, 0, edit pooled)
-  for n, edit worker in workers {
-    invariant every k in 0..workers.size {
-      workers[k] == if k < n { Worker { ..(old workers)[k], stack: [] } } else { (old workers)[k] }
-    }
+  for edit worker in workers { worker.stack.clear() }
 
-    worker.stack.clear()
-  }
-
-  prove every k in 0..workers.size { workers[k] == Worker { ..(old workers)[k], stack: [] } }
   pending
 }
 
@@ -268,11 +241,7 @@ fn pool(workers: [Worker], first: Size, edit pooled: BitSet) {
 inline fn pool_chunk(workers: [Worker], first: Int, edit chunk: [u64]) {
   claim every n, word in chunk { word == pooled_word((old chunk)[n], workers, first + n) }
 
-  for k, worker in workers {
-    invariant every n, word in chunk {
-      word == pooled_word((old chunk)[n], workers[..k], first + n)
-    }
-
+  for worker in workers {
     own = worker.marks.words[first..first + chunk.size]
     for n, edit word in chunk { word |= own[n] }
   }
@@ -295,10 +264,6 @@ fn pending_of(graph: Graph, workers: [Worker], marked_before_round: BitSet) -> L
 
   var pending = List<BlockId>()
   for n in 0..workers.size {
-    invariant every id in pending {
-      any worker in workers { worker.stack.has(id) }
-    }
-
     invariant every k in 0..n {
       workers[k].is_relieved(graph, workers, marked_before_round, pending)
     }
@@ -345,14 +310,6 @@ inline fn Worker.catch_up(edit self, graph: Graph, follow: Follow, pooled: BitSe
   claim @is_sound(graph, follow) and @is_pooled_in(pooled) and @has_marks_of(old self)
 
   @marks.words[..pooled.words.size].copy_from(pooled.words)
-  prove every number in 0..@marks.words.size * 64 {
-    @marks.holds(number)
-      == if number < pooled.words.size * 64 {
-        pooled.holds(number)
-      } else {
-        (old self).marks.holds(number)
-      }
-  }
 }
 
 // Follows the blocks on top of the stack, until it's empty or it has followed `budget` of them.
@@ -362,19 +319,13 @@ simd fn Worker.work(edit self, graph: Graph, follow: ProofOnly<Follow>, budget: 
 
   var followed = 0, fetcher = Fetcher(), batch = List<BlockId>()
   while followed < budget and not @stack.is_empty() {
-    invariant @is_sound(graph, follow) and @has_worked_from(graph, old self)
-
-    spec before = self
     batch.clear()
     batch.extend(@stack.last_items(batch_size))
     @stack.truncate(@stack.size - batch.size)
-    spec popped = self
-    prove before.stack == @stack + batch
     fetcher.fetch(graph, batch)
     proof batch_is_reached(graph, follow, batch)
     @visit_fetched(graph, follow, fetcher.long_lists, fetcher.short_lists())
     prove every id in batch { @has_noted(graph.net().held[id]) }
-    proof batch_is_followed(graph, old self, before, popped, self, batch)
     followed += batch.size
   }
 }
@@ -395,12 +346,7 @@ inline fn Worker.visit_fetched(
   claim @is_sound(graph, follow) and @has_stacked_since(graph, old self)
   claim @has_noted(short_lists) and every list in long_lists { @has_noted(list) }
 
-  for n, list in long_lists {
-    invariant @is_sound(graph, follow) and @has_stacked_since(graph, old self)
-    invariant every k in 0..n { @has_noted(long_lists[k]) }
-
-    @visit(graph, follow, list)
-  }
+  for list in long_lists { @visit(graph, follow, list) }
 
   @visit(graph, follow, short_lists)
 }
@@ -412,13 +358,8 @@ fn Worker.visit(edit self, graph: Graph, follow: ProofOnly<Follow>, pointers: [P
 
   var done: Size = 0
   while done < pointers.size {
-    invariant @is_sound(graph, follow) and @has_stacked_since(graph, old self)
-    invariant done <= pointers.size and @has_noted(pointers[..done])
-
     end = min(done + pointers_at_once, pointers.size)
-    spec before = self
     @visit_some(pointers[done..end])
-    proof visit_is_sound(graph, follow, before, self, pointers[done..end])
     done = end
   }
 }
@@ -439,25 +380,11 @@ simd fn Worker.visit_some(edit self, pointers: [Pointer]) {
   for pointer in pointers { words.prefetch(pointer.target() / 64) }
   for at, pointer in pointers {
     invariant has_marked(old @marks.words, words, interior_offset, pointers[..at])
-    invariant count <= at
-      and are_finds(old @marks.words, interior_offset, pointers[..at], places[..count])
 
-    spec words_before = words
-    spec finds_before = places[..count]
     offset = if pointer.is_interior() { interior_offset } else { 0 }
     was_marked = mark(edit words, Int(pointer.target()) + offset)
     places[count] = pointer.target()
     count += Int((was_marked | offset) == 0)
-    proof one_more_visit(
-      old @marks.words,
-      words_before,
-      words,
-      interior_offset,
-      pointers,
-      at,
-      finds_before,
-      places[..count],
-    )
   }
 
   @stack.truncate(start + count)
@@ -472,9 +399,6 @@ inline fn mark(edit words: [u64], number: Size) -> u64 {
 
   word = words[number / 64]
   words[number / 64] = word | (u64(1) << (number % 64))
-  prove every k in 0..64 {
-    has_bit(word | (u64(1) << (number % 64)), k) == (k == number % 64 or has_bit(word, k))
-  } by bits
 
   (word >> (number % 64)) & 1
 }

@@ -131,18 +131,11 @@ pub fn Sieve.sift(
   start = pointers.size
   pointers.grow_by(count, Pointer(0, is_interior: false))
   misses = @resolve(heap_address, blocks, index, edit pointers[start..])
-  spec resolved = pointers[start..]
-  spec missed = @doubtful[..misses]
   if misses > 0 {
     remove_misses(@doubtful[..misses], @positions, groups, edit @found, edit pointers[start..])
     count_by_group(@found, groups, edit @found_before)
   }
 
-  prove are_removed(plausible, @found, limit, missed, missed.size, resolved, pointers[start..]) by {
-    if misses == 0 { none_are_removed_yet(plausible, limit, missed, resolved) }
-  }
-
-  proof all_are_removed(plausible, @found, limit, missed, resolved, pointers[start..])
   prove every position in 0..limit {
     offset = (old self).offset_at(position, base)
     at = @found_below(position)
@@ -154,13 +147,8 @@ pub fn Sieve.sift(
       not (old self).covers(position) or is_pointer_to(blocks, offset, none)
     }
   } by {
-    offset_in_heap(word_at(@bytes, position), base, index.first, index.size)
     if is_in(plausible, position) {
       position_is_at_its_rank(plausible, limit, @positions, position)
-    } else {
-      if (old self).covers(position) {
-        index.has_all_blocks(blocks, (old self).offset_at(position, base))
-      }
     }
   }
 
@@ -197,9 +185,6 @@ simd fn mark_plausible(bytes: [u8], low: u64, size: u64, edges: [u64], edit foun
     group = bytes[n * group_size..(n + 1) * group_size]
     plausible = plausible_in(group, low, size)
     marks = covered & plausible
-    prove every k in 0..64 {
-      has_bit(covered & plausible, k) == (has_bit(covered, k) and has_bit(plausible, k))
-    } by bits
 
     prove every k in 0..64 { word_at(group, k) == word_at(bytes, n * group_words + k) }
   }
@@ -209,7 +194,6 @@ inline fn plausible_in(group: [u8], low: u64, size: u64) -> u64 {
   claim every k in 0..64 { has_bit(result, k) == (word_at(group, k) -% low < size) }
 
   var plausible: u64 = 0
-  proof zero_has_no_bits()
   for row_number in 0..group_words / lanes {
     invariant every k in 0..64 {
       has_bit(plausible, k) == (k < row_number * lanes and word_at(group, k) -% low < size)
@@ -333,16 +317,13 @@ inline fn look_up_all(
   var doubts: Size = 0
   for n in 0..pointers.size {
     invariant doubts <= doubtful.size and are_in_order(doubtful[..doubts], n)
-    invariant are_guessed(blocks, index, distances, pointers, n, doubtful[..doubts])
 
-    spec before = doubtful[..doubts]
     index.prefetch(distances[n + lookahead])
     (id, is_start) = index.look_up(distances[n])
     proof index.look_up_is_right(blocks, distances[n], id, is_start)
     pointers[n] = Pointer(id, is_interior: false)
     doubtful[doubts] = u16(n)
     doubts += Int(not is_start)
-    prove doubtful[..doubts] == if is_start { before } else { before + [u16(n)] }
   }
 
   doubts
@@ -383,21 +364,13 @@ inline fn settle_doubts(
       )
     }
 
-    spec before = doubtful[..misses]
     n = doubtful[k]
-    prove is_among(guesses, n)
-    prove every each in n + 1..index_at(guesses, k + 1, pointers.size) {
-      not is_among(guesses, each)
-    }
 
     if index.pointer_near(blocks, distances[n], pointers[n].target()) is some(pointer) {
       pointers[n] = pointer
-      prove is_resolved(blocks, index.first + distances[n], pointer, false)
     } else {
-      prove is_resolved(blocks, index.first + distances[n], pointers[n], true)
       doubtful[misses] = n
       misses += 1
-      prove doubtful[..misses] == before + [n]
     }
   }
 
@@ -417,7 +390,6 @@ fn remove_misses(
   proved require pointers.size == count_below(found, limit)
   claim are_removed(old found, found, limit, misses, misses.size, old pointers, pointers)
 
-  proof none_are_removed_yet(found, limit, misses, pointers)
   for k, n in misses {
     invariant are_removed(old found, found, limit, misses, k, old pointers, pointers)
 
@@ -446,9 +418,6 @@ inline fn flip(edit found: [u64], position: Size) {
 
   (word, bit) = (found[position / group_words], position % group_words)
   found[position / group_words] = word ^ (u64(1) << bit)
-  prove every k in 0..64 {
-    has_bit(word ^ (u64(1) << bit), k) == (has_bit(word, k) != (k == bit))
-  } by bits
 }
 
 fn count_by_group(found: [u64], groups: Size, edit found_before: [u16]) {
@@ -456,8 +425,6 @@ fn count_by_group(found: [u64], groups: Size, edit found_before: [u16]) {
 
   found_before[0] = 0
   for n in 0..groups {
-    invariant are_counted(found, found_before, n)
-
     word = found[n]
     proof bit_set.count_of_whole_word(found, n)
     found_before[n + 1] = found_before[n] + u16(word.count_ones())

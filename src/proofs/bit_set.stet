@@ -13,10 +13,7 @@ pub spec fn ones_below(word: u64, position: Int) -> Int {
 
 pub proof fn one_more_bit(word: u64, position: Int) {
   require 0 <= position < 64
-  claim ones_below(word, position + 1)
-      == ones_below(word, position) + Int(has_bit(word, position)) by {
-    cases position
-  }
+  claim ones_below(word, position + 1) == ones_below(word, position) + Int(has_bit(word, position))
 }
 
 pub proof fn count_within_word(words: [u64], n: Int, position: Int) {
@@ -29,7 +26,6 @@ pub proof fn count_within_word(words: [u64], n: Int, position: Int) {
   if position > 0 {
     count_within_word(words, n, position - 1)
     one_more_bit(words[n], position - 1)
-    unfold count_below(words, n * 64 + position)
   }
 }
 
@@ -63,8 +59,6 @@ pub proof fn no_bits_below_lowest(word: u64) {
   prove every k in 0..64 {
     if k < word.trailing_zeros() { not has_bit(word, k) }
   } by bits
-
-  no_bits_between(word, 0, word.trailing_zeros())
 }
 
 pub proof fn lowest_bit_of_rest(word: u64, rest: u64) {
@@ -90,7 +84,6 @@ pub proof fn ranks_grow(words: [u64], low: Int, high: Int) {
   claim count_below(words, low) + Int(is_in(words, low)) <= count_below(words, high)
   decreases high
 
-  unfold count_below(words, high)
   if low < high - 1 { ranks_grow(words, low, high - 1) }
 }
 
@@ -100,7 +93,4 @@ proof fn is_listed_at_its_rank(words: [u64], ids: [BlockId], id: Int) {
   claim count_below(words, id) < ids.size and ids[count_below(words, id)] == id
 
   ranks_grow(words, id, words.size * 64)
-  listed = ids[count_below(words, id)]
-  if listed < id { ranks_grow(words, listed, id) }
-  if id < listed { ranks_grow(words, id, listed) }
 }

@@ -67,7 +67,6 @@ proof fn later_offsets_have_more(blocks: BlockTable, low: Int, high: Int) {
   if low < high {
     later_offsets_have_more(blocks, low, high - 1)
     n = started(blocks, high - 1)
-    prove n == 0 or blocks.offset(n - 1) < high
     prove n + 1 >= blocks.count() or blocks.offset(n + 1) > blocks.offset(n) >= high - 1
   }
 }
@@ -117,30 +116,8 @@ spec fn Cell.describes(self, blocks: BlockTable, start: Int, bits: GranuleBits) 
       }))
 }
 
-proof fn blank_cell_describes_a_gap(
-  blocks: BlockTable,
-  low: Int,
-  high: Int,
-  start: Int,
-  bits: GranuleBits,
-) {
-  spec count = started(blocks, low)
-
-  require blocks.are_apart(),
-    low <= start,
-    cell_start(start, 1, bits) <= high,
-    count == started(blocks, high)
-  require count > 0, blocks.offset(count - 1) + max(blocks.size_of(count - 1), 1) <= low
-
-  claim Cell {}.describes(blocks, start, bits)
-
-  unfold Cell {}.describes(blocks, start, bits)
-}
-
 proof fn zero_has_no_ones(position: Int) {
   claim ones_below(0, position) == 0 and not has_bit(0, position)
-
-  zero_has_no_bits()
 }
 
 proof fn nothing_is_counted_yet(blocks: BlockTable, low: Int, start: Int, bits: GranuleBits) {
@@ -148,15 +125,6 @@ proof fn nothing_is_counted_yet(blocks: BlockTable, low: Int, start: Int, bits: 
 
   spec id = started(blocks, low)
   claim Cell {}.has_counted(blocks, start, bits, id)
-
-  later_offsets_have_more(blocks, low, start)
-  prove every granule in 0..cell_granules {
-    Cell {}.has_counted_at(blocks, start, bits, id, granule)
-  } by {
-    zero_has_no_ones(granule)
-  }
-
-  unfold Cell {}.has_counted(blocks, start, bits, id)
 }
 
 proof fn other_block_is_ignored(
@@ -169,15 +137,6 @@ proof fn other_block_is_ignored(
   require blocks.are_apart(), 0 <= id < blocks.count(), cell.has_counted(blocks, start, bits, id)
   require not start <= blocks.offset(id) < cell_start(start, 1, bits)
   claim cell.has_counted(blocks, start, bits, id + 1)
-
-  unfold cell.has_counted(blocks, start, bits, id)
-  prove every granule in 0..cell_granules {
-    if cell.starts_before < irregular { cell.has_counted_at(blocks, start, bits, id + 1, granule) }
-  } by {
-    prove cell.has_counted_at(blocks, start, bits, id, granule)
-  }
-
-  unfold cell.has_counted(blocks, start, bits, id + 1)
 }
 
 proof fn one_more_start(starts: u32, bit: Granule, position: Int) {
@@ -255,23 +214,15 @@ proof fn counted_cell_describes(
   claim started(blocks, start) + cell.starts_before % irregular
     == started(blocks, cell_start(start, 1, bits))
 
-  unfold cell.has_counted(blocks, start, bits, started(blocks, end))
-  later_offsets_have_more(blocks, start, cell_start(start, 1, bits))
-  later_offsets_have_more(blocks, cell_start(start, 1, bits), end)
   prove every granule in 0..cell_granules {
     started(blocks, start)
       <= started(blocks, granule_start(start, granule, bits))
       <= started(blocks, end)
-  } by {
-    later_offsets_have_more(blocks, start, granule_start(start, granule, bits))
-    later_offsets_have_more(blocks, granule_start(start, granule, bits), end)
   }
-
-  unfold done.describes(blocks, start, bits)
 }
 
 proof fn half_word_bits(starts: u32, bit: Granule) {
-  claim (starts & ((u32(1) << bit) - 1)).count_ones() == ones_below(starts, bit) by { cases bit }
+  claim (starts & ((u32(1) << bit) - 1)).count_ones() == ones_below(starts, bit)
   claim ((starts >> bit) & 1 == 1) == has_bit(starts, bit) by bits
 }
 
@@ -308,7 +259,6 @@ pub proof fn BlockIndex.look_up_is_right(
 
   (number, bit, _) = place_of(distance, @granule_bits)
   (cell, start) = (@cells[number], cell_start(@first, number, @granule_bits))
-  unfold @is_of(blocks)
   unfold cell.describes(blocks, start, @granule_bits)
   zero_has_no_ones(bit)
   prove start
@@ -316,12 +266,9 @@ pub proof fn BlockIndex.look_up_is_right(
     <= @first + distance
     < cell_start(start, 1, @granule_bits)
   later_offsets_have_more(blocks, start, cell_start(start, 1, @granule_bits))
-  later_offsets_have_more(blocks, start, granule_start(start, bit, @granule_bits))
 }
 
 pub proof fn BlockIndex.has_all_blocks(self, blocks: BlockTable, offset: Int) {
   require @is_of(blocks), not @first <= offset < @first + @size
   claim is_pointer_to(blocks, offset, none)
-
-  unfold @is_of(blocks)
 }

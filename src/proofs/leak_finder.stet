@@ -110,25 +110,6 @@ spec fn is_later(
     }
 }
 
-proof fn frame_still_holds(
-  links: Links,
-  before: [u32],
-  open_before: [BlockId],
-  depths: [u32],
-  open: [BlockId],
-  frame: Frame,
-  end: Int,
-) {
-  require frame.holds(links, before, open_before, end),
-    is_later(before, open_before, depths, open, end)
-  claim frame.holds(links, depths, open, end)
-  claim depth_of(depths, frame.id) == depth_of(before, frame.id)
-    and 1 <= depth_of(depths, frame.id) <= end
-
-  unfold frame.holds(links, before, open_before, end)
-  unfold frame.holds(links, depths, open, end)
-}
-
 proof fn frames_still_hold(
   links: Links,
   before: [u32],
@@ -144,9 +125,7 @@ proof fn frames_still_hold(
   decreases frames.size
 
   unfold frames_hold(links, before, open_before, frames, end)
-  unfold frames_hold(links, depths, open, frames, end)
   if frames.last() is some(last) {
-    frame_still_holds(links, before, open_before, depths, open, last, end)
     frames_still_hold(
       links,
       before,
@@ -157,20 +136,6 @@ proof fn frames_still_hold(
       depth_of(depths, last.id) - 1,
     )
   }
-}
-
-proof fn search_begins(links: Links, before: [u32], depths: [u32], first: BlockId) {
-  require links.is_valid(), are_depths(links, before, []), first < before.size
-  require before[first] == unvisited, depths == before.with_item_at(first, 1)
-
-  spec frame = Frame { id: first, lowest: 1, next: links.bounds[first] }
-  claim is_searching(links, depths, [first], [], frame)
-  claim is_visit_from(links.net(), first, before, depths)
-
-  links.net().leads_to_itself(:any_pointer, first)
-  unfold frame.holds(links, depths, [first], 1)
-  unfold frames_hold(links, depths, [first], [], 0)
-  unfold is_searching(links, depths, [first], [], frame)
 }
 
 // Every open block leads to the target of the current one's next pointer.
@@ -187,8 +152,6 @@ proof fn open_blocks_lead_to_next(
   claim every id in open { links.net().leads_to(:any_pointer, id, target) }
   claim links.net().leads_to(:any_pointer, current.id, target)
 
-  unfold current.holds(links, depths, open, open.size)
-  prove links.net().held[current.id][current.next - links.bounds[current.id]].target() == target
   prove every id in open { links.net().leads_to(:any_pointer, id, target) } by {
     links.net().one_step_further(:any_pointer, id, current.id, target)
   }
@@ -216,11 +179,7 @@ proof fn pointer_is_tried(
 
   claim is_searching(links, depths, open, frames, after)
 
-  unfold is_searching(links, depths, open, frames, current)
   open_blocks_lead_to_next(links, depths, open, current, target)
-  unfold current.holds(links, depths, open, open.size)
-  unfold after.holds(links, depths, open, open.size)
-  unfold is_searching(links, depths, open, frames, after)
 }
 
 proof fn search_goes_on(
@@ -243,11 +202,8 @@ proof fn search_goes_on(
   claim is_searching(links, depths, open, frames + [parent], child)
   claim every id in open_before { links.net().leads_to(:any_pointer, id, target) }
 
-  unfold is_searching(links, before, open_before, frames, current)
   open_blocks_lead_to_next(links, before, open_before, current, target)
   links.net().leads_to_itself(:any_pointer, target)
-  prove are_depths(links, depths, open)
-  frame_still_holds(links, before, open_before, depths, open, current, open_before.size)
   frames_still_hold(
     links,
     before,
@@ -257,58 +213,6 @@ proof fn search_goes_on(
     frames,
     depth_of(before, current.id) - 1,
   )
-  prove parent.holds(links, depths, open, open_before.size) by {
-    unfold current.holds(links, depths, open, open_before.size)
-    unfold parent.holds(links, depths, open, open_before.size)
-  }
-
-  prove child.holds(links, depths, open, open.size) by {
-    unfold child.holds(links, depths, open, open.size)
-  }
-
-  prove (frames + [parent])[..frames.size] == frames
-  unfold frames_hold(links, depths, open, frames + [parent], open_before.size)
-  unfold is_searching(links, depths, open, frames + [parent], child)
-}
-
-proof fn block_is_explored(
-  links: Links,
-  depths: [u32],
-  open: [BlockId],
-  frames: [Frame],
-  current: Frame,
-) {
-  require is_searching(links, depths, open, frames, current)
-  require current.id < links.block_count(), current.next >= links.bounds[current.id + 1]
-
-  spec depth = depth_of(depths, current.id)
-  claim are_depths(links, depths, open) and 1 <= current.lowest <= depth <= open.size
-  claim every k in depth - 1..open.size { is_explored(links, depths, open[k], current.lowest) }
-  claim every id in open { links.net().leads_to(:any_pointer, id, current.id) }
-  claim if frames.is_empty() { depth == 1 and open[0] == current.id } else { depth > 1 }
-
-  unfold is_searching(links, depths, open, frames, current)
-  unfold current.holds(links, depths, open, open.size)
-  unfold frames_hold(links, depths, open, frames, depth - 1)
-  if frames.last() is some(last) { unfold last.holds(links, depths, open, depth - 1) }
-}
-
-proof fn finishing_keeps_depths(
-  links: Links,
-  before: [u32],
-  open: [BlockId],
-  depths: [u32],
-  start: Int,
-) {
-  require are_depths(links, before, open),
-    0 <= start <= open.size,
-    is_finished_above(before, depths, start)
-  require every k in start..open.size { is_explored(links, before, open[k], start + 1) }
-  claim are_depths(links, depths, open[..start])
-
-  prove every id, depth in before {
-    if depth > start { is_explored(links, before, id, start + 1) }
-  }
 }
 
 proof fn cycle_is_closed(
@@ -330,11 +234,7 @@ proof fn cycle_is_closed(
   claim is_searching(links, depths, open, frames[..frames.size - 1], parent)
   claim parent.lowest <= current.lowest
 
-  unfold is_searching(links, before, open_before, frames, current)
   frames_still_hold(links, before, open_before, depths, open, frames, open.size)
-  unfold frames_hold(links, depths, open, frames, open.size)
-  unfold parent.holds(links, depths, open, open.size)
-  unfold is_searching(links, depths, open, frames[..frames.size - 1], parent)
 }
 
 // The block leads back to an earlier open one, and so to its parent, which takes over its blocks.
@@ -354,26 +254,7 @@ proof fn cycle_stays_open(
   claim is_searching(links, depths, open, frames[..frames.size - 1], after)
 
   (net, end) = (links.net(), depth_of(depths, current.id) - 1)
-  block_is_explored(links, depths, open, frames, current)
-  unfold is_searching(links, depths, open, frames, current)
-  unfold frames_hold(links, depths, open, frames, end)
-  unfold current.holds(links, depths, open, open.size)
-  unfold parent.holds(links, depths, open, end)
   net.chains_join(:any_pointer, current.id, open[current.lowest - 1], parent.id)
-  net.chains_join(:any_pointer, parent.id, current.id, open[current.lowest - 1])
-  prove every k in 0..open.size { net.leads_to(:any_pointer, open[k], parent.id) } by {
-    net.chains_join(:any_pointer, open[k], current.id, parent.id)
-  }
-
-  prove every k in depth_of(depths, parent.id)..open.size {
-    is_explored(links, depths, open[k], after.lowest)
-  }
-
-  prove after.holds(links, depths, open, open.size) by {
-    unfold after.holds(links, depths, open, open.size)
-  }
-
-  unfold is_searching(links, depths, open, frames[..frames.size - 1], after)
 }
 
 // The candidates.
@@ -452,31 +333,6 @@ proof fn open_blocks_are_a_candidate(links: Links, before: [u32], depths: [u32],
   } by {
     chains_stay_as_deep(links, depths, 1, first, id)
   }
-
-  unfold is_candidate(net, open)
-}
-
-proof fn one_more_candidate(net: Net, before: Leaks, after: Leaks, top: [BlockId]) {
-  require top.size > 0, before.are_candidates(net, top[0]), is_candidate(net, top)
-  require after.members == before.members + top, after.extents.size == before.extents.size + 1
-
-  spec added = after.extents[before.extents.size]
-
-  require after.extents == before.extents + [added],
-    added.start == before.members.size,
-    added.end == after.members.size
-
-  claim after.are_candidates(net, top[0] + 1)
-  claim every id in 0..net.size() {
-    if before.lead_to(net, id) or net.leads_to(:any_pointer, top[0], id) { after.lead_to(net, id) }
-  }
-
-  prove every n, extent in before.extents {
-    after.head(n) == before.head(n)
-      and after.members[extent.start..extent.end] == before.members[extent.start..extent.end]
-  }
-
-  prove after.members[added.start..added.end] == top and after.head(before.extents.size) == top[0]
 }
 
 // The sweep.
@@ -502,38 +358,11 @@ spec fn is_closed_but_for(net: Net, is_taken: [Bool], waiting: [BlockId]) -> Boo
 
 spec fn is_closed(net: Net, is_taken: [Bool]) -> Bool { is_closed_but_for(net, is_taken, []) }
 
-proof fn still_closed_but_for(
-  net: Net,
-  taken_before: [Bool],
-  is_taken: [Bool],
-  before: [BlockId],
-  members: [BlockId],
-  done: Int,
-  count_before: Int,
-  count: Int,
-) {
-  require 0 <= done <= count_before < before.size, members.size == before.size
-
-  spec id = members[count_before]
-
-  require is_closed_but_for(net, taken_before, before[done..count_before]), id < taken_before.size
-  require members == before.with_item_at(count_before, id),
-    is_taken == taken_before.with_item_at(id, true)
-  require count == count_before + Int(not taken_before[id])
-
-  claim is_closed_but_for(net, is_taken, members[done..count])
-
-  prove members[done..count]
-    == before[done..count_before] + if taken_before[id] { [] } else { [id] }
-}
-
 proof fn one_less_to_follow(net: Net, is_taken: [Bool], members: [BlockId], done: Int, count: Int) {
   require 0 <= done < count <= members.size, is_closed_but_for(net, is_taken, members[done..count])
   require members[done] < net.size(),
     every pointer in net.held[members[done]] { is_marked(is_taken, pointer.target()) }
   claim is_closed_but_for(net, is_taken, members[done + 1..count])
-
-  prove members[done..count] == [members[done]] + members[done + 1..count]
 }
 
 proof fn chains_stay_taken(net: Net, is_taken: [Bool], from: Int, to: Int) {
@@ -558,15 +387,8 @@ proof fn untaken_candidate_is_a_top(net: Net, candidates: Leaks, is_taken: [Bool
   }
 
   head = candidates.head(n)
-  unfold is_candidate(net, top)
   prove every id in top { not is_marked(is_taken, id) } by {
     if is_marked(is_taken, id) { chains_stay_taken(net, is_taken, id, head) }
-  }
-
-  prove every k in 0..candidates.extents.size {
-    if net.leads_to(:any_pointer, candidates.head(k), head) { k == n }
-  } by {
-    if k > n { chains_stay_taken(net, is_taken, candidates.head(k), head) }
   }
 
   prove every id in 0..net.size() {
@@ -579,42 +401,6 @@ proof fn untaken_candidate_is_a_top(net: Net, candidates: Leaks, is_taken: [Bool
   } by {
     net.chains_join(:any_pointer, candidates.head(k), id, head)
   }
-
-  prove top[..top.size] == top
-  unfold is_leak(net, top, top.size)
-}
-
-proof fn one_more_leak(
-  net: Net,
-  before: [BlockId],
-  members: [BlockId],
-  extents: [Extent],
-  added: Extent,
-  top: [BlockId],
-) {
-  require are_leaks(net, before, extents),
-    are_distinct(members),
-    is_leak(net, top, top.size),
-    top.size > 0
-  require added.start == before.size, added.top_end == before.size + top.size
-  require added.top_end <= added.end,
-    added.end == members.size,
-    members[..added.top_end] == before + top
-  require every at in added.start..added.end { net.leads_to(:any_pointer, top[0], members[at]) }
-  claim are_leaks(net, members, extents + [added])
-
-  prove every extent in extents {
-    members[extent.start..extent.end] == before[extent.start..extent.end]
-  }
-
-  blocks = members[added.start..added.end]
-  prove blocks[..top.size] == top and top[..top.size] == top
-  prove is_leak(net, blocks, top.size) by {
-    unfold is_leak(net, top, top.size)
-    unfold is_leak(net, blocks, top.size)
-  }
-
-  prove divide_up(extents + [added], members.size)
 }
 
 proof fn candidates_lead_to_all(net: Net, candidates: Leaks, is_taken: [Bool]) {

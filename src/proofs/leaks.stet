@@ -17,8 +17,6 @@ proof fn nothing_kept_points_at_the_lost(
   claim every id in 0..graph.block_count { is_listed(ids, id) == (classes.class_of(id) == :lost) }
   claim graph.net().keeps_out_of(ids)
 
-  prove every id in 0..graph.block_count { is_listed(ids, id) == (classes.class_of(id) == :lost) }
-
   graph.net().leads_to_itself(:any_pointer, graph.block_count)
   prove every node in 0..=graph.block_count {
     every pointer in graph.net().held[node] {
@@ -41,17 +39,8 @@ proof fn leak_is_one_of_whole(
   require is_leak(net, blocks, top_size)
   claim is_leak(whole, renamed, top_size)
 
-  unfold is_leak(net, blocks, top_size)
-  prove are_increasing(ids) and ids.size <= net.size() by { unfold net.is_part_of(whole, ids) }
   prove every n in 0..blocks.size { whole.leads_to(:any_pointer, renamed[0], renamed[n]) } by {
     net.chain_is_in_whole(whole, ids, blocks[0], blocks[n])
-  }
-
-  prove every n in 0..top_size {
-    whole.leads_to(:any_pointer, renamed[n], renamed[0]) and renamed[0] <= renamed[n]
-  } by {
-    prove blocks[..top_size][n] == blocks[n]
-    net.chain_is_in_whole(whole, ids, blocks[n], blocks[0])
   }
 
   prove every id in 0..whole.size() {
@@ -59,8 +48,6 @@ proof fn leak_is_one_of_whole(
   } by {
     net.chain_is_in_part(whole, ids, id, blocks[0])
   }
-
-  unfold is_leak(whole, renamed, top_size)
 }
 
 proof fn leaks_are_those_of_whole(
@@ -75,8 +62,6 @@ proof fn leaks_are_those_of_whole(
   require are_leaks(net, members, extents)
   claim are_leaks(whole, renamed, extents)
 
-  prove are_increasing(ids) by { unfold net.is_part_of(whole, ids) }
-  prove are_distinct(renamed)
   prove every extent in extents {
     is_leak(whole, renamed[extent.start..extent.end], extent.top_end - extent.start)
   } by {
@@ -141,30 +126,20 @@ proof fn pile_is_searched(
   claim is_pile(whole, among_lost, ids, dealt, pile, leaks)
 
   if every each in 0..dealt.count { dealt.is_sealed(among_lost, each) } {
-    prove every pointer in among.held[ids.size] { false } by { unfold among.is_part_of(whole, ids) }
     prove every node in 0..ids.size {
       every pointer in among.held[node] { dealt.pile_of(pointer.target()) == dealt.pile_of(node) }
     } by {
       prove dealt.is_sealed(among_lost, dealt.pile_of(node))
     }
 
-    prove among.keeps_out_of(ranks)
     as_ranks = found.members.map(member => ranks.get(member) else 0)
     leaks_are_those_of_whole(net, among, ranks, found.members, as_ranks, found.extents)
     leaks_are_those_of_whole(among, whole, ids, as_ranks, leaks.members, found.extents)
   }
 
-  prove every n, member in leaks.members {
-    any rank, id in ids { id == member and dealt.pile_of(rank) == pile }
-  } by {
-    prove dealt.pile_of(ranks[found.members[n]]) == pile
-  }
-
   prove every n, rank in ranks { is_listed(leaks.members, ids[rank]) } by {
     prove is_listed(found.members, n)
   }
-
-  unfold is_pile(whole, among_lost, ids, dealt, pile, leaks)
 }
 
 proof fn piles_make_up_the_lost(
@@ -194,24 +169,5 @@ proof fn piles_make_up_the_lost(
     is_member(found, id) == (classes.class_of(id) == :lost)
   }
 
-  prove are_increasing(ids) by { unfold among_lost.net().is_part_of(whole, ids) }
-  prove every pile in 0..dealt.count { dealt.is_sealed(among_lost, pile) } by {
-    unfold is_pile(whole, among_lost, ids, dealt, pile, found[pile])
-  }
-
-  prove every pile, leaks in found { are_leaks(whole, leaks.members, leaks.extents) } by {
-    unfold is_pile(whole, among_lost, ids, dealt, pile, leaks)
-  }
-
-  prove every pile, leaks in found {
-    every member in leaks.members {
-      any rank, id in ids { id == member and dealt.pile_of(rank) == pile }
-    }
-  } by {
-    unfold is_pile(whole, among_lost, ids, dealt, pile, leaks)
-  }
-
-  prove every rank, id in ids { is_listed(found[dealt.pile_of(rank)].members, id) } by {
-    unfold is_pile(whole, among_lost, ids, dealt, dealt.pile_of(rank), found[dealt.pile_of(rank)])
-  }
+  prove every rank, id in ids { is_listed(found[dealt.pile_of(rank)].members, id) }
 }

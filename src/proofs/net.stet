@@ -4,14 +4,10 @@ part of net
 proof fn Net.is_a_chain(self, follow: Follow, from: Int, to: Int, chain: Chain) {
   require @leads_within(follow, from, to, chain.steps)
   claim @leads_to(follow, from, to)
-
-  unfold @leads_to(follow, from, to)
 }
 
 pub proof fn Net.leads_to_itself(self, follow: Follow, node: Int) {
   claim @leads_to(follow, node, node)
-
-  @is_a_chain(follow, node, node, Chain { steps: 0 })
 }
 
 pub proof fn Net.one_step_further(self, follow: Follow, from: Int, last: Int, to: Int) {
@@ -40,7 +36,6 @@ pub proof fn Net.along_chains(self, follow: Follow, from: Int, to: Int, holds: f
 
   claim holds(to)
 
-  unfold @leads_to(follow, from, to)
   prove every chain: Chain {
     if @leads_within(follow, from, to, chain.steps) { holds(to) }
   } by {
@@ -97,7 +92,6 @@ pub proof fn Net.chain_is_in_whole(self, whole: Net, ids: [BlockId], from: Int, 
   require @is_part_of(whole, ids), 0 <= from < ids.size, @leads_to(:any_pointer, from, to)
   claim 0 <= to < ids.size and whole.leads_to(:any_pointer, ids[from], ids[to])
 
-  unfold @is_part_of(whole, ids)
   whole.leads_to_itself(:any_pointer, ids[from])
   prove every n in 0..ids.size {
     every pointer in @held[n] {
@@ -106,7 +100,6 @@ pub proof fn Net.chain_is_in_whole(self, whole: Net, ids: [BlockId], from: Int, 
       }
     }
   } by {
-    prove @points_at(:any_pointer, n, pointer.target())
     whole.one_step_further(:any_pointer, ids[from], ids[n], ids[pointer.target()])
   }
 
@@ -147,7 +140,6 @@ proof fn Net.chain_between_members(self, whole: Net, ids: [BlockId], from: Int, 
   require whole.leads_to(:any_pointer, ids[from], ids[to])
   claim @leads_to(:any_pointer, from, to)
 
-  unfold @is_part_of(whole, ids)
   @leads_to_itself(:any_pointer, from)
   prove every last in 0..ids.size {
     every n in 0..ids.size {

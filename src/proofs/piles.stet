@@ -95,46 +95,7 @@ proof fn one_more_dealt(
   } by {
     piles_grow(piles, n, piles.size)
     piles_never_shrink(piles, n, piles.size, pile)
-    prove bounds[pile] > at or next[pile] <= at
-    prove lists_pile(before, bounds[pile], next[pile], first, piles, n, pile)
-    prove lists_pile(ids, bounds[pile], next[pile], first, piles, n, pile)
   }
-}
-
-proof fn Piles.one_more_hand(self, pile: Int, ids: [BlockId], segment: Int) {
-  require 0 <= pile < @count, 0 <= segment < @hands.size
-
-  spec first = segment * segment_size
-  spec hand = @hands[segment]
-
-  require @is_listed_by(pile, ids, first),
-    hand.bounds[pile] <= hand.bounds[pile + 1] <= hand.ids.size
-
-  spec own = hand.ids[hand.bounds[pile]..hand.bounds[pile + 1]]
-  claim @is_listed_by(pile, ids + own, min(first + segment_size, @block_count()))
-
-  prove every id in first..first + hand.piles.size { @pile_of(id) == hand.piles[id - first] } by {
-    unfold @pile_of(id)
-  }
-
-  prove lists_pile(
-    hand.ids,
-    hand.bounds[pile],
-    hand.bounds[pile + 1],
-    first,
-    hand.piles,
-    hand.piles.size,
-    pile,
-  )
-  prove every id in own {
-    first <= id < first + hand.piles.size and @pile_of(id) == pile
-  }
-
-  prove every id in first..first + hand.piles.size {
-    if @pile_of(id) == pile { is_listed(own, id) }
-  }
-
-  prove are_increasing(own)
 }
 
 spec fn are_renumbered(before: [Pointer], pointers: [Pointer], ids: [BlockId], count: Int) -> Bool {
@@ -160,14 +121,4 @@ proof fn renumbered_links_are_a_part(graph: Graph, ids: [BlockId], before: Links
   prove every n, id in ids {
     are_renumbered(whole.held[id], net.held[n], ids, net.held[n].size)
   }
-
-  prove every from in 0..ids.size {
-    every to in 0..ids.size {
-      net.points_at(:any_pointer, from, to) == whole.points_at(:any_pointer, ids[from], ids[to])
-    }
-  } by {
-    prove are_renumbered(whole.held[ids[from]], net.held[from], ids, net.held[from].size)
-  }
-
-  unfold net.is_part_of(whole, ids)
 }

@@ -61,22 +61,11 @@ spec fn are_culprits_of(culprits: [Culprit], by_site: [[Charge]]) -> Bool {
   }
 }
 
-proof fn charges_stay_backed(charges: [Charge], before: [Share], shares: [Share]) {
-  require before.is_prefix_of(shares), every charge in charges { charge.is_backed_by(before) }
-  claim every charge in charges { charge.is_backed_by(shares) } by {
-    prove shares[charge.top.start..charge.top.end] == before[charge.top.start..charge.top.end]
-    prove shares[charge.beneath.start..charge.beneath.end]
-      == before[charge.beneath.start..charge.beneath.end]
-  }
-}
-
 proof fn order_of_charges_is_ignored(charges: [Charge], before: [Charge], batches: [Charges]) {
   require is_permutation(charges, before), are_backed(before, batches)
   claim are_backed(charges, batches)
   claim every measure: Measure {
     weight_of_charges(charges, measure) == weight_of_charges(before, measure)
-  } by {
-    permutation_sum(charges, before, charge => charge.entry.weight(measure))
   }
 }
 
@@ -87,7 +76,6 @@ proof fn runs_weigh_as_charges(runs: [[Charge]], measure: Measure) {
   if runs.last() is some(last) {
     earlier = runs[..runs.size - 1]
     runs_weigh_as_charges(earlier, measure)
-    prove runs.flat_map(run => run) == earlier.flat_map(run => run) + last
   }
 }
 
@@ -120,7 +108,6 @@ proof fn distinct_blocks_count_once(blocks: BlockTable, ids: [BlockId], limit: I
   if ids.last() is some(last) {
     earlier = ids[..ids.size - 1]
     distinct_blocks_count_once(blocks, earlier, limit, unit)
-    prove not is_listed(earlier, last)
     sum_differs_at(
       range_list(0, limit),
       last,
@@ -157,7 +144,6 @@ proof fn extents_weigh_as_members(blocks: BlockTable, pile: Leaks, count: Int, u
   if count > 0 {
     (members, extent) = (pile.members, pile.extents[count - 1])
     extents_weigh_as_members(blocks, pile, count - 1, unit)
-    unfold true_entry(blocks, members, extent)
     prove members[..extent.end]
       == members[..extent.start]
         + members[extent.start..extent.top_end]
@@ -183,9 +169,6 @@ proof fn piles_weigh_as_members(blocks: BlockTable, piles: [Leaks], limit: Int, 
     piles_weigh_as_members(blocks, earlier, limit, unit)
     extents_weigh_as_members(blocks, last, last.extents.size, unit)
     distinct_blocks_count_once(blocks, last.members, limit, unit)
-    prove every id in 0..limit {
-      Int(is_member(piles, id)) == Int(is_member(earlier, id)) + Int(is_listed(last.members, id))
-    }
 
     prove range_list(0, limit)
         .sum(id => if is_member(piles, id) { amount_of_block(blocks, id, unit) } else { 0 })

@@ -149,68 +149,11 @@ spec fn room_in(words: [u64], interior_offset: Int) -> Int {
   if interior_offset == 0 { words.size * 64 } else { interior_offset }
 }
 
-proof fn one_more_visit(
-  first: [u64],
-  before: [u64],
-  words: [u64],
-  interior_offset: u32,
-  pointers: [Pointer],
-  at: Int,
-  ids_before: [BlockId],
-  ids: [BlockId],
-) {
-  require 0 <= at < pointers.size, words.size == before.size
-
-  spec number = mark_of(pointers[at], interior_offset)
-
-  require has_marked(first, before, interior_offset, pointers[..at])
-  require are_finds(first, interior_offset, pointers[..at], ids_before)
-  require number < words.size * 64,
-    every each in 0..words.size * 64 {
-      is_in(words, each) == (each == number or is_in(before, each))
-    }
-
-  require ids
-    == if number == pointers[at].target() and not is_in(before, number) {
-      ids_before + [pointers[at].target()]
-    } else {
-      ids_before
-    }
-
-  claim has_marked(first, words, interior_offset, pointers[..at + 1])
-  claim are_finds(first, interior_offset, pointers[..at + 1], ids)
-}
-
-proof fn visit_is_sound(
-  graph: Graph,
-  follow: Follow,
-  before: Worker,
-  after: Worker,
-  pointers: [Pointer],
-) {
-  require before.is_sound(graph, follow), after.interior_offset == before.interior_offset
-  require every pointer in pointers { is_reached(graph, follow, pointer) }
-  require has_marked(before.marks.words, after.marks.words, before.interior_offset, pointers)
-  require after.stack.size >= before.stack.size, after.stack[..before.stack.size] == before.stack
-  require are_finds(
-    before.marks.words,
-    before.interior_offset,
-    pointers,
-    after.stack[before.stack.size..],
-  )
-  claim after.is_sound(graph, follow)
-  claim after.has_stacked_since(graph, before)
-  claim after.has_noted(pointers)
-
-  prove after.stack == before.stack + after.stack[before.stack.size..]
-}
-
 // The pointers of a root, or of a block that a search has reached, are reached too.
 pub proof fn pointers_are_reached(graph: Graph, follow: Follow, node: Int) {
   require 0 <= node <= graph.block_count, graph.reaches(follow, node)
   claim every pointer in graph.net().held[node] { is_reached(graph, follow, pointer) }
 
-  graph.net().leads_to_itself(:any_pointer, graph.block_count)
   graph.net().chains_join(follow, graph.block_count, graph.block_count, node)
   prove every pointer in graph.net().held[node] { is_reached(graph, follow, pointer) } by {
     kind = if pointer.is_interior() { Follow.any_pointer } else { follow }
@@ -224,27 +167,6 @@ proof fn batch_is_reached(graph: Graph, follow: Follow, batch: [BlockId]) {
     every pointer in graph.net().held[id] { is_reached(graph, follow, pointer) }
   } by {
     pointers_are_reached(graph, follow, id)
-  }
-}
-
-proof fn batch_is_followed(
-  graph: Graph,
-  first: Worker,
-  before: Worker,
-  popped: Worker,
-  after: Worker,
-  batch: [BlockId],
-) {
-  require before.has_worked_from(graph, first), after.has_stacked_since(graph, popped)
-  require popped == Worker { ..before, stack: popped.stack }, before.stack == popped.stack + batch
-  require every id in batch {
-    id < graph.block_count and after.has_noted(graph.net().held[id])
-  }
-
-  claim after.has_worked_from(graph, first)
-
-  prove every id in 0..graph.block_count {
-    if before.answers_for(graph, id) { after.answers_for(graph, id) }
   }
 }
 
@@ -272,24 +194,7 @@ proof fn shares_cover_all(
     }
   }
 
-  prove every n, worker in workers {
-    worker.is_sound(graph, follow)
-      and worker.has_marks_of(before[n])
-      and worker.answers_for_its_finds(graph, pooled)
-  } by {
-    unfold worker.has_done_its_share(graph, follow, before[n], pooled, pending, n, workers.size)
-  }
-
-  prove every k, id in pending { workers[k % workers.size].answers_for(graph, id) } by {
-    n = k % workers.size
-    unfold workers[n].has_done_its_share(graph, follow, before[n], pooled, pending, n, workers.size)
-  }
-
-  prove every n, worker in before {
-    every id in 0..graph.block_count {
-      if worker.has_noted(graph.net().held[id]) { workers[n].answers_for(graph, id) }
-    }
-  }
+  prove every k, id in pending { workers[k % workers.size].answers_for(graph, id) }
 }
 
 // A word with each worker's word n added.
@@ -308,7 +213,6 @@ proof fn bits_of_pooled_word(word: u64, workers: [Worker], n: Int, k: Int) {
   if workers.last() is some(last) {
     earlier = workers[..workers.size - 1]
     bits_of_pooled_word(word, earlier, n, k)
-    zero_has_no_bits()
     bit_of_either(pooled_word(word, earlier, n), last.marks.words.get(n) else 0, k)
   }
 }

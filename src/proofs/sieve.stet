@@ -15,17 +15,6 @@ spec fn word_at(bytes: [u8], position: Int) -> u64 {
   }
 }
 
-proof fn offset_in_heap(word: u64, base: u64, first: Size, size: Size) {
-  require base + first <= u64.max_value()
-
-  spec distance = word -% u64(base + first)
-  claim if distance < size {
-    word -% base == first + distance
-  } else {
-    not first <= word -% base < first + size
-  }
-}
-
 // The covered runs.
 
 // A bit for each covered word of group n.
@@ -113,7 +102,6 @@ proof fn run_is_covered_in(before: [u64], edges: [u64], start: Position, end: Po
       covered_in(before, n - 1) >> 63,
       u64(from < 0 and to >= 0),
     )
-    prove covered_in(edges, n) == covered_in(before, n) +% run_bits(from, to)
   }
 }
 
@@ -201,8 +189,6 @@ proof fn position_is_at_its_rank(found: [u64], limit: Int, positions: [u16], pos
   claim rank < count_below(found, limit) and positions[rank] == position
 
   bit_set.ranks_grow(found, position, limit)
-  if positions[rank] < position { bit_set.ranks_grow(found, positions[rank], position) }
-  if position < positions[rank] { bit_set.ranks_grow(found, position, positions[rank]) }
 }
 
 // The misses.
@@ -255,8 +241,6 @@ proof fn later_ranks_fall(before: [u64], found: [u64], position: Int, each: Int)
   claim count_below(found, each) == count_below(before, each) - Int(each > position)
   decreases each
 
-  unfold count_below(found, each)
-  unfold count_below(before, each)
   if each > 0 { later_ranks_fall(before, found, position, each - 1) }
 }
 
@@ -301,13 +285,6 @@ spec fn is_moved(
     }
 }
 
-proof fn none_are_removed_yet(found: [u64], limit: Int, misses: [u16], pointers: [Pointer]) {
-  require are_in_order(misses, pointers.size)
-  claim are_removed(found, found, limit, misses, 0, pointers, pointers)
-
-  unfold are_removed(found, found, limit, misses, 0, pointers, pointers)
-}
-
 proof fn one_more_removed(
   plausible: [u64],
   found_before: [u64],
@@ -339,45 +316,12 @@ proof fn one_more_removed(
 
   claim are_removed(plausible, found, limit, misses, k + 1, resolved, pointers)
 
-  unfold are_removed(plausible, found_before, limit, misses, k, resolved, before)
   if limit < missed { bit_set.ranks_grow(plausible, limit, missed) }
   prove is_moved(plausible, found_before, misses, k, resolved, before, missed)
   prove is_among(misses, n) and every rank in n + 1..next { not is_among(misses, rank) }
   prove every position in 0..=limit {
     is_moved(plausible, found, misses, k + 1, resolved, pointers, position)
   } by {
-    prove is_moved(plausible, found_before, misses, k, resolved, before, position)
     later_ranks_fall(found_before, found, missed, position)
-    prove is_in(found, position) == (is_in(found_before, position) and position != missed)
-    if position < missed { bit_set.ranks_grow(plausible, position, missed) }
-    if missed < position { bit_set.ranks_grow(plausible, missed, position) }
   }
-
-  unfold are_removed(plausible, found, limit, misses, k + 1, resolved, pointers)
-}
-
-proof fn all_are_removed(
-  plausible: [u64],
-  found: [u64],
-  limit: Int,
-  misses: [u16],
-  resolved: [Pointer],
-  pointers: [Pointer],
-) {
-  require are_removed(plausible, found, limit, misses, misses.size, resolved, pointers)
-  require resolved.size == count_below(plausible, limit), limit >= 0
-  claim count_below(found, limit) == resolved.size - misses.size and pointers.size == resolved.size
-  claim every position in 0..limit {
-    (rank, at) = (count_below(plausible, position), count_below(found, position))
-    is_in(found, position) == (is_in(plausible, position) and not is_among(misses, rank))
-      and if is_in(found, position) {
-        at < resolved.size - misses.size and rank < resolved.size and pointers[at] == resolved[rank]
-      }
-  } by {
-    bit_set.ranks_grow(plausible, position, limit)
-    prove is_moved(plausible, found, misses, misses.size, resolved, pointers, position)
-  }
-
-  unfold are_removed(plausible, found, limit, misses, misses.size, resolved, pointers)
-  prove is_moved(plausible, found, misses, misses.size, resolved, pointers, limit)
 }
