@@ -92,8 +92,12 @@ The proofs are about the code that the program runs, on any number of cores. The
 - So a lost cycle that no other lost block points at is one leak (`leaks.a_cycle_is_one_leak`).
 - Each leak is charged to just one call site, with the right count of blocks and bytes for its cycle and for what's beneath. A site's total is that of its leaks, and that of its rows. The sites' totals count each lost byte once (`ranking.rank_culprits`).
 - The totals at the top of the report count each block and its bytes once, under its own class (`report.write`).
+- The list for `--blocks` is given each block's class, leak and role as above (`Classes.list`, `AllLeaks.by_block`).
 
-**Proved of the map:** the blocks of one that's accepted are in order, and don't overlap (`Parser.finish`).
+**Proved of the map and the scan:**
+- The blocks of a map that's accepted are in order, and don't overlap (`Parser.finish`).
+- The index finds the block that has a byte, if there is one, and says whether that's its start (`BlockIndex.pointer_to`).
+- Given a piece of the image and some words of it to test, the sieve gives a pointer for each of those that points into a block, in order, and for no other word (`Sieve.cover`, `Sieve.sift`).
 
 **Checked on every run,** which the proofs rely on:
 - Every pointer's target is a block, and every block has a list of pointers. That's checked as a `Graph` is made.
@@ -101,7 +105,7 @@ The proofs are about the code that the program runs, on any number of cores. The
 - Most indexes and sums.
 
 **Only tested:**
-- **Finding the pointers,** on which every class rests. It's compared with a slow checker that's written from the spec.
+- **That the graph has just the image's pointers,** on which every class rests. The index and the sieve are proved, but not the scanner around them, which reads the image in pieces, picks the words to test and gives each pointer to its holder. The whole scan is compared with a slow checker that's written from the spec.
 - Which leak gets a block that several lead to, which call site a leak is charged to, which site's row a block is in, that a site is listed only once, and the order of sites and leaks. These are compared with the plain versions in src/plain, and those with the slow checker. The plain classes, leaks and totals have proofs of their own.
 - Turning the findings into the report's text, the `--blocks` list and the exit code.
 - That the blocks are those that the map's text lists, and that damaged inputs, or an image that changes, are refused. Reading a map quickly, or in parts, is tested against reading it a line at a time, and that is tested by examples.
