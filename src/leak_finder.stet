@@ -109,13 +109,15 @@ inline fn take_leak(
 
   var done = start
   while done < count {
+    // All that the taken blocks point at is taken, apart from what the members from `done` on do.
+    invariant done <= count <= members.size
+      and is_closed_but_for(net, is_taken, members[done..count])
     invariant every at in start..count { net.leads_to(:any_pointer, top[0], members[at]) }
 
     from = members[done]
     pointers = links.pointers_in(from)
     for k, pointer in pointers {
       invariant done < count and start + top.size <= count <= members.size and members[done] == from
-
       invariant every j in 0..k { is_marked(is_taken, pointers[j].target()) }
 
       proof net.one_step_further(:any_pointer, top[0], from, pointer.target())

@@ -119,8 +119,13 @@ fn totals_of(
     bytes: map.blocks.total_size - others.bytes,
   }
 
-  proof map.blocks.is_as_surveyed()
-  proof classes_make_up_all(map.blocks, classes, :blocks)
+  // What's neither lost nor interior only is reachable, in blocks and in bytes.
+  proof {
+    map.blocks.is_as_surveyed()
+    classes_make_up_all(map.blocks, classes, :blocks)
+    classes_make_up_all(map.blocks, classes, :bytes)
+  }
+
   Totals { reachable, interior_only, lost }
 }
 
