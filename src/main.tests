@@ -43,6 +43,22 @@ fn check(sample: Sample, options: Str = "") -> CommandResult {
   run_command("image map {options}")
 }
 
+// Runs the tool once for each of its file operations, with `rewrite` called just before that one.
+fn outcomes_of_rewrites(set_up: fn(), rewrite: concurrent fn()) -> List<CommandResult> {
+  var outcomes = List<CommandResult>()
+  loop {
+    set_up()
+    (outcome, rewritten) = sim.pause_at_file_operation(
+      outcomes.size + 1,
+      1m,
+      () => run_command("image map"),
+      _ => rewrite(),
+    )
+    if rewritten is none { return outcomes }
+    outcomes.push(outcome)
+  }
+}
+
 test "an image that changes during the scan is refused" with scenarios {
   // Both blocks are reachable in either image, but a mix of the two would lose block b.
   var earlier = samples.drawn(3, "ca cb"), later = samples.drawn(3, "ca ab")
@@ -55,23 +71,30 @@ test "an image that changes during the scan is refused" with scenarios {
     sound = check(earlier)
     expect sound.exit_code == 0
 
-    // The image is rewritten before each of the tool's file operations in turn.
-    var outcomes = List<CommandResult>(), operation = 1
-    loop {
-      write_file("image", earlier.image)
-      (outcome, rewrite) = sim.pause_at_file_operation(
-        operation,
-        1m,
-        () => run_command("image map"),
-        _ => write_file("image", if is_cut_short { later.image[..8] } else { later.image[..] }),
-      )
-      if rewrite is none { break }
-      outcomes.push(outcome)
-      operation += 1
-    }
-
+    var outcomes = outcomes_of_rewrites(
+      () => write_file("image", earlier.image),
+      () => write_file("image", if is_cut_short { later.image[..8] } else { later.image[..] }),
+    )
     outcomes.dedup()
     expect outcomes == [if is_cut_short { wrong_size } else { sound }, changed]
+  })
+}
+
+test "a map that's still being written is refused" with scenarios {
+  // Its last line has the only leak.
+  image = List.filled(16, u8(0))
+  start = "image 8 16\nregister 8\nblock 8 8 kept\n"
+  whole = start + "block 16 8 lost\n"
+  with_tool(() => {
+    write_file("image", image)
+    write_file("map", whole)
+    sound = run_command("image map")
+    expect sound.exit_code == 1
+
+    var outcomes =
+      outcomes_of_rewrites(() => write_file("map", start), () => write_file("map", whole))
+    outcomes.dedup()
+    expect outcomes == [sound, refusal("\"map\": it has changed since it was read")]
   })
 }
 
