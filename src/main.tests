@@ -1,4 +1,5 @@
 // These tests run the real main on a simulated machine.
+import random
 import sim
 import server/scenarios { CommandResult, run_command, start_command, write_file }
 import ./model
@@ -37,9 +38,13 @@ test "a map may have a byte-order mark, a very long line and no last line feed" 
   })
 }
 
-fn check(sample: Sample, options: Str = "") -> CommandResult {
+fn write_inputs(sample: Sample, line_end: Str = "\n") {
   write_file("image", sample.image)
-  write_file("map", sample.map_text())
+  write_file("map", sample.map_text().replace("\n", line_end))
+}
+
+fn check(sample: Sample, options: Str = "") -> CommandResult {
+  write_inputs(sample)
   run_command("image map {options}")
 }
 
@@ -95,6 +100,31 @@ test "a map that's still being written is refused" with scenarios {
       outcomes_of_rewrites(() => write_file("map", start), () => write_file("map", whole))
     outcomes.dedup()
     expect outcomes == [sound, refusal("\"map\": it has changed since it was read")]
+  })
+}
+
+// A mix of old and new bytes would give a report on a heap that never existed.
+test "if the inputs are rewritten, any report is of the old or the new" (seed: u64) with scenarios {
+  earlier = samples.random_sample(seed)
+  var later = copy earlier, rng = random.new(seed)
+  if rng.below(3) > 0 { later.image.fill(0) }
+  if rng.below(3) > 0 { later.blocks.truncate(rng.below(later.blocks.size + 1)) }
+  if rng.below(3) == 0 { later.image.push(0) }
+
+  // The comments spread a map over several reads.
+  line_end = "\n{"#".repeat(rng.below(200))}\n"
+  with_tool(() => {
+    write_inputs(earlier, line_end)
+    before = run_command("image map")
+    write_inputs(later, line_end)
+    after = run_command("image map")
+    expect before.exit_code < 2 and after.exit_code < 2
+    for outcome in outcomes_of_rewrites(
+      () => write_inputs(earlier, line_end),
+      () => write_inputs(later, line_end),
+    ) {
+      expect outcome == before or outcome == after or (outcome.exit_code, outcome.stdout) == (2, "")
+    }
   })
 }
 
