@@ -27,5 +27,5 @@ The spec is a short brief, so these were decided here.
 - A leak is named by the lowest address in its cycle. A block that points only at itself is reported as a block, and not as a cycle.
 - Call sites with equal bytes are in order of name, and leaks with equal bytes in order of address.
 - A call site has to be UTF-8, and its control characters are printed as U+FFFD.
-- An image that changes during the scan is refused. That's judged by its size and its time of last change.
+- An image that changes during the scan is refused, and so is a map that changes before the scan ends. That's judged by a file's size and its time of last change.
 - A map may have up to 2,147,483,647 blocks.

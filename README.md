@@ -108,6 +108,6 @@ The proofs are about the code that the program runs, on any number of cores. The
 - **That the graph has just the image's pointers,** on which every class rests. The index and the sieve are proved, but not the scanner around them, which reads the image in pieces, picks the words to test and gives each pointer to its holder. The whole scan is compared with a slow checker that's written from the spec.
 - Which leak gets a block that several lead to, which call site a leak is charged to, which site's row a block is in, that a site is listed only once, and the order of sites and leaks. These are compared with the plain versions in src/plain, and those with the slow checker. The plain classes, leaks and totals have proofs of their own.
 - Turning the findings into the report's text, the `--blocks` list and the exit code.
-- That the blocks are those that the map's text lists, and that damaged inputs, or an image that changes, are refused. Reading a map quickly, or in parts, is tested against reading it a line at a time, and that is tested by examples.
+- That the blocks are those that the map's text lists, and that damaged inputs, or inputs that change, are refused. Reading a map quickly, or in parts, is tested against reading it a line at a time, and that is tested by examples.
 
 A script runs the built program on a million blocks.

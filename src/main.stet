@@ -41,14 +41,24 @@ fn read_inputs(options: Options) -> (HeapMap, Graph) {
   }
 
   if image.size() >= large_image_size { cores.use_huge_pages() }
-  map = map_file.read(options.map.path())
-  actual = image.size()
-  if actual != map.image_size { fail WrongImageSize { expected: map.image_size, actual } }
 
-  // An image that's rewritten during the scan would give a report on memory that never existed.
-  graph = image.fail_if_changed(() => scanner.scan(map, read: (offset, edit buffer) => {
-    if image.read_at(offset, edit buffer) < buffer.size { fail image.error(:changed) }
-  }))
+  // A file that's rewritten while it's read would give a report on a heap that never existed. The
+  // map is watched until the scan ends, so that it isn't paired with a later image. A pipe can't be
+  // rewritten.
+  map_source = io.open(options.map.path())
+  if map_source.stat().kind != :file { return read_map_and_scan(map_source, image) }
+  map_source.fail_if_changed(() => read_map_and_scan(map_source, image))
+}
+
+fn read_map_and_scan(map_source: io.File, image: io.File) -> (HeapMap, Graph) {
+  map = map_file.read(map_source)
+  graph = image.fail_if_changed(() => {
+    actual = image.size()
+    if actual != map.image_size { fail WrongImageSize { expected: map.image_size, actual } }
+    scanner.scan(map, read: (offset, edit buffer) => {
+      if image.read_at(offset, edit buffer) < buffer.size { fail image.error(:changed) }
+    })
+  })
 
   (map, graph)
 }

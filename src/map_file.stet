@@ -14,20 +14,19 @@ const default_buffer_size = 128 << 10
 
 type NeedsReadingInOrder {}
 
-pub fn read(path: Path) -> HeapMap {
-  reader = io.reader(path)
-  if reader.position() == 0 and reader.size() is some(size) and size > default_part_size {
-    if try_parts(path, size) is some(parser) { return parser.finish() }
+pub fn read(file: io.File) -> HeapMap {
+  stat = file.stat()
+  if stat.kind == :file and stat.size > default_part_size {
+    if try_parts(file) is some(parser) { return parser.finish() }
   }
 
-  read_in_order(reader)
+  read_in_order(file.reader())
 }
 
-fn try_parts(path: Path, size: Size) -> Parser? {
-  {
-    file = io.open(path)
-    some(read_in_parts(size, read_at: (at, edit buffer) => file.read_at(at, edit buffer)))
-  } catch _ {
+fn try_parts(file: io.File) -> Parser? {
+  some(
+    read_in_parts(file.size(), read_at: (at, edit buffer) => file.read_at(at, edit buffer))
+  ) catch _ {
     none
   }
 }
