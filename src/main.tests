@@ -30,6 +30,17 @@ test "inputs that are missing, damaged or don't fit each other are refused" with
   })
 }
 
+test "a map with a stretch of zeros, as a crash can leave, is refused" with scenarios {
+  // The zeros are where the line of the only leak was.
+  zeros = "\u{0}".repeat("c:1\nblock 16 8 lost.".size)
+  with_tool(() => {
+    write_file("image", List.filled(16, u8(0)))
+    write_file("map", "image 8 16\nregister 8\nblock 8 8 kept.{zeros}c:2\n")
+    expect run_command("image map")
+      == refusal("in the map, line 3: there's a zero byte, so it's damaged or isn't text")
+  })
+}
+
 test "a map may have a byte-order mark, a very long line and no last line feed" with scenarios {
   with_tool(() => {
     write_file("image", "12345678")
