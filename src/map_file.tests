@@ -1,3 +1,4 @@
+import random
 import ./plain_map
 import ./samples
 
@@ -38,4 +39,20 @@ test "a late image line, or a file that has shrunk, is left to be read in order"
   expect parts_of(text, 8, 30, text.size) is not none
   expect parts_of(text, 8, 16, text.size) is none
   expect parts_of(text, 8, 30, text.size + 1) is none
+}
+
+// Zeros may stand for any number of lines, so nothing is known of a map that has them.
+test "no way of reading accepts a map that has zeros anywhere" (seed: u64) {
+  whole = samples.random_map_text(seed)
+  var rng = random.new(seed)
+  for _ in 0..10 {
+    start = rng.below(whole.size + 1)
+    end = start + 1 + rng.below([1, 8, 300][rng.below(3)])
+    var text = copy whole
+    text.grow_to(end, 0)
+    text[start..end].fill(0)
+    expect plain_map.outcome_of(text).starts_with("line ")
+    expect heap_map.parse(text) fails :bad_line(_, _)
+    expect parts_of(text, 300, 200, text.size) is none
+  }
 }
