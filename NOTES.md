@@ -26,6 +26,7 @@ The spec is a short brief, so these were decided here.
 - Roots may overlap each other, or a block. A block's words that are inside a root count as roots, but that doesn't make the block itself reachable.
 - A leak is named by the lowest address in its cycle. A block that points only at itself is reported as a block, and not as a cycle.
 - Call sites with equal bytes are in order of name, and leaks with equal bytes in order of address.
+- A map with a zero byte anywhere is refused, even in a comment.
 - A call site has to be UTF-8, and its control characters are printed as U+FFFD.
 - An image that changes during the scan is refused, and so is a map that changes before the scan ends. That's judged by a file's size and its time of last change.
 - A map may have up to 2,147,483,647 blocks.

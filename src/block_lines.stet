@@ -257,7 +257,9 @@ simd fn Group.find_sites(edit self, count: Size, text: [u8], edit known: CallSit
     }
 
     if n == count { return n }
-    @sites[n] = known.learn(@endings[n], text[@site_starts[n]..@starts[n + 1]]) else return n
+    rest = text[@site_starts[n]..@starts[n + 1]]
+    if rest.has(0) { return n }
+    @sites[n] = known.learn(@endings[n], rest) else return n
     n += 1
   }
 }

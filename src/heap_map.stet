@@ -44,6 +44,7 @@ fn address_of(base: u64, blocks: BlockTable, id: Int) -> u64 {
 }
 
 pub table Problem | message: Str {
+  zero_byte       | "there's a zero byte, so it's damaged or isn't text"
   unknown_line    | "expected image, root, register or block"
   image_not_first | "expected the image line first"
   second_image    | "there's already an image line"
@@ -110,6 +111,9 @@ pub fn Parser.new() -> Parser { Parser {} }
 
 pub fn Parser.add_line(edit self, line: [u8]) {
   @lines += 1
+
+  // In a call site or a comment, zeros would hide the lines that they had overwritten.
+  if line.has(0) { fail BadMap.bad_line(@lines, :zero_byte) }
   var fields = Fields { rest: line.trim() }
   if fields.rest.is_empty() or fields.rest.starts_with("#") { return }
   @add_entry(edit fields) catch problem { fail BadMap.bad_line(@lines, problem) }

@@ -101,6 +101,9 @@ fn read_in_order(take from: io.Reader) -> HeapMap {
     wanted = 2 * reader.buffered().size + 1
     has_more = reader.fill(wanted) >= wanted
     reader.skip(parser.add_lines(reader.buffered()))
+
+    // This line will be refused. If an image was given as the map, its end may be gigabytes away.
+    if reader.buffered().has(0) { break }
   }
 
   parser.add_line(reader.buffered())

@@ -135,7 +135,7 @@ pub fn random_map_text(seed: u64) -> List<u8> {
   for slot in slots {
     address = random_spelling(base + u64(slot * step), edit rng)
     size = random_spelling(u64(rng.below(step + 1)), edit rng)
-    site = ["a", "a\u{0}", "é b", "1 2", "\u{c}c"][rng.below(5)]
+    site = ["a", "a\u{1}", "é b", "1 2", "\u{c}c"][rng.below(5)]
       + "x".repeat([0, 0, 30, 61, 62, 63, 200][rng.below(7)])
     text.add(match rng.below(16) {
       0 => "root {address} {size}\n"

@@ -39,6 +39,9 @@ expect_text err "it's a folder"
 expect_exit 2 "$PROGRAM" /dev/null map
 expect_text err "it's a pipe, a socket or a device"
 
+expect_exit 2 timeout 5 "$PROGRAM" image /dev/zero
+expect_text err "line 1: there's a zero byte"
+
 if [ -e /dev/full ]; then
   expect_exit 3 sh -c '"$PROGRAM" image map > /dev/full'
   expect_text err 'the output is incomplete'
