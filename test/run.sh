@@ -49,3 +49,11 @@ fi
 
 expect_exit 0 "$PROGRAM" --help
 expect_text out usage
+
+# Two blocks are 8 TB apart in a sparse file, if this disk can have one.
+if truncate -s 8T sparse.image 2> /dev/null; then
+  printf 'image 0 0x80000000000\nregister 8\nblock 8 8 near\nblock 0x7fffffffff8 8 far\n' > sparse.map
+  expect_exit 1 "$PROGRAM" sparse.image sparse.map
+  expect_text out 'leak at 0x7fffffffff8: a block of 8 bytes'
+  rm sparse.image
+fi
