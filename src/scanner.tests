@@ -1,3 +1,4 @@
+import random
 import ./model { Hit }
 import ./samples { Sample, SampleBlock }
 
@@ -33,6 +34,36 @@ test "so it does in an allocator's heap, however full of pointers that is" (seed
     found = scan_sample(sample, piece_words)
     expect hits(found.roots) == roots
     expect List.filled_by(held.size, id => hits_at(found, id)) == held
+  }
+}
+
+// If any step took time or memory for each part of a gap, this would never finish.
+test "so it does however far apart the blocks are" (seed: u64) {
+  near = if seed % 2 == 0 { samples.aligned_sample(seed) } else { samples.random_sample(seed) }
+  var rng = random.new(seed), whole = copy near
+  below = Size(min(u64(8) << rng.below(52), near.base / 16 * 8))
+  above = Size(min(u64(8) << rng.below(52), u64.max_value() - near.base - u64(near.image.size - 1)))
+  (base, size) = (near.base - u64(below), below + near.image.size + above)
+  if below > 0 {
+    whole.blocks.insert(0, SampleBlock { address: base, size: 0, site: "low" })
+  }
+
+  if above > 0 {
+    whole.blocks.push(SampleBlock { address: base + u64(size - 1), size: 0, site: "high" })
+  }
+
+  whole.registers.extend(whole.blocks.map(block => block.address))
+  (_, lines) = whole.map_text().cut('\n')
+  map = heap_map.parse("image {base} {size}\n{lines else ""}")
+  for piece_words in [1, sieve.max_words] {
+    found = scan(map, piece_words, (at, edit buffer) => {
+      for n, edit byte in buffer { byte = near.image.get(at + n - below) else 0 }
+    })
+
+    expect hits(found.roots) == model.root_hits(whole)
+    for id, block in whole.blocks {
+      expect hits_at(found, id) == model.hits_in(whole, block.address, block.size)
+    }
   }
 }
 
