@@ -76,12 +76,12 @@ A server's heap of 10 million blocks, with a 2.3 GB image and a 610 MB map, take
 
 Each step runs on all cores:
 1. The map is parsed in parts, with vector code for the usual lines. Each block is packed into eight bytes, and they're sorted by address. A map from a pipe is parsed on one core.
-2. The image is read in pieces. Vector code discards the words that are outside the heap's range, and a bitmap finds each other word's block, usually without a search. The bitmap takes up to 1/32 of the distance from the first block to the last.
+2. The image is read in pieces. Vector code discards the words that are outside the heap's range, and a bitmap finds each other word's block, usually without a search. The bitmap takes up to 1/32 of the distance from the first block to the last. If that would be over 8 MB and over 512 bytes a block, it's made coarser, and most words need a search.
 3. Each core searches from some of the roots with marks of its own, and they pool them now and then.
 4. The lost blocks are dealt into piles with no pointers between them, and each pile is searched for its leaks.
 5. The leaks are ranked, and the report is written.
 
-What can't be divided is slower. One scattered chain of 3 million blocks takes 1 s if it's reachable, and 1.9 s if it's lost. A 512 MB image of nothing but random pointers takes 0.6 s if its blocks are reachable, and about 2 s if all are lost. Three million separate leaks take 430 MB, and a million different call sites 500 MB.
+What can't be divided is slower. One scattered chain of 3 million blocks takes 1 s if it's reachable, and 1.9 s if it's lost. A 512 MB image of nothing but random pointers takes 0.6 s if its blocks are reachable, and about 2 s if all are lost. The server's heap takes 3 s if one more block is a terabyte away in a sparse image. Three million separate leaks take 430 MB, and a million different call sites 500 MB.
 
 ## What's proved, and what's tested
 The proofs are about the code that the program runs, on any number of cores. They say what's true of any answer that it gives. That it gives one, and doesn't stop at a failed check, is only tested.

@@ -2,7 +2,8 @@
 //
 // The heap is divided into granules, as large as its blocks' alignment, and each has a bit that
 // says whether a block starts there. Blocks are numbered in order of address, so a block's number
-// is the count of the bits before its own.
+// is the count of the bits before its own. If the blocks are few and far apart, the granules are
+// larger, so that the index stays small.
 part proofs/block_index
 
 import ./bit_set { ones_below }
@@ -11,8 +12,14 @@ import ./pointer { BlockId, Pointer }
 
 const cell_granules = 32
 
-// A granule has from 8 to 64 bytes.
-type GranuleBits = Int where 3 <= it <= 6
+// A granule has at least 8 bytes. A cell has at most 2^30, so that its blocks can be counted in 31
+// bits.
+type GranuleBits = Int where 3 <= it <= 25
+
+// Granules are made larger if there would be more cells than both of these allow. That makes
+// most pointers need a search, and a gap's cells are seldom touched, so the limits are generous.
+const small_index_cells = 1 << 20
+const max_cells_per_block = 64
 
 // A granule's position in its cell.
 type Granule = Int where 0 <= it < cell_granules
@@ -67,7 +74,7 @@ pub fn BlockIndex.new(blocks: BlockTable) -> BlockIndex {
   if blocks.count() == 0 { return BlockIndex {} }
   first = blocks.offset(0)
   size = blocks.end(blocks.count() - 1) - first
-  granule_bits = GranuleBits(blocks.alignment_bits.clamp(3, 6))
+  granule_bits = granule_bits_for(blocks, size)
   cell_size = cell_granules << granule_bits
   var cells = List.filled(size.ceil_div(cell_size), Cell {})
   cells.parallel_chunks(chunk_cells, (start, edit chunk) => {
@@ -91,6 +98,13 @@ pub fn BlockIndex.new(blocks: BlockTable) -> BlockIndex {
   })
 
   BlockIndex { first, size, granule_bits, cells }
+}
+
+// `size` is the distance that the blocks are spread over.
+fn granule_bits_for(blocks: BlockTable, size: Size) -> GranuleBits {
+  max_granules = max(small_index_cells, blocks.count() * max_cells_per_block) * cell_granules
+  bits_to_fit = u64(size / max_granules).bit_width()
+  GranuleBits(max(blocks.alignment_bits.clamp(3, 6), min(bits_to_fit, 25)))
 }
 
 // Fills in the cells from the offset `start`. If no block is there, they're left as zeros, which

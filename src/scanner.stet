@@ -37,6 +37,11 @@ inline fn words_of(blocks: BlockTable, id: Int) -> Run {
   whole_words(blocks.offset(id), blocks.size(id))
 }
 
+// Returns how many blocks' words start before that word, which is known to be from `low` to `high`.
+fn count_before_word(blocks: BlockTable, word: Size, low: Size, high: Size) -> Size {
+  blocks.count_before(word * word_size - (word_size - 1), low, high)
+}
+
 fn Run.split(self, max_words: Size) -> List<Run> {
   List.filled_by((@end - @start).ceil_div(max_words), n => {
     Run { start: @start + n * max_words, end: min(@start + (n + 1) * max_words, @end) }
@@ -97,7 +102,7 @@ fn plan_jobs(map: HeapMap, max_words: Size) -> List<Job> {
       end: words_of(map.blocks, last).end + 1,
     }
 
-    parts = words.split(max_words)
+    parts = split_without_gaps(map.blocks, first, last, words, max_words)
     for part in parts {
       jobs.push(
         if parts.size == 1 {
@@ -114,6 +119,27 @@ fn plan_jobs(map: HeapMap, max_words: Size) -> List<Job> {
   }
 
   jobs
+}
+
+// Splits the words of the blocks from `first` to `last`. If a part ends in a gap, the next one
+// starts at the block after it.
+fn split_without_gaps(
+  blocks: BlockTable,
+  first: Size,
+  last: Size,
+  words: Run,
+  max_words: Size,
+) -> List<Run> {
+  var parts = List<Run>(), start = words.start
+  while start < words.end {
+    end = min(start + max_words, words.end)
+    parts.push(Run { start, end })
+    next = count_before_word(blocks, end, first, last + 1)
+    is_in_gap = next <= last and words_of(blocks, next - 1).end <= end
+    start = if is_in_gap { words_of(blocks, next).start } else { end }
+  }
+
+  parts
 }
 
 // Puts the jobs' outcomes together. `parts` has those so far of a segment that was shared out.
@@ -189,8 +215,8 @@ fn Scanner.scan_blocks<E>(
 ) {
   blocks = @map.blocks
   last = min(first + segment_size, blocks.count())
-  var id = blocks.count_before(words.start * word_size - (word_size - 1), first, last)
-  end_id = blocks.count_before(words.end * word_size - (word_size - 1), first, last)
+  var id = count_before_word(blocks, words.start, first, last)
+  end_id = count_before_word(blocks, words.end, first, last)
   first_id = id
 
   found.starts.grow_to(end_id - id, 0)

@@ -4,10 +4,29 @@ part of block_index
 // These multiply by constants, which is much easier to prove things about than a shift.
 spec fn granule_start(start: Int, granule: Int, bits: GranuleBits) -> Int {
   start + match bits {
-    3 => granule * 8
-    4 => granule * 16
-    5 => granule * 32
-    else => granule * 64
+    3 => granule * (1 << 3)
+    4 => granule * (1 << 4)
+    5 => granule * (1 << 5)
+    6 => granule * (1 << 6)
+    7 => granule * (1 << 7)
+    8 => granule * (1 << 8)
+    9 => granule * (1 << 9)
+    10 => granule * (1 << 10)
+    11 => granule * (1 << 11)
+    12 => granule * (1 << 12)
+    13 => granule * (1 << 13)
+    14 => granule * (1 << 14)
+    15 => granule * (1 << 15)
+    16 => granule * (1 << 16)
+    17 => granule * (1 << 17)
+    18 => granule * (1 << 18)
+    19 => granule * (1 << 19)
+    20 => granule * (1 << 20)
+    21 => granule * (1 << 21)
+    22 => granule * (1 << 22)
+    23 => granule * (1 << 23)
+    24 => granule * (1 << 24)
+    else => granule * (1 << 25)
   }
 }
 
