@@ -40,7 +40,7 @@ Reachable only through interior pointers:
 
 `--leaks N` lists each call site's N largest leaks, and 3 by default. `--blocks` prints a tab-separated line for every block in place of the report, with its address, size, class, leak, role and call site.
 
-The exit code is 0 if nothing is lost, 1 if something is, 2 for bad input and 3 if the output couldn't be written.
+The exit code is 0 if nothing is lost, 1 if something is, 2 for bad input and 3 if the output couldn't be written. It's 102 if memory runs out, and 141 if the output's reader goes away.
 
 ## The inputs
 The **image** is a file of raw memory, with 64-bit little-endian words. It can't be a pipe. The **map** is text:
@@ -56,11 +56,13 @@ block 0x1040 24 new_node (parser.c:41)
 | Line | What it says |
 |-|-|
 | `image ADDRESS SIZE` | Where the image's first byte is, which is a multiple of 8, and the file's size. It comes first. |
-| `root ADDRESS SIZE` | Memory that's always reachable, such as globals or a stack |
+| `root ADDRESS SIZE` | Memory whose words the program can always read, such as globals or a stack |
 | `register VALUE` | A root that isn't in memory |
 | `block ADDRESS SIZE SITE` | An allocation. Its call site is the rest of the line. |
 
 Roots and blocks have to be inside the image. Blocks may come in any order, but can't overlap.
+
+Both files have to be complete, and from the same moment. A map that was cut short, or another run's image of the same size, can give a wrong report with no warning.
 
 ## The report
 - **reachable:** some chain of pointers from a root leads to the block, and each points at a block's start.
@@ -86,7 +88,7 @@ What can't be divided is slower. One scattered chain of 3 million blocks takes 1
 ## What's proved, and what's tested
 The proofs are about the code that the program runs, on any number of cores. They say what's true of any answer that it gives. That it gives one, and doesn't stop at a failed check, is only tested.
 
-**Proved, for whatever pointers the scan found:**
+**Proved, for whatever blocks were read from the map, and whatever pointers the scan found:**
 - Every block gets exactly one class, as it's defined above. So a block reached from a root through start addresses is never called lost, and no root or kept block points at a lost one (`classes.classify`).
 - Every lost block, and no other, is in exactly one leak, and the block that names the leak leads to it. That block hangs beneath nothing: all that leads to it is on a cycle with it, and it has that cycle's lowest address. Just that cycle counts as leaked, and the rest as beneath (`leaks.group`).
 - So a lost cycle that no other lost block points at is one leak (`leaks.a_cycle_is_one_leak`).
@@ -108,6 +110,6 @@ The proofs are about the code that the program runs, on any number of cores. The
 - **That the graph has just the image's pointers,** on which every class rests. The index and the sieve are proved, but not the scanner around them, which reads the image in pieces, picks the words to test and gives each pointer to its holder. The whole scan is compared with a slow checker that's written from the spec.
 - Which leak gets a block that several lead to, which call site a leak is charged to, which site's row a block is in, that a site is listed only once, and the order of sites and leaks. These are compared with the plain versions in src/plain, and those with the slow checker. The plain classes, leaks and totals have proofs of their own.
 - Turning the findings into the report's text, the `--blocks` list and the exit code.
-- That the blocks are those that the map's text lists, and that damaged inputs, or inputs that change, are refused. Reading a map quickly, or in parts, is tested against reading it a line at a time, and that is tested by examples.
+- That the blocks are those that the map's text lists, and that a map with a mistake or a zero byte, or a file that's rewritten during the run, is refused. Reading a map quickly, or in parts, is tested against reading it a line at a time, and that is tested by examples.
 
-A script runs the built program on a million blocks.
+Scripts run the built program on a million blocks, and on a sparse image of 8 TB.
