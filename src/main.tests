@@ -122,7 +122,8 @@ test "if the inputs are rewritten, any report is of the old or the new" (seed: u
   var later = copy earlier, rng = random.new(seed)
   if rng.below(3) > 0 { later.image.fill(0) }
   if rng.below(3) > 0 { later.blocks.truncate(rng.below(later.blocks.size + 1)) }
-  if rng.below(3) == 0 { later.image.push(0) }
+  has_room = later.base.checked_add(u64(later.image.size)) is not none
+  if rng.below(3) == 0 and has_room { later.image.push(0) }
 
   // The comments spread a map over several reads.
   line_end = "\n{"#".repeat(rng.below(200))}\n"
