@@ -41,6 +41,25 @@ test "a map with a stretch of zeros, as a crash can leave, is refused" with scen
   })
 }
 
+// A global points at a log. A job and its name are lost.
+const log_lines = "image 0x1000 64\nroot 0x1000 16\nblock 0x1010 16 open_log (log.c:7)\n"
+
+fn check_queue(map: Str, options: Str = "") -> CommandResult {
+  var image = List.filled(64, u8(0))
+  image.store_le64(0, 0x1010)
+  image.store_le64(0x20, 0x1030)
+  write_file("image", image)
+  write_file("map", map)
+  run_command("image map {options}")
+}
+
+const cut_short = "in the map, there's no end line, so it may have been cut short"
+
+test "a map that was cut short before its leaks is refused" with scenarios {
+  options = each("", "--blocks")
+  with_tool(() => { expect check_queue(log_lines, options) == refusal(cut_short) })
+}
+
 test "a map may have a byte-order mark, a very long line and no last line feed" with scenarios {
   with_tool(() => {
     write_file("image", "12345678")
