@@ -1,6 +1,7 @@
 import random
+import ./block_table { Block }
 import ./plain_map
-import ./samples
+import ./samples { Sample }
 
 fn parts_of(text: [u8], part_size: Size, buffer_size: Size, size: Size) -> Parser? {
   some(read_in_parts(size, part_size, buffer_size, (at, edit buffer) => {
@@ -54,5 +55,74 @@ test "no way of reading accepts a map that has zeros anywhere" (seed: u64) {
     expect plain_map.outcome_of(text).starts_with("line ")
     expect heap_map.parse(text) fails :bad_line(_, _)
     expect parts_of(text, 300, 200, text.size) is none
+  }
+}
+
+// What a sample's map should say, worked out with no parser.
+fn whole_outcome(sample: Sample) -> Text {
+  var sites = List<Text>()
+  for block in reverse sample.blocks { sites.push_unique(block.site) }
+  roots = sample.roots.map(((address, size)) => {
+    heap_map.Span { offset: Size(address - sample.base), size: Size(size) }
+  })
+
+  blocks = sample.blocks.map(block => Block {
+    offset: Size(block.address - sample.base),
+    size: Size(block.size),
+    site: u32(sites.find(block.site) else panic("every site is listed")),
+  })
+
+  "{sample.base} {sample.image.size} {roots} {sample.registers} {blocks} {sites}"
+}
+
+// Reading in parts may only give up on a bad line, or a first buffer with no image line.
+fn check_every_way(text: [u8], expected: Str) {
+  expect plain_map.outcome_of(text) == expected
+  expect plain_map.outcome(() => heap_map.parse(text)) == expected
+  for (part_size, buffer_size) in [(97, 64), (300, 200), (1000, 5000)] {
+    if parts_of(text, part_size, buffer_size, text.size) is some(parser) {
+      expect plain_map.outcome(() => parser.finish()) == expected
+    } else {
+      start = text.first_items(buffer_size)
+      whole_lines = start[..start.find_last('\n') else 0]
+      expect expected.starts_with("line ") or not whole_lines.contains("image")
+    }
+  }
+}
+
+test "no way of reading accepts a map that's cut at any byte before its end" (seed: u64) {
+  var sample = samples.random_sample(seed), rng = random.new(seed)
+  sample.blocks.truncate(8)
+  for edit block in sample.blocks { block.site = ["a", "end", "a end b"][rng.below(3)] }
+  whole = sample.lines_before_end().join(["", "\n", "# end\n"][rng.below(3)]) + "end"
+  for size in 0..whole.size {
+    text = whole[..size]
+    expect heap_map.parse(text) fails _
+    check_every_way(text, plain_map.outcome_of(text))
+  }
+
+  check_every_way(whole, whole_outcome(sample))
+}
+
+test "wherever an end line stands, a map is read whole or refused" (seed: u64) {
+  sample = samples.random_sample(seed)
+  var lines = sample.lines_before_end(), rng = random.new(seed)
+  if rng.below(2) == 0 { lines.push("end\n") }
+
+  // A long gap puts the next line in another part, with parts that say nothing in between.
+  gap = ["", "\n", " # end\r\n".repeat(rng.below(50))][rng.below(3)]
+  end_line = ["end\n", " \tend \r\n"][rng.below(2)]
+  for at in 0..=lines.size {
+    expected = if at == 0 {
+      "line 1: expected the image line first"
+    } else if at < lines.size {
+      "line {at + 2 + gap.count("\n")}: nothing can come after end"
+    } else if lines.has("end\n") {
+      "line {at + 1}: nothing can come after end"
+    } else {
+      whole_outcome(sample)
+    }
+
+    check_every_way(lines[..at].join("") + end_line + gap + lines[at..].join(""), expected)
   }
 }

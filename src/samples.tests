@@ -13,16 +13,18 @@ pub data Sample {
 pub data SampleBlock { address: u64, size: u64, site: Text }
 
 // Lists the blocks backward, since a map needn't be in order.
-pub fn Sample.map_text(self) -> Text {
-  var text = "image {@base} {@image.size}\n"
+pub fn Sample.lines_before_end(self) -> List<Text> {
+  var lines: List<Text> = ["image {@base} {@image.size}\n"]
   for block in reverse @blocks {
-    text.add("block {block.address} {block.size} {block.site}\n")
+    lines.push("block {block.address} {block.size} {block.site}\n")
   }
 
-  for (address, size) in @roots { text.add("root {address} {size}\n") }
-  for value in @registers { text.add("register {value}\n") }
-  text
+  for (address, size) in @roots { lines.push("root {address} {size}\n") }
+  for value in @registers { lines.push("register {value}\n") }
+  lines
 }
+
+pub fn Sample.map_text(self) -> Text { @lines_before_end().join("") }
 
 // Returns a heap with blocks of awkward sizes and alignments, which may be at either end of the
 // address space. Pointers and near misses are anywhere, even in free memory or across two words.
