@@ -3,7 +3,6 @@
 ## Open questions about the spec
 The spec is a short brief, so these were decided here.
 - **What do the inputs look like?** The image is a raw file of one stretch of memory, with 64-bit little-endian words. Its roots and allocations are in a text file, the map.
-- **Should a map have to end with an `end` line?** It doesn't, so a map that was cut short, as when its writer died, is only refused if its last line is left invalid. Otherwise the report leaves out the missing lines, and may say that nothing is lost. An `end` line would catch that, but every program that writes maps would have to change.
 - **Should the map have a checksum of the image?** It hasn't, so any image of the right size is accepted: a damaged one, another run's, or one that a running simulator is still changing through a memory mapping. A block that's in use may then be called lost.
 - **Is a block that's inside a root reachable,** as a stack from the allocator would be? Only if something points at it. Otherwise it's reported as a leak, though its words count as roots. The alternative is to call it reachable.
 - **Is a block "reachable" if a start pointer leads to it from a block that's only reached through an interior pointer?** No. It's reachable only if some chain from a root has start pointers all the way. Otherwise it's "interior only".
@@ -20,6 +19,8 @@ The spec is a short brief, so these were decided here.
 5. Every lost block is in one leak, whose first block leads to it. A block that merely hangs beneath another is never called a leak.
 6. Every aligned word of a root or a block is tested as a pointer, and nothing else is.
 7. A map that breaks a rule of its format, or an image that isn't the size that its map gives, is refused, and never gives a report.
+8. A map that's cut short at any byte before its `end` is complete never gives a report or a list.
+9. No root, register or block in a map is ever silently left out, wherever an end line stands.
 
 ## Other rules
 - A pointer just past a block's end doesn't point at it.
@@ -29,7 +30,11 @@ The spec is a short brief, so these were decided here.
 - Roots may overlap each other, or a block.
 - A leak is named by the lowest address in its cycle. A block that points only at itself is reported as a block, and not as a cycle.
 - Call sites with equal bytes are in order of name, and leaks with equal bytes in order of address.
-- A map with a zero byte anywhere is refused, even in a comment.
+- The end line is `end` in lower case. Like any line, it may have blanks around it, and may finish with CR LF or with the file. The word in a call site or a comment isn't an end line.
+- More text on the end line, even a comment, gets "nothing can come after end". So does any later line that isn't blank or a comment, including a second `end`. An `end` before the image line gets "expected the image line first".
+- If several things are wrong, the message is for the first of these: the earliest bad line, no image line, no end line, blocks that overlap, an image of the wrong size. So a cut that leaves a bad last line is reported as that line.
+- A refusal prints nothing on standard output.
+- A map with a zero byte anywhere is refused as having one, even in a comment or after the end line.
 - A call site has to be UTF-8, and its control characters are printed as U+FFFD.
 - An image that changes during the scan is refused, and so is a map that changes before the scan ends. That's judged by a file's size and its time of last change.
 - A map may have up to 2,147,483,647 blocks.

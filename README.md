@@ -51,6 +51,7 @@ image 0x1000 256
 root 0x1000 32
 register 0x1048
 block 0x1040 24 new_node (parser.c:41)
+end
 ```
 
 | Line | What it says |
@@ -59,10 +60,13 @@ block 0x1040 24 new_node (parser.c:41)
 | `root ADDRESS SIZE` | Memory whose words the program can always read, such as globals or a stack |
 | `register VALUE` | A root that isn't in memory |
 | `block ADDRESS SIZE SITE` | An allocation. Its call site is the rest of the line. |
+| `end` | The map is whole. The word is alone on its line, and only blank lines and comments may follow. |
 
 Roots and blocks have to be inside the image. Blocks may come in any order, but can't overlap.
 
-Both files have to be complete, and from the same moment. A map that was cut short, or another run's image of the same size, can give a wrong report with no warning.
+A writer adds `end` last, once the image is saved too. A map without it is refused, since it may have been cut short. That goes for an older map too, until the line is added.
+
+Both files have to be from the same moment. Another run's image of the same size can give a wrong report with no warning.
 
 ## The report
 - **reachable:** some chain of pointers from a root leads to the block, and each points at a block's start.

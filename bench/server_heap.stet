@@ -160,6 +160,8 @@ fn main() -> u8 {
     for block in heap.blocks {
       add("block 0x{(base + block.offset).hex(1)} {block.size} {sites[block.site]}\n")
     }
+
+    add("end\n")
   })
 
   0

@@ -62,3 +62,4 @@ with open("leaky.map", "w") as lines:
     print(f"image {BASE:#x} {len(memory)}\nroot {BASE:#x} {GLOBALS_SIZE}", file=lines)
     for address, (size, site) in blocks.items():
         print(f"block {address:#x} {size} {site}", file=lines)
+    print("end", file=lines)  # This comes last, once the image is saved too.

@@ -17,7 +17,7 @@ test "so does a line with any one byte changed" {
     for byte in 0..256 {
       var changed = copy line.bytes
       changed[at] = u8(byte)
-      check(concat(["image 0x1000 0x100000\n", changed, padding]))
+      check(concat(["image 0x1000 0x100000\n", changed, padding, "\nend"]))
     }
   }
 }
@@ -34,7 +34,7 @@ test "so does a block at the edge of the image, or with no call site" {
     "0x 1 f",
     "0x8  f",
   )
-  check("image {each(0, 8)} 16\nblock {line}\n{padding}")
+  check("image {each(0, 8)} 16\nblock {line}\n{padding}\nend")
 }
 
 test "it takes the usual lines, up to the stop and the limit" {
@@ -52,7 +52,7 @@ test "a run of empty lines may follow a block line" {
   for blocks in [1, 2, 3, 126, 127] {
     lines = List.filled_by(blocks, n => "block 0x{(n + 1).hex(1)} 1 f\n").join("")
     for shift in 0..window_size {
-      check("image 0 256\n{lines}block 255 1 {"g".repeat(shift + 1)}{"\n".repeat(200)}")
+      check("image 0 256\n{lines}block 255 1 {"g".repeat(shift + 1)}{"\n".repeat(200)}end")
     }
   }
 }

@@ -5,6 +5,7 @@
 //   root ADDRESS SIZE         memory that the program can always reach
 //   register VALUE            a root that isn't in memory
 //   block ADDRESS SIZE SITE   an allocation, whose call site is the rest of the line
+//   end                       last, to show that the map wasn't cut short
 //
 // Addresses are checked here, and the rest of the program works in offsets from the image's start.
 
@@ -45,9 +46,10 @@ fn address_of(base: u64, blocks: BlockTable, id: Int) -> u64 {
 
 pub table Problem | message: Str {
   zero_byte       | "there's a zero byte, so it's damaged or isn't text"
-  unknown_line    | "expected image, root, register or block"
+  unknown_line    | "expected image, root, register, block or end"
   image_not_first | "expected the image line first"
   second_image    | "there's already an image line"
+  after_end       | "nothing can come after end"
   bad_number      | "expected a number of up to 64 bits, in decimal or after 0x"
   extra_text      | "there's more text after the last number"
   unaligned_image | "the image's address isn't a multiple of 8"
@@ -59,12 +61,13 @@ pub table Problem | message: Str {
   too_many_blocks | "there are more than 2,147,483,647 blocks"
 }
 
-pub type BadMap = no_image | bad_line(number: Int, Problem) | overlap(u64, u64)
+pub type BadMap = no_image | no_end | bad_line(number: Int, Problem) | overlap(u64, u64)
 
 pub BadMap is Shown {
   fn text(self) -> Text {
     match self {
       :no_image => "there's no image line"
+      :no_end => "there's no end line, so it may have been cut short"
       :bad_line(number, problem) => "line {number}: {problem.message}"
       :overlap(first, second) => "the blocks at 0x{first.hex(1)} and 0x{second.hex(1)} overlap"
     }
@@ -98,10 +101,16 @@ type Entries {
   registers: List<u64> = [],
   blocks: block_table.Builder,
   sites: CallSites = CallSites(),
+  has_ended: Bool = false,
 }
 
 fn Entries.new(image: Image) -> Entries {
   Entries { image, blocks: block_table.Builder(image.size) }
+}
+
+// Whether there have only been blank lines and comments, apart from the image line.
+fn Entries.is_empty(self) -> Bool {
+  @roots.is_empty() and @registers.is_empty() and @blocks.count == 0 and not @has_ended
 }
 
 // Takes a map some lines at a time, so that its text needn't be kept.
@@ -125,7 +134,8 @@ pub fn Parser.add_lines(edit self, text: [u8], stop: Size = Size.largest()) -> S
 
   var at: Size = 0, reader = block_lines.Reader()
   loop {
-    if edit @entries is some(entries) {
+    // A block line after the end line is left for `add_line` to refuse.
+    if edit @entries is some(entries) and not entries.has_ended {
       progress = reader.read(
         text[at..],
         stop - at,
@@ -155,10 +165,13 @@ fn Parser.add_entry(edit self, edit fields: Fields) {
     return
   }
 
+  if entries.has_ended { fail Problem.after_end }
   match keyword {
     "block" => entries.add_block(edit fields)
     "root" => entries.roots.push(entries.read_span(edit fields))
     "register" => entries.registers.push(fields.number())
+    "end" if fields.rest.is_empty() => entries.has_ended = true
+    "end" => fail Problem.after_end
     "image" => fail Problem.second_image
     else => fail Problem.unknown_line
   }
@@ -210,15 +223,18 @@ pub fn Parser.end_part(edit self) {
   if edit @entries is some(entries) { entries.blocks.end_batch() }
 }
 
-// Adds the part that comes next. Returns false if there would be too many blocks.
+// Adds the part that comes next. Returns false if there would be too many blocks, or something
+// after the end line.
 pub fn Parser.append(edit self, take part: Parser) -> Bool {
   edit entries = @entries else panic("a part comes after the image line")
   more = take part.entries else panic("a part knows the image")
-  Entries { roots, registers, blocks, sites, .. } = take more
+  if entries.has_ended { return more.is_empty() }
+  Entries { roots, registers, blocks, sites, has_ended, .. } = take more
   if blocks.count > max_blocks - entries.blocks.count { return false }
   entries.roots.append(roots)
   entries.registers.append(registers)
   entries.blocks.append(blocks, entries.sites.numbers_of(sites))
+  entries.has_ended = has_ended
   true
 }
 
@@ -227,6 +243,7 @@ pub fn Parser.finish(take self) -> HeapMap {
   claim if succeeds { result.blocks.are_apart() }
 
   entries = take @entries else fail BadMap.no_image
+  if not entries.has_ended { fail BadMap.no_end }
   Entries { image, roots, registers, blocks, sites, .. } = take entries
   sorted = blocks.finish()
   if sorted.first_overlap is some(id) {

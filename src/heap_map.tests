@@ -1,7 +1,7 @@
 test "a map with every kind of line" {
   map = parse(
     "# a comment\n\nimage 0x1000 256\r\nroot 4096 0x10\nregister 0xFFFFFFFFFFFFFFFF\n"
-      + "block 0x1040 8 List#push  (list.c:7) \n  block\t0x1020   32\tmain\nblock 0x10ff 0 main"
+      + "block 0x1040 8 List#push  (list.c:7) \n  block\t0x1020   32\tmain\nblock 0x10ff 0 main\nend"
   )
   expect map.base == 0x1000 and map.image_size == 256
   expect map.roots == [Span { offset: 0, size: 16 }]
@@ -15,7 +15,10 @@ test "a map with every kind of line" {
 }
 
 fn problem_in(line: [u8]) -> Problem? {
-  _ = parse(concat(["image 0x1000 256\n", line])) catch :bad_line(_, problem) { return problem }
+  _ = parse(concat(["image 0x1000 256\n", line, "\nend"])) catch :bad_line(_, problem) {
+    return problem
+  }
+
   none
 }
 
@@ -45,13 +48,13 @@ test "the image line is checked" {
   expect parse("image 0 8 9") fails :bad_line(1, :extra_text)
   expect parse("image 0 0xffffffffffffffff") fails :bad_line(1, :image_too_large)
   expect parse("image 0xfffffffffffffff8 9") fails :bad_line(1, :image_too_large)
-  expect parse("image 0xfffffffffffffff8 8\nblock 0xffffffffffffffff 1 a") succeeds
+  expect parse("image 0xfffffffffffffff8 8\nblock 0xffffffffffffffff 1 a\nend") succeeds
   expect parse("image 0 8\nblock 0 8 a") fails :bad_line(2, :null_block)
 }
 
 test "blocks may touch, but not overlap" {
-  expect parse("image 8 64\nblock 24 8 a\nblock 8 16 b") succeeds
-  expect parse("image 8 64\nblock 24 8 a\nblock 8 17 b") fails :overlap(8, 24)
-  expect parse("image 8 64\nblock 8 0 a\nblock 8 0 a") fails :overlap(8, 8)
-  expect parse("image 8 64\nblock 8 16 a\nblock 12 0 a") fails :overlap(8, 12)
+  expect parse("image 8 64\nblock 24 8 a\nblock 8 16 b\nend") succeeds
+  expect parse("image 8 64\nblock 24 8 a\nblock 8 17 b\nend") fails :overlap(8, 24)
+  expect parse("image 8 64\nblock 8 0 a\nblock 8 0 a\nend") fails :overlap(8, 8)
+  expect parse("image 8 64\nblock 8 16 a\nblock 12 0 a\nend") fails :overlap(8, 12)
 }

@@ -19,11 +19,11 @@ test "inputs that are missing, damaged or don't fit each other are refused" with
     write_file("map", "image 8 8\nblock 8 9 a\n")
     expect run_command("image map")
       == refusal("in the map, line 2: this isn't all inside the image")
-    write_file("map", "image 8 8\nblock 8 8 a\nblock 12 1 b\n")
+    write_file("map", "image 8 8\nblock 8 8 a\nblock 12 1 b\nend\n")
     expect run_command("image map") == refusal("in the map, the blocks at 0x8 and 0xc overlap")
     write_file("map", "")
     expect run_command("image map") == refusal("in the map, there's no image line")
-    write_file("map", "image 8 16\n")
+    write_file("map", "image 8 16\nend\n")
     expect run_command("image map") == refusal("the image has 8 bytes, but the map says 16")
     expect run_command("image").exit_code == 2
     expect run_command("--help").stdout.contains("usage")
@@ -35,7 +35,7 @@ test "a map with a stretch of zeros, as a crash can leave, is refused" with scen
   zeros = "\u{0}".repeat("c:1\nblock 16 8 lost.".size)
   with_tool(() => {
     write_file("image", List.filled(16, u8(0)))
-    write_file("map", "image 8 16\nregister 8\nblock 8 8 kept.{zeros}c:2\n")
+    write_file("map", "image 8 16\nregister 8\nblock 8 8 kept.{zeros}c:2\nend\n")
     expect run_command("image map")
       == refusal("in the map, line 3: there's a zero byte, so it's damaged or isn't text")
   })
@@ -63,7 +63,7 @@ test "a map that was cut short before its leaks is refused" with scenarios {
 test "a map may have a byte-order mark, a very long line and no last line feed" with scenarios {
   with_tool(() => {
     write_file("image", "12345678")
-    write_file("map", "\u{feff}image 8 8\r\n#{"x".repeat(200_000)}\nblock 8 8 a\nregister 8")
+    write_file("map", "\u{feff}image 8 8\r\n#{"x".repeat(200_000)}\nblock 8 8 a\nregister 8\nend")
     expect run_command("image map").exit_code == 0
   })
 }
@@ -117,11 +117,12 @@ test "an image that changes during the scan is refused" with scenarios {
   })
 }
 
-test "a map that's still being written is refused" with scenarios {
+test "a map that's still being written, or is rewritten, is refused" with scenarios {
   // Its last line has the only leak.
   image = List.filled(16, u8(0))
   start = "image 8 16\nregister 8\nblock 8 8 kept\n"
-  whole = start + "block 16 8 lost\n"
+  whole = start + "block 16 8 lost\nend\n"
+  changed = refusal("\"map\": it has changed since it was read")
   with_tool(() => {
     write_file("image", image)
     write_file("map", whole)
@@ -131,7 +132,15 @@ test "a map that's still being written is refused" with scenarios {
     var outcomes =
       outcomes_of_rewrites(() => write_file("map", start), () => write_file("map", whole))
     outcomes.dedup()
-    expect outcomes == [sound, refusal("\"map\": it has changed since it was read")]
+    expect outcomes == [sound, changed, refusal(cut_short)]
+
+    // An earlier map is whole too. Reading the new one up to the old size stops at "bloc".
+    earlier = start + "end\n"
+    torn = refusal("in the map, line 4: expected image, root, register, block or end")
+    outcomes =
+      outcomes_of_rewrites(() => write_file("map", earlier), () => write_file("map", whole))
+    outcomes.dedup()
+    expect outcomes == [sound, changed, torn, changed]
   })
 }
 

@@ -27,7 +27,7 @@ test "a map in parts reads as it does a line at a time" (seed: u64) {
 }
 
 test "a part may end at any byte" {
-  text = "image 8 64\nblock 8 8 a\n\nblock 24 8 {"b".repeat(40)}\r\nroot 8 8\nblock 16 8 a"
+  text = "image 8 64\nblock 8 8 a\n\nblock 24 8 {"b".repeat(40)}\r\nroot 8 8\nblock 16 8 a\nend"
     + each("", "\n")
   for part_size in 1..text.size {
     parser = parts_of("\u{feff}{text}", part_size, 16, text.size + 3) else panic("it's refused")

@@ -24,7 +24,7 @@ pub fn Sample.lines_before_end(self) -> List<Text> {
   lines
 }
 
-pub fn Sample.map_text(self) -> Text { @lines_before_end().join("") }
+pub fn Sample.map_text(self) -> Text { @lines_before_end().join("") + "end\n" }
 
 // Returns a heap with blocks of awkward sizes and alignments, which may be at either end of the
 // address space. Pointers and near misses are anywhere, even in free memory or across two words.
@@ -149,6 +149,7 @@ pub fn random_map_text(seed: u64) -> List<u8> {
     })
   }
 
+  text.add(["end\n", " \tend \r\n", "end\n\n# saved\n"][rng.below(3)])
   var bytes = text.into_bytes()
   if rng.below(2) == 0 { bytes.pop() }
   odd_bytes = concat(["/09:@AFG`afgxX \t\r\n+-\u{0}\u{10}", [0xb0, 0xe1]])

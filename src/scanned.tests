@@ -50,5 +50,5 @@ pub fn random_map(seed: u64, block_count: Size) -> heap_map.HeapMap {
     )
   }
 
-  heap_map.parse(text)
+  heap_map.parse(text + "end")
 }

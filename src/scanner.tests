@@ -98,7 +98,7 @@ test "an empty image has no pointers" {
 }
 
 test "a long gap between blocks isn't read" {
-  map = heap_map.parse("image 0 4096\nblock 8 8 a\nblock 24 8 a\nblock 4000 16 a")
+  map = heap_map.parse("image 0 4096\nblock 8 8 a\nblock 24 8 a\nblock 4000 16 a\nend")
   _ = scan(map, piece_words: 8, read: (offset, edit buffer) => {
     expect (offset, buffer.size) == (8, 24) or (offset, buffer.size) == (4000, 16)
   })

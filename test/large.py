@@ -60,6 +60,7 @@ with open("large.map", "w") as lines:
     lines.write(f"block {buffer:#x} {buffer_size} buffer\n")
     for name, part in parts.items():
         lines.writelines(f"block {address(slot):#x} {SIZE} {name}\n" for slot in part)
+    lines.write("end\n")
 
 start = time.monotonic()
 command = [os.environ["PROGRAM"], "large.image", "large.map", "--leaks", "1"]
@@ -105,7 +106,7 @@ if (piped.returncode, piped.stdout) != (1, run.stdout):
     sys.exit(f"from a pipe, got exit code {piped.returncode}:\n{piped.stdout}{piped.stderr}")
 
 with open("damaged.map", "w") as lines:
-    lines.write(text + "block 1 1 outside\n")
+    lines.write(text.removesuffix("end\n") + "block 1 1 outside\nend\n")
 damaged = subprocess.run([command[0], "large.image", "damaged.map"], capture_output=True, text=True)
 problem = f"line {len(slots) + 5}: this isn't all inside the image"
 if (damaged.returncode, damaged.stdout) != (2, "") or problem not in damaged.stderr:

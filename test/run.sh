@@ -19,7 +19,7 @@ expect_text() {
 }
 
 printf '12345678' > image
-printf 'image 8 8\nregister 8\nblock 8 8 main.c:1\n' > map
+printf 'image 8 8\nregister 8\nblock 8 8 main.c:1\nend\n' > map
 expect_exit 0 "$PROGRAM" image map
 
 python3 "$(dirname "$0")/../examples/leaky.py"
@@ -52,7 +52,7 @@ expect_text out usage
 
 # Two blocks are 8 TB apart in a sparse file, if this disk can have one.
 if truncate -s 8T sparse.image 2> /dev/null; then
-  printf 'image 0 0x80000000000\nregister 8\nblock 8 8 near\nblock 0x7fffffffff8 8 far\n' > sparse.map
+  printf 'image 0 0x80000000000\nregister 8\nblock 8 8 near\nblock 0x7fffffffff8 8 far\nend\n' > sparse.map
   expect_exit 1 "$PROGRAM" sparse.image sparse.map
   expect_text out 'leak at 0x7fffffffff8: a block of 8 bytes'
   rm sparse.image
