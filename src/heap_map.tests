@@ -52,6 +52,32 @@ test "the image line is checked" {
   expect parse("image 0 8\nblock 0 8 a") fails :bad_line(2, :null_block)
 }
 
+test "the end line is the word alone, in lower case, after the image line" {
+  expect parse(
+    "image 8 8\n{each("", " \t")}end{each("", " \t", "\r", "\r\n", "\n \n #\n")}"
+  ) succeeds
+  expect parse("image 8 8\nend 5") fails :bad_line(2, :after_end)
+  expect parse("image 8 8\nend\t# saved") fails :bad_line(2, :after_end)
+  for word in ["END", "en", "ends", "end#"] {
+    expect parse("image 8 8\n{word}") fails :bad_line(2, :unknown_line)
+  }
+
+  for text in ["end", "end 5", "end\nimage 8 8\nend"] {
+    expect parse(text) fails :bad_line(1, :image_not_first)
+  }
+}
+
+test "any line after the end line is refused as that, unless it has a zero byte" {
+  for line in ["end", "image 8 8", "root 8 8", "register 8", "block 8 8 a", "block 8", "what"] {
+    expect parse("image 8 8\nend\n\n{line}") fails :bad_line(4, :after_end)
+  }
+
+  expect parse("image 8 8\nend \u{0}") fails :bad_line(2, :zero_byte)
+  for start in ["", "# ", "block 8 8 a"] {
+    expect parse("image 8 8\nend\n{start}\u{0}") fails :bad_line(3, :zero_byte)
+  }
+}
+
 test "blocks may touch, but not overlap" {
   expect parse("image 8 64\nblock 24 8 a\nblock 8 16 b\nend") succeeds
   expect parse("image 8 64\nblock 24 8 a\nblock 8 17 b\nend") fails :overlap(8, 24)

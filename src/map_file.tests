@@ -35,6 +35,17 @@ test "a part may end at any byte" {
   }
 }
 
+test "only blank lines and comments may follow the end line, wherever a part ends" {
+  ended = "image 8 64\n{each("", "block 8 8 a\n")}end\n\n# saved at exit\n"
+  extra = each("end", "root 8 8", "register 8", "block 16 8 a") + each("", "\n")
+  text = ended + extra
+  for part_size in 1..text.size {
+    parser = parts_of(ended, part_size, 16, ended.size) else panic("it's refused")
+    expect parser.finish() succeeds
+    expect parts_of(text, part_size, 16, text.size) is none
+  }
+}
+
 test "a late image line, or a file that has shrunk, is left to be read in order" {
   text = "# a comment\nimage 8 64\nblock 8 8 a\n"
   expect parts_of(text, 8, 30, text.size) is not none

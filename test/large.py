@@ -105,9 +105,25 @@ piped = subprocess.run(
 if (piped.returncode, piped.stdout) != (1, run.stdout):
     sys.exit(f"from a pipe, got exit code {piped.returncode}:\n{piped.stdout}{piped.stderr}")
 
-with open("damaged.map", "w") as lines:
-    lines.write(text.removesuffix("end\n") + "block 1 1 outside\nend\n")
-damaged = subprocess.run([command[0], "large.image", "damaged.map"], capture_output=True, text=True)
-problem = f"line {len(slots) + 5}: this isn't all inside the image"
-if (damaged.returncode, damaged.stdout) != (2, "") or problem not in damaged.stderr:
-    sys.exit(f"expected {problem}, but got exit code {damaged.returncode}: {damaged.stderr}")
+
+def expect_refusal(damaged, problem):
+    with open("damaged.map", "w") as lines:
+        lines.write(damaged)
+    for source, piped_text in [("damaged.map", ""), ("/dev/stdin", damaged)]:
+        for options in [[], ["--blocks"]]:
+            arguments = [command[0], "large.image", source, *options]
+            got = subprocess.run(arguments, input=piped_text, capture_output=True, text=True)
+            if (got.returncode, got.stdout, got.stderr) != (2, "", f"lostblocks: in the map, {problem}\n"):
+                sys.exit(f"{arguments}: expected {problem}, but got exit code {got.returncode}: {got.stderr}")
+
+
+body = text.removesuffix("end\n")
+end_line = len(slots) + 5
+expect_refusal(body + "block 1 1 outside\nend\n", f"line {end_line}: this isn't all inside the image")
+expect_refusal(text + "end", f"line {end_line + 1}: nothing can come after end")
+
+# The map is cut, or ended, just before its first lost block.
+kept = body[: body.index(f"block {address(chain[0]):#x} ")]
+for cut in [kept, body]:
+    expect_refusal(cut, "there's no end line, so it may have been cut short")
+expect_refusal(kept + "end\n" + body[len(kept) :], f"line {2 * count + 6}: nothing can come after end")
