@@ -102,6 +102,8 @@ The proofs are about the code that the program runs, on any number of cores. The
 
 **Proved of the map and the scan:**
 - The blocks of a map that's accepted are in order, and don't overlap (`Parser.finish`).
+- The parser only accepts a map that it has marked as ended (`Parser.finish`). Given one line, it makes that mark only for an end line, and after it accepts only a blank line or a comment (`Parser.add_line`).
+- When the parts of a large map are joined, their roots, registers and blocks add up in number. No part that has any, or another end line, is accepted after the end (`Parser.append`).
 - The index finds the block that has a byte, if there is one, and says whether that's its start (`BlockIndex.pointer_to`).
 - Given a piece of the image and some words of it to test, the sieve gives a pointer for each of those that points into a block, in order, and for no other word (`Sieve.cover`, `Sieve.sift`).
 
@@ -115,5 +117,6 @@ The proofs are about the code that the program runs, on any number of cores. The
 - Which leak gets a block that several lead to, which call site a leak is charged to, which site's row a block is in, that a site is listed only once, and the order of sites and leaks. These are compared with the plain versions in src/plain, and those with the slow checker. The plain classes, leaks and totals have proofs of their own.
 - Turning the findings into the report's text, the `--blocks` list and the exit code.
 - That the blocks are those that the map's text lists, and that a map with a mistake or a zero byte, or a file that's rewritten during the run, is refused. Reading a map quickly, or in parts, is tested against reading it a line at a time, and that is tested by examples.
+- That a map which was cut short, or has more after its end line, is refused, since splitting it into lines and reading them quickly aren't proved. Drawn maps are cut at every byte, and given an end line at every place.
 
 Scripts run the built program on a million blocks, and on a sparse image of 8 TB.

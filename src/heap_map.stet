@@ -118,7 +118,21 @@ pub type Parser { entries: Entries? = none, lines: Int = 0 }
 
 pub fn Parser.new() -> Parser { Parser {} }
 
+pub spec fn Parser.has_ended(self) -> Bool { @entries is some(entries) and entries.has_ended }
+
+// How many roots, registers and blocks it has read.
+pub spec fn Parser.entry_count(self) -> Int {
+  entries = @entries else return 0
+  entries.roots.size + entries.registers.size + entries.blocks.count
+}
+
 pub fn Parser.add_line(edit self, line: [u8]) {
+  // Only an end line ends a map, and only a blank line or a comment is accepted after it.
+  claim if succeeds and @has_ended() and not (old self).has_ended() { line.trim() == "end" }
+  claim if succeeds and (old self).has_ended() {
+    @has_ended() and (line.trim().is_empty() or line.trim().starts_with("#"))
+  }
+
   @lines += 1
 
   // In a call site or a comment, zeros would hide the lines that they had overwritten.
@@ -226,6 +240,19 @@ pub fn Parser.end_part(edit self) {
 // Adds the part that comes next. Returns false if there would be too many blocks, or something
 // after the end line.
 pub fn Parser.append(edit self, take part: Parser) -> Bool {
+  // Nothing in a part is left out, or accepted after the end line.
+  claim if result {
+    @entry_count() == (old self).entry_count() + (old part).entry_count()
+  }
+
+  claim if result {
+    @has_ended() == ((old self).has_ended() or (old part).has_ended())
+  }
+
+  claim if result and (old self).has_ended() {
+    (old part).entry_count() == 0 and not (old part).has_ended()
+  }
+
   edit entries = @entries else panic("a part comes after the image line")
   more = take part.entries else panic("a part knows the image")
   if entries.has_ended { return more.is_empty() }
@@ -241,6 +268,9 @@ pub fn Parser.append(edit self, take part: Parser) -> Bool {
 pub fn Parser.finish(take self) -> HeapMap {
   // The blocks are in order, and no byte is in two of them.
   claim if succeeds { result.blocks.are_apart() }
+
+  // A map that may have been cut short is never accepted.
+  claim if succeeds { (old self).has_ended() }
 
   entries = take @entries else fail BadMap.no_image
   if not entries.has_ended { fail BadMap.no_end }
