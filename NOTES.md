@@ -1,15 +1,7 @@
 # Notes
 
 ## Open questions about the spec
-The spec is a short brief, so these were decided here.
-- **What do the inputs look like?** The image is a raw file of one stretch of memory, with 64-bit little-endian words. Its roots and allocations are in a text file, the map.
-- **Should the map have a checksum of the image?** It hasn't, so any image of the right size is accepted: a damaged one, another run's, or one that a running simulator is still changing through a memory mapping. A block that's in use may then be called lost.
-- **Is a block that's inside a root reachable,** as a stack from the allocator would be? Only if something points at it. Otherwise it's reported as a leak, though its words count as roots. The alternative is to call it reachable.
-- **Is a block "reachable" if a start pointer leads to it from a block that's only reached through an interior pointer?** No. It's reachable only if some chain from a root has start pointers all the way. Otherwise it's "interior only".
-- **Do interior pointers hold lost blocks together?** Yes. Among lost blocks, any pointer counts.
-- **Which leak gets a block that several lead to?** Just one, since bytes are counted once: the one at the highest address. So addresses can decide which call site ranks first, and mending that site alone won't free the block. The alternative is to list shared blocks by themselves.
-- **Which bytes rank a call site?** Those of its leaks and of all that hangs beneath them, since that's what mending it would free.
-- **Whose mistake is a cycle that several call sites allocated?** The site that allocated most of the cycle's bytes. In a tie, the first by name.
+None.
 
 ## Rules that must always hold
 1. Every allocated block lands in exactly one class, and its bytes are counted once.
@@ -23,6 +15,13 @@ The spec is a short brief, so these were decided here.
 9. No root, register or block in a map is ever silently left out, wherever an end line stands.
 
 ## Other rules
+- The image is a raw file of one stretch of memory. Its roots and allocations are in the map.
+- There's no checksum of the image, so any image of the right size is accepted.
+- Lying inside a root doesn't make a block reachable, though its words count as roots.
+- A block that several leaks lead to goes to the leak at the highest address.
+- A start pointer from a block that's "interior only" doesn't make its target reachable.
+- Among lost blocks, any pointer counts, including an interior one.
+- A cycle is charged to the call site that allocated most of its bytes. In a tie, that's the first by name.
 - A pointer just past a block's end doesn't point at it.
 - A word that's only partly inside a block or a root isn't tested.
 - A block of size 0 takes up its one address, and a pointer to that address reaches it.

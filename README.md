@@ -66,7 +66,7 @@ Roots and blocks have to be inside the image. Blocks may come in any order, but 
 
 A writer adds `end` last, once the image is saved too. A map without it is refused, since it may have been cut short. That goes for an older map too, until the line is added.
 
-Both files have to be from the same moment. Another run's image of the same size can give a wrong report with no warning.
+Both files have to be from the same moment. There's no checksum, so another run's image of the same size can give a wrong report with no warning. Stop the simulated program, or copy its memory, first, since writes through a memory mapping can go unnoticed.
 
 ## The report
 - **reachable:** some chain of pointers from a root leads to the block, and each points at a block's start.
@@ -74,6 +74,10 @@ Both files have to be from the same moment. Another run's image of the same size
 - **lost:** no chain leads to it.
 
 A **leak** is a lost block, or a cycle of them, that no other lost block points at. The other lost blocks hang **beneath** a leak that leads to them. Call sites are ranked by the bytes of their leaks and of all that's beneath. A number that happens to look like a pointer keeps a block alive, so a leak can be missed.
+
+Lying inside a root doesn't make a block reachable, or a heap that's carved out of a global array could never show a leak. To keep an allocated stack from being called lost, add a `register` line with its address.
+
+A block that several leaks lead to goes to the leak at the highest address, and a cycle's address is that of its lowest block. So addresses can decide which call site ranks first, and mending that site alone may not free the block.
 
 ## Speed
 A server's heap of 10 million blocks, with a 2.3 GB image and a 610 MB map, takes 0.45 to 0.65 s and 265 MB on four shared cores, if the files are in the page cache. About a fifth of that time is the system copying them. To make that heap:

@@ -303,6 +303,23 @@ test "a report with every part" with scenarios {
   })
 }
 
+test "a block inside a root is lost, unless a register has its address" with scenarios {
+  var sample = samples.drawn(1, "")
+  sample.roots = [(0x1000, 64)]
+  with_tool(() => {
+    expect check(sample).exit_code == 1
+    expect check(Sample { ..sample, registers: [0x1000] }).exit_code == 0
+  })
+}
+
+test "a block that several leaks lead to goes to the one at the highest address" with scenarios {
+  // The cycle of a and c is at a's address, so b gets d.
+  with_tool(() => {
+    expect check(samples.drawn(4, "ac ca cd bd"), "--blocks").stdout
+      .ends_with("0x10c0\t64\tlost\t0x1040\tbeneath\td\n")
+  })
+}
+
 test "a call site can't send codes to the terminal" with scenarios {
   var sample = samples.drawn(3, "*A bc")
   for edit block in sample.blocks { block.site = "a\u{1b}[2J" }
