@@ -1,7 +1,7 @@
 # Notes
 
 ## Open questions about the spec
-None.
+- **May a writer that pipes its map replace the image once the program has started?** Not today. The image is opened before the map is read, so if a new one is renamed into its place before `end` arrives, the old one is scanned, and a block that's in use may be called lost. Opening it after `end` would suit that writer, but could pair a saved map that's piped in with a later image.
 
 ## Rules that must always hold
 1. Every allocated block lands in exactly one class, and its bytes are counted once.

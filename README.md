@@ -66,7 +66,7 @@ Roots and blocks have to be inside the image. Blocks may come in any order, but 
 
 A writer adds `end` last, once the image is saved too. A map without it is refused, since it may have been cut short. That goes for an older map too, until the line is added.
 
-Both files have to be from the same moment. There's no checksum, so another run's image of the same size can give a wrong report with no warning. Stop the simulated program, or copy its memory, first, since writes through a memory mapping can go unnoticed.
+Both files have to be from the same moment. There's no checksum, so another run's image of the same size can give a wrong report with no warning. Stop the simulated program, or copy its memory, first, since writes through a memory mapping can go unnoticed. The image is opened before the map is read, so it has to be in place when `lostblocks` starts, even if the map comes from a pipe.
 
 ## The report
 - **reachable:** some chain of pointers from a root leads to the block, and each points at a block's start.
