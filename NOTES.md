@@ -1,7 +1,7 @@
 # Notes
 
 ## Open questions about the spec
-- **May a writer that pipes its map replace the image once the program has started?** Not today. The image is opened before the map is read, so if a new one is renamed into its place before `end` arrives, the old one is scanned, and a block that's in use may be called lost. Opening it after `end` would suit that writer, but could pair a saved map that's piped in with a later image.
+None.
 
 ## Rules that must always hold
 1. Every allocated block lands in exactly one class, and its bytes are counted once.
@@ -13,9 +13,17 @@
 7. A map that breaks a rule of its format, or an image that isn't the size that its map gives, is refused, and never gives a report.
 8. A map that's cut short at any byte before its `end` is complete never gives a report or a list.
 9. No root, register or block in a map is ever silently left out, wherever an end line stands.
+10. The same memory, roots, registers and blocks give the same output and exit code, however the memory is divided into regions, however those are ordered in the file, and whatever is skipped.
+11. A map with one image line and no skip line gives the output and exit code that it gave before there could be more, and as quickly, if it was accepted then.
 
 ## Other rules
-- The image is a raw file of one stretch of memory. Its roots and allocations are in the map.
+- The image is a raw file of regions of memory and skipped bytes, back to back in the order of their lines. Its roots and allocations are in the map.
+- The image has to be in place at the start. It's opened before the map is read, so one that's renamed into its place later isn't the one that's scanned.
+- Regions whose addresses touch are continuous memory. A value in a gap points at nothing, and a root or a block with a byte in a gap is refused.
+- An empty region overlaps nothing and holds no block. A root of size 0 may stand at its address, as at any region's end.
+- A file can hold 2^56 bytes, as one region can. The line that takes the sum past that gets "the sizes add up to more than a file can hold". Each gap between regions also counts as up to 64 bytes of the memory's own 2^56, and if only that takes it past, the first line after the image and skip lines gets the message.
+- Until there's been an image line, any line but a skip line gets "expected the image line first", even an unknown one. A late image or skip line gets "image and skip lines have to come first", whatever its numbers are.
+- An image line's own mistakes are reported before its overlap with an earlier region, and that before a sum that's too large.
 - There's no checksum of the image, so any image of the right size is accepted.
 - Lying inside a root doesn't make a block reachable, though its words count as roots.
 - A block that several leaks lead to goes to the leak at the highest address.
@@ -30,7 +38,7 @@
 - A leak is named by the lowest address in its cycle. A block that points only at itself is reported as a block, and not as a cycle.
 - Call sites with equal bytes are in order of name, and leaks with equal bytes in order of address.
 - The end line is `end` in lower case. Like any line, it may have blanks around it, and may finish with CR LF or with the file. The word in a call site or a comment isn't an end line.
-- More text on the end line, even a comment, gets "nothing can come after end". So does any later line that isn't blank or a comment, including a second `end`. An `end` before the image line gets "expected the image line first".
+- More text on the end line, even a comment, gets "nothing can come after end". So does any later line that isn't blank or a comment, including a second `end`.
 - If several things are wrong, the message is for the first of these: the earliest bad line, no image line, no end line, blocks that overlap, an image of the wrong size. So a cut that leaves a bad last line is reported as that line.
 - A refusal prints nothing on standard output.
 - A map with a zero byte anywhere is refused as having one, even in a comment or after the end line.
