@@ -4,14 +4,33 @@
 // with each gap shrunk to a few bytes. So they sort as addresses do, they stay close together, and
 // they don't depend on how the memory was divided or saved.
 import sorted { SortedMap }
+import cpu/simd512
 
 // A gap shrinks by a multiple of this, so that blocks which were aligned alike still are.
 const kept_alignment = 64
+
+// How many addresses are searched for side by side.
+const lanes = 8
+
+// Stands for the place of bytes that aren't all in regions.
+pub const nowhere = u64.max_value()
 
 // `position` is where its bytes are in the file.
 type Region { address: u64, size: Size, position: Size }
 
 type Stretch { address: u64, size: Size, offset: Size }
+
+// Returns the offset of an address from its start on. Any in the gap after it gets the gap's first.
+inline fn Stretch.offset_of(self, address: u64) -> u64 {
+  u64(@offset) + min(address -% @address, u64(@size))
+}
+
+// An address below the stretch wraps round to a distance beyond its end.
+inline fn Stretch.place_block(self, address: u64, size: u64) -> u64 {
+  distance = address -% @address
+  fits = (distance < u64(@size)) & (size <= u64(@size) -% distance)
+  if fits { u64(@offset) +% distance } else { nowhere }
+}
 
 // A region that isn't empty, by its offset.
 type Extent { offset: Size, size: Size, position: Size }
@@ -86,10 +105,83 @@ pub fn Layout.end(self) -> Size {
 // Returns the offset of the `size` bytes at an address, or none if any of them is in a gap. With a
 // size of 0, the address may also be a region's end.
 pub fn Layout.place(self, address: u64, size: u64) -> Size? {
-  stretch = try @stretches.get(@stretches.partition_point(each => each.address <= address) - 1)
-  distance = address - stretch.address
-  if i128(distance) + size > stretch.size { return none }
+  stretch = @stretches[search(@stretches, address)]
+  distance = i128(address) - stretch.address
+  if distance < 0 or distance + size > stretch.size { return none }
   Size(stretch.offset + Int(distance))
+}
+
+// Sets the offset of each block, or `nowhere`. A block of size 0 needs its one address.
+pub simd fn Layout.place_blocks(self, addresses: [u64], sizes: [u64], edit offsets: [u64]) {
+  require sizes.size == addresses.size, offsets.size == addresses.size
+
+  simd512.enable()
+  if @stretches is [only] {
+    for n, edit offset in offsets { offset = only.place_block(addresses[n], sizes[n]) }
+    return
+  }
+
+  rows = addresses.size / lanes
+  for row in 0..rows {
+    first = row * lanes
+    found = search_row(@stretches, addresses[first..first + lanes])
+    for k in 0..lanes {
+      offsets[first + k] = @stretches[found[k]].place_block(addresses[first + k], sizes[first + k])
+    }
+  }
+
+  for n in rows * lanes..addresses.size {
+    offsets[n] = @stretches[search(@stretches, addresses[n])].place_block(addresses[n], sizes[n])
+  }
+}
+
+// Turns addresses into their offsets' distances from the offset `origin`. None may be before that.
+// One in a gap gets an offset that's in no region.
+pub simd fn Layout.measure_from(self, origin: Size, edit values: [u64]) {
+  simd512.enable()
+  if @stretches is [only] {
+    for edit value in values { value = only.offset_of(value) -% u64(origin) }
+    return
+  }
+
+  rows = values.size / lanes
+  for row in 0..rows {
+    first = row * lanes
+    found = search_row(@stretches, values[first..first + lanes])
+    for k in 0..lanes {
+      values[first + k] = @stretches[found[k]].offset_of(values[first + k]) -% u64(origin)
+    }
+  }
+
+  for n in rows * lanes..values.size {
+    values[n] = @stretches[search(@stretches, values[n])].offset_of(values[n]) -% u64(origin)
+  }
+}
+
+// Returns the last stretch that starts by an address, or else the first.
+inline fn search(stretches: [Stretch], address: u64) -> Size {
+  max(stretches.partition_point(each => each.address <= address) - 1, 0)
+}
+
+// Does that for several addresses in step, so that no load waits for another's. Pointers go to
+// stretches at random, so it has no branch that depends on them.
+inline fn search_row(stretches: [Stretch], addresses: [u64]) -> [Size; lanes] {
+  require stretches.size > 0, addresses.size == lanes
+
+  var found: [Size; lanes] = [0; lanes], count = stretches.size
+  while count > 1 {
+    invariant count >= 1 and every k in 0..lanes { found[k] + count <= stretches.size }
+
+    half = count / 2
+    for k in 0..lanes {
+      middle = found[k] + half
+      found[k] = if stretches[middle].address <= addresses[k] { middle } else { found[k] }
+    }
+
+    count -= half
+  }
+
+  found
 }
 
 // The offset has to be that of a byte in a region.

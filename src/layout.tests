@@ -63,6 +63,32 @@ test "offsets keep the order and the alignment of addresses, and lead back to th
   expect shifts.size <= 1
 }
 
+test "blocks are placed side by side as they are one at a time" (seed: u64) {
+  drawn = draw(seed)
+  addresses = List.filled_by(span + 3, at => drawn.base +% u64(at * 37 % (span + 3)) -% 1)
+  for size in [0, 1, 9, u64.max_value()] {
+    var offsets = List.filled(addresses.size, u64(0))
+    drawn.layout.place_blocks(addresses, List.filled(addresses.size, size), edit offsets)
+    expect offsets == addresses.map(address => {
+      drawn.layout.place(address, max(size, 1)).map(offset => u64(offset)) else nowhere
+    })
+  }
+}
+
+test "a value gets its byte's offset, or one that no byte has" (seed: u64) {
+  drawn = draw(seed)
+  first = drawn.positions.find_where(position => position is not none) else return
+  addresses = [u64.max_value()] + List.filled_by(span - first, n => drawn.base + u64(first + n))
+  offsets = addresses.map(address => drawn.layout.place(address, 1))
+  origin = offsets[1] else panic("it's in a region")
+  var values = copy addresses
+  drawn.layout.measure_from(origin, edit values)
+  for n, distance in values {
+    offset = Size(origin + Int(distance))
+    expect if offsets[n] is none { not offsets.has(offset) } else { offsets[n] == offset }
+  }
+}
+
 test "each byte is read from its own place in the file" (seed: u64) {
   drawn = draw(seed)
   var expected = List.filled(span + 40, u8(255))
