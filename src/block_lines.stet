@@ -7,6 +7,7 @@ import masks
 import cpu/simd512
 import ./block_table
 import ./call_sites { CallSites, Ending }
+import ./layout { Layout, nowhere }
 
 const group_lines = 64
 
@@ -58,8 +59,7 @@ pub fn Reader.read(
   text: [u8],
   stop: Int,
   max_lines: Int,
-  base: u64,
-  image_size: Size,
+  layout: Layout,
   edit blocks: block_table.Builder,
   edit sites: CallSites,
 ) -> Progress {
@@ -69,7 +69,7 @@ pub fn Reader.read(
     lines = @group.find_lines(text, progress.bytes, min(wanted, max_lines - progress.lines))
     count = @group.find_fields(lines, text, stop)
     @group.convert_numbers(count)
-    placed = @group.place_blocks(count, text, base, image_size)
+    placed = @group.place_blocks(count, text, layout)
     added = @group.find_sites(placed, text, edit sites)
     blocks.add_all(@group.offsets[..added], @group.sizes[..added], @group.sites[..added])
     progress = Progress { bytes: @group.starts[added], lines: progress.lines + added }
@@ -202,45 +202,37 @@ inline fn decimal_value(digits: u64) -> u64 {
 }
 
 // Sets `offsets`, and returns how many of the lines have a block that may be there.
-simd fn Group.place_blocks(
-  edit self,
-  count: Size,
-  text: [u8],
-  base: u64,
-  image_size: Size,
-) -> Size {
+simd fn Group.place_blocks(edit self, count: Size, text: [u8], layout: Layout) -> Size {
   require count <= group_lines
 
-  // An address below the image wraps round to an offset beyond its end.
   simd512.enable()
+  layout.place_blocks(@addresses[..count], @sizes[..count], edit @offsets[..count])
   var doubts: u64 = 0
   for n in 0..count {
-    @offsets[n] = @addresses[n] -% base
-    doubts |= if can_be_at(@addresses[n], @sizes[n], base, image_size)
-        & (@addresses[n] != unconverted) {
-      0
-    } else {
-      1
-    }
+    address = @addresses[n]
+    doubts |= u64((@offsets[n] == nowhere) | (address == 0) | (address == unconverted))
   }
 
   if doubts == 0 { return count }
+  parsed = @parse_unconverted(count, text)
+  layout.place_blocks(@addresses[..parsed], @sizes[..parsed], edit @offsets[..parsed])
+  for n in 0..parsed {
+    if @offsets[n] == nowhere or @addresses[n] == 0 { return n }
+  }
+
+  parsed
+}
+
+// Returns how many of the lines have valid numbers.
+fn Group.parse_unconverted(edit self, count: Size, text: [u8]) -> Size {
   for n in 0..count {
     if @addresses[n] == unconverted or @sizes[n] == unconverted {
       numbers = text[@starts[n] + keyword_size..@site_starts[n] - 1]
       (@addresses[n], @sizes[n]) = parse_numbers(numbers) else return n
-      @offsets[n] = @addresses[n] -% base
     }
-
-    if not can_be_at(@addresses[n], @sizes[n], base, image_size) { return n }
   }
 
   count
-}
-
-inline fn can_be_at(address: u64, size: u64, base: u64, image_size: Size) -> Bool {
-  offset = address -% base
-  (address != 0) & (offset < u64(image_size)) & (size <= u64(image_size) -% offset)
 }
 
 // Sets `sites`, and returns how many of the lines have a valid one.

@@ -39,12 +39,13 @@ test "so does a block at the edge of the image, or with no call site" {
 
 test "it takes the usual lines, up to the stop and the limit" {
   text = "block 0x10 8 f\nblock 24 0x8 g\nblock 0x20 8 f\n{padding}"
+  layout = heap_map.parse("image 0 64\nend").layout
   var blocks = block_table.Builder(64), sites = CallSites(), reader = Reader()
-  expect reader.read(text, text.size, 9, 0, 64, edit blocks, edit sites)
+  expect reader.read(text, text.size, 9, layout, edit blocks, edit sites)
     == Progress { bytes: 45, lines: 3 }
-  expect reader.read(text, 15, 9, 0, 64, edit blocks, edit sites)
+  expect reader.read(text, 15, 9, layout, edit blocks, edit sites)
     == Progress { bytes: 15, lines: 1 }
-  expect reader.read(text, text.size, 2, 0, 64, edit blocks, edit sites)
+  expect reader.read(text, text.size, 2, layout, edit blocks, edit sites)
     == Progress { bytes: 30, lines: 2 }
 }
 

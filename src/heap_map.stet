@@ -7,13 +7,14 @@
 //   block ADDRESS SIZE SITE   an allocation, whose call site is the rest of the line
 //   end                       last, to show that the map wasn't cut short
 //
-// Addresses are checked here, and the rest of the program works in offsets from the image's start.
+// Addresses are checked here, and the rest of the program works in the layout's offsets.
 
 must only panic explicitly
 
 import ./block_lines
 import ./block_table { Block, BlockTable }
 import ./call_sites { CallSites, blank }
+import ./layout { Layout }
 
 pub const word_size = 8
 
@@ -29,8 +30,7 @@ pub data Span { offset: Size, size: Size }
 // Only a Parser makes one, so its roots and blocks are inside the image, and its blocks are in
 // order of address and don't overlap.
 pub type HeapMap {
-  pub readonly base: u64,
-  pub readonly image_size: Size,
+  pub readonly layout: Layout,
   pub readonly roots: List<Span>,
   pub readonly registers: List<u64>,
   pub readonly blocks: BlockTable,
@@ -38,11 +38,7 @@ pub type HeapMap {
 }
   claim @blocks.first_overlap is none
 
-pub fn HeapMap.address(self, id: Int) -> u64 { address_of(@base, @blocks, id) }
-
-fn address_of(base: u64, blocks: BlockTable, id: Int) -> u64 {
-  base.checked_add(u64(blocks.offset(id))) else panic("a block is inside the image")
-}
+pub fn HeapMap.address(self, id: Int) -> u64 { @layout.address_of(@blocks.offset(id)) }
 
 pub table Problem | message: Str {
   zero_byte       | "there's a zero byte, so it's damaged or isn't text"
@@ -92,7 +88,8 @@ fn Fields.finish(self) {
   if not @rest.is_empty() { fail Problem.extra_text }
 }
 
-pub type Image { base: u64, size: Size }
+// The parts of a large map share one layout.
+pub type Image = Frozen<Layout>
 
 // What the lines so far have said, from the image line on.
 type Entries {
@@ -105,7 +102,7 @@ type Entries {
 }
 
 fn Entries.new(image: Image) -> Entries {
-  Entries { image, blocks: block_table.Builder(image.size) }
+  Entries { image, blocks: block_table.Builder(image.end()) }
 }
 
 // Whether there have only been blank lines and comments, apart from the image line.
@@ -154,8 +151,7 @@ pub fn Parser.add_lines(edit self, text: [u8], stop: Size = Size.largest()) -> S
         text[at..],
         stop - at,
         max_lines: max_blocks - entries.blocks.count,
-        base: entries.image.base,
-        image_size: entries.image.size,
+        layout: entries.image.value,
         blocks: edit entries.blocks,
         sites: edit entries.sites,
       )
@@ -182,7 +178,7 @@ fn Parser.add_entry(edit self, edit fields: Fields) {
   if entries.has_ended { fail Problem.after_end }
   match keyword {
     "block" => entries.add_block(edit fields)
-    "root" => entries.roots.push(entries.read_span(edit fields))
+    "root" => entries.add_root(edit fields)
     "register" => entries.registers.push(fields.number())
     "end" if fields.rest.is_empty() => entries.has_ended = true
     "end" => fail Problem.after_end
@@ -199,27 +195,33 @@ fn read_image(edit fields: Fields) -> Image {
   fields.finish()
   if base % word_size != 0 { fail Problem.unaligned_image }
   if i128(base) + image_size > 1 << 64 { fail Problem.image_too_large }
-  Image { base, size: image_size }
+  var regions = layout.Builder()
+  {
+    regions.add(base, image_size)
+    Frozen.of(regions.finish())
+  } catch _ {
+    fail Problem.image_too_large
+  }
 }
 
-fn Entries.read_span(self, edit fields: Fields) -> Span {
+fn Entries.add_root(edit self, edit fields: Fields) {
   address = fields.number()
   size = fields.number()
-  offset = i128(address) - @image.base
-  if offset < 0 or offset + size > @image.size { fail Problem.outside_image }
-  Span { offset: Size(offset), size: Size(size) }
+  offset = @image.place(address, size) else fail Problem.outside_image
+  @roots.push(Span { offset, size: Size(size) })
 }
 
 fn Entries.add_block(edit self, edit fields: Fields) {
-  span = @read_span(edit fields)
-  if span.offset == @image.size { fail Problem.outside_image }
-  if span.offset == 0 and @image.base == 0 { fail Problem.null_block }
+  address = fields.number()
+  size = fields.number()
+  offset = @image.place(address, max(size, 1)) else fail Problem.outside_image
+  if address == 0 { fail Problem.null_block }
   if @blocks.count == max_blocks { fail Problem.too_many_blocks }
 
   name = replace(edit fields.rest, [])
   if name.is_empty() { fail Problem.no_site }
   site = @sites.number(name) else fail Problem.site_not_utf8
-  @blocks.add(Block { offset: span.offset, size: span.size, site })
+  @blocks.add(Block { offset, size: Size(size), site })
 }
 
 // Returns none until the image line has been read.
@@ -277,13 +279,15 @@ pub fn Parser.finish(take self) -> HeapMap {
   Entries { image, roots, registers, blocks, sites, .. } = take entries
   sorted = blocks.finish()
   if sorted.first_overlap is some(id) {
-    fail BadMap.overlap(address_of(image.base, sorted, id - 1), address_of(image.base, sorted, id))
+    fail BadMap.overlap(
+      image.address_of(sorted.offset(id - 1)),
+      image.address_of(sorted.offset(id)),
+    )
   }
 
   proof sorted.is_as_surveyed()
   HeapMap {
-    base: image.base,
-    image_size: image.size,
+    layout: image.into_owned(),
     roots,
     registers,
     blocks: sorted,

@@ -3,7 +3,7 @@ test "a map with every kind of line" {
     "# a comment\n\nimage 0x1000 256\r\nroot 4096 0x10\nregister 0xFFFFFFFFFFFFFFFF\n"
       + "block 0x1040 8 List#push  (list.c:7) \n  block\t0x1020   32\tmain\nblock 0x10ff 0 main\nend"
   )
-  expect map.base == 0x1000 and map.image_size == 256
+  expect map.layout.address_of(0) == 0x1000 and map.layout.file_size == 256
   expect map.roots == [Span { offset: 0, size: 16 }]
   expect map.registers == [u64.max_value()]
   expect map.sites == ["List#push  (list.c:7)", "main"]

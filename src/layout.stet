@@ -111,6 +111,12 @@ pub fn Layout.place(self, address: u64, size: u64) -> Size? {
   Size(stretch.offset + Int(distance))
 }
 
+// Returns the offset that a value points at. For one in a gap, that's an offset in no region.
+pub fn Layout.offset_of(self, address: u64) -> Int {
+  stretch = @stretches[search(@stretches, address)]
+  if address < stretch.address { -1 } else { Int(stretch.offset_of(address)) }
+}
+
 // Sets the offset of each block, or `nowhere`. A block of size 0 needs its one address.
 pub simd fn Layout.place_blocks(self, addresses: [u64], sizes: [u64], edit offsets: [u64]) {
   require sizes.size == addresses.size, offsets.size == addresses.size
@@ -136,7 +142,6 @@ pub simd fn Layout.place_blocks(self, addresses: [u64], sizes: [u64], edit offse
 }
 
 // Turns addresses into their offsets' distances from the offset `origin`. None may be before that.
-// One in a gap gets an offset that's in no region.
 pub simd fn Layout.measure_from(self, origin: Size, edit values: [u64]) {
   simd512.enable()
   if @stretches is [only] {
@@ -189,6 +194,14 @@ pub fn Layout.address_of(self, offset: Size) -> u64 {
   stretch = @stretches[@stretches.partition_point(each => each.offset <= offset) - 1]
   if offset >= stretch.offset + stretch.size { panic("an offset in a gap has no address") }
   stretch.address + u64(offset - stretch.offset)
+}
+
+// Returns the lowest address that points at one of some offsets, and how many do. The first and the
+// last of the offsets have to be in regions.
+pub fn Layout.addresses_of(self, offset: Size, size: Size) -> (u64, u64) {
+  if size == 0 { return (0, 0) }
+  low = @address_of(offset)
+  (low, @address_of(offset + size - 1) - low + 1)
 }
 
 // Fills a buffer with the memory from an offset, and leaves alone the bytes that are in no region.

@@ -85,6 +85,7 @@ test "a value gets its byte's offset, or one that no byte has" (seed: u64) {
   drawn.layout.measure_from(origin, edit values)
   for n, distance in values {
     offset = Size(origin + Int(distance))
+    expect drawn.layout.offset_of(addresses[n]) == offset
     expect if offsets[n] is none { not offsets.has(offset) } else { offsets[n] == offset }
   }
 }

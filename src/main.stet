@@ -54,7 +54,10 @@ fn read_map_and_scan(map_source: io.File, image: io.File) -> (HeapMap, Graph) {
   map = map_file.read(map_source)
   graph = image.fail_if_changed(() => {
     actual = image.size()
-    if actual != map.image_size { fail WrongImageSize { expected: map.image_size, actual } }
+    if actual != map.layout.file_size {
+      fail WrongImageSize { expected: map.layout.file_size, actual }
+    }
+
     scanner.scan(map, read: (offset, edit buffer) => {
       if image.read_at(offset, edit buffer) < buffer.size { fail image.error(:changed) }
     })

@@ -83,7 +83,8 @@ fn whole_outcome(sample: Sample) -> Text {
     site: u32(sites.find(block.site) else panic("every site is listed")),
   })
 
-  "{sample.base} {sample.image.size} {roots} {sample.registers} {blocks} {sites}"
+  addresses = sample.blocks.map(block => block.address)
+  "{sample.image.size} {addresses} {roots} {sample.registers} {blocks} {sites}"
 }
 
 // Reading in parts may only give up on a bad line, or a first buffer with no image line.

@@ -11,7 +11,8 @@ fn parse(text: [u8]) -> HeapMap {
 // Returns all that a map says, or why it's refused.
 pub fn outcome(read: fn() -> HeapMap fails BadMap) -> Text {
   map = read() catch problem { return "{problem}" }
-  "{map.base} {map.image_size} {map.roots} {map.registers} {map.blocks.list()} {map.sites}"
+  addresses = List.filled_by(map.blocks.count(), id => map.address(id))
+  "{map.layout.file_size} {addresses} {map.roots} {map.registers} {map.blocks.list()} {map.sites}"
 }
 
 pub fn outcome_of(text: [u8]) -> Text { outcome(() => parse(text)) }

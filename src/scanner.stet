@@ -1,7 +1,7 @@
 // Tests every aligned word of the blocks and the roots as a possible pointer.
 //
-// The image is read in pieces, on all cores, and is never in memory as a whole. Its address is
-// aligned, so an aligned offset is an aligned address.
+// The image is read in pieces, on all cores, and is never in memory as a whole. Its regions'
+// addresses are aligned, so an aligned offset is an aligned address.
 import cores
 import ./block_index { BlockIndex }
 import ./block_table { BlockTable }
@@ -19,7 +19,7 @@ const jobs_at_once = 6
 // How many blocks ahead they're fetched.
 const lookahead = 128
 
-// Some words, by their numbers from the image's start.
+// Some words, by their numbers from offset 0.
 type Run { start: Size, end: Size }
 
 // Leaves out a word that's only partly in those bytes.
@@ -64,7 +64,7 @@ fn Findings.segment(self) -> Segment { Segment(@starts, @pointers) }
 
 type Outcome = segment(Segment) | part(Findings, is_last: Bool) | root(List<Pointer>)
 
-// `read` fills a buffer with the image's bytes from an offset.
+// `read` fills a buffer with the image's bytes from a position in its file.
 pub fn scan<E: Copy>(
   map: HeapMap,
   piece_words: Position = sieve.max_words,
@@ -81,9 +81,7 @@ pub fn scan<E: Copy>(
     (edit assembly, take outcomes) => for outcome in take outcomes { assembly.add(outcome) },
   )
   for value in map.registers {
-    // An address below the image wraps round to an offset beyond its end.
-    offset = Size.of(value -% map.base) else continue
-    if scanner.index.pointer_to(map.blocks, offset) is some(pointer) {
+    if scanner.index.pointer_to(map.blocks, map.layout.offset_of(value)) is some(pointer) {
       assembly.roots.push(pointer)
     }
   }
@@ -196,8 +194,8 @@ fn Scanner.scan_root<E>(
   for piece in words.split(@piece_words) {
     size = piece.end - piece.start
     sieve.cover(0, size)
-    read(piece.start * word_size, edit sieve.buffer(size))
-    sieve.sift(size, @map.base, @map.blocks, @index, edit pointers)
+    @map.layout.fill(piece.start * word_size, edit sieve.buffer(size), read)
+    sieve.sift(size, @map.layout, @map.blocks, @index, edit pointers)
   }
 
   pointers
@@ -240,11 +238,8 @@ fn Scanner.scan_blocks<E>(
     if count > 0 { covered_end = words_of(blocks, id + count - 1).end }
 
     (size, found_before) = (min(covered_end, limit) - at, found.pointers.size)
-
-    // A block may be in a last word that the image has only part of. That word is never covered.
-    whole = min(size, @map.image_size / word_size - at)
-    if whole > 0 { read(at * word_size, edit sieve.buffer(whole)) }
-    sieve.sift(size, @map.base, blocks, @index, edit found.pointers)
+    @map.layout.fill(at * word_size, edit sieve.buffer(size), read)
+    sieve.sift(size, @map.layout, blocks, @index, edit found.pointers)
     count_pointers_before(
       sieve,
       found_before,

@@ -9,6 +9,7 @@ import ./bit_set { count_below, has_rank, is_in, is_rest_of, ones_below }
 import ./block_index { BlockIndex, is_pointer_to }
 import ./block_table { BlockTable }
 import ./heap_map { word_size }
+import ./layout { Layout }
 import ./pointer { BlockId, Pointer }
 
 // A piece of this size stays in a core's cache from its read to the end of its scan.
@@ -77,9 +78,9 @@ pub inline fn Sieve.cover(edit self, start: Position, end: Position) {
   }
 }
 
-// The offset in the image that the word at a position would point at.
-pub spec fn Sieve.offset_at(self, position: Int, base: u64) -> Int {
-  word_at(@bytes, position) -% base
+// The offset that the word at a position would point at.
+pub spec fn Sieve.offset_at(self, position: Int, layout: Layout) -> Int {
+  layout.offset_of(word_at(@bytes, position))
 }
 
 // Whether the last piece's word at a position is a pointer, and how many are before it.
@@ -87,11 +88,11 @@ pub spec fn Sieve.has_found(self, position: Int) -> Bool { is_in(@found, positio
 
 pub spec fn Sieve.found_below(self, position: Int) -> Int { count_below(@found, position) }
 
-// Adds the pointers in the covered words to `pointers`, in order. `base` is the image's address.
+// Adds the pointers in the covered words to `pointers`, in order.
 pub fn Sieve.sift(
   edit self,
   words: Position,
-  base: u64,
+  layout: Layout,
   blocks: BlockTable,
   index: BlockIndex,
   edit pointers: List<Pointer>,
@@ -103,7 +104,7 @@ pub fn Sieve.sift(
 
   // Each covered word that points into a block gives that pointer, and no other word gives one.
   claim every position in 0..limit {
-    offset = (old self).offset_at(position, base)
+    offset = (old self).offset_at(position, layout)
     at = earlier + @found_below(position)
     if @has_found(position) {
       (old self).covers(position)
@@ -116,28 +117,28 @@ pub fn Sieve.sift(
 
   claim @has_counted_to(limit)
 
-  heap_address = base + u64(index.first)
+  (heap_address, heap_size) = layout.addresses_of(index.first, index.size)
   groups = words.ceil_div(group_words)
-  mark_plausible(@bytes, heap_address, u64(index.size), @edges, edit @found[..groups])
+  mark_plausible(@bytes, heap_address, heap_size, @edges, edit @found[..groups])
   @edges[..groups + 1].fill(0)
   @found[groups] = 0
   spec plausible = @found
   prove every position in 0..limit {
     is_in(plausible, position)
-      == ((old self).covers(position) and word_at(@bytes, position) -% heap_address < index.size)
+      == ((old self).covers(position) and word_at(@bytes, position) -% heap_address < heap_size)
   }
 
   count = list_positions(@found, groups, edit @found_before, edit @positions)
   start = pointers.size
   pointers.grow_by(count, Pointer(0, is_interior: false))
-  misses = @resolve(heap_address, blocks, index, edit pointers[start..])
+  misses = @resolve(layout, blocks, index, edit pointers[start..])
   if misses > 0 {
     remove_misses(@doubtful[..misses], @positions, groups, edit @found, edit pointers[start..])
     count_by_group(@found, groups, edit @found_before)
   }
 
   prove every position in 0..limit {
-    offset = (old self).offset_at(position, base)
+    offset = (old self).offset_at(position, layout)
     at = @found_below(position)
     if @has_found(position) {
       (old self).covers(position)
@@ -273,7 +274,7 @@ simd fn list_positions(
 // start of `doubtful`.
 simd fn Sieve.resolve(
   edit self,
-  heap_address: u64,
+  layout: Layout,
   blocks: BlockTable,
   index: BlockIndex,
   edit pointers: [Pointer],
@@ -282,21 +283,22 @@ simd fn Sieve.resolve(
   proved require index.is_of(blocks)
   claim result <= @doubtful.size and are_in_order(@doubtful[..result], pointers.size)
   claim pointers.size <= @positions.size and every n, pointer in pointers {
-    offset = index.first + (word_at(@bytes, @positions[n]) -% heap_address)
-    is_resolved(blocks, offset, pointer, is_among(@doubtful[..result], n))
+    offset = layout.offset_of(word_at(@bytes, @positions[n]))
+    if offset >= index.first {
+      is_resolved(blocks, offset, pointer, is_among(@doubtful[..result], n))
+    }
   }
 
   @distances.grow_to(pointers.size + lookahead, 0)
   edit distances = @distances[..pointers.size + lookahead]
   edit doubtful = @doubtful[..pointers.size]
   for n, position in @positions[..pointers.size] {
-    invariant every k in 0..n {
-      distances[k] == word_at(@bytes, @positions[k]) -% heap_address
-    }
+    invariant every k in 0..n { distances[k] == word_at(@bytes, @positions[k]) }
 
-    distances[n] = @bytes.load_le64(Int(position) * word_size) -% heap_address
+    distances[n] = @bytes.load_le64(Int(position) * word_size)
   }
 
+  layout.measure_from(index.first, edit distances[..pointers.size])
   doubts = look_up_all(distances, proof_only(blocks), index, edit pointers, edit doubtful)
   settle_doubts(distances, blocks, index, edit pointers, edit doubtful, doubts)
 }
