@@ -1,20 +1,22 @@
-// Reads the map: a text file that says where the image is in memory, and lists its roots and
-// blocks.
+// Reads the map: a text file that says where the image's regions are in memory, and lists its roots
+// and blocks.
 //
-//   image ADDRESS SIZE        first, and just once
+//   image ADDRESS SIZE        a region of memory, whose bytes come next in the file
+//   skip SIZE                 bytes of the file that aren't memory
 //   root ADDRESS SIZE         memory that the program can always reach
 //   register VALUE            a root that isn't in memory
 //   block ADDRESS SIZE SITE   an allocation, whose call site is the rest of the line
 //   end                       last, to show that the map wasn't cut short
 //
-// Addresses are checked here, and the rest of the program works in the layout's offsets.
+// Image and skip lines come first. Addresses are checked here, and the rest of the program works in
+// the layout's offsets.
 
 must only panic explicitly
 
 import ./block_lines
 import ./block_table { Block, BlockTable }
 import ./call_sites { CallSites, blank }
-import ./layout { Layout }
+import ./layout { Layout, Misfit }
 
 pub const word_size = 8
 
@@ -42,14 +44,16 @@ pub fn HeapMap.address(self, id: Int) -> u64 { @layout.address_of(@blocks.offset
 
 pub table Problem | message: Str {
   zero_byte       | "there's a zero byte, so it's damaged or isn't text"
-  unknown_line    | "expected image, root, register, block or end"
+  unknown_line    | "expected image, skip, root, register, block or end"
   image_not_first | "expected the image line first"
-  second_image    | "there's already an image line"
+  late_image      | "image and skip lines have to come first"
   after_end       | "nothing can come after end"
   bad_number      | "expected a number of up to 64 bits, in decimal or after 0x"
   extra_text      | "there's more text after the last number"
   unaligned_image | "the image's address isn't a multiple of 8"
   image_too_large | "the image is too large for its address"
+  region_overlaps | "this overlaps an earlier region"
+  file_too_large  | "the sizes add up to more than a file can hold"
   outside_image   | "this isn't all inside the image"
   null_block      | "a block can't be at address 0"
   no_site         | "the block has no call site"
@@ -91,7 +95,7 @@ fn Fields.finish(self) {
 // The parts of a large map share one layout.
 pub type Image = Frozen<Layout>
 
-// What the lines so far have said, from the image line on.
+// What the lines so far have said, once the image and skip lines are over.
 type Entries {
   image: Image,
   roots: List<Span> = [],
@@ -105,13 +109,17 @@ fn Entries.new(image: Image) -> Entries {
   Entries { image, blocks: block_table.Builder(image.end()) }
 }
 
-// Whether there have only been blank lines and comments, apart from the image line.
+// Whether there have only been blank lines and comments, apart from the image and skip lines.
 fn Entries.is_empty(self) -> Bool {
   @roots.is_empty() and @registers.is_empty() and @blocks.count == 0 and not @has_ended
 }
 
 // Takes a map some lines at a time, so that its text needn't be kept.
-pub type Parser { entries: Entries? = none, lines: Int = 0 }
+pub type Parser {
+  regions: layout.Builder = layout.Builder(),
+  entries: Entries? = none,
+  lines: Int = 0,
+}
 
 pub fn Parser.new() -> Parser { Parser {} }
 
@@ -136,7 +144,13 @@ pub fn Parser.add_line(edit self, line: [u8]) {
   if line.has(0) { fail BadMap.bad_line(@lines, :zero_byte) }
   var fields = Fields { rest: line.trim() }
   if fields.rest.is_empty() or fields.rest.starts_with("#") { return }
-  @add_entry(edit fields) catch problem { fail BadMap.bad_line(@lines, problem) }
+  @add_entry(edit fields) catch e {
+    fail BadMap.bad_line(@lines, match e {
+      Problem(problem) => problem
+      Misfit(:overlap) => :region_overlaps
+      Misfit(:too_large) => :file_too_large
+    })
+  }
 }
 
 // Adds the whole lines of `text` that start before `stop`, and returns how many bytes they have.
@@ -169,12 +183,14 @@ pub fn Parser.add_lines(edit self, text: [u8], stop: Size = Size.largest()) -> S
 
 fn Parser.add_entry(edit self, edit fields: Fields) {
   keyword = fields.word()
-  edit entries = @entries else {
-    if keyword != "image" { fail Problem.image_not_first }
-    @entries = Entries(read_image(edit fields))
-    return
+  if @entries is none {
+    if keyword == "image" { return add_region(edit @regions, edit fields) }
+    if keyword == "skip" { return add_skip(edit @regions, edit fields) }
+    if not @regions.has_region() { fail Problem.image_not_first }
+    @entries = Entries(Frozen.of(@regions.finish()))
   }
 
+  edit entries = @entries else panic("the image is laid out")
   if entries.has_ended { fail Problem.after_end }
   match keyword {
     "block" => entries.add_block(edit fields)
@@ -182,26 +198,26 @@ fn Parser.add_entry(edit self, edit fields: Fields) {
     "register" => entries.registers.push(fields.number())
     "end" if fields.rest.is_empty() => entries.has_ended = true
     "end" => fail Problem.after_end
-    "image" => fail Problem.second_image
+    "image" | "skip" => fail Problem.late_image
     else => fail Problem.unknown_line
   }
 
   fields.finish()
 }
 
-fn read_image(edit fields: Fields) -> Image {
-  base = fields.number()
-  image_size = Size.of(fields.number()) else fail Problem.image_too_large
+fn add_region(edit regions: layout.Builder, edit fields: Fields) {
+  address = fields.number()
+  size = Size.of(fields.number()) else fail Problem.image_too_large
   fields.finish()
-  if base % word_size != 0 { fail Problem.unaligned_image }
-  if i128(base) + image_size > 1 << 64 { fail Problem.image_too_large }
-  var regions = layout.Builder()
-  {
-    regions.add(base, image_size)
-    Frozen.of(regions.finish())
-  } catch _ {
-    fail Problem.image_too_large
-  }
+  if address % word_size != 0 { fail Problem.unaligned_image }
+  if i128(address) + size > 1 << 64 { fail Problem.image_too_large }
+  regions.add(address, size)
+}
+
+fn add_skip(edit regions: layout.Builder, edit fields: Fields) {
+  size = fields.number()
+  fields.finish()
+  regions.skip(size)
 }
 
 fn Entries.add_root(edit self, edit fields: Fields) {
@@ -224,10 +240,10 @@ fn Entries.add_block(edit self, edit fields: Fields) {
   @blocks.add(Block { offset, size: Size(size), site })
 }
 
-// Returns none until the image line has been read.
+// Returns none until the image and skip lines are known to be over.
 pub fn Parser.image(self) -> Image? { @entries?.image }
 
-// Returns a parser for any part of a map that comes after its image line.
+// Returns a parser for any part of a map that comes after its image and skip lines.
 pub fn Parser.for_part(image: Image, part_size: Size) -> Parser {
   var entries = Entries(image)
   entries.blocks.reserve(part_size / usual_line_size)
@@ -255,7 +271,7 @@ pub fn Parser.append(edit self, take part: Parser) -> Bool {
     (old part).entry_count() == 0 and not (old part).has_ended()
   }
 
-  edit entries = @entries else panic("a part comes after the image line")
+  edit entries = @entries else panic("a part comes after the image lines")
   more = take part.entries else panic("a part knows the image")
   if entries.has_ended { return more.is_empty() }
   Entries { roots, registers, blocks, sites, has_ended, .. } = take more

@@ -24,7 +24,20 @@ fn problem_in(line: [u8]) -> Problem? {
 
 test problem_in {
   "blocks 0x1000 8 a"                 => :unknown_line
-  "image 0x1000 256"                  => :second_image
+  "image 0x1000 256"                  => :region_overlaps
+  "image 0xff8 9"                     => :region_overlaps
+  "image 0x10f8 1"                    => :region_overlaps
+  "image 0 0x2000"                    => :region_overlaps
+  "image 0xff8 8"                     => none
+  "image 0x1100 1"                    => none
+  "image 0x1008 0"                    => none
+  "image 0x1004 8"                    => :unaligned_image
+  "image 0xfffffffffffffff8 9"        => :image_too_large
+  "image 0x2000 0x100000000000000"    => :file_too_large
+  "skip 0"                            => none
+  "skip"                              => :bad_number
+  "skip 8 8"                          => :extra_text
+  "skip 0xffffffffffffffff"           => :file_too_large
   "root 0x1000"                       => :bad_number
   "root 0x 8"                         => :bad_number
   "root 0x1000 -8"                    => :bad_number
@@ -52,6 +65,32 @@ test "the image line is checked" {
   expect parse("image 0 8\nblock 0 8 a") fails :bad_line(2, :null_block)
 }
 
+test "image and skip lines come first, and a skip line isn't an image line" {
+  early = each("root 8 0", "register 8", "block 8 8 a")
+  late = each("image 16 8", "image 8 8", "image", "skip 0")
+  expect parse("image 8 8\n{early}\n{late}\nend") fails :bad_line(3, :late_image)
+  expect parse("skip 8\n") fails :no_image
+  expect parse("skip 8\n{each(early, "end", "what")}") fails :bad_line(2, :image_not_first)
+}
+
+test "the first region that overlaps an earlier one is the bad line, whatever follows" {
+  lines = "image 64 16\nimage 8 16\nimage 72 8\nimage 16 8\n"
+  expect parse(lines + each("", "end", "image 4 8", "what")) fails :bad_line(3, :region_overlaps)
+}
+
+test "a root or a block may run across regions that touch, but not into a gap" {
+  regions = "image 0x1110 8\nimage 0x1100 12\nimage 0x1008 0\nimage 0x2000 0\n"
+  for line in ["root 0x1000 268", "block 0x1000 268 a", "root 0x110c 0", "root 0x2000 0"] {
+    expect problem_in(regions + line) is none
+  }
+
+  for line in [
+    "root 0x1000 269", "root 0x110d 0", "block 0x1108 16 a", "block 0x110c 0 a", "block 0x2000 0 a",
+  ] {
+    expect problem_in(regions + line) == :outside_image
+  }
+}
+
 test "the end line is the word alone, in lower case, after the image line" {
   expect parse(
     "image 8 8\n{each("", " \t")}end{each("", " \t", "\r", "\r\n", "\n \n #\n")}"
@@ -68,7 +107,9 @@ test "the end line is the word alone, in lower case, after the image line" {
 }
 
 test "any line after the end line is refused as that, unless it has a zero byte" {
-  for line in ["end", "image 8 8", "root 8 8", "register 8", "block 8 8 a", "block 8", "what"] {
+  for line in [
+    "end", "image 8 8", "skip 8", "root 8 8", "register 8", "block 8 8 a", "block 8", "what",
+  ] {
     expect parse("image 8 8\nend\n\n{line}") fails :bad_line(4, :after_end)
   }
 

@@ -122,7 +122,7 @@ test "if several things are wrong, the message is for the first in a fixed order
   wrong_size = log_lines.replace(" 64\n", " 72\n")
   with_tool(() => {
     expect check_queue("{wrong_size}{overlap}blo\nroot")
-      == refusal("in the map, line 5: expected image, root, register, block or end")
+      == refusal("in the map, line 5: expected image, skip, root, register, block or end")
     expect check_queue("# nothing\n") == refusal("in the map, there's no image line")
     expect check_queue(log_lines + overlap) == refusal(cut_short)
     expect check_queue(wrong_size + overlap) == refusal(cut_short)
@@ -207,7 +207,7 @@ test "a map that's still being written, or is rewritten, is refused" with scenar
 
     // An earlier map is whole too. Reading the new one up to the old size stops at "bloc".
     earlier = start + "end\n"
-    torn = refusal("in the map, line 4: expected image, root, register, block or end")
+    torn = refusal("in the map, line 4: expected image, skip, root, register, block or end")
     outcomes =
       outcomes_of_rewrites(() => write_file("map", earlier), () => write_file("map", whole))
     outcomes.dedup()

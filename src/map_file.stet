@@ -38,12 +38,16 @@ fn read_in_parts<E: Copy>(
   buffer_size: Size = default_buffer_size,
   read_at: concurrent fn(Int, edit [u8]) -> Int fails E,
 ) -> Parser {
-  var start = List.filled(min(buffer_size, size), u8(0)), first = Parser()
+  var start = List.filled(min(byte_order_mark.size, size), u8(0)), first = Parser()
   if read_at(0, edit start) < start.size { fail NeedsReadingInOrder {} }
-  mark_size = if start.starts_with(byte_order_mark) { byte_order_mark.size } else { 0 }
-  rest = mark_size + first.add_lines(start[mark_size..])
-  image = first.image() else fail NeedsReadingInOrder {}
+  var rest = if start.starts_with(byte_order_mark) { byte_order_mark.size } else { 0 }
 
+  // Every part needs all of the image and skip lines.
+  while first.image() is none and rest < size {
+    rest = read_lines(edit first, rest, min(rest + buffer_size, size), size, buffer_size, read_at)
+  }
+
+  image = first.image() else return first
   cores.fold(
     List.filled_by((size - rest).ceil_div(part_size), n => rest + n * part_size),
     :in_order,
@@ -63,8 +67,23 @@ fn read_part<E>(
   read_at: fn(Int, edit [u8]) -> Int fails E,
 ) -> Parser {
   // The line that has the byte before `from` belongs to an earlier part.
-  var parser = Parser.for_part(image, stop - from), at = from - 1, is_in_earlier_line = true
-  var buffer = List.filled(buffer_size, u8(0))
+  var parser = Parser.for_part(image, stop - from)
+  _ = read_lines(edit parser, from - 1, stop, file_size, buffer_size, read_at, skips_first: true)
+  parser.end_part()
+  parser
+}
+
+// Adds the lines from `from` that start before `stop`, and returns the position after them.
+fn read_lines<E>(
+  edit parser: Parser,
+  from: Int,
+  stop: Int,
+  file_size: Size,
+  buffer_size: Size,
+  read_at: fn(Int, edit [u8]) -> Int fails E,
+  skips_first: Bool = false,
+) -> Int {
+  var buffer = List.filled(buffer_size, u8(0)), at = from, is_in_earlier_line = skips_first
   while at < stop {
     size = min(buffer.size, file_size - at)
     if read_at(at, edit buffer[..size]) < size { fail NeedsReadingInOrder {} }
@@ -75,19 +94,19 @@ fn read_part<E>(
       continue
     }
 
+    // A line with a zero byte is refused without looking for its end, which may be gigabytes away.
     used = parser.add_lines(text, stop - at)
     if used > 0 {
       at += used
-    } else if at + size < file_size {
+    } else if at + size < file_size and not text.has(0) {
       buffer.grow_by(buffer.size, 0)
     } else {
       parser.add_line(text)
-      break
+      return file_size
     }
   }
 
-  parser.end_part()
-  parser
+  at
 }
 
 fn read_in_order(take from: io.Reader) -> HeapMap {

@@ -20,8 +20,7 @@ test "a map in parts reads as it does a line at a time" (seed: u64) {
     if parts_of(text, part_size, buffer_size, text.size) is some(parser) {
       expect plain_map.outcome(() => parser.finish()) == expected
     } else {
-      (whole_lines, _) = text.first_items(buffer_size).cut_last('\n')
-      expect expected.starts_with("line ") or not whole_lines.contains("image")
+      expect expected.starts_with("line ")
     }
   }
 }
@@ -32,6 +31,16 @@ test "a part may end at any byte" {
   for part_size in 1..text.size {
     parser = parts_of("\u{feff}{text}", part_size, 16, text.size + 3) else panic("it's refused")
     expect plain_map.outcome(() => parser.finish()) == plain_map.outcome_of(text)
+  }
+}
+
+test "image and skip lines may fill many buffers, but none may come in a later part" {
+  start = "skip 3\nimage 64 8\n#{"x".repeat(40)}\nimage 8 56\nskip 1\nimage 800 8\nblock 56 16 a\n"
+  (text, late) = (start + "root 800 8\nend", start + each("skip 0", "image 72 8") + "\nend")
+  for size in 1..text.size {
+    parser = parts_of(text, size, size, text.size) else panic("it's refused")
+    expect plain_map.outcome(() => parser.finish()) == plain_map.outcome_of(text)
+    expect parts_of(late, size, size, late.size) is none
   }
 }
 
@@ -46,10 +55,10 @@ test "only blank lines and comments may follow the end line, wherever a part end
   }
 }
 
-test "a late image line, or a file that has shrunk, is left to be read in order" {
+test "a file that has shrunk is left to be read in order, but not one with a late image line" {
   text = "# a comment\nimage 8 64\nblock 8 8 a\n"
   expect parts_of(text, 8, 30, text.size) is not none
-  expect parts_of(text, 8, 16, text.size) is none
+  expect parts_of(text, 8, 16, text.size) is not none
   expect parts_of(text, 8, 30, text.size + 1) is none
 }
 
@@ -87,7 +96,7 @@ fn whole_outcome(sample: Sample) -> Text {
   "{sample.image.size} {addresses} {roots} {sample.registers} {blocks} {sites}"
 }
 
-// Reading in parts may only give up on a bad line, or a first buffer with no image line.
+// Reading in parts may only give up on a bad line.
 fn check_every_way(text: [u8], expected: Str) {
   expect plain_map.outcome_of(text) == expected
   expect plain_map.outcome(() => heap_map.parse(text)) == expected
@@ -95,9 +104,7 @@ fn check_every_way(text: [u8], expected: Str) {
     if parts_of(text, part_size, buffer_size, text.size) is some(parser) {
       expect plain_map.outcome(() => parser.finish()) == expected
     } else {
-      start = text.first_items(buffer_size)
-      whole_lines = start[..start.find_last('\n') else 0]
-      expect expected.starts_with("line ") or not whole_lines.contains("image")
+      expect expected.starts_with("line ")
     }
   }
 }
