@@ -6,7 +6,9 @@ fn check(text: [u8]) {
   expect plain_map.outcome(() => heap_map.parse(text)) == plain_map.outcome_of(text)
 }
 
-test "a map reads as it does a line at a time" (seed: u64) { check(samples.random_map_text(seed)) }
+test "a map reads as it does a line at a time" (seed: u64) {
+  check(samples.random_map_text(seed, has_regions: each(false, true)))
+}
 
 // A line is only read quickly if this much comes after it.
 const padding = "#".repeat(reach)

@@ -496,8 +496,7 @@ test "a call site can't send codes to the terminal" with scenarios {
   with_tool(() => { expect not check(sample).stdout.contains("\u{1b}") })
 }
 
-test "the list of blocks is the plain version's" (seed: u64) with scenarios {
-  sample = samples.random_sample(seed)
+fn plain_list(sample: Sample) -> CommandResult {
   (names, places) = (model.class_names(sample), model.places(sample))
   var expected = "address\tsize\tclass\tleak\trole\tsite\n"
   for id, block in sample.blocks {
@@ -512,9 +511,29 @@ test "the list of blocks is the plain version's" (seed: u64) with scenarios {
     expected.add("\t{block.site}\n")
   }
 
+  CommandResult { exit_code: u8(names.has("lost")), stdout: expected }
+}
+
+test "the list of blocks is the plain version's" (seed: u64) with scenarios {
+  sample = samples.random_sample(seed)
+  with_tool(() => { expect check(sample, "--blocks") == plain_list(sample) })
+}
+
+test "the output doesn't depend on how memory is divided, ordered or padded" (seed: u64)
+    with scenarios {
+  var rng = random.new(seed)
+  has_gaps = seed % 3 > 0
+  sample = if has_gaps { samples.spread_sample(seed) } else { samples.random_sample(seed) }
+  (image, map) = sample.dump(edit rng)
+  (other_image, other_map) = if has_gaps {
+    sample.dump(edit rng)
+  } else {
+    (sample.image, sample.map_text())
+  }
+
   with_tool(() => {
-    expect check(sample, "--blocks")
-      == CommandResult { exit_code: u8(names.has("lost")), stdout: expected }
+    expect check_files(image, map, "--blocks") == plain_list(sample)
+    expect check_files(image, map) == check_files(other_image, other_map)
   })
 }
 

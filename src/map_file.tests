@@ -14,7 +14,7 @@ fn parts_of(text: [u8], part_size: Size, buffer_size: Size, size: Size) -> Parse
 }
 
 test "a map in parts reads as it does a line at a time" (seed: u64) {
-  text = samples.random_map_text(seed)
+  text = samples.random_map_text(seed, has_regions: each(false, true))
   expected = plain_map.outcome_of(text)
   for (part_size, buffer_size) in [(97, 64), (300, 200), (1000, 5000)] {
     if parts_of(text, part_size, buffer_size, text.size) is some(parser) {

@@ -14,12 +14,22 @@ fn hit(sample: Sample, value: u64) -> Hit? {
   none
 }
 
+fn word_at(sample: Sample, address: u64) -> u64 {
+  for region in sample.beyond {
+    if address >= region.address and address - region.address < u64(region.bytes.size) {
+      return region.bytes.load_le64(Int(address - region.address))
+    }
+  }
+
+  sample.image.load_le64(Int(address - sample.base))
+}
+
 // The pointers in the aligned words of some memory.
 pub fn hits_in(sample: Sample, address: u64, size: u64) -> List<Hit> {
   var hits = List<Hit>()
   for i in 0..Int(size) - 7 {
     if (address + u64(i)) % 8 != 0 { continue }
-    word = sample.image.load_le64(Int(address - sample.base) + i)
+    word = word_at(sample, address + u64(i))
     if hit(sample, word) is some(found) { hits.push(found) }
   }
 

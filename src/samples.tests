@@ -8,7 +8,10 @@ pub data Sample {
   blocks: List<SampleBlock> = [],  // in order of address
   roots: List<(u64, u64)> = [],    // each one's address and size
   registers: List<u64> = [],
+  beyond: List<SampleRegion> = [],  // more memory, which only `dump` saves
 }
+
+pub data SampleRegion { address: u64, bytes: List<u8> }
 
 pub data SampleBlock { address: u64, size: u64, site: Text }
 
@@ -26,11 +29,74 @@ pub fn Sample.lines_before_end(self) -> List<Text> {
 
 pub fn Sample.map_text(self) -> Text { @lines_before_end().join("") + "end\n" }
 
+// Returns an image and a map of the same memory, cut into regions at random and saved in any order.
+// Its skipped bytes would keep blocks alive if they were tested.
+pub fn Sample.dump(self, edit rng: random.Rng) -> (List<u8>, Text) {
+  var regions = List<SampleRegion>()
+  most_words = [1, 5, 200][rng.below(3)]
+  for whole in [SampleRegion { address: @base, bytes: @image }] + @beyond {
+    var at = 0
+    while at < whole.bytes.size {
+      bytes = whole.bytes[at..].first_items(8 * rng.below(most_words + 1))
+      regions.push(SampleRegion { address: whole.address + u64(at), bytes })
+      at += bytes.size
+    }
+  }
+
+  rng.shuffle(edit regions)
+  var image = List<u8>(), map = ""
+  for n in 0..=regions.size {
+    if rng.below(3) == 0 {
+      size = [0, 3, 8][rng.below(3)]
+      image.extend(random_address(self, edit rng).le_bytes()[..size])
+      map.add("skip {size}\n")
+    }
+
+    region = regions.get(n) else break
+    image.extend(region.bytes)
+    map.add("image {region.address} {region.bytes.size}\n")
+  }
+
+  (image, map + @lines_before_end()[1..].join("") + "end\n")
+}
+
+// Returns a few heaps that point into each other and into the gaps between them. They may touch, or
+// be as far apart as the address space allows.
+pub fn spread_sample(seed: u64) -> Sample {
+  var rng = random.new(seed), sample = Sample { base: 0, image: [] }
+  var address = [u64(0), 0x60_1008][rng.below(2)]
+  for left in reverse 0..2 + rng.below(4) {
+    part = random_sample(u64(rng.below(1 << 40)), max_size: 400)
+    if left == 0 and rng.below(3) == 0 {
+      address = (u64.max_value() - u64(part.image.size - 1)) / 8 * 8
+    }
+
+    sample.beyond.push(SampleRegion { address, bytes: List.filled(part.image.size, u8(0)) })
+    for (start, size) in part.roots { sample.roots.push((start - part.base + address, size)) }
+    for block in part.blocks {
+      sample.blocks.push(SampleBlock { ..block, address: block.address - part.base + address })
+    }
+
+    gap = [0, 8, 64, u64(8) << rng.below(58)][rng.below(4)]
+    if left > 0 { address += u64(part.image.size.round_up(8)) + gap }
+  }
+
+  for n in 0..sample.beyond.size {
+    for at in 0..sample.beyond[n].bytes.size - 7 by 8 {
+      value = random_address(sample, edit rng)
+      if rng.below(2) == 0 { sample.beyond[n].bytes.store_le64(at, value) }
+    }
+  }
+
+  for _ in 0..rng.below(3) { sample.registers.push(random_address(sample, edit rng)) }
+  sample
+}
+
 // Returns a heap with blocks of awkward sizes and alignments, which may be at either end of the
 // address space. Pointers and near misses are anywhere, even in free memory or across two words.
-pub fn random_sample(seed: u64) -> Sample {
+pub fn random_sample(seed: u64, max_size: Size = 1500) -> Sample {
   var rng = random.new(seed)
-  size = 1 + rng.below(1500)
+  size = 1 + rng.below(max_size)
   base = [0, 0x7f00_0000_1008, (u64.max_value() - u64(size - 1)) / 8 * 8][rng.below(3)]
   var sample = Sample { base, image: List.filled(size, u8(0)) }, offset = 1 + rng.below(80)
   loop {
@@ -127,13 +193,20 @@ pub fn drawn(block_count: Size, pointers: Str) -> Sample {
 
 // Returns a map whose lines are written in all the ways that a map allows. Half of these maps then
 // have one byte changed, which usually damages them.
-pub fn random_map_text(seed: u64) -> List<u8> {
+pub fn random_map_text(seed: u64, has_regions: Bool = false) -> List<u8> {
   var rng = random.new(seed)
   base = [u64(0), 0x7f00_0000_1008, 0xffff_ff00_0000_0000][rng.below(3)]
   step = 1 << (4 + 6 * rng.below(6))
   var slots = List.filled_by(rng.below(40), slot => slot + 1)
   rng.shuffle(edit slots)
-  var text = "# a map\n\nimage {base} {(slots.size + 1) * step}\n"
+  var text = "# a map\n\nimage {base} {if has_regions { step } else { (slots.size + 1) * step }}\n"
+  if has_regions {
+    // A few blocks will run into the gap after a short region.
+    for slot in reverse slots {
+      text.add("image {base + u64(slot * step)} {step - rng.below(2)}\nskip {rng.below(9)}\n")
+    }
+  }
+
   for slot in slots {
     address = random_spelling(base + u64(slot * step), edit rng)
     size = random_spelling(u64(rng.below(step + 1)), edit rng)

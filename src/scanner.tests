@@ -67,6 +67,20 @@ test "so it does however far apart the blocks are" (seed: u64) {
   }
 }
 
+test "so it does in memory that has gaps, however that's saved" (seed: u64) {
+  var rng = random.new(seed)
+  sample = samples.spread_sample(seed)
+  (image, text) = sample.dump(edit rng)
+  map = heap_map.parse(text)
+  held = sample.blocks.map(block => model.hits_in(sample, block.address, block.size))
+  for piece_words in [1, 3, 70, sieve.max_words] {
+    found =
+      scan(map, piece_words, (at, edit buffer) => buffer.copy_from(image[at..at + buffer.size]))
+    expect hits(found.roots) == model.root_hits(sample)
+    expect List.filled_by(held.size, id => hits_at(found, id)) == held
+  }
+}
+
 test "only whole, aligned words of a block or a root count" {
   var sample = Sample {
     base: 0x1000,
