@@ -290,7 +290,10 @@ pub fn Parser.finish(take self) -> HeapMap {
   // A map that may have been cut short is never accepted.
   claim if succeeds { (old self).has_ended() }
 
-  entries = take @entries else fail BadMap.no_image
+  entries = take @entries else {
+    fail if @regions.has_region() { BadMap.no_end } else { BadMap.no_image }
+  }
+
   if not entries.has_ended { fail BadMap.no_end }
   Entries { image, roots, registers, blocks, sites, .. } = take entries
   sorted = blocks.finish()

@@ -73,6 +73,10 @@ test "image and skip lines come first, and a skip line isn't an image line" {
   expect parse("skip 8\n{each(early, "end", "what")}") fails :bad_line(2, :image_not_first)
 }
 
+test "a map that stops among its image and skip lines lacks its end line, and not its image" {
+  expect parse("image 8 8" + each("", "\n", "\nskip 1\n", "\nimage 64 8\n#")) fails :no_end
+}
+
 test "the first region that overlaps an earlier one is the bad line, whatever follows" {
   lines = "image 64 16\nimage 8 16\nimage 72 8\nimage 16 8\n"
   expect parse(lines + each("", "end", "image 4 8", "what")) fails :bad_line(3, :region_overlaps)
