@@ -10,20 +10,38 @@ data Options {
   blocks: Size = 10_000_000,  // how many blocks to allocate
   largest: Size = 2000,       // the most blocks in a structure that isn't lost
   mixed_sites: Bool,          // give each block any call site, and not one of its structure's three
-}
+  regions: Size = 1,          // how many regions to spread the blocks over
+} where 1 <= regions <= max(blocks, 1), "there has to be a region, and a block for each"
 
 Options is cli.Cli { folder as "FOLDER" }
 
 const base = 0x7f3a_4000_0000
+const spread = 46_000_000_000_000
 const root_bytes = 1 << 20
 const site_count = 2000
 const shared_count = 1000
 
 type Shape = tree | tree_with_parents | chain | double_chain | ring
-type Block { offset: Int, size: Int, site: Int = 0, pointers: Int = 0, is_used: Bool = false }
+type Region { address: Int, offset: Int, size: Int }
+
+type Block {
+  offset: Int,
+  address: Int = 0,
+  size: Int,
+  site: Int = 0,
+  pointers: Int = 0,
+  is_used: Bool = false,
+}
 
 // `unused` has every block that's not yet in a structure, in random order.
-type Heap { rng: Rng, image: List<u8>, blocks: List<Block>, unused: List<Int>, roots: Int = 0 }
+type Heap {
+  rng: Rng,
+  image: List<u8>,
+  blocks: List<Block>,
+  unused: List<Int>,
+  roots: Int = 0,
+  regions: List<Region> = [],
+}
 
 fn random_size(edit rng: Rng) -> Int {
   match rng.below(500) {
@@ -55,6 +73,20 @@ fn Heap.new(block_count: Size) -> Heap {
   Heap { rng, image, blocks, unused }
 }
 
+// Cuts the heap between blocks. As in a process, most regions are crowded together at one end.
+fn Heap.divide(edit self, count: Size) {
+  var offset = 0, shift = base - if count > 1 { spread } else { 0 }
+  far = count.ceil_div(10)
+  for n in 0..count {
+    (first, next) = (@blocks.size * n / count, @blocks.size * (n + 1) / count)
+    end = @blocks.get(next)?.offset else @image.size
+    for edit block in @blocks[first..next] { block.address = shift + block.offset }
+    @regions.push(Region { address: shift + offset, offset, size: end - offset })
+    offset = end
+    shift += if n < far { (spread / far).round_up(4096) } else { 4096 }
+  }
+}
+
 // Returns a block that's in no structure yet. Half of the time it's one close to `neighbor`.
 fn Heap.allocate(edit self, neighbor: Int?) -> Int? {
   if neighbor is some(near) and @rng.below(2) == 0 {
@@ -69,7 +101,7 @@ fn Heap.allocate(edit self, neighbor: Int?) -> Int? {
   }
 }
 
-fn Heap.address(self, id: Int) -> u64 { u64(base + @blocks[id].offset) }
+fn Heap.address(self, id: Int) -> u64 { u64(@blocks[id].address) }
 
 // The smallest block has room for four pointers.
 fn Heap.link(edit self, from: Int, address: u64) {
@@ -148,6 +180,7 @@ fn Heap.fill(edit self, options: Options) {
 fn main() -> u8 {
   options = cli.read<Options>("server_heap") catch e { return cli.report(e) }
   var heap = Heap(options.blocks)
+  heap.divide(options.regions)
   heap.fill(options)
   folder = options.folder.path()
   io.save("{folder}/server.image", heap.image, durable: false)
@@ -156,9 +189,10 @@ fn main() -> u8 {
   sites = List.filled_by(site_count, n => "{verbs[n % 5]}_item_{n} (src/part_{n % 97}.c:{n % 613})")
   heap.rng.shuffle(edit heap.blocks)
   io.save_with("{folder}/server.map", durable: false, add => {
-    add("image 0x{base.hex(1)} {heap.image.size}\nroot 0x{base.hex(1)} {root_bytes}\n")
+    for region in heap.regions { add("image 0x{region.address.hex(1)} {region.size}\n") }
+    add("root 0x{heap.regions[0].address.hex(1)} {root_bytes}\n")
     for block in heap.blocks {
-      add("block 0x{(base + block.offset).hex(1)} {block.size} {sites[block.site]}\n")
+      add("block 0x{block.address.hex(1)} {block.size} {sites[block.site]}\n")
     }
 
     add("end\n")
