@@ -4,13 +4,15 @@
 // with each gap shrunk to a few bytes. So they sort as addresses do, they stay close together, and
 // they don't depend on how the memory was divided or saved.
 import sorted { SortedMap }
+import cpu/simd
 import cpu/simd512
 
 // A gap shrinks by a multiple of this, so that blocks which were aligned alike still are.
 const kept_alignment = 64
 
-// How many addresses are searched for side by side.
-const lanes = 8
+// How many addresses are searched for side by side. They fill several vectors, so that each
+// vector's loads overlap the others'.
+const lanes = 32
 
 // Stands for the place of bytes that aren't all in regions.
 pub const nowhere = u64.max_value()
@@ -122,6 +124,7 @@ pub simd fn Layout.place_blocks(self, addresses: [u64], sizes: [u64], edit offse
   require sizes.size == addresses.size, offsets.size == addresses.size
 
   simd512.enable()
+  simd.enable_gathers()
   if @stretches is [only] {
     for n, edit offset in offsets { offset = only.place_block(addresses[n], sizes[n]) }
     return
@@ -144,6 +147,7 @@ pub simd fn Layout.place_blocks(self, addresses: [u64], sizes: [u64], edit offse
 // Turns addresses into their offsets' distances from the offset `origin`. None may be before that.
 pub simd fn Layout.measure_from(self, origin: Size, edit values: [u64]) {
   simd512.enable()
+  simd.enable_gathers()
   if @stretches is [only] {
     for edit value in values { value = only.offset_of(value) -% u64(origin) }
     return
