@@ -3,6 +3,8 @@
 // Regions that touch make one *stretch*. Offsets count through the stretches in order of address,
 // with each gap shrunk to a few bytes. So they sort as addresses do, they stay close together, and
 // they don't depend on how the memory was divided or saved.
+part proofs/layout
+
 import sorted { SortedMap }
 import cpu/simd
 import cpu/simd512
@@ -40,6 +42,29 @@ type Extent { offset: Size, size: Size, position: Size }
 // Its lists are in order of address.
 pub type Layout { pub readonly file_size: Size, stretches: List<Stretch>, extents: List<Extent> }
   where stretches.size > 0
+  claim are_apart(@stretches)
+
+// Whether a region has a byte at that address, and that's its offset.
+pub spec fn Layout.is_at(self, address: Int, offset: Int) -> Bool {
+  any stretch in @stretches { stretch.is_at(address, offset) }
+}
+
+// The offset that a value points at. For one in a gap, that's an offset in no region.
+pub spec fn Layout.target_of(self, address: u64) -> Int {
+  opaque
+  n = @stretches.find_last_where(each => each.address <= address) else return -1
+  @stretches[n].offset + min(address - @stretches[n].address, @stretches[n].size)
+}
+
+// A byte's address points at its offset, and every other value points below or above it as the
+// value is. So a value in a gap points at no byte, and offsets sort as addresses do.
+pub proof fn Layout.only_its_address_points_at(self, address: u64, offset: Int, value: u64) {
+  require @is_at(address, offset)
+  claim (@target_of(value) < offset) == (value < address)
+  claim (@target_of(value) > offset) == (value > address)
+
+  unfold @target_of(value)
+}
 
 pub type Misfit = overlap | too_large
 
@@ -78,6 +103,8 @@ pub fn Builder.finish(self) -> Layout {
   var stretches = List<Stretch>(), extents = List<Extent>()
   var stretch = Stretch { address: regions[0].address, size: 0, offset: 0 }
   for region in regions {
+    invariant are_apart(stretches) and every earlier in stretches { earlier.is_before(stretch) }
+
     gap = i128(region.address) - stretch.address - stretch.size
     if gap > 0 {
       stretches.push(stretch)
@@ -113,9 +140,12 @@ pub fn Layout.place(self, address: u64, size: u64) -> Size? {
   Size(stretch.offset + Int(distance))
 }
 
-// Returns the offset that a value points at. For one in a gap, that's an offset in no region.
 pub fn Layout.offset_of(self, address: u64) -> Int {
-  stretch = @stretches[search(@stretches, address)]
+  claim result == @target_of(address)
+
+  n = search(@stretches, address)
+  proof @found_has_target(address, n)
+  stretch = @stretches[n]
   if address < stretch.address { -1 } else { Int(stretch.offset_of(address)) }
 }
 
@@ -146,29 +176,50 @@ pub simd fn Layout.place_blocks(self, addresses: [u64], sizes: [u64], edit offse
 
 // Turns addresses into their offsets' distances from the offset `origin`. None may be before that.
 pub simd fn Layout.measure_from(self, origin: Size, edit values: [u64]) {
+  claim every n, value in values { @is_measured((old values)[n], origin, value) }
+
   simd512.enable()
   simd.enable_gathers()
   if @stretches is [only] {
-    for edit value in values { value = only.offset_of(value) -% u64(origin) }
+    for n, edit value in values {
+      invariant @are_measured_to(old values, origin, values, n)
+
+      proof @found_has_target(value, 0)
+      value = only.offset_of(value) -% u64(origin)
+    }
+
     return
   }
 
   rows = values.size / lanes
   for row in 0..rows {
+    invariant @are_measured_to(old values, origin, values, row * lanes)
+
     first = row * lanes
     found = search_row(@stretches, values[first..first + lanes])
+    prove every k in 0..lanes { is_found(@stretches, (old values)[first + k], found[k]) }
     for k in 0..lanes {
+      invariant @are_measured_to(old values, origin, values, first + k)
+
+      proof @found_has_target(values[first + k], found[k])
       values[first + k] = @stretches[found[k]].offset_of(values[first + k]) -% u64(origin)
     }
   }
 
   for n in rows * lanes..values.size {
-    values[n] = @stretches[search(@stretches, values[n])].offset_of(values[n]) -% u64(origin)
+    invariant @are_measured_to(old values, origin, values, n)
+
+    found = search(@stretches, values[n])
+    proof @found_has_target(values[n], found)
+    values[n] = @stretches[found].offset_of(values[n]) -% u64(origin)
   }
 }
 
 // Returns the last stretch that starts by an address, or else the first.
 inline fn search(stretches: [Stretch], address: u64) -> Size {
+  proved require stretches.size > 0, are_apart(stretches)
+  claim is_found(stretches, address, result)
+
   max(stretches.partition_point(each => each.address <= address) - 1, 0)
 }
 
@@ -176,13 +227,21 @@ inline fn search(stretches: [Stretch], address: u64) -> Size {
 // stretches at random, so it has no branch that depends on them.
 inline fn search_row(stretches: [Stretch], addresses: [u64]) -> [Size; lanes] {
   require stretches.size > 0, addresses.size == lanes
+  proved require are_apart(stretches)
+  claim every k in 0..lanes { is_found(stretches, addresses[k], result[k]) }
 
   var found: [Size; lanes] = [0; lanes], count = stretches.size
   while count > 1 {
     invariant count >= 1 and every k in 0..lanes { found[k] + count <= stretches.size }
+    invariant every k in 0..lanes { is_found_among(stretches, addresses[k], found[k], count) }
 
     half = count / 2
     for k in 0..lanes {
+      invariant every each in 0..lanes {
+        left = if each < k { count - half } else { count }
+        is_found_among(stretches, addresses[each], found[each], left)
+      }
+
       middle = found[k] + half
       found[k] = if stretches[middle].address <= addresses[k] { middle } else { found[k] }
     }
@@ -195,6 +254,8 @@ inline fn search_row(stretches: [Stretch], addresses: [u64]) -> [Size; lanes] {
 
 // The offset has to be that of a byte in a region.
 pub fn Layout.address_of(self, offset: Size) -> u64 {
+  claim @is_at(result, offset)
+
   stretch = @stretches[@stretches.partition_point(each => each.offset <= offset) - 1]
   if offset >= stretch.offset + stretch.size { panic("an offset in a gap has no address") }
   stretch.address + u64(offset - stretch.offset)
@@ -203,9 +264,20 @@ pub fn Layout.address_of(self, offset: Size) -> u64 {
 // Returns the lowest address that points at one of some offsets, and how many do. The first and the
 // last of the offsets have to be in regions.
 pub fn Layout.addresses_of(self, offset: Size, size: Size) -> (u64, u64) {
+  claim every value: u64 {
+    (value -% result.0 < result.1) == (offset <= @target_of(value) < offset + size)
+  }
+
   if size == 0 { return (0, 0) }
-  low = @address_of(offset)
-  (low, @address_of(offset + size - 1) - low + 1)
+  (low, high) = (@address_of(offset), @address_of(offset + size - 1))
+  prove every value: u64 {
+    (low <= value <= high) == (offset <= @target_of(value) < offset + size)
+  } by {
+    @only_its_address_points_at(low, offset, value)
+    @only_its_address_points_at(high, offset + size - 1, value)
+  }
+
+  (low, high - low + 1)
 }
 
 // Fills a buffer with the memory from an offset, and leaves alone the bytes that are in no region.

@@ -80,7 +80,7 @@ pub inline fn Sieve.cover(edit self, start: Position, end: Position) {
 
 // The offset that the word at a position would point at.
 pub spec fn Sieve.offset_at(self, position: Int, layout: Layout) -> Int {
-  layout.offset_of(word_at(@bytes, position))
+  layout.target_of(word_at(@bytes, position))
 }
 
 // Whether the last piece's word at a position is a pointer, and how many are before it.
@@ -283,7 +283,7 @@ simd fn Sieve.resolve(
   proved require index.is_of(blocks)
   claim result <= @doubtful.size and are_in_order(@doubtful[..result], pointers.size)
   claim pointers.size <= @positions.size and every n, pointer in pointers {
-    offset = layout.offset_of(word_at(@bytes, @positions[n]))
+    offset = layout.target_of(word_at(@bytes, @positions[n]))
     if offset >= index.first {
       is_resolved(blocks, offset, pointer, is_among(@doubtful[..result], n))
     }
