@@ -62,8 +62,6 @@ pub proof fn Layout.only_its_address_points_at(self, address: u64, offset: Int, 
   require @is_at(address, offset)
   claim (@target_of(value) < offset) == (value < address)
   claim (@target_of(value) > offset) == (value > address)
-
-  unfold @target_of(value)
 }
 
 pub type Misfit = overlap | too_large
@@ -103,8 +101,6 @@ pub fn Builder.finish(self) -> Layout {
   var stretches = List<Stretch>(), extents = List<Extent>()
   var stretch = Stretch { address: regions[0].address, size: 0, offset: 0 }
   for region in regions {
-    invariant are_apart(stretches) and every earlier in stretches { earlier.is_before(stretch) }
-
     gap = i128(region.address) - stretch.address - stretch.size
     if gap > 0 {
       stretches.push(stretch)
@@ -143,9 +139,7 @@ pub fn Layout.place(self, address: u64, size: u64) -> Size? {
 pub fn Layout.offset_of(self, address: u64) -> Int {
   claim result == @target_of(address)
 
-  n = search(@stretches, address)
-  proof @found_has_target(address, n)
-  stretch = @stretches[n]
+  stretch = @stretches[search(@stretches, address)]
   if address < stretch.address { -1 } else { Int(stretch.offset_of(address)) }
 }
 
@@ -181,9 +175,7 @@ pub simd fn Layout.measure_from(self, origin: Size, edit values: [u64]) {
   simd512.enable()
   simd.enable_gathers()
   if @stretches is [only] {
-    for n, edit value in values {
-      invariant @are_measured_to(old values, origin, values, n)
-
+    for edit value in values {
       proof @found_has_target(value, 0)
       value = only.offset_of(value) -% u64(origin)
     }
@@ -199,9 +191,6 @@ pub simd fn Layout.measure_from(self, origin: Size, edit values: [u64]) {
     found = search_row(@stretches, values[first..first + lanes])
     prove every k in 0..lanes { is_found(@stretches, (old values)[first + k], found[k]) }
     for k in 0..lanes {
-      invariant @are_measured_to(old values, origin, values, first + k)
-
-      proof @found_has_target(values[first + k], found[k])
       values[first + k] = @stretches[found[k]].offset_of(values[first + k]) -% u64(origin)
     }
   }
@@ -209,9 +198,7 @@ pub simd fn Layout.measure_from(self, origin: Size, edit values: [u64]) {
   for n in rows * lanes..values.size {
     invariant @are_measured_to(old values, origin, values, n)
 
-    found = search(@stretches, values[n])
-    proof @found_has_target(values[n], found)
-    values[n] = @stretches[found].offset_of(values[n]) -% u64(origin)
+    values[n] = @stretches[search(@stretches, values[n])].offset_of(values[n]) -% u64(origin)
   }
 }
 
@@ -270,6 +257,8 @@ pub fn Layout.addresses_of(self, offset: Size, size: Size) -> (u64, u64) {
 
   if size == 0 { return (0, 0) }
   (low, high) = (@address_of(offset), @address_of(offset + size - 1))
+
+  // Offsets sort as addresses do, so the two ends settle all that's between them.
   prove every value: u64 {
     (low <= value <= high) == (offset <= @target_of(value) < offset + size)
   } by {

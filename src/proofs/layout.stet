@@ -33,8 +33,6 @@ proof fn Layout.found_has_target(self, address: u64, n: Int) {
   spec stretch = @stretches[n]
   claim @target_of(address)
     == if address < stretch.address { -1 } else { Int(stretch.offset_of(address)) }
-
-  unfold @target_of(address)
 }
 
 pub spec fn Layout.is_measured(self, address: u64, origin: Int, distance: u64) -> Bool {
