@@ -19,7 +19,6 @@ None.
 ## Other rules
 - The image is a raw file of regions of memory and skipped bytes, back to back in the order of their lines. Its roots and allocations are in the map.
 - The image has to be in place at the start. It's opened before the map is read, so one that's renamed into its place later isn't the one that's scanned.
-- Regions whose addresses touch are continuous memory. A value in a gap points at nothing, and a root or a block with a byte in a gap is refused.
 - An empty region overlaps nothing and holds no block. A root of size 0 may stand at its address, as at any region's end.
 - A file can hold 2^56 bytes, as one region can. The line that takes the sum past that gets "the sizes add up to more than a file can hold". Each gap between regions also counts as up to 64 bytes of the memory's own 2^56, and if only that takes it past, the first line after the image and skip lines gets the message.
 - Until there's been an image line, any line but a skip line gets "expected the image line first", even an unknown one. A late image or skip line gets "image and skip lines have to come first", whatever its numbers are.

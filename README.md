@@ -43,26 +43,34 @@ Reachable only through interior pointers:
 The exit code is 0 if nothing is lost, 1 if something is, 2 for bad input and 3 if the output couldn't be written. It's 102 if memory runs out, and 141 if the output's reader goes away.
 
 ## The inputs
-The **image** is a file of raw memory, with 64-bit little-endian words. It can't be a pipe. The **map** is text:
+The **image** is a file of raw memory, in one region or many, with 64-bit little-endian words. It can't be a pipe. The **map** is text:
 
 ```text
 # Numbers are in decimal, or in hex after 0x.
-image 0x1000 256
-root 0x1000 32
-register 0x1048
-block 0x1040 24 new_node (parser.c:41)
+# The file has a header, and then the globals, the heap and the stack.
+skip 64
+image 0x601000 4096
+image 0x555500000000 135168
+image 0x7ffc00000000 8192
+root 0x601000 4096
+root 0x7ffc00001f00 256
+register 0x555500000048
+block 0x555500000040 24 new_node (parser.c:41)
 end
 ```
 
 | Line | What it says |
 |-|-|
-| `image ADDRESS SIZE` | Where the image's first byte is, which is a multiple of 8, and the file's size. It comes first. |
+| `image ADDRESS SIZE` | A region of memory, whose bytes come next in the file. Its address is a multiple of 8, and its size may be odd or 0. |
+| `skip SIZE` | The file's next bytes aren't memory, such as a header or padding. They're never tested. |
 | `root ADDRESS SIZE` | Memory whose words the program can always read, such as globals or a stack |
 | `register VALUE` | A root that isn't in memory |
 | `block ADDRESS SIZE SITE` | An allocation. Its call site is the rest of the line. |
 | `end` | The map is whole. The word is alone on its line, and only blank lines and comments may follow. |
 
-Roots and blocks have to be inside the image. Blocks may come in any order, but can't overlap.
+Image and skip lines come before all the others, and there has to be an image line. The file holds their bytes back to back, in the order of the lines, so its size has to be their sum. Regions may be in any order, anywhere in the 64-bit address space, but can't overlap.
+
+Regions whose addresses touch are continuous memory, even if they're apart in the file. A root or a block may run across them, but can't have a byte in a gap, and a value in a gap points at nothing. Blocks may come in any order, but can't overlap.
 
 A writer adds `end` last, once the image is saved too. A map without it is refused, since it may have been cut short. That goes for an older map too, until the line is added.
 
@@ -80,18 +88,19 @@ Lying inside a root doesn't make a block reachable, or a heap that's carved out 
 A block that several leaks lead to goes to the leak at the highest address, and a cycle's address is that of its lowest block. So addresses can decide which call site ranks first, and mending that site alone may not free the block.
 
 ## Speed
-A server's heap of 10 million blocks, with a 2.3 GB image and a 610 MB map, takes 0.45 to 0.65 s and 265 MB on four shared cores, if the files are in the page cache. About a fifth of that time is the system copying them. To make that heap:
+A server's heap of 10 million blocks, with a 2.3 GB image and a 610 MB map, takes 0.45 to 0.65 s and 265 MB on four shared cores, if the files are in the page cache. About a fifth of that time is the system copying them. Spread over 300 regions across 46 TB, it takes a tenth longer, and the same memory. To make that heap, in one region or in 300:
 
     stet build bench/server_heap.stet -o tmp/server_heap && tmp/server_heap tmp
+    tmp/server_heap tmp --regions 300
 
 Each step runs on all cores:
-1. The map is parsed in parts, with vector code for the usual lines. Each block is packed into eight bytes, and they're sorted by address. A map from a pipe is parsed on one core.
-2. The image is read in pieces. Vector code discards the words that are outside the heap's range, and a bitmap finds each other word's block, usually without a search. The bitmap takes up to 1/32 of the distance from the first block to the last. If that would be over 8 MB and over 512 bytes a block, it's made coarser, and most words need a search.
+1. The map is parsed in parts, with vector code for the usual lines. Each block is packed into eight bytes, and they're sorted by address. The image and skip lines, and all of a map from a pipe, are parsed on one core.
+2. The image is read in pieces. Vector code discards the words that are outside the heap's range, and a bitmap finds each other word's block, usually without a search. The bitmap takes up to 1/32 of the distance from the first block to the last, in which a gap between regions counts as at most 64 bytes. If that would be over 8 MB and over 512 bytes a block, it's made coarser, and most words need a search.
 3. Each core searches from some of the roots with marks of its own, and they pool them now and then.
 4. The lost blocks are dealt into piles with no pointers between them, and each pile is searched for its leaks.
 5. The leaks are ranked, and the report is written.
 
-What can't be divided is slower. One scattered chain of 3 million blocks takes 1 s if it's reachable, and 1.9 s if it's lost. A 512 MB image of nothing but random pointers takes 0.6 s if its blocks are reachable, and about 2 s if all are lost. The server's heap takes 3 s if one more block is a terabyte away in a sparse image. Three million separate leaks take 430 MB, and a million different call sites 500 MB.
+What can't be divided is slower. One scattered chain of 3 million blocks takes 1 s if it's reachable, and 1.9 s if it's lost. A 512 MB image of nothing but random pointers takes 0.6 s if its blocks are reachable, and about 2 s if all are lost. The server's heap takes 3 s if one more block is a terabyte away in the same region of a sparse image. If that block has its own region at the top of the address space, it takes 1.2 s, since text then looks like pointers until it's looked up. 100,000 small regions take 0.2 s. Three million separate leaks take 430 MB, and a million different call sites 500 MB.
 
 ## What's proved, and what's tested
 The proofs are about the code that the program runs, on any number of cores. They say what's true of any answer that it gives. That it gives one, and doesn't stop at a failed check, is only tested.
@@ -109,6 +118,7 @@ The proofs are about the code that the program runs, on any number of cores. The
 - The parser only accepts a map that it has marked as ended (`Parser.finish`). Given one line, it makes that mark only for an end line, and after it accepts only a blank line or a comment (`Parser.add_line`).
 - When the parts of a large map are joined, their roots, registers and blocks add up in number. No part that has any, or another end line, is accepted after the end (`Parser.append`).
 - The index finds the block that has a byte, if there is one, and says whether that's its start (`BlockIndex.pointer_to`).
+- However the regions were laid out, a byte's address points at that byte's offset, and no other value does. So a value in a gap points at no byte, and offsets sort as addresses do (`Layout.only_its_address_points_at`). Registers and words are looked up by that rule (`Layout.offset_of`, `Layout.measure_from`).
 - Given a piece of the image and some words of it to test, the sieve gives a pointer for each of those that points into a block, in order, and for no other word (`Sieve.cover`, `Sieve.sift`).
 
 **Checked on every run,** which the proofs rely on:
@@ -118,9 +128,10 @@ The proofs are about the code that the program runs, on any number of cores. The
 
 **Only tested:**
 - **That the graph has just the image's pointers,** on which every class rests. The index and the sieve are proved, but not the scanner around them, which reads the image in pieces, picks the words to test and gives each pointer to its holder. The whole scan is compared with a slow checker that's written from the spec.
+- **That the output doesn't depend on how memory is divided, ordered or padded.** Laying out the map's regions, refusing those that overlap, placing roots and blocks in them, and reading each byte from its place in the file aren't proved. Drawn memory is cut up and saved at random, and compared with the slow checker.
 - Which leak gets a block that several lead to, which call site a leak is charged to, which site's row a block is in, that a site is listed only once, and the order of sites and leaks. These are compared with the plain versions in src/plain, and those with the slow checker. The plain classes, leaks and totals have proofs of their own.
 - Turning the findings into the report's text, the `--blocks` list and the exit code.
 - That the blocks are those that the map's text lists, and that a map with a mistake or a zero byte, or a file that's rewritten during the run, is refused. Reading a map quickly, or in parts, is tested against reading it a line at a time, and that is tested by examples.
 - That a map which was cut short, or has more after its end line, is refused, since splitting it into lines and reading them quickly aren't proved. Drawn maps are cut at every byte, and given an end line at every place.
 
-Scripts run the built program on a million blocks, and on a sparse image of 8 TB.
+Scripts run the built program on a million blocks, on 100,000 regions, and on a sparse image of 8 TB.

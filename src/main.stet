@@ -16,7 +16,7 @@ import ./search { WorkerCount }
 // Finds the leaks in a memory image.
 data Options {
   image: cli.File,  // the raw bytes of memory
-  map: cli.File,    // the image's address, its roots and its allocations
+  map: cli.File,    // the image's regions, its roots and its allocations
   leaks: Size = 3,  // list each call site's N largest leaks
   blocks: Bool,     // list every block, in place of the report
 }
