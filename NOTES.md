@@ -1,7 +1,7 @@
 # Notes
 
 ## Open questions about the spec
-None.
+- **What should `--tag-bits` do about a block whose own address uses those bits,** as a kernel's do at 0xffff…? With the bits taken as zero, nothing could point at it, and it would be called lost even if a root held its exact address. That breaks rule 2, so for now a value also points at a block that it's the address of, or inside, as it stands. A pointer to such a block that has any other top bits isn't followed, so a tagged kernel heap still can't be checked. The other choices are to refuse such a map, or to ignore those bits in blocks' addresses too.
 
 ## Rules that must always hold
 1. Every allocated block lands in exactly one class, and its bytes are counted once.
@@ -15,6 +15,8 @@ None.
 9. No root, register or block in a map is ever silently left out, wherever an end line stands.
 10. The same memory, roots, registers and blocks give the same output and exit code, however the memory is divided into regions, however those are ordered in the file, and whatever is skipped.
 11. A map with one image line and no skip line gives the output and exit code that it gave before there could be more, and as quickly, if it was accepted then.
+12. A pointer whose tag fits in the top `--tag-bits` bits keeps its block alive just as it would without the tag. A block whose own address uses those bits leaves no room for a tag: see the open question.
+13. Without `--tag-bits`, or with `--tag-bits 0`, every output and exit code is what it was before there was such an option, and comes as quickly.
 
 ## Other rules
 - The image is a raw file of regions of memory and skipped bytes, back to back in the order of their lines. Its roots and allocations are in the map.
@@ -30,6 +32,7 @@ None.
 - Among lost blocks, any pointer counts, including an interior one.
 - A cycle is charged to the call site that allocated most of its bytes. In a tie, that's the first by name.
 - A pointer just past a block's end doesn't point at it.
+- With `--tag-bits`, one value can point at two blocks: at one whose address uses the tag's bits, as it stands, and at another without its tag. It keeps both alive.
 - A word that's only partly inside a block or a root isn't tested.
 - A block of size 0 takes up its one address, and a pointer to that address reaches it.
 - A block at address 0 is refused, since every null would point at it.
