@@ -9,19 +9,23 @@ import ./heap_map { BadMap, HeapMap }
 import ./leaks
 import ./listing
 import ./map_file
+import ./pointer { TagBits }
 import ./report
 import ./scanner
 import ./search { WorkerCount }
 
 // Finds the leaks in a memory image.
 data Options {
-  image: cli.File,  // the raw bytes of memory
-  map: cli.File,    // the image's regions, its roots and its allocations
-  leaks: Size = 3,  // list each call site's N largest leaks
-  blocks: Bool,     // list every block, in place of the report
+  image: cli.File,        // the raw bytes of memory
+  map: cli.File,          // the image's regions, its roots and its allocations
+  leaks: Size = 3,        // list each call site's N largest leaks
+  blocks: Bool,           // list every block, in place of the report
+  tag_bits: TagBits = 0,  // ignore a pointer's top N bits
 }
 
-Options is cli.Cli { image as "IMAGE", map as "MAP", leaks as "--leaks N" }
+Options is cli.Cli {
+  image as "IMAGE", map as "MAP", leaks as "--leaks N", tag_bits as "--tag-bits N"
+}
 
 const exit_no_leaks = 0
 const exit_leaks = 1
@@ -46,11 +50,14 @@ fn read_inputs(options: Options) -> (HeapMap, Graph) {
   // map is watched until the scan ends, so that it isn't paired with a later image. A pipe can't be
   // rewritten.
   map_source = io.open(options.map.path())
-  if map_source.stat().kind != :file { return read_map_and_scan(map_source, image) }
-  map_source.fail_if_changed(() => read_map_and_scan(map_source, image))
+  if map_source.stat().kind != :file {
+    return read_map_and_scan(map_source, image, options.tag_bits)
+  }
+
+  map_source.fail_if_changed(() => read_map_and_scan(map_source, image, options.tag_bits))
 }
 
-fn read_map_and_scan(map_source: io.File, image: io.File) -> (HeapMap, Graph) {
+fn read_map_and_scan(map_source: io.File, image: io.File, tag_bits: TagBits) -> (HeapMap, Graph) {
   map = map_file.read(map_source)
   graph = image.fail_if_changed(() => {
     actual = image.size()
@@ -58,7 +65,7 @@ fn read_map_and_scan(map_source: io.File, image: io.File) -> (HeapMap, Graph) {
       fail WrongImageSize { expected: map.layout.file_size, actual }
     }
 
-    scanner.scan(map, read: (offset, edit buffer) => {
+    scanner.scan(map, tag_bits, read: (offset, edit buffer) => {
       if image.read_at(offset, edit buffer) < buffer.size { fail image.error(:changed) }
     })
   })

@@ -31,5 +31,16 @@ pub fn Pointer.target(self) -> BlockId { @bits / 2 }
 // Whether it points past the block's first byte.
 pub fn Pointer.is_interior(self) -> Bool { @bits % 2 == 1 }
 
+// How many of a pointer's top bits are a tag, and not part of its address.
+pub type TagBits = Int where 0 <= it <= 16
+
+pub inline fn without_tag(value: u64, tag_bits: TagBits) -> u64 {
+  claim every k in 0..64 {
+    has_bit(result, k) == (k < 64 - tag_bits and has_bit(value, k))
+  }
+
+  value & (u64.max_value() >> tag_bits)
+}
+
 // Which pointers a search goes through.
 pub type Follow = start_pointers | any_pointer

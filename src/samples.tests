@@ -9,6 +9,7 @@ pub data Sample {
   roots: List<(u64, u64)> = [],    // each one's address and size
   registers: List<u64> = [],
   beyond: List<SampleRegion> = [],  // more memory, which only `dump` saves
+  tag_bits: Int = 0,                // the option that it's to be checked with
 }
 
 pub data SampleRegion { address: u64, bytes: List<u8> }

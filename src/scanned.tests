@@ -9,7 +9,11 @@ import ./scanner
 // Runs the program's own parser and scanner on a sample.
 pub fn graph_of(sample: Sample) -> Graph {
   map = heap_map.parse(sample.map_text())
-  scanner.scan(map, read: (at, edit buffer) => buffer.copy_from(sample.image[at..at + buffer.size]))
+  scanner.scan(
+    map,
+    sample.tag_bits,
+    read: (at, edit buffer) => buffer.copy_from(sample.image[at..at + buffer.size]),
+  )
 }
 
 // Returns a graph that's too large for the model. Some are in many pieces, and some are one tangle.

@@ -7,7 +7,7 @@ import ./block_index { BlockIndex }
 import ./block_table { BlockTable }
 import ./graph { Graph, Segment, segment_size }
 import ./heap_map { HeapMap, word_size }
-import ./pointer { BlockId, Pointer }
+import ./pointer { BlockId, Pointer, TagBits, without_tag }
 import ./sieve { Position, Sieve }
 
 // A job is usually a whole segment of the graph, but one with more pieces than this is shared out.
@@ -67,12 +67,13 @@ type Outcome = segment(Segment) | part(Findings, is_last: Bool) | root(List<Poin
 // `read` fills a buffer with the image's bytes from a position in its file.
 pub fn scan<E: Copy>(
   map: HeapMap,
+  tag_bits: TagBits,
   piece_words: Position = sieve.max_words,
   read: concurrent fn(Size, edit [u8]) fails E,
 ) -> Graph {
   require piece_words > 0
 
-  scanner = Scanner { map, index: BlockIndex(map.blocks), piece_words }
+  scanner = Scanner { map, index: BlockIndex(map.blocks), tag_bits, piece_words }
   var assembly = cores.fold(
     plan_jobs(map, max_job_pieces * piece_words).chunks(jobs_at_once).list(),
     :in_order,
@@ -81,7 +82,8 @@ pub fn scan<E: Copy>(
     (edit assembly, take outcomes) => for outcome in take outcomes { assembly.add(outcome) },
   )
   for value in map.registers {
-    if scanner.index.pointer_to(map.blocks, map.layout.offset_of(value)) is some(pointer) {
+    offset = map.layout.offset_of(without_tag(value, tag_bits))
+    if scanner.index.pointer_to(map.blocks, offset) is some(pointer) {
       assembly.roots.push(pointer)
     }
   }
@@ -160,12 +162,13 @@ fn Assembly.add(edit self, take outcome: Outcome) {
   }
 }
 
-type Scanner { map: read HeapMap, index: BlockIndex, piece_words: Position }
+type Scanner { map: read HeapMap, index: BlockIndex, tag_bits: TagBits, piece_words: Position }
   claim @index.is_of(@map.blocks)
 
 fn Scanner.run<E>(self, jobs: [Job], read: fn(Size, edit [u8]) fails E) -> List<Outcome> {
   most_words = jobs.map(job => job.words().end - job.words().start).max() else 0
-  var sieve = Sieve(min(@piece_words, most_words)), found = Findings {}, outcomes = List<Outcome>()
+  var sieve = Sieve(min(@piece_words, most_words), @tag_bits)
+  var found = Findings {}, outcomes = List<Outcome>()
   for job in jobs {
     found.pointers.clear()
     outcomes.push(match job {

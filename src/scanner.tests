@@ -4,7 +4,12 @@ import ./samples { Sample, SampleBlock }
 
 fn scan_sample(sample: Sample, piece_words: Size) -> Graph {
   map = heap_map.parse(sample.map_text())
-  scan(map, piece_words, (at, edit buffer) => buffer.copy_from(sample.image[at..at + buffer.size]))
+  scan(
+    map,
+    sample.tag_bits,
+    piece_words,
+    (at, edit buffer) => buffer.copy_from(sample.image[at..at + buffer.size]),
+  )
 }
 
 fn hits(pointers: [Pointer]) -> List<Hit> {
@@ -56,7 +61,7 @@ test "so it does however far apart the blocks are" (seed: u64) {
   (_, lines) = whole.map_text().cut('\n')
   map = heap_map.parse("image {base} {size}\n{lines else ""}")
   for piece_words in [1, sieve.max_words] {
-    found = scan(map, piece_words, (at, edit buffer) => {
+    found = scan(map, tag_bits: 0, piece_words, (at, edit buffer) => {
       for n, edit byte in buffer { byte = near.image.get(at + n - below) else 0 }
     })
 
@@ -74,8 +79,12 @@ test "so it does in memory that has gaps, however that's saved" (seed: u64) {
   map = heap_map.parse(text)
   held = sample.blocks.map(block => model.hits_in(sample, block.address, block.size))
   for piece_words in [1, 3, 70, sieve.max_words] {
-    found =
-      scan(map, piece_words, (at, edit buffer) => buffer.copy_from(image[at..at + buffer.size]))
+    found = scan(
+      map,
+      tag_bits: 0,
+      piece_words,
+      (at, edit buffer) => buffer.copy_from(image[at..at + buffer.size]),
+    )
     expect hits(found.roots) == model.root_hits(sample)
     expect List.filled_by(held.size, id => hits_at(found, id)) == held
   }
@@ -113,7 +122,7 @@ test "an empty image has no pointers" {
 
 test "a long gap between blocks isn't read" {
   map = heap_map.parse("image 0 4096\nblock 8 8 a\nblock 24 8 a\nblock 4000 16 a\nend")
-  _ = scan(map, piece_words: 8, read: (offset, edit buffer) => {
+  _ = scan(map, tag_bits: 0, piece_words: 8, read: (offset, edit buffer) => {
     expect (offset, buffer.size) == (8, 24) or (offset, buffer.size) == (4000, 16)
   })
 }

@@ -10,7 +10,7 @@ import ./block_index { BlockIndex, is_pointer_to }
 import ./block_table { BlockTable }
 import ./heap_map { word_size }
 import ./layout { Layout }
-import ./pointer { BlockId, Pointer }
+import ./pointer { BlockId, Pointer, TagBits, without_tag }
 
 // A piece of this size stays in a core's cache from its read to the end of its scan.
 pub const max_words = 16 * 1024
@@ -32,6 +32,7 @@ const usual_positions = 8
 const lookahead = 48
 
 pub type Sieve {
+  tag_bits: TagBits,
   bytes: List<u8>,
 
   // For each covered run of words, the bit of its end minus the bit of its start.
@@ -49,8 +50,9 @@ pub type Sieve {
 }
 
 // Returns a sieve for pieces of up to that many words.
-pub fn Sieve.new(words: Position) -> Sieve {
+pub fn Sieve.new(words: Position, tag_bits: TagBits) -> Sieve {
   Sieve {
+    tag_bits,
     bytes: List.filled(words.round_up(group_words) * word_size, u8(0)),
     positions: List.filled(words + usual_positions, u16(0)),
     doubtful: List.filled(words, u16(0)),
@@ -78,9 +80,9 @@ pub inline fn Sieve.cover(edit self, start: Position, end: Position) {
   }
 }
 
-// The offset that the word at a position would point at.
+// The offset that the word at a position would point at, without its tag.
 pub spec fn Sieve.offset_at(self, position: Int, layout: Layout) -> Int {
-  layout.target_of(word_at(@bytes, position))
+  layout.target_of(address_at(@bytes, position, @tag_bits))
 }
 
 // Whether the last piece's word at a position is a pointer, and how many are before it.
@@ -119,13 +121,14 @@ pub fn Sieve.sift(
 
   (heap_address, heap_size) = layout.addresses_of(index.first, index.size)
   groups = words.ceil_div(group_words)
-  mark_plausible(@bytes, heap_address, heap_size, @edges, edit @found[..groups])
+  mark_plausible(@bytes, @tag_bits, heap_address, heap_size, @edges, edit @found[..groups])
   @edges[..groups + 1].fill(0)
   @found[groups] = 0
   spec plausible = @found
   prove every position in 0..limit {
     is_in(plausible, position)
-      == ((old self).covers(position) and word_at(@bytes, position) -% heap_address < heap_size)
+      == ((old self).covers(position)
+        and address_at(@bytes, position, @tag_bits) -% heap_address < heap_size)
   }
 
   count = list_positions(@found, groups, edit @found_before, edit @positions)
@@ -170,40 +173,53 @@ pub inline fn Sieve.count_before(self, position: Position) -> Size {
   @found_before[position / group_words] + earlier.count_ones()
 }
 
-// Marks each covered word whose value is one of the `size` addresses from `low`. That rules out
-// most text, numbers and nulls.
-simd fn mark_plausible(bytes: [u8], low: u64, size: u64, edges: [u64], edit found: [u64]) {
-  claim every n, marks in found { are_marks(marks, bytes, n, low, size, edges) }
+// Marks each covered word that, without its tag, is one of the `size` addresses from `low`. That
+// rules out most text, numbers and nulls.
+simd fn mark_plausible(
+  bytes: [u8],
+  tag_bits: TagBits,
+  low: u64,
+  size: u64,
+  edges: [u64],
+  edit found: [u64],
+) {
+  claim every n, marks in found { are_marks(marks, bytes, tag_bits, n, low, size, edges) }
 
   simd512.enable()
   var covered: u64 = 0
   for n, edit marks in found {
     invariant covered == covered_in(edges, n - 1)
-    invariant every k in 0..n { are_marks(found[k], bytes, k, low, size, edges) }
+    invariant every k in 0..n { are_marks(found[k], bytes, tag_bits, k, low, size, edges) }
 
     // An end's bit minus a start's is the bits between them. A run that goes on has to borrow.
     covered = edges[n] -% (covered >> 63)
     group = bytes[n * group_size..(n + 1) * group_size]
-    plausible = plausible_in(group, low, size)
+    plausible = plausible_in(group, tag_bits, low, size)
     marks = covered & plausible
 
     prove every k in 0..64 { word_at(group, k) == word_at(bytes, n * group_words + k) }
   }
 }
 
-inline fn plausible_in(group: [u8], low: u64, size: u64) -> u64 {
-  claim every k in 0..64 { has_bit(result, k) == (word_at(group, k) -% low < size) }
+inline fn plausible_in(group: [u8], tag_bits: TagBits, low: u64, size: u64) -> u64 {
+  claim every k in 0..64 {
+    has_bit(result, k) == (address_at(group, k, tag_bits) -% low < size)
+  }
 
   var plausible: u64 = 0
   for row_number in 0..group_words / lanes {
     invariant every k in 0..64 {
-      has_bit(plausible, k) == (k < row_number * lanes and word_at(group, k) -% low < size)
+      has_bit(plausible, k)
+        == (k < row_number * lanes and address_at(group, k, tag_bits) -% low < size)
     }
 
     first = row_number * lanes
     var row = [u64(0); lanes]
-    for k in 0..lanes { row[k] = group.load_le64((first + k) * word_size) }
-    prove every k in 0..lanes { row[k] == word_at(group, first + k) }
+    for k in 0..lanes {
+      row[k] = without_tag(group.load_le64((first + k) * word_size), tag_bits)
+    }
+
+    prove every k in 0..lanes { row[k] == address_at(group, first + k, tag_bits) }
     bits = plausible_in_row(row, low, size)
     proof row_is_added(plausible, bits, first)
     plausible |= bits << first
@@ -283,7 +299,7 @@ simd fn Sieve.resolve(
   proved require index.is_of(blocks)
   claim result <= @doubtful.size and are_in_order(@doubtful[..result], pointers.size)
   claim pointers.size <= @positions.size and every n, pointer in pointers {
-    offset = layout.target_of(word_at(@bytes, @positions[n]))
+    offset = layout.target_of(address_at(@bytes, @positions[n], @tag_bits))
     if offset >= index.first {
       is_resolved(blocks, offset, pointer, is_among(@doubtful[..result], n))
     }
@@ -293,9 +309,9 @@ simd fn Sieve.resolve(
   edit distances = @distances[..pointers.size + lookahead]
   edit doubtful = @doubtful[..pointers.size]
   for n, position in @positions[..pointers.size] {
-    invariant every k in 0..n { distances[k] == word_at(@bytes, @positions[k]) }
+    invariant every k in 0..n { distances[k] == address_at(@bytes, @positions[k], @tag_bits) }
 
-    distances[n] = @bytes.load_le64(Int(position) * word_size)
+    distances[n] = without_tag(@bytes.load_le64(Int(position) * word_size), @tag_bits)
   }
 
   layout.measure_from(index.first, edit distances[..pointers.size])

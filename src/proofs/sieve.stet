@@ -15,6 +15,10 @@ spec fn word_at(bytes: [u8], position: Int) -> u64 {
   }
 }
 
+spec fn address_at(bytes: [u8], position: Int, tag_bits: TagBits) -> u64 {
+  without_tag(word_at(bytes, position), tag_bits)
+}
+
 // The covered runs.
 
 // A bit for each covered word of group n.
@@ -125,10 +129,19 @@ proof fn run_is_covered(before: [u64], edges: [u64], start: Position, end: Posit
 
 // The plausible words.
 
-spec fn are_marks(marks: u64, bytes: [u8], n: Int, low: u64, size: u64, edges: [u64]) -> Bool {
+spec fn are_marks(
+  marks: u64,
+  bytes: [u8],
+  tag_bits: TagBits,
+  n: Int,
+  low: u64,
+  size: u64,
+  edges: [u64],
+) -> Bool {
   every k in 0..64 {
     has_bit(marks, k)
-      == (has_bit(covered_in(edges, n), k) and word_at(bytes, n * group_words + k) -% low < size)
+      == (has_bit(covered_in(edges, n), k)
+        and address_at(bytes, n * group_words + k, tag_bits) -% low < size)
   }
 }
 
