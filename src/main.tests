@@ -687,6 +687,19 @@ test "the addresses on a map's lines carry no tag" with scenarios {
   })
 }
 
+test "tags that fit change nothing in the output" (seed: u64, tag_bits: TagBits) with scenarios {
+  var rng = random.new(seed)
+
+  // Its addresses have 47 bits. Its near misses may have more, and would look like tagged pointers.
+  plain = samples.aligned_sample(seed).map_values(value => value % (1 << 48))
+  tagged = plain.with_tags(tag_bits, edit rng)
+  with_tool(() => {
+    for options in ["", "--blocks"] {
+      expect check(tagged, "--tag-bits {tag_bits} {options}") == check(plain, options)
+    }
+  })
+}
+
 test "a reader that goes away ends the tool with 141" with scenarios {
   with_tool(() => {
     _ = check(samples.drawn(1, ""))

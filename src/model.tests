@@ -14,6 +14,13 @@ fn hit(sample: Sample, value: u64) -> Hit? {
   none
 }
 
+// The tag's bits are taken as zero.
+fn hits_of(sample: Sample, value: u64) -> List<Hit> {
+  var address = value
+  for bit in 64 - sample.tag_bits..64 { address &= ~(u64(1) << bit) }
+  [address].filter_map(each => hit(sample, each))
+}
+
 fn word_at(sample: Sample, address: u64) -> u64 {
   for region in sample.beyond {
     if address >= region.address and address - region.address < u64(region.bytes.size) {
@@ -30,7 +37,7 @@ pub fn hits_in(sample: Sample, address: u64, size: u64) -> List<Hit> {
   for i in 0..Int(size) - 7 {
     if (address + u64(i)) % 8 != 0 { continue }
     word = word_at(sample, address + u64(i))
-    if hit(sample, word) is some(found) { hits.push(found) }
+    hits.append(hits_of(sample, word))
   }
 
   hits
@@ -38,7 +45,7 @@ pub fn hits_in(sample: Sample, address: u64, size: u64) -> List<Hit> {
 
 pub fn root_hits(sample: Sample) -> List<Hit> {
   sample.roots.flat_map(((address, size)) => hits_in(sample, address, size))
-    + sample.registers.filter_map(value => hit(sample, value))
+    + sample.registers.flat_map(value => hits_of(sample, value))
 }
 
 // Adds to a set of blocks until nothing that they point at is left out.

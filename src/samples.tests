@@ -61,6 +61,27 @@ pub fn Sample.dump(self, edit rng: random.Rng) -> (List<u8>, Text) {
   (image, map + @lines_before_end()[1..].join("") + "end\n")
 }
 
+// Returns the same heap with each aligned word and each register changed.
+pub fn Sample.map_values(take self, change: fn(u64) -> u64) -> Sample {
+  change_words(edit @image, change)
+  for edit region in @beyond { change_words(edit region.bytes, change) }
+  for edit value in @registers { value = change(value) }
+  self
+}
+
+fn change_words(edit bytes: [u8], change: fn(u64) -> u64) {
+  for at in 0..bytes.size - 7 by 8 { bytes.store_le64(at, change(bytes.load_le64(at))) }
+}
+
+// Returns the same heap with random top bits in most of its values, whether or not they're
+// pointers.
+pub fn Sample.with_tags(self, tag_bits: Int, edit rng: random.Rng) -> Sample {
+  Sample { ..self, tag_bits }.map_values(value => {
+    tag = if rng.below(3) == 0 { 0 } else { rng.below(1 << tag_bits) }
+    value ^ u64(tag).rotate_right(tag_bits)
+  })
+}
+
 // Returns a few heaps that point into each other and into the gaps between them. They may touch, or
 // be as far apart as the address space allows.
 pub fn spread_sample(seed: u64) -> Sample {

@@ -42,6 +42,18 @@ test "so it does in an allocator's heap, however full of pointers that is" (seed
   }
 }
 
+test "so it does when the pointers carry tags" (seed: u64, tag_bits: TagBits) {
+  var rng = random.new(seed)
+  sample = samples.aligned_sample(seed).with_tags(tag_bits, edit rng)
+  roots = model.root_hits(sample)
+  held = sample.blocks.map(block => model.hits_in(sample, block.address, block.size))
+  for piece_words in [3, 64, sieve.max_words] {
+    found = scan_sample(sample, piece_words)
+    expect hits(found.roots) == roots
+    expect List.filled_by(held.size, id => hits_at(found, id)) == held
+  }
+}
+
 // If any step took time or memory for each part of a gap, this would never finish.
 test "so it does however far apart the blocks are" (seed: u64) {
   near = if seed % 2 == 0 { samples.aligned_sample(seed) } else { samples.random_sample(seed) }
