@@ -11,6 +11,7 @@ data Options {
   largest: Size = 2000,       // the most blocks in a structure that isn't lost
   mixed_sites: Bool,          // give each block any call site, and not one of its structure's three
   regions: Size = 1,          // how many regions to spread the blocks over
+  tag_bits: TagBits = 0,      // how many of each pointer's top bits to fill with a tag
 } where 1 <= regions <= max(blocks, 1), "there has to be a region, and a block for each"
 
 Options is cli.Cli { folder as "FOLDER" }
@@ -21,6 +22,7 @@ const root_bytes = 1 << 20
 const site_count = 2000
 const shared_count = 1000
 
+type TagBits = Int where 0 <= it <= 16
 type Shape = tree | tree_with_parents | chain | double_chain | ring
 type Region { address: Int, offset: Int, size: Int }
 
@@ -41,6 +43,7 @@ type Heap {
   unused: List<Int>,
   roots: Int = 0,
   regions: List<Region> = [],
+  tag_bits: TagBits,
 }
 
 fn random_size(edit rng: Rng) -> Int {
@@ -51,7 +54,7 @@ fn random_size(edit rng: Rng) -> Int {
   }
 }
 
-fn Heap.new(block_count: Size) -> Heap {
+fn Heap.new(block_count: Size, tag_bits: TagBits) -> Heap {
   var rng = random.new(1), blocks = List<Block>(), end = root_bytes
   for _ in 0..block_count {
     gap = if rng.below(8) == 0 { 16 * rng.below(16) } else { 0 }
@@ -70,7 +73,7 @@ fn Heap.new(block_count: Size) -> Heap {
     }
   }
 
-  Heap { rng, image, blocks, unused }
+  Heap { rng, image, blocks, unused, tag_bits }
 }
 
 // Cuts the heap between blocks. As in a process, most regions are crowded together at one end.
@@ -103,16 +106,23 @@ fn Heap.allocate(edit self, neighbor: Int?) -> Int? {
 
 fn Heap.address(self, id: Int) -> u64 { u64(@blocks[id].address) }
 
+// The tag is a hash of the pointer's place, so that the rest of the heap doesn't depend on it.
+fn Heap.store(edit self, at: Int, address: u64) {
+  tag = (u64(at) *% 0x9e37_79b9_7f4a_7c15) & ~(u64.max_value() >> @tag_bits)
+  @image.store_le64(at, tag | address)
+}
+
 // The smallest block has room for four pointers.
 fn Heap.link(edit self, from: Int, address: u64) {
   edit block = @blocks[from]
   if block.pointers == 4 { return }
-  @image.store_le64(block.offset + 8 * block.pointers, address)
+  at = block.offset + 8 * block.pointers
   block.pointers += 1
+  @store(at, address)
 }
 
 fn Heap.add_root(edit self, address: u64) {
-  @image.store_le64(@roots * 8, address)
+  @store(@roots * 8, address)
   @roots += 1
 }
 
@@ -179,7 +189,7 @@ fn Heap.fill(edit self, options: Options) {
 
 fn main() -> u8 {
   options = cli.read<Options>("server_heap") catch e { return cli.report(e) }
-  var heap = Heap(options.blocks)
+  var heap = Heap(options.blocks, options.tag_bits)
   heap.divide(options.regions)
   heap.fill(options)
   folder = options.folder.path()
