@@ -700,6 +700,71 @@ test "tags that fit change nothing in the output" (seed: u64, tag_bits: TagBits)
   })
 }
 
+test "a block whose address uses the tag's bits is still kept by that address" with scenarios {
+  // The first register is one block's address as it stands, and another's without its top byte.
+  image = words([0, 0, 0x2a00_0000_0000_1009, 0, 0, 0xb400_0000_0000_1008])
+  map = """
+    image 0x1000 16
+    image 0x2a00000000001000 32
+    register 0x2a00000000001000
+    register 0xb400000000001010
+    block 0x1000 8 low
+    block 0x1008 8 low_too
+    block 0x2a00000000001000 8 high
+    block 0x2a00000000001008 8 middle
+    block 0x2a00000000001010 16 another_tag
+    end
+
+    """
+  with_tool(() => {
+    expect check_files(image, map, "--tag-bits 8 --blocks") == CommandResult {
+      exit_code: 1,
+      stdout: "address\tsize\tclass\tleak\trole\tsite\n"
+        + "0x1000\t8\treachable\t-\t-\tlow\n"
+        + "0x1008\t8\tinterior_only\t-\t-\tlow_too\n"
+        + "0x2a00000000001000\t8\treachable\t-\t-\thigh\n"
+        + "0x2a00000000001008\t8\tinterior_only\t-\t-\tmiddle\n"
+        + "0x2a00000000001010\t16\tlost\t0x2a00000000001010\tleaked\tanother_tag\n",
+    }
+  })
+}
+
+test "a block may run into the addresses that use the tag's bits" with scenarios {
+  lines = "image 0xfffffffffff8 16\nregister 0x1000000000000\n"
+  with_tool(() => {
+    for block in ["0xfffffffffff8 9", "0x1000000000000 0"] {
+      map = "{lines}block {block} a\nend\n"
+      expect check_files(words([0, 0]), map, "--tag-bits 16").exit_code == 0
+    }
+  })
+}
+
+test "with tags, the list is the plain version's at any address" (seed: u64, tag_bits: TagBits)
+    with scenarios {
+  var rng = random.new(seed)
+  plain = if seed % 3 > 0 { samples.spread_sample(seed) } else { samples.random_sample(seed) }
+  sample = plain.with_tags(tag_bits, edit rng)
+  (image, map) = sample.dump(edit rng)
+  with_tool(() => {
+    expect check_files(image, map, "--tag-bits {tag_bits} --blocks") == plain_list(sample)
+  })
+}
+
+test "the option never loses a block that's kept without it" (seed: u64, tag_bits: TagBits)
+    with scenarios {
+  var rng = random.new(seed)
+  (image, map) = samples.spread_sample(seed).dump(edit rng)
+  with_tool(() => {
+    before = check_files(image, map, "--blocks").stdout
+    after = check_files(image, map, "--blocks --tag-bits {tag_bits}").stdout
+    rows = after.lines()
+    for n, row in before.lines() {
+      if row.contains("\treachable\t") { expect rows[n] == row }
+      if not row.contains("\tlost\t") { expect not rows[n].contains("\tlost\t") }
+    }
+  })
+}
+
 test "a reader that goes away ends the tool with 141" with scenarios {
   with_tool(() => {
     _ = check(samples.drawn(1, ""))

@@ -14,11 +14,12 @@ fn hit(sample: Sample, value: u64) -> Hit? {
   none
 }
 
-// The tag's bits are taken as zero.
+// The tag's bits are taken as zero. A block whose address uses them is still pointed at by that.
 fn hits_of(sample: Sample, value: u64) -> List<Hit> {
   var address = value
   for bit in 64 - sample.tag_bits..64 { address &= ~(u64(1) << bit) }
-  [address].filter_map(each => hit(sample, each))
+  if address == value { return [address].filter_map(each => hit(sample, each)) }
+  [address, value].filter_map(each => hit(sample, each))
 }
 
 fn word_at(sample: Sample, address: u64) -> u64 {

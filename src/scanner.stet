@@ -73,6 +73,43 @@ pub fn scan<E: Copy>(
 ) -> Graph {
   require piece_words > 0
 
+  graph = scan_once(map, tag_bits, piece_words, read)
+  if not has_address_in_tag(map, tag_bits) { return graph }
+
+  // With those bits taken as zero, nothing could point at such a block, and it would be called lost
+  // even if a root had its very address. So each value is also tested as it stands.
+  join(graph, scan_once(map, tag_bits: 0, piece_words, read))
+}
+
+// Whether a block has a byte whose address uses the tag's bits.
+fn has_address_in_tag(map: HeapMap, tag_bits: TagBits) -> Bool {
+  if map.blocks.count() == 0 { return false }
+  highest = map.layout.address_of(map.blocks.end(map.blocks.count() - 1) - 1)
+  without_tag(highest, tag_bits) != highest
+}
+
+// Returns a graph with the pointers of both. One that's there twice does no harm.
+fn join(graph: Graph, other: Graph) -> Graph {
+  segments = cores.map(List.filled_by(graph.segment_count(), n => n * segment_size), first => {
+    var found = Findings {}
+    for id in first..min(first + segment_size, graph.block_count) {
+      found.starts.push(found.pointers.size)
+      found.pointers.extend(graph.pointers_in(BlockId(id)))
+      found.pointers.extend(other.pointers_in(BlockId(id)))
+    }
+
+    found.segment()
+  })
+
+  Graph(graph.block_count, graph.roots + other.roots, segments)
+}
+
+fn scan_once<E: Copy>(
+  map: HeapMap,
+  tag_bits: TagBits,
+  piece_words: Position,
+  read: concurrent fn(Size, edit [u8]) fails E,
+) -> Graph {
   scanner = Scanner { map, index: BlockIndex(map.blocks), tag_bits, piece_words }
   var assembly = cores.fold(
     plan_jobs(map, max_job_pieces * piece_words).chunks(jobs_at_once).list(),

@@ -162,6 +162,23 @@ test "several segments, of which the first has too many pointers for 16 bits" {
   }
 }
 
+test "several segments, across the first address that uses a tag's bits" {
+  count = 2 * segment_size + 5
+  var sample = Sample { base: u64((1 << 48) - 8 * segment_size), image: [], tag_bits: 16 }
+  for id in 0..count {
+    sample.blocks.push(SampleBlock { address: sample.base + u64(8 * id), size: 8, site: "a" })
+
+    // The first block points at the last, and so on. Only a low address has room for a tag.
+    target = sample.base + u64(8 * (count - 1 - id))
+    sample.image.put_le64(if target < 1 << 48 { target | (u64(id) << 48) } else { target })
+  }
+
+  found = scan_sample(sample, sieve.max_words)
+  for id in 0..count {
+    expect hits_at(found, id) == [Hit { block: count - 1 - id, is_interior: false }]
+  }
+}
+
 test "nothing is read beyond an image that ends inside a word" {
   var sample = Sample { base: 0x1000, image: List.filled(each(11, 15), u8(0)) }
   sample.image.store_le64(0, 0x100a)
