@@ -9,6 +9,7 @@ import ./graph { Graph, Segment, segment_size }
 import ./heap_map { HeapMap, word_size }
 import ./pointer { BlockId, Pointer, TagBits, without_tag }
 import ./sieve { Position, Sieve }
+import ./vacancies { Vacancies }
 
 // A job is usually a whole segment of the graph, but one with more pieces than this is shared out.
 const max_job_pieces = 64
@@ -110,7 +111,12 @@ fn scan_once<E: Copy>(
   piece_words: Position,
   read: concurrent fn(Size, edit [u8]) fails E,
 ) -> Graph {
-  scanner = Scanner { map, index: BlockIndex(map.blocks), tag_bits, piece_words }
+  index = BlockIndex(map.blocks)
+
+  // Ruling out gaps takes another pass, which only pays if the tag is long enough that text would
+  // look like addresses.
+  gaps = if tag_bits > 8 { vacancies.find(map.layout, map.blocks, index) } else { none }
+  scanner = Scanner { map, index, gaps, tag_bits, piece_words }
   var assembly = cores.fold(
     plan_jobs(map, max_job_pieces * piece_words).chunks(jobs_at_once).list(),
     :in_order,
@@ -199,8 +205,15 @@ fn Assembly.add(edit self, take outcome: Outcome) {
   }
 }
 
-type Scanner { map: read HeapMap, index: BlockIndex, tag_bits: TagBits, piece_words: Position }
+type Scanner {
+  map: read HeapMap,
+  index: BlockIndex,
+  gaps: Vacancies?,
+  tag_bits: TagBits,
+  piece_words: Position,
+}
   claim @index.is_of(@map.blocks)
+  claim if @gaps is some(gaps) { gaps.is_of(@map.layout, @map.blocks) }
 
 fn Scanner.run<E>(self, jobs: [Job], read: fn(Size, edit [u8]) fails E) -> List<Outcome> {
   most_words = jobs.map(job => job.words().end - job.words().start).max() else 0
@@ -235,7 +248,7 @@ fn Scanner.scan_root<E>(
     size = piece.end - piece.start
     sieve.cover(0, size)
     @map.layout.fill(piece.start * word_size, edit sieve.buffer(size), read)
-    sieve.sift(size, @map.layout, @map.blocks, @index, edit pointers)
+    sieve.sift(size, @map.layout, @map.blocks, @index, @gaps, edit pointers)
   }
 
   pointers
@@ -279,7 +292,7 @@ fn Scanner.scan_blocks<E>(
 
     (size, found_before) = (min(covered_end, limit) - at, found.pointers.size)
     @map.layout.fill(at * word_size, edit sieve.buffer(size), read)
-    sieve.sift(size, @map.layout, blocks, @index, edit found.pointers)
+    sieve.sift(size, @map.layout, blocks, @index, @gaps, edit found.pointers)
     count_pointers_before(
       sieve,
       found_before,

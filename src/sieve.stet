@@ -4,6 +4,7 @@
 // about a heap's words can be predicted. Positions here count words from the piece's start.
 part proofs/sieve
 
+import cpu/simd
 import cpu/simd512
 import ./bit_set { count_below, has_rank, is_in, is_rest_of, ones_below }
 import ./block_index { BlockIndex, is_pointer_to }
@@ -11,6 +12,7 @@ import ./block_table { BlockTable }
 import ./heap_map { word_size }
 import ./layout { Layout }
 import ./pointer { BlockId, Pointer, TagBits, without_tag }
+import ./vacancies { Vacancies }
 
 // A piece of this size stays in a core's cache from its read to the end of its scan.
 pub const max_words = 16 * 1024
@@ -97,11 +99,13 @@ pub fn Sieve.sift(
   layout: Layout,
   blocks: BlockTable,
   index: BlockIndex,
+  gaps: Vacancies?,
   edit pointers: List<Pointer>,
 ) {
   spec earlier = (old pointers).size
   spec limit = words.ceil_div(group_words) * group_words
   proved require index.is_of(blocks)
+  proved require if gaps is some(known) { known.is_of(layout, blocks) }
   claim pointers.size == earlier + @found_below(limit) and pointers[..earlier] == old pointers
 
   // Each covered word that points into a block gives that pointer, and no other word gives one.
@@ -122,6 +126,10 @@ pub fn Sieve.sift(
   (heap_address, heap_size) = layout.addresses_of(index.first, index.size)
   groups = words.ceil_div(group_words)
   mark_plausible(@bytes, @tag_bits, heap_address, heap_size, @edges, edit @found[..groups])
+  if gaps is some(known) {
+    unmark_vacant(@bytes, @tag_bits, known, edit @found[..groups])
+  }
+
   @edges[..groups + 1].fill(0)
   @found[groups] = 0
   spec plausible = @found
@@ -237,6 +245,22 @@ inline fn plausible_in_row(row: [u64; lanes], low: u64, size: u64) -> u64 {
   }
 
   bits
+}
+
+// Unmarks each word that the vacancies rule out.
+simd fn unmark_vacant(bytes: [u8], tag_bits: TagBits, gaps: Vacancies, edit found: [u64]) {
+  simd512.enable()
+  simd.enable_gathers()
+  for n, edit marks in found {
+    group = bytes[n * group_size..(n + 1) * group_size]
+    var vacant: u64 = 0
+    for k in 0..group_words {
+      address = without_tag(group.load_le64(k * word_size), tag_bits)
+      vacant |= if gaps.rules_out(address) { u64(1) << k } else { 0 }
+    }
+
+    marks &= ~vacant
+  }
 }
 
 // Lists the marked words of the first groups, and returns how many there are.
