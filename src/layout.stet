@@ -64,6 +64,11 @@ pub proof fn Layout.only_its_address_points_at(self, address: u64, offset: Int, 
   claim (@target_of(value) > offset) == (value > address)
 }
 
+pub proof fn Layout.targets_never_fall(self, address: u64, higher: u64) {
+  require address <= higher
+  claim @target_of(address) <= @target_of(higher)
+}
+
 pub type Misfit = overlap | too_large
 
 // Collects regions and skipped bytes, in the order of the file.

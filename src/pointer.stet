@@ -42,5 +42,11 @@ pub inline fn without_tag(value: u64, tag_bits: TagBits) -> u64 {
   value & (u64.max_value() >> tag_bits)
 }
 
+// Whatever its tag, a pointer is left with just its address.
+pub proof fn a_tag_changes_nothing(address: u64, tag: u64, tag_bits: TagBits) {
+  require address.leading_zeros() >= tag_bits, tag.trailing_zeros() >= 64 - tag_bits
+  claim without_tag(tag | address, tag_bits) == address
+}
+
 // Which pointers a search goes through.
 pub type Follow = start_pointers | any_pointer

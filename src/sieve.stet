@@ -134,9 +134,11 @@ pub fn Sieve.sift(
   @found[groups] = 0
   spec plausible = @found
   prove every position in 0..limit {
+    address = address_at(@bytes, position, @tag_bits)
     is_in(plausible, position)
       == ((old self).covers(position)
-        and address_at(@bytes, position, @tag_bits) -% heap_address < heap_size)
+        and address -% heap_address < heap_size
+        and not (gaps is some(known) and known.rules_out(address)))
   }
 
   count = list_positions(@found, groups, edit @found_before, edit @positions)
@@ -249,18 +251,41 @@ inline fn plausible_in_row(row: [u64; lanes], low: u64, size: u64) -> u64 {
 
 // Unmarks each word that the vacancies rule out.
 simd fn unmark_vacant(bytes: [u8], tag_bits: TagBits, gaps: Vacancies, edit found: [u64]) {
+  claim every n, marks in found {
+    are_unmarked((old found)[n], marks, bytes, tag_bits, n, gaps)
+  }
+
   simd512.enable()
   simd.enable_gathers()
   for n, edit marks in found {
-    group = bytes[n * group_size..(n + 1) * group_size]
-    var vacant: u64 = 0
-    for k in 0..group_words {
-      address = without_tag(group.load_le64(k * word_size), tag_bits)
-      vacant |= if gaps.rules_out(address) { u64(1) << k } else { 0 }
+    invariant every k in 0..n {
+      are_unmarked((old found)[k], found[k], bytes, tag_bits, k, gaps)
     }
 
-    marks &= ~vacant
+    group = bytes[n * group_size..(n + 1) * group_size]
+    marks &= ~vacant_in(group, tag_bits, gaps)
+
+    prove every k in 0..64 { word_at(group, k) == word_at(bytes, n * group_words + k) }
   }
+}
+
+inline fn vacant_in(group: [u8], tag_bits: TagBits, gaps: Vacancies) -> u64 {
+  claim every k in 0..64 {
+    has_bit(result, k) == gaps.rules_out(address_at(group, k, tag_bits))
+  }
+
+  var vacant: u64 = 0
+  for n in 0..group_words {
+    invariant every k in 0..64 {
+      has_bit(vacant, k) == (k < n and gaps.rules_out(address_at(group, k, tag_bits)))
+    }
+
+    address = without_tag(group.load_le64(n * word_size), tag_bits)
+    prove address == address_at(group, n, tag_bits)
+    vacant |= if gaps.rules_out(address) { u64(1) << n } else { 0 }
+  }
+
+  vacant
 }
 
 // Lists the marked words of the first groups, and returns how many there are.

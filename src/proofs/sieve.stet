@@ -145,6 +145,21 @@ spec fn are_marks(
   }
 }
 
+spec fn are_unmarked(
+  before: u64,
+  marks: u64,
+  bytes: [u8],
+  tag_bits: TagBits,
+  n: Int,
+  gaps: Vacancies,
+) -> Bool {
+  every k in 0..64 {
+    has_bit(marks, k)
+      == (has_bit(before, k)
+        and not gaps.rules_out(address_at(bytes, n * group_words + k, tag_bits)))
+  }
+}
+
 proof fn row_is_added(word: u64, bits: u64, first: Int) {
   require bits < 256, 0 <= first <= 56
   claim every k in 0..64 {
