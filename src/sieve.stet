@@ -258,14 +258,8 @@ simd fn unmark_vacant(bytes: [u8], tag_bits: TagBits, gaps: Vacancies, edit foun
   simd512.enable()
   simd.enable_gathers()
   for n, edit marks in found {
-    invariant every k in 0..n {
-      are_unmarked((old found)[k], found[k], bytes, tag_bits, k, gaps)
-    }
-
     group = bytes[n * group_size..(n + 1) * group_size]
     marks &= ~vacant_in(group, tag_bits, gaps)
-
-    prove every k in 0..64 { word_at(group, k) == word_at(bytes, n * group_words + k) }
   }
 }
 

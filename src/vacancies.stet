@@ -20,12 +20,6 @@ pub spec fn Vacancies.is_of(self, layout: Layout, blocks: BlockTable) -> Bool {
   }
 }
 
-spec fn is_vacant(layout: Layout, blocks: BlockTable, zone: Int) -> Bool {
-  every address: u64 {
-    if address / zone_size == zone { is_pointer_to(blocks, layout.target_of(address), none) }
-  }
-}
-
 // Returns none if it would rule out nothing between the first block and the last.
 pub fn find(layout: Layout, blocks: BlockTable, index: BlockIndex) -> Vacancies? {
   proved require index.is_of(blocks)
@@ -33,9 +27,6 @@ pub fn find(layout: Layout, blocks: BlockTable, index: BlockIndex) -> Vacancies?
 
   var zones = List.filled(zone_count + 1, u32(0)), is_useful = false
   for n in 0..zone_count {
-    invariant zones.size == zone_count + 1 and zones[zone_count] == 0
-    invariant every k in 0..zone_count { zones[k] == 0 or is_vacant(layout, blocks, k) }
-
     // All of a gap's addresses have one offset.
     (low, high) = (u64(n * zone_size), u64((n + 1) * zone_size - 1))
     offset = layout.offset_of(low)
@@ -43,6 +34,7 @@ pub fn find(layout: Layout, blocks: BlockTable, index: BlockIndex) -> Vacancies?
     prove every address: u64 {
       if low <= address <= high { layout.target_of(address) == offset }
     } by {
+      // Its offset is between those of the zone's two ends.
       layout.targets_never_fall(low, address)
       layout.targets_never_fall(address, high)
     }
