@@ -6,6 +6,7 @@ each of the five structures has. The files are left in the working folder, for t
 """
 import os
 import random
+import shutil
 import subprocess
 import sys
 import time
@@ -95,6 +96,17 @@ expected = f"""
 """
 if run.returncode != 1 or run.stdout.split() != expected.split():
     sys.exit(f"expected:{expected}but got exit code {run.returncode}:\n{run.stdout}{run.stderr}")
+
+# A counter in each pointer's top 16 bits changes nothing, once the option says so.
+tagged_words = array("Q", (word and word | (n % 65521) << 48 for n, word in enumerate(words)))
+shutil.copyfile("large.image", "tagged.image")
+with open("tagged.image", "r+b") as image:
+    tagged_words.tofile(image)
+tagged = subprocess.run(
+    [command[0], "tagged.image", *command[2:], "--tag-bits", "16"], capture_output=True, text=True
+)
+if (tagged.returncode, tagged.stdout) != (1, run.stdout):
+    sys.exit(f"with tags, got exit code {tagged.returncode}:\n{tagged.stdout}{tagged.stderr}")
 
 # A map reads the same from a pipe, and a mistake far into a large one is reported with its line.
 with open("large.map") as lines:

@@ -51,12 +51,12 @@ head = "".join(lines)
 body = f"register {kept[0]:#x}\n" + "".join(f"block {at:#x} {SIZE} {site}\n" for at in blocks) + "end\n"
 
 
-def expect(text, expected):
+def expect(text, expected, *options):
     with open("regions.map", "w") as file:
         file.write(text)
     for source, piped_text in [("regions.map", ""), ("/dev/stdin", text)]:
         start = time.monotonic()
-        arguments = [os.environ["PROGRAM"], "regions.image", source, "--blocks"]
+        arguments = [os.environ["PROGRAM"], "regions.image", source, "--blocks", *options]
         got = subprocess.run(arguments, input=piped_text, capture_output=True, text=True)
         print(f"{len(regions):,} regions from {source} in {time.monotonic() - start:.2f} s")
         if (got.returncode, got.stdout, got.stderr) != expected:
@@ -70,7 +70,11 @@ def expect_refusal(text, problem):
 findings = dict.fromkeys(kept, "reachable\t-\t-") | dict.fromkeys(lost, f"lost\t{lost[0]:#x}\tbeneath")
 findings[lost[0]] = f"lost\t{lost[0]:#x}\tleaked"
 rows = "".join(f"{at:#x}\t{SIZE}\t{findings[at]}\t{site}\n" for at in sorted(blocks))
-expect(head + body, (1, "address\tsize\tclass\tleak\trole\tsite\n" + rows, ""))
+listed = (1, "address\tsize\tclass\tleak\trole\tsite\n" + rows, "")
+expect(head + body, listed)
+
+# Most of these addresses use the bits that a tag would have, and they still have to be followed.
+expect(head + body, listed, "--tag-bits", "16")
 
 expect_refusal(head, "there's no end line, so it may have been cut short")
 expect_refusal(

@@ -30,6 +30,18 @@ expect_text out '2. open_session (session.c:30): 12,800 bytes in 60 blocks, 20 l
 expect_text out '3. copy_path (http.c:61): 4,977 bytes in 150 blocks, 150 leaks'
 expect_text out 'from new_string (string.c:20)  264 bytes in 1 block'
 
+# Each word of that image is a pointer or 0. With a tag on every pointer, the report is the same.
+mv out plain.out
+python3 -c '
+from array import array
+words = array("Q", open("leaky.image", "rb").read())
+open("tagged.image", "wb").write(array("Q", (word and word | 0xb4 << 56 for word in words)))
+'
+expect_exit 1 "$PROGRAM" tagged.image leaky.map --tag-bits 8
+cmp out plain.out
+expect_exit 1 "$PROGRAM" tagged.image leaky.map
+expect_text out "What's lost comes down to 12,493 leaks"
+
 expect_exit 2 "$PROGRAM" image missing
 expect_text err 'no such file or folder'
 
