@@ -38,7 +38,7 @@ Reachable only through interior pointers:
    from new_string (string.c:20)  264 bytes in 1 block
 ```
 
-`--leaks N` lists each call site's N largest leaks, and 3 by default. `--blocks` prints a tab-separated line for every block in place of the report, with its address, size, class, leak, role and call site.
+`--leaks N` lists each call site's N largest leaks, and 3 by default. `--blocks` prints a tab-separated line for every block in place of the report, with its address, size, class, leak, role and call site. `--tag-bits N` follows [pointers that carry a tag](#tagged-pointers) in their top N bits.
 
 The exit code is 0 if nothing is lost, 1 if something is, 2 for bad input and 3 if the output couldn't be written. It's 102 if memory runs out, and 141 if the output's reader goes away.
 
@@ -87,15 +87,24 @@ Lying inside a root doesn't make a block reachable, or a heap that's carved out 
 
 A block that several leaks lead to goes to the leak at the highest address, and a cycle's address is that of its lowest block. So addresses can decide which call site ranks first, and mending that site alone may not free the block.
 
+## Tagged pointers
+On 64-bit ARM an allocator may keep a tag in a pointer's top byte, and a lock-free list often keeps a counter in its top 16 bits. `--tag-bits N`, from 0 to 16 and 0 by default, takes the top N bits as zero in every word and register that's tested as a pointer. What's left points at a block's start, into its middle or at nothing, and tags needn't agree. With `--tag-bits 8`, 0x2a00555500001000 points at 0x555500001000, and 0x2a01555500001000 doesn't. The addresses on image, root and block lines carry no tag, and nor do those in the output.
+
+**With more tag bits, more numbers look like pointers, so a leak is more easily missed.** Give no more than the program uses.
+
+A block whose own address uses those bits, as a kernel's do, has no room for a tag. A value that's its address as it stands, or is inside it, still points at it. One with other top bits doesn't, so a tagged kernel heap can't be checked.
+
 ## Speed
 A server's heap of 10 million blocks, with a 2.3 GB image and a 610 MB map, takes 0.45 to 0.65 s and 265 MB on four shared cores, if the files are in the page cache. About a fifth of that time is the system copying them. Spread over 300 regions across 46 TB, it takes a tenth longer, and the same memory. To make that heap, in one region or in 300:
 
     stet build bench/server_heap.stet -o tmp/server_heap && tmp/server_heap tmp
     tmp/server_heap tmp --regions 300
 
+With `--tag-bits N`, that command tags every pointer. A tagged heap takes about as long as the plain one, and the same memory. If a block's own address uses the tag's bits, the image is scanned twice, which takes a little over twice as long and half as much memory again.
+
 Each step runs on all cores:
 1. The map is parsed in parts, with vector code for the usual lines. Each block is packed into eight bytes, and they're sorted by address. The image and skip lines, and all of a map from a pipe, are parsed on one core.
-2. The image is read in pieces. Vector code discards the words that are outside the heap's range, and a bitmap finds each other word's block, usually without a search. The bitmap takes up to 1/32 of the distance from the first block to the last, in which a gap between regions counts as at most 64 bytes. If that would be over 8 MB and over 512 bytes a block, it's made coarser, and most words need a search.
+2. The image is read in pieces. Vector code discards the words that are outside the heap's range, and a bitmap finds each other word's block, usually without a search. The bitmap takes up to 1/32 of the distance from the first block to the last, in which a gap between regions counts as at most 64 bytes. If that would be over 8 MB and over 512 bytes a block, it's made coarser, and most words need a search. With more than 8 tag bits, text looks like addresses, so another pass discards the words that point into long gaps between regions.
 3. Each core searches from some of the roots with marks of its own, and they pool them now and then.
 4. The lost blocks are dealt into piles with no pointers between them, and each pile is searched for its leaks.
 5. The leaks are ranked, and the report is written.
@@ -119,7 +128,8 @@ The proofs are about the code that the program runs, on any number of cores. The
 - When the parts of a large map are joined, their roots, registers and blocks add up in number. No part that has any, or another end line, is accepted after the end (`Parser.append`).
 - The index finds the block that has a byte, if there is one, and says whether that's its start (`BlockIndex.pointer_to`).
 - However the regions were laid out, a byte's address points at that byte's offset, and no other value does. So a value in a gap points at no byte, and offsets sort as addresses do (`Layout.only_its_address_points_at`). Registers and words are looked up by that rule (`Layout.offset_of`, `Layout.measure_from`).
-- Given a piece of the image and some words of it to test, the sieve gives a pointer for each of those that points into a block, in order, and for no other word (`Sieve.cover`, `Sieve.sift`).
+- Taking off a tag clears just the top N bits. So if an address doesn't use them, any tag there leaves just that address (`pointer.without_tag`, `pointer.a_tag_changes_nothing`).
+- Given a piece of the image and some words of it to test, the sieve gives a pointer for each of those that, without its tag, points into a block, in order, and for no other word (`Sieve.cover`, `Sieve.sift`). That includes the pass that discards words in long gaps (`vacancies.find`).
 
 **Checked on every run,** which the proofs rely on:
 - Every pointer's target is a block, and every block has a list of pointers. That's checked as a `Graph` is made.
@@ -129,9 +139,10 @@ The proofs are about the code that the program runs, on any number of cores. The
 **Only tested:**
 - **That the graph has just the image's pointers,** on which every class rests. The index and the sieve are proved, but not the scanner around them, which reads the image in pieces, picks the words to test and gives each pointer to its holder. The whole scan is compared with a slow checker that's written from the spec.
 - **That the output doesn't depend on how memory is divided, ordered or padded.** Laying out the map's regions, refusing those that overlap, placing roots and blocks in them, and reading each byte from its place in the file aren't proved. Drawn memory is cut up and saved at random, and compared with the slow checker.
+- **That tags which fit change nothing in the output.** Passing `--tag-bits` to the sieve, taking the tags off registers, and the second scan for blocks whose addresses use those bits aren't proved. Drawn heaps with random tags are compared with the slow checker, and with the same heaps without tags.
 - Which leak gets a block that several lead to, which call site a leak is charged to, which site's row a block is in, that a site is listed only once, and the order of sites and leaks. These are compared with the plain versions in src/plain, and those with the slow checker. The plain classes, leaks and totals have proofs of their own.
 - Turning the findings into the report's text, the `--blocks` list and the exit code.
 - That the blocks are those that the map's text lists, and that a map with a mistake or a zero byte, or a file that's rewritten during the run, is refused. Reading a map quickly, or in parts, is tested against reading it a line at a time, and that is tested by examples.
 - That a map which was cut short, or has more after its end line, is refused, since splitting it into lines and reading them quickly aren't proved. Drawn maps are cut at every byte, and given an end line at every place.
 
-Scripts run the built program on a million blocks, on 100,000 regions, and on a sparse image of 8 TB.
+Scripts run the built program on a million blocks, on 100,000 regions, both also with `--tag-bits`, and on a sparse image of 8 TB.
