@@ -83,7 +83,7 @@ Both files have to be from the same moment. There's no checksum, so another run'
 
 A **leak** is a lost block, or a cycle of them, that no other lost block points at. The other lost blocks hang **beneath** a leak that leads to them. Call sites are ranked by the bytes of their leaks and of all that's beneath. A number that happens to look like a pointer keeps a block alive, so a leak can be missed.
 
-Lying inside a root doesn't make a block reachable, or a heap that's carved out of a global array could never show a leak. To keep an allocated stack from being called lost, add a `register` line with its address.
+Lying inside a root doesn't make a block reachable, or a heap that's carved out of a global array could never show a leak. But every word of a root is tested, even in a lost block or in free space, so **leave the heap out of the roots, or most leaks will be missed.** To keep an allocated stack from being called lost, add a `register` line with its address.
 
 A block that several leaks lead to goes to the leak at the highest address, and a cycle's address is that of its lowest block. So addresses can decide which call site ranks first, and mending that site alone may not free the block.
 
@@ -112,37 +112,41 @@ Each step runs on all cores:
 What can't be divided is slower. One scattered chain of 3 million blocks takes 1 s if it's reachable, and 1.9 s if it's lost. A 512 MB image of nothing but random pointers takes 0.6 s if its blocks are reachable, and about 2 s if all are lost. The server's heap takes 3 s if one more block is a terabyte away in the same region of a sparse image. If that block has its own region at the top of the address space, it takes 1.2 s, since text then looks like pointers until it's looked up. 100,000 small regions take 0.2 s. Three million separate leaks take 430 MB, and a million different call sites 500 MB.
 
 ## What's proved, and what's tested
-The proofs are about the code that the program runs, on any number of cores. They say what's true of any answer that it gives. That it gives one, and doesn't stop at a failed check, is only tested.
+The proofs are about the code that the program runs, on any number of cores. They say what's true of any answer that it gives. That it gives one, and doesn't refuse good input or stop at a failed check, is only tested.
 
-**Proved, for whatever blocks were read from the map, and whatever pointers the scan found:**
-- Every block gets exactly one class, as it's defined above. So a block reached from a root through start addresses is never called lost, and no root or kept block points at a lost one (`classes.classify`).
-- Every lost block, and no other, is in exactly one leak, and the block that names the leak leads to it. That block hangs beneath nothing: all that leads to it is on a cycle with it, and it has that cycle's lowest address. Just that cycle counts as leaked, and the rest as beneath (`leaks.group`).
-- So a lost cycle that no other lost block points at is one leak (`leaks.a_cycle_is_one_leak`).
-- Each leak is charged to just one call site, with the right count of blocks and bytes for its cycle and for what's beneath. A site's total is that of its leaks, and that of its rows. The sites' totals count each lost byte once (`ranking.rank_culprits`).
+**Proved of the findings.** These start from the blocks that were read from the map and the pointers that the scan found. Reading and scanning are only partly proved, so a block or a pointer that they missed would still give a wrong report.
+- Every block gets exactly one class, as it's defined above. So a block reached from a root through start addresses is never called lost, and only lost blocks point at a lost block (`classes.classify`).
+- Every lost block, and no other, is in exactly one leak. The block that names the leak leads to all the rest of it (`leaks.group`).
+- A block that merely hangs beneath another is never called a leak. Just the leak's own block or cycle counts as leaked, and a cycle is named by its lowest address (`leaks.group`).
+- A lost cycle that no other lost block points at is one leak (`leaks.a_cycle_is_one_leak`).
+- Each leak is charged to just one call site, with the right numbers of blocks and bytes, both leaked and beneath. A site's total is the sum of its leaks, and also of its rows. The sites' totals count each lost byte once (`ranking.rank_culprits`).
 - The totals at the top of the report count each block and its bytes once, under its own class (`report.write`).
-- The list for `--blocks` is given each block's class, leak and role as above (`Classes.list`, `AllLeaks.by_block`).
+- `--blocks` works from those same classes, leaks and roles (`Classes.list`, `AllLeaks.by_block`).
 
-**Proved of the map and the scan:**
-- The blocks of a map that's accepted are in order, and don't overlap (`Parser.finish`).
-- The parser only accepts a map that it has marked as ended (`Parser.finish`). Given one line, it makes that mark only for an end line, and after it accepts only a blank line or a comment (`Parser.add_line`).
-- When the parts of a large map are joined, their roots, registers and blocks add up in number. No part that has any, or another end line, is accepted after the end (`Parser.append`).
-- The index finds the block that has a byte, if there is one, and says whether that's its start (`BlockIndex.pointer_to`).
-- However the regions were laid out, a byte's address points at that byte's offset, and no other value does. So a value in a gap points at no byte, and offsets sort as addresses do (`Layout.only_its_address_points_at`). Registers and words are looked up by that rule (`Layout.offset_of`, `Layout.measure_from`).
-- Taking off a tag clears just the top N bits. So if an address doesn't use them, any tag there leaves just that address (`pointer.without_tag`, `pointer.a_tag_changes_nothing`).
-- Given a piece of the image and some words of it to test, the sieve gives a pointer for each of those that, without its tag, points into a block, in order, and for no other word (`Sieve.cover`, `Sieve.sift`). That includes the pass that discards words in long gaps (`vacancies.find`).
+**Proved of reading the map:**
+- The blocks that were read from an accepted map are in order, and don't overlap (`Parser.finish`).
+- The code that reads one line at a time takes only `end` as the end line, and accepts only blank lines and comments after it. A map is accepted only once it has been seen to end (`Parser.add_line`, `Parser.finish`).
+- A large map is read in parts. Joining them keeps the total number of roots, registers and blocks, and refuses a part that has any of those, or another `end`, after the end line (`Parser.append`).
 
-**Checked on every run,** which the proofs rely on:
-- Every pointer's target is a block, and every block has a list of pointers. That's checked as a `Graph` is made.
-- No pointer leads from one pile of lost blocks to another. How the piles are chosen isn't proved.
-- Most indexes and sums.
+**Proved of the scan:**
+- Taking off a tag clears just the top N bits. So if an address doesn't use those bits, any tag there leaves just that address (`pointer.without_tag`, `pointer.a_tag_changes_nothing`).
+- Once the regions are laid out, each byte of memory is pointed at by its own address and no other. A value in a gap points at nothing (`Layout.only_its_address_points_at`, `Layout.offset_of`, `Layout.measure_from`).
+- Looking up a byte finds the block that has it, if there is one, and says whether it's that block's start (`BlockIndex.pointer_to`).
+- Of the words that are picked for testing, each one that points into a block without its tag is found, in order, and no other is. The quick passes that discard words never drop such a pointer (`Sieve.cover`, `Sieve.sift`, `vacancies.find`).
+
+**Checked on every run,** which the proofs rely on. If a check fails, the program stops.
+- Every pointer that was found leads to a block, and every block has a list of its pointers (`Graph.new`).
+- The lost blocks are shared out among the cores in piles, and no pointer leads from one pile to another.
+- Most indexes and sums are in range.
 
 **Only tested:**
-- **That the graph has just the image's pointers,** on which every class rests. The index and the sieve are proved, but not the scanner around them, which reads the image in pieces, picks the words to test and gives each pointer to its holder. The whole scan is compared with a slow checker that's written from the spec.
-- **That the output doesn't depend on how memory is divided, ordered or padded.** Laying out the map's regions, refusing those that overlap, placing roots and blocks in them, and reading each byte from its place in the file aren't proved. Drawn memory is cut up and saved at random, and compared with the slow checker.
-- **That tags which fit change nothing in the output.** Passing `--tag-bits` to the sieve, taking the tags off registers, and the second scan for blocks whose addresses use those bits aren't proved. Drawn heaps with random tags are compared with the slow checker, and with the same heaps without tags.
-- Which leak gets a block that several lead to, which call site a leak is charged to, which site's row a block is in, that a site is listed only once, and the order of sites and leaks. These are compared with the plain versions in src/plain, and those with the slow checker. The plain classes, leaks and totals have proofs of their own.
+- **That the scan finds just the image's pointers,** on which every class rests. Reading the image in pieces, picking the words to test, and noting which block or root holds each pointer aren't proved. The whole scan is compared with a slow checker that's written from the spec.
+- **That the blocks, roots and registers are those that the map lists,** and that a map with a mistake or a zero byte is refused. Reading a map quickly, or in parts, is tested against reading it a line at a time, and that is tested by examples.
+- **That the output doesn't depend on how memory is divided, ordered or padded.** Laying out the regions, refusing those that overlap, placing roots and blocks in them, and reading each byte from its place in the file aren't proved. Random heaps are cut up and saved in random ways, and compared with the slow checker.
+- **That tags which fit change nothing in the output.** Passing `--tag-bits` to the scan, taking the tags off registers, and the second scan for blocks whose addresses use those bits aren't proved. Heaps with random tags are compared with the slow checker, and with the same heaps without tags.
+- Which leak gets a block that several lead to, which call site a leak is charged to, which site's row a block is in, that a site is listed only once, and the order of sites and leaks. These are compared with the simpler versions in src/plain, and those with the slow checker.
 - Turning the findings into the report's text, the `--blocks` list and the exit code.
-- That the blocks are those that the map's text lists, and that a map with a mistake or a zero byte, or a file that's rewritten during the run, is refused. Reading a map quickly, or in parts, is tested against reading it a line at a time, and that is tested by examples.
-- That a map which was cut short, or has more after its end line, is refused, since splitting it into lines and reading them quickly aren't proved. Drawn maps are cut at every byte, and given an end line at every place.
+- That a map which was cut short, or has more after its end line, is refused, since splitting it into lines and reading them quickly aren't proved. Random maps are cut at every byte, and given an end line at every place.
+- That a file which is rewritten during the run is refused. **For the image, that only holds once the map has been read.** An earlier rewrite can give a wrong report with no warning: see REVIEWS.md.
 
 Scripts run the built program on a million blocks, on 100,000 regions, both also with `--tag-bits`, and on a sparse image of 8 TB.
