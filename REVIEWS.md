@@ -33,3 +33,39 @@ README.md or NOTES.md names each of these, and each can mislead a user.
 - Two million blocks as chains, a grid, hubs, ties, separate call sites, separate regions and separate roots each took under 2 s. A 5 GB block and an 8 TB sparse image took under 3 s. The slowest was a million blocks 64 KB apart in a 64 GB sparse image, at 9 s. The same 8 MB root of pointers, listed 500 times, took 4 s and 2 GB.
 - Malformed numbers, control characters in call sites, a 100 MB call site, a block listed 5,000 times, a map given twice over, swapped arguments and bad options.
 - Inputs through links, a named pipe and a pipe that stalls for 70 s, the program piped into itself, and a closed standard output.
+
+## 2027-01-07, a second review, at cc9e0d4
+
+No new bug was found. The code hasn't changed since the review above, so its bug is still open.
+
+### For the owner to decide
+None of these breaks a rule as NOTES.md gives it, but each can hurt a user.
+
+5. **A pointer back to an owner moves the blame to the wrong call site.** A lost 16-byte block from `load_config` points at two 40-byte blocks from `new_node`, and the report ranks `load_config`. If the nodes also point back at it, the report has `1. new_node: 96 bytes in 3 blocks, 1 leak`, and `load_config` is only one of its rows. The mistake is the same, but a cycle is charged to the site with most of its bytes. Parent pointers are common, and README.md doesn't give that rule.
+6. **A program that's piped into the checker can be checked against its last run's image.** That happens if it saves the image by a rename, even though it writes the map afterwards, as README.md asks. Neither save here leaks, but it printed `0x1018 8 lost 0x1018 leaked a` and exited with 1, three times out of three. README.md says that the image has to be in place at the start. Should a run be refused if the image's name has come to mean another file?
+
+       image() { python3 -c "import sys; sys.stdout.buffer.write(($1).to_bytes(32, 'little'))"; }
+       map() { printf 'image 0x1000 32\nroot 0x1000 8\nblock %s 8 a\nend\n' $1; }
+       image 0x1010 > i
+       { image 0x1018 > next; mv next i; map 0x1018; } | tmp/main i /dev/stdin --blocks
+
+7. **An image can change all through the scan and not be refused,** if one long `write` over it was already under way. Its size and time of last change then stay the same, so watching it from the start, for the bug above, wouldn't catch this. Both saves here fit the one map and leak nothing. It printed `0x1010 8 lost 0x1010 leaked a`, three times out of three. README.md warns of writes through a memory mapping, but not of this.
+
+       import os, subprocess, threading, time
+       N = 1 << 30
+       def save(at): m = bytearray(N); m[at:at + 2] = b"\x10\x10"; return m
+       open("m", "w").write(f"image 0x1000 {N}\nroot 0x1000 8\nroot {0x1000 + N - 8} 8\nblock 0x1010 8 a\nend\n")
+       open("i", "wb").write(save(0))
+       threading.Thread(target=os.write, args=(os.open("i", os.O_WRONLY), save(N - 8))).start()
+       time.sleep(0.05); subprocess.run(["tmp/main", "i", "m", "--blocks"])
+
+8. **A huge block that was never touched takes minutes.** A sparse image's holes are read if they're inside a block. One 64 GB block of nothing but a hole took 16 s, and a 1 TB one took 6 minutes, though zeros point at nothing. The answer was right. It isn't counted as a bug, since only a reservation of hundreds of gigabytes takes that long.
+9. **One long call site pads every row of its table.** With 20,000 interior-only sites, of which one is a 48 KB backtrace, a 1 MB map gave a report of over 900 MB, nearly all spaces.
+10. **A line that ends in a lone CR can swallow the next,** in a map whose other lines end in LF. In `# globals\rroot 0x1000 8`, the root is part of the comment, so its block is called lost with no warning. After a block line, it becomes part of the call site. A lone CR could be refused, as a zero byte is.
+
+### What was tried, and found right
+- 678 random heaps of up to 140,000 blocks, against a new checker in Python. The report's words and numbers, `--blocks` and the exit code all agreed. They ran with `STET_CORES` from 1 to 256, and 150 ran under valgrind, which has no AVX-512. Over 400 had maps large enough to be read in parts, with comments of up to 10 MB among the image lines, among the blocks and after `end`. Others had terabytes between blocks, sizes and numbers of call sites at the limits of their packed fields, and tagged heaps that cross 2^48, 2^56 and 2^63.
+- 18,000 changes of one byte to a block line that's among good ones. Each was read correctly, or refused with the right line number.
+- The server's heap gives the same report on 1 to 256 cores, and as the builds from before regions and before tags. Its median time was 0.70 s against their 0.68 and 0.67 s, and single runs vary by more than that. With 16 tag bits it took 0.7 s, or 0.8 s in 300 regions and 1.9 s in 100,000.
+- Two million 4 KB blocks, and five million with long call sites, decimal addresses, tabs or comments, each took under 4 s. 200,000 lost 8 KB tables of pointers took 7 s.
+- Low limits on memory, stack, open files and output size, a full disk, and a slow reader of a non-blocking pipe. Each gave the whole answer, or else exit code 2, 3 or 102.
