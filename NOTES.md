@@ -1,7 +1,7 @@
 # Notes
 
 ## Open questions about the spec
-- **What should `--tag-bits` do about a block whose own address uses those bits,** as a kernel's do at 0xffff…? With the bits taken as zero, nothing could point at it, and it would be called lost even if a root held its exact address. That breaks rule 2, so for now a value also points at a block that it's the address of, or inside, as it stands. A pointer to such a block that has any other top bits isn't followed, so a tagged kernel heap still can't be checked. The other choices are to refuse such a map, or to ignore those bits in blocks' addresses too.
+None.
 
 ## Rules that must always hold
 1. Every allocated block lands in exactly one class, and its bytes are counted once.
@@ -15,7 +15,7 @@
 9. No root, register or block in a map is ever silently left out, wherever an end line stands.
 10. The same memory, roots, registers and blocks give the same output and exit code, however the memory is divided into regions, however those are ordered in the file, and whatever is skipped.
 11. A map with one image line and no skip line gives the output and exit code that it gave before there could be more, and as quickly, if it was accepted then.
-12. A pointer whose tag fits in the top `--tag-bits` bits keeps its block alive just as it would without the tag. A block whose own address uses those bits leaves no room for a tag: see the open question.
+12. A pointer whose tag fits in the top `--tag-bits` bits keeps its block alive just as it would without the tag. A block whose own address uses those bits leaves no room for a tag. A value that's its address as it stands, or is inside it, still points at it, and one with other top bits doesn't. So a tagged kernel heap can't be checked.
 13. Without `--tag-bits`, or with `--tag-bits 0`, every output and exit code is what it was before there was such an option, and comes as quickly.
 
 ## Other rules
