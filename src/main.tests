@@ -358,6 +358,43 @@ test "an image that changes during the scan is refused" with scenarios {
   })
 }
 
+const image_changed = "\"image\": it has changed since it was read"
+
+// The tool's first file operations open the image and look at it. It can't see an earlier change.
+const operations_to_open_image = 2
+
+test "any write to the image, from its opening to the scan's end, is refused" (seed: u64)
+    with scenarios {
+  earlier = samples.random_sample(seed)
+  var later = copy earlier, rng = random.new(seed)
+  match rng.below(4) {
+    0 => later.image.fill(0)
+    1 => later.image.truncate(rng.below(later.image.size))
+    2 => later.image.push(0)
+    else => {}
+  }
+
+  // Either may come first, so the map may fit the old image, the new one or both.
+  (first, second) = if rng.below(2) == 0 {
+    (earlier.image, later.image)
+  } else {
+    (later.image, earlier.image)
+  }
+
+  map = earlier.map_text().replace("\n", "\n{"#".repeat(rng.below(200))}\n")
+  with_tool(() => {
+    (before, after) = (check_files(first, map), check_files(second, map))
+    var outcomes =
+      outcomes_of_rewrites(() => write_file("image", first), () => write_file("image", second))
+
+    // The last file operation comes after the scan, unless the image was refused for its size.
+    if before.exit_code != 2 { expect outcomes.pop() == before }
+    for n, outcome in outcomes {
+      expect outcome == if n < operations_to_open_image { after } else { refusal(image_changed) }
+    }
+  })
+}
+
 test "a map that's still being written, or is rewritten, is refused" with scenarios {
   // Its last line has the only leak.
   image = List.filled(16, u8(0))
