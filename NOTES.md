@@ -17,6 +17,7 @@ None.
 11. A map with one image line and no skip line gives the output and exit code that it gave before there could be more, and as quickly, if it was accepted then.
 12. A pointer whose tag fits in the top `--tag-bits` bits keeps its block alive just as it would without the tag. A block whose own address uses those bits leaves no room for a tag. A value that's its address as it stands, or is inside it, still points at it, and one with other top bits doesn't. So a tagged kernel heap can't be checked.
 13. Without `--tag-bits`, or with `--tag-bits 0`, every output and exit code is what it was before there was such an option, and comes as quickly.
+14. An image that's seen to change after it's opened and before the scan ends never gives a report or a list. Rules 11 and 13 give way to this one.
 
 ## Other rules
 - The image is a raw file of regions of memory and skipped bytes, back to back in the order of their lines. Its roots and allocations are in the map.
@@ -45,5 +46,5 @@ None.
 - A refusal prints nothing on standard output.
 - A map with a zero byte anywhere is refused as having one, even in a comment or after the end line.
 - A call site has to be UTF-8, and its control characters are printed as U+FFFD.
-- An image that changes during the scan is refused, and so is a map that changes before the scan ends. That's judged by a file's size and its time of last change.
+- An image or a map that changes between its opening and the scan's end is refused, even if the two would have matched. That's judged by a file's size and its time of last change.
 - A map may have up to 2,147,483,647 blocks.

@@ -147,6 +147,6 @@ The proofs are about the code that the program runs, on any number of cores. The
 - Which leak gets a block that several lead to, which call site a leak is charged to, which site's row a block is in, that a site is listed only once, and the order of sites and leaks. These are compared with the simpler versions in src/plain, and those with the slow checker.
 - Turning the findings into the report's text, the `--blocks` list and the exit code.
 - That a map which was cut short, or has more after its end line, is refused, since splitting it into lines and reading them quickly aren't proved. Random maps are cut at every byte, and given an end line at every place.
-- That a file which is rewritten during the run is refused. **For the image, that only holds once the map has been read.** An earlier rewrite can give a wrong report with no warning: see REVIEWS.md.
+- That a file which is rewritten between its opening and the scan's end is refused. A rewrite is tried before each of the program's file operations.
 
 Scripts run the built program on a million blocks, on 100,000 regions, both also with `--tag-bits`, and on a sparse image of 8 TB.

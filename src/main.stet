@@ -35,20 +35,32 @@ const exit_output_lost = 3
 // For a smaller image, huge pages would only cost memory.
 const large_image_size = 128 << 20
 
-type WrongImageSize { expected: Size, actual: Size }
+type WrongImageSize { expected: Size, actual: Int }
 
-fn read_inputs(options: Options) -> (HeapMap, Graph) {
-  image = io.open(options.image.path())
-  kind = image.stat().kind
-  if kind != :file {
-    fail image.error(if kind == :folder { :is_folder } else { :not_file })
+// The image's file, and how it looked when it was opened.
+type ImageFile { file: io.File, opened: io.Stat }
+
+fn ImageFile.open(path: Path) -> ImageFile {
+  file = io.open(path)
+  opened = file.stat()
+  if opened.kind != :file {
+    fail file.error(if opened.kind == :folder { :is_folder } else { :not_file })
   }
 
-  if image.size() >= large_image_size { cores.use_huge_pages() }
+  ImageFile { file, opened }
+}
 
-  // A file that's rewritten while it's read would give a report on a heap that never existed. The
-  // map is watched until the scan ends, so that it isn't paired with a later image. A pipe can't be
-  // rewritten.
+fn ImageFile.fail_if_rewritten(self) {
+  now = @file.stat()
+  if now.size != @opened.size or now.modified != @opened.modified { fail @file.error(:changed) }
+}
+
+fn read_inputs(options: Options) -> (HeapMap, Graph) {
+  image = ImageFile.open(options.image.path())
+  if image.opened.size >= large_image_size { cores.use_huge_pages() }
+
+  // A file that's rewritten while either is read would give a report on a heap that never existed.
+  // So each is watched from its opening until the scan ends. A pipe can't be rewritten.
   map_source = io.open(options.map.path())
   if map_source.stat().kind != :file {
     return read_map_and_scan(map_source, image, options.tag_bits)
@@ -57,19 +69,20 @@ fn read_inputs(options: Options) -> (HeapMap, Graph) {
   map_source.fail_if_changed(() => read_map_and_scan(map_source, image, options.tag_bits))
 }
 
-fn read_map_and_scan(map_source: io.File, image: io.File, tag_bits: TagBits) -> (HeapMap, Graph) {
+fn read_map_and_scan(map_source: io.File, image: ImageFile, tag_bits: TagBits) -> (HeapMap, Graph) {
   map = map_file.read(map_source)
-  graph = image.fail_if_changed(() => {
-    actual = image.size()
-    if actual != map.layout.file_size {
-      fail WrongImageSize { expected: map.layout.file_size, actual }
-    }
 
-    scanner.scan(map, tag_bits, read: (offset, edit buffer) => {
-      if image.read_at(offset, edit buffer) < buffer.size { fail image.error(:changed) }
-    })
+  // This comes first, so that an image which has grown to fit the map isn't called the wrong size.
+  image.fail_if_rewritten()
+  if image.opened.size != map.layout.file_size {
+    fail WrongImageSize { expected: map.layout.file_size, actual: image.opened.size }
+  }
+
+  graph = scanner.scan(map, tag_bits, read: (offset, edit buffer) => {
+    if image.file.read_at(offset, edit buffer) < buffer.size { fail image.file.error(:changed) }
   })
 
+  image.fail_if_rewritten()
   (map, graph)
 }
 

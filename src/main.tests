@@ -352,7 +352,7 @@ test "an image that changes during the scan is refused" with scenarios {
       () => write_file("image", if is_cut_short { later.image[..8] } else { later.image[..] }),
     )
 
-    // The rewrite comes before the scan, during it, and then after it.
+    // The rewrite comes before the image is opened, then before the scan ends, and then after it.
     outcomes.dedup()
     expect outcomes == [if is_cut_short { wrong_size } else { sound }, changed, sound]
   })
