@@ -44,7 +44,17 @@ def rewrite():
     save("i", LATER)
 
 
+def replace():
+    save("next", LATER)
+    os.rename("next", "i")
+
+
+def remove():
+    os.remove("i")
+
+
 os.mkfifo("pipe")
 expect(listed(EARLIER), do_nothing, EARLIER)
-for block in [EARLIER, LATER]:
-    expect(CHANGED, rewrite, block)
+for block in [LATER, EARLIER]:
+    for change in [rewrite, replace, remove]:
+        expect(CHANGED, change, block)
