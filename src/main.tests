@@ -1,7 +1,7 @@
 // These tests run the real main on a simulated machine.
 import random
 import sim
-import server/scenarios { CommandResult, run_command, start_command, write_file }
+import server/scenarios { CommandResult, main_host, run_command, start_command, write_file }
 import ./model
 import ./samples { Sample }
 
@@ -309,15 +309,26 @@ test "regions that don't fit their blocks, each other or the file are refused" w
   })
 }
 
-fn write_inputs(sample: Sample, line_end: Str = "\n") {
-  write_file("image", sample.image)
-  write_file("map", sample.map_text().replace("\n", line_end))
+fn check(sample: Sample, options: Str = "") -> CommandResult {
+  check_files(sample.image, sample.map_text(), options)
 }
 
-fn check(sample: Sample, options: Str = "") -> CommandResult {
-  write_inputs(sample)
-  run_command("image map {options}")
+// The ways that a program can save a file over an earlier one.
+type Saving = in_place | by_rename | after_removing
+
+fn save(name: Str, contents: [u8], way: Saving) {
+  match way {
+    :in_place => write_file(name, contents)
+    :by_rename => main_host().run_function(() => io.save("./{name}", contents))
+    :after_removing => {
+      remove(name)
+      write_file(name, contents)
+    }
+  }
 }
+
+// Unlike `scenarios.remove_file`, this leaves the bytes for a program that has the file open.
+fn remove(name: Str) { main_host().run_function(() => io.remove("./{name}")) }
 
 // Runs the tool once for each of its file operations, with `rewrite` called just before that one.
 fn outcomes_of_rewrites(set_up: fn(), rewrite: concurrent fn()) -> List<CommandResult> {
@@ -395,6 +406,24 @@ test "any write to the image, from its opening to the scan's end, is refused" (s
   })
 }
 
+test "an image whose name leads to another file or to none, once the map is read, is refused"
+    with scenarios {
+  sample = samples.drawn(2, "*a ab")
+  way: Saving? = each(none, :by_rename, :after_removing)
+  with_tool(() => {
+    sound = check(sample)
+    var outcomes = outcomes_of_rewrites(
+      () => save("image", sample.image, :by_rename),
+      () => if way is some(other) { save("image", sample.image, other) } else { remove("image") },
+    )
+
+    // Once the map has been read, the open image is known to go with it.
+    outcomes.dedup()
+    first = if way is none { refusal("\"image\": no such file or folder") } else { sound }
+    expect outcomes == [first, refusal(image_changed), sound]
+  })
+}
+
 test "a map that's still being written, or is rewritten, is refused" with scenarios {
   // Its last line has the only leak.
   image = List.filled(16, u8(0))
@@ -424,6 +453,7 @@ test "a map that's still being written, or is rewritten, is refused" with scenar
 
 // A mix of old and new bytes would give a report on a heap that never existed.
 test "if the inputs are rewritten, any report is of the old or the new" (seed: u64) with scenarios {
+  (image_way, map_way) = (each(Saving.all), each(Saving.all))
   earlier = samples.random_sample(seed)
   var later = copy earlier, rng = random.new(seed)
   if rng.below(3) > 0 { later.image.fill(0) }
@@ -433,15 +463,20 @@ test "if the inputs are rewritten, any report is of the old or the new" (seed: u
 
   // The comments spread a map over several reads.
   line_end = "\n{"#".repeat(rng.below(200))}\n"
+  (earlier_map, later_map) =
+    (earlier.map_text().replace("\n", line_end), later.map_text().replace("\n", line_end))
   with_tool(() => {
-    write_inputs(earlier, line_end)
-    before = run_command("image map")
-    write_inputs(later, line_end)
-    after = run_command("image map")
+    (before, after) = (check_files(earlier.image, earlier_map), check_files(later.image, later_map))
     expect before.exit_code < 2 and after.exit_code < 2
     for outcome in outcomes_of_rewrites(
-      () => write_inputs(earlier, line_end),
-      () => write_inputs(later, line_end),
+      () => {
+        save("image", earlier.image, :by_rename)
+        save("map", earlier_map, :by_rename)
+      },
+      () => {
+        save("image", later.image, image_way)
+        save("map", later_map, map_way)
+      },
     ) {
       expect outcome == before or outcome == after or (outcome.exit_code, outcome.stdout) == (2, "")
     }

@@ -4,6 +4,7 @@
 The simulated machine of src/main.tests has no pipes. No save here leaks anything.
 """
 import os
+import shutil
 import subprocess
 import sys
 
@@ -16,14 +17,23 @@ def save(name, block):
         image.write(block.to_bytes(32, "little"))
 
 
+def link_to(target):
+    os.symlink(target, "link")
+    os.rename("link", "i")
+
+
 def listed(block):
     return (0, f"address\tsize\tclass\tleak\trole\tsite\n{block:#x}\t8\treachable\t-\t-\ta\n", "")
 
 
-def expect(expected, meanwhile, block):
+def expect(expected, meanwhile, block, is_link=False):
     """Calls `meanwhile` once the earlier image is open, and then sends the map that has `block`."""
-    save("i", EARLIER)
-    os.utime("i", (0, 0))  # Another write within a tick of the disk's clock would keep its time.
+    save("first", EARLIER)
+    os.utime("first", (0, 0))  # Another write within a tick of the disk's clock would keep its time.
+    if is_link:
+        link_to("first")
+    else:
+        os.rename("first", "i")
     command = [os.environ["PROGRAM"], "i", "pipe", "--blocks"]
     run = subprocess.Popen(command, stdout=subprocess.PIPE, stderr=subprocess.PIPE, text=True)
 
@@ -53,8 +63,34 @@ def remove():
     os.remove("i")
 
 
+def replace_with_a_copy():
+    shutil.copy2("i", "next")  # This has the same size and time.
+    os.rename("next", "i")
+
+
+def link_to_another():
+    save("second", LATER)
+    link_to("second")
+
+
+def link_to_nothing():
+    link_to("missing")
+
+
+def link_to_itself():
+    link_to("i")
+
+
+def move_away_and_back():
+    os.rename("i", "away")
+    os.rename("away", "i")
+
+
 os.mkfifo("pipe")
-expect(listed(EARLIER), do_nothing, EARLIER)
-for block in [LATER, EARLIER]:
-    for change in [rewrite, replace, remove]:
-        expect(CHANGED, change, block)
+changes = [rewrite, replace, remove, replace_with_a_copy, link_to_another, link_to_nothing, link_to_itself]
+for is_link in [False, True]:
+    for harmless in [do_nothing, move_away_and_back]:
+        expect(listed(EARLIER), harmless, EARLIER, is_link)
+    for change in changes:
+        for block in [LATER, EARLIER]:
+            expect(CHANGED, change, block, is_link)
