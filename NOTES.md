@@ -17,11 +17,11 @@ None.
 11. A map with one image line and no skip line gives the output and exit code that it gave before there could be more, and as quickly, if it was accepted then.
 12. A pointer whose tag fits in the top `--tag-bits` bits keeps its block alive just as it would without the tag. A block whose own address uses those bits leaves no room for a tag. A value that's its address as it stands, or is inside it, still points at it, and one with other top bits doesn't. So a tagged kernel heap can't be checked.
 13. Without `--tag-bits`, or with `--tag-bits 0`, every output and exit code is what it was before there was such an option, and comes as quickly.
-14. An image that's seen to change after it's opened and before the scan ends never gives a report or a list. Rules 11 and 13 give way to this one.
+14. An image that's seen to change after it's opened and before the scan ends, or is replaced before the map has been read, never gives a report or a list. Rules 11 and 13 give way to this one.
 
 ## Other rules
 - The image is a raw file of regions of memory and skipped bytes, back to back in the order of their lines. Its roots and allocations are in the map.
-- The image has to be in place at the start. It's opened before the map is read, so one that's renamed into its place later isn't the one that's scanned.
+- The image's name is looked up once more, just after the map has been read. Another file there is refused even if it has the same bytes. A rename or a removal after that changes nothing, since the open file is the one that's scanned.
 - An empty region overlaps nothing and holds no block. A root of size 0 may stand at its address, as at any region's end.
 - A file can hold 2^56 bytes, as one region can. The line that takes the sum past that gets "the sizes add up to more than a file can hold". Each gap between regions also counts as up to 64 bytes of the memory's own 2^56, and if only that takes it past, the first line after the image and skip lines gets the message.
 - Until there's been an image line, any line but a skip line gets "expected the image line first", even an unknown one. A late image or skip line gets "image and skip lines have to come first", whatever its numbers are.
@@ -42,7 +42,7 @@ None.
 - Call sites with equal bytes are in order of name, and leaks with equal bytes in order of address.
 - The end line is `end` in lower case. Like any line, it may have blanks around it, and may finish with CR LF or with the file. The word in a call site or a comment isn't an end line.
 - More text on the end line, even a comment, gets "nothing can come after end". So does any later line that isn't blank or a comment, including a second `end`.
-- If several things are wrong, the message is for the first of these: the earliest bad line, no image line, no end line, blocks that overlap, an image of the wrong size. So a cut that leaves a bad last line is reported as that line.
+- If several things are wrong, the message is for the first of these: the earliest bad line, no image line, no end line, blocks that overlap, an image of the wrong size. So a cut that leaves a bad last line is reported as that line. A file that has changed may be reported in place of any of them.
 - A refusal prints nothing on standard output.
 - A map with a zero byte anywhere is refused as having one, even in a comment or after the end line.
 - A call site has to be UTF-8, and its control characters are printed as U+FFFD.

@@ -38,7 +38,7 @@ const large_image_size = 128 << 20
 type WrongImageSize { expected: Size, actual: Int }
 
 // The image's file, and how it looked when it was opened.
-type ImageFile { file: io.File, opened: io.Stat }
+type ImageFile { path: Path, file: io.File, opened: io.Stat }
 
 fn ImageFile.open(path: Path) -> ImageFile {
   file = io.open(path)
@@ -47,12 +47,19 @@ fn ImageFile.open(path: Path) -> ImageFile {
     fail file.error(if opened.kind == :folder { :is_folder } else { :not_file })
   }
 
-  ImageFile { file, opened }
+  ImageFile { path, file, opened }
 }
 
 fn ImageFile.fail_if_rewritten(self) {
   now = @file.stat()
   if now.size != @opened.size or now.modified != @opened.modified { fail @file.error(:changed) }
+}
+
+fn ImageFile.fail_if_replaced(self) {
+  // A name that has become a loop of links, or can no longer be followed, leads to no file.
+  named = io.stat(@path) catch io.Error { reason: :invalid | :denied, .. } { none }
+  is_same = named is some(now) and now.is_same_file(@opened)
+  if not is_same { fail @file.error(:changed) }
 }
 
 fn read_inputs(options: Options) -> (HeapMap, Graph) {
@@ -72,7 +79,8 @@ fn read_inputs(options: Options) -> (HeapMap, Graph) {
 fn read_map_and_scan(map_source: io.File, image: ImageFile, tag_bits: TagBits) -> (HeapMap, Graph) {
   map = map_file.read(map_source)
 
-  // This comes first, so that an image which has grown to fit the map isn't called the wrong size.
+  // The map may be that of a later image. If so, that's the fault, and not the size.
+  image.fail_if_replaced()
   image.fail_if_rewritten()
   if image.opened.size != map.layout.file_size {
     fail WrongImageSize { expected: map.layout.file_size, actual: image.opened.size }
