@@ -29,9 +29,15 @@ expect_text out '1. load_config (config.c:12): 289,470 bytes in 10,235 blocks, 5
 expect_text out '2. open_session (session.c:30): 12,800 bytes in 60 blocks, 20 leaks'
 expect_text out '3. copy_path (http.c:61): 4,977 bytes in 150 blocks, 150 leaks'
 expect_text out 'from new_string (string.c:20)  264 bytes in 1 block'
+mv out plain.out
+
+# A root over the whole heap hides most of them, so it gets a warning.
+{ grep -vx end leaky.map; printf 'root 0x555500000000 670768\nend\n'; } > covered.map
+expect_exit 1 "$PROGRAM" leaky.image covered.map
+expect_text out "What's lost comes down to 5 leaks"
+expect_text err 'lostblocks: warning: the root at 0x555500000000 covers more than one block'
 
 # Each word of that image is a pointer or 0. With a tag on every pointer, the report is the same.
-mv out plain.out
 python3 -c '
 from array import array
 words = array("Q", open("leaky.image", "rb").read())
