@@ -666,12 +666,37 @@ fn plain_list(sample: Sample) -> CommandResult {
     expected.add("\t{block.site}\n")
   }
 
-  CommandResult { exit_code: u8(names.has("lost")), stdout: expected }
+  stderr = if model.covering_root(sample) is some(root) { warning(root) } else { "" }
+  CommandResult { exit_code: u8(names.has("lost")), stdout: expected, stderr }
 }
 
 test "the list of blocks is the plain version's" (seed: u64) with scenarios {
   sample = samples.random_sample(seed)
   with_tool(() => { expect check(sample, "--blocks") == plain_list(sample) })
+}
+
+test "so is the warning, for roots that start and end at the edges of blocks" (seed: u64)
+    with scenarios {
+  var rng = random.new(seed), sample = samples.random_sample(seed, max_size: 600)
+  for _ in 0..if sample.blocks.is_empty() { 0 } else { 1 + rng.below(4) } {
+    id = rng.below(sample.blocks.size)
+    (first, last) =
+      (sample.blocks[id], sample.blocks[min(id + rng.below(3), sample.blocks.size - 1)])
+    start = Int(first.address - sample.base) + rng.below(3) - 1
+    end = min(
+      Int(last.address - sample.base) + Int(last.size) + rng.below(3) - 1,
+      sample.image.size,
+    )
+    if start < end {
+      sample.roots.push((sample.base + u64(start), u64(end - start)))
+    }
+  }
+
+  (image, map) = sample.dump(edit rng)
+  with_tool(() => {
+    expect check_files(image, map, "--blocks") == plain_list(sample)
+    expect check_files(image, map).stderr == plain_list(sample).stderr
+  })
 }
 
 test "the output doesn't depend on how memory is divided, ordered or padded" (seed: u64)
