@@ -17,7 +17,10 @@ None.
 11. A map with one image line and no skip line gives the output and exit code that it gave before there could be more, and as quickly, if it was accepted then.
 12. A pointer whose tag fits in the top `--tag-bits` bits keeps its block alive just as it would without the tag. A block whose own address uses those bits leaves no room for a tag. A value that's its address as it stands, or is inside it, still points at it, and one with other top bits doesn't. So a tagged kernel heap can't be checked.
 13. Without `--tag-bits`, or with `--tag-bits 0`, every output and exit code is what it was before there was such an option, and comes as quickly.
-14. An image that's seen to change after it's opened and before the scan ends, or is replaced before the map has been read, never gives a report or a list. Rules 11 and 13 give way to this one.
+14. An image that's seen to change after it's opened and before the scan ends, or is replaced before the map has been read, never gives a report or a list.
+15. A root line that wholly holds two or more blocks gets a warning on standard error, unless the run is refused. The warning changes neither standard output nor the exit code.
+
+Rules 11 and 13 give way to rules 14 and 15.
 
 ## Other rules
 - The image is a raw file of regions of memory and skipped bytes, back to back in the order of their lines. Its roots and allocations are in the map.
@@ -38,6 +41,7 @@ None.
 - A block of size 0 takes up its one address, and a pointer to that address reaches it.
 - A block at address 0 is refused, since every null would point at it.
 - Roots may overlap each other, or a block.
+- The warning about a root comes before the report or the list, so it's printed even if they can't be written.
 - A leak is named by the lowest address in its cycle. A block that points only at itself is reported as a block, and not as a cycle.
 - Call sites with equal bytes are in order of name, and leaks with equal bytes in order of address.
 - The end line is `end` in lower case. Like any line, it may have blanks around it, and may finish with CR LF or with the file. The word in a call site or a comment isn't an end line.

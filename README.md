@@ -85,6 +85,12 @@ A **leak** is a lost block, or a cycle of them, that no other lost block points 
 
 Lying inside a root doesn't make a block reachable, or a heap that's carved out of a global array could never show a leak. But every word of a root is tested, even in a lost block or in free space, so **leave the heap out of the roots, or most leaks will be missed.** To keep an allocated stack from being called lost, add a `register` line with its address.
 
+If one root line wholly holds two or more blocks, this is printed on standard error:
+
+    lostblocks: warning: the root at 0x555500000000 covers more than one block, so leaks may be missed
+
+It's printed once, for the lowest such root, with or without `--blocks`, and never with a refusal. It changes neither standard output nor the exit code. An empty block takes up its one address. **Other overlaps go unwarned,** though they can hide leaks too: a root that holds one block alone, such as an allocated stack, or only parts of others, and a heap that's covered by a root for each block.
+
 A block that several leaks lead to goes to the leak at the highest address, and a cycle's address is that of its lowest block. So addresses can decide which call site ranks first, and mending that site alone may not free the block.
 
 ## Tagged pointers
@@ -127,6 +133,7 @@ The proofs are about the code that the program runs, on any number of cores. The
 - The blocks that were read from an accepted map are in order, and don't overlap (`Parser.finish`).
 - The code that reads one line at a time takes only `end` as the end line, and accepts only blank lines and comments after it. A map is accepted only once it has been seen to end (`Parser.add_line`, `Parser.finish`).
 - A large map is read in parts. Joining them keeps the total number of roots, registers and blocks, and refuses a part that has any of those, or another `end`, after the end line (`Parser.append`).
+- The search for a root to warn of finds the lowest that wholly holds two of the blocks that were read, and finds none only if there's none (`covering_roots.lowest`).
 
 **Proved of the scan:**
 - Taking off a tag clears just the top N bits. So if an address doesn't use those bits, any tag there leaves just that address (`pointer.without_tag`, `pointer.a_tag_changes_nothing`).
@@ -145,7 +152,7 @@ The proofs are about the code that the program runs, on any number of cores. The
 - **That the output doesn't depend on how memory is divided, ordered or padded.** Laying out the regions, refusing those that overlap, placing roots and blocks in them, and reading each byte from its place in the file aren't proved. Random heaps are cut up and saved in random ways, and compared with the slow checker.
 - **That tags which fit change nothing in the output.** Passing `--tag-bits` to the scan, taking the tags off registers, and the second scan for blocks whose addresses use those bits aren't proved. Heaps with random tags are compared with the slow checker, and with the same heaps without tags.
 - Which leak gets a block that several lead to, which call site a leak is charged to, which site's row a block is in, that a site is listed only once, and the order of sites and leaks. These are compared with the simpler versions in src/plain, and those with the slow checker.
-- Turning the findings into the report's text, the `--blocks` list and the exit code.
+- Turning the findings into the report's text, the `--blocks` list, the warning and the exit code.
 - That a map which was cut short, or has more after its end line, is refused, since splitting it into lines and reading them quickly aren't proved. Random maps are cut at every byte, and given an end line at every place.
 - That a file which is rewritten between its opening and the scan's end is refused, as is an image that's replaced before the map has been read. Each is tried before every file operation of a run, and a script tries them on an image whose map comes from a pipe.
 

@@ -4,6 +4,7 @@ import cores
 import io
 import system
 import ./classes
+import ./covering_roots
 import ./graph { Graph }
 import ./heap_map { BadMap, HeapMap }
 import ./leaks
@@ -111,6 +112,12 @@ fn main() -> u8 {
       BadMap(problem) => "in the map, {problem}"
       WrongImageSize(size) => "the image has {size.actual} bytes, but the map says {size.expected}"
     })
+  }
+
+  // This comes before the output, whose reader may go away.
+  if covering_roots.lowest(map) is some(offset) {
+    root = "the root at 0x{map.layout.address_of(offset).hex(1)}"
+    io.print_error("lostblocks: warning: {root} covers more than one block, so leaks may be missed")
   }
 
   all_classes = classes.classify(graph, worker_count(graph))

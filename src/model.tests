@@ -51,10 +51,15 @@ pub fn root_hits(sample: Sample) -> List<Hit> {
 
 // The address of the lowest root that wholly holds two or more blocks.
 pub fn covering_root(sample: Sample) -> u64? {
-  sample.roots.filter(((address, size)) => sample.blocks.count(block => {
-    last = block.address + (max(block.size, 1) - 1)
-    block.address >= address and last - address < size
-  }) >= 2).map(root => root.0).min()
+  sample.roots
+    .filter(
+      ((address, size)) => sample.blocks.count(block => {
+        last = block.address + (max(block.size, 1) - 1)
+        block.address >= address and last - address < size
+      }) >= 2
+    )
+    .map(root => root.0)
+    .min()
 }
 
 // Adds to a set of blocks until nothing that they point at is left out.
