@@ -41,6 +41,30 @@ test "a map with a stretch of zeros, as a crash can leave, is refused" with scen
   })
 }
 
+test "a carriage return can't hide a root in a comment, or a block in a call site" with scenarios {
+  image = words([0x1010, 0, 0, 0])
+  with_tool(() => {
+    expect check_files(image, "image 0x1000 32\n# globals\rroot 0x1000 8\nblock 0x1010 8 a\nend\n")
+      == refusal("in the map, line 2: there's a carriage return inside the line")
+    map = "image 0x1000 32\nroot 0x1000 8\nblock 0x1010 8 a\rblock 0x1018 8 b\nend\n"
+    expect check_files(image, map, "--blocks")
+      == refusal("in the map, line 3: there's a carriage return inside the line")
+  })
+}
+
+test "carriage returns at either end of a line are accepted" with scenarios {
+  map = "image 0x1000 32\r\r\n# globals\r\n\rroot 0x1000 8\r\n"
+    + "block 0x1010 8 a\r \nblock 0x1018 8 b\nend\r"
+  with_tool(() => {
+    expect check_files(words([0x1010, 0, 0, 0]), map, "--blocks") == CommandResult {
+      exit_code: 1,
+      stdout: "address\tsize\tclass\tleak\trole\tsite\n"
+        + "0x1010\t8\treachable\t-\t-\ta\n"
+        + "0x1018\t8\tlost\t0x1018\tleaked\tb\n",
+    }
+  })
+}
+
 // A global points at a log. A job and its name are lost.
 const log_lines = "image 0x1000 64\nroot 0x1000 16\nblock 0x1010 16 open_log (log.c:7)\n"
 const job_lines = "block 0x1020 16 new_job (queue.c:21)\nblock 0x1030 12 copy_name (queue.c:9)\n"
