@@ -131,11 +131,20 @@ pub spec fn Parser.entry_count(self) -> Int {
   entries.roots.size + entries.registers.size + entries.blocks.count
 }
 
+spec fn is_spacing(text: [u8]) -> Bool { every byte in text { byte.is_space() } }
+
 pub fn Parser.add_line(edit self, line: [u8]) {
   // Only an end line ends a map, and only a blank line or a comment is accepted after it.
   claim if succeeds and @has_ended() and not (old self).has_ended() { line.trim() == "end" }
   claim if succeeds and (old self).has_ended() {
     @has_ended() and (line.trim().is_empty() or line.trim().starts_with("#"))
+  }
+
+  // No line is accepted that would be two if a carriage return ended a line.
+  claim if succeeds {
+    every at, byte in line {
+      if byte == '\r' { is_spacing(line[..at]) or is_spacing(line[at..]) }
+    }
   }
 
   @lines += 1

@@ -145,3 +145,31 @@ test "wherever an end line stands, a map is read whole or refused" (seed: u64) {
     check_every_way(lines[..at].join("") + end_line + gap + lines[at..].join(""), expected)
   }
 }
+
+test "however its lines end, a map is read whole or refused at its first lone CR" (seed: u64) {
+  sample = samples.random_sample(seed)
+  var rng = random.new(seed), lines = List<Text>()
+  for line in sample.lines_before_end() + ["end\n", "# saved\n"] {
+    if rng.below(4) == 0 { lines.push("# {"x".repeat(rng.below(80))}") }
+    lines.push(line.trim_end())
+  }
+
+  // Each line in turn ends without a line feed, and then none does.
+  ends = lines.map(_ => ["\n", "\n", "\r\n", "\n\r", "\r\r\n", " \r\t\n\r "][rng.below(6)])
+  lone_end = ["\r", "\r\r", " \r\t"][rng.below(3)]
+  for lone in 0..=lines.size {
+    var text = ""
+    for n, line in lines {
+      text.add(line + if n == lone { lone_end } else { ends[n] })
+    }
+
+    check_every_way(
+      text,
+      if lone < lines.size - 1 {
+        "line {lone + 1}: there's a carriage return inside the line"
+      } else {
+        whole_outcome(sample)
+      },
+    )
+  }
+}
