@@ -12,7 +12,7 @@ None.
 6. Every aligned word of a root or a block is tested as a pointer, and nothing else is.
 7. A map that breaks a rule of its format, or an image that isn't the size that its map gives, is refused, and never gives a report.
 8. A map that's cut short at any byte before its `end` is complete never gives a report or a list.
-9. No root, register or block in a map is ever silently left out, wherever an end line stands.
+9. No root, register or block in a map is ever silently left out, wherever an end line stands, and however a line ends. A line with a CR inside it is refused.
 10. The same memory, roots, registers and blocks give the same output and exit code, however the memory is divided into regions, however those are ordered in the file, and whatever is skipped.
 11. A map with one image line and no skip line gives the output and exit code that it gave before there could be more, and as quickly, if it was accepted then.
 12. A pointer whose tag fits in the top `--tag-bits` bits keeps its block alive just as it would without the tag. A block whose own address uses those bits leaves no room for a tag. A value that's its address as it stands, or is inside it, still points at it, and one with other top bits doesn't. So a tagged kernel heap can't be checked.
@@ -20,7 +20,7 @@ None.
 14. An image that's seen to change after it's opened and before the scan ends, or is replaced before the map has been read, never gives a report or a list.
 15. A root line that wholly holds two or more blocks gets a warning on standard error, unless the run is refused. The warning changes neither standard output nor the exit code.
 
-Rules 11 and 13 give way to rules 14 and 15.
+Rules 11 and 13 give way to rules 9, 14 and 15.
 
 ## Other rules
 - The image is a raw file of regions of memory and skipped bytes, back to back in the order of their lines. Its roots and allocations are in the map.
@@ -49,6 +49,7 @@ Rules 11 and 13 give way to rules 14 and 15.
 - If several things are wrong, the message is for the first of these: the earliest bad line, no image line, no end line, blocks that overlap, an image of the wrong size. So a cut that leaves a bad last line is reported as that line. A file that has changed may be reported in place of any of them.
 - A refusal prints nothing on standard output.
 - A map with a zero byte anywhere is refused as having one, even in a comment or after the end line.
+- A CR inside a line is reported before the line's other mistakes, except a zero byte, even in a comment or after the end line. Only line feeds count lines. At either end of a line, a form feed counts as a blank, so a CR beside it there is accepted.
 - A call site has to be UTF-8, and its control characters are printed as U+FFFD.
 - An image or a map that changes between its opening and the scan's end is refused, even if the two would have matched. That's judged by a file's size and its time of last change.
 - A map may have up to 2,147,483,647 blocks.

@@ -68,6 +68,8 @@ end
 | `block ADDRESS SIZE SITE` | An allocation. Its call site is the rest of the line. |
 | `end` | The map is whole. The word is alone on its line, and only blank lines and comments may follow. |
 
+A line ends at a line feed, and may have CRs at either end. One with a CR inside it, between things other than blanks and CRs, is refused, even if it's a comment, since the CR could hide another line.
+
 Image and skip lines come before all the others, and there has to be an image line. The file holds their bytes back to back, in the order of the lines, so its size has to be their sum. Regions may be in any order, anywhere in the 64-bit address space, but can't overlap.
 
 Regions whose addresses touch are continuous memory, even if they're apart in the file. A root or a block may run across them, but can't have a byte in a gap, and a value in a gap points at nothing. Blocks may come in any order, but can't overlap.
@@ -132,6 +134,7 @@ The proofs are about the code that the program runs, on any number of cores. The
 **Proved of reading the map:**
 - The blocks that were read from an accepted map are in order, and don't overlap (`Parser.finish`).
 - The code that reads one line at a time takes only `end` as the end line, and accepts only blank lines and comments after it. A map is accepted only once it has been seen to end (`Parser.add_line`, `Parser.finish`).
+- That code accepts no line with a CR inside it (`Parser.add_line`). The quick reader of block lines has its own check, which is only tested.
 - A large map is read in parts. Joining them keeps the total number of roots, registers and blocks, and refuses a part that has any of those, or another `end`, after the end line (`Parser.append`).
 - The search for a root to warn of finds the lowest that wholly holds two of the blocks that were read, and finds none only if there's none (`covering_roots.lowest`).
 
@@ -148,7 +151,7 @@ The proofs are about the code that the program runs, on any number of cores. The
 
 **Only tested:**
 - **That the scan finds just the image's pointers,** on which every class rests. Reading the image in pieces, picking the words to test, and noting which block or root holds each pointer aren't proved. The whole scan is compared with a slow checker that's written from the spec.
-- **That the blocks, roots and registers are those that the map lists,** and that a map with a mistake or a zero byte is refused. Reading a map quickly, or in parts, is tested against reading it a line at a time, and that is tested by examples.
+- **That the blocks, roots and registers are those that the map lists,** and that a map with a mistake, a zero byte or a CR inside a line is refused. Reading a map quickly, or in parts, is tested against reading it a line at a time, and that is tested by examples, and on random maps with every mix of line endings.
 - **That the output doesn't depend on how memory is divided, ordered or padded.** Laying out the regions, refusing those that overlap, placing roots and blocks in them, and reading each byte from its place in the file aren't proved. Random heaps are cut up and saved in random ways, and compared with the slow checker.
 - **That tags which fit change nothing in the output.** Passing `--tag-bits` to the scan, taking the tags off registers, and the second scan for blocks whose addresses use those bits aren't proved. Heaps with random tags are compared with the slow checker, and with the same heaps without tags.
 - Which leak gets a block that several lead to, which call site a leak is charged to, which site's row a block is in, that a site is listed only once, and the order of sites and leaks. These are compared with the simpler versions in src/plain, and those with the slow checker.

@@ -250,7 +250,7 @@ simd fn Group.find_sites(edit self, count: Size, text: [u8], edit known: CallSit
 
     if n == count { return n }
     rest = text[@site_starts[n]..@starts[n + 1]]
-    if rest.has(0) { return n }
+    if rest.has(0) or rest.trim_end().has('\r') { return n }
     @sites[n] = known.learn(@endings[n], rest) else return n
     n += 1
   }

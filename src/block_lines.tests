@@ -24,6 +24,13 @@ test "so does a line with any one byte changed" {
   }
 }
 
+test "so does a call site with a CR anywhere, even after the same one without" {
+  site = "f ".repeat(each(2, call_sites.ending_size))
+  for at in 0..=site.size {
+    check("image 0 64\nblock 8 8 {site}\r\nblock 16 8 {site[..at]}\r{site[at..]}\n{padding}\nend")
+  }
+}
+
 test "so does a block at the edge of the image, or with no call site" {
   line = each(
     "0x0 1 f",

@@ -44,6 +44,7 @@ pub fn HeapMap.address(self, id: Int) -> u64 { @layout.address_of(@blocks.offset
 
 pub table Problem | message: Str {
   zero_byte       | "there's a zero byte, so it's damaged or isn't text"
+  inner_cr        | "there's a carriage return inside the line"
   unknown_line    | "expected image, skip, root, register, block or end"
   image_not_first | "expected the image line first"
   late_image      | "image and skip lines have to come first"
@@ -131,7 +132,10 @@ pub spec fn Parser.entry_count(self) -> Int {
   entries.roots.size + entries.registers.size + entries.blocks.count
 }
 
-spec fn is_spacing(text: [u8]) -> Bool { every byte in text { byte.is_space() } }
+// Whether it has only what's trimmed from the ends of a line.
+spec fn is_spacing(text: [u8]) -> Bool {
+  every byte in text { byte.is_space() }
+}
 
 pub fn Parser.add_line(edit self, line: [u8]) {
   // Only an end line ends a map, and only a blank line or a comment is accepted after it.
@@ -152,6 +156,7 @@ pub fn Parser.add_line(edit self, line: [u8]) {
   // In a call site or a comment, zeros would hide the lines that they had overwritten.
   if line.has(0) { fail BadMap.bad_line(@lines, :zero_byte) }
   var fields = Fields { rest: line.trim() }
+  if fields.rest.has('\r') { fail BadMap.bad_line(@lines, :inner_cr) }
   if fields.rest.is_empty() or fields.rest.starts_with("#") { return }
   @add_entry(edit fields) catch e {
     fail BadMap.bad_line(@lines, match e {

@@ -123,6 +123,18 @@ test "any line after the end line is refused as that, unless it has a zero byte"
   }
 }
 
+test "a CR inside a line comes before any other mistake there, except a zero byte" {
+  for start in ["", "image 8 8\n", "image 8 8\nend\n"] {
+    number = start.count("\n") + 1
+    for line in [
+      "#\r#", "end\rend", "what \r\t\r 8", "root 8\r8", "block 8 8 \ra", "block 0 9 a\rb\r",
+    ] {
+      expect parse(start + line) fails :bad_line(n, :inner_cr) and n == number
+      expect parse("{start}{line}\u{0}") fails :bad_line(n, :zero_byte) and n == number
+    }
+  }
+}
+
 test "blocks may touch, but not overlap" {
   expect parse("image 8 64\nblock 24 8 a\nblock 8 16 b\nend") succeeds
   expect parse("image 8 64\nblock 24 8 a\nblock 8 17 b\nend") fails :overlap(8, 24)

@@ -139,3 +139,7 @@ kept = body[: body.index(f"block {address(chain[0]):#x} ")]
 for cut in [kept, body]:
     expect_refusal(cut, "there's no end line, so it may have been cut short")
 expect_refusal(kept + "end\n" + body[len(kept) :], f"line {2 * count + 6}: nothing can come after end")
+
+# A lone CR would hide the first lost block in the call site before it.
+hidden = kept.removesuffix("\n") + "\r" + text[len(kept) :]
+expect_refusal(hidden, f"line {2 * count + 4}: there's a carriage return inside the line")
