@@ -48,6 +48,17 @@ cmp out plain.out
 expect_exit 1 "$PROGRAM" tagged.image leaky.map
 expect_text out "What's lost comes down to 12,493 leaks"
 
+# One of 20,000 interior-only call sites is a 48 KB backtrace. The report stays under 1 MB.
+python3 -c '
+sites = ["frame < " * 6000 + "main"] + [f"site_{n}" for n in range(1, 20_000)]
+open("wide.image", "wb").write(bytes(8 * len(sites)))
+lines = (f"register {8 * n + 9}\nblock {8 * n + 8} 8 {site}\n" for n, site in enumerate(sites))
+open("wide.map", "w").write(f"image 8 {8 * len(sites)}\n" + "".join(lines) + "end\n")
+'
+"$PROGRAM" wide.image wide.map | head -c 1000000 > out
+expect_text out 'frame < main  8 bytes in 1 block'
+[ "$(tail -n 1 out)" = '   from site_9999   8 bytes in 1 block' ] || { echo "the rows are padded"; exit 1; }
+
 expect_exit 2 "$PROGRAM" image missing
 expect_text err 'no such file or folder'
 
