@@ -3,15 +3,19 @@ import ./plain/report as plain_report
 import ./scanned
 import ./samples
 
+fn written(map: HeapMap, drawn: Graph, max_leaks: Size) -> Text {
+  all_classes = classes.classify(drawn, worker_count: 1)
+  var text = List<u8>()
+  write(map, all_classes, leaks.group(drawn, all_classes), max_leaks, bytes => text.extend(bytes))
+  text.utf8_lossy()
+}
+
 fn check(map: HeapMap, drawn: Graph, max_leaks: Size) {
   all_classes = classes.classify(drawn, worker_count: 1)
-  grouping = leaks.group(drawn, all_classes)
-  var written = List<u8>()
-  write(map, all_classes, grouping, max_leaks, bytes => written.extend(bytes))
-  expect written.utf8_lossy() == plain_report.ranked_report(
+  expect written(map, drawn, max_leaks) == plain_report.ranked_report(
     map,
     all_classes.list(),
-    grouping.by_block(drawn.block_count),
+    leaks.group(drawn, all_classes).by_block(drawn.block_count),
     max_leaks,
   )
 }
@@ -29,6 +33,21 @@ test "so is one with more call sites than are written at once" {
   }
 
   check(heap_map.parse(sample.map_text()), scanned.graph_of(sample), max_leaks: 3)
+}
+
+test "so is one with call sites of about 100 columns, however many bytes they have" (seed: u64) {
+  drawn = scanned.random_graph(seed, block_count: 60)
+  for tail in ["x".repeat(96), "日".repeat(48), "e\u{301}".repeat(96), "\u{1b}".repeat(96)] {
+    check(scanned.random_map(seed, drawn.block_count, tail), drawn, max_leaks: 1)
+  }
+}
+
+test "making the long call sites longer changes nothing else in a report" (seed: u64) {
+  drawn = scanned.random_graph(seed, block_count: 60)
+  (long, longer) = ("x".repeat(100), "x".repeat(5000))
+  expect written(scanned.random_map(seed, drawn.block_count, longer), drawn, max_leaks: 1)
+      .replace(longer, long)
+    == written(scanned.random_map(seed, drawn.block_count, long), drawn, max_leaks: 1)
 }
 
 test "a label is as wide as a table takes it to be, whatever it starts with" {

@@ -42,16 +42,16 @@ pub fn random_graph(seed: u64, block_count: Size? = none, has_roots: Bool = true
   Graph(BlockId(count), roots, segments)
 }
 
-// Returns a map for a graph. Its blocks have few sizes, so that the ranking has many ties.
-pub fn random_map(seed: u64, block_count: Size) -> heap_map.HeapMap {
+// Returns a map for a graph. Its blocks have few sizes, so that the ranking has many ties. A third
+// of its call sites end with `tail`.
+pub fn random_map(seed: u64, block_count: Size, tail: Str = "") -> heap_map.HeapMap {
   var rng = random.new(seed), text = "image 0 {(block_count + 1) << 20}\n"
   site_count = 1 + rng.below(100)
   for id in 1..=block_count {
     size = [0, 1, 8, 8, 16, 999, 1_000_000][rng.below(7)]
     site = rng.below(site_count)
-    text.add(
-      "block {id << 20} {size} {["f", "日本", "\u{301}e\t", "\u{1f468}\u{200d}\u{1f469}"][site % 4]}{site}\n"
-    )
+    start = ["f", "日本", "\u{301}e\t", "\u{1f468}\u{200d}\u{1f469}"][site % 4]
+    text.add("block {id << 20} {size} {start}{site}{if site % 3 == 0 { tail } else { "" }}\n")
   }
 
   heap_map.parse(text + "end")

@@ -89,10 +89,27 @@ fn amount(tally: Tally) -> Text {
   "{tally.bytes.with_noun("byte", "bytes")} in {tally.blocks.with_noun("block", "blocks")}"
 }
 
-fn share_row(map: HeapMap, share: Share, role: Str) -> List<Text> {
-  ["{role} {printf.replace_control_chars(map.sites[share.site])}", amount(share.tally)]
+type Row { role: Text, site: Text, amount: Text }
+
+fn share_row(map: HeapMap, share: Share, role: Str) -> Row {
+  Row {
+    role,
+    site: printf.replace_control_chars(map.sites[share.site]),
+    amount: amount(share.tally),
+  }
 }
 
-fn share_table(rows: [List<Text>]) -> Text {
-  unicode.format_table(rows, [:left, :left]).lines().map(line => "   {line}\n").join("")
+fn Row.cells(self) -> List<Text> { ["{@role} {@site}", @amount] }
+
+fn Row.is_too_wide(self) -> Bool { unicode.display_width(@site) > 100 }
+
+// A row that's too wide is put in once the others have been lined up.
+fn share_table(rows: [Row]) -> Text {
+  others = rows.filter(row => not row.is_too_wide()).map(row => row.cells())
+  var lines = unicode.format_table(others, [:left, :left]).lines().map(line => "   {line}\n")
+  for n, row in rows {
+    if row.is_too_wide() { lines.insert(n, "   {row.cells().join("  ")}\n") }
+  }
+
+  lines.join("")
 }
