@@ -19,8 +19,9 @@ None.
 13. Without `--tag-bits`, or with `--tag-bits 0`, every output and exit code is what it was before there was such an option, and comes as quickly.
 14. An image that's seen to change after it's opened and before the scan ends, or is replaced before the map has been read, never gives a report or a list.
 15. A root line that wholly holds two or more blocks gets a warning on standard error, unless the run is refused. The warning changes neither standard output nor the exit code.
+16. A call site that's over 100 columns wide is shown whole, and pads no other row.
 
-Rules 11 and 13 give way to rules 9, 14 and 15.
+Rules 11 and 13 give way to rules 9, 14, 15 and 16.
 
 ## Other rules
 - The image is a raw file of regions of memory and skipped bytes, back to back in the order of their lines. Its roots and allocations are in the map.

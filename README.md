@@ -85,6 +85,8 @@ Both files have to be from the same moment. There's no checksum, so another run'
 
 A **leak** is a lost block, or a cycle of them, that no other lost block points at. The other lost blocks hang **beneath** a leak that leads to them. Call sites are ranked by the bytes of their leaks and of all that's beneath. A number that happens to look like a pointer keeps a block alive, so a leak can be missed.
 
+A call site that's over 100 columns wide, as it's shown, doesn't count towards its table's width. Its row has the whole name, two spaces and the amount.
+
 Lying inside a root doesn't make a block reachable, or a heap that's carved out of a global array could never show a leak. But every word of a root is tested, even in a lost block or in free space, so **leave the heap out of the roots, or most leaks will be missed.** To keep an allocated stack from being called lost, add a `register` line with its address.
 
 If one root line wholly holds two or more blocks, this is printed on standard error:

@@ -17,6 +17,9 @@ import ./results {
 const culprits_at_once = 256
 const culprits_per_text = 8
 
+// A call site that takes more columns, such as a whole backtrace, doesn't widen its table.
+const max_aligned_width = 100
+
 // A call site's name as it's shown, and how many columns that takes.
 type Label { text: Text, width: Size }
 
@@ -24,6 +27,8 @@ fn Label.new(name: Str) -> Label {
   text = printf.replace_control_chars(name)
   Label { width: if text.is_ascii() { text.size } else { unicode.display_width(text) }, text }
 }
+
+fn Label.is_aligned(self) -> Bool { @width <= max_aligned_width }
 
 // Whether each block and its bytes are counted once, under the block's own class.
 pub spec fn are_totals_of(totals: Totals, blocks: BlockTable, classes: Classes) -> Bool {
@@ -181,7 +186,11 @@ fn Page.add_culprit(edit self, map: HeapMap, rank: Int, culprit: Culprit, max_le
 // Returns how wide the first column of a table has to be for these rows.
 fn Page.width_of(self, role: Str, shares: [Share]) -> Size {
   var width: Size = 0
-  for share in shares { width = max(width, role.size + @labels[share.site].width) }
+  for share in shares {
+    label = @labels[share.site]
+    if label.is_aligned() { width = max(width, role.size + label.width) }
+  }
+
   width
 }
 
@@ -189,7 +198,8 @@ fn Page.add_rows(edit self, role: Str, shares: [Share], width: Size) {
   spaces = " ".repeat(width + 2)
   for share in shares {
     label = @labels[share.site]
-    @text.add("   {role}{label.text}{spaces[role.size + label.width..]}")
+    filled = if label.is_aligned() { role.size + label.width } else { width }
+    @text.add("   {role}{label.text}{spaces[filled..]}")
     @add_amount(share.tally)
     @text.push('\n')
   }
