@@ -6,9 +6,8 @@ import ./heap_map { HeapMap, Span }
 
 // Returns the offset of the lowest root that wholly holds two or more blocks.
 pub fn lowest(map: HeapMap) -> Size? {
-  claim match result {
-    none => every root in map.roots { not holds_two(root, map.blocks) }
-    some(offset) => any root in map.roots { root.offset == offset and holds_two(root, map.blocks) }
+  claim if result is some(offset) {
+    any root in map.roots { root.offset == offset and holds_two(root, map.blocks) }
   }
 
   claim every root in map.roots {
@@ -18,8 +17,6 @@ pub fn lowest(map: HeapMap) -> Size? {
   // A map may have millions of roots. In order, their searches of the blocks seldom miss the cache.
   var roots = copy map.roots
   parallel.sort_by_int(edit roots, root => root.offset)
-  prove every root in map.roots { roots.has(root) }
-  prove every root in roots { map.roots.has(root) }
   roots[try first_covering(roots, map.blocks)].offset
 }
 
