@@ -76,7 +76,9 @@ Regions whose addresses touch are continuous memory, even if they're apart in th
 
 A writer adds `end` last, once the image is saved too. A map without it is refused, since it may have been cut short. That goes for an older map too, until the line is added.
 
-Both files have to be from the same moment. There's no checksum, so another run's image of the same size can give a wrong report with no warning. Stop the simulated program, or copy its memory, first, since writes through a memory mapping can go unnoticed. The image is opened before the map is read, so it has to be in place when `lostblocks` starts, even if the map comes from a pipe. It's refused if its size or its time of last change alters before the scan ends, or if its name leads to another file, or to none, once the map has been read.
+Both files have to be from the same moment. There's no checksum, so another run's image of the same size can give a wrong report with no warning. Stop the simulated program, or copy its memory, first, since writes through a memory mapping can go unnoticed, and so can one long write that's already under way.
+
+The image is opened before the map is read, so it has to be in place when `lostblocks` starts, even if the map comes from a pipe. It's refused if its size or its time of last change alters before the scan ends, or if its name leads to another file, or to none, once the map has been read.
 
 ## The report
 - **reachable:** some chain of pointers from a root leads to the block, and each points at a block's start.
@@ -161,4 +163,4 @@ The proofs are about the code that the program runs, on any number of cores. The
 - That a map which was cut short, or has more after its end line, is refused, since splitting it into lines and reading them quickly aren't proved. Random maps are cut at every byte, and given an end line at every place.
 - That a file which is rewritten between its opening and the scan's end is refused, as is an image that's replaced before the map has been read. Each is tried before every file operation of a run, and a script tries them on an image whose map comes from a pipe.
 
-Scripts run the built program on a million blocks, on 100,000 regions, both also with `--tag-bits`, and on a sparse image of 8 TB.
+Scripts run the built program on a million blocks, on 100,000 regions, both also with `--tag-bits`, on a sparse image of 8 TB, and on 20,000 call sites of which one has 48 KB.

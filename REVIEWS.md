@@ -1,5 +1,7 @@
 # Reviews
 
+Since these reviews, the first one's bug and items 6, 9 and 10 have been fixed. Item 1 now gets a warning, and the owner has kept item 2 as a rule.
+
 ## 2027-01-07, at b41ba25
 
 ### Bug: an image that's rewritten while the map is being read gives a wrong report, with no warning
