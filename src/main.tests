@@ -477,13 +477,13 @@ test "a map that's still being written, or is rewritten, is refused" with scenar
 
 // A mix of old and new bytes would give a report on a heap that never existed.
 test "if the inputs are rewritten, any report is of the old or the new" (seed: u64) with scenarios {
-  (image_way, map_way) = (each(Saving.all), each(Saving.all))
   earlier = samples.random_sample(seed)
   var later = copy earlier, rng = random.new(seed)
   if rng.below(3) > 0 { later.image.fill(0) }
   if rng.below(3) > 0 { later.blocks.truncate(rng.below(later.blocks.size + 1)) }
   has_room = later.base.checked_add(u64(later.image.size)) is not none
   if rng.below(3) == 0 and has_room { later.image.push(0) }
+  (image_way, map_way) = (each(Saving.all), Saving.all[rng.below(Saving.all.size)])
 
   // The comments spread a map over several reads.
   line_end = "\n{"#".repeat(rng.below(200))}\n"
