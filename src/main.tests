@@ -7,24 +7,45 @@ import ./samples { Sample }
 
 fn with_tool(scene: fn()) { scenarios.run(main, autostart: false, scene) }
 
+// Saves the two inputs, and runs the tool on them.
+fn check_files(image: [u8], map: Str, options: Str = "") -> CommandResult {
+  write_file("image", image)
+  write_file("map", map)
+  run_command("image map {options}")
+}
+
+fn check(sample: Sample, options: Str = "") -> CommandResult {
+  check_files(sample.image, sample.map_text(), options)
+}
+
+fn words(values: [u64]) -> List<u8> {
+  var bytes = List<u8>()
+  for value in values { bytes.put_le64(value) }
+  bytes
+}
+
+fn zeros(size: Size) -> List<u8> { List.filled(size, u8(0)) }
+
+// The first line that `--blocks` prints.
+const list_heading: Text = "address\tsize\tclass\tleak\trole\tsite\n"
+
 fn refusal(message: Str) -> CommandResult {
   CommandResult { exit_code: 2, stderr: "lostblocks: {message}\n" }
 }
 
 test "inputs that are missing, damaged or don't fit each other are refused" with scenarios {
+  image = "12345678"
   with_tool(() => {
     expect run_command("image map") == refusal("\"image\": no such file or folder")
-    write_file("image", "12345678")
+    write_file("image", image)
     expect run_command("image map") == refusal("\"map\": no such file or folder")
-    write_file("map", "image 8 8\nblock 8 9 a\n")
-    expect run_command("image map")
+    expect check_files(image, "image 8 8\nblock 8 9 a\n")
       == refusal("in the map, line 2: this isn't all inside the image")
-    write_file("map", "image 8 8\nblock 8 8 a\nblock 12 1 b\nend\n")
-    expect run_command("image map") == refusal("in the map, the blocks at 0x8 and 0xc overlap")
-    write_file("map", "")
-    expect run_command("image map") == refusal("in the map, there's no image line")
-    write_file("map", "image 8 16\nend\n")
-    expect run_command("image map") == refusal("the image has 8 bytes, but the map says 16")
+    expect check_files(image, "image 8 8\nblock 8 8 a\nblock 12 1 b\nend\n")
+      == refusal("in the map, the blocks at 0x8 and 0xc overlap")
+    expect check_files(image, "") == refusal("in the map, there's no image line")
+    expect check_files(image, "image 8 16\nend\n")
+      == refusal("the image has 8 bytes, but the map says 16")
     expect run_command("image").exit_code == 2
     expect run_command("--help").stdout.contains("usage")
   })
@@ -32,11 +53,9 @@ test "inputs that are missing, damaged or don't fit each other are refused" with
 
 test "a map with a stretch of zeros, as a crash can leave, is refused" with scenarios {
   // The zeros are where the line of the only leak was.
-  zeros = "\u{0}".repeat("c:1\nblock 16 8 lost.".size)
+  damage = "\u{0}".repeat("c:1\nblock 16 8 lost.".size)
   with_tool(() => {
-    write_file("image", List.filled(16, u8(0)))
-    write_file("map", "image 8 16\nregister 8\nblock 8 8 kept.{zeros}c:2\nend\n")
-    expect run_command("image map")
+    expect check_files(zeros(16), "image 8 16\nregister 8\nblock 8 8 kept.{damage}c:2\nend\n")
       == refusal("in the map, line 3: there's a zero byte, so it's damaged or isn't text")
   })
 }
@@ -58,7 +77,7 @@ test "carriage returns at either end of a line are accepted" with scenarios {
   with_tool(() => {
     expect check_files(words([0x1010, 0, 0, 0]), map, "--blocks") == CommandResult {
       exit_code: 1,
-      stdout: "address\tsize\tclass\tleak\trole\tsite\n"
+      stdout: list_heading
         + "0x1010\t8\treachable\t-\t-\ta\n"
         + "0x1018\t8\tlost\t0x1018\tleaked\tb\n",
     }
@@ -70,16 +89,10 @@ const log_lines = "image 0x1000 64\nroot 0x1000 16\nblock 0x1010 16 open_log (lo
 const job_lines = "block 0x1020 16 new_job (queue.c:21)\nblock 0x1030 12 copy_name (queue.c:9)\n"
 
 fn check_queue(map: Str, options: Str = "") -> CommandResult {
-  var image = List.filled(64, u8(0))
+  var image = zeros(64)
   image.store_le64(0, 0x1010)
   image.store_le64(0x20, 0x1030)
   check_files(image, map, options)
-}
-
-fn check_files(image: [u8], map: Str, options: Str = "") -> CommandResult {
-  write_file("image", image)
-  write_file("map", map)
-  run_command("image map {options}")
 }
 
 const cut_short = "in the map, there's no end line, so it may have been cut short"
@@ -126,7 +139,7 @@ test "a map with an end line gives its report or its list" with scenarios {
     map = "{log_lines}{job_lines}  end \n\n# saved at exit\n".replace("open_log (log.c:7)", "end")
     expect check_queue(map.replace("\n", "\r\n"), "--blocks") == CommandResult {
       exit_code: 1,
-      stdout: "address\tsize\tclass\tleak\trole\tsite\n"
+      stdout: list_heading
         + "0x1010\t16\treachable\t-\t-\tend\n"
         + "0x1020\t16\tlost\t0x1020\tleaked\tnew_job (queue.c:21)\n"
         + "0x1030\t12\tlost\t0x1020\tbeneath\tcopy_name (queue.c:9)\n",
@@ -160,17 +173,8 @@ test "if several things are wrong, the message is for the first in a fixed order
 }
 
 test "a map may have a byte-order mark, a very long line and no last line feed" with scenarios {
-  with_tool(() => {
-    write_file("image", "12345678")
-    write_file("map", "\u{feff}image 8 8\r\n#{"x".repeat(200_000)}\nblock 8 8 a\nregister 8\nend")
-    expect run_command("image map").exit_code == 0
-  })
-}
-
-fn words(values: [u64]) -> List<u8> {
-  var bytes = List<u8>()
-  for value in values { bytes.put_le64(value) }
-  bytes
+  map = "\u{feff}image 8 8\r\n#{"x".repeat(200_000)}\nblock 8 8 a\nregister 8\nend"
+  with_tool(() => { expect check_files("12345678", map).exit_code == 0 })
 }
 
 test "chains, cycles and leaks span regions" with scenarios {
@@ -239,7 +243,7 @@ test "orders and ties go by address, and not by place in the file" with scenario
   with_tool(() => {
     expect check_files(image, map, "--blocks") == CommandResult {
       exit_code: 1,
-      stdout: "address\tsize\tclass\tleak\trole\tsite\n"
+      stdout: list_heading
         + "0x555500001000\t8\tlost\t0x555500001000\tleaked\tlow_owner\n"
         + "0x555500001008\t8\tlost\t0x555500001008\tleaked\tlow_half\n"
         + "0x555500001010\t8\tlost\t0x7f1200003000\tbeneath\tshared\n"
@@ -276,7 +280,7 @@ test "words are aligned by address, and skipped bytes aren't tested" with scenar
   with_tool(() => {
     expect check_files(image, map, "--blocks") == CommandResult {
       exit_code: 1,
-      stdout: "address\tsize\tclass\tleak\trole\tsite\n"
+      stdout: list_heading
         + "0x555500001000\t8\treachable\t-\t-\tfirst\n"
         + "0x555500001008\t8\treachable\t-\t-\tsecond\n"
         + "0x555500001010\t8\tlost\t0x555500001010\tleaked\tnamed_only_in_skipped_bytes\n",
@@ -303,7 +307,7 @@ test "regions that touch are continuous, even if they're apart in the file" with
   with_tool(() => {
     expect check_files(image, map, "--blocks") == CommandResult {
       exit_code: 1,
-      stdout: "address\tsize\tclass\tleak\trole\tsite\n"
+      stdout: list_heading
         + "0x1000\t32\treachable\t-\t-\tacross_two_regions\n"
         + "0x3000\t8\tlost\t0x3000\tleaked\tnext_in_the_file\n"
         + "0x3008\t8\treachable\t-\t-\theld_by_second_half\n"
@@ -315,27 +319,25 @@ test "regions that touch are continuous, even if they're apart in the file" with
 test "regions that don't fit their blocks, each other or the file are refused" with scenarios {
   with_tool(() => {
     expect check_files(
-      List.filled(28, u8(0)),
+      zeros(28),
       "image 0x1000 12\nimage 0x1010 16\nblock 0x1008 16 across_a_gap\nend\n",
     ) == refusal("in the map, line 3: this isn't all inside the image")
     expect check_files(
-      List.filled(48, u8(0)),
+      zeros(48),
       "image 0x2000 16\nimage 0x1000 16\nimage 0x1ff8 16\nblock 0x5000 8 outside\nend\n",
     ) == refusal("in the map, line 3: this overlaps an earlier region")
     expect check_files(
-      List.filled(32, u8(0)),
+      zeros(32),
       "image 0x1000 16\nregister 0x2000\nimage 0x2000 16\nblock 0x2000 8 late\nend\n",
     ) == refusal("in the map, line 3: image and skip lines have to come first")
     expect check_files(
-      List.filled(32, u8(0)),
+      zeros(32),
       "skip 4\nimage 0x1000 16\nimage 0x2000 16\nblock 0x1000 8 a\nend\n",
     ) == refusal("the image has 32 bytes, but the map says 36")
   })
 }
 
-fn check(sample: Sample, options: Str = "") -> CommandResult {
-  check_files(sample.image, sample.map_text(), options)
-}
+fn changed(name: Str) -> CommandResult { refusal("\"{name}\": it has changed since it was read") }
 
 // The ways that a program can save a file over an earlier one.
 type Saving = in_place | by_rename | after_removing
@@ -375,7 +377,6 @@ test "an image that changes during the scan is refused" with scenarios {
   var earlier = samples.drawn(3, "ca cb"), later = samples.drawn(3, "ca ab")
   earlier.blocks.pop()
   earlier.roots = [(0x1080, 16)]
-  changed = refusal("\"image\": it has changed since it was read")
   wrong_size = refusal("the image has 8 bytes, but the map says 192")
   is_cut_short = each(false, true)
   with_tool(() => {
@@ -389,11 +390,9 @@ test "an image that changes during the scan is refused" with scenarios {
 
     // The rewrite comes before the image is opened, then before the scan ends, and then after it.
     outcomes.dedup()
-    expect outcomes == [if is_cut_short { wrong_size } else { sound }, changed, sound]
+    expect outcomes == [if is_cut_short { wrong_size } else { sound }, changed("image"), sound]
   })
 }
-
-const image_changed = "\"image\": it has changed since it was read"
 
 // The tool's first file operations open the image and look at it. It can't see an earlier change.
 const operations_to_open_image = 2
@@ -425,7 +424,7 @@ test "any write to the image, from its opening to the scan's end, is refused" (s
     // The last file operation comes after the scan, unless the image was refused for its size.
     if before.exit_code != 2 { expect outcomes.pop() == before }
     for n, outcome in outcomes {
-      expect outcome == if n < operations_to_open_image { after } else { refusal(image_changed) }
+      expect outcome == if n < operations_to_open_image { after } else { changed("image") }
     }
   })
 }
@@ -444,26 +443,22 @@ test "an image whose name leads to another file or to none, once the map is read
     // Once the map has been read, the open image is known to go with it.
     outcomes.dedup()
     first = if way is none { refusal("\"image\": no such file or folder") } else { sound }
-    expect outcomes == [first, refusal(image_changed), sound]
+    expect outcomes == [first, changed("image"), sound]
   })
 }
 
 test "a map that's still being written, or is rewritten, is refused" with scenarios {
   // Its last line has the only leak.
-  image = List.filled(16, u8(0))
   start = "image 8 16\nregister 8\nblock 8 8 kept\n"
   whole = start + "block 16 8 lost\nend\n"
-  changed = refusal("\"map\": it has changed since it was read")
   with_tool(() => {
-    write_file("image", image)
-    write_file("map", whole)
-    sound = run_command("image map")
+    sound = check_files(zeros(16), whole)
     expect sound.exit_code == 1
 
     var outcomes =
       outcomes_of_rewrites(() => write_file("map", start), () => write_file("map", whole))
     outcomes.dedup()
-    expect outcomes == [sound, changed, refusal(cut_short)]
+    expect outcomes == [sound, changed("map"), refusal(cut_short)]
 
     // An earlier map is whole too. Reading the new one up to the old size stops at "bloc".
     earlier = start + "end\n"
@@ -471,7 +466,7 @@ test "a map that's still being written, or is rewritten, is refused" with scenar
     outcomes =
       outcomes_of_rewrites(() => write_file("map", earlier), () => write_file("map", whole))
     outcomes.dedup()
-    expect outcomes == [sound, changed, torn, changed]
+    expect outcomes == [sound, changed("map"), torn, changed("map")]
   })
 }
 
@@ -628,9 +623,9 @@ test "only the lowest root that wholly holds two blocks gets the warning" with s
 
     """
   with_tool(() => {
-    expect check_files(List.filled(64, u8(0)), map, "--blocks") == CommandResult {
+    expect check_files(zeros(64), map, "--blocks") == CommandResult {
       exit_code: 1,
-      stdout: "address\tsize\tclass\tleak\trole\tsite\n"
+      stdout: list_heading
         + "0x1000\t8\tlost\t0x1000\tleaked\talone\n"
         + "0x1010\t0\tlost\t0x1010\tleaked\tjust_past\n"
         + "0x1018\t8\tlost\t0x1018\tleaked\tfirst\n"
@@ -654,7 +649,7 @@ test "a root that holds one block and part of another gets no warning" with scen
     """
   with_tool(() => {
     expect check_files(words([0, 0x1010, 0, 0]), map, "--blocks") == CommandResult {
-      stdout: "address\tsize\tclass\tleak\trole\tsite\n"
+      stdout: list_heading
         + "0x1000\t16\treachable\t-\t-\tstack\n"
         + "0x1010\t16\treachable\t-\t-\tpartly_inside\n",
     }
@@ -685,7 +680,7 @@ test "a call site of over 100 columns doesn't pad the other interior-only rows" 
 
     """
   with_tool(() => {
-    expect check_files(List.filled(48, u8(0)), map) == CommandResult {
+    expect check_files(zeros(48), map) == CommandResult {
       stdout: """
                        blocks  bytes
         reachable           0      0
@@ -752,7 +747,7 @@ test "a call site can't send codes to the terminal" with scenarios {
 
 fn plain_list(sample: Sample) -> CommandResult {
   (names, places) = (model.class_names(sample), model.places(sample))
-  var expected = "address\tsize\tclass\tleak\trole\tsite\n"
+  var expected = list_heading
   for id, block in sample.blocks {
     expected.add("0x{block.address.hex(1)}\t{block.size}\t{names[id].replace(" ", "_")}\t")
     if places[id] is some(place) {
@@ -847,7 +842,7 @@ test "a tag in a root, a block or a register is ignored only if that's asked for
 
     expect check_files(image, map, each("--tag-bits 0 --blocks", "--blocks")) == CommandResult {
       exit_code: 1,
-      stdout: "address\tsize\tclass\tleak\trole\tsite\n"
+      stdout: list_heading
         + "0x555500001000\t16\tlost\t0x555500001000\tleaked\topen_log (log.c:7)\n"
         + "0x555500001010\t16\tlost\t0x555500001010\tleaked\tnew_buffer (buffer.c:9)\n"
         + "0x555500001020\t16\tlost\t0x555500001010\tbeneath\tnew_string (string.c:20)\n"
@@ -898,7 +893,7 @@ test "tagged pointers join lost blocks into one leak" with scenarios {
 test "what's below the tag points at a start, a middle or nothing" with scenarios {
   image = words([0x2a00_5555_0000_1000, 0x2a00_5555_0000_1018, 0x2a00_5555_0000_1028])
     + words([0x2a01_5555_0000_1030, 0x2a00_0000_0000_0000, 0x2a00_5555_0000_1040])
-    + List.filled(72, u8(0))
+    + zeros(72)
   map = """
     image 0x601000 48
     image 0x555500001000 72
@@ -915,7 +910,7 @@ test "what's below the tag points at a start, a middle or nothing" with scenario
   with_tool(() => {
     expect check_files(image, map, "--blocks --tag-bits {tag_bits}") == CommandResult {
       exit_code: 1,
-      stdout: "address\tsize\tclass\tleak\trole\tsite\n"
+      stdout: list_heading
         + "0x555500001000\t16\treachable\t-\t-\tstart\n"
         + "0x555500001010\t16\tinterior_only\t-\t-\tmiddle\n"
         + "0x555500001020\t8\tlost\t0x555500001020\tleaked\tpast_end\n"
@@ -926,7 +921,7 @@ test "what's below the tag points at a start, a middle or nothing" with scenario
 }
 
 test "a tag has any whole number of bits from 0 to 16" with scenarios {
-  image = List.filled(48, u8(0))
+  image = zeros(48)
   map = """
     image 0x555500001000 48
     register 0xf800555500001000
@@ -941,7 +936,7 @@ test "a tag has any whole number of bits from 0 to 16" with scenarios {
   with_tool(() => {
     expect check_files(image, map, "--tag-bits 5 --blocks") == CommandResult {
       exit_code: 1,
-      stdout: "address\tsize\tclass\tleak\trole\tsite\n"
+      stdout: list_heading
         + "0x555500001000\t16\treachable\t-\t-\tall_five\n"
         + "0x555500001010\t16\treachable\t-\t-\tfifth_bit\n"
         + "0x555500001020\t16\tlost\t0x555500001020\tleaked\tsixth_bit\n",
@@ -961,7 +956,7 @@ test "the addresses on a map's lines carry no tag" with scenarios {
   line = each("block 0x2a00555500001000 16 new_node (parser.c:41)", "root 0x2a00555500001000 16")
   map = "image 0x555500001000 16\n{line}\nend\n"
   with_tool(() => {
-    expect check_files(List.filled(16, u8(0)), map, "--tag-bits 8")
+    expect check_files(zeros(16), map, "--tag-bits 8")
       == refusal("in the map, line 2: this isn't all inside the image")
   })
 }
@@ -998,7 +993,7 @@ test "a block whose address uses the tag's bits is still kept by that address" w
   with_tool(() => {
     expect check_files(image, map, "--tag-bits 8 --blocks") == CommandResult {
       exit_code: 1,
-      stdout: "address\tsize\tclass\tleak\trole\tsite\n"
+      stdout: list_heading
         + "0x1000\t8\treachable\t-\t-\tlow\n"
         + "0x1008\t8\tinterior_only\t-\t-\tlow_too\n"
         + "0x2a00000000001000\t8\treachable\t-\t-\thigh\n"
