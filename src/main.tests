@@ -1,181 +1,40 @@
-// These tests run the real main on a simulated machine.
+// Runs the real main on a simulated machine. src/scenes has a file of such tests for each subject,
+// and the helpers that several of those share are here.
 import random
 import sim
 import server/scenarios { CommandResult, main_host, run_command, start_command, write_file }
 import ./model
 import ./samples { Sample }
 
-fn with_tool(scene: fn()) { scenarios.run(main, autostart: false, scene) }
+pub fn with_tool(scene: fn()) { scenarios.run(main, autostart: false, scene) }
 
 // Saves the two inputs, and runs the tool on them.
-fn check_files(image: [u8], map: Str, options: Str = "") -> CommandResult {
+pub fn check_files(image: [u8], map: Str, options: Str = "") -> CommandResult {
   write_file("image", image)
   write_file("map", map)
   run_command("image map {options}")
 }
 
-fn check(sample: Sample, options: Str = "") -> CommandResult {
+pub fn check(sample: Sample, options: Str = "") -> CommandResult {
   check_files(sample.image, sample.map_text(), options)
 }
 
-fn words(values: [u64]) -> List<u8> {
+pub fn words(values: [u64]) -> List<u8> {
   var bytes = List<u8>()
   for value in values { bytes.put_le64(value) }
   bytes
 }
 
-fn zeros(size: Size) -> List<u8> { List.filled(size, u8(0)) }
+pub fn zeros(size: Size) -> List<u8> { List.filled(size, u8(0)) }
 
 // The first line that `--blocks` prints.
-const list_heading: Text = "address\tsize\tclass\tleak\trole\tsite\n"
+pub const list_heading: Text = "address\tsize\tclass\tleak\trole\tsite\n"
 
-fn refusal(message: Str) -> CommandResult {
+pub fn refusal(message: Str) -> CommandResult {
   CommandResult { exit_code: 2, stderr: "lostblocks: {message}\n" }
 }
 
-test "inputs that are missing, damaged or don't fit each other are refused" with scenarios {
-  image = "12345678"
-  with_tool(() => {
-    expect run_command("image map") == refusal("\"image\": no such file or folder")
-    write_file("image", image)
-    expect run_command("image map") == refusal("\"map\": no such file or folder")
-    expect check_files(image, "image 8 8\nblock 8 9 a\n")
-      == refusal("in the map, line 2: this isn't all inside the image")
-    expect check_files(image, "image 8 8\nblock 8 8 a\nblock 12 1 b\nend\n")
-      == refusal("in the map, the blocks at 0x8 and 0xc overlap")
-    expect check_files(image, "") == refusal("in the map, there's no image line")
-    expect check_files(image, "image 8 16\nend\n")
-      == refusal("the image has 8 bytes, but the map says 16")
-    expect run_command("image").exit_code == 2
-    expect run_command("--help").stdout.contains("usage")
-  })
-}
-
-test "a map with a stretch of zeros, as a crash can leave, is refused" with scenarios {
-  // The zeros are where the line of the only leak was.
-  damage = "\u{0}".repeat("c:1\nblock 16 8 lost.".size)
-  with_tool(() => {
-    expect check_files(zeros(16), "image 8 16\nregister 8\nblock 8 8 kept.{damage}c:2\nend\n")
-      == refusal("in the map, line 3: there's a zero byte, so it's damaged or isn't text")
-  })
-}
-
-test "a carriage return can't hide a root in a comment, or a block in a call site" with scenarios {
-  image = words([0x1010, 0, 0, 0])
-  with_tool(() => {
-    expect check_files(image, "image 0x1000 32\n# globals\rroot 0x1000 8\nblock 0x1010 8 a\nend\n")
-      == refusal("in the map, line 2: there's a carriage return inside the line")
-    map = "image 0x1000 32\nroot 0x1000 8\nblock 0x1010 8 a\rblock 0x1018 8 b\nend\n"
-    expect check_files(image, map, "--blocks")
-      == refusal("in the map, line 3: there's a carriage return inside the line")
-  })
-}
-
-test "carriage returns at either end of a line are accepted" with scenarios {
-  map = "image 0x1000 32\r\r\n# globals\r\n\rroot 0x1000 8\r\n"
-    + "block 0x1010 8 a\r \nblock 0x1018 8 b\nend\r"
-  with_tool(() => {
-    expect check_files(words([0x1010, 0, 0, 0]), map, "--blocks") == CommandResult {
-      exit_code: 1,
-      stdout: list_heading
-        + "0x1010\t8\treachable\t-\t-\ta\n"
-        + "0x1018\t8\tlost\t0x1018\tleaked\tb\n",
-    }
-  })
-}
-
-// A global points at a log. A job and its name are lost.
-const log_lines = "image 0x1000 64\nroot 0x1000 16\nblock 0x1010 16 open_log (log.c:7)\n"
-const job_lines = "block 0x1020 16 new_job (queue.c:21)\nblock 0x1030 12 copy_name (queue.c:9)\n"
-
-fn check_queue(map: Str, options: Str = "") -> CommandResult {
-  var image = zeros(64)
-  image.store_le64(0, 0x1010)
-  image.store_le64(0x20, 0x1030)
-  check_files(image, map, options)
-}
-
-const cut_short = "in the map, there's no end line, so it may have been cut short"
-
-test "a map that was cut short before its leaks is refused" with scenarios {
-  options = each("", "--blocks")
-  with_tool(() => { expect check_queue(log_lines, options) == refusal(cut_short) })
-}
-
-test "a map with an end line gives its report or its list" with scenarios {
-  with_tool(() => {
-    expect check_queue("{log_lines}{job_lines}end\n") == CommandResult {
-      exit_code: 1,
-      stdout: """
-                       blocks  bytes
-        reachable           1     16
-        interior only       0      0
-        lost                2     28
-        total               3     44
-
-        What's lost comes down to 1 leak from 1 call site.
-
-        1. new_job (queue.c:21): 28 bytes in 2 blocks, 1 leak
-           leaked, from new_job (queue.c:21)    16 bytes in 1 block
-           beneath, from copy_name (queue.c:9)  12 bytes in 1 block
-           leak at 0x1020: a block of 16 bytes, with 12 bytes in 1 block beneath
-
-        """,
-    }
-
-    expect check_queue("{log_lines}end") == CommandResult {
-      stdout: """
-                       blocks  bytes
-        reachable           1     16
-        interior only       0      0
-        lost                0      0
-        total               1     16
-
-        No blocks are lost.
-
-        """,
-    }
-
-    map = "{log_lines}{job_lines}  end \n\n# saved at exit\n".replace("open_log (log.c:7)", "end")
-    expect check_queue(map.replace("\n", "\r\n"), "--blocks") == CommandResult {
-      exit_code: 1,
-      stdout: list_heading
-        + "0x1010\t16\treachable\t-\t-\tend\n"
-        + "0x1020\t16\tlost\t0x1020\tleaked\tnew_job (queue.c:21)\n"
-        + "0x1030\t12\tlost\t0x1020\tbeneath\tcopy_name (queue.c:9)\n",
-    }
-  })
-}
-
-test "a map whose end line is missing, or isn't last, is refused" with scenarios {
-  options = each("", "--blocks")
-  after_end = refusal("in the map, line 6: nothing can come after end")
-  with_tool(() => {
-    expect check_queue("image 0x1000 64\nroot 0x1000 16\n# end\nblock 0x1010 16 end", options)
-      == refusal(cut_short)
-    expect check_queue("{log_lines}end\n\n{job_lines}end\n", options) == after_end
-    expect check_queue("{log_lines}{job_lines}end 3\n", options) == after_end
-  })
-}
-
-test "if several things are wrong, the message is for the first in a fixed order" with scenarios {
-  overlap = "block 0x1018 16 new_job (queue.c:21)\n"
-  wrong_size = log_lines.replace(" 64\n", " 72\n")
-  with_tool(() => {
-    expect check_queue("{wrong_size}{overlap}blo\nroot")
-      == refusal("in the map, line 5: expected image, skip, root, register, block or end")
-    expect check_queue("# nothing\n") == refusal("in the map, there's no image line")
-    expect check_queue(log_lines + overlap) == refusal(cut_short)
-    expect check_queue(wrong_size + overlap) == refusal(cut_short)
-    expect check_queue("{wrong_size}{overlap}end")
-      == refusal("in the map, the blocks at 0x1010 and 0x1018 overlap")
-  })
-}
-
-test "a map may have a byte-order mark, a very long line and no last line feed" with scenarios {
-  map = "\u{feff}image 8 8\r\n#{"x".repeat(200_000)}\nblock 8 8 a\nregister 8\nend"
-  with_tool(() => { expect check_files("12345678", map).exit_code == 0 })
-}
+pub const cut_short = "in the map, there's no end line, so it may have been cut short"
 
 test "chains, cycles and leaks span regions" with scenarios {
   image = words([0x5555_0000_1000, 0])
