@@ -1,7 +1,7 @@
 #!/usr/bin/env python3
 """Saves a new image while $PROGRAM waits for its map to come through a named pipe.
 
-The simulated machine of src/main.tests has no pipes. No save here leaks anything.
+The simulated machine of src/scenes/changed_files.tests has no pipes. No save here leaks anything.
 """
 import os
 import shutil
