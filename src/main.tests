@@ -36,164 +36,27 @@ pub fn refusal(message: Str) -> CommandResult {
 
 pub const cut_short = "in the map, there's no end line, so it may have been cut short"
 
-test "chains, cycles and leaks span regions" with scenarios {
-  image = words([0x5555_0000_1000, 0])
-    + words([0x7f12_0000_3000, 0, 0, 0, 0x7f12_0000_3020, 0x5555_0000_1030, 0, 0])
-    + words([0, 0, 0, 0, 0x5555_0000_1020, 0, 0])
-    + words([0x5555_0000_1018])
-  map = """
-    image 0x601000 16
-    image 0x555500001000 64
-    image 0x7f1200003000 56
-    image 0x7f7f00007000 8
-    root 0x601000 16
-    root 0x7f7f00007000 8
-    block 0x555500001000 16 open_log (log.c:7)
-    block 0x555500001010 16 new_string (string.c:20)
-    block 0x555500001020 16 start_timer (timer.c:17)
-    block 0x555500001030 12 copy_name (timer.c:9)
-    block 0x7f1200003000 32 new_buffer (buffer.c:9)
-    block 0x7f1200003020 24 open_session (session.c:30)
-    end
-
-    """
-  with_tool(() => {
-    expect check_files(image, map) == CommandResult {
-      exit_code: 1,
-      stdout: """
-                       blocks  bytes
-        reachable           2     48
-        interior only       1     16
-        lost                3     52
-        total               6    116
-
-        What's lost comes down to 1 leak from 1 call site.
-
-        1. open_session (session.c:30): 52 bytes in 3 blocks, 1 leak
-           leaked, from open_session (session.c:30)  24 bytes in 1 block
-           leaked, from start_timer (timer.c:17)     16 bytes in 1 block
-           beneath, from copy_name (timer.c:9)       12 bytes in 1 block
-           leak at 0x555500001020: a cycle of 40 bytes in 2 blocks, with 12 bytes in 1 block beneath
-
-        Reachable only through interior pointers:
-           from new_string (string.c:20)  16 bytes in 1 block
-
-        """,
-    }
-  })
+pub fn warning(root: u64) -> Text {
+  "lostblocks: warning: the root at 0x{root.hex(1)} covers more than one block, so leaks may be missed\n"
 }
 
-test "orders and ties go by address, and not by place in the file" with scenarios {
-  image = words([0x5555_0000_1010, 0x5555_0000_1008, 0, 0, 0x5555_0000_1010, 0x7f12_0000_3008, 0])
-  map = """
-    image 0x7f1200003000 16
-    image 0xfffffffffffffff0 16
-    image 0x555500001000 24
-    register 0xfffffffffffffff8
-    block 0x7f1200003000 8 high_owner
-    block 0x7f1200003008 8 high_half
-    block 0xfffffffffffffff8 8 top
-    block 0x555500001000 8 low_owner
-    block 0x555500001008 8 low_half
-    block 0x555500001010 8 shared
-    end
-
-    """
-  with_tool(() => {
-    expect check_files(image, map, "--blocks") == CommandResult {
-      exit_code: 1,
-      stdout: list_heading
-        + "0x555500001000\t8\tlost\t0x555500001000\tleaked\tlow_owner\n"
-        + "0x555500001008\t8\tlost\t0x555500001008\tleaked\tlow_half\n"
-        + "0x555500001010\t8\tlost\t0x7f1200003000\tbeneath\tshared\n"
-        + "0x7f1200003000\t8\tlost\t0x7f1200003000\tleaked\thigh_owner\n"
-        + "0x7f1200003008\t8\tlost\t0x555500001008\tleaked\thigh_half\n"
-        + "0xfffffffffffffff8\t8\treachable\t-\t-\ttop\n",
+pub fn plain_list(sample: Sample) -> CommandResult {
+  (names, places) = (model.class_names(sample), model.places(sample))
+  var expected = list_heading
+  for id, block in sample.blocks {
+    expected.add("0x{block.address.hex(1)}\t{block.size}\t{names[id].replace(" ", "_")}\t")
+    if places[id] is some(place) {
+      expected.add("0x{sample.blocks[place.head].address.hex(1)}\t")
+      expected.add(if place.is_top { "leaked" } else { "beneath" })
+    } else {
+      expected.add("-\t-")
     }
-  })
-}
 
-test "words are aligned by address, and skipped bytes aren't tested" with scenarios {
-  image = concat([
-    words([0x5555_0000_1010]),
-    "DMP",
-    words([0x5555_0000_1000]),
-    "ab",
-    words([0x5555_0000_1008, 0, 0, 0x5555_0000_1010]),
-  ])
-  map = """
-    skip 11
-    image 0x601000 10
-    skip 0
-    image 0x555500001000 24
-    image 0x555500001008 0
-    skip 0x8
-    root 0x601000 10
-    root 0x60100a 0
-    block 0x555500001000 8 first
-    block 0x555500001008 8 second
-    block 0x555500001010 8 named_only_in_skipped_bytes
-    end
+    expected.add("\t{block.site}\n")
+  }
 
-    """
-  with_tool(() => {
-    expect check_files(image, map, "--blocks") == CommandResult {
-      exit_code: 1,
-      stdout: list_heading
-        + "0x555500001000\t8\treachable\t-\t-\tfirst\n"
-        + "0x555500001008\t8\treachable\t-\t-\tsecond\n"
-        + "0x555500001010\t8\tlost\t0x555500001010\tleaked\tnamed_only_in_skipped_bytes\n",
-    }
-  })
-}
-
-test "regions that touch are continuous, even if they're apart in the file" with scenarios {
-  image = words([0, 0x3008, 0, 0, 0, 0x1000, 0x1020, 0x3010, 0])
-  map = """
-    image 0x1010 16
-    image 0x3000 24
-    image 0x2000 8
-    image 0x2008 8
-    image 0x1000 16
-    root 0x2000 16
-    block 0x1000 32 across_two_regions
-    block 0x3000 8 next_in_the_file
-    block 0x3008 8 held_by_second_half
-    block 0x3010 8 held_by_first_half
-    end
-
-    """
-  with_tool(() => {
-    expect check_files(image, map, "--blocks") == CommandResult {
-      exit_code: 1,
-      stdout: list_heading
-        + "0x1000\t32\treachable\t-\t-\tacross_two_regions\n"
-        + "0x3000\t8\tlost\t0x3000\tleaked\tnext_in_the_file\n"
-        + "0x3008\t8\treachable\t-\t-\theld_by_second_half\n"
-        + "0x3010\t8\treachable\t-\t-\theld_by_first_half\n",
-    }
-  })
-}
-
-test "regions that don't fit their blocks, each other or the file are refused" with scenarios {
-  with_tool(() => {
-    expect check_files(
-      zeros(28),
-      "image 0x1000 12\nimage 0x1010 16\nblock 0x1008 16 across_a_gap\nend\n",
-    ) == refusal("in the map, line 3: this isn't all inside the image")
-    expect check_files(
-      zeros(48),
-      "image 0x2000 16\nimage 0x1000 16\nimage 0x1ff8 16\nblock 0x5000 8 outside\nend\n",
-    ) == refusal("in the map, line 3: this overlaps an earlier region")
-    expect check_files(
-      zeros(32),
-      "image 0x1000 16\nregister 0x2000\nimage 0x2000 16\nblock 0x2000 8 late\nend\n",
-    ) == refusal("in the map, line 3: image and skip lines have to come first")
-    expect check_files(
-      zeros(32),
-      "skip 4\nimage 0x1000 16\nimage 0x2000 16\nblock 0x1000 8 a\nend\n",
-    ) == refusal("the image has 32 bytes, but the map says 36")
-  })
+  stderr = if model.covering_root(sample) is some(root) { warning(root) } else { "" }
+  CommandResult { exit_code: u8(names.has("lost")), stdout: expected, stderr }
 }
 
 test "a heap with nothing lost exits with 0" with scenarios {
@@ -255,98 +118,6 @@ test "a report with every part" with scenarios {
 
     expect not check(sample, "--leaks 0").stdout.contains("leak at")
     expect check(sample, "--leaks -1").exit_code == 2
-  })
-}
-
-test "a block inside a root is lost, unless a register has its address" with scenarios {
-  var sample = samples.drawn(1, "")
-  sample.roots = [(0x1000, 64)]
-  with_tool(() => {
-    expect check(sample).exit_code == 1
-    expect check(Sample { ..sample, registers: [0x1000] }).exit_code == 0
-  })
-}
-
-fn warning(root: u64) -> Text {
-  "lostblocks: warning: the root at 0x{root.hex(1)} covers more than one block, so leaks may be missed\n"
-}
-
-test "a root that covers a lost cycle gets a warning, but not with a refusal" with scenarios {
-  image = words([0, 0x1010, 0x1008])
-  map = """
-    image 0x1000 24
-    root 0x1000 24
-    block 0x1008 8 open_session
-    block 0x1010 8 start_timer
-    end
-
-    """
-  with_tool(() => {
-    expect check_files(image, map) == CommandResult {
-      stdout: """
-                       blocks  bytes
-        reachable           2     16
-        interior only       0      0
-        lost                0      0
-        total               2     16
-
-        No blocks are lost.
-
-        """,
-      stderr: "lostblocks: warning: the root at 0x1000 covers more than one block, "
-        + "so leaks may be missed\n",
-    }
-
-    expect check_files(image[..8], map) == refusal("the image has 8 bytes, but the map says 24")
-  })
-}
-
-test "only the lowest root that wholly holds two blocks gets the warning" with scenarios {
-  map = """
-    image 0x1000 64
-    root 0x1030 16
-    root 0x1018 9
-    root 0x1000 16
-    block 0x1000 8 alone
-    block 0x1010 0 just_past
-    block 0x1018 8 first
-    block 0x1020 0 empty
-    block 0x1030 8 third
-    block 0x1038 8 fourth
-    end
-
-    """
-  with_tool(() => {
-    expect check_files(zeros(64), map, "--blocks") == CommandResult {
-      exit_code: 1,
-      stdout: list_heading
-        + "0x1000\t8\tlost\t0x1000\tleaked\talone\n"
-        + "0x1010\t0\tlost\t0x1010\tleaked\tjust_past\n"
-        + "0x1018\t8\tlost\t0x1018\tleaked\tfirst\n"
-        + "0x1020\t0\tlost\t0x1020\tleaked\tempty\n"
-        + "0x1030\t8\tlost\t0x1030\tleaked\tthird\n"
-        + "0x1038\t8\tlost\t0x1038\tleaked\tfourth\n",
-      stderr: warning(0x1018),
-    }
-  })
-}
-
-test "a root that holds one block and part of another gets no warning" with scenarios {
-  map = """
-    image 0x1000 32
-    root 0x1000 24
-    register 0x1000
-    block 0x1000 16 stack
-    block 0x1010 16 partly_inside
-    end
-
-    """
-  with_tool(() => {
-    expect check_files(words([0, 0x1010, 0, 0]), map, "--blocks") == CommandResult {
-      stdout: list_heading
-        + "0x1000\t16\treachable\t-\t-\tstack\n"
-        + "0x1010\t16\treachable\t-\t-\tpartly_inside\n",
-    }
   })
 }
 
@@ -439,70 +210,9 @@ test "a call site can't send codes to the terminal" with scenarios {
   with_tool(() => { expect not check(sample).stdout.contains("\u{1b}") })
 }
 
-fn plain_list(sample: Sample) -> CommandResult {
-  (names, places) = (model.class_names(sample), model.places(sample))
-  var expected = list_heading
-  for id, block in sample.blocks {
-    expected.add("0x{block.address.hex(1)}\t{block.size}\t{names[id].replace(" ", "_")}\t")
-    if places[id] is some(place) {
-      expected.add("0x{sample.blocks[place.head].address.hex(1)}\t")
-      expected.add(if place.is_top { "leaked" } else { "beneath" })
-    } else {
-      expected.add("-\t-")
-    }
-
-    expected.add("\t{block.site}\n")
-  }
-
-  stderr = if model.covering_root(sample) is some(root) { warning(root) } else { "" }
-  CommandResult { exit_code: u8(names.has("lost")), stdout: expected, stderr }
-}
-
 test "the list of blocks is the plain version's" (seed: u64) with scenarios {
   sample = samples.random_sample(seed)
   with_tool(() => { expect check(sample, "--blocks") == plain_list(sample) })
-}
-
-test "so is the warning, for roots that start and end at the edges of blocks" (seed: u64)
-    with scenarios {
-  var rng = random.new(seed), sample = samples.random_sample(seed, max_size: 600)
-  for _ in 0..if sample.blocks.is_empty() { 0 } else { 1 + rng.below(4) } {
-    id = rng.below(sample.blocks.size)
-    (first, last) =
-      (sample.blocks[id], sample.blocks[min(id + rng.below(3), sample.blocks.size - 1)])
-    start = Int(first.address - sample.base) + rng.below(3) - 1
-    end = min(
-      Int(last.address - sample.base) + Int(last.size) + rng.below(3) - 1,
-      sample.image.size,
-    )
-    if start < end {
-      sample.roots.push((sample.base + u64(start), u64(end - start)))
-    }
-  }
-
-  (image, map) = sample.dump(edit rng)
-  with_tool(() => {
-    expect check_files(image, map, "--blocks") == plain_list(sample)
-    expect check_files(image, map).stderr == plain_list(sample).stderr
-  })
-}
-
-test "the output doesn't depend on how memory is divided, ordered or padded" (seed: u64)
-    with scenarios {
-  var rng = random.new(seed)
-  has_gaps = seed % 3 > 0
-  sample = if has_gaps { samples.spread_sample(seed) } else { samples.random_sample(seed) }
-  (image, map) = sample.dump(edit rng)
-  (other_image, other_map) = if has_gaps {
-    sample.dump(edit rng)
-  } else {
-    (sample.image, sample.map_text())
-  }
-
-  with_tool(() => {
-    expect check_files(image, map, "--blocks") == plain_list(sample)
-    expect check_files(image, map) == check_files(other_image, other_map)
-  })
 }
 
 test "a tag in a root, a block or a register is ignored only if that's asked for" with scenarios {
