@@ -83,3 +83,27 @@ test "a call site can't send codes to the terminal" with scenarios {
   for edit block in sample.blocks { block.site = "a\u{1b}[2J" }
   with_tool(() => { expect not check(sample).stdout.contains("\u{1b}") })
 }
+
+test "wide characters and control characters are lined up as they're shown" with scenarios {
+  map = "\u{feff}image 4096 16\n\tblock\t4096  8\t日本\nblock 0x1008 8 a\u{1b}[2Jb\nend\n"
+  with_tool(() => {
+    expect check_files(words([0x1008, 0]), map) == CommandResult {
+      exit_code: 1,
+      stdout: """
+                       blocks  bytes
+        reachable           0      0
+        interior only       0      0
+        lost                2     16
+        total               2     16
+
+        What's lost comes down to 1 leak from 1 call site.
+
+        1. 日本: 16 bytes in 2 blocks, 1 leak
+           leaked, from 日本     8 bytes in 1 block
+           beneath, from a\u{fffd}[2Jb  8 bytes in 1 block
+           leak at 0x1000: a block of 8 bytes, with 8 bytes in 1 block beneath
+
+        """,
+    }
+  })
+}

@@ -28,3 +28,26 @@ test "a map with a stretch of zeros, as a crash can leave, is refused" with scen
       == refusal("in the map, line 3: there's a zero byte, so it's damaged or isn't text")
   })
 }
+
+test "a zero byte is refused even in a comment after the end line" with scenarios {
+  with_tool(() => {
+    expect check_files(zeros(8), "image 0x1000 8\nblock 0x1000 8 a\nend\n# saved\u{0}\n")
+      == refusal("in the map, line 4: there's a zero byte, so it's damaged or isn't text")
+  })
+}
+
+test "an empty block inside another is an overlap, which comes before a wrong size" with scenarios {
+  map = "image 0x1000 32\nblock 0x100f 0 empty\nblock 0x1000 16 outer\nend\n"
+  with_tool(() => {
+    expect check_files(zeros(24), map)
+      == refusal("in the map, the blocks at 0x1000 and 0x100f overlap")
+  })
+}
+
+test "a block at address 0 is refused" with scenarios {
+  map = "image 0 16\nblock 8 8 fine\nblock 0 8 null\nend\n"
+  with_tool(() => {
+    expect check_files(zeros(16), map, "--blocks")
+      == refusal("in the map, line 3: a block can't be at address 0")
+  })
+}
