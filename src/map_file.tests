@@ -13,9 +13,10 @@ fn parts_of(text: [u8], part_size: Size, buffer_size: Size, size: Size) -> Parse
   }
 }
 
-test "a map in parts reads as it does a line at a time" (seed: u64) {
-  text = samples.random_map_text(seed, has_regions: each(false, true))
-  expected = plain_map.outcome_of(text)
+// Reading in parts may only give up on a bad line.
+fn check_every_way(text: [u8], expected: Str) {
+  expect plain_map.outcome_of(text) == expected
+  expect plain_map.outcome(() => heap_map.parse(text)) == expected
   for (part_size, buffer_size) in [(97, 64), (300, 200), (1000, 5000)] {
     if parts_of(text, part_size, buffer_size, text.size) is some(parser) {
       expect plain_map.outcome(() => parser.finish()) == expected
@@ -23,6 +24,11 @@ test "a map in parts reads as it does a line at a time" (seed: u64) {
       expect expected.starts_with("line ")
     }
   }
+}
+
+test "a map reads the same quickly, in parts and a line at a time" (seed: u64) {
+  text = samples.random_map_text(seed, has_regions: each(false, true))
+  check_every_way(text, plain_map.outcome_of(text))
 }
 
 test "a part may end at any byte" {
@@ -94,19 +100,6 @@ fn whole_outcome(sample: Sample) -> Text {
 
   addresses = sample.blocks.map(block => block.address)
   "{sample.image.size} {addresses} {roots} {sample.registers} {blocks} {sites}"
-}
-
-// Reading in parts may only give up on a bad line.
-fn check_every_way(text: [u8], expected: Str) {
-  expect plain_map.outcome_of(text) == expected
-  expect plain_map.outcome(() => heap_map.parse(text)) == expected
-  for (part_size, buffer_size) in [(97, 64), (300, 200), (1000, 5000)] {
-    if parts_of(text, part_size, buffer_size, text.size) is some(parser) {
-      expect plain_map.outcome(() => parser.finish()) == expected
-    } else {
-      expect expected.starts_with("line ")
-    }
-  }
 }
 
 test "no way of reading accepts a map that's cut at any byte before its end" (seed: u64) {

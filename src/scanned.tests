@@ -2,17 +2,22 @@
 import random
 import ./graph { Graph, Segment, segment_size }
 import ./heap_map
-import ./pointer { BlockId, Pointer }
+import ./pointer { BlockId, Pointer, TagBits }
 import ./samples { Sample }
 import ./scanner
+import ./sieve { Position }
 
 // Runs the program's own parser and scanner on a sample.
-pub fn graph_of(sample: Sample) -> Graph {
-  map = heap_map.parse(sample.map_text())
+pub fn graph_of(sample: Sample, piece_words: Position = sieve.max_words) -> Graph {
+  graph_of_files(sample.image, sample.map_text(), sample.tag_bits, piece_words)
+}
+
+pub fn graph_of_files(image: [u8], map: Str, tag_bits: TagBits, piece_words: Position) -> Graph {
   scanner.scan(
-    map,
-    sample.tag_bits,
-    read: (at, edit buffer) => buffer.copy_from(sample.image[at..at + buffer.size]),
+    heap_map.parse(map),
+    tag_bits,
+    piece_words,
+    read: (at, edit buffer) => buffer.copy_from(image[at..at + buffer.size]),
   )
 }
 

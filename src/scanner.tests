@@ -1,16 +1,7 @@
 import random
 import ./model { Hit }
 import ./samples { Sample, SampleBlock }
-
-fn scan_sample(sample: Sample, piece_words: Size) -> Graph {
-  map = heap_map.parse(sample.map_text())
-  scan(
-    map,
-    sample.tag_bits,
-    piece_words,
-    (at, edit buffer) => buffer.copy_from(sample.image[at..at + buffer.size]),
-  )
-}
+import ./scanned { graph_of }
 
 fn hits(pointers: [Pointer]) -> List<Hit> {
   pointers.map(pointer => Hit { block: pointer.target(), is_interior: pointer.is_interior() })
@@ -18,44 +9,37 @@ fn hits(pointers: [Pointer]) -> List<Hit> {
 
 fn hits_at(graph: Graph, id: Int) -> List<Hit> { hits(graph.pointers_in(BlockId(id))) }
 
-test "it finds the plain version's pointers, however the image is cut up" (seed: u64) {
-  sample = samples.random_sample(seed)
-  for piece_words in [1, 3, 70, sieve.max_words] {
-    found = scan_sample(sample, piece_words)
-    expect hits(found.roots) == model.root_hits(sample)
-    for id, block in sample.blocks {
-      expect hits_at(found, id) == model.hits_in(sample, block.address, block.size)
-    }
+// Compares a scan with the model, for each of those numbers of words in a piece.
+fn check_scans(sample: Sample, piece_sizes: [Position], scan_in_pieces: fn(Position) -> Graph) {
+  roots = model.root_hits(sample)
+  held = sample.blocks.map(block => model.hits_in(sample, block.address, block.size))
+  for piece_words in piece_sizes {
+    found = scan_in_pieces(piece_words)
+    expect hits(found.roots) == roots
+    expect List.filled_by(held.size, id => hits_at(found, id)) == held
   }
 }
 
-test "so it does in an allocator's heap, however full of pointers that is" (seed: u64) {
+test "the scan finds the model's pointers, however memory is cut into pieces" (seed: u64) {
+  sample = samples.random_sample(seed)
+  check_scans(sample, [1, 3, 70, sieve.max_words], words => graph_of(sample, words))
+}
+
+test "the scan finds the model's pointers in an allocator's heap, however full it is" (seed: u64) {
   sample = samples.aligned_sample(seed)
-  roots = model.root_hits(sample)
-  held = sample.blocks.map(block => model.hits_in(sample, block.address, block.size))
 
   // These pieces end just before, at and just after the end of a group of words.
-  for piece_words in [2, 63, 64, 65, 128, sieve.max_words] {
-    found = scan_sample(sample, piece_words)
-    expect hits(found.roots) == roots
-    expect List.filled_by(held.size, id => hits_at(found, id)) == held
-  }
+  check_scans(sample, [2, 63, 64, 65, 128, sieve.max_words], words => graph_of(sample, words))
 }
 
-test "so it does when the pointers carry tags" (seed: u64, tag_bits: TagBits) {
+test "the scan finds the model's pointers when they carry tags" (seed: u64, tag_bits: TagBits) {
   var rng = random.new(seed)
   sample = samples.aligned_sample(seed).with_tags(tag_bits, edit rng)
-  roots = model.root_hits(sample)
-  held = sample.blocks.map(block => model.hits_in(sample, block.address, block.size))
-  for piece_words in [3, 64, sieve.max_words] {
-    found = scan_sample(sample, piece_words)
-    expect hits(found.roots) == roots
-    expect List.filled_by(held.size, id => hits_at(found, id)) == held
-  }
+  check_scans(sample, [3, 64, sieve.max_words], words => graph_of(sample, words))
 }
 
 // If any step took time or memory for each part of a gap, this would never finish.
-test "so it does however far apart the blocks are" (seed: u64) {
+test "the scan finds the model's pointers however far apart the blocks are" (seed: u64) {
   near = if seed % 2 == 0 { samples.aligned_sample(seed) } else { samples.random_sample(seed) }
   var rng = random.new(seed), whole = copy near
   below = Size(min(u64(8) << rng.below(52), near.base / 16 * 8))
@@ -72,34 +56,20 @@ test "so it does however far apart the blocks are" (seed: u64) {
   whole.registers.extend(whole.blocks.map(block => block.address))
   (_, lines) = whole.map_text().cut('\n')
   map = heap_map.parse("image {base} {size}\n{lines else ""}")
-  for piece_words in [1, sieve.max_words] {
-    found = scan(map, tag_bits: 0, piece_words, (at, edit buffer) => {
+  check_scans(whole, [1, sieve.max_words], words => {
+    scan(map, tag_bits: 0, words, (at, edit buffer) => {
       for n, edit byte in buffer { byte = near.image.get(at + n - below) else 0 }
     })
-
-    expect hits(found.roots) == model.root_hits(whole)
-    for id, block in whole.blocks {
-      expect hits_at(found, id) == model.hits_in(whole, block.address, block.size)
-    }
-  }
+  })
 }
 
-test "so it does in memory that has gaps, however that's saved" (seed: u64) {
+test "the scan finds the model's pointers in memory with gaps, however it's saved" (seed: u64) {
   var rng = random.new(seed)
   sample = samples.spread_sample(seed)
-  (image, text) = sample.dump(edit rng)
-  map = heap_map.parse(text)
-  held = sample.blocks.map(block => model.hits_in(sample, block.address, block.size))
-  for piece_words in [1, 3, 70, sieve.max_words] {
-    found = scan(
-      map,
-      tag_bits: 0,
-      piece_words,
-      (at, edit buffer) => buffer.copy_from(image[at..at + buffer.size]),
-    )
-    expect hits(found.roots) == model.root_hits(sample)
-    expect List.filled_by(held.size, id => hits_at(found, id)) == held
-  }
+  (image, map) = sample.dump(edit rng)
+  check_scans(sample, [1, 3, 70, sieve.max_words], words => {
+    scanned.graph_of_files(image, map, tag_bits: 0, words)
+  })
 }
 
 test "only whole, aligned words of a block or a root count" {
@@ -122,13 +92,13 @@ test "only whole, aligned words of a block or a root count" {
     sample.image.store_le64(at, u64(value))
   }
 
-  found = scan_sample(sample, sieve.max_words)
+  found = graph_of(sample)
   expect hits(found.roots) == [Hit { block: 0, is_interior: true }]
   expect hits_at(found, 0) == [Hit { block: 0, is_interior: false }]
 }
 
 test "an empty image has no pointers" {
-  found = scan_sample(Sample { base: 0, image: [], roots: [(0, 0)], registers: [0] }, 1)
+  found = graph_of(Sample { base: 0, image: [], roots: [(0, 0)], registers: [0] }, 1)
   expect hits(found.roots) == []
 }
 
@@ -155,7 +125,7 @@ test "several segments, of which the first has too many pointers for 16 bits" {
     for _ in 1..if id == 1 { large } else { 2 } { sample.image.put_le64(address + 1) }
   }
 
-  found = scan_sample(sample, each(500, sieve.max_words))
+  found = graph_of(sample, each(500, sieve.max_words))
   for id in 1..count {
     own = List.filled(if id == 1 { large - 1 } else { 1 }, Hit { block: id, is_interior: true })
     expect hits_at(found, id) == [Hit { block: id - 1, is_interior: false }] + own
@@ -173,7 +143,7 @@ test "several segments, across the first address that uses a tag's bits" {
     sample.image.put_le64(if target < 1 << 48 { target | (u64(id) << 48) } else { target })
   }
 
-  found = scan_sample(sample, sieve.max_words)
+  found = graph_of(sample)
   for id in 0..count {
     expect hits_at(found, id) == [Hit { block: count - 1 - id, is_interior: false }]
   }
@@ -186,7 +156,7 @@ test "nothing is read beyond an image that ends inside a word" {
     SampleBlock { address: 0x1000, size: 8, site: "a" },
     SampleBlock { address: 0x100a, size: each(u64(0), 1), site: "a" },
   ]
-  found = scan_sample(sample, each(1, 2, sieve.max_words))
+  found = graph_of(sample, each(1, 2, sieve.max_words))
   expect hits_at(found, 0) == [Hit { block: 1, is_interior: false }]
   expect hits_at(found, 1) == []
 }
