@@ -14,7 +14,7 @@ pub fn check_files(image: [u8], map: Str, options: Str = "") -> CommandResult {
 }
 
 pub fn check(sample: Sample, options: Str = "") -> CommandResult {
-  check_files(sample.image, sample.map_text(), options)
+  check_files(sample.image(), sample.map_text(), options)
 }
 
 pub fn words(values: [u64]) -> List<u8> {

@@ -86,20 +86,21 @@ test "no way of reading accepts a map that has zeros anywhere" (seed: u64) {
 
 // What a sample's map should say, worked out with no parser.
 fn whole_outcome(sample: Sample) -> Text {
+  base = sample.only_region().address
   var sites = List<Text>()
   for block in reverse sample.blocks { sites.push_unique(block.site) }
   roots = sample.roots.map(((address, size)) => {
-    heap_map.Span { offset: Size(address - sample.base), size: Size(size) }
+    heap_map.Span { offset: Size(address - base), size: Size(size) }
   })
 
   blocks = sample.blocks.map(block => Block {
-    offset: Size(block.address - sample.base),
+    offset: Size(block.address - base),
     size: Size(block.size),
     site: u32(sites.find(block.site) else panic("every site is listed")),
   })
 
   addresses = sample.blocks.map(block => block.address)
-  "{sample.image.size} {addresses} {roots} {sample.registers} {blocks} {sites}"
+  "{sample.image().size} {addresses} {roots} {sample.registers} {blocks} {sites}"
 }
 
 test "no way of reading accepts a map that's cut at any byte before its end" (seed: u64) {

@@ -23,13 +23,9 @@ fn hits_of(sample: Sample, value: u64) -> List<Hit> {
 }
 
 fn word_at(sample: Sample, address: u64) -> u64 {
-  for region in sample.beyond {
-    if address >= region.address and address - region.address < u64(region.bytes.size) {
-      return region.bytes.load_le64(Int(address - region.address))
-    }
-  }
-
-  sample.image.load_le64(Int(address - sample.base))
+  region = sample.regions.last_where(region => region.address <= address)
+    else panic("the word is in a region")
+  region.bytes.load_le64(Int(address - region.address))
 }
 
 // The pointers in the aligned words of some memory.

@@ -27,7 +27,7 @@ test "the report is the plain version's" (seed: u64) {
 
 test "so is one with more call sites than are written at once" {
   count = culprits_at_once + culprits_per_text + 1
-  var sample = samples.Sample { base: 8, image: List.filled(count, u8(0)) }
+  var sample = samples.zeroed(8, count)
   for n in 0..count {
     sample.blocks.push(samples.SampleBlock { address: u64(8 + n), size: 1, site: "{n}" })
   }

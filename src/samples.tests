@@ -1,24 +1,45 @@
 // Makes heaps for the other tests.
 import random
 
-// The two inputs of the program, and what they were made from.
+// A heap, from which the program's two inputs are made.
 pub data Sample {
-  base: u64,
-  image: List<u8>,
+  regions: List<SampleRegion>,     // in order of address
   blocks: List<SampleBlock> = [],  // in order of address
   roots: List<(u64, u64)> = [],    // each one's address and size
   registers: List<u64> = [],
-  beyond: List<SampleRegion> = [],  // more memory, which only `dump` saves
-  tag_bits: Int = 0,                // the option that it's to be checked with
+  tag_bits: Int = 0,  // the option that it's to be checked with
 }
 
 pub data SampleRegion { address: u64, bytes: List<u8> }
 
 pub data SampleBlock { address: u64, size: u64, site: Text }
 
-// Lists the blocks backward, since a map needn't be in order.
+// Returns one region of zeros, with no blocks.
+pub fn zeroed(address: u64, size: Size) -> Sample {
+  Sample { regions: [SampleRegion { address, bytes: List.filled(size, u8(0)) }] }
+}
+
+pub fn Sample.only_region(self) -> edit SampleRegion {
+  require @regions.size == 1
+
+  @regions[0]
+}
+
+// Returns the image that goes with `map_text`, which has the regions back to back.
+pub fn Sample.image(self) -> List<u8> { @regions.flat_map(region => region.bytes) }
+
+pub fn Sample.map_text(self) -> Text { @lines_before_end().join("") + "end\n" }
+
 pub fn Sample.lines_before_end(self) -> List<Text> {
-  var lines: List<Text> = ["image {@base} {@image.size}\n"]
+  @regions.map(region => region.image_line()) + @entry_lines()
+}
+
+fn SampleRegion.image_line(self) -> Text { "image {@address} {@bytes.size}\n" }
+
+// Returns the lines of the blocks, roots and registers. It lists the blocks backward, since a map
+// needn't be in order.
+pub fn Sample.entry_lines(self) -> List<Text> {
+  var lines = List<Text>()
   for block in reverse @blocks {
     lines.push("block {block.address} {block.size} {block.site}\n")
   }
@@ -28,14 +49,12 @@ pub fn Sample.lines_before_end(self) -> List<Text> {
   lines
 }
 
-pub fn Sample.map_text(self) -> Text { @lines_before_end().join("") + "end\n" }
-
 // Returns an image and a map of the same memory, cut into regions at random and saved in any order.
 // Its skipped bytes would keep blocks alive if they were tested.
 pub fn Sample.dump(self, edit rng: random.Rng) -> (List<u8>, Text) {
   var regions = List<SampleRegion>()
   most_words = [1, 5, 200][rng.below(3)]
-  for whole in [SampleRegion { address: @base, bytes: @image }] + @beyond {
+  for whole in @regions {
     var at = 0
     while at < whole.bytes.size {
       bytes = whole.bytes[at..].first_items(8 * rng.below(most_words + 1))
@@ -55,22 +74,22 @@ pub fn Sample.dump(self, edit rng: random.Rng) -> (List<u8>, Text) {
 
     region = regions.get(n) else break
     image.extend(region.bytes)
-    map.add("image {region.address} {region.bytes.size}\n")
+    map.add(region.image_line())
   }
 
-  (image, map + @lines_before_end()[1..].join("") + "end\n")
+  (image, map + @entry_lines().join("") + "end\n")
 }
 
 // Returns the same heap with each aligned word and each register changed.
 pub fn Sample.map_values(take self, change: fn(u64) -> u64) -> Sample {
-  change_words(edit @image, change)
-  for edit region in @beyond { change_words(edit region.bytes, change) }
+  for edit region in @regions {
+    for at in 0..region.bytes.size - 7 by 8 {
+      region.bytes.store_le64(at, change(region.bytes.load_le64(at)))
+    }
+  }
+
   for edit value in @registers { value = change(value) }
   self
-}
-
-fn change_words(edit bytes: [u8], change: fn(u64) -> u64) {
-  for at in 0..bytes.size - 7 by 8 { bytes.store_le64(at, change(bytes.load_le64(at))) }
 }
 
 // Returns the same heap with random top bits in most of its values, whether or not they're
@@ -85,28 +104,27 @@ pub fn Sample.with_tags(self, tag_bits: Int, edit rng: random.Rng) -> Sample {
 // Returns a few heaps that point into each other and into the gaps between them. They may touch, or
 // be as far apart as the address space allows.
 pub fn spread_sample(seed: u64) -> Sample {
-  var rng = random.new(seed), sample = Sample { base: 0, image: [] }
+  var rng = random.new(seed), sample = Sample { regions: [] }
   var address = [u64(0), 0x60_1008][rng.below(2)]
   for left in reverse 0..2 + rng.below(4) {
     part = random_sample(u64(rng.below(1 << 40)), max_size: 400)
-    if left == 0 and rng.below(3) == 0 {
-      address = (u64.max_value() - u64(part.image.size - 1)) / 8 * 8
-    }
+    (base, size) = (part.only_region().address, part.only_region().bytes.size)
+    if left == 0 and rng.below(3) == 0 { address = (u64.max_value() - u64(size - 1)) / 8 * 8 }
 
-    sample.beyond.push(SampleRegion { address, bytes: List.filled(part.image.size, u8(0)) })
-    for (start, size) in part.roots { sample.roots.push((start - part.base + address, size)) }
+    sample.regions.push(SampleRegion { address, bytes: List.filled(size, u8(0)) })
+    for (start, length) in part.roots { sample.roots.push((start - base + address, length)) }
     for block in part.blocks {
-      sample.blocks.push(SampleBlock { ..block, address: block.address - part.base + address })
+      sample.blocks.push(SampleBlock { ..block, address: block.address - base + address })
     }
 
     gap = [0, 8, 64, u64(8) << rng.below(58)][rng.below(4)]
-    if left > 0 { address += u64(part.image.size.round_up(8)) + gap }
+    if left > 0 { address += u64(size.round_up(8)) + gap }
   }
 
-  for n in 0..sample.beyond.size {
-    for at in 0..sample.beyond[n].bytes.size - 7 by 8 {
+  for n in 0..sample.regions.size {
+    for at in 0..sample.regions[n].bytes.size - 7 by 8 {
       value = random_address(sample, edit rng)
-      if rng.below(2) == 0 { sample.beyond[n].bytes.store_le64(at, value) }
+      if rng.below(2) == 0 { sample.regions[n].bytes.store_le64(at, value) }
     }
   }
 
@@ -120,7 +138,7 @@ pub fn random_sample(seed: u64, max_size: Size = 1500) -> Sample {
   var rng = random.new(seed)
   size = 1 + rng.below(max_size)
   base = [0, 0x7f00_0000_1008, (u64.max_value() - u64(size - 1)) / 8 * 8][rng.below(3)]
-  var sample = Sample { base, image: List.filled(size, u8(0)) }, offset = 1 + rng.below(80)
+  var sample = zeroed(base, size), offset = 1 + rng.below(80)
   loop {
     block_size = [0, 1, 8, 16, 16, 24, 24, 32, 37, 150][rng.below(10)]
     if offset + max(block_size, 1) > size { break }
@@ -133,7 +151,7 @@ pub fn random_sample(seed: u64, max_size: Size = 1500) -> Sample {
   for _ in 0..rng.below(size / 8 + 1) {
     at = rng.below(size / 8) * 8 + if rng.below(10) == 0 { 4 } else { 0 }
     if at + 8 <= size {
-      sample.image.store_le64(at, random_address(sample, edit rng))
+      sample.only_region().bytes.store_le64(at, random_address(sample, edit rng))
     }
   }
 
@@ -151,32 +169,33 @@ pub fn random_sample(seed: u64, max_size: Size = 1500) -> Sample {
 pub fn aligned_sample(seed: u64) -> Sample {
   var rng = random.new(seed)
   (alignment, odd_in_64) = (8 << rng.below(5), [0, 0, 1, 8][rng.below(4)])
-  var sample = Sample { base: 0x7f00_0000_1008, image: [] }, end = 64 * rng.below(3)
+  base: u64 = 0x7f00_0000_1008
+  var blocks = List<SampleBlock>(), end = 64 * rng.below(3)
   for _ in 0..1 + rng.below(40) {
     size = [0, 8, 16, 24, 64, 100, 504, 512, 520, 1100][rng.below(10)]
     gap = [0, 0, 0, 8, 512, 2100][rng.below(6)]
     offset = (end + gap).round_up(alignment)
       + if rng.below(64) < odd_in_64 { 1 + rng.below(7) } else { 0 }
-    address = sample.base + u64(offset)
-    sample.blocks.push(SampleBlock { address, size: u64(size), site: "a" })
+    blocks.push(SampleBlock { address: base + u64(offset), size: u64(size), site: "a" })
     end = offset + max(size, 1)
   }
 
-  sample.image = List.filled(end + 8 * rng.below(3), u8(0))
+  memory_size = end + 8 * rng.below(3)
+  var sample = Sample { ..zeroed(base, memory_size), blocks }
   full_in_16 = [1, 8, 15, 16][rng.below(4)]
-  for word in 0..sample.image.size / 8 {
+  for word in 0..memory_size / 8 {
     if rng.below(16) < full_in_16 {
-      sample.image.store_le64(word * 8, random_address(sample, edit rng))
+      sample.only_region().bytes.store_le64(word * 8, random_address(sample, edit rng))
     }
   }
 
   start = rng.below(end)
-  sample.roots.push((sample.base + u64(start), u64(min(end - start, rng.below(1200)))))
+  sample.roots.push((base + u64(start), u64(min(end - start, rng.below(1200)))))
   sample
 }
 
 fn random_address(sample: Sample, edit rng: random.Rng) -> u64 {
-  block = rng.choice(sample.blocks) else return sample.base
+  block = rng.choice(sample.blocks) else return sample.regions[0].address
   match rng.below(12) {
     0 => block.address - 1
     1 => block.address +% block.size
@@ -191,7 +210,7 @@ fn random_address(sample: Sample, edit rng: random.Rng) -> u64 {
 // site. Block a is at 0x1000, b at 0x1040, and so on. "ab" says that a points at b's start, "aB"
 // that it points inside b, and "*a" that a root points at a.
 pub fn drawn(block_count: Size, pointers: Str) -> Sample {
-  var sample = Sample { base: 0x1000, image: List.filled(block_count * 64, u8(0)) }
+  var sample = zeroed(0x1000, block_count * 64)
   for id in 0..block_count {
     site = "{Char(u8('a' + id))}"
     sample.blocks.push(SampleBlock { address: u64(0x1000 + id * 64), size: 64, site })
@@ -205,7 +224,7 @@ pub fn drawn(block_count: Size, pointers: Str) -> Sample {
       sample.registers.push(value)
     } else {
       from = Int(word[0] - 'a')
-      sample.image.store_le64(from * 64 + used[from] * 8, value)
+      sample.only_region().bytes.store_le64(from * 64 + used[from] * 8, value)
       used[from] += 1
     }
   }

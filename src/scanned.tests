@@ -9,7 +9,7 @@ import ./sieve { Position }
 
 // Runs the program's own parser and scanner on a sample.
 pub fn graph_of(sample: Sample, piece_words: Position = sieve.max_words) -> Graph {
-  graph_of_files(sample.image, sample.map_text(), sample.tag_bits, piece_words)
+  graph_of_files(sample.image(), sample.map_text(), sample.tag_bits, piece_words)
 }
 
 pub fn graph_of_files(image: [u8], map: Str, tag_bits: TagBits, piece_words: Position) -> Graph {

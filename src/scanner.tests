@@ -40,25 +40,32 @@ test "the scan finds the model's pointers when they carry tags" (seed: u64, tag_
 
 // If any step took time or memory for each part of a gap, this would never finish.
 test "the scan finds the model's pointers however far apart the blocks are" (seed: u64) {
-  near = if seed % 2 == 0 { samples.aligned_sample(seed) } else { samples.random_sample(seed) }
-  var rng = random.new(seed), whole = copy near
-  below = Size(min(u64(8) << rng.below(52), near.base / 16 * 8))
-  above = Size(min(u64(8) << rng.below(52), u64.max_value() - near.base - u64(near.image.size - 1)))
-  (base, size) = (near.base - u64(below), below + near.image.size + above)
+  var sample = if seed % 2 == 0 {
+    samples.aligned_sample(seed)
+  } else {
+    samples.random_sample(seed)
+  }
+
+  var rng = random.new(seed)
+  near = copy sample.only_region()
+  last = near.address + u64(near.bytes.size - 1)
+  below = Size(min(u64(8) << rng.below(52), near.address / 16 * 8))
+  above = Size(min(u64(8) << rng.below(52), u64.max_value() - last))
+  (base, size) = (near.address - u64(below), below + near.bytes.size + above)
   if below > 0 {
-    whole.blocks.insert(0, SampleBlock { address: base, size: 0, site: "low" })
+    sample.blocks.insert(0, SampleBlock { address: base, size: 0, site: "low" })
   }
 
   if above > 0 {
-    whole.blocks.push(SampleBlock { address: base + u64(size - 1), size: 0, site: "high" })
+    sample.blocks.push(SampleBlock { address: base + u64(size - 1), size: 0, site: "high" })
   }
 
-  whole.registers.extend(whole.blocks.map(block => block.address))
-  (_, lines) = whole.map_text().cut('\n')
-  map = heap_map.parse("image {base} {size}\n{lines else ""}")
-  check_scans(whole, [1, sieve.max_words], words => {
+  // The map's region is too large to hold, so the sample has just the part that isn't zeros.
+  sample.registers.extend(sample.blocks.map(block => block.address))
+  map = heap_map.parse("image {base} {size}\n{sample.entry_lines().join("")}end\n")
+  check_scans(sample, [1, sieve.max_words], words => {
     scan(map, tag_bits: 0, words, (at, edit buffer) => {
-      for n, edit byte in buffer { byte = near.image.get(at + n - below) else 0 }
+      for n, edit byte in buffer { byte = near.bytes.get(at + n - below) else 0 }
     })
   })
 }
@@ -74,8 +81,7 @@ test "the scan finds the model's pointers in memory with gaps, however it's save
 
 test "only whole, aligned words of a block or a root count" {
   var sample = Sample {
-    base: 0x1000,
-    image: List.filled(128, u8(0)),
+    ..samples.zeroed(0x1000, 128),
     blocks: [SampleBlock { address: 0x1020, size: 45, site: "a" }],
     roots: [(0x1001, 23)],
   }
@@ -89,7 +95,7 @@ test "only whole, aligned words of a block or a root count" {
     (0x2c, 0x1020),  // It isn't aligned.
     (0x48, 0x1020),  // Its last bytes are outside the block.
   ] {
-    sample.image.store_le64(at, u64(value))
+    sample.only_region().bytes.store_le64(at, u64(value))
   }
 
   found = graph_of(sample)
@@ -98,7 +104,7 @@ test "only whole, aligned words of a block or a root count" {
 }
 
 test "an empty image has no pointers" {
-  found = graph_of(Sample { base: 0, image: [], roots: [(0, 0)], registers: [0] }, 1)
+  found = graph_of(Sample { ..samples.zeroed(0, 0), roots: [(0, 0)], registers: [0] }, 1)
   expect hits(found.roots) == []
 }
 
@@ -111,9 +117,10 @@ test "a long gap between blocks isn't read" {
 
 test "several segments, of which the first has too many pointers for 16 bits" {
   (count, large) = (2 * segment_size + 5, 66_000)
-  var sample = Sample { base: 0x1000, image: [] }
+  var sample = samples.zeroed(0x1000, 0)
+  edit memory = sample.regions[0]
   for id in 0..count {
-    address = sample.base + u64(sample.image.size)
+    address = memory.address + u64(memory.bytes.size)
     sample.blocks.push(SampleBlock {
       address,
       size: if id == 1 { u64(large * 8) } else { 16 },
@@ -121,8 +128,8 @@ test "several segments, of which the first has too many pointers for 16 bits" {
     })
 
     // Each block points at the one before, and then into itself.
-    sample.image.put_le64(if id > 0 { sample.blocks[id - 1].address } else { 0 })
-    for _ in 1..if id == 1 { large } else { 2 } { sample.image.put_le64(address + 1) }
+    memory.bytes.put_le64(if id > 0 { sample.blocks[id - 1].address } else { 0 })
+    for _ in 1..if id == 1 { large } else { 2 } { memory.bytes.put_le64(address + 1) }
   }
 
   found = graph_of(sample, each(500, sieve.max_words))
@@ -134,13 +141,15 @@ test "several segments, of which the first has too many pointers for 16 bits" {
 
 test "several segments, across the first address that uses a tag's bits" {
   count = 2 * segment_size + 5
-  var sample = Sample { base: u64((1 << 48) - 8 * segment_size), image: [], tag_bits: 16 }
+  base = u64((1 << 48) - 8 * segment_size)
+  var sample = Sample { ..samples.zeroed(base, 0), tag_bits: 16 }
   for id in 0..count {
-    sample.blocks.push(SampleBlock { address: sample.base + u64(8 * id), size: 8, site: "a" })
+    sample.blocks.push(SampleBlock { address: base + u64(8 * id), size: 8, site: "a" })
 
     // The first block points at the last, and so on. Only a low address has room for a tag.
-    target = sample.base + u64(8 * (count - 1 - id))
-    sample.image.put_le64(if target < 1 << 48 { target | (u64(id) << 48) } else { target })
+    target = base + u64(8 * (count - 1 - id))
+    value = if target < 1 << 48 { target | (u64(id) << 48) } else { target }
+    sample.only_region().bytes.put_le64(value)
   }
 
   found = graph_of(sample)
@@ -150,8 +159,8 @@ test "several segments, across the first address that uses a tag's bits" {
 }
 
 test "nothing is read beyond an image that ends inside a word" {
-  var sample = Sample { base: 0x1000, image: List.filled(each(11, 15), u8(0)) }
-  sample.image.store_le64(0, 0x100a)
+  var sample = samples.zeroed(0x1000, each(11, 15))
+  sample.only_region().bytes.store_le64(0, 0x100a)
   sample.blocks = [
     SampleBlock { address: 0x1000, size: 8, site: "a" },
     SampleBlock { address: 0x100a, size: each(u64(0), 1), site: "a" },

@@ -46,7 +46,8 @@ const operations_to_open_image = 2
 
 test "an image that changes during the scan is refused" with scenarios {
   // Both blocks are reachable in either image, but a mix of the two would lose block b.
-  var earlier = samples.drawn(3, "ca cb"), later = samples.drawn(3, "ca ab")
+  var earlier = samples.drawn(3, "ca cb")
+  later = samples.drawn(3, "ca ab").image()
   earlier.blocks.pop()
   earlier.roots = [(0x1080, 16)]
   wrong_size = refusal("the image has 8 bytes, but the map says 192")
@@ -56,8 +57,8 @@ test "an image that changes during the scan is refused" with scenarios {
     expect sound.exit_code == 0
 
     var outcomes = outcomes_of_rewrites(
-      () => write_file("image", earlier.image),
-      () => write_file("image", if is_cut_short { later.image[..8] } else { later.image[..] }),
+      () => write_file("image", earlier.image()),
+      () => write_file("image", if is_cut_short { later[..8] } else { later[..] }),
     )
 
     // The rewrite comes before the image is opened, then before the scan ends, and then after it.
@@ -68,23 +69,19 @@ test "an image that changes during the scan is refused" with scenarios {
 
 test "any write to the image, from its opening to the scan's end, is refused" (seed: u64)
     with scenarios {
-  earlier = samples.random_sample(seed)
+  sample = samples.random_sample(seed)
+  earlier = sample.image()
   var later = copy earlier, rng = random.new(seed)
   match rng.below(4) {
-    0 => later.image.fill(0)
-    1 => later.image.truncate(rng.below(later.image.size))
-    2 => later.image.push(0)
+    0 => later.fill(0)
+    1 => later.truncate(rng.below(later.size))
+    2 => later.push(0)
     else => {}
   }
 
   // Either may come first, so the map may fit the old image, the new one or both.
-  (first, second) = if rng.below(2) == 0 {
-    (earlier.image, later.image)
-  } else {
-    (later.image, earlier.image)
-  }
-
-  map = earlier.map_text().replace("\n", "\n{"#".repeat(rng.below(200))}\n")
+  (first, second) = if rng.below(2) == 0 { (earlier, later) } else { (later, earlier) }
+  map = sample.map_text().replace("\n", "\n{"#".repeat(rng.below(200))}\n")
   with_tool(() => {
     (before, after) = (check_files(first, map), check_files(second, map))
     var outcomes =
@@ -105,8 +102,8 @@ test "an image whose name leads to another file or to none, once the map is read
   with_tool(() => {
     sound = check(sample)
     var outcomes = outcomes_of_rewrites(
-      () => save("image", sample.image, :by_rename),
-      () => if way is some(other) { save("image", sample.image, other) } else { remove("image") },
+      () => save("image", sample.image(), :by_rename),
+      () => if way is some(other) { save("image", sample.image(), other) } else { remove("image") },
     )
 
     // Once the map has been read, the open image is known to go with it.
@@ -143,10 +140,11 @@ test "a map that's still being written, or is rewritten, is refused" with scenar
 test "if the inputs are rewritten, any report is of the old or the new" (seed: u64) with scenarios {
   earlier = samples.random_sample(seed)
   var later = copy earlier, rng = random.new(seed)
-  if rng.below(3) > 0 { later.image.fill(0) }
+  if rng.below(3) > 0 { later.only_region().bytes.fill(0) }
   if rng.below(3) > 0 { later.blocks.truncate(rng.below(later.blocks.size + 1)) }
-  has_room = later.base.checked_add(u64(later.image.size)) is not none
-  if rng.below(3) == 0 and has_room { later.image.push(0) }
+  edit region = later.only_region()
+  has_room = region.address.checked_add(u64(region.bytes.size)) is not none
+  if rng.below(3) == 0 and has_room { region.bytes.push(0) }
   (image_way, map_way) = (each(Saving.all), Saving.all[rng.below(Saving.all.size)])
 
   // The comments spread a map over several reads.
@@ -154,15 +152,16 @@ test "if the inputs are rewritten, any report is of the old or the new" (seed: u
   (earlier_map, later_map) =
     (earlier.map_text().replace("\n", line_end), later.map_text().replace("\n", line_end))
   with_tool(() => {
-    (before, after) = (check_files(earlier.image, earlier_map), check_files(later.image, later_map))
+    (before, after) =
+      (check_files(earlier.image(), earlier_map), check_files(later.image(), later_map))
     expect before.exit_code < 2 and after.exit_code < 2
     for outcome in outcomes_of_rewrites(
       () => {
-        save("image", earlier.image, :by_rename)
+        save("image", earlier.image(), :by_rename)
         save("map", earlier_map, :by_rename)
       },
       () => {
-        save("image", later.image, image_way)
+        save("image", later.image(), image_way)
         save("map", later_map, map_way)
       },
     ) {

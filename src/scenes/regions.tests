@@ -1,7 +1,7 @@
 // Memory that's in several regions, in any order, with skipped bytes between them.
 import random
 import server/scenarios { CommandResult }
-import /src/main { check_files, list_heading, plain_list, refusal, with_tool, words, zeros }
+import /src/main { check, check_files, list_heading, plain_list, refusal, with_tool, words, zeros }
 import /src/samples
 
 test "chains, cycles and leaks span regions" with scenarios {
@@ -167,17 +167,10 @@ test "regions that don't fit their blocks, each other or the file are refused" w
 test "the output doesn't depend on how memory is divided, ordered or padded" (seed: u64)
     with scenarios {
   var rng = random.new(seed)
-  has_gaps = seed % 3 > 0
-  sample = if has_gaps { samples.spread_sample(seed) } else { samples.random_sample(seed) }
+  sample = if seed % 3 > 0 { samples.spread_sample(seed) } else { samples.random_sample(seed) }
   (image, map) = sample.dump(edit rng)
-  (other_image, other_map) = if has_gaps {
-    sample.dump(edit rng)
-  } else {
-    (sample.image, sample.map_text())
-  }
-
   with_tool(() => {
     expect check_files(image, map, "--blocks") == plain_list(sample)
-    expect check_files(image, map) == check_files(other_image, other_map)
+    expect check_files(image, map) == check(sample)
   })
 }

@@ -97,18 +97,14 @@ test "a root that holds one block and part of another gets no warning" with scen
 test "so is the warning, for roots that start and end at the edges of blocks" (seed: u64)
     with scenarios {
   var rng = random.new(seed), sample = samples.random_sample(seed, max_size: 600)
+  (base, size) = (sample.only_region().address, sample.only_region().bytes.size)
   for _ in 0..if sample.blocks.is_empty() { 0 } else { 1 + rng.below(4) } {
     id = rng.below(sample.blocks.size)
     (first, last) =
       (sample.blocks[id], sample.blocks[min(id + rng.below(3), sample.blocks.size - 1)])
-    start = Int(first.address - sample.base) + rng.below(3) - 1
-    end = min(
-      Int(last.address - sample.base) + Int(last.size) + rng.below(3) - 1,
-      sample.image.size,
-    )
-    if start < end {
-      sample.roots.push((sample.base + u64(start), u64(end - start)))
-    }
+    start = Int(first.address - base) + rng.below(3) - 1
+    end = min(Int(last.address - base) + Int(last.size) + rng.below(3) - 1, size)
+    if start < end { sample.roots.push((base + u64(start), u64(end - start))) }
   }
 
   (image, map) = sample.dump(edit rng)
