@@ -6,13 +6,12 @@ import system
 import ./classes
 import ./covering_roots
 import ./graph { Graph }
-import ./heap_map { BadMap, HeapMap }
+import ./heap_map { BadMap }
+import ./inputs { WrongImageSize }
 import ./leaks
 import ./listing
-import ./map_file
 import ./pointer { TagBits }
 import ./report
-import ./scanner
 import ./search { WorkerCount }
 
 // Finds the leaks in a memory image.
@@ -33,68 +32,6 @@ const exit_leaks = 1
 const exit_bad_input = 2
 const exit_output_lost = 3
 
-// For a smaller image, huge pages would only cost memory.
-const large_image_size = 128 << 20
-
-type WrongImageSize { expected: Size, actual: Int }
-
-// The image's file, and how it looked when it was opened.
-type ImageFile { path: Path, file: io.File, opened: io.Stat }
-
-fn ImageFile.open(path: Path) -> ImageFile {
-  file = io.open(path)
-  opened = file.stat()
-  if opened.kind != :file {
-    fail file.error(if opened.kind == :folder { :is_folder } else { :not_file })
-  }
-
-  ImageFile { path, file, opened }
-}
-
-fn ImageFile.fail_if_rewritten(self) {
-  now = @file.stat()
-  if now.size != @opened.size or now.modified != @opened.modified { fail @file.error(:changed) }
-}
-
-fn ImageFile.fail_if_replaced(self) {
-  // A name that has become a loop of links, or can no longer be followed, leads to no file.
-  named = io.stat(@path) catch io.Error { reason: :invalid | :denied, .. } { none }
-  is_same = named is some(now) and now.is_same_file(@opened)
-  if not is_same { fail @file.error(:changed) }
-}
-
-fn read_inputs(options: Options) -> (HeapMap, Graph) {
-  image = ImageFile.open(options.image.path())
-  if image.opened.size >= large_image_size { cores.use_huge_pages() }
-
-  // A file that's rewritten while either is read would give a report on a heap that never existed.
-  // So each is watched from its opening until the scan ends. A pipe can't be rewritten.
-  map_source = io.open(options.map.path())
-  if map_source.stat().kind != :file {
-    return read_map_and_scan(map_source, image, options.tag_bits)
-  }
-
-  map_source.fail_if_changed(() => read_map_and_scan(map_source, image, options.tag_bits))
-}
-
-fn read_map_and_scan(map_source: io.File, image: ImageFile, tag_bits: TagBits) -> (HeapMap, Graph) {
-  map = map_file.read(map_source)
-
-  // The map may be that of a later image. If so, that's the fault, and not the size.
-  image.fail_if_replaced()
-  image.fail_if_rewritten()
-  if image.opened.size != map.layout.file_size {
-    fail WrongImageSize { expected: map.layout.file_size, actual: image.opened.size }
-  }
-
-  graph = scanner.scan(map, tag_bits, read: (offset, edit buffer) => {
-    if image.file.read_at(offset, edit buffer) < buffer.size { fail image.file.error(:changed) }
-  })
-
-  image.fail_if_rewritten()
-  (map, graph)
-}
-
 // A small graph is searched sooner than a second core could be started.
 fn worker_count(graph: Graph) -> WorkerCount {
   (Int(graph.block_count) >> 16).clamp(1, cores.count())
@@ -106,7 +43,8 @@ fn complain(exit_code: u8, message: Str) -> u8 {
 
 fn main() -> u8 {
   options = cli.read<Options>("lostblocks") catch e { return cli.report(e) }
-  (map, graph) = read_inputs(options) catch e {
+  (image_path, map_path) = (options.image.path(), options.map.path())
+  (map, graph) = inputs.read(image_path, map_path, options.tag_bits) catch e {
     return complain(exit_bad_input, match e {
       io.Error(error) => "{error}"
       BadMap(problem) => "in the map, {problem}"
