@@ -12,7 +12,7 @@ pub data Block { offset: Size, size: Size, site: u32 }
 // of its own.
 pub fn Block.end(self) -> Int { @offset + max(@size, 1) }
 
-// Only one block in 4 KB of the image can be too large for this, so few are kept aside.
+// Only one block in 4 KB of memory can be too large for this, so few are kept aside.
 const size_bits = 12
 
 // The blocks of one batch, or of one bucket, fit in a core's cache.
@@ -22,7 +22,7 @@ const bucket_count = 1 << bucket_bits
 
 type Shift = Int where 8 <= it <= 44
 
-// How the blocks of one image are packed, and what didn't fit, by its block's offset.
+// How the blocks of one map are packed, and what didn't fit, by its block's offset.
 type Packing {
   offset_shift: Shift,
   size_mask: u64,
@@ -31,8 +31,8 @@ type Packing {
   high_sites: Map<Size, u32> = Map(),
 }
 
-fn Packing.new(image_size: Size) -> Packing {
-  offset_shift = Shift(64 - max(u64(max(image_size - 1, 0)).bit_width(), 20))
+fn Packing.new(offset_limit: Size) -> Packing {
+  offset_shift = Shift(64 - max(u64(max(offset_limit - 1, 0)).bit_width(), 20))
   fields = (u64(1) << offset_shift) - 1
   Packing {
     offset_shift,
@@ -204,9 +204,10 @@ pub type Builder {
   recent: List<u64> = [],
 }
 
-pub fn Builder.new(image_size: Size) -> Builder { Builder { packing: Packing(image_size) } }
+// Every offset is below `offset_limit`. The lower that is, the more bits are left for call sites.
+pub fn Builder.new(offset_limit: Size) -> Builder { Builder { packing: Packing(offset_limit) } }
 
-// The block has to start inside the image.
+// The block has to start before the offset limit.
 pub fn Builder.add(edit self, block: Block) {
   @recent.push(@packing.pack(block))
   @count += 1
@@ -246,7 +247,7 @@ pub fn Builder.end_batch(edit self) {
   if not @recent.is_empty() { @batches.push(Batch(@recent.take())) }
 }
 
-// Adds another builder's blocks, which are of the same image. Its site n is `sites[n]` here.
+// Adds another builder's blocks, which have the same limit. Its site n is `sites[n]` here.
 pub fn Builder.append(edit self, take other: Builder, sites: [u32]) {
   var more = other
   more.end_batch()

@@ -1,7 +1,7 @@
 import random
 
-fn table_of(image_size: Size, blocks: [Block]) -> BlockTable {
-  var builder = Builder(image_size)
+fn table_of(offset_limit: Size, blocks: [Block]) -> BlockTable {
+  var builder = Builder(offset_limit)
   for block in blocks { builder.add(block) }
   builder.finish()
 }
@@ -17,15 +17,15 @@ fn random_blocks(edit rng: random.Rng, count: Size, range: Size, step: Size) -> 
   })
 }
 
-test "blocks come back whole and in order, whatever the image's size" (seed: u64) {
+test "blocks come back whole and in order, whatever the limit of their offsets" (seed: u64) {
   var rng = random.new(seed)
-  image_size = min((1 << (1 + rng.below(56))) + rng.below(3) - 1, 1 << 56)
-  range = max(image_size >> [0, 10, 20][rng.below(3)], 1)
+  offset_limit = min((1 << (1 + rng.below(56))) + rng.below(3) - 1, 1 << 56)
+  range = max(offset_limit >> [0, 10, 20][rng.below(3)], 1)
   blocks = random_blocks(edit rng, rng.below(500), range, step: [1, 16][rng.below(2)])
-  expect table_of(image_size, blocks).list() == blocks.sorted_by(block => block.offset)
+  expect table_of(offset_limit, blocks).list() == blocks.sorted_by(block => block.offset)
 }
 
-test "the largest image's last byte" {
+test "a block at the highest offset comes back whole" {
   blocks = [
     Block { offset: 0, size: 254, site: 0 },
     Block { offset: (1 << 56) - 1, size: 1, site: 7 },
@@ -49,11 +49,11 @@ test "many blocks at one offset overlap" {
 
 test "appended blocks keep their sizes, and get their new sites" (seed: u64) {
   var rng = random.new(seed)
-  image_size = 1 << (30 + rng.below(27))
-  blocks = random_blocks(edit rng, rng.below(40), image_size, step: 1)
-  var all = Builder(image_size)
+  offset_limit = 1 << (30 + rng.below(27))
+  blocks = random_blocks(edit rng, rng.below(40), offset_limit, step: 1)
+  var all = Builder(offset_limit)
   for some_blocks in blocks.chunks(15) {
-    var part = Builder(image_size)
+    var part = Builder(offset_limit)
     for n, block in some_blocks { part.add(Block { ..block, site: u32(n) }) }
     all.append(part, some_blocks.map(block => block.site))
   }
@@ -84,9 +84,9 @@ test "an overlap is found where two buckets meet" {
 
 test "blocks that are added side by side come back whole" (seed: u64) {
   var rng = random.new(seed)
-  image_size = 1 << (30 + rng.below(27))
-  blocks = random_blocks(edit rng, rng.below(40), image_size, step: 1)
-  var builder = Builder(image_size)
+  offset_limit = 1 << (30 + rng.below(27))
+  blocks = random_blocks(edit rng, rng.below(40), offset_limit, step: 1)
+  var builder = Builder(offset_limit)
   for few in blocks.chunks(3) {
     (offsets, sizes) = (few.map(block => u64(block.offset)), few.map(block => u64(block.size)))
     builder.add_all(offsets, sizes, few.map(block => block.site))

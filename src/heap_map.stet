@@ -26,10 +26,10 @@ pub const max_blocks = (1 << 31) - 1
 // Few block lines are shorter.
 const usual_line_size = 48
 
-// A run of bytes in the image.
+// A run of bytes of memory, by its offset in the layout.
 pub data Span { offset: Size, size: Size }
 
-// Only a Parser makes one, so its roots and blocks are inside the image, and its blocks are in
+// Only a Parser makes one, so its roots and blocks are inside regions, and its blocks are in
 // order of address and don't overlap.
 pub type HeapMap {
   pub readonly layout: Layout,
@@ -42,24 +42,24 @@ pub type HeapMap {
 
 pub fn HeapMap.address(self, id: Int) -> u64 { @layout.address_of(@blocks.offset(id)) }
 
-pub table Problem | message: Str {
-  zero_byte       | "there's a zero byte, so it's damaged or isn't text"
-  inner_cr        | "there's a carriage return inside the line"
-  unknown_line    | "expected image, skip, root, register, block or end"
-  image_not_first | "expected the image line first"
-  late_image      | "image and skip lines have to come first"
-  after_end       | "nothing can come after end"
-  bad_number      | "expected a number of up to 64 bits, in decimal or after 0x"
-  extra_text      | "there's more text after the last number"
-  unaligned_image | "the image's address isn't a multiple of 8"
-  image_too_large | "the image is too large for its address"
-  region_overlaps | "this overlaps an earlier region"
-  file_too_large  | "the sizes add up to more than a file can hold"
-  outside_image   | "this isn't all inside the image"
-  null_block      | "a block can't be at address 0"
-  no_site         | "the block has no call site"
-  site_not_utf8   | "the call site isn't UTF-8"
-  too_many_blocks | "there are more than 2,147,483,647 blocks"
+pub table Problem  | message: Str {
+  zero_byte        | "there's a zero byte, so it's damaged or isn't text"
+  inner_cr         | "there's a carriage return inside the line"
+  unknown_line     | "expected image, skip, root, register, block or end"
+  image_not_first  | "expected the image line first"
+  late_image       | "image and skip lines have to come first"
+  after_end        | "nothing can come after end"
+  bad_number       | "expected a number of up to 64 bits, in decimal or after 0x"
+  extra_text       | "there's more text after the last number"
+  unaligned_region | "the image's address isn't a multiple of 8"
+  region_too_large | "the image is too large for its address"
+  region_overlaps  | "this overlaps an earlier region"
+  file_too_large   | "the sizes add up to more than a file can hold"
+  outside_regions  | "this isn't all inside the image"
+  null_block       | "a block can't be at address 0"
+  no_site          | "the block has no call site"
+  site_not_utf8    | "the call site isn't UTF-8"
+  too_many_blocks  | "there are more than 2,147,483,647 blocks"
 }
 
 pub type BadMap = no_image | no_end | bad_line(number: Int, Problem) | overlap(u64, u64)
@@ -94,11 +94,11 @@ fn Fields.finish(self) {
 }
 
 // The parts of a large map share one layout.
-pub type Image = Frozen<Layout>
+pub type SharedLayout = Frozen<Layout>
 
 // What the lines so far have said, once the image and skip lines are over.
 type Entries {
-  image: Image,
+  layout: SharedLayout,
   roots: List<Span> = [],
   registers: List<u64> = [],
   blocks: block_table.Builder,
@@ -106,8 +106,8 @@ type Entries {
   has_ended: Bool = false,
 }
 
-fn Entries.new(image: Image) -> Entries {
-  Entries { image, blocks: block_table.Builder(image.end()) }
+fn Entries.new(layout: SharedLayout) -> Entries {
+  Entries { layout, blocks: block_table.Builder(layout.end()) }
 }
 
 // Whether there have only been blank lines and comments, apart from the image and skip lines.
@@ -179,7 +179,7 @@ pub fn Parser.add_lines(edit self, text: [u8], stop: Size = Size.largest()) -> S
         text[at..],
         stop - at,
         max_lines: max_blocks - entries.blocks.count,
-        layout: entries.image.value,
+        layout: entries.layout.value,
         blocks: edit entries.blocks,
         sites: edit entries.sites,
       )
@@ -204,7 +204,7 @@ fn Parser.add_entry(edit self, edit fields: Fields) {
     @entries = Entries(Frozen.of(@regions.finish()))
   }
 
-  edit entries = @entries else panic("the image is laid out")
+  edit entries = @entries else panic("the regions are laid out")
   if entries.has_ended { fail Problem.after_end }
   match keyword {
     "block" => entries.add_block(edit fields)
@@ -221,10 +221,10 @@ fn Parser.add_entry(edit self, edit fields: Fields) {
 
 fn add_region(edit regions: layout.Builder, edit fields: Fields) {
   address = fields.number()
-  size = Size.of(fields.number()) else fail Problem.image_too_large
+  size = Size.of(fields.number()) else fail Problem.region_too_large
   fields.finish()
-  if address % word_size != 0 { fail Problem.unaligned_image }
-  if i128(address) + size > 1 << 64 { fail Problem.image_too_large }
+  if address % word_size != 0 { fail Problem.unaligned_region }
+  if i128(address) + size > 1 << 64 { fail Problem.region_too_large }
   regions.add(address, size)
 }
 
@@ -237,14 +237,14 @@ fn add_skip(edit regions: layout.Builder, edit fields: Fields) {
 fn Entries.add_root(edit self, edit fields: Fields) {
   address = fields.number()
   size = fields.number()
-  offset = @image.place(address, size) else fail Problem.outside_image
+  offset = @layout.place(address, size) else fail Problem.outside_regions
   @roots.push(Span { offset, size: Size(size) })
 }
 
 fn Entries.add_block(edit self, edit fields: Fields) {
   address = fields.number()
   size = fields.number()
-  offset = @image.place(address, max(size, 1)) else fail Problem.outside_image
+  offset = @layout.place(address, max(size, 1)) else fail Problem.outside_regions
   if address == 0 { fail Problem.null_block }
   if @blocks.count == max_blocks { fail Problem.too_many_blocks }
 
@@ -255,11 +255,11 @@ fn Entries.add_block(edit self, edit fields: Fields) {
 }
 
 // Returns none until the image and skip lines are known to be over.
-pub fn Parser.image(self) -> Image? { @entries?.image }
+pub fn Parser.layout(self) -> SharedLayout? { @entries?.layout }
 
 // Returns a parser for any part of a map that comes after its image and skip lines.
-pub fn Parser.for_part(image: Image, part_size: Size) -> Parser {
-  var entries = Entries(image)
+pub fn Parser.for_part(layout: SharedLayout, part_size: Size) -> Parser {
+  var entries = Entries(layout)
   entries.blocks.reserve(part_size / usual_line_size)
   Parser { entries }
 }
@@ -286,7 +286,7 @@ pub fn Parser.append(edit self, take part: Parser) -> Bool {
   }
 
   edit entries = @entries else panic("a part comes after the image lines")
-  more = take part.entries else panic("a part knows the image")
+  more = take part.entries else panic("a part has the layout")
   if entries.has_ended { return more.is_empty() }
   Entries { roots, registers, blocks, sites, has_ended, .. } = take more
   if blocks.count > max_blocks - entries.blocks.count { return false }
@@ -309,18 +309,18 @@ pub fn Parser.finish(take self) -> HeapMap {
   }
 
   if not entries.has_ended { fail BadMap.no_end }
-  Entries { image, roots, registers, blocks, sites, .. } = take entries
+  Entries { layout, roots, registers, blocks, sites, .. } = take entries
   sorted = blocks.finish()
   if sorted.first_overlap is some(id) {
     fail BadMap.overlap(
-      image.address_of(sorted.offset(id - 1)),
-      image.address_of(sorted.offset(id)),
+      layout.address_of(sorted.offset(id - 1)),
+      layout.address_of(sorted.offset(id)),
     )
   }
 
   proof sorted.is_as_surveyed()
   HeapMap {
-    layout: image.into_owned(),
+    layout: layout.into_owned(),
     roots,
     registers,
     blocks: sorted,

@@ -31,8 +31,8 @@ test problem_in {
   "image 0xff8 8"                     => none
   "image 0x1100 1"                    => none
   "image 0x1008 0"                    => none
-  "image 0x1004 8"                    => :unaligned_image
-  "image 0xfffffffffffffff8 9"        => :image_too_large
+  "image 0x1004 8"                    => :unaligned_region
+  "image 0xfffffffffffffff8 9"        => :region_too_large
   "image 0x2000 0x100000000000000"    => :file_too_large
   "skip 0"                            => none
   "skip"                              => :bad_number
@@ -45,10 +45,10 @@ test problem_in {
   "register 18446744073709551616"     => :bad_number
   "root 0x1000 8 globals"             => :extra_text
   "root 0x1000 256"                   => none
-  "root 0x1000 257"                   => :outside_image
-  "root 0xfff 8"                      => :outside_image
-  "block 0x1008 0xffffffffffffffff a" => :outside_image
-  "block 0x1100 0 a"                  => :outside_image
+  "root 0x1000 257"                   => :outside_regions
+  "root 0xfff 8"                      => :outside_regions
+  "block 0x1008 0xffffffffffffffff a" => :outside_regions
+  "block 0x1100 0 a"                  => :outside_regions
   "block 0x1000 8"                    => :no_site
 }
 
@@ -57,10 +57,10 @@ expect problem_in(concat(["block 0x1000 8 ", [0xff]])) == :site_not_utf8
 test "the image line is checked" {
   expect parse("# nothing\n") fails :no_image
   expect parse("\nroot 0 8") fails :bad_line(2, :image_not_first)
-  expect parse("image 4 8") fails :bad_line(1, :unaligned_image)
+  expect parse("image 4 8") fails :bad_line(1, :unaligned_region)
   expect parse("image 0 8 9") fails :bad_line(1, :extra_text)
-  expect parse("image 0 0xffffffffffffffff") fails :bad_line(1, :image_too_large)
-  expect parse("image 0xfffffffffffffff8 9") fails :bad_line(1, :image_too_large)
+  expect parse("image 0 0xffffffffffffffff") fails :bad_line(1, :region_too_large)
+  expect parse("image 0xfffffffffffffff8 9") fails :bad_line(1, :region_too_large)
   expect parse("image 0xfffffffffffffff8 8\nblock 0xffffffffffffffff 1 a\nend") succeeds
   expect parse("image 0 8\nblock 0 8 a") fails :bad_line(2, :null_block)
 }
@@ -91,7 +91,7 @@ test "a root or a block may run across regions that touch, but not into a gap" {
   for line in [
     "root 0x1000 269", "root 0x110d 0", "block 0x1108 16 a", "block 0x110c 0 a", "block 0x2000 0 a",
   ] {
-    expect problem_in(regions + line) == :outside_image
+    expect problem_in(regions + line) == :outside_regions
   }
 }
 

@@ -36,12 +36,15 @@ inline fn Stretch.place_block(self, address: u64, size: u64) -> u64 {
   if fits { u64(@offset) +% distance } else { nowhere }
 }
 
-// A region that isn't empty, by its offset.
-type Extent { offset: Size, size: Size, position: Size }
+// A region that isn't empty, once it has been given its offset.
+type PlacedRegion { offset: Size, size: Size, position: Size }
 
 // Its lists are in order of address.
-pub type Layout { pub readonly file_size: Size, stretches: List<Stretch>, extents: List<Extent> }
-  where stretches.size > 0
+pub type Layout {
+  pub readonly file_size: Size,
+  stretches: List<Stretch>,
+  regions: List<PlacedRegion>,
+} where stretches.size > 0
   claim are_apart(@stretches)
 
 // Whether a region has a byte at that address, and that's its offset.
@@ -103,7 +106,7 @@ pub fn Builder.finish(self) -> Layout {
   require @has_region()
 
   regions = @regions.sorted_by(region => region.address)
-  var stretches = List<Stretch>(), extents = List<Extent>()
+  var stretches = List<Stretch>(), placed = List<PlacedRegion>()
   var stretch = Stretch { address: regions[0].address, size: 0, offset: 0 }
   for region in regions {
     gap = i128(region.address) - stretch.address - stretch.size
@@ -116,12 +119,12 @@ pub fn Builder.finish(self) -> Layout {
     // Only an empty region can start before the stretch's end.
     if region.size == 0 { continue }
     offset = stretch.offset + stretch.size
-    extents.push(Extent { offset, size: region.size, position: region.position })
+    placed.push(PlacedRegion { offset, size: region.size, position: region.position })
     stretch.size = to_offset(offset + region.size) - stretch.offset
   }
 
   stretches.push(stretch)
-  Layout { file_size: @file_size, stretches, extents }
+  Layout { file_size: @file_size, stretches, regions: placed }
 }
 
 fn to_offset(number: Int) -> Size { Size.of(number) else fail Misfit.too_large }
@@ -277,11 +280,11 @@ pub fn Layout.addresses_of(self, offset: Size, size: Size) -> (u64, u64) {
 // Fills a buffer with the memory from an offset, and leaves alone the bytes that are in no region.
 // `read` fills a buffer from a position in the file.
 pub fn Layout.fill<E>(self, offset: Size, edit buffer: [u8], read: fn(Size, edit [u8]) fails E) {
-  first = @extents.partition_point(each => each.offset + each.size <= offset)
-  for extent in @extents[first..] {
-    start = max(offset, extent.offset)
-    end = min(offset + buffer.size, extent.offset + extent.size)
+  first = @regions.partition_point(each => each.offset + each.size <= offset)
+  for region in @regions[first..] {
+    start = max(offset, region.offset)
+    end = min(offset + buffer.size, region.offset + region.size)
     if start >= end { return }
-    read(extent.position + start - extent.offset, edit buffer[start - offset..end - offset])
+    read(region.position + start - region.offset, edit buffer[start - offset..end - offset])
   }
 }

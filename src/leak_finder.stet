@@ -9,8 +9,8 @@ import ./graph { Links }
 import ./net { Net }
 import ./pointer { BlockId, are_distinct, is_listed }
 
-// Positions among some members: the head is at `start`, the rest of the top is before `top_end`,
-// and what's beneath is before `end`.
+// Where one leak is in a list of members: the head is at `start`, the rest of the top is before
+// `top_end`, and what's beneath is before `end`.
 pub data Extent { start: u32, top_end: u32, end: u32 }
 
 pub data Leaks { members: List<BlockId>, extents: List<Extent> }

@@ -4,7 +4,7 @@
 // is wrong, the file is read again in order, to say what and where.
 import cores
 import io
-import ./heap_map { HeapMap, Image, Parser }
+import ./heap_map { HeapMap, Parser, SharedLayout }
 
 const byte_order_mark: [u8; 3] = [0xef, 0xbb, 0xbf]
 
@@ -43,23 +43,23 @@ fn read_in_parts<E: Copy>(
   var rest = if start.starts_with(byte_order_mark) { byte_order_mark.size } else { 0 }
 
   // Every part needs all of the image and skip lines.
-  while first.image() is none and rest < size {
+  while first.layout() is none and rest < size {
     rest = read_lines(edit first, rest, min(rest + buffer_size, size), size, buffer_size, read_at)
   }
 
-  image = first.image() else return first
+  layout = first.layout() else return first
   cores.fold(
     List.filled_by((size - rest).ceil_div(part_size), n => rest + n * part_size),
     :in_order,
     first,
-    from => read_part(image, from, min(from + part_size, size), size, buffer_size, read_at),
+    from => read_part(layout, from, min(from + part_size, size), size, buffer_size, read_at),
     (edit parser, take part) => if not parser.append(part) { fail NeedsReadingInOrder {} },
   )
 }
 
 // Parses the lines that start at `from` or later, and before `stop`.
 fn read_part<E>(
-  image: Image,
+  layout: SharedLayout,
   from: Int,
   stop: Int,
   file_size: Size,
@@ -67,7 +67,7 @@ fn read_part<E>(
   read_at: fn(Int, edit [u8]) -> Int fails E,
 ) -> Parser {
   // The line that has the byte before `from` belongs to an earlier part.
-  var parser = Parser.for_part(image, stop - from)
+  var parser = Parser.for_part(layout, stop - from)
   _ = read_lines(edit parser, from - 1, stop, file_size, buffer_size, read_at, skips_first: true)
   parser.end_part()
   parser

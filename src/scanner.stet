@@ -65,7 +65,7 @@ fn Findings.segment(self) -> Segment { Segment(@starts, @pointers) }
 
 type Outcome = segment(Segment) | part(Findings, is_last: Bool) | root(List<Pointer>)
 
-// `read` fills a buffer with the image's bytes from a position in its file.
+// `read` fills a buffer from a position in the image.
 pub fn scan<E: Copy>(
   map: HeapMap,
   tag_bits: TagBits,

@@ -158,7 +158,7 @@ test "several segments, across the first address that uses a tag's bits" {
   }
 }
 
-test "nothing is read beyond an image that ends inside a word" {
+test "nothing is read beyond a region that ends inside a word" {
   var sample = samples.zeroed(0x1000, each(11, 15))
   sample.only_region().bytes.store_le64(0, 0x100a)
   sample.blocks = [

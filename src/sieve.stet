@@ -1,4 +1,4 @@
-// Finds the pointers in one piece of the image.
+// Finds the pointers in one piece of memory.
 //
 // Each step is a pass of its own over the piece, with as few branches as possible, since nothing
 // about a heap's words can be predicted. Positions here count words from the piece's start.
