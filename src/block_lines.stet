@@ -249,6 +249,10 @@ simd fn Group.find_sites(edit self, count: Size, text: [u8], edit known: CallSit
     }
 
     if n == count { return n }
+
+    // A zero byte, or a CR inside the line, could hide other lines. So such a line is left for the
+    // parser to refuse. A cached ending needs no check, since only those that passed it are
+    // learned, and one matches only if every byte through the line feed is the same.
     rest = text[@site_starts[n]..@starts[n + 1]]
     if rest.has(0) or rest.trim_end().has('\r') { return n }
     @sites[n] = known.learn(@endings[n], rest) else return n

@@ -9,7 +9,7 @@
 //   end                       last, to show that the map wasn't cut short
 //
 // Image and skip lines come first. Addresses are checked here, and the rest of the program works in
-// the layout's offsets.
+// the layout's offsets. src/map_file.stet reads the file, and hands its text to a Parser.
 
 must only panic explicitly
 
@@ -326,10 +326,4 @@ pub fn Parser.finish(take self) -> HeapMap {
     blocks: sorted,
     sites: sites.into_names(),
   }
-}
-
-pub fn parse(text: [u8]) -> HeapMap {
-  var parser = Parser()
-  parser.add_line(text[parser.add_lines(text)..])
-  parser.finish()
 }

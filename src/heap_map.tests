@@ -1,3 +1,10 @@
+// Reads a map that's all in memory, for any module's tests. The program uses `map_file.read`.
+pub fn parse(text: [u8]) -> HeapMap {
+  var parser = Parser()
+  parser.add_line(text[parser.add_lines(text)..])
+  parser.finish()
+}
+
 test "a map with every kind of line" {
   map = parse(
     "# a comment\n\nimage 0x1000 256\r\nroot 4096 0x10\nregister 0xFFFFFFFFFFFFFFFF\n"

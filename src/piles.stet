@@ -193,6 +193,9 @@ fn Forest.into_piles(take self, pile_count: Size) -> List<u32> {
   var piles = take @parents, next: u32 = 0
   for n in 0..piles.size {
     parent = piles[n]
+
+    // The two stores take the place of a branch. A root is its own parent, so it reads back `next`.
+    // Any other number's parent is lower, so it has already been replaced by the set's pile.
     piles[n] = next
     piles[n] = piles[parent]
     next += u32(parent == n)
@@ -234,6 +237,8 @@ fn number_islets(graph: Graph, segment: Size, edit numbers: [u16]) -> u32 {
 
   var count: u16 = 0
   for n, parent in forest.parents {
+    // The two stores take the place of a branch. A root is its own parent, so it reads back
+    // `count`. Any other block's parent is lower, so it already has the islet's number.
     numbers[n] = count
     numbers[n] = numbers[parent]
     count += u16(parent == n)

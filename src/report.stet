@@ -20,6 +20,9 @@ const culprits_per_text = 8
 // A call site that takes more columns, such as a whole backtrace, doesn't widen its table.
 const max_aligned_width = 100
 
+// How many spaces come between a table's columns.
+const column_gap = 2
+
 // A call site's name as it's shown, and how many columns that takes.
 type Label { text: Text, width: Size }
 
@@ -194,12 +197,13 @@ fn Page.width_of(self, role: Str, shares: [Share]) -> Size {
   width
 }
 
+// Pads each call site to the column's width, unless it's too wide to be lined up.
 fn Page.add_rows(edit self, role: Str, shares: [Share], width: Size) {
-  spaces = " ".repeat(width + 2)
+  spaces = " ".repeat(width + column_gap)
   for share in shares {
     label = @labels[share.site]
-    filled = if label.is_aligned() { role.size + label.width } else { width }
-    @text.add("   {role}{label.text}{spaces[filled..]}")
+    padding = if label.is_aligned() { width - role.size - label.width } else { 0 }
+    @text.add("   {role}{label.text}{spaces[..padding + column_gap]}")
     @add_amount(share.tally)
     @text.push('\n')
   }
