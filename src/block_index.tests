@@ -1,6 +1,6 @@
 import ./block_table { Block }
 
-fn plain_pointer_to(blocks: [Block], offset: Int) -> Pointer? {
+fn search_every_block(blocks: [Block], offset: Int) -> Pointer? {
   id = try blocks.find_where(block => {
     offset == block.offset or block.offset < offset < block.offset + block.size
   })
@@ -22,7 +22,7 @@ fn check_every_offset(layout: [(u8, u8)], alignment: Int = 1) {
   table = builder.finish()
   index = BlockIndex(table)
   for offset in -8..end + 72 {
-    expect index.pointer_to(table, offset) == plain_pointer_to(blocks, offset)
+    expect index.pointer_to(table, offset) == search_every_block(blocks, offset)
   }
 }
 
@@ -54,7 +54,7 @@ test "a block that's longer than a chunk of cells, and a gap that is" {
   index = BlockIndex(table)
   for edge in 0..=6 {
     for offset in edge * chunk - 9..edge * chunk + 9 {
-      expect index.pointer_to(table, offset) == plain_pointer_to(blocks, offset)
+      expect index.pointer_to(table, offset) == search_every_block(blocks, offset)
     }
   }
 }

@@ -1,9 +1,9 @@
 import ./heap_map
-import ./plain_map
+import ./line_by_line
 import ./samples
 
 fn check(text: [u8]) {
-  expect plain_map.outcome(() => heap_map.parse(text)) == plain_map.outcome_of(text)
+  expect line_by_line.outcome(() => heap_map.parse(text)) == line_by_line.outcome_of(text)
 }
 
 test "a map reads as it does a line at a time" (seed: u64) {

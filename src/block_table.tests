@@ -61,7 +61,9 @@ test "appended blocks keep their sizes, and get their new sites" (seed: u64) {
   expect all.finish().list() == blocks.sorted_by(block => block.offset)
 }
 
-test "the first overlap, or else the total size and the alignment, are a plain loop's" (seed: u64) {
+test "the first overlap, or else the total size and the alignment, are a simple loop's" (
+  seed: u64,
+) {
   var rng = random.new(seed)
   range = 1 << (14 + rng.below(20))
   blocks = random_blocks(edit rng, rng.below(300), range, step: 1 << rng.below(8))

@@ -450,7 +450,7 @@ simd fn Graph.segment_among(self, ids: [BlockId], wanted: RankedSet) -> Segment 
   Segment(starts, pointers[..count])
 }
 
-// Returns the same graph, as the plain versions take it.
+// Returns the same graph, as the plain versions in src/plain take it. Only checks call this.
 pub fn Graph.plain(self) -> plain_graph.Graph {
   var builder = plain_graph.Builder(@block_count)
   for from in 0..@block_count {

@@ -38,7 +38,8 @@ pub fn warning(root: u64) -> Text {
   "lostblocks: warning: the root at 0x{root.hex(1)} covers more than one block, so leaks may be missed\n"
 }
 
-pub fn plain_list(sample: Sample) -> CommandResult {
+// What a run with `--blocks` should give, according to the model.
+pub fn model_list(sample: Sample) -> CommandResult {
   (names, places) = (model.class_names(sample), model.places(sample))
   var expected = list_heading
   for id, block in sample.blocks {

@@ -1,6 +1,6 @@
 import random
 import ./block_table { Block }
-import ./plain_map
+import ./line_by_line
 import ./samples { Sample }
 
 fn parts_of(text: [u8], part_size: Size, buffer_size: Size, size: Size) -> Parser? {
@@ -15,11 +15,11 @@ fn parts_of(text: [u8], part_size: Size, buffer_size: Size, size: Size) -> Parse
 
 // Reading in parts may only give up on a bad line.
 fn check_every_way(text: [u8], expected: Str) {
-  expect plain_map.outcome_of(text) == expected
-  expect plain_map.outcome(() => heap_map.parse(text)) == expected
+  expect line_by_line.outcome_of(text) == expected
+  expect line_by_line.outcome(() => heap_map.parse(text)) == expected
   for (part_size, buffer_size) in [(97, 64), (300, 200), (1000, 5000)] {
     if parts_of(text, part_size, buffer_size, text.size) is some(parser) {
-      expect plain_map.outcome(() => parser.finish()) == expected
+      expect line_by_line.outcome(() => parser.finish()) == expected
     } else {
       expect expected.starts_with("line ")
     }
@@ -28,7 +28,7 @@ fn check_every_way(text: [u8], expected: Str) {
 
 test "a map reads the same quickly, in parts and a line at a time" (seed: u64) {
   text = samples.random_map_text(seed, has_regions: each(false, true))
-  check_every_way(text, plain_map.outcome_of(text))
+  check_every_way(text, line_by_line.outcome_of(text))
 }
 
 test "a part may end at any byte" {
@@ -36,7 +36,7 @@ test "a part may end at any byte" {
     + each("", "\n")
   for part_size in 1..text.size {
     parser = parts_of("\u{feff}{text}", part_size, 16, text.size + 3) else panic("it's refused")
-    expect plain_map.outcome(() => parser.finish()) == plain_map.outcome_of(text)
+    expect line_by_line.outcome(() => parser.finish()) == line_by_line.outcome_of(text)
   }
 }
 
@@ -45,7 +45,7 @@ test "image and skip lines may fill many buffers, but none may come in a later p
   (text, late) = (start + "root 800 8\nend", start + each("skip 0", "image 72 8") + "\nend")
   for size in 1..text.size {
     parser = parts_of(text, size, size, text.size) else panic("it's refused")
-    expect plain_map.outcome(() => parser.finish()) == plain_map.outcome_of(text)
+    expect line_by_line.outcome(() => parser.finish()) == line_by_line.outcome_of(text)
     expect parts_of(late, size, size, late.size) is none
   }
 }
@@ -78,7 +78,7 @@ test "no way of reading accepts a map that has zeros anywhere" (seed: u64) {
     var text = copy whole
     text.grow_to(end, 0)
     text[start..end].fill(0)
-    expect plain_map.outcome_of(text).starts_with("line ")
+    expect line_by_line.outcome_of(text).starts_with("line ")
     expect heap_map.parse(text) fails :bad_line(_, _)
     expect parts_of(text, 300, 200, text.size) is none
   }
@@ -111,7 +111,7 @@ test "no way of reading accepts a map that's cut at any byte before its end" (se
   for size in 0..whole.size {
     text = whole[..size]
     expect heap_map.parse(text) fails _
-    check_every_way(text, plain_map.outcome_of(text))
+    check_every_way(text, line_by_line.outcome_of(text))
   }
 
   check_every_way(whole, whole_outcome(sample))

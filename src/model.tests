@@ -1,4 +1,5 @@
-// A slow, plain leak checker, written from the spec. It calls none of the program's code.
+// The model: a slow leak checker that's written from the spec, and calls none of the program's
+// code. Tests compare both the program and the plain versions in src/plain with it, on small heaps.
 import ./samples { Sample, SampleBlock }
 
 pub data Hit { block: Int, is_interior: Bool }

@@ -29,7 +29,7 @@ expect_text out '1. load_config (config.c:12): 289,470 bytes in 10,235 blocks, 5
 expect_text out '2. open_session (session.c:30): 12,800 bytes in 60 blocks, 20 leaks'
 expect_text out '3. copy_path (http.c:61): 4,977 bytes in 150 blocks, 150 leaks'
 expect_text out 'from new_string (string.c:20)  264 bytes in 1 block'
-mv out plain.out
+mv out untagged.out
 
 # A root over the whole heap hides most of them, so it gets a warning.
 { grep -vx end leaky.map; printf 'root 0x555500000000 670768\nend\n'; } > covered.map
@@ -44,7 +44,7 @@ words = array("Q", open("leaky.image", "rb").read())
 open("tagged.image", "wb").write(array("Q", (word and word | 0xb4 << 56 for word in words)))
 '
 expect_exit 1 "$PROGRAM" tagged.image leaky.map --tag-bits 8
-cmp out plain.out
+cmp out untagged.out
 expect_exit 1 "$PROGRAM" tagged.image leaky.map
 expect_text out "What's lost comes down to 12,493 leaks"
 

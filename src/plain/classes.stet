@@ -1,4 +1,6 @@
-// Sorts the blocks by how the roots reach them.
+// The plain version of src/classes.stet, which sorts the blocks by how the roots reach them. The
+// program never runs it. It's only here for tests to compare the fast code with, so keep the two
+// separate.
 import ./graph { Graph }
 import /src/block_table { BlockTable }
 import /src/pointer { BlockId, Follow }

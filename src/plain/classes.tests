@@ -24,7 +24,7 @@ test "one interior pointer taints all that's only reached through it" {
 
 test "a lost block's pointers save nothing" { expect classes_of(3, "aa ab *C bc") == "lli" }
 
-test "the classes and their totals are the plain version's" (seed: u64) {
+test "the plain version's classes and totals are the model's" (seed: u64) {
   sample = samples.random_sample(seed)
   classes = classify(graph_of(sample).plain())
   expected = model.class_names(sample)

@@ -1,5 +1,8 @@
-// Which blocks point at which. The blocks are the nodes from 0 up, and all the roots together are
-// one more node after them, which nothing points at.
+// The plain version of src/graph.stet, which says which blocks point at which. The program never
+// runs it. It's only here for the other plain versions, which tests compare the fast code with.
+//
+// The blocks are the nodes from 0 up, and all the roots together are one more node after them,
+// which nothing points at.
 part proofs/graph
 
 import /src/pointer { BlockId, Follow, Pointer }

@@ -1,8 +1,7 @@
-// Groups the lost blocks into leaks.
+// The plain version of src/leaks.stet, which groups the lost blocks into leaks. The program never
+// runs it. It's only here for tests to compare the fast code with, so keep the two separate.
 //
-// A leak's top is a lost block, or a cycle of them, that no other lost block points at. The leak is
-// named by its head, which is the top's block with the lowest address. Its other blocks hang
-// beneath.
+// src/leak_finder.stet says what a leak's top and its head are.
 part proofs/leaks
 
 import ./classes { keeps_what_it_points_at }

@@ -44,7 +44,7 @@ test "a leak doesn't take in blocks that aren't lost" {
   expect leaks_of(4, "*b *C ab ac dc") == "A--D"
 }
 
-test "the leaks are the plain version's" (seed: u64) {
+test "the plain version's leaks are the model's" (seed: u64) {
   sample = samples.random_sample(seed)
   expect places_in(sample) == model.places(sample)
 }

@@ -1,4 +1,6 @@
-// Charges each leak to a call site, and ranks the sites by bytes.
+// The plain version of src/ranking.stet, which charges each leak to a call site and ranks the
+// sites. The program never runs it. It's only here for tests to compare the fast code with, so keep
+// the two separate.
 import /src/heap_map { HeapMap }
 import /src/pointer { BlockId }
 import /src/results { Class, Culprit, Grouping, Leak, Share, Tally }

@@ -30,7 +30,7 @@ test "a cycle is charged to the site with most of its bytes, wherever its blocks
   expect ranking_of(sample) == "parent 144"
 }
 
-test "the ranking is the plain version's, and counts each lost byte once" (seed: u64) {
+test "the plain version's ranking is the model's, and counts each lost byte once" (seed: u64) {
   sample = samples.random_sample(seed)
   (map, culprits) = culprits_in(sample)
   charges = culprits.map(culprit => Charge {

@@ -1,4 +1,5 @@
-// Words the findings for a person to read.
+// The plain version of src/report.stet, which words the findings for a person to read. The program
+// never runs it. It's only here for tests to compare the fast code with, so keep the two separate.
 import printf
 import unicode
 import ./classes

@@ -1,7 +1,7 @@
 // Memory that's in several regions, in any order, with skipped bytes between them.
 import random
 import server/scenarios { CommandResult }
-import /src/main { check, check_files, list_heading, plain_list, refusal, with_tool, words, zeros }
+import /src/main { check, check_files, list_heading, model_list, refusal, with_tool, words, zeros }
 import /src/samples
 
 test "chains, cycles and leaks span regions" with scenarios {
@@ -170,7 +170,7 @@ test "the output doesn't depend on how memory is divided, ordered or padded" (se
   sample = if seed % 3 > 0 { samples.spread_sample(seed) } else { samples.random_sample(seed) }
   (image, map) = sample.dump(edit rng)
   with_tool(() => {
-    expect check_files(image, map, "--blocks") == plain_list(sample)
+    expect check_files(image, map, "--blocks") == model_list(sample)
     expect check_files(image, map) == check(sample)
   })
 }

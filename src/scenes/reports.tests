@@ -1,6 +1,6 @@
 // What the report and the list of blocks say, and the exit code that goes with them.
 import server/scenarios { CommandResult, start_command }
-import /src/main { check, check_files, list_heading, plain_list, with_tool, words, zeros }
+import /src/main { check, check_files, list_heading, model_list, with_tool, words, zeros }
 import /src/samples
 
 test "a heap with nothing lost exits with 0" with scenarios {
@@ -200,9 +200,9 @@ test "a block that several leaks lead to goes to the one at the highest address"
   })
 }
 
-test "the list of blocks is the plain version's" (seed: u64) with scenarios {
+test "the list of blocks is the model's" (seed: u64) with scenarios {
   sample = samples.random_sample(seed)
-  with_tool(() => { expect check(sample, "--blocks") == plain_list(sample) })
+  with_tool(() => { expect check(sample, "--blocks") == model_list(sample) })
 }
 
 test "a reader that goes away ends the tool with 141" with scenarios {

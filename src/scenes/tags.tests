@@ -1,7 +1,7 @@
 // Pointers that carry a tag, and `--tag-bits`.
 import random
 import server/scenarios { CommandResult, run_command }
-import /src/main { check, check_files, list_heading, plain_list, refusal, with_tool, words, zeros }
+import /src/main { check, check_files, list_heading, model_list, refusal, with_tool, words, zeros }
 import /src/pointer { TagBits }
 import /src/samples
 
@@ -159,11 +159,11 @@ test "tags that fit change nothing in the output" (seed: u64, tag_bits: TagBits)
   var rng = random.new(seed)
 
   // Its addresses have 47 bits. Its near misses may have more, and would look like tagged pointers.
-  plain = samples.aligned_sample(seed).map_values(value => value % (1 << 48))
-  tagged = plain.with_tags(tag_bits, edit rng)
+  untagged = samples.aligned_sample(seed).map_values(value => value % (1 << 48))
+  tagged = untagged.with_tags(tag_bits, edit rng)
   with_tool(() => {
     for options in ["", "--blocks"] {
-      expect check(tagged, "--tag-bits {tag_bits} {options}") == check(plain, options)
+      expect check(tagged, "--tag-bits {tag_bits} {options}") == check(untagged, options)
     }
   })
 }
@@ -207,14 +207,14 @@ test "a block may run into the addresses that use the tag's bits" with scenarios
   })
 }
 
-test "with tags, the list is the plain version's at any address" (seed: u64, tag_bits: TagBits)
+test "with tags, the list is the model's at any address" (seed: u64, tag_bits: TagBits)
     with scenarios {
   var rng = random.new(seed)
-  plain = if seed % 3 > 0 { samples.spread_sample(seed) } else { samples.random_sample(seed) }
-  sample = plain.with_tags(tag_bits, edit rng)
+  untagged = if seed % 3 > 0 { samples.spread_sample(seed) } else { samples.random_sample(seed) }
+  sample = untagged.with_tags(tag_bits, edit rng)
   (image, map) = sample.dump(edit rng)
   with_tool(() => {
-    expect check_files(image, map, "--tag-bits {tag_bits} --blocks") == plain_list(sample)
+    expect check_files(image, map, "--tag-bits {tag_bits} --blocks") == model_list(sample)
   })
 }
 

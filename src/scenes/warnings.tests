@@ -2,7 +2,7 @@
 import random
 import server/scenarios { CommandResult }
 import /src/main {
-  check, check_files, list_heading, plain_list, refusal, warning, with_tool, words, zeros,
+  check, check_files, list_heading, model_list, refusal, warning, with_tool, words, zeros,
 }
 import /src/samples { Sample }
 
@@ -109,7 +109,7 @@ test "so is the warning, for roots that start and end at the edges of blocks" (s
 
   (image, map) = sample.dump(edit rng)
   with_tool(() => {
-    expect check_files(image, map, "--blocks") == plain_list(sample)
-    expect check_files(image, map).stderr == plain_list(sample).stderr
+    expect check_files(image, map, "--blocks") == model_list(sample)
+    expect check_files(image, map).stderr == model_list(sample).stderr
   })
 }
