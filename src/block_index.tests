@@ -32,7 +32,7 @@ test "the index agrees with a search of every block" (layout: Layout) {
   for alignment in [1, 4, 8, 16, 128] { check_every_offset(layout, alignment) }
 }
 
-test "blocks that start and end at the edges of a cell" {
+test "the index finds blocks that start and end at the edges of a cell" {
   for gap in [u8(0), 1, 63, 64, 65] {
     for size in [u8(0), 1, 7, 8, 63, 64, 65, 128, 200] {
       check_every_offset([(gap, size), (0, 9), (gap, size)])
@@ -40,9 +40,11 @@ test "blocks that start and end at the edges of a cell" {
   }
 }
 
-test "a block at every byte" { check_every_offset(List.filled(600, (u8(0), u8(1)))) }
+test "the index finds a block at every byte" {
+  check_every_offset(List.filled(600, (u8(0), u8(1))))
+}
 
-test "a block that's longer than a chunk of cells, and a gap that is" {
+test "the index is right for a block, and a gap, that's longer than a chunk of cells" {
   chunk = chunk_cells * cell_granules * 8
   blocks = [
     Block { offset: 0, size: 2 * chunk + 1, site: 0 },

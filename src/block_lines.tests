@@ -6,14 +6,14 @@ fn check(text: [u8]) {
   expect line_by_line.outcome(() => heap_map.parse(text)) == line_by_line.outcome_of(text)
 }
 
-test "a map reads as it does a line at a time" (seed: u64) {
+test "the quick reader agrees with reading a line at a time, on random maps" (seed: u64) {
   check(samples.random_map_text(seed, has_regions: each(false, true)))
 }
 
 // A line is only read quickly if this much comes after it.
 const padding = "#".repeat(reach)
 
-test "so does a line with any one byte changed" {
+test "a block line with any one byte changed reads as it does a line at a time" {
   line = "block 0x7fA0 4096 f\n"
   for at in 0..line.size {
     for byte in 0..256 {
@@ -24,14 +24,14 @@ test "so does a line with any one byte changed" {
   }
 }
 
-test "so does a call site with a CR anywhere, even after the same one without" {
+test "a call site with a CR reads as it does a line at a time, even after the same one without" {
   site = "f ".repeat(each(2, call_sites.ending_size))
   for at in 0..=site.size {
     check("image 0 64\nblock 8 8 {site}\r\nblock 16 8 {site[..at]}\r{site[at..]}\n{padding}\nend")
   }
 }
 
-test "so does a block at the edge of the image, or with no call site" {
+test "a block at a region's edge, or with no call site, reads as it does a line at a time" {
   line = each(
     "0x0 1 f",
     "0x1 15 f",
@@ -46,7 +46,7 @@ test "so does a block at the edge of the image, or with no call site" {
   check("image {each(0, 8)} 16\nblock {line}\n{padding}\nend")
 }
 
-test "it takes the usual lines, up to the stop and the limit" {
+test "the quick reader takes the usual lines, up to the stop and the limit" {
   text = "block 0x10 8 f\nblock 24 0x8 g\nblock 0x20 8 f\n{padding}"
   layout = heap_map.parse("image 0 64\nend").layout
   var blocks = block_table.Builder(64), sites = CallSites(), reader = Reader()

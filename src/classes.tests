@@ -9,14 +9,14 @@ test "the classes are the model's" (seed: u64) {
   expect classes.list().map(class => "{class.title}") == model.class_names(sample)
 }
 
-test "they're the plain version's, however many workers there are" (seed: u64) {
+test "the classes are the plain version's, however many workers there are" (seed: u64) {
   drawn = scanned.random_graph(seed)
   for worker_count in [1, 2, 5] {
     expect classify(drawn, worker_count).list() == plain_classes.classify(drawn.plain())
   }
 }
 
-test "so are those of a graph with several segments" {
+test "the classes of a graph with several segments are the plain version's" {
   drawn = scanned.random_graph(each(u64(1), 2), block_count: 20_000)
   expect classify(drawn, worker_count: 4).list() == plain_classes.classify(drawn.plain())
 }

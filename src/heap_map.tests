@@ -5,7 +5,7 @@ pub fn parse(text: [u8]) -> HeapMap {
   parser.finish()
 }
 
-test "a map with every kind of line" {
+test "a map's roots, registers, blocks and call sites are read, however they're spaced" {
   map = parse(
     "# a comment\n\nimage 0x1000 256\r\nroot 4096 0x10\nregister 0xFFFFFFFFFFFFFFFF\n"
       + "block 0x1040 8 List#push  (list.c:7) \n  block\t0x1020   32\tmain\nblock 0x10ff 0 main\nend"

@@ -16,7 +16,7 @@ test "the leaks are the model's" (seed: u64) {
   expect places_in(sample) == model.places(sample)
 }
 
-test "so are those of every graph of three blocks" {
+test "the leaks of every graph of three blocks are the model's" {
   links = ["aa", "ab", "aC", "ba", "bb", "bc", "cA", "cb", "cc"]
   for chosen in 0..1 << links.size {
     var pointers = ""
@@ -40,16 +40,16 @@ fn check(drawn: Graph) {
   expect listed == all_classes.list().count(class => class == :lost)
 }
 
-test "those of a larger graph are the plain version's" (seed: u64) {
+test "the leaks of a random graph are the plain version's" (seed: u64) {
   check(scanned.random_graph(seed))
 }
 
-test "so are those of several segments of lost blocks" {
+test "the leaks of several segments of lost blocks are the plain version's" {
   drawn = scanned.random_graph(each(u64(1), 2, 3), block_count: 20_000, has_roots: false)
   check(drawn)
 }
 
-test "so are those of blocks with very many pointers" {
+test "the leaks of blocks with very many pointers are the plain version's" {
   // Block 1 points at each even block twice, and 3 at each odd one from 5 on. The roots keep 4.
   count = 2400
   evens = List.filled_by(count, n => Pointer(BlockId(2 * n % count), is_interior: false))

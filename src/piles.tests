@@ -40,11 +40,11 @@ test "islands that span segments are kept whole, and spread over the piles" {
   expect deal(chains, pile_size: 1000).extract(chains, 0).0.size < 1100
 }
 
-test "so are those of a random graph with several segments" {
+test "islands are kept whole in a random graph with several segments" {
   check(scanned.random_graph(each(u64(1), 2, 3), block_count: 20_000), pile_size: 500)
 }
 
-test "so are those of a segment with too many pointers for 16 bits" {
+test "islands are kept whole in a segment with too many pointers for 16 bits" {
   pointers = List.filled_by(66_000, n => Pointer(BlockId(n % 3 * 2 + 1), is_interior: false))
   segment = graph.Segment([0, 0, 1, 1, 1, 1, 66_000, 66_000], pointers)
   check(Graph(8, [], [segment]), pile_size: 1)

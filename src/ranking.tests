@@ -16,7 +16,7 @@ test "the rankings are the plain version's" (seed: u64) {
   check(scanned.random_map(seed, drawn.block_count), drawn)
 }
 
-test "so are those of several piles" {
+test "the rankings of leaks from several piles are the plain version's" {
   drawn = scanned.random_graph(1, block_count: 17_000, has_roots: false)
   check(scanned.random_map(1, drawn.block_count), drawn)
 }

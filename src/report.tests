@@ -25,7 +25,7 @@ test "the report is the plain version's" (seed: u64) {
   check(scanned.random_map(seed, drawn.block_count), drawn, max_leaks: Size(seed % 4))
 }
 
-test "so is one with more call sites than are written at once" {
+test "a report with more call sites than are written at once is the plain version's" {
   count = culprits_at_once + culprits_per_text + 1
   var sample = samples.zeroed(8, count)
   for n in 0..count {
@@ -35,7 +35,9 @@ test "so is one with more call sites than are written at once" {
   check(heap_map.parse(sample.map_text()), scanned.graph_of(sample), max_leaks: 3)
 }
 
-test "so is one with call sites of about 100 columns, however many bytes they have" (seed: u64) {
+test "a report with call sites of about 100 columns, in any script, is the plain version's" (
+  seed: u64,
+) {
   drawn = scanned.random_graph(seed, block_count: 60)
   for tail in ["x".repeat(96), "日".repeat(48), "e\u{301}".repeat(96), "\u{1b}".repeat(96)] {
     check(scanned.random_map(seed, drawn.block_count, tail), drawn, max_leaks: 1)

@@ -115,7 +115,7 @@ test "a long gap between blocks isn't read" {
   })
 }
 
-test "several segments, of which the first has too many pointers for 16 bits" {
+test "several segments are scanned, though the first has too many pointers for 16 bits" {
   (count, large) = (2 * segment_size + 5, 66_000)
   var sample = samples.zeroed(0x1000, 0)
   edit memory = sample.regions[0]
@@ -139,7 +139,7 @@ test "several segments, of which the first has too many pointers for 16 bits" {
   }
 }
 
-test "several segments, across the first address that uses a tag's bits" {
+test "several segments are scanned across the first address that uses a tag's bits" {
   count = 2 * segment_size + 5
   base = u64((1 << 48) - 8 * segment_size)
   var sample = Sample { ..samples.zeroed(base, 0), tag_bits: 16 }

@@ -49,7 +49,7 @@ test "the plain version's leaks are the model's" (seed: u64) {
   expect places_in(sample) == model.places(sample)
 }
 
-test "so are those of every graph of three blocks" {
+test "the plain version's leaks are the model's for every graph of three blocks" {
   links = ["aa", "ab", "aC", "ba", "bb", "bc", "cA", "cb", "cc"]
   for chosen in 0..1 << links.size {
     var pointers = ""

@@ -39,7 +39,7 @@ test "a call site of over 100 columns doesn't pad the other interior-only rows" 
   })
 }
 
-test "nor the other rows of a leak, though one of 100 columns does" with scenarios {
+test "a call site of 100 columns pads a leak's other rows, and one of 101 doesn't" with scenarios {
   map = """
     image 0x1000 80
     block 0x1000 16 load

@@ -24,7 +24,8 @@ test "a heap with nothing lost exits with 0" with scenarios {
   })
 }
 
-test "a report with every part" with scenarios {
+test "a report has totals, ranked call sites, their leaks and the interior-only blocks"
+    with scenarios {
   var sample = samples.drawn(10, "*a aB bc de ed ef fg gf hA")
   for id in [7, 8, 9] { sample.blocks[id].site = "list.c:9" }
   sample.blocks[8].size = 1

@@ -218,7 +218,7 @@ test "with tags, the list is the model's at any address" (seed: u64, tag_bits: T
   })
 }
 
-test "the option never loses a block that's kept without it" (seed: u64, tag_bits: TagBits)
+test "--tag-bits never loses a block that's kept without it" (seed: u64, tag_bits: TagBits)
     with scenarios {
   var rng = random.new(seed)
   (image, map) = samples.spread_sample(seed).dump(edit rng)

@@ -94,7 +94,7 @@ test "a root that holds one block and part of another gets no warning" with scen
   })
 }
 
-test "so is the warning, for roots that start and end at the edges of blocks" (seed: u64)
+test "the warning is the model's, for roots that start and end at the edges of blocks" (seed: u64)
     with scenarios {
   var rng = random.new(seed), sample = samples.random_sample(seed, max_size: 600)
   (base, size) = (sample.only_region().address, sample.only_region().bytes.size)
