@@ -37,5 +37,4 @@ None.
 - A pointer just past a block's end doesn't point at it, but a pointer to the address of a block of size 0 reaches that block.
 - Among lost blocks, any pointer counts, including an interior one.
 - A block that points only at itself is reported as a block, and not as a cycle.
-- A cycle is charged to the call site that allocated most of its bytes.
 - Call sites with equal bytes go by name, both in the ranking and for the blame of a cycle. Leaks with equal bytes are in order of address.

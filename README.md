@@ -1,10 +1,23 @@
 # Lost Block Finder
 
-`lostblocks` is a leak checker for a simulated memory image. It tests every aligned word as a possible pointer, and traces ten thousand lost blocks back to the few mistakes behind them.
+`lostblocks` finds memory leaks in a program that frees its own memory, as a C program does. A few mistakes can lose ten thousand blocks, since everything that hangs beneath a lost block is lost with it. This command traces those blocks back to the few that were really leaked, and ranks the places in the code that allocated them.
+
+It doesn't run the program. It reads two files that a simulated program saves at one moment:
+- The **image** has the raw bytes of the program's memory.
+- The **map** is text. It says which addresses those bytes had, and lists each allocated **block** with its **call site**, which is the place in the code that allocated it. It also lists the **roots**, such as globals, stacks and registers, which the program can always read.
+
+`lostblocks` tests every aligned word of the roots and the blocks as a possible pointer. A block is lost if no chain of pointers leads to it from a root.
+
+Sorting the blocks, grouping them into leaks and adding up their bytes are proved correct. Reading the two files and printing the report are mostly just tested. [The last section](#whats-proved-and-whats-tested) gives the details.
+
+## An example
+You need Stet and Python 3. From the top of this project, these commands build the checker, save the memory of a simulated program that has three mistakes as leaky.image and leaky.map, and check it:
 
     stet build -o tmp/lostblocks
-    python3 examples/leaky.py    # simulates a leaky program, and saves its memory
+    python3 examples/leaky.py
     tmp/lostblocks leaky.image leaky.map --leaks 1
+
+The last one prints this report, and exits with 1 because something is lost:
 
 ```text
                blocks    bytes
@@ -38,12 +51,30 @@ Reachable only through interior pointers:
    from new_string (string.c:20)  264 bytes in 1 block
 ```
 
-`--leaks N` lists each call site's N largest leaks, and 3 by default. `--blocks` prints a tab-separated line for every block in place of the report, with its address, size, class, leak, role and call site. `--tag-bits N` follows [pointers that carry a tag](#tagged-pointers) in their top N bits.
+## How to read the report
+The table at the top puts each block in one of three classes:
+- A block is **reachable** if some chain of pointers from a root leads to it, and each points at a block's start.
+- It's **interior only** if a chain leads to it, but every such chain has a pointer into the middle of a block. It may well be in use, so it doesn't count as lost. The report ends with the call sites of these blocks.
+- It's **lost** if no chain leads to it.
+
+A **leak** is a lost block, or a cycle of them, that no other lost block points at. The other lost blocks hang **beneath** a leak that leads to them. Each leak is charged to one call site, and the sites are ranked by the bytes of their leaks and of all that's beneath.
+
+So start with the first site. In the example, five blocks from `load_config` were leaked, and they took 10,230 blocks from `new_node` and `copy_name` with them. Freeing those five configurations, with all that they own, would recover 289,470 of the 307,247 lost bytes.
+
+Under each site, the "leaked" rows say where the leaks' own blocks were allocated, and the "beneath" rows say where the rest were. Then come its largest leaks, each with its address. A cycle's address is that of its lowest block.
+
+A call site that's over 100 columns wide, as it's shown, doesn't count towards its table's width. Its row has the whole name, two spaces and the amount.
+
+## Options and exit codes
+The command is `lostblocks IMAGE MAP`, and it takes these options:
+- `--leaks N` lists each call site's N largest leaks, and 3 by default.
+- `--blocks` prints a tab-separated line for every block in place of the report, with its address, size, class, leak, role and call site.
+- `--tag-bits N` follows [pointers that carry a tag](#tagged-pointers) in their top N bits.
 
 The exit code is 0 if nothing is lost, 1 if something is, 2 for bad input and 3 if the output couldn't be written. It's 102 if memory runs out, and 141 if the output's reader goes away.
 
 ## The inputs
-The **image** is a file of raw memory, in one region or many, with 64-bit little-endian words. It can't be a pipe. The **map** is text:
+The image is a file of raw memory, in one region or many, with 64-bit little-endian words. It can't be a pipe. The map looks like this, and examples/leaky.py shows how to write both:
 
 ```text
 # Numbers are in decimal, or in hex after 0x.
@@ -80,14 +111,9 @@ Both files have to be from the same moment. There's no checksum, so another run'
 
 The image is opened before the map is read, so it has to be in place when `lostblocks` starts, even if the map comes from a pipe. It's refused if its size or its time of last change alters before the scan ends, or if its name leads to another file, or to none, once the map has been read.
 
-## The report
-- **reachable:** some chain of pointers from a root leads to the block, and each points at a block's start.
-- **interior only:** a chain leads to it, but every such chain has a pointer into the middle of a block.
-- **lost:** no chain leads to it.
-
-A **leak** is a lost block, or a cycle of them, that no other lost block points at. The other lost blocks hang **beneath** a leak that leads to them. Call sites are ranked by the bytes of their leaks and of all that's beneath. A number that happens to look like a pointer keeps a block alive, so a leak can be missed.
-
-A call site that's over 100 columns wide, as it's shown, doesn't count towards its table's width. Its row has the whole name, two spaces and the amount.
+## What can mislead you
+### A leak can be missed
+A number that happens to look like a pointer keeps a block alive.
 
 Lying inside a root doesn't make a block reachable, or a heap that's carved out of a global array could never show a leak. But every word of a root is tested, even in a lost block or in free space, so **leave the heap out of the roots, or most leaks will be missed.** To keep an allocated stack from being called lost, add a `register` line with its address.
 
@@ -97,7 +123,10 @@ If one root line wholly holds two or more blocks, this is printed on standard er
 
 It's printed once, for the lowest such root, with or without `--blocks`, and never with a refusal. It changes neither standard output nor the exit code. An empty block takes up its one address. **Other overlaps go unwarned,** though they can hide leaks too: a root that holds one block alone, such as an allocated stack, or only parts of others, and a heap that's covered by a root for each block.
 
-A block that several leaks lead to goes to the leak at the highest address, and a cycle's address is that of its lowest block. So addresses can decide which call site ranks first, and mending that site alone may not free the block.
+### The wrong call site can get the blame
+A cycle is charged to the call site that allocated most of its bytes, so a pointer back to an owner can move the blame. If a lost 16-byte block from `load_config` points at two 40-byte blocks from `new_node`, the report ranks `load_config`. If the nodes also point back at it, the three are one cycle, and the report ranks `new_node`, though the mistake is the same. `load_config` is then only one of its "leaked" rows.
+
+A block that several leaks lead to goes to the leak at the highest address. So addresses can decide which call site ranks first, and mending that site alone may not free the block.
 
 ## Tagged pointers
 On 64-bit ARM an allocator may keep a tag in a pointer's top byte, and a lock-free list often keeps a counter in its top 16 bits. `--tag-bits N`, from 0 to 16 and 0 by default, takes the top N bits as zero in every word and register that's tested as a pointer. What's left points at a block's start, into its middle or at nothing, and tags needn't agree. With `--tag-bits 8`, 0x2a00555500001000 points at 0x555500001000, and 0x2a01555500001000 doesn't. The addresses on image, root and block lines carry no tag, and nor do those in the output.
@@ -112,7 +141,9 @@ A server's heap of 10 million blocks, with a 2.3 GB image and a 610 MB map, take
     stet build bench/server_heap.stet -o tmp/server_heap && tmp/server_heap tmp
     tmp/server_heap tmp --regions 300
 
-With `--tag-bits N`, that command tags every pointer. A tagged heap takes about as long as the plain one, and the same memory. If a block's own address uses the tag's bits, the image is scanned twice, which takes a little over twice as long and half as much memory again.
+With `--tag-bits N`, that command tags every pointer. A tagged heap takes the same memory, but it can take longer. With `--tag-bits 16`, 10 million blocks in 300 regions took 27% longer than without tags in one trial, and 45% longer in another. If a block's own address uses the tag's bits, the image is scanned twice, which takes a little over twice as long and half as much memory again.
+
+A sparse image's holes are read if they're inside a block, so a huge block that was never touched is slow. One of 64 GB took 15 s.
 
 Each step runs on all cores:
 1. The map is parsed in parts, with vector code for the usual lines. Each block is packed into eight bytes, and they're sorted by address. The image and skip lines, and all of a map from a pipe, are parsed on one core.
@@ -153,14 +184,14 @@ The proofs are about the code that the program runs, on any number of cores. The
 - The lost blocks are shared out among the cores in piles, and no pointer leads from one pile to another.
 - Most indexes and sums are in range.
 
-**Only tested:**
-- **That the scan finds just the image's pointers,** on which every class rests. Reading the image in pieces, picking the words to test, and noting which block or root holds each pointer aren't proved. The whole scan is compared with a slow checker that's written from the spec.
-- **That the blocks, roots and registers are those that the map lists,** and that a map with a mistake, a zero byte or a CR inside a line is refused. Reading a map quickly, or in parts, is tested against reading it a line at a time, and that is tested by examples, and on random maps with every mix of line endings.
-- **That the output doesn't depend on how memory is divided, ordered or padded.** Laying out the regions, refusing those that overlap, placing roots and blocks in them, and reading each byte from its place in the file aren't proved. Random heaps are cut up and saved in random ways, and compared with the slow checker.
-- **That tags which fit change nothing in the output.** Passing `--tag-bits` to the scan, taking the tags off registers, and the second scan for blocks whose addresses use those bits aren't proved. Heaps with random tags are compared with the slow checker, and with the same heaps without tags.
-- Which leak gets a block that several lead to, which call site a leak is charged to, which site's row a block is in, that a site is listed only once, and the order of sites and leaks. These are compared with the simpler versions in src/plain, and those with the slow checker.
-- Turning the findings into the report's text, the `--blocks` list, the warning and the exit code.
-- That a map which was cut short, or has more after its end line, is refused, since splitting it into lines and reading them quickly aren't proved. Random maps are cut at every byte, and given an end line at every place.
-- That a file which is rewritten between its opening and the scan's end is refused, as is an image that's replaced before the map has been read. Each is tried before every file operation of a run, and a script tries them on an image whose map comes from a pipe.
+**Only tested.** What follows isn't proved. Besides examples, the tests compare the program with two other checkers, neither of which it ever runs. The **model**, in src/model.tests, is a slow checker that's written from the spec. The **plain versions**, in src/plain, are simple forms of the program's steps, which can take larger heaps than the model can. The tests of the whole command are in src/scenes.
+- **The scan finds just the image's pointers.** Every class rests on that. Reading the image in pieces, picking the words to test, and noting which block or root holds each pointer aren't proved. The whole scan is compared with the model.
+- **The blocks, roots and registers are those that the map lists,** and a map with a mistake, a zero byte or a CR inside a line is refused. Reading a map quickly, or in parts, is tested against reading it a line at a time, and that is tested by examples, and on random maps with every mix of line endings.
+- **The output doesn't depend on how memory is divided, ordered or padded.** Laying out the regions, refusing those that overlap, placing roots and blocks in them, and reading each byte from its place in the file aren't proved. Random heaps are cut up and saved in random ways, and compared with the model.
+- **Tags that fit change nothing in the output.** Passing `--tag-bits` to the scan, taking the tags off registers, and the second scan for blocks whose addresses use those bits aren't proved. Heaps with random tags are compared with the model, and with the same heaps without tags.
+- Tests check which leak gets a block that several lead to, which call site a leak is charged to, which site's row a block is in, that a site is listed only once, and the order of sites and leaks. These are compared with the plain versions, and those with the model.
+- Turning the findings into the report's text, the `--blocks` list, the warning and the exit code is only tested.
+- A map that was cut short, or has more after its end line, is refused. Splitting it into lines and reading them quickly aren't proved. Random maps are cut at every byte, and given an end line at every place.
+- A file that's rewritten between its opening and the scan's end is refused, as is an image that's replaced before the map has been read. Each is tried before every file operation of a run, and a script tries them on an image whose map comes from a pipe.
 
 Scripts run the built program on a million blocks, on 100,000 regions, both also with `--tag-bits`, on a sparse image of 8 TB, and on 20,000 call sites of which one has 48 KB.
