@@ -8,7 +8,7 @@ It doesn't run the program. It reads two files that a simulated program saves at
 
 `lostblocks` tests every aligned word of the roots and the blocks as a possible pointer. A block is lost if no chain of pointers leads to it from a root.
 
-Sorting the blocks, grouping them into leaks and adding up their bytes are proved correct. Reading the two files and printing the report are mostly just tested. [The last section](#whats-proved-and-whats-tested) gives the details.
+Given the blocks and pointers that were found, it's proved that just the right blocks are called lost, that each of those is in exactly one leak, and that the totals count each byte once. Reading the two files, choosing which call site to blame and printing the report are mostly just tested. [The last section](#whats-proved-and-whats-tested) gives the details.
 
 ## An example
 You need Stet and Python 3. From the top of this project, these commands build the checker, save the memory of a simulated program that has three mistakes as leaky.image and leaky.map, and check it:
